@@ -1,0 +1,156 @@
+// What we need to know about a programming language in order to break it into symbols: how its
+// comments and literals are written, and which of its words can't be renamed.
+
+// A docstring is a comment if it begins a line, and otherwise a literal.
+pub type Role = comment | literal | docstring
+
+// How far an enclosure can go. One that's never closed ends with its line or its file, except that
+// the opening mark of a `char` is then an ordinary symbol, as in Rust's `&'a str`.
+pub type Reach = char | line | file
+
+// A comment or a literal.
+pub data Enclosure { open: Text, close: Text, role: Role, reach: Reach, has_escapes: Bool = false }
+
+pub data Language {
+  extensions: List<Text>,
+  // The first that fits is used, so `"""` has to come before `"`.
+  enclosures: List<Enclosure>,
+  keywords: Set<Text>,
+  ignores_keyword_case: Bool = false,
+  // Any sentence is a "renaming" of any other that's as long, so prose has no names.
+  has_names: Bool = true,
+}
+
+pub fn Language.is_name(self, word: Str) -> Bool {
+  if not @has_names or word[0].is_digit() { return false }
+  not if @ignores_keyword_case { @keywords.has(word.lower_ascii()) } else { @keywords.has(word) }
+}
+
+// Chooses a language by the extension of the file's name.
+pub fn of_file(path: Str) -> read Language {
+  (folder, base) = path.cut_last('/')
+  (_, some(written)) = (base else folder).cut_last('.') else return prose
+  extension = written.lower_ascii()
+  known.first_where(language => language.extensions.has(extension)) else other_code
+}
+
+fn line_comment(open: Str) -> Enclosure {
+  Enclosure { open, close: "\n", role: :comment, reach: :line }
+}
+
+fn block_comment(open: Str, close: Str) -> Enclosure {
+  Enclosure { open, close, role: :comment, reach: :file }
+}
+
+fn quotes(mark: Str, reach: Reach) -> Enclosure {
+  Enclosure { open: mark, close: mark, role: :literal, reach, has_escapes: true }
+}
+
+fn raw_quotes(mark: Str, reach: Reach) -> Enclosure {
+  Enclosure { ..quotes(mark, reach), has_escapes: false }
+}
+
+fn docstring(mark: Str) -> Enclosure { Enclosure { ..quotes(mark, :file), role: :docstring } }
+
+fn word_list(words: Str) -> List<Text> {
+  var list = List<Text>()
+  for word in words.words() { list.push(word) }
+  list
+}
+
+fn code(extensions: Str, take enclosures: List<Enclosure>, keywords: Str) -> Language {
+  Language { extensions: word_list(extensions), enclosures, keywords: Set.of(word_list(keywords)) }
+}
+
+const slash_comments: List<Enclosure> = [line_comment("//"), block_comment("/*", "*/")]
+const c_quotes: List<Enclosure> = [quotes(`"`, :line), quotes("'", :char)]
+const script_quotes: List<Enclosure> = [quotes(`"`, :line), quotes("'", :line)]
+
+const control_words = "if else for while break continue return "
+
+// C and C++ share these, so that a copy from one to the other is found.
+const c_words = control_words
+  + "do switch case default goto sizeof typedef struct union enum static extern const volatile "
+  + "inline register void char short int long float double signed unsigned bool true false NULL "
+  + "nullptr class public private protected virtual template typename namespace using new delete "
+  + "this operator try catch throw auto include define undef ifdef ifndef elif endif pragma "
+
+const prose = Language {
+  ..code("txt md rst adoc tex html htm xml sgml svg json yaml yml toml csv tsv lock po", [], ""),
+  has_names: false,
+}
+
+// For a file whose extension we don't know.
+const other_code = code(
+  "",
+  slash_comments + c_quotes,
+  c_words + "fn func function def let var pub import type match in and or not then end",
+)
+
+const known: List<Language> = [
+  prose,
+  code("c h cc cpp cxx hh hpp hxx inc ipp m mm cu y l", slash_comments + c_quotes, c_words),
+  code(
+    "java kt kts scala cs groovy swift",
+    slash_comments + [raw_quotes(`"""`, :file)] + c_quotes,
+    c_words
+      + "package import interface extends implements final abstract throws finally null super "
+      + "instanceof synchronized boolean byte fun func def val var let when override object in",
+  ),
+  code(
+    "go",
+    slash_comments + [raw_quotes("`", :file)] + c_quotes,
+    control_words
+      + "case chan const default defer fallthrough func go goto import interface map package "
+      + "range select struct switch type var nil true false len cap make append panic bool byte "
+      + "error string int int32 int64 uint uint32 uint64 float64",
+  ),
+  code(
+    "rs",
+    slash_comments + [quotes(`"`, :file), quotes("'", :char)],
+    control_words
+      + "as async await const crate dyn enum extern false fn impl in let loop match mod move mut "
+      + "pub ref self Self static struct super trait true type unsafe use where bool str usize u8 "
+      + "u32 u64 i32 i64 f64 Some None Ok Err",
+  ),
+  code(
+    "js jsx mjs cjs ts tsx dart php",
+    slash_comments + [quotes("`", :file)] + script_quotes,
+    control_words
+      + "async await case catch class const default delete do export extends false finally from "
+      + "function import in instanceof interface let new null of static super switch this throw "
+      + "true try typeof undefined var void yield",
+  ),
+  code(
+    "py pyi pyx",
+    [line_comment("#"), docstring(`"""`), docstring("'''")] + script_quotes,
+    control_words
+      + "False None True and as assert async await class def del elif except finally from global "
+      + "import in is lambda nonlocal not or pass raise try with yield",
+  ),
+  code(
+    "sh bash zsh pl pm rb r tcl cmake mk",
+    [line_comment("#")] + script_quotes,
+    control_words
+      + "begin case class def do done elif elsif end esac false fi foreach function in local "
+      + "module my next nil rescue self sub then true unless until use when",
+  ),
+  code(
+    "lua",
+    [block_comment("--[[", "]]"), line_comment("--")] + script_quotes,
+    control_words + "and do elseif end false function in local nil not or repeat then true until",
+  ),
+  Language {
+    ..code(
+      "sql psql pgsql",
+      [line_comment("--"), block_comment("/*", "*/"), raw_quotes("'", :line)],
+      control_words
+        + "all alter and as asc begin between by case create declare default delete desc "
+        + "distinct drop end exists foreign from function group having in index inner insert int "
+        + "integer into is join key left like limit not null on or order outer primary "
+        + "references returns select set table text then union unique update values varchar "
+        + "view when where with",
+    ),
+    ignores_keyword_case: true,
+  },
+]

@@ -1,0 +1,97 @@
+// Breaks a file into words and symbols. It accepts any text, since a file needn't compile.
+import ./language { Enclosure, Language }
+
+// A word, or one punctuation mark. It lies within one line, and lines count from 0.
+pub data Token { start: u32, end: u32, line: u32, is_name: Bool }
+
+// Code and comments are compared apart, so that changing the comments can't hide copied code.
+pub type LayerKind = code | comments
+
+// A comment's punctuation is left out, since it's mostly the frame that's drawn around the words.
+pub data Tokens { code: List<Token> = [], comments: List<Token> = [] }
+
+pub fn Tokens.layer(self, kind: LayerKind) -> [Token] {
+  if kind is :code { @code } else { @comments }
+}
+
+// Every byte of a character beyond ASCII is here, so no token ends inside a character.
+fn is_word_byte(byte: u8) -> Bool {
+  byte is 'a'..='z' | 'A'..='Z' | '0'..='9' | '_' | 0x80..=0xff
+}
+
+type Context = code | literal | comment
+
+type Lexer { text: Str, language: read Language, at: Size = 0, line: u32 = 0, tokens: Tokens }
+
+// The text has to be under 4 GiB.
+pub fn split(text: Str, language: Language) -> Tokens {
+  var lexer = Lexer { text, language, tokens: Tokens {} }
+  while lexer.at < text.size {
+    if lexer.enclosure_here() is some((context, end)) {
+      while lexer.at < end { lexer.step(context) }
+    } else {
+      lexer.step(:code)
+    }
+  }
+
+  lexer.tokens
+}
+
+// Moves past one word, one punctuation mark or one blank.
+fn Lexer.step(edit self, context: Context) {
+  start = @at
+  byte = @text[start]
+  @at += 1
+  if byte == '\n' { @line += 1 }
+  if byte <= ' ' { return }
+
+  is_word = is_word_byte(byte)
+  while is_word and @at < @text.size and is_word_byte(@text[@at]) { @at += 1 }
+
+  is_name = is_word and context is :code and @language.is_name(@text[start..@at])
+  token = Token { start: u32(start), end: u32(@at), line: @line, is_name }
+  if context is not :comment {
+    @tokens.code.push(token)
+  } else if is_word {
+    @tokens.comments.push(token)
+  }
+}
+
+// If a comment or a literal begins here, returns which it is and where it ends.
+fn Lexer.enclosure_here(self) -> (Context, Size)? {
+  rest = @text.bytes[@at..]
+  if rest[0] <= ' ' or is_word_byte(rest[0]) { return none }
+
+  enclosure = try @language.enclosures.first_where(each => rest.starts_with(each.open))
+  context: Context = match enclosure.role {
+    :comment => :comment
+    :literal => :literal
+    :docstring => if @is_first_on_line() { :comment } else { :literal }
+  }
+
+  (context, @at + try enclosed_size(rest, enclosure))
+}
+
+fn Lexer.is_first_on_line(self) -> Bool {
+  previous = @tokens.code.last() else return true
+  previous.line < @line
+}
+
+// Returns the size of the enclosure that `text` begins with, including its marks.
+fn enclosed_size(text: [u8], enclosure: Enclosure) -> Size? {
+  if enclosure.reach is :char and not is_char_literal(text) { return none }
+
+  var at = enclosure.open.size
+  while at < text.size {
+    if text[at..].starts_with(enclosure.close) { return at + enclosure.close.size }
+    if text[at] == '\n' and enclosure.reach is not :file { return at }
+    at += if text[at] == '\\' and enclosure.has_escapes { 2 } else { 1 }
+  }
+
+  text.size
+}
+
+fn is_char_literal(text: [u8]) -> Bool {
+  (char, size) = text.decode_char(1) else return false
+  char == '\\' or text.get(1 + size) == '\''
+}

@@ -1,0 +1,79 @@
+// Spells out a layer's tokens, with a $ before each name.
+fn spelled(path: Str, text: Str, kind: LayerKind = :code) -> Text {
+  tokens = split(text, language.of_file(path))
+  words = tokens.layer(kind).map(token => {
+    "{if token.is_name { "$" } else { "" }}{text[token.start..token.end]}"
+  })
+
+  words.join(" ")
+}
+
+test "only names can be renamed: not keywords, numbers, marks or the words of a literal" {
+  expect spelled("a.c", `if (n_1>=0x1F) return f("no way");`)
+    == `if ( $n_1 > = 0x1F ) return $f ( " no way " ) ;`
+  expect spelled("a.c", "größe = 'x'") == "$größe = ' x '"
+}
+
+test "the words of comments are a layer of their own" {
+  text = "a /* one,\n * two */ b // three!\nc"
+  expect spelled("a.c", text) == "$a $b $c"
+  expect spelled("a.c", text, :comments) == "one two three"
+}
+
+test "a comment's mark means nothing in a literal, and nor does a quote in a comment" {
+  expect spelled("a.c", `"\"//" a // it's "b`) == `" \ " / / " $a`
+  expect spelled("a.c", `'"' a`) == `' " ' $a`
+}
+
+test "what's never closed ends with its line or its file" {
+  expect spelled("a.c", "\"a\nb") == "\" a $b"
+  expect spelled("a.c", "a /* b\nc", :comments) == "b c"
+  expect spelled("a.c", `"a\`) == `" a \`
+}
+
+test "a lifetime in Rust doesn't open a literal" {
+  expect spelled("a.rs", "&'a T, &'b U") == "& ' $a $T , & ' $b $U"
+}
+
+test "three quotes in Python are a comment only at the start of a line" {
+  text = "def f():\n  '''Some help.'''\n  x = '''a\nb''' // 2 # half"
+  expect spelled("a.py", text) == "def $f ( ) : $x = ' ' ' a b ' ' ' / / 2"
+  expect spelled("a.py", text, :comments) == "Some help half"
+}
+
+test "the language goes by the extension, in either case" {
+  expect spelled("db/A.SQL", "Select a -- b") == "Select $a"
+  expect spelled("a.zig", "fn a // b") == "fn $a"
+  expect spelled(each("a.md", "LICENSE", "v1.c/LICENSE"), "if a // b") == "if a / / b"
+}
+
+const pieces: List<Text> = [
+  "a",
+  "if",
+  "é",
+  "7",
+  " ",
+  "\n",
+  "\r\n",
+  `"`,
+  "'",
+  "`",
+  `\`,
+  "/*",
+  "*/",
+  "//",
+  "#",
+  "'''",
+  "--",
+]
+
+test "every word is in one token, which knows its line" (choices: List<u8>) {
+  text = choices.map(choice => pieces[choice % pieces.size]).join("")
+  tokens = split(text, language.of_file(each("a.c", "a.py", "a.go", "a.rs", "a.sql", "a.txt")))
+  all = tokens.code + tokens.comments
+  for token in all { expect text[..token.end].count("\n") == token.line }
+  for at, byte in text.bytes {
+    holders = all.count(token => token.start <= at < token.end)
+    expect if is_word_byte(byte) { holders == 1 } else { holders <= 1 }
+  }
+}
