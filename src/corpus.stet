@@ -1,0 +1,52 @@
+// The two sets of files, as symbols.
+import ./language
+import ./lexer { LayerKind }
+import ./renaming { Symbol }
+
+// A name has a slash after each of its folders.
+pub data Source { name: Text, text: Text }
+
+// A set's files are laid end to end along its axis, and this one begins at `first_line`.
+pub data File { name: Text, text: Text, first_line: Size, line_count: Size }
+
+// The code of one file, or its comments. A match is a part of one layer on each side, which is why
+// it can't run into another file. `lines` has each symbol's line on the axis.
+pub data Layer { file: Size, kind: LayerKind, symbols: List<Symbol>, lines: List<u32> }
+
+// The files are sorted by name, which keeps each folder's files together.
+pub data Corpus { files: List<File> = [], layers: List<Layer> = [], line_count: Size = 0 }
+
+// Returns our corpus and theirs, which number their symbols alike.
+pub fn pair(take ours: List<Source>, take theirs: List<Source>) -> (Corpus, Corpus) {
+  var spellings = Map<Text, Size>()
+  (build(ours, edit spellings), build(theirs, edit spellings))
+}
+
+fn build(take sources: List<Source>, edit spellings: Map<Text, Size>) -> Corpus {
+  sources.sort_by(source => source.name[..])
+  var built = Corpus {}
+  for source in take sources { built.add(source, edit spellings) }
+  built
+}
+
+fn Corpus.add(edit self, take source: Source, edit spellings: Map<Text, Size>) {
+  Source { name, text } = take source
+  tokens = lexer.split(text, language.of_file(name))
+  for kind in LayerKind.all {
+    var layer = Layer { file: @files.size, kind, symbols: [], lines: [] }
+    for token in tokens.layer(kind) {
+      unused = spellings.size
+      spelling = spellings.get_or_insert(text[token.start..token.end], unused)
+      layer.symbols.push(renaming.symbol_for(spelling, token.is_name))
+      layer.lines.push(u32(@line_count + token.line))
+    }
+
+    @layers.push(layer)
+  }
+
+  line_count = text.count("\n") + Int(not text.is_empty() and not text.ends_with("\n"))
+  @files.push(File { name, text, first_line: @line_count, line_count })
+  @line_count += line_count
+}
+
+pub fn Corpus.file_of(self, layer: Size) -> read File { @files[@layers[layer].file] }
