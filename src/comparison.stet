@@ -1,0 +1,100 @@
+// The passages that two sets of files share. Nothing else is ever drawn or counted, and each match
+// is verified on its way in, so a mistake in the search can't become false evidence.
+import parallel
+import ./chain
+import ./corpus { Corpus, Source }
+import ./renaming { Symbol }
+import ./search { Index, Run }
+import ./thresholds { Thresholds }
+
+// `size` symbols, which begin at `ours` in our layer and at `theirs` in theirs.
+pub data Match { ours: Size, theirs: Size, size: Size, is_renamed: Bool }
+
+// A chain of one or more matches between two layers. `size` counts each of its symbols once.
+pub data Passage { our_layer: Size, their_layer: Size, matches: List<Match>, size: Size }
+
+pub type Kind = identical | renamed | edited
+
+pub fn Passage.kind(self) -> Kind {
+  [only] = @matches else return :edited
+  if only.is_renamed { :renamed } else { :identical }
+}
+
+// The largest passage comes first.
+pub type Comparison {
+  pub readonly ours: Corpus,
+  pub readonly theirs: Corpus,
+  pub readonly passages: List<Passage>,
+}
+  claim every passage in @passages { is_true_passage(passage, @ours, @theirs) }
+
+spec fn is_true_passage(passage: Passage, ours: Corpus, theirs: Corpus) -> Bool {
+  passage.our_layer < ours.layers.size
+    and passage.their_layer < theirs.layers.size
+    and every found in passage.matches {
+      is_true_match(
+        found,
+        ours.layers[passage.our_layer].symbols,
+        theirs.layers[passage.their_layer].symbols,
+      )
+    }
+}
+
+// The match lies inside both layers, its sides are the same under a one-to-one renaming, and it's
+// called renamed exactly when they differ.
+spec fn is_true_match(found: Match, ours: [Symbol], theirs: [Symbol]) -> Bool {
+  if found.ours + found.size > ours.size or found.theirs + found.size > theirs.size { return false }
+  our_side = ours[found.ours..found.ours + found.size]
+  their_side = theirs[found.theirs..found.theirs + found.size]
+  renaming.is_renaming(our_side, their_side) and found.is_renamed == (our_side != their_side)
+}
+
+pub fn Comparison.new(
+  take our_sources: List<Source>,
+  take their_sources: List<Source>,
+  limits: Thresholds,
+) -> Comparison {
+  (ours, theirs) = corpus.pair(our_sources, their_sources)
+  index = Index.new(ours, theirs, limits)
+  by_layer = parallel.filled_by(ours.layers.size, layer => {
+    passages_from(layer, index, ours, theirs, limits)
+  })
+
+  var passages = List<Passage>()
+  for found in take by_layer { passages.append(found) }
+  passages.sort_by_int(passage => -passage.size)
+  Comparison { ours, theirs, passages }
+}
+
+fn passages_from(
+  our_layer: Size,
+  index: Index,
+  ours: Corpus,
+  theirs: Corpus,
+  limits: Thresholds,
+) -> List<Passage> {
+  claim every passage in result { is_true_passage(passage, ours, theirs) }
+
+  var runs = index.runs(our_layer), passages = List<Passage>()
+  runs.sort_by_int(found => found.their_layer)
+  for group in runs.chunks_by(found => found.their_layer) {
+    their_layer = group[0].their_layer
+    our_symbols = ours.layers[our_layer].symbols
+    their_symbols = theirs.layers[their_layer].symbols
+    for linked in chain.chains(group.map(found => found.run), limits) {
+      matches = linked.runs.map(run => verified(run, our_symbols, their_symbols))
+      passages.push(Passage { our_layer, their_layer, matches, size: linked.size })
+    }
+  }
+
+  passages
+}
+
+fn verified(run: Run, ours: [Symbol], theirs: [Symbol]) -> Match {
+  claim is_true_match(result, ours, theirs)
+
+  our_side = ours[run.ours..run.ours + run.size]
+  their_side = theirs[run.theirs..run.theirs + run.size]
+  if not renaming.verify(our_side, their_side) { panic("the search proposed a false match") }
+  Match { ours: run.ours, theirs: run.theirs, size: run.size, is_renamed: our_side != their_side }
+}

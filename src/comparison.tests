@@ -1,0 +1,68 @@
+import ./samples { compare, edited, filler, original, renamed }
+
+// The kind and size of each passage between two files.
+fn found(ours: Str, theirs: Str) -> List<(Kind, Size)> {
+  compare([("a.c", ours)], [("b.c", theirs)]).passages.map(each => (each.kind(), each.size))
+}
+
+test "a copy is identical, renamed or edited" {
+  expect found(original, original) == [(:identical, 89)]
+  expect found(renamed(), original) == [(:renamed, 89)]
+  expect found(edited(), original) == [(:edited, 89)]
+}
+
+test "a new layout and new comments don't hide a copy" {
+  expect found(original.replace("\n", " /* ours */ "), original) == [(:identical, 89)]
+}
+
+test "a copied comment is found, though its frame and the code around it differ" {
+  words = List.filled_by(70, number => "word{number}")
+  ours = "int a;\n// {words.join("\n// ")}"
+  expect found(ours, "/* {words.join(" ")} */ f();") == [(:identical, 70)]
+}
+
+test "two names that became one aren't a renamed copy" {
+  expect found(original.replace("high", "low"), original).all(((kind, _)) => kind is :edited)
+}
+
+test "prose doesn't match other prose that's as long" {
+  ours = List.filled_by(99, number => "a{number}").join(" ")
+  expect compare([("a.md", ours)], [("b.md", ours.replace("a", "b"))]).passages.is_empty()
+}
+
+test "a match stops at the end of a file, even if the next file carries on" {
+  (head, tail) = (filler(1, 12), filler(2, 11))
+  split = compare([("a.c", head), ("b.c", tail)], [("c.c", head + tail)])
+  expect split.passages.map(each => (split.ours.file_of(each.our_layer).name[..], each.size))
+    == [("a.c", 72), ("b.c", 66)]
+
+  // Each half is too short to show, and they aren't chained either.
+  (first, second) = (filler(1, 9), filler(2, 9))
+  expect compare([("a.c", first), ("b.c", second)], [("c.c", first + second)]).passages.is_empty()
+}
+
+test "there may be no files, or empty ones" {
+  expect compare([], [("a.c", original)]).passages.is_empty()
+  expect found("", "").is_empty()
+}
+
+const vocabulary: List<Text> = ["@a", "@b", "@c", "@d", "if", "(", ")", ";", "0", "+"]
+
+// Each name begins with `prefix`.
+fn program(choices: [u8], prefix: Str) -> Text {
+  choices.map(choice => vocabulary[choice % vocabulary.size].replace("@", prefix)).join(" ")
+}
+
+test "a planted copy is always found" (before: List<u8>, copied: List<u8>, after: List<u8>) {
+  body = copied + [0, 5, 1, 6, 7, 2, 9, 0]
+  ours = "{program(before, "x")} {program(body, "x")} {program(after, "x")}"
+  theirs = "{program(after, "y")} {program(body, "y")}"
+  limits = Thresholds { min_match: 4, min_passage: 8, max_gap: 3, max_copies: each(1, 16) }
+  passages = compare([("a.c", ours)], [("b.c", theirs)], limits).passages
+  for at in 0..body.size {
+    expect passages.any(each => each.matches.any(m => m.ours <= before.size + at < m.ours + m.size))
+    expect passages.any(each => {
+      each.matches.any(m => m.theirs <= after.size + at < m.theirs + m.size)
+    })
+  }
+}

@@ -1,0 +1,46 @@
+// Source text for the tests of several modules.
+import ./comparison { Comparison }
+import ./corpus { Source }
+import ./thresholds { Thresholds }
+
+// This has 89 symbols.
+pub const original = """
+  int find_key(struct page *page, long key) \{
+    int low = 0, high = page->count;
+    while (low < high) \{
+      int middle = low + (high - low) / 2;
+      if (page->keys[middle] < key)
+        low = middle + 1;
+      else
+        high = middle;
+    }
+    stats.searches += 1;
+    return low < page->count ? low : -1;
+  }
+  """
+
+pub fn renamed() -> Text {
+  original.replace("find_key", "seek").replace("low", "lo").replace("middle", "mid")
+}
+
+// A line is added halfway down.
+pub fn edited() -> Text {
+  renamed().replace("    if (page", "    trace(mid);\n    if (page")
+}
+
+// Lines that match no others, unless they have the same `seed`. Each has 6 symbols.
+pub fn filler(seed: Int, lines: Size) -> Text {
+  List.filled_by(lines, line => "put({seed}, {line})\n").join("")
+}
+
+pub fn compare(
+  ours: [(Str, Str)],
+  theirs: [(Str, Str)],
+  limits: Thresholds = Thresholds {},
+) -> Comparison {
+  Comparison.new(sources(ours), sources(theirs), limits)
+}
+
+fn sources(files: [(Str, Str)]) -> List<Source> {
+  files.map(((name, text)) => Source { name, text })
+}
