@@ -1,14 +1,29 @@
 // The passages that two sets of files share. Nothing else is ever drawn or counted, and each match
 // is verified on its way in, so a mistake in the search can't become false evidence.
 import parallel
+import ./boilerplate
 import ./chain
 import ./corpus { Corpus, Source }
 import ./renaming { Symbol }
 import ./search { Index, Run }
+import ./span { Span }
 import ./thresholds { Thresholds }
 
 // `size` symbols, which begin at `ours` in our layer and at `theirs` in theirs.
-pub data Match { ours: Size, theirs: Size, size: Size, is_renamed: Bool }
+pub data Match {
+  ours: Size,
+  theirs: Size,
+  size: Size,
+  is_renamed: Bool,
+  boilerplate: List<Span>,  // by their places in our layer
+}
+
+// `step` counts symbols from the start of the match.
+pub fn Match.is_boilerplate_at(self, step: Size) -> Bool {
+  at = @ours + step
+  @boilerplate.get(@boilerplate.partition_point(part => part.end <= at)) is some(part)
+    and part.has(at)
+}
 
 // A chain of one or more matches between two layers. `size` counts each of its symbols once.
 pub data Passage { our_layer: Size, their_layer: Size, matches: List<Match>, size: Size }
@@ -20,7 +35,14 @@ pub fn Passage.kind(self) -> Kind {
   if only.is_renamed { :renamed } else { :identical }
 }
 
-// The largest passage comes first.
+pub fn Passage.is_boilerplate(self) -> Bool { @weight() == 0 }
+
+// Roughly how many of its symbols aren't boilerplate, since an overlap counts twice here.
+fn Passage.weight(self) -> Int {
+  min(@size, @matches.sum(found => found.size - found.boilerplate.sum(part => part.size())))
+}
+
+// The passage with the most that isn't boilerplate comes first.
 pub type Comparison {
   pub readonly ours: Corpus,
   pub readonly theirs: Corpus,
@@ -62,7 +84,7 @@ pub fn Comparison.new(
 
   var passages = List<Passage>()
   for found in take by_layer { passages.append(found) }
-  passages.sort_by_int(passage => -passage.size)
+  passages.sort_by(passage => (-passage.weight(), -passage.size))
   Comparison { ours, theirs, passages }
 }
 
@@ -82,7 +104,12 @@ fn passages_from(
     our_symbols = ours.layers[our_layer].symbols
     their_symbols = theirs.layers[their_layer].symbols
     for linked in chain.chains(group.map(found => found.run), limits) {
-      matches = linked.runs.map(run => verified(run, our_symbols, their_symbols))
+      matches = linked.runs.map(run => {
+        matched = Span { start: run.ours, end: run.ours + run.size }
+        common_parts = boilerplate.parts(matched, index.common[our_layer], limits)
+        verified(run, our_symbols, their_symbols, common_parts)
+      })
+
       passages.push(Passage { our_layer, their_layer, matches, size: linked.size })
     }
   }
@@ -90,11 +117,17 @@ fn passages_from(
   passages
 }
 
-fn verified(run: Run, ours: [Symbol], theirs: [Symbol]) -> Match {
+fn verified(run: Run, ours: [Symbol], theirs: [Symbol], take common_parts: List<Span>) -> Match {
   claim is_true_match(result, ours, theirs)
 
   our_side = ours[run.ours..run.ours + run.size]
   their_side = theirs[run.theirs..run.theirs + run.size]
   if not renaming.verify(our_side, their_side) { panic("the search proposed a false match") }
-  Match { ours: run.ours, theirs: run.theirs, size: run.size, is_renamed: our_side != their_side }
+  Match {
+    ours: run.ours,
+    theirs: run.theirs,
+    size: run.size,
+    is_renamed: our_side != their_side,
+    boilerplate: common_parts,
+  }
 }

@@ -66,3 +66,18 @@ test "a planted copy is always found" (before: List<u8>, copied: List<u8>, after
     })
   }
 }
+
+test "text in many files is boilerplate, and a copy that follows it isn't" {
+  passages = samples.with_boilerplate(4, 4).passages
+  expect passages.size == 16 and passages[1..].all(each => each.is_boilerplate())
+  expect passages[0].size == 120 + 89 and not passages[0].is_boilerplate()
+  for step in 0..120 + 89 {
+    expect passages[0].matches[0].is_boilerplate_at(step) == (step < 120)
+  }
+}
+
+test "text in fewer files isn't boilerplate, however often they repeat it" {
+  expect not samples.with_boilerplate(4, 3).passages.any(each => each.is_boilerplate())
+  repeated = compare([("a.c", original.repeat(9))], [("b.c", original)]).passages
+  expect repeated.size == 9 and not repeated.any(each => each.is_boilerplate())
+}

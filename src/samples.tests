@@ -44,3 +44,16 @@ pub fn compare(
 fn sources(files: [(Str, Str)]) -> List<Source> {
   files.map(((name, text)) => Source { name, text })
 }
+
+// Each side has this many files that begin alike, and in the first of each a copy follows.
+pub fn with_boilerplate(our_files: Size, their_files: Size) -> Comparison {
+  Comparison.new(
+    List.filled_by(our_files, number => headed("ours/{number}.c", number, renamed())),
+    List.filled_by(their_files, number => headed("theirs/{number}.c", number, original)),
+    Thresholds {},
+  )
+}
+
+fn headed(name: Str, number: Size, body: Str) -> Source {
+  Source { name, text: filler(7, 20) + if number == 0 { body } else { "" } }
+}
