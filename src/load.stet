@@ -1,0 +1,97 @@
+// Reads a set of files. Whatever can't be compared is listed with its reason, since a file that
+// vanished without a word would look like one that had been cleared.
+import io
+import ./corpus { Source }
+
+pub data LeftOut { name: Text, reason: Text }
+
+pub data Loaded { sources: List<Source> = [], left_out: List<LeftOut> = [] }
+
+// Places in a file are kept in 31 bits, and decoding can double its size.
+const max_file_bytes = 1 << 30
+
+const history_folders = [".git", ".hg", ".svn"]
+
+type Loader { loaded: Loaded = Loaded {}, names: Map<(Int, Int), Text> = Map() }
+
+// Each root is a file or a folder. It fails if a root itself can't be read.
+pub fn read_set(roots: [Path]) -> Loaded {
+  var loader = Loader {}
+  for root in roots {
+    stat = io.stat(root) else fail io.error(root, :missing)
+    name = root.display()
+    match stat.kind {
+      :folder => loader.add_folder(root, name.trim_end_chars("/"))
+      :file => loader.add_file(root, name, stat)
+      else => fail io.error(root, :not_file)
+    }
+  }
+
+  loader.loaded
+}
+
+fn is_history(path: Str) -> Bool { history_folders.any(name => "/{path}".ends_with("/{name}")) }
+
+fn Loader.add_folder(edit self, root: Path, root_name: Str) {
+  entries = io.walk(
+    root,
+    enter: below => not is_history(below),
+    on_failure: (below, e) => @leave_out("{root_name}/{below}", reason_for(e)),
+  )
+
+  for entry in entries {
+    name = "{root_name}/{entry.name}"
+    match entry.stat.kind {
+      :file => @add_file(entry.path, name, entry.stat) catch e { @leave_out(name, reason_for(e)) }
+      :folder => if is_history(entry.name) { @leave_out(name, "version history") }
+      :link => @leave_out(name, "a link")
+      else => @leave_out(name, "not a regular file")
+    }
+  }
+}
+
+fn Loader.add_file(edit self, path: Path, name: Str, stat: io.Stat) {
+  // If roots overlap, a file's lines would otherwise be counted twice.
+  identity = (stat.device, stat.inode)
+  if @names.get(identity) is some(first) { return @leave_out(name, "already read as {first}") }
+
+  text = decode(io.read(path, max_bytes: max_file_bytes)) else return @leave_out(name, "binary")
+  @names[identity] = name
+  @loaded.sources.push(Source { name, text })
+}
+
+fn Loader.leave_out(edit self, name: Str, reason: Str) {
+  @loaded.left_out.push(LeftOut { name, reason })
+}
+
+fn reason_for(error: io.Error) -> Text {
+  io.Error { path: "", reason: error.reason }.unquoted().trim_prefix(": ")
+}
+
+// Returns none for a binary file. What isn't Unicode is read as Latin-1, which keeps different
+// bytes different, whatever the real encoding is.
+fn decode(bytes: [u8]) -> Text? {
+  text = match bytes {
+    [0xff, 0xfe, ..] => from_utf16(bytes[2..], 0)
+    [0xfe, 0xff, ..] => from_utf16(bytes[2..], 1)
+    [0xef, 0xbb, 0xbf, ..] => from_bytes(bytes[3..])
+    else => from_bytes(bytes)
+  }
+
+  if text.has('\0') { return none }
+  if text.has('\n') { text } else { text.replace("\r", "\n") }
+}
+
+// `low` is the place of the low byte in each pair.
+fn from_utf16(bytes: [u8], low: Size) -> Text {
+  units =
+    List.filled_by(bytes.size / 2, at => u16(bytes[2 * at + 1 - low]) * 256 + bytes[2 * at + low])
+  Text.from_utf16(units)
+}
+
+fn from_bytes(bytes: [u8]) -> Text {
+  if bytes.utf8() is some(text) { return text }
+  var latin = Text()
+  for byte in bytes { latin.push_char(Char(byte)) }
+  latin
+}

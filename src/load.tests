@@ -1,0 +1,48 @@
+import file_details
+import system { FakeDisk }
+
+with Fs, Disk, FileInfo, FileControl = FakeDisk.new()
+
+fn names(loaded: Loaded) -> List<Text> { loaded.sources.map(source => source.name) }
+
+fn reasons(loaded: Loaded) -> List<Text> {
+  loaded.left_out.map(each => "{each.name}: {each.reason}").sorted()
+}
+
+test "a set is any number of folders and files, and a file that's named twice is read once" {
+  for path in ["db/a.c", "db/sub/b.c", "c.c"] { Fs.write_file(path, "x") }
+  loaded = read_set(["db/", "c.c", "db/sub"])
+  expect names(loaded) == ["db/a.c", "db/sub/b.c", "c.c"]
+  expect reasons(loaded) == ["db/sub/b.c: already read as db/sub/b.c"]
+}
+
+test "all that's left out is listed" {
+  for path in ["db/a.c", "db/.git/HEAD", "db/secret.c", "db/closed/b.c"] {
+    Fs.write_file(path, "x")
+  }
+
+  Fs.write_file("db/a.o", "\x7fELF\0")
+  file_details.make_symlink("a.c", "db/link.c")
+  file_details.chmod("db/secret.c", 0)
+  file_details.chmod("db/closed", 0)
+  loaded = read_set(["db"])
+  expect names(loaded) == ["db/a.c"]
+  expect reasons(loaded) == [
+    "db/.git: version history",
+    "db/a.o: binary",
+    "db/closed: access is denied",
+    "db/link.c: a link",
+    "db/secret.c: access is denied",
+  ]
+}
+
+test "a root that's missing is an error" {
+  expect read_set(["db"]) fails io.Error { reason: :missing, .. }
+}
+
+test "text is read in the usual encodings, and with old line endings" {
+  expect decode([0xef, 0xbb, 0xbf, 0xc3, 0xa9]) == "é"
+  expect decode([0xff, 0xfe, 0xe9, 0]) == "é" and decode([0xfe, 0xff, 0, 0xe9]) == "é"
+  expect decode([0xe9]) == "é"
+  expect decode("a\rb") == "a\nb" and decode("a\r\nb") == "a\r\nb"
+}
