@@ -1,14 +1,66 @@
 // Decides which parts of a match are too common to be evidence of anything.
 import bitset { BitSet }
+import ./corpus { Corpus }
+import ./renaming { Symbol }
 import ./span { Span }
 import ./thresholds { Thresholds }
+import ./windows { Window }
 
-// Returns the parts of `matched` that are boilerplate, in order. `common` has the start of each
-// window of `min_match` symbols that's found in many files.
-pub fn parts(matched: Span, common: BitSet, limits: Thresholds) -> List<Span> {
-  var stretches = List<Span>()
-  for start in matched.start..=matched.end - limits.min_match {
-    if not common.has(start) { continue }
+// Where each common window of `min_match` symbols begins, in one of our layers. Every list of names
+// has the same shape, so a window that was copied with its names is judged as it's written.
+pub data Common { as_written: BitSet = BitSet.new(), in_shape: BitSet = BitSet.new() }
+
+// Judges a window by all the places that it's found in, on our side and on theirs.
+pub fn is_common(
+  here: [Window],
+  ours: Corpus,
+  there: [Window],
+  theirs: Corpus,
+  limits: Thresholds,
+) -> Bool {
+  file_count(here, ours) + file_count(there, theirs) >= limits.boilerplate_files
+    or repeats_at_once(here, limits)
+    or repeats_at_once(there, limits)
+}
+
+fn file_count(found: [Window], side: Corpus) -> Size {
+  var count = 0, last_file = -1
+  for window in found {
+    file = side.layers[window.place.layer].file
+    count += Int(file != last_file)
+    last_file = file
+  }
+
+  count
+}
+
+// A window that overlaps its own copy is filler, such as a row of zeros. Like boilerplate, that
+// matches in many places though nobody copied it.
+fn repeats_at_once(found: [Window], limits: Thresholds) -> Bool {
+  for at in 1..found.size {
+    (earlier, later) = (found[at - 1].place, found[at].place)
+    if earlier.layer == later.layer and later.at - earlier.at < limits.min_match { return true }
+  }
+
+  false
+}
+
+// Returns the parts of a match that are boilerplate, in order. `ours` and `theirs` are its two
+// sides, and `first` is where it begins in our layer.
+pub fn parts(
+  first: Size,
+  ours: [Symbol],
+  theirs: [Symbol],
+  common: Common,
+  limits: Thresholds,
+) -> List<Span> {
+  var stretches = List<Span>(), unchanged = 0
+  for at in 0..ours.size {
+    unchanged = if ours[at] == theirs[at] { unchanged + 1 } else { 0 }
+    start = at + 1 - limits.min_match
+    starts = if unchanged >= limits.min_match { common.as_written } else { common.in_shape }
+    if start < 0 or not starts.has(first + start) { continue }
+
     end = start + limits.min_match
     if edit stretches.last() is some(last) and start <= last.end {
       last.end = end
@@ -18,8 +70,8 @@ pub fn parts(matched: Span, common: BitSet, limits: Thresholds) -> List<Span> {
   }
 
   // What stands next to boilerplate often agrees for a few symbols by chance.
-  if matched.size() - stretches.sum(stretch => stretch.size()) < limits.min_match {
-    return [matched]
+  if ours.size - stretches.sum(stretch => stretch.size()) < limits.min_match {
+    return [Span { start: 0, end: ours.size }]
   }
 
   // Any real copy has some everyday lines, such as the head of a loop, and they're a part of it.

@@ -1,7 +1,7 @@
 // The passages that two sets of files share. Nothing else is ever drawn or counted, and each match
 // is verified on its way in, so a mistake in the search can't become false evidence.
 import parallel
-import ./boilerplate
+import ./boilerplate { Common }
 import ./chain
 import ./corpus { Corpus, Source }
 import ./renaming { Symbol }
@@ -15,14 +15,12 @@ pub data Match {
   theirs: Size,
   size: Size,
   is_renamed: Bool,
-  boilerplate: List<Span>,  // by their places in our layer
+  boilerplate: List<Span>,  // counted from the start of the match
 }
 
-// `step` counts symbols from the start of the match.
 pub fn Match.is_boilerplate_at(self, step: Size) -> Bool {
-  at = @ours + step
-  @boilerplate.get(@boilerplate.partition_point(part => part.end <= at)) is some(part)
-    and part.has(at)
+  @boilerplate.get(@boilerplate.partition_point(part => part.end <= step)) is some(part)
+    and part.has(step)
 }
 
 // A chain of one or more matches between two layers. `size` counts each of its symbols once.
@@ -97,6 +95,7 @@ fn passages_from(
 ) -> List<Passage> {
   claim every passage in result { is_true_passage(passage, ours, theirs) }
 
+  common = index.common[our_layer]
   var runs = index.runs(our_layer), passages = List<Passage>()
   runs.sort_by_int(found => found.their_layer)
   for group in runs.chunks_by(found => found.their_layer) {
@@ -104,12 +103,7 @@ fn passages_from(
     our_symbols = ours.layers[our_layer].symbols
     their_symbols = theirs.layers[their_layer].symbols
     for linked in chain.chains(group.map(found => found.run), limits) {
-      matches = linked.runs.map(run => {
-        matched = Span { start: run.ours, end: run.ours + run.size }
-        common_parts = boilerplate.parts(matched, index.common[our_layer], limits)
-        verified(run, our_symbols, their_symbols, common_parts)
-      })
-
+      matches = linked.runs.map(run => verified(run, our_symbols, their_symbols, common, limits))
       passages.push(Passage { our_layer, their_layer, matches, size: linked.size })
     }
   }
@@ -117,7 +111,13 @@ fn passages_from(
   passages
 }
 
-fn verified(run: Run, ours: [Symbol], theirs: [Symbol], take common_parts: List<Span>) -> Match {
+fn verified(
+  run: Run,
+  ours: [Symbol],
+  theirs: [Symbol],
+  common: Common,
+  limits: Thresholds,
+) -> Match {
   claim is_true_match(result, ours, theirs)
 
   our_side = ours[run.ours..run.ours + run.size]
@@ -128,6 +128,6 @@ fn verified(run: Run, ours: [Symbol], theirs: [Symbol], take common_parts: List<
     theirs: run.theirs,
     size: run.size,
     is_renamed: our_side != their_side,
-    boilerplate: common_parts,
+    boilerplate: boilerplate.parts(run.ours, our_side, their_side, common, limits),
   }
 }

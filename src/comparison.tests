@@ -81,3 +81,14 @@ test "text in fewer files isn't boilerplate, however often they repeat it" {
   repeated = compare([("a.c", original.repeat(9))], [("b.c", original)]).passages
   expect repeated.size == 9 and not repeated.any(each => each.is_boilerplate())
 }
+
+test "filler is dimmed, even in two files" {
+  passages = compare([("a.c", "0, ".repeat(40))], [("b.c", "0, ".repeat(50))]).passages
+  expect not passages.is_empty() and passages.all(each => each.is_boilerplate())
+}
+
+test "a list of names is boilerplate only if the names differ" {
+  list = "enum \{ {List.filled_by(40, number => "a{number}").join(", ")} }"
+  expect not compare([("a.c", list)], [("b.c", list)]).passages[0].is_boilerplate()
+  expect compare([("a.c", list)], [("b.c", list.replace("a", "b"))]).passages[0].is_boilerplate()
+}

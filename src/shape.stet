@@ -27,6 +27,12 @@ pub fn Shape.of(symbols: [Symbol]) -> Shape {
   Shape { back, ahead }
 }
 
+// Treats every symbol as fixed, so that only identical runs match.
+pub fn Shape.exact(symbols: [Symbol]) -> Shape {
+  codes = symbols.map(symbol => 2 * symbol)
+  Shape { back: codes, ahead: codes }
+}
+
 // A use that's more than `reach` symbols away is outside the run, and so doesn't count.
 fn within(code: Code, reach: Int) -> Code {
   if code % 2 == 1 and code / 2 > reach { first_use } else { code }

@@ -1,0 +1,38 @@
+// Brings together the windows of symbols that look alike, by sorting them by their fingerprints.
+import parallel
+import ./shape { Shape }
+
+pub data Place { layer: u32, at: u32 }
+pub data Window { fingerprint: Int, place: Place }
+
+// Calls `visit` with our windows and theirs, for each fingerprint that both sides have. Each
+// side's windows are in the order of their places.
+pub fn each_shared(
+  our_shapes: [Shape],
+  their_shapes: [Shape],
+  size: Size,
+  visit: fn([Window], [Window]),
+) {
+  (all_ours, all_theirs) = (sorted(our_shapes, size), sorted(their_shapes, size))
+  var ours = all_ours[..], theirs = all_theirs[..]
+  while not ours.is_empty() and not theirs.is_empty() {
+    fingerprint = min(ours[0].fingerprint, theirs[0].fingerprint)
+    our_count = ours.find_where(window => window.fingerprint != fingerprint) else ours.size
+    their_count = theirs.find_where(window => window.fingerprint != fingerprint) else theirs.size
+    if our_count > 0 and their_count > 0 { visit(ours[..our_count], theirs[..their_count]) }
+    (ours, theirs) = (ours[our_count..], theirs[their_count..])
+  }
+}
+
+fn sorted(shapes: [Shape], size: Size) -> List<Window> {
+  var windows = List<Window>()
+  for layer, each_shape in shapes {
+    for at, hash in each_shape.fingerprints(size) {
+      place = Place { layer: u32(layer), at: u32(at) }
+      windows.push(Window { fingerprint: Int(hash >> 1), place })
+    }
+  }
+
+  parallel.sort_by_int(edit windows, window => window.fingerprint)
+  windows
+}
