@@ -37,7 +37,7 @@ test "a match stops at the end of a file, even if the next file carries on" {
     == [("a.c", 72), ("b.c", 66)]
 
   // Each half is too short to show, and they aren't chained either.
-  (first, second) = (filler(1, 9), filler(2, 9))
+  (first, second) = (filler(1, 8), filler(2, 8))
   expect compare([("a.c", first), ("b.c", second)], [("c.c", first + second)]).passages.is_empty()
 }
 

@@ -29,7 +29,7 @@ test "a run grows back over crowded text" {
 }
 
 test "a long table of zeros takes only a few runs, which cover it all" {
-  runs = runs_between("0 ".repeat(3000), "0 ".repeat(7000), Thresholds {})
+  runs = runs_between("0 ".repeat(3000), "0 ".repeat(7000), Thresholds { min_passage: 60 })
   expect runs.map(run => (run.ours, run.theirs, run.size))
     == [(0, 0, 3000), (0, 2941, 3000), (0, 5882, 1118)]
 }

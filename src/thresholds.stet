@@ -10,7 +10,7 @@ pub data Thresholds {
   // The shortest match that can be a link in a chain.
   min_match: Positive = 20,
   // What the matches of a chain have to add up to, for it to be shown.
-  min_passage: Positive = 60,
+  min_passage: Positive = 50,
   // The longest edit that a chain can cross.
   max_gap: Gap = 60,
   // Text that's in this many files is boilerplate.
