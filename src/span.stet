@@ -1,6 +1,22 @@
+// Ranges, and places on the plot.
+
 // The lines or symbols from `start` up to but not including `end`.
 pub data Span { start: Size, end: Size } where start <= end
 
 pub fn Span.size(self) -> Size { @end - @start }
 
 pub fn Span.has(self, at: Int) -> Bool { @start <= at < @end }
+
+pub fn Span.overlaps(self, other: Span) -> Bool { @start < other.end and other.start < @end }
+
+// A line on our axis and one on theirs.
+pub data Point { ours: Size, theirs: Size }
+
+// A rectangle of the plot, in lines.
+pub data Area { ours: Span, theirs: Span }
+
+pub fn Area.has(self, point: Point) -> Bool { @ours.has(point.ours) and @theirs.has(point.theirs) }
+
+pub fn Area.overlaps(self, other: Area) -> Bool {
+  @ours.overlaps(other.ours) and @theirs.overlaps(other.theirs)
+}
