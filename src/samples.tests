@@ -57,3 +57,19 @@ pub fn with_boilerplate(our_files: Size, their_files: Size) -> Comparison {
 fn headed(name: Str, number: Size, body: Str) -> Source {
   Source { name, text: filler(7, 20) + if number == 0 { body } else { "" } }
 }
+
+// Two projects that share two passages, in different folders.
+pub fn projects() -> Comparison {
+  compare(
+    [
+      ("db/index/search.c", "{filler(1, 30)}{edited()}\n{filler(2, 30)}"),
+      ("db/index/split.c", filler(3, 40)),
+      ("db/log/write.c", filler(4, 50) + filler(5, 10)),
+    ],
+    [
+      ("lib/btree/find.c", "{filler(6, 5)}{original}\n{filler(7, 20)}"),
+      ("lib/btree/page.c", filler(8, 40)),
+      ("lib/wal.c", filler(5, 10) + filler(9, 70)),
+    ],
+  )
+}
