@@ -1,0 +1,61 @@
+// The styles and the small pieces of drawing that the screens share.
+import extra/tui { Frame, Run, Style }
+import ./axis
+import ./comparison { Comparison, Passage }
+import ./corpus { Corpus }
+import ./picture { Tone }
+import ./span { Span }
+
+pub const plain = Style {}
+pub const strong = Style { bold: true }
+pub const muted = Style { dim: true }
+pub const rule = Style { color: :numbered(240) }
+pub const warning = Style { color: :red, bold: true }
+
+pub table style_of(tone: Tone) -> Style {
+  :identical   => Style { color: :cyan }
+  :renamed     => Style { color: :yellow }
+  :boilerplate => muted
+}
+
+// Cuts the start off a name that's too long, since its end says the most.
+pub fn tail(text: Str, columns: Int) -> Text {
+  var rest = text, width = tui.display_width(text)
+  if width <= columns { return text }
+  while width >= columns and rest.decode_char(0) is some((_, size)) {
+    width -= tui.display_width(rest[..size])
+    rest = rest[size..]
+  }
+
+  if columns > 0 { "…{rest}" } else { "" }
+}
+
+pub fn put_right(edit frame: Frame, end: Int, row: Int, text: Str, style: Style) {
+  frame.put(end - tui.display_width(text), row, text, style)
+}
+
+// Lists keys and what they do, in the bottom row.
+pub fn put_keys(edit frame: Frame, keys: [(Str, Str)]) {
+  var runs = List<Run>()
+  for (key, action) in keys {
+    runs.push(Run { text: key, style: strong })
+    runs.push(Run { text: " {action}  ", style: muted })
+  }
+
+  frame.put_row(0, frame.rows - 1, runs)
+}
+
+// Names some lines of one file, as in db/page.c:10-25.
+pub fn place(side: Corpus, lines: Span) -> Text {
+  file = axis.file_at(side, lines.start)
+  (first, last) = (lines.start - file.first_line + 1, lines.end - file.first_line)
+  if first == last { "{file.name}:{first}" } else { "{file.name}:{first}-{last}" }
+}
+
+pub fn kind_of(all: Comparison, passage: Passage) -> Text {
+  layer = if all.ours.layers[passage.our_layer].kind is :comments { " comments" } else { "" }
+  if passage.is_boilerplate() { "boilerplate" } else { "{passage.kind().name}{layer}" }
+}
+
+expect tail("db/page.c", 9) == "db/page.c" and tail("db/page.c", 7) == "…page.c"
+expect tail("日本語", 4) == "…語" and tail("a", 0) == ""
