@@ -2,12 +2,21 @@
 import extra/tui { Key }
 import ./comparison { Comparison }
 import ./navigator { Navigator }
+import ./reader { Reader }
 import ./streak
 
 // A capital H, J, K or L moves this many times as far.
 const long_step = 8
 
-pub type App { pub readonly all: Comparison, pub readonly navigator: Navigator }
+// The columns that text scrolls sideways at a key.
+const side_step = 8
+
+pub type App {
+  pub readonly all: Comparison,
+  pub readonly navigator: Navigator,
+  // While a passage is open, it's shown in place of the plot.
+  pub readonly reader: Reader? = none,
+}
 
 pub fn App.new(take all: Comparison) -> App {
   navigator = Navigator.new(all)
@@ -31,10 +40,16 @@ table direction(key: Key) -> (Int, Int)? {
   else                 => none
 }
 
-pub fn App.press(edit self, key: Key) {
+// `page_rows` is how much text the screen has room for.
+pub fn App.press(edit self, key: Key, page_rows: Size) {
+  if @reader is none { @press_on_plot(key) } else { @press_in_reader(key, page_rows) }
+}
+
+fn App.press_on_plot(edit self, key: Key) {
   if direction(key) is some((across, down)) { return @navigator.move(@all, across, down) }
   match key {
-    :enter => _ = @navigator.go_in(@all)
+    :enter => if not @navigator.go_in(@all) { @open_selected() }
+    :char(' ') => @open_selected()
     :escape | :backspace => @navigator.go_out(@all)
     :char('+') | :char('=') => @navigator.zoom_in(@all)
     :char('-') => @navigator.zoom_out(@all)
@@ -43,5 +58,33 @@ pub fn App.press(edit self, key: Key) {
     :char('p') => @navigator.step(@all, false)
     :char('b') => @navigator.toggle_boilerplate(@all)
     else => {}
+  }
+}
+
+fn App.open_selected(edit self) {
+  @reader = Reader.open(@all, @all.passages[@navigator.selected else return])
+}
+
+fn App.press_in_reader(edit self, key: Key, page_rows: Size) {
+  edit open = @reader else return
+  if scrolling(key, page_rows) is some((across, down)) { return open.scroll(across, down) }
+  match key {
+    :tab | :char(']') => open.step_match(1)
+    :char('[') => open.step_match(-1)
+    :escape | :backspace => @reader = none
+    :char('n') | :char('p') => {
+      @press_on_plot(key)
+      @open_selected()
+    }
+    else => {}
+  }
+}
+
+// How far a key scrolls text, in columns and rows.
+fn scrolling(key: Key, page_rows: Size) -> (Int, Int)? {
+  match key {
+    :page_up => (0, -page_rows)
+    :page_down | :char(' ') => (0, page_rows)
+    else => direction(key).map(((across, down)) => (across * side_step, down))
   }
 }

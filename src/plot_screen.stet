@@ -48,6 +48,7 @@ pub fn draw(edit frame: Frame, all: Comparison, navigator: Navigator) {
     ("Esc", "out"),
     ("+-", "zoom"),
     ("n p", "passage"),
+    ("Space", "read"),
   ])
 }
 

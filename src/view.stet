@@ -1,7 +1,9 @@
 // Passes keys to the app, and draws the screen that it's on.
 import extra/term_ui as ui
+import extra/tui { Frame }
 import ./app { App }
 import ./plot_screen { Layout }
+import ./reader_screen
 
 const min_columns = 40
 const min_rows = 12
@@ -19,10 +21,15 @@ pub fn show(edit app: App) {
 
     ui.on_event(event => {
       :key(key, :plain) = event else return false
-      app.press(key)
+      app.press(key, reader_screen.text_rows(rows))
       true
     })
 
-    ui.canvas((edit frame) => plot_screen.draw(edit frame, app.all, app.navigator))
+    ui.canvas((edit frame) => draw(edit frame, app))
   })
+}
+
+fn draw(edit frame: Frame, app: App) {
+  if app.reader is some(open) { return reader_screen.draw(edit frame, app.all, open) }
+  plot_screen.draw(edit frame, app.all, app.navigator)
 }

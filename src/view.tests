@@ -1,5 +1,4 @@
 // A Session runs the view with no terminal.
-import extra/tui { Frame }
 import ./comparison { Comparison }
 import ./samples
 
@@ -52,7 +51,35 @@ test "sets that share nothing can be explored too" {
   expect frame_after(all, "n\r+jl-p").text().contains("0 passages in view")
 }
 
-const some_keys = "hjklHJKL+-0npb\r\x7f"
+test "Enter goes from the folders down to the two passages side by side" {
+  screen = squeezed(screen_after("\r\r\r\r"))
+  expect screen.contains("Ours: db/index/search.c:30-44 │ Theirs: lib/btree/find.c:5-18")
+  expect screen.contains("33 ~ while (lo < high) \{ │ 8 ~ while (low < high) \{")
+  expect screen.contains("35 ! trace(mid); │ 36 ~")
+  expect screen.contains("seek ↔ find_key, lo ↔ low, mid ↔ middle")
+  expect screen_after(" ") == screen_after("\r\r\r\r")
+}
+
+test "in a passage, Tab goes round its matches, n goes to the next, and Backspace returns" {
+  expect screen_after(" \t").contains("Match 2 of 2")
+  expect screen_after(each(" \t\t", " ][", " np", " jk")) == screen_after(" ")
+  expect screen_after(" n").contains("60 symbols verified, identical")
+  expect screen_after(" \x7f") == screen_after("")
+}
+
+test "a match far along a line is scrolled into view" {
+  minified = (samples.filler(1, 999) + samples.original).replace("\n", "")
+  all = samples.compare([("a.c", minified)], [("b.c", samples.renamed())])
+  expect frame_after(all, " ").text().contains("! ‹)int find_key(struct page *page›│")
+}
+
+test "a file can't send commands to the terminal" {
+  text = "// \x1b[2J\n{samples.original}"
+  all = samples.compare([("\x1b[2J.c", text)], [("b.c", text)])
+  expect not frame_after(all, each("", " ")).text().contains("\x1b")
+}
+
+const some_keys = "hjklHJKL+-0npb []\t\r\x7f"
 
 test "any keys work on a screen of any size" (choices: List<u8>, columns: u8, rows: u8) {
   keys = choices.first_items(20).map(choice => "{Char(some_keys[choice % some_keys.size])}")
