@@ -28,25 +28,68 @@ pub fn chains(take runs: List<Run>, limits: Thresholds) -> List<Chain> {
       next = links[at].previous
     }
 
-    size = chained_size(backward)
-    if size >= limits.min_passage { found.push(Chain { runs: backward.reversed(), size }) }
+    linked = Chain.of(backward.reversed())
+    if linked.size >= limits.min_passage { found.push(linked) }
   }
 
   found
 }
 
-fn chained_size(backward: [Run]) -> Size {
+fn Chain.of(take runs: List<Run>) -> Chain {
   var size = 0
-  for at, run in backward {
-    size += if backward.get(at + 1) is some(earlier) { gain(earlier, run) } else { run.size }
+  for at, run in runs {
+    size += if at == 0 { run.size } else { gain(runs[at - 1], run) }
   }
 
-  size
+  Chain { runs, size }
+}
+
+// What stands beside a copy often agrees for a few symbols, such as the `int name(` that begins the
+// next function. That would add a line to the count, and make an identical copy look renamed. So
+// each end is cut back to a line break on either side, unless that leaves too little.
+pub fn Chain.trim(edit self, our_lines: [u32], their_lines: [u32], limits: Thresholds) {
+  first = @runs[0]
+  for cut in 0..limits.min_match {
+    if is_line_break(our_lines, first.ours + cut)
+        or is_line_break(their_lines, first.theirs + cut) {
+      @try_replacing(
+        0,
+        Run { ours: first.ours + cut, theirs: first.theirs + cut, size: first.size - cut },
+        limits,
+      )
+      break
+    }
+  }
+
+  last = @runs[@runs.size - 1]
+  for size in reverse last.size - limits.min_match + 1..=last.size {
+    if is_line_break(our_lines, last.ours + size)
+        or is_line_break(their_lines, last.theirs + size) {
+      return @try_replacing(@runs.size - 1, Run { ..last, size }, limits)
+    }
+  }
+}
+
+// Whether there's one just before the symbol at `at`.
+fn is_line_break(lines: [u32], at: Size) -> Bool {
+  at == 0 or at == lines.size or lines[at - 1] != lines[at]
+}
+
+fn Chain.try_replacing(edit self, at: Size, run: Run, limits: Thresholds) {
+  var runs = copy @runs
+  runs[at] = run
+  for later in 1..runs.size {
+    if not can_follow(runs[later - 1], runs[later], limits) { return }
+  }
+
+  shorter = Chain.of(runs)
+  if run.size >= limits.min_match and shorter.size >= limits.min_passage { self = shorter }
 }
 
 // How many symbols `later` adds to a chain that ends with `earlier`.
 fn gain(earlier: Run, later: Run) -> Int {
-  later.size + min(0, min(gaps(earlier, later).0, gaps(earlier, later).1))
+  (our_gap, their_gap) = gaps(earlier, later)
+  later.size + min(0, min(our_gap, their_gap))
 }
 
 // The symbols between two runs, on our side and on theirs. An overlap is negative.

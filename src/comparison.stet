@@ -100,10 +100,12 @@ fn passages_from(
   runs.sort_by_int(found => found.their_layer)
   for group in runs.chunks_by(found => found.their_layer) {
     their_layer = group[0].their_layer
-    our_symbols = ours.layers[our_layer].symbols
-    their_symbols = theirs.layers[their_layer].symbols
-    for linked in chain.chains(group.map(found => found.run), limits) {
-      matches = linked.runs.map(run => verified(run, our_symbols, their_symbols, common, limits))
+    here = ours.layers[our_layer]
+    there = theirs.layers[their_layer]
+    var chains = chain.chains(group.map(found => found.run), limits)
+    for edit linked in chains {
+      linked.trim(here.lines, there.lines, limits)
+      matches = linked.runs.map(run => verified(run, here.symbols, there.symbols, common, limits))
       passages.push(Passage { our_layer, their_layer, matches, size: linked.size })
     }
   }

@@ -92,3 +92,12 @@ test "a list of names is boilerplate only if the names differ" {
   expect not compare([("a.c", list)], [("b.c", list)]).passages[0].is_boilerplate()
   expect compare([("a.c", list)], [("b.c", list.replace("a", "b"))]).passages[0].is_boilerplate()
 }
+
+test "the start of the next function isn't a part of a copy, and doesn't make it renamed" {
+  (ours, theirs) = ("f(1);\n{original}\nint a(int", "g();\n{original}\nint b(void")
+  expect found(ours, theirs) == [(:identical, 89)]
+}
+
+test "a copy is still found if it takes its ragged ends to be long enough" {
+  expect found("1 + 2\n{filler(1, 8)}3 4", "0 + 2\n{filler(1, 8)}3 5") == [(:identical, 50)]
+}

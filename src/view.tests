@@ -17,12 +17,12 @@ fn squeezed(text: Str) -> Text { text.words().list().join(" ") }
 test "it opens on both whole sets, with the largest passage selected" {
   screen = squeezed(screen_after(""))
 
-  // The copies have 22 lines. One agrees for a symbol or two of the lines before and after it, and
-  // for the semicolon of the line that we added.
-  expect screen.contains("Ours → db/ 25 of 173 lines shared")
-  expect screen.contains("Theirs ↓ lib/ 24 of 157 lines shared")
+  // The copies have 22 lines. The line that we added has a semicolon that matches, so it counts
+  // too.
+  expect screen.contains("Ours → db/ 23 of 173 lines shared")
+  expect screen.contains("Theirs ↓ lib/ 22 of 157 lines shared")
   expect screen.contains("2 passages in view")
-  expect screen.contains("> 92 symbols edited")
+  expect screen.contains("> 89 symbols edited")
 }
 
 test "the titles and counts follow the zoom" {
@@ -53,7 +53,7 @@ test "sets that share nothing can be explored too" {
 
 test "Enter goes from the folders down to the two passages side by side" {
   screen = squeezed(screen_after("\r\r\r\r"))
-  expect screen.contains("Ours: db/index/search.c:30-44 │ Theirs: lib/btree/find.c:5-18")
+  expect screen.contains("Ours: db/index/search.c:31-43 │ Theirs: lib/btree/find.c:6-17")
   expect screen.contains("33 ~ while (lo < high) \{ │ 8 ~ while (low < high) \{")
   expect screen.contains("35 ! trace(mid); │ 36 ~")
   expect screen.contains("seek ↔ find_key, lo ↔ low, mid ↔ middle")
