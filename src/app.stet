@@ -1,7 +1,9 @@
 // The viewer's state, and what each key does to it.
 import extra/tui { Key }
 import ./comparison { Comparison }
+import ./load { LeftOut }
 import ./navigator { Navigator }
+import ./page { Page }
 import ./reader { Reader }
 import ./streak
 
@@ -13,14 +15,16 @@ const side_step = 8
 
 pub type App {
   pub readonly all: Comparison,
+  pub readonly left_out: List<LeftOut>,
   pub readonly navigator: Navigator,
-  // While a passage is open, it's shown in place of the plot.
+  // While a passage is open it hides the plot, and a page hides both.
   pub readonly reader: Reader? = none,
+  pub readonly page: Page? = none,
 }
 
-pub fn App.new(take all: Comparison) -> App {
+pub fn App.new(take all: Comparison, take left_out: List<LeftOut> = []) -> App {
   navigator = Navigator.new(all)
-  App { all, navigator }
+  App { all, left_out, navigator }
 }
 
 pub fn App.resize_plot(edit self, columns: Size, rows: Size) {
@@ -42,7 +46,19 @@ table direction(key: Key) -> (Int, Int)? {
 
 // `page_rows` is how much text the screen has room for.
 pub fn App.press(edit self, key: Key, page_rows: Size) {
-  if @reader is none { @press_on_plot(key) } else { @press_in_reader(key, page_rows) }
+  match key {
+    _ if @page is not none => @press_on_page(key, page_rows)
+    :char('?') => @page = page.help()
+    :char('s') => @page = page.left_out(@left_out)
+    _ if @reader is not none => @press_in_reader(key, page_rows)
+    else => @press_on_plot(key)
+  }
+}
+
+fn App.press_on_page(edit self, key: Key, page_rows: Size) {
+  edit shown = @page else return
+  if scrolling(key, page_rows) is some((across, down)) { return shown.scroll(across, down) }
+  if key is :escape | :backspace | :enter | :char('?' | 's' | 'r') { @page = none }
 }
 
 fn App.press_on_plot(edit self, key: Key) {
@@ -71,6 +87,7 @@ fn App.press_in_reader(edit self, key: Key, page_rows: Size) {
   match key {
     :tab | :char(']') => open.step_match(1)
     :char('[') => open.step_match(-1)
+    :char('r') => @page = page.renaming(open.evidence.renamings(open.current()))
     :escape | :backspace => @reader = none
     :char('n') | :char('p') => {
       @press_on_plot(key)

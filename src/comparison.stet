@@ -69,6 +69,19 @@ spec fn is_true_match(found: Match, ours: [Symbol], theirs: [Symbol]) -> Bool {
   renaming.is_renaming(our_side, their_side) and found.is_renamed == (our_side != their_side)
 }
 
+// Each match has a renaming of its own. This says whether one would do for them all.
+pub fn Comparison.has_one_renaming(self, passage: Passage) -> Bool {
+  var ours = List<Symbol>(), theirs = List<Symbol>()
+  for found in passage.matches {
+    ours.extend(@ours.layers[passage.our_layer].symbols[found.ours..found.ours + found.size])
+    theirs.extend(
+      @theirs.layers[passage.their_layer].symbols[found.theirs..found.theirs + found.size]
+    )
+  }
+
+  renaming.verify(ours, theirs)
+}
+
 pub fn Comparison.new(
   take our_sources: List<Source>,
   take their_sources: List<Source>,

@@ -35,7 +35,7 @@ pub fn put_right(edit frame: Frame, end: Int, row: Int, text: Str, style: Style)
 }
 
 // Lists keys and what they do, in the bottom row.
-pub fn put_keys(edit frame: Frame, keys: [(Str, Str)]) {
+pub fn put_keys(edit frame: Frame, keys: [(Text, Text)]) {
   var runs = List<Run>()
   for (key, action) in keys {
     runs.push(Run { text: key, style: strong })

@@ -61,7 +61,10 @@ fn prepare(options: Options) -> App {
     max_copies: options.max_copies,
   }
 
-  App.new(Comparison.new(take ours.sources, take theirs.sources, limits))
+  App.new(
+    Comparison.new(take ours.sources, take theirs.sources, limits),
+    ours.left_out + theirs.left_out,
+  )
 }
 
 // Takes over the terminal, runs the view until it ends, and then puts the terminal back.

@@ -37,6 +37,18 @@ test "an option changes what's found" {
   expect main() == 0 and Stdout.out.contains("0 of 12 lines shared")
 }
 
+test "the plot says that files were left out, and s lists them" {
+  run_as_written()
+  Env.arguments = ["db", "lib", "pictures"]
+  Stdin.after(1s, "s")
+  Stdin.after(2s, "q")
+  expect main() == 0
+  expect Stdout.out.contains("1 left out: press s")
+
+  // Only the cells that change are sent, so the blank between these two may not be.
+  expect Stdout.out.contains("pictures/a.png:") and Stdout.out.contains("binary")
+}
+
 test "Ctrl-C isn't a success" {
   run_as_written()
   Stdin.after(1s, "\x03")

@@ -15,6 +15,17 @@ const plot_top = 4
 
 const selection_background: tui.Color = :numbered(237)
 
+const keys: List<(Text, Text)> = [
+  ("q", "quit"),
+  ("?", "help"),
+  ("↑↓←→", "move"),
+  ("Enter", "in"),
+  ("Esc", "out"),
+  ("+-", "zoom"),
+  ("n p", "passage"),
+  ("Space", "read"),
+]
+
 pub data Layout { left: Size, columns: Size, rows: Size, list_rows: Size }
 
 // The screen has to be at least 40 by 12.
@@ -25,7 +36,7 @@ pub fn Layout.of(columns: Size, rows: Size) -> Layout {
   Layout { left, columns: columns - left - 1, rows: rows - plot_top - list_rows - 3, list_rows }
 }
 
-pub fn draw(edit frame: Frame, all: Comparison, navigator: Navigator) {
+pub fn draw(edit frame: Frame, all: Comparison, navigator: Navigator, left_out_count: Size) {
   layout = Layout.of(frame.columns, frame.rows)
   area = navigator.area()
   put_counts(edit frame, 0, "Ours →", axis.title(all.ours, area.ours), navigator.picture.ours)
@@ -37,19 +48,16 @@ pub fn draw(edit frame: Frame, all: Comparison, navigator: Navigator) {
     navigator.picture.theirs,
   )
   put_axes(edit frame, layout, all, navigator)
+  if left_out_count > 0 {
+    notice = " {left_out_count.with_commas()} left out: press s "
+    drawing.put_right(edit frame, frame.columns - 2, plot_top - 1, notice, plain)
+  }
+
   put_dots(edit frame, layout, navigator)
   put_legend(edit frame, plot_top + layout.rows, navigator.shows_boilerplate)
   put_cursor_place(edit frame, plot_top + layout.rows + 1, all, navigator)
   put_list(edit frame, plot_top + layout.rows + 2, layout.list_rows, all, navigator)
-  drawing.put_keys(edit frame, [
-    ("q", "quit"),
-    ("↑↓←→", "move"),
-    ("Enter", "in"),
-    ("Esc", "out"),
-    ("+-", "zoom"),
-    ("n p", "passage"),
-    ("Space", "read"),
-  ])
+  drawing.put_keys(edit frame, keys)
 }
 
 fn put_counts(edit frame: Frame, row: Size, side: Str, title: Str, tally: Tally) {

@@ -12,6 +12,7 @@ const max_indent = 24
 pub type Reader {
   pub readonly passage: Passage,
   pub readonly evidence: Evidence,
+  pub readonly has_one_renaming: Bool,
   // The match whose renaming is shown.
   pub readonly match_number: Size = 0,
   pub readonly top: Size = 0,
@@ -21,7 +22,12 @@ pub type Reader {
 }
 
 pub fn Reader.open(all: Comparison, passage: Passage) -> Reader {
-  var reader = Reader { passage, evidence: Evidence.of(all, passage) }
+  var reader = Reader {
+    passage,
+    evidence: Evidence.of(all, passage),
+    has_one_renaming: all.has_one_renaming(passage),
+  }
+
   reader.show_match(0)
   reader
 }

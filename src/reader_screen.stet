@@ -12,6 +12,16 @@ import ./streak
 const text_top = 2
 const bottom_rows = 4
 
+const keys: List<(Text, Text)> = [
+  ("q", "quit"),
+  ("?", "help"),
+  ("Esc", "plot"),
+  ("↑↓←→", "scroll"),
+  ("Tab", "match"),
+  ("r", "names"),
+  ("n p", "passage"),
+]
+
 fn style_of(fate: Fate) -> Style {
   match fate {
     :boilerplate => drawing.style_of(:boilerplate)
@@ -28,6 +38,7 @@ pub fn draw(edit frame: Frame, all: Comparison, open: Reader) {
   size = passage.size.with_noun("symbol", "symbols")
   matches = passage.matches.size.with_noun("match", "matches")
   frame.put(0, 0, "Passage: {drawing.kind_of(all, passage)}, {size} in {matches}", strong)
+  if not open.has_one_renaming { frame.append(", whose renamings disagree", drawing.warning) }
 
   (width, height) = ((frame.columns - 1) / 2, text_rows(frame.rows))
   bounds = streak.bounds(all, passage)
@@ -65,13 +76,7 @@ pub fn draw(edit frame: Frame, all: Comparison, open: Reader) {
   for row in 1..text_top + height { frame.put(width, row, "│", rule) }
   put_legend(edit frame, text_top + height)
   put_match(edit frame, text_top + height + 1, open)
-  drawing.put_keys(edit frame, [
-    ("q", "quit"),
-    ("Esc", "plot"),
-    ("↑↓←→", "scroll"),
-    ("Tab", "match"),
-    ("n p", "passage"),
-  ])
+  drawing.put_keys(edit frame, keys)
 }
 
 fn heading(side: Str, place: Str, width: Size) -> Text {

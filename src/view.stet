@@ -30,6 +30,7 @@ pub fn show(edit app: App) {
 }
 
 fn draw(edit frame: Frame, app: App) {
+  if app.page is some(shown) { return shown.draw(edit frame) }
   if app.reader is some(open) { return reader_screen.draw(edit frame, app.all, open) }
-  plot_screen.draw(edit frame, app.all, app.navigator)
+  plot_screen.draw(edit frame, app.all, app.navigator, app.left_out.size)
 }

@@ -67,6 +67,16 @@ test "in a passage, Tab goes round its matches, n goes to the next, and Backspac
   expect screen_after(" \x7f") == screen_after("")
 }
 
+test "a chain says so if its matches don't agree on one renaming" {
+  ours = samples.renamed().replace("? lo :", "? high :")
+  all = samples.compare(
+    [("a.c", ours + samples.filler(1, 5))],
+    [("b.c", samples.original + samples.filler(1, 5))],
+  )
+  expect frame_after(all, " ").text().contains("matches, whose renamings disagree")
+  expect not screen_after(" ").contains("disagree")
+}
+
 test "a match far along a line is scrolled into view" {
   minified = (samples.filler(1, 999) + samples.original).replace("\n", "")
   all = samples.compare([("a.c", minified)], [("b.c", samples.renamed())])
@@ -79,7 +89,14 @@ test "a file can't send commands to the terminal" {
   expect not frame_after(all, each("", " ")).text().contains("\x1b")
 }
 
-const some_keys = "hjklHJKL+-0npb []\t\r\x7f"
+test "the help and the list of names open over a screen, and close back to it" {
+  expect screen_after("?").contains("zoom in: folders")
+  expect screen_after("? ").contains("who copied whom")
+  expect screen_after(" r").contains("3 names differ")
+  expect screen_after(" r\x7f?\x7f") == screen_after(" ")
+}
+
+const some_keys = "hjklHJKL+-0npbrs? []\t\r\x7f"
 
 test "any keys work on a screen of any size" (choices: List<u8>, columns: u8, rows: u8) {
   keys = choices.first_items(20).map(choice => "{Char(some_keys[choice % some_keys.size])}")
