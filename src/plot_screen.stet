@@ -183,13 +183,16 @@ fn put_cursor_place(edit frame: Frame, row: Size, all: Comparison, navigator: Na
 // Shows the page of the list that has the selected passage.
 fn put_list(edit frame: Frame, top: Size, rows: Size, all: Comparison, navigator: Navigator) {
   first = (navigator.position() else 0) / rows * rows
-  for offset, number in navigator.picture.passages[first..].first_items(rows) {
+  shown = navigator.picture.passages[first..].first_items(rows)
+  kind_width =
+    shown.map(number => drawing.kind_of(all, all.passages[number]).size).max() else return
+  for offset, number in shown {
     passage = all.passages[number]
     is_selected = navigator.selected == number
     style = Style { dim: passage.is_boilerplate(), reverse: is_selected }
     mark = if is_selected { ">" } else { " " }
     size = passage.size.with_noun("symbol", "symbols").pad_start(15)
-    summary = "{mark}{size} {drawing.kind_of(all, passage).pad_end(18)} "
+    summary = "{mark}{size} {drawing.kind_of(all, passage).pad_end(kind_width)}  "
     frame.put(0, top + offset, summary.pad_end(frame.columns), style)
 
     bounds = streak.bounds(all, passage)
