@@ -1,41 +1,82 @@
-// Types into the built program, PROGRAM, on a terminal of its own, and checks what it draws.
+// Runs the built program, PROGRAM, on a terminal of its own. Each set has a million lines, and one
+// edited copy is hidden among them.
 import exec
 import io
 import net
+import random
 import settings
 import tasks
 import extra/tui
 
+const folders = 20
+const files_in_folder = 50
+const lines_in_file = 1000
+
+// Returns statements that no other seed's are like. Each name begins with `prefix`.
+fn statements(seed: Int, prefix: Str, count: Size) -> Text {
+  var rng = random.new(u64(seed)), text = ""
+  for _ in 0..count {
+    text.add("{prefix}{rng.below(9)} = {prefix}{rng.below(9)} + {rng.below(10_000)};\n")
+  }
+
+  text
+}
+
+// Every file has this one line as its licence.
+fn licence() -> Text {
+  "// {List.filled_by(60, number => "term{number}").join(" ")}\n"
+}
+
+fn write_set(root: Path, first_seed: Int, planted: Str) {
+  for folder in 0..folders {
+    io.make_folders("{root}/part{folder}", durable: false)
+    for file in 0..files_in_folder {
+      seed = first_seed + folder * files_in_folder + file
+      extra = if folder == 7 and file == 30 { planted } else { "" }
+      text = licence() + extra + statements(seed, "v", lines_in_file - 1 - extra.count("\n"))
+      io.save("{root}/part{folder}/file{file}.c", text, durable: false)
+    }
+  }
+}
+
 // Plays the program's output on `screen`, which is a terminal emulator, until that shows `text`.
 fn wait_for(terminal: net.Conn, edit screen: tui.Pane, text: Str) {
   while not screen.frame(0).text().contains(text) {
-    output = tasks.limit_waits(10s, () => terminal.next()) catch _ { none }
+    output = tasks.limit_waits(60s, () => terminal.next()) catch _ { none }
     _ = screen.push(output else panic("it didn't show {text}, but {screen.frame(0).text()}"))
   }
 }
 
-fn statements(name: Str) -> Text {
-  List.filled_by(20, number => "{name} = {name} + {number};\n").join("")
-}
-
 fn main() {
+  write_set("ours", 1000, "{statements(1, "new", 20)}trace()\n{statements(2, "new", 20)}")
+  write_set("theirs", 2000, statements(1, "old", 20) + statements(2, "old", 20))
+
   program = settings.program("PROGRAM") else panic("PROGRAM isn't set")
   options = exec.Start {
     input: :terminal,
     output: :terminal,
-    rows: 24,
-    columns: 80,
+    rows: 30,
+    columns: 100,
     input_permit: exec.any_input(),
   }
 
-  io.save("ours.c", statements("total"))
-  io.save("theirs.c", statements("sum"))
-  :started(child) = exec.start("{program} ours.c theirs.c", options) else panic("it didn't start")
+  :started(child) = exec.start("{program} ours theirs", options) else panic("it didn't start")
   terminal = Exec.stream(child, :input) else panic("it has no terminal")
-  var screen = tui.Pane.new(80, 24, 0)
-  wait_for(terminal, edit screen, "120 symbols renamed")
-  terminal.add("+".bytes)
-  wait_for(terminal, edit screen, "10 of 10 lines shared")
+  var screen = tui.Pane.new(100, 30, 0)
+  wait_for(terminal, edit screen, "40 of 1,000,000 lines shared + 1,000 boilerplate")
+  for (key, text) in [
+    ("b", "1 passage in view"),
+    ("\r", "40 of 50,000 lines shared"),
+    ("\r", "40 of 1,000 lines shared"),
+    ("\r", "40 of 41 lines shared"),
+    ("\r", "Ours: ours/part7/file30.c:2-42"),
+    ("\t", "22 ! trace()"),
+    ("r", "new0 ↔ old0"),
+  ] {
+    terminal.add(key.bytes)
+    wait_for(terminal, edit screen, text)
+  }
+
   terminal.add("q".bytes)
 
   // Read to the end, since it can't end while the terminal's buffer is full.
