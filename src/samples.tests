@@ -1,6 +1,9 @@
 // Source text for the tests of several modules.
 import ./comparison { Comparison }
 import ./corpus { Source }
+import ./drawing
+import ./picture { Grid, Picture }
+import ./streak
 import ./thresholds { Thresholds }
 
 // This has 89 symbols.
@@ -28,6 +31,19 @@ pub fn edited() -> Text {
   renamed().replace("    if (page", "    trace(mid);\n    if (page")
 }
 
+// This has 58 symbols.
+pub const mix = """
+  static int mix(int value, int seed) \{
+      value ^= seed;
+      value ^= value >> 16;
+      value *= 0x85ebca6b;
+      value ^= value >> 13;
+      value *= 0xc2b2ae35;
+      value ^= value >> 16;
+      return value + seed * 31;
+  }
+  """
+
 // Lines that match no others, unless they have the same `seed`. Each has 6 symbols.
 pub fn filler(seed: Int, lines: Size) -> Text {
   List.filled_by(lines, line => "put({seed}, {line})\n").join("")
@@ -43,6 +59,23 @@ pub fn compare(
 
 fn sources(files: [(Str, Str)]) -> List<Source> {
   files.map(((name, text)) => Source { name, text })
+}
+
+// Each passage, much as the plot lists it.
+pub fn listed(all: Comparison) -> List<Text> {
+  all.passages.map(passage => {
+    bounds = streak.bounds(all, passage)
+    (ours, theirs) =
+      (drawing.place(all.ours, bounds.ours), drawing.place(all.theirs, bounds.theirs))
+    "{passage.size} {drawing.kind_of(all, passage)} {ours} {theirs}"
+  })
+}
+
+// The lines of each side, as shared+boilerplate/all.
+pub fn counted(all: Comparison) -> Text {
+  whole = Picture.new(all, Grid { area: streak.whole_plot(all), columns: 1, rows: 1 }, true)
+  sides = [whole.ours, whole.theirs]
+  sides.map(side => "{side.shared}+{side.boilerplate}/{side.marks.size}").join(" ")
 }
 
 // Each side has this many files that begin alike, and in the first of each a copy follows.
