@@ -1,6 +1,7 @@
 // Decides which parts of a match are too common to be evidence of anything.
 import bitset { BitSet }
 import ./corpus { Corpus }
+import ./lexer { LayerKind }
 import ./renaming { Symbol }
 import ./span { Span }
 import ./thresholds { Thresholds }
@@ -43,6 +44,40 @@ fn repeats_at_once(found: [Window], limits: Thresholds) -> Bool {
   }
 
   false
+}
+
+// A window that crosses a comment is a different one in each layer, so each has seen only some of
+// the files that hold it. This makes text that's common in one layer common in the others.
+pub fn share_between_layers(edit common: [Common], ours: Corpus, limits: Thresholds) {
+  size = limits.min_match
+  for file in 0..ours.files.size {
+    whole = corpus.layer_of(file, :verbatim)
+    var verbatim = copy common[whole].as_written, usual = BitSet.new(), rare = BitSet.new()
+    for kind in [LayerKind.code, LayerKind.comments] {
+      layer = corpus.layer_of(file, kind)
+      positions = ours.layers[layer].positions
+      edit starts = common[layer].as_written
+      var usual_until = 0
+      for at, position in positions {
+        if verbatim.has(position) and positions.get(at + size - 1) is some(last) {
+          end = last + 2 - size
+          if verbatim.count_in(position, end) == end - position { starts.add(at) }
+        }
+
+        if starts.has(at) { usual_until = at + size }
+        if at < usual_until { usual.add(position) } else { rare.add(position) }
+      }
+    }
+
+    // A comment's punctuation is in neither set, and goes with the words around it.
+    for at in 0..=ours.layers[whole].symbols.size - size {
+      if rare.count_in(at, at + size) == 0 and usual.count_in(at, at + size) > 0 {
+        verbatim.add(at)
+      }
+    }
+
+    common[whole].as_written = verbatim
+  }
 }
 
 // Returns the parts of a match that are boilerplate, in order. `ours` and `theirs` are its two

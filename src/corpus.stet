@@ -9,11 +9,18 @@ pub data Source { name: Text, text: Text }
 // A set's files are laid end to end along its axis, and this one begins at `first_line`.
 pub data File { name: Text, text: Text, first_line: Size, line_count: Size }
 
-// The code of one file, or its comments. A match is a part of one layer on each side, which is why
-// it can't run into another file. `lines` has each symbol's line on the axis.
-pub data Layer { file: Size, kind: LayerKind, symbols: List<Symbol>, lines: List<u32> }
+// The code of one file, its comments or all of it. A match is a part of one layer on each side,
+// which is why it can't run into another file.
+pub data Layer {
+  file: Size,
+  kind: LayerKind,
+  symbols: List<Symbol>,
+  lines: List<u32>,      // each symbol's line on the axis
+  positions: List<u32>,  // where each symbol is in the file's verbatim layer
+}
 
-// The files are sorted by name, which keeps each folder's files together.
+// The files are sorted by name, which keeps each folder's files together. Each has a layer of each
+// kind, in turn.
 pub data Corpus { files: List<File> = [], layers: List<Layer> = [], line_count: Size = 0 }
 
 // Returns our corpus and theirs, which number their symbols alike.
@@ -32,21 +39,29 @@ fn build(take sources: List<Source>, edit spellings: Map<Text, Size>) -> Corpus 
 fn Corpus.add(edit self, take source: Source, edit spellings: Map<Text, Size>) {
   Source { name, text } = take source
   tokens = lexer.split(text, language.of_file(name))
-  for kind in LayerKind.all {
-    var layer = Layer { file: @files.size, kind, symbols: [], lines: [] }
-    for token in tokens.layer(kind) {
-      unused = spellings.size
-      spelling = spellings.get_or_insert(text[token.start..token.end], unused)
-      layer.symbols.push(renaming.symbol_for(spelling, token.is_name))
-      layer.lines.push(u32(@line_count + token.line))
-    }
+  var spelled = List<Size>()
+  for token in tokens.verbatim {
+    unused = spellings.size
+    spelled.push(spellings.get_or_insert(text[token.start..token.end], unused))
+  }
 
-    @layers.push(layer)
+  for kind in LayerKind.all {
+    held = tokens.layer(kind)
+    @layers.push(Layer {
+      file: @files.size,
+      kind,
+      symbols: held.map(token => renaming.symbol_for(spelled[token.position], token.is_name)),
+      lines: held.map(token => u32(@line_count + token.line)),
+      positions: held.map(token => token.position),
+    })
   }
 
   line_count = text.count("\n") + Int(not text.is_empty() and not text.ends_with("\n"))
   @files.push(File { name, text, first_line: @line_count, line_count })
   @line_count += line_count
 }
+
+// The number of one of a file's layers.
+pub fn layer_of(file: Size, kind: LayerKind) -> Size { file * LayerKind.all.size + Int(kind) }
 
 pub fn Corpus.file_of(self, layer: Size) -> read File { @files[@layers[layer].file] }

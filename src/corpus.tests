@@ -11,8 +11,10 @@ test "files are laid end to end in the order of their names" {
   expect ours.files.map(file => "{file.name} {file.first_line}+{file.line_count}")
     == ["a.c 0+1", "a/empty.c 1+0", "b.c 1+3"]
   expect ours.line_count == 4
-  expect ours.layers[4].lines == [1, 3] and ours.layers[5].lines == [3]
-  expect ours.file_of(5).name == "b.c"
+  (code, comments) = (layer_of(2, :code), layer_of(2, :comments))
+  expect ours.layers[code].lines == [1, 3] and ours.layers[comments].lines == [3]
+  expect ours.layers[code].positions == [0, 1] and ours.layers[comments].positions == [4]
+  expect ours.file_of(comments).name == "b.c"
 }
 
 test "both sets have the same symbol for a word, unless it's a name in only one place" {

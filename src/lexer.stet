@@ -1,17 +1,23 @@
 // Breaks a file into words and symbols. It accepts any text, since a file needn't compile.
 import ./language { Enclosure, Language }
 
-// A word, or one punctuation mark. It lies within one line, and lines count from 0.
-pub data Token { start: u32, end: u32, line: u32, is_name: Bool }
+// A word, or one punctuation mark. It lies within one line, and lines count from 0. `position`
+// counts the file's tokens that come before it, in code and comments alike.
+pub data Token { start: u32, end: u32, line: u32, position: u32, is_name: Bool }
 
-// Code and comments are compared apart, so that changing the comments can't hide copied code.
-pub type LayerKind = code | comments
+// Code and comments are compared apart, so that changing the comments can't hide copied code. The
+// verbatim layer has every token and no names, so it's the same whatever the file is called.
+pub type LayerKind = code | comments | verbatim
 
-// A comment's punctuation is left out, since it's mostly the frame that's drawn around the words.
-pub data Tokens { code: List<Token> = [], comments: List<Token> = [] }
+// `comments` has no punctuation, since that's mostly the frame that's drawn around the words.
+pub data Tokens { code: List<Token> = [], comments: List<Token> = [], verbatim: List<Token> = [] }
 
 pub fn Tokens.layer(self, kind: LayerKind) -> [Token] {
-  if kind is :code { @code } else { @comments }
+  match kind {
+    :code => @code
+    :comments => @comments
+    :verbatim => @verbatim
+  }
 }
 
 // Every byte of a character beyond ASCII is here, so no token ends inside a character.
@@ -49,7 +55,9 @@ fn Lexer.step(edit self, context: Context) {
   while is_word and @at < @text.size and is_word_byte(@text[@at]) { @at += 1 }
 
   is_name = is_word and context is :code and @language.is_name(@text[start..@at])
-  token = Token { start: u32(start), end: u32(@at), line: @line, is_name }
+  position = u32(@tokens.verbatim.size)
+  token = Token { start: u32(start), end: u32(@at), line: @line, position, is_name }
+  @tokens.verbatim.push(Token { ..token, is_name: false })
   if context is not :comment {
     @tokens.code.push(token)
   } else if is_word {

@@ -77,3 +77,12 @@ test "every word is in one token, which knows its line" (choices: List<u8>) {
     expect if is_word_byte(byte) { holders == 1 } else { holders <= 1 }
   }
 }
+
+test "the verbatim layer is the same in every language" (choices: List<u8>) {
+  text = choices.map(choice => pieces[choice % pieces.size]).join("")
+  tokens = split(text, language.of_file(each("a.c", "a.py", "a.go", "a.rs", "a.sql")))
+  expect tokens.verbatim == split(text, language.of_file("a.txt")).code
+  for token in tokens.code + tokens.comments {
+    expect tokens.verbatim[token.position].start == token.start
+  }
+}

@@ -6,6 +6,8 @@ pub type Symbol = u32
 
 pub fn symbol_for(spelling: Size, is_name: Bool) -> Symbol { u32(spelling * 2 + Int(is_name)) }
 
+pub fn spelling(symbol: Symbol) -> Size { symbol / 2 }
+
 pub fn is_name(symbol: Symbol) -> Bool { symbol % 2 == 1 }
 
 // The runs are the same apart from names, and two places hold one name on our side exactly when

@@ -3,6 +3,7 @@
 import parallel
 import ./boilerplate { Common }
 import ./corpus { Corpus }
+import ./lexer { LayerKind }
 import ./renaming { Symbol }
 import ./shape { Shape }
 import ./thresholds { Thresholds }
@@ -28,8 +29,8 @@ pub type Index {
 pub fn Index.new(ours: Corpus, theirs: Corpus, limits: Thresholds) -> Index {
   var common = List.filled(ours.layers.size, Common {})
   windows.each_shared(
-    shapes(ours, Shape.exact),
-    shapes(theirs, Shape.exact),
+    shapes(ours, LayerKind.all, Shape.exact),
+    shapes(theirs, LayerKind.all, Shape.exact),
     limits.min_match,
     (here, there) => {
       if boilerplate.is_common(here, ours, there, theirs, limits) {
@@ -38,7 +39,10 @@ pub fn Index.new(ours: Corpus, theirs: Corpus, limits: Thresholds) -> Index {
     },
   )
 
-  (our_shapes, their_shapes) = (shapes(ours, Shape.of), shapes(theirs, Shape.of))
+  boilerplate.share_between_layers(edit common, ours, limits)
+
+  our_shapes = shapes(ours, [:code, :comments], Shape.of)
+  their_shapes = shapes(theirs, [:code, :comments], Shape.of)
   var seeds = List.filled(ours.layers.size, List<Seed>()), partners = List<Place>()
 
   // A long window is a passage by itself, so each one that has a partner gets a seed.
@@ -62,8 +66,12 @@ pub fn Index.new(ours: Corpus, theirs: Corpus, limits: Thresholds) -> Index {
   Index { our_shapes, their_shapes, partners, seeds, common }
 }
 
-fn shapes(side: Corpus, shape_of: pure fn([Symbol]) -> Shape) -> List<Shape> {
-  parallel.map(side.layers, layer => shape_of(layer.symbols))
+// A layer of any other kind is left empty.
+fn shapes(side: Corpus, kinds: [LayerKind], shape_of: pure fn([Symbol]) -> Shape) -> List<Shape> {
+  parallel.map(
+    side.layers,
+    layer => shape_of(if kinds.has(layer.kind) { layer.symbols } else { [] }),
+  )
 }
 
 // Pairs each of our windows with each of theirs. In a crowd it pairs them off in order instead,

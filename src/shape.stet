@@ -27,9 +27,9 @@ pub fn Shape.of(symbols: [Symbol]) -> Shape {
   Shape { back, ahead }
 }
 
-// Treats every symbol as fixed, so that only identical runs match.
+// Treats every symbol as fixed, so that only runs that are spelled alike match.
 pub fn Shape.exact(symbols: [Symbol]) -> Shape {
-  codes = symbols.map(symbol => 2 * symbol)
+  codes = symbols.map(symbol => Code(2 * renaming.spelling(symbol)))
   Shape { back: codes, ahead: codes }
 }
 

@@ -46,6 +46,18 @@ test "each file that holds a copy has one passage" {
   expect counted(all) == "9+0/9 27+0/27"
 }
 
+// Ours is one file of code. Theirs are four more, and some documents. All hold `text`.
+fn among_documents(extension: Str, text: Str, documents: Size) -> Comparison {
+  names = List.filled_by(4 + documents, at => "{at}.{if at < 4 { extension } else { "txt" }}")
+  compare([("ours.{extension}", text)], names.map(name => (name[..], text)))
+}
+
+test "a file counts toward boilerplate whatever it's called" {
+  (extension, text, lines) = each(("c", mix, 9), ("py", totals, 8))
+  expect counted(among_documents(extension, text, 3)).starts_with("0+{lines}/{lines} ")
+  expect counted(among_documents(extension, text, 2)).starts_with("{lines}+0/{lines} ")
+}
+
 const file_names: List<Text> = [
   "a", "a.txt", "a.c", "a.java", "a.go", "a.rs", "a.js", "a.py", "a.sh", "a.lua", "a.sql", "a.in",
 ]
