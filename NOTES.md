@@ -1,9 +1,7 @@
 # Notes
 
 ## Open questions
-- **How many files are "many"?** We chose 8, counting both sets, and made it an option. A library that 8 or more of the files each hold a copy of is then dimmed, though it may well be borrowed. So boilerplate is still drawn, listed and counted, apart from the rest.
-- **Must a whole chain have one renaming?** We ask that of each match, and not of a chain, since someone who edits a copy may rename `i` one way in one function and another way in the next. A chain is called "edited", and never "identical" or "renamed".
-- **Do comments count?** We compare them, but apart from the code. Taking the comments out of a copy doesn't hide it, and a copied comment is found even where the code was rewritten. So a file that was copied whole is two passages.
+None.
 
 ## What must always hold
 1. **Nothing is shown as a match unless it is one.** Symbol by symbol, the two sides are the same, apart from names.
@@ -11,20 +9,25 @@
 3. **A match never runs from one file into the next,** and nor does a chain.
 4. **A line is counted once,** however many matches it's in.
 5. **A copy that's long enough is never missed,** whatever its names, layout and comments were changed to, so long as both files are read as the same language.
-6. **Boilerplate is dimmed, and a copy that stands next to it isn't.**
-7. **No file is changed, and none is left out without a word.**
+6. **Text that was copied unchanged, and is long enough, is found whatever its files are called.**
+7. **Boilerplate is dimmed, and a copy that stands next to it isn't.**
+8. **No file is changed, and none is left out without a word.**
 
 ## Other rules
 - Keywords, numbers, punctuation and the words in a literal have to be the same on both sides. Any other word of code is a name, even a library's. Blanks never count, even in a literal.
 - A file's extension chooses its keywords, comments and literals (src/language.stet). An unknown one is read much like C.
-- Prose, data and files with no extension have no names, and nor do comments, so they match only word for word. A comment's punctuation is ignored.
-- Text that overlaps its own repeat, such as a row of zeros, is dimmed like boilerplate, even in two files.
+- Prose, data and files with no extension have no names, and nor do comments, so they match only word for word.
+- Comments are compared apart from code, and without their punctuation, so changing them doesn't hide a copy. A file that was copied whole is then two passages.
+- Unchanged text is also compared whole, with every comment and its punctuation, and such runs aren't chained. If both files read a run alike, only each stretch of `--min-passage` symbols that no other passage touches is listed.
+- If they read it differently, the run is listed whole, in place of the passages that lie inside it. A passage that reaches beyond it stays, and the run is then listed only if it adds `--min-passage` symbols.
+- "Many files" is 8, counting both sets, and is an option. Boilerplate is still drawn, listed and counted, apart from the rest. Files count together if they hold the same code, the same comment or the same whole text.
+- Text that overlaps its own repeat, such as a row of zeros or a ruled line in a comment, is dimmed like boilerplate, even in two files.
 - Text that was copied with its names is boilerplate only if many files have it with those names. Renamed text is boilerplate if many files have it under any names.
 - Inside a copy, common text is dimmed only where it's as long as a passage. A match is dimmed whole if the rest of it is shorter than `--min-match`.
 - A passage's ends are cut back to a line break, by less than `--min-match` symbols, unless that would make it too short to show.
 - A line is counted if it holds a matched symbol, and as shared if any of those isn't boilerplate. The counts are of the area in view. Its total includes blank lines, and hiding boilerplate doesn't change them.
 - Passages are ordered by how much of them isn't boilerplate. If there's no next one in view, `n` zooms out until there is.
-- A chain whose matches don't agree on one renaming says so when it's opened.
+- Each match has one renaming, and a chain needn't. A chain is called "edited", and if its matches disagree it says so when it's opened.
 - Binary files, links, `.git`, `.hg` and `.svn`, files over 1 GiB, and whatever can't be read are left out and listed. So is a second name for a file in the same set. A file that's in both sets matches itself.
 - A file is read as UTF-8, as UTF-16 if it has a byte-order mark, and otherwise as Latin-1.
 - It exits with 1 if an operand can't be read, a set has no text or there's no terminal, with 2 for a wrong command line, and with 130 at Ctrl-C.

@@ -46,6 +46,8 @@ Theirs ↓ sample/theirs/                   62 of 94 lines shared + 16 boilerpla
 
 A *symbol* is a word or a punctuation mark. A *match* is a run of symbols that's the same on both sides, apart from names that were changed one-to-one. A *passage* is a chain of matches.
 
+A file's extension chooses its language. Text that was copied unchanged, with its comments as they were, is found whatever either file is called. But the viewer doesn't guess a language from the text, so **between files that are read as different languages, a copy whose names or comments were changed may be missed.** Prose, data and files with no extension have no names at all.
+
 | Option | Default | Meaning |
 |-|-|-|
 | `--min-passage N` | 50 | A passage is shown if it has this many matched symbols |
@@ -63,6 +65,6 @@ On four cores, 1.6 million lines against 3.5 million took 7 seconds and 2 GB. Co
 
 ## What's only tested
 - Breaking a file into symbols, and deciding which are names.
-- That copies are found. The search is compared with one that tries every pair of places, and must find planted copies.
-- Chaining, deciding what's boilerplate, and which lines a match marks.
+- That copies are found. The search is compared with one that tries every pair of places, and must find planted copies, under any pair of file names if they're unchanged.
+- Chaining, listing a copy only once, deciding what's boilerplate, and which lines a match marks.
 - Reading files, the plot, the side-by-side view and the keys. test/run.stet drives the built program over a million lines a side.

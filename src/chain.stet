@@ -35,7 +35,7 @@ pub fn chains(take runs: List<Run>, limits: Thresholds) -> List<Chain> {
   found
 }
 
-fn Chain.of(take runs: List<Run>) -> Chain {
+pub fn Chain.of(take runs: List<Run>) -> Chain {
   var size = 0
   for at, run in runs {
     size += if at == 0 { run.size } else { gain(runs[at - 1], run) }

@@ -2,12 +2,13 @@
 // is verified on its way in, so a mistake in the search can't become false evidence.
 import parallel
 import ./boilerplate { Common }
-import ./chain
+import ./chain { Chain }
 import ./corpus { Corpus, Source }
 import ./renaming { Symbol }
 import ./search { Index, Run }
 import ./span { Span }
 import ./thresholds { Thresholds }
+import ./verbatim
 
 // `size` symbols, which begin at `ours` in our layer and at `theirs` in theirs.
 pub data Match {
@@ -89,14 +90,41 @@ pub fn Comparison.new(
 ) -> Comparison {
   (ours, theirs) = corpus.pair(our_sources, their_sources)
   index = Index.new(ours, theirs, limits)
-  by_layer = parallel.filled_by(ours.layers.size, layer => {
-    passages_from(layer, index, ours, theirs, limits)
+  by_file = parallel.filled_by(ours.files.size, file => {
+    passages_of_file(file, index, ours, theirs, limits)
   })
 
   var passages = List<Passage>()
-  for found in take by_layer { passages.append(found) }
+  for found in take by_file { passages.append(found) }
   passages.sort_by(passage => (-passage.weight(), -passage.size))
   Comparison { ours, theirs, passages }
+}
+
+fn passages_of_file(
+  file: Size,
+  index: Index,
+  ours: Corpus,
+  theirs: Corpus,
+  limits: Thresholds,
+) -> List<Passage> {
+  claim every passage in result { is_true_passage(passage, ours, theirs) }
+
+  apart = passages_from(corpus.layer_of(file, :code), index, ours, theirs, limits)
+    + passages_from(corpus.layer_of(file, :comments), index, ours, theirs, limits)
+  whole = corpus.layer_of(file, :verbatim)
+  choice = verbatim.choose(file, index.runs(whole), apart, ours, theirs, limits)
+
+  var passages = List<Passage>()
+  for number, passage in take apart {
+    if not choice.replaced.has(number) { passages.push(passage) }
+  }
+
+  for found in choice.runs {
+    linked = Chain.of([found.run])
+    passages.push(passage_of(linked, whole, found.their_layer, index, ours, theirs, limits))
+  }
+
+  passages
 }
 
 fn passages_from(
@@ -108,22 +136,35 @@ fn passages_from(
 ) -> List<Passage> {
   claim every passage in result { is_true_passage(passage, ours, theirs) }
 
-  common = index.common[our_layer]
   var runs = index.runs(our_layer), passages = List<Passage>()
   runs.sort_by_int(found => found.their_layer)
   for group in runs.chunks_by(found => found.their_layer) {
     their_layer = group[0].their_layer
-    here = ours.layers[our_layer]
-    there = theirs.layers[their_layer]
-    var chains = chain.chains(group.map(found => found.run), limits)
-    for edit linked in chains {
-      linked.trim(here.lines, there.lines, limits)
-      matches = linked.runs.map(run => verified(run, here.symbols, there.symbols, common, limits))
-      passages.push(Passage { our_layer, their_layer, matches, size: linked.size })
+    for linked in take chain.chains(group.map(found => found.run), limits) {
+      passages.push(passage_of(linked, our_layer, their_layer, index, ours, theirs, limits))
     }
   }
 
   passages
+}
+
+fn passage_of(
+  take linked: Chain,
+  our_layer: Size,
+  their_layer: Size,
+  index: Index,
+  ours: Corpus,
+  theirs: Corpus,
+  limits: Thresholds,
+) -> Passage {
+  claim is_true_passage(result, ours, theirs)
+
+  here = ours.layers[our_layer]
+  there = theirs.layers[their_layer]
+  common = index.common[our_layer]
+  linked.trim(here.lines, there.lines, limits)
+  matches = linked.runs.map(run => verified(run, here.symbols, there.symbols, common, limits))
+  Passage { our_layer, their_layer, matches, size: linked.size }
 }
 
 fn verified(

@@ -2,6 +2,7 @@
 import ./language
 import ./lexer { LayerKind }
 import ./renaming { Symbol }
+import ./span { Span }
 
 // A name has a slash after each of its folders.
 pub data Source { name: Text, text: Text }
@@ -17,6 +18,14 @@ pub data Layer {
   symbols: List<Symbol>,
   lines: List<u32>,      // each symbol's line on the axis
   positions: List<u32>,  // where each symbol is in the file's verbatim layer
+}
+
+// The symbols that lie in a run of the file's verbatim layer.
+pub fn Layer.within(self, start: Size, size: Size) -> Span {
+  Span {
+    start: @positions.partition_point(position => position < start),
+    end: @positions.partition_point(position => position < start + size),
+  }
 }
 
 // The files are sorted by name, which keeps each folder's files together. Each has a layer of each
@@ -63,5 +72,9 @@ fn Corpus.add(edit self, take source: Source, edit spellings: Map<Text, Size>) {
 
 // The number of one of a file's layers.
 pub fn layer_of(file: Size, kind: LayerKind) -> Size { file * LayerKind.all.size + Int(kind) }
+
+pub fn Corpus.layers_of(self, file: Size) -> [Layer] {
+  @layers[file * LayerKind.all.size..][..LayerKind.all.size]
+}
 
 pub fn Corpus.file_of(self, layer: Size) -> read File { @files[@layers[layer].file] }

@@ -77,7 +77,7 @@ fn Picture.add(
   shows_boilerplate: Bool,
 ) {
   grid = @grid
-  is_code = all.ours.layers[passage.our_layer].kind is :code
+  has_code = all.ours.layers[passage.our_layer].kind is not :comments
   for found in passage.matches {
     var pen: (Point, (Int, Int))? = none
     streak.each_point(all, passage, found, (point, is_boilerplate) => {
@@ -100,7 +100,7 @@ fn Picture.add(
 
       // A streak of code crosses blank lines and comments, but one of comments mustn't cross code.
       to = grid.dot_of(point)
-      from = if pen is some((last, dot)) and (is_code or is_next_to(last, point)) {
+      from = if pen is some((last, dot)) and (has_code or is_next_to(last, point)) {
         dot
       } else {
         to

@@ -4,10 +4,9 @@ import parallel
 import ./boilerplate { Common }
 import ./corpus { Corpus }
 import ./lexer { LayerKind }
-import ./renaming { Symbol }
 import ./shape { Shape }
 import ./thresholds { Thresholds }
-import ./windows { Place, Window }
+import ./windows { Lens, Place, Window }
 
 // A match between one of our layers and one of theirs, which has yet to be verified.
 pub data Run { ours: Size, theirs: Size, size: Size }
@@ -27,32 +26,30 @@ pub type Index {
 }
 
 pub fn Index.new(ours: Corpus, theirs: Corpus, limits: Thresholds) -> Index {
+  as_written = Lens { kinds: LayerKind.all, shape_of: Shape.exact }
+  in_shape = Lens { kinds: [:code, :comments], shape_of: Shape.of }
+  verbatim = Lens { kinds: [:verbatim], shape_of: Shape.exact }
+
   var common = List.filled(ours.layers.size, Common {})
-  windows.each_shared(
-    shapes(ours, LayerKind.all, Shape.exact),
-    shapes(theirs, LayerKind.all, Shape.exact),
-    limits.min_match,
-    (here, there) => {
-      if boilerplate.is_common(here, ours, there, theirs, limits) {
-        for window in here { common[window.place.layer].as_written.add(window.place.at) }
-      }
-    },
-  )
+  windows.each_shared(ours, theirs, as_written, limits.min_match, (here, there) => {
+    if boilerplate.is_common(here, ours, there, theirs, limits) {
+      for window in here { common[window.place.layer].as_written.add(window.place.at) }
+    }
+  })
 
   boilerplate.share_between_layers(edit common, ours, limits)
 
-  our_shapes = shapes(ours, [:code, :comments], Shape.of)
-  their_shapes = shapes(theirs, [:code, :comments], Shape.of)
-  var seeds = List.filled(ours.layers.size, List<Seed>()), partners = List<Place>()
-
   // A long window is a passage by itself, so each one that has a partner gets a seed.
-  windows.each_shared(our_shapes, their_shapes, limits.min_passage, (here, there) => {
-    is_crowded = min(here.size, there.size) > limits.max_copies
-    add_seeds(edit seeds, edit partners, here, there, limits.min_passage, is_crowded)
-  })
+  var seeds = List.filled(ours.layers.size, List<Seed>()), partners = List<Place>()
+  for lens in [in_shape, verbatim] {
+    windows.each_shared(ours, theirs, lens, limits.min_passage, (here, there) => {
+      is_crowded = min(here.size, there.size) > limits.max_copies
+      add_seeds(edit seeds, edit partners, here, there, limits.min_passage, is_crowded)
+    })
+  }
 
   // A short one is only of use in a chain, and a crowded one says nothing about which chain.
-  windows.each_shared(our_shapes, their_shapes, limits.min_match, (here, there) => {
+  windows.each_shared(ours, theirs, in_shape, limits.min_match, (here, there) => {
     if min(here.size, there.size) <= limits.max_copies {
       add_seeds(edit seeds, edit partners, here, there, limits.min_match, false)
     }
@@ -63,15 +60,11 @@ pub fn Index.new(ours: Corpus, theirs: Corpus, limits: Thresholds) -> Index {
   })
 
   seeds.parallel_each((_, edit of_layer) => of_layer.sort_by_int(seed => seed.at))
-  Index { our_shapes, their_shapes, partners, seeds, common }
+  Index { our_shapes: shapes(ours), their_shapes: shapes(theirs), partners, seeds, common }
 }
 
-// A layer of any other kind is left empty.
-fn shapes(side: Corpus, kinds: [LayerKind], shape_of: pure fn([Symbol]) -> Shape) -> List<Shape> {
-  parallel.map(
-    side.layers,
-    layer => shape_of(if kinds.has(layer.kind) { layer.symbols } else { [] }),
-  )
+fn shapes(side: Corpus) -> List<Shape> {
+  parallel.map(side.layers, layer => Shape.of(layer.symbols))
 }
 
 // Pairs each of our windows with each of theirs. In a crowd it pairs them off in order instead,

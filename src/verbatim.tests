@@ -1,7 +1,7 @@
 // Text that was copied unchanged is found whatever its files are called.
 import ./comparison { Comparison }
 import ./evidence { Evidence }
-import ./samples { compare, counted, listed, mix }
+import ./samples { compare, counted, filler, listed, mix }
 import ./thresholds { Thresholds }
 
 // This has 52 symbols of code, and 15 in its comments.
@@ -54,8 +54,85 @@ fn among_documents(extension: Str, text: Str, documents: Size) -> Comparison {
 
 test "a file counts toward boilerplate whatever it's called" {
   (extension, text, lines) = each(("c", mix, 9), ("py", totals, 8))
-  expect counted(among_documents(extension, text, 3)).starts_with("0+{lines}/{lines} ")
-  expect counted(among_documents(extension, text, 2)).starts_with("{lines}+0/{lines} ")
+  (eight, seven) = (among_documents(extension, text, 3), among_documents(extension, text, 2))
+  expect eight.passages.size == 7 and eight.passages.all(each => each.is_boilerplate())
+  expect counted(eight) == "0+{lines}/{lines} 0+{7 * lines}/{7 * lines}"
+  expect counted(seven) == "{lines}+0/{lines} {6 * lines}+0/{6 * lines}"
+}
+
+// A comment of 60 words, with `mark` before each.
+fn prose(mark: Str) -> Text {
+  List.filled_by(60, number => "{mark} word{number}\n").join("")
+}
+
+test "a copy is dimmed if many files have its comment in other frames" {
+  framed = prose("//")
+  others = List.filled_by(7, number => "{number}.c").map(name => (name[..], framed[..]))
+  script = prose("#")
+  all = compare([("a.py", script)], others + [("script", script[..])])
+  expect all.passages.size == 8 and counted(all) == "0+60/60 0+480/480"
+}
+
+test "a copy that's shown as code and as comments isn't listed again" {
+  text = prose("//") + mix
+  name = each("b.c", "b.java")
+  expect listed(compare([("a.c", text)], [(name, text)]))
+    == ["60 identical comments a.c:1-60 {name}:1-60", "58 identical a.c:61-69 {name}:61-69"]
+  expect listed(compare([("a.py", totals)], [("b.py", totals)]))
+    == ["52 identical a.py:1-8 b.py:1-8"]
+}
+
+test "nor is it in a crowd, where its comments and its whole text have different partners" {
+  (bare, framed) = (prose("//"), prose("// -"))
+  limits = Thresholds { max_copies: 1 }
+  all = compare(
+    [("a.c", bare), ("b.c", framed), ("c.c", framed)],
+    [("d.c", framed), ("e.c", framed), ("f.c", bare)],
+    limits,
+  )
+  expect all.passages.size == 3
+}
+
+test "a copy that was found only in scraps is one passage" {
+  text = "{filler(1, 9)}# why\n{filler(2, 9)}# how\n{prose("#")}{filler(3, 9)}"
+  expect listed(compare([("a.py", text)], [("a.py.in", text)]))
+    == ["286 identical a.py:1-89 a.py.in:1-89"]
+}
+
+test "an edit between two such copies doesn't leave their scraps listed too" {
+  (first, second) = ("{filler(1, 5)}# why\n{filler(2, 5)}", "{filler(3, 5)}# how\n{filler(4, 5)}")
+  expect listed(compare([("a.py", first + second)], [("a.in", "{first}7\n{second}")]))
+    == ["62 identical a.py:1-11 a.in:1-11", "62 identical a.py:12-22 a.in:13-23"]
+}
+
+test "a passage that goes on, renamed, past an unchanged copy stays as it is" {
+  head = "{filler(1, 5)}# why\n{filler(2, 5)}"
+  all = compare([("a.py", head + "f(x, 1)\n")], [("a.in", head + "g(y, 1)\n")])
+  expect listed(all) == ["66 edited a.py:1-12 a.in:1-12"]
+}
+
+test "a line that's commented out doesn't list the rest of its file again" {
+  rest = "go(now);\n{prose("//")}{filler(2, 9)}"
+  all = compare([("a.c", filler(1, 9) + rest)], [("b.c", "{filler(1, 9)}// {rest}")])
+  expect listed(all)
+    == ["108 edited a.c:1-79 b.c:1-79", "60 identical comments a.c:11-70 b.c:11-70"]
+}
+
+test "in one language, a copy is found inside a comment or a literal" {
+  (name, wrapped) = each(("b.c", "/*\n{mix}\n*/"), ("b.go", "x = `\n{mix}\n`"))
+  expect listed(compare([(name, mix)], [(name, wrapped)]))
+    == ["58 identical {name}:1-9 {name}:2-10"]
+}
+
+test "in one language, a copy is found if it takes its code and its comments to be long enough" {
+  text = "{filler(1, 4)}// Don't ask why, or how.\n{filler(2, 3)}"
+  expect listed(compare([("a.c", text)], [("b.c", text)])) == ["53 identical a.c:1-8 b.c:1-8"]
+}
+
+test "a long comment of few words is found beside a copy that's shown as code" {
+  text = "/* {mix} */\n{filler(1, 9)}"
+  expect listed(compare([("a.c", text)], [("b.c", text)]))
+    == ["62 identical a.c:1-9 b.c:1-9", "54 identical a.c:10-18 b.c:10-18"]
 }
 
 const file_names: List<Text> = [

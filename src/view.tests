@@ -77,6 +77,14 @@ test "a chain says so if its matches don't agree on one renaming" {
   expect not screen_after(" ").contains("disagree")
 }
 
+test "a copy under another file name is drawn and opened like any other" {
+  all = samples.compare([("mix.hpp", samples.mix)], [("mix.txt", samples.mix)])
+  same_name = samples.compare([("mix.hpp", samples.mix)], [("mix.hpp", samples.mix)])
+  keys = each("", " ")
+  expect frame_after(all, keys).text().replace("txt", "hpp") == frame_after(same_name, keys).text()
+  expect frame_after(all, " ").text().contains("58 symbols verified, identical")
+}
+
 test "a match far along a line is scrolled into view" {
   minified = (samples.filler(1, 999) + samples.original).replace("\n", "")
   all = samples.compare([("a.c", minified)], [("b.c", samples.renamed())])

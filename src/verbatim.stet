@@ -1,0 +1,164 @@
+// Decides which runs between verbatim layers become passages. Every unchanged copy is such a run,
+// but most are shown already, as code and as comments, and mustn't be listed a second time.
+import bitset { BitSet }
+import ./comparison { Passage }
+import ./corpus { Corpus, Layer }
+import ./lexer { LayerKind }
+import ./renaming { Symbol }
+import ./search { Run, RunInLayer }
+import ./thresholds { Thresholds }
+
+// The runs to list, and the numbers of the passages that they take the place of.
+pub data Choice { runs: List<RunInLayer> = [], replaced: Set<Size> = Set() }
+
+// A run, and the steps along it that other passages show.
+type Candidate {
+  run: Run,
+  // The two files disagree on what's a name or a comment, so they match only in scraps.
+  is_misread: Bool,
+  shown: BitSet = BitSet.new(),
+  replaces_some: Bool = false,
+}
+
+// `runs` and `passages` are all those of one of our files.
+pub fn choose(
+  our_file: Size,
+  runs: [RunInLayer],
+  passages: [Passage],
+  ours: Corpus,
+  theirs: Corpus,
+  limits: Thresholds,
+) -> Choice {
+  numbers = List.filled_by(passages.size, number => number)
+  by_file = numbers.group_by(number => theirs.layers[passages[number].their_layer].file)
+  var choice = Choice {}
+  for their_layer, group in runs.group_by(found => found.their_layer) {
+    their_file = theirs.layers[their_layer].file
+    (here, there) = (ours.layers_of(our_file), theirs.layers_of(their_file))
+    var candidates = group.map(found => Candidate.new(found.run, here, there, limits))
+    candidates.sort_by(each => (each.run.theirs - each.run.ours, each.run.ours))
+    for number in by_file.get(their_file) else [] {
+      pairs = pairs_of(passages[number], ours, theirs)
+      if try_replacing(edit candidates, pairs) {
+        choice.replaced.add(number)
+      } else {
+        mark_shown(edit candidates, pairs)
+      }
+    }
+
+    for run in candidates.flat_map(each => each.parts_to_list(limits)) {
+      choice.runs.push(RunInLayer { their_layer, run })
+    }
+  }
+
+  choice
+}
+
+// `ours` and `theirs` are the layers of the two files.
+fn Candidate.new(run: Run, ours: [Layer], theirs: [Layer], limits: Thresholds) -> Candidate {
+  alike = part_read_alike(run, ours, theirs, limits) else return Candidate { run, is_misread: true }
+
+  // Such code or comments are always found, though in a crowd it may be against other copies.
+  var shown = BitSet.new()
+  for kind in [LayerKind.code, LayerKind.comments] {
+    layer = ours[Int(kind)]
+    held = layer.within(alike.ours, alike.size)
+    if held.size() < limits.min_passage { continue }
+    for position in layer.positions[held.start..held.end] { shown.add(position - run.ours) }
+  }
+
+  Candidate { run, is_misread: false, shown }
+}
+
+// That's the whole run, or all but its first line, which one side may have commented out.
+fn part_read_alike(run: Run, ours: [Layer], theirs: [Layer], limits: Thresholds) -> Run? {
+  lines = ours[Int(LayerKind.verbatim)].lines[run.ours..run.ours + run.size]
+  for skipped in [0, lines.partition_point(line => line == lines[0])] {
+    part = Run { ours: run.ours + skipped, theirs: run.theirs + skipped, size: run.size - skipped }
+    if part.size >= limits.min_passage
+        and code_in(ours, part.ours, part.size) == code_in(theirs, part.theirs, part.size) {
+      return part
+    }
+  }
+
+  none
+}
+
+// The symbols of a run that a file reads as code, each with its step along the run.
+fn code_in(layers: [Layer], start: Size, size: Size) -> List<(Symbol, Int)> {
+  code = layers[Int(LayerKind.code)]
+  held = code.within(start, size)
+  List.filled_by(held.size(), at => {
+    (code.symbols[held.start + at], code.positions[held.start + at] - start)
+  })
+}
+
+// A position in our verbatim layer, and one in theirs.
+data Pair { ours: Size, theirs: Size }
+
+fn pairs_of(passage: Passage, ours: Corpus, theirs: Corpus) -> List<Pair> {
+  here = ours.layers[passage.our_layer].positions
+  there = theirs.layers[passage.their_layer].positions
+  passage.matches.flat_map(found => List.filled_by(found.size, step => {
+    Pair { ours: here[found.ours + step], theirs: there[found.theirs + step] }
+  }))
+}
+
+// Whether the run has both of these symbols, though perhaps not as copies of each other.
+fn Candidate.spans(self, pair: Pair) -> Bool {
+  0 <= pair.ours - @run.ours < @run.size and 0 <= pair.theirs - @run.theirs < @run.size
+}
+
+// Returns the one that matches these two symbols. They're sorted by diagonal, and then by start.
+fn holder(candidates: [Candidate], pair: Pair) -> Size? {
+  diagonal = pair.theirs - pair.ours
+  at = candidates.partition_point(each => {
+    (each.run.theirs - each.run.ours, each.run.ours + each.run.size) <= (diagonal, pair.ours)
+  })
+
+  found = try candidates.get(at)
+  if found.run.theirs - found.run.ours == diagonal and found.spans(pair) { at } else { none }
+}
+
+// A passage is only a scrap if it lies wholly inside the misread runs that it follows.
+fn try_replacing(edit candidates: [Candidate], pairs: [Pair]) -> Bool {
+  var followed = Set<Size>(), strays = List<Pair>()
+  for pair in pairs {
+    match holder(candidates, pair) {
+      some(at) if candidates[at].is_misread => followed.add(at)
+      else => strays.push(pair)
+    }
+  }
+
+  if not strays.all(pair => followed.any(at => candidates[at].spans(pair))) { return false }
+  for at in followed { candidates[at].replaces_some = true }
+  true
+}
+
+fn mark_shown(edit candidates: [Candidate], pairs: [Pair]) {
+  for pair in pairs {
+    edit candidate = candidates[holder(candidates, pair) else continue]
+    candidate.shown.add(pair.ours - candidate.run.ours)
+  }
+}
+
+// A misread run is listed whole, if it adds enough. Any other is left to its code and its comments,
+// apart from each long stretch in which neither is shown.
+fn Candidate.parts_to_list(self, limits: Thresholds) -> List<Run> {
+  if @is_misread {
+    adds_enough = @replaces_some or @run.size - @shown.count() >= limits.min_passage
+    return if adds_enough { [@run] } else { [] }
+  }
+
+  var parts = List<Run>(), start = 0
+  while start < @run.size {
+    end = @shown.first_from(start) else @run.size
+    if end - start >= limits.min_passage {
+      parts.push(Run { ours: @run.ours + start, theirs: @run.theirs + start, size: end - start })
+    }
+
+    start = end + 1
+  }
+
+  parts
+}
