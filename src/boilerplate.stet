@@ -8,8 +8,13 @@ import ./thresholds { Thresholds }
 import ./windows { Window }
 
 // Where each common window of `min_match` symbols begins, in one of our layers. Every list of names
-// has the same shape, so a window that was copied with its names is judged as it's written.
-pub data Common { as_written: BitSet = BitSet.new(), in_shape: BitSet = BitSet.new() }
+// has the same shape, so a window that was copied with its names is judged as it's written. One
+// with a word that only one side reserves has two shapes, so it's judged by its outline.
+pub data Common {
+  as_written: BitSet = BitSet.new(),
+  in_shape: BitSet = BitSet.new(),
+  in_outline: BitSet = BitSet.new(),
+}
 
 // Judges a window by all the places that it's found in, on our side and on theirs.
 pub fn is_common(
@@ -89,11 +94,20 @@ pub fn parts(
   common: Common,
   limits: Thresholds,
 ) -> List<Span> {
-  var stretches = List<Span>(), unchanged = 0
+  var stretches = List<Span>(), unchanged = 0, classed_alike = 0
   for at in 0..ours.size {
-    unchanged = if ours[at] == theirs[at] { unchanged + 1 } else { 0 }
+    is_same = renaming.identity(ours[at]) == renaming.identity(theirs[at])
+    unchanged = if is_same { unchanged + 1 } else { 0 }
+    classed_alike = if is_same and ours[at] != theirs[at] { 0 } else { classed_alike + 1 }
     start = at + 1 - limits.min_match
-    starts = if unchanged >= limits.min_match { common.as_written } else { common.in_shape }
+    starts = if unchanged >= limits.min_match {
+      common.as_written
+    } else if classed_alike >= limits.min_match {
+      common.in_shape
+    } else {
+      common.in_outline
+    }
+
     if start < 0 or not starts.has(first + start) { continue }
 
     end = start + limits.min_match

@@ -67,7 +67,9 @@ spec fn is_true_match(found: Match, ours: [Symbol], theirs: [Symbol]) -> Bool {
   if found.ours + found.size > ours.size or found.theirs + found.size > theirs.size { return false }
   our_side = ours[found.ours..found.ours + found.size]
   their_side = theirs[found.theirs..found.theirs + found.size]
-  renaming.is_renaming(our_side, their_side) and found.is_renamed == (our_side != their_side)
+  renaming.is_renaming(our_side, their_side)
+    and found.is_renamed
+      == not (every at in 0..found.size { our_side[at] / 2 == their_side[at] / 2 })
 }
 
 // Each match has a renaming of its own. This says whether one would do for them all.
@@ -183,7 +185,7 @@ fn verified(
     ours: run.ours,
     theirs: run.theirs,
     size: run.size,
-    is_renamed: our_side != their_side,
+    is_renamed: our_side.map(renaming.identity) != their_side.map(renaming.identity),
     boilerplate: boilerplate.parts(run.ours, our_side, their_side, common, limits),
   }
 }

@@ -59,7 +59,7 @@ fn Corpus.add(edit self, take source: Source, edit spellings: Map<Text, Size>) {
     @layers.push(Layer {
       file: @files.size,
       kind,
-      symbols: held.map(token => renaming.symbol_for(spelled[token.position], token.is_name)),
+      symbols: held.map(token => renaming.symbol_for(spelled[token.position], token.class)),
       lines: held.map(token => u32(@line_count + token.line)),
       positions: held.map(token => token.position),
     })

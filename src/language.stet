@@ -1,5 +1,6 @@
 // What we need to know about a programming language in order to break it into symbols: how its
 // comments and literals are written, and which of its words can't be renamed.
+import ./renaming { Class }
 
 // A docstring is a comment if it begins a line, and otherwise a literal.
 pub type Role = comment | literal | docstring
@@ -21,9 +22,16 @@ pub data Language {
   has_names: Bool = true,
 }
 
-pub fn Language.is_name(self, word: Str) -> Bool {
-  if not @has_names or word[0].is_digit() { return false }
-  not if @ignores_keyword_case { @keywords.has(word.lower_ascii()) } else { @keywords.has(word) }
+// The word is one of code, and not of a comment or a literal.
+pub fn Language.class_of(self, word: Str) -> Class {
+  is_keyword = if @ignores_keyword_case {
+    @keywords.has(word.lower_ascii())
+  } else {
+    @keywords.has(word)
+  }
+
+  if is_keyword { return :keyword }
+  if @has_names and not word[0].is_digit() { :name } else { :fixed }
 }
 
 // Chooses a language by the extension of the file's name.
@@ -75,8 +83,13 @@ const c_words = control_words
   + "nullptr class public private protected virtual template typename namespace using new delete "
   + "this operator try catch throw auto include define undef ifdef ifndef elif endif pragma "
 
+// Its keywords let a table of data match the same table in code.
 const prose = Language {
-  ..code("txt md rst adoc tex html htm xml sgml svg json yaml yml toml csv tsv lock po", [], ""),
+  ..code(
+    "txt md rst adoc tex html htm xml sgml svg json yaml yml toml csv tsv lock po",
+    [],
+    "true false null",
+  ),
   has_names: false,
 }
 

@@ -17,6 +17,32 @@ test "a copy is found when a name became an everyday word" {
   expect Evidence.of(all, passage).renamings(passage.matches[0]) == [(word, "value")]
 }
 
+test "a keyword isn't renamed, even where the other language has no such word" {
+  (ours, theirs) = each(("a.c", "b.c"), ("a.c", "b.js"), ("a.js", "b.c"))
+  all = compare([(ours, mix)], [(theirs, mix.replace("int", "long"))])
+
+  // That's what follows the last `int`.
+  expect listed(all) == ["50 identical {ours}:1-9 {theirs}:1-9"]
+}
+
+test "a word that only one language reserves doesn't make a copy renamed" {
+  expect listed(compare([("a.c", mix)], [("b.js", mix)])) == ["58 identical a.c:1-9 b.js:1-9"]
+}
+
+test "renamed text is boilerplate in many files, whichever of its words they reserve" {
+  text = "{List.filled_by(13, line => "int value = {line};").join("\n")}"
+  (count, lines) = each((7, "0+13/13 0+91/91"), (6, "13+0/13 78+0/78"))
+  names = List.filled_by(count, number => "{number}.js")
+  all = compare([("a.c", text.replace("value", "v"))], names.map(name => (name[..], text[..])))
+  expect counted(all) == lines
+}
+
+test "an edited table of data is found in code" {
+  rows = List.filled_by(16, row => "[{row}, true, null],\n").join("")
+  all = compare([("a.json", rows.replace("[4,", "[44,").replace("[10,", "[99,"))], [("b.js", rows)])
+  expect listed(all) == ["126 edited a.json:1-16 b.js:1-16"]
+}
+
 test "prose has no names to change" {
   expect compare([("a.txt", mix.replace("value", "v"))], [("b.txt", mix)]).passages.is_empty()
 }

@@ -1,9 +1,10 @@
 // Breaks a file into words and symbols. It accepts any text, since a file needn't compile.
 import ./language { Enclosure, Language }
+import ./renaming { Class }
 
 // A word, or one punctuation mark. It lies within one line, and lines count from 0. `position`
 // counts the file's tokens that come before it, in code and comments alike.
-pub data Token { start: u32, end: u32, line: u32, position: u32, is_name: Bool }
+pub data Token { start: u32, end: u32, line: u32, position: u32, class: Class }
 
 // Code and comments are compared apart, so that changing the comments can't hide copied code. The
 // verbatim layer has every token and no names, so it's the same whatever the file is called.
@@ -54,10 +55,15 @@ fn Lexer.step(edit self, context: Context) {
   is_word = is_word_byte(byte)
   while is_word and @at < @text.size and is_word_byte(@text[@at]) { @at += 1 }
 
-  is_name = is_word and context is :code and @language.is_name(@text[start..@at])
+  class: Class = if is_word and context is :code {
+    @language.class_of(@text[start..@at])
+  } else {
+    :fixed
+  }
+
   position = u32(@tokens.verbatim.size)
-  token = Token { start: u32(start), end: u32(@at), line: @line, position, is_name }
-  @tokens.verbatim.push(Token { ..token, is_name: false })
+  token = Token { start: u32(start), end: u32(@at), line: @line, position, class }
+  @tokens.verbatim.push(Token { ..token, class: :fixed })
   if context is not :comment {
     @tokens.code.push(token)
   } else if is_word {

@@ -2,7 +2,7 @@
 fn spelled(path: Str, text: Str, kind: LayerKind = :code) -> Text {
   tokens = split(text, language.of_file(path))
   words = tokens.layer(kind).map(token => {
-    "{if token.is_name { "$" } else { "" }}{text[token.start..token.end]}"
+    "{if token.class is :name { "$" } else { "" }}{text[token.start..token.end]}"
   })
 
   words.join(" ")

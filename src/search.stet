@@ -1,9 +1,11 @@
 // Finds the runs of symbols that the two sets share. Windows that look alike become seeds, and
 // each seed is grown as far as it matches.
+import bitset { BitSet }
 import parallel
 import ./boilerplate { Common }
 import ./corpus { Corpus }
 import ./lexer { LayerKind }
+import ./renaming { Symbol }
 import ./shape { Shape }
 import ./thresholds { Thresholds }
 import ./windows { Lens, Place, Window }
@@ -30,6 +32,13 @@ pub fn Index.new(ours: Corpus, theirs: Corpus, limits: Thresholds) -> Index {
   in_shape = Lens { kinds: [:code, :comments], shape_of: Shape.of }
   verbatim = Lens { kinds: [:verbatim], shape_of: Shape.exact }
 
+  // Far more windows share an outline than a shape, so it's used only where the shapes can't agree.
+  in_outline = Lens {
+    kinds: [:code],
+    shape_of: Shape.outline,
+    holding: disputed_words(ours, theirs),
+  }
+
   var common = List.filled(ours.layers.size, Common {})
   windows.each_shared(ours, theirs, as_written, limits.min_match, (here, there) => {
     if boilerplate.is_common(here, ours, there, theirs, limits) {
@@ -41,7 +50,7 @@ pub fn Index.new(ours: Corpus, theirs: Corpus, limits: Thresholds) -> Index {
 
   // A long window is a passage by itself, so each one that has a partner gets a seed.
   var seeds = List.filled(ours.layers.size, List<Seed>()), partners = List<Place>()
-  for lens in [in_shape, verbatim] {
+  for lens in [in_shape, in_outline, verbatim] {
     windows.each_shared(ours, theirs, lens, limits.min_passage, (here, there) => {
       is_crowded = min(here.size, there.size) > limits.max_copies
       add_seeds(edit seeds, edit partners, here, there, limits.min_passage, is_crowded)
@@ -59,12 +68,47 @@ pub fn Index.new(ours: Corpus, theirs: Corpus, limits: Thresholds) -> Index {
     }
   })
 
+  windows.each_shared(ours, theirs, in_outline, limits.min_match, (here, there) => {
+    if min(here.size, there.size) <= limits.max_copies {
+      add_seeds(edit seeds, edit partners, here, there, limits.min_match, false)
+    }
+
+    if boilerplate.is_common(here, ours, there, theirs, limits) {
+      for window in here { common[window.place.layer].in_outline.add(window.place.at) }
+    }
+  })
+
   seeds.parallel_each((_, edit of_layer) => of_layer.sort_by_int(seed => seed.at))
-  Index { our_shapes: shapes(ours), their_shapes: shapes(theirs), partners, seeds, common }
+  Index { our_shapes: outlines(ours), their_shapes: outlines(theirs), partners, seeds, common }
 }
 
-fn shapes(side: Corpus) -> List<Shape> {
-  parallel.map(side.layers, layer => Shape.of(layer.symbols))
+// The identities of the words that are a keyword in one set and a name in the other.
+fn disputed_words(ours: Corpus, theirs: Corpus) -> BitSet {
+  (here, there) = (symbols_in(ours), symbols_in(theirs))
+  var words = BitSet.new()
+  for symbol in here.iter() {
+    spelling = renaming.spelling(Symbol(symbol))
+    (name, keyword) =
+      (renaming.symbol_for(spelling, :name), renaming.symbol_for(spelling, :keyword))
+    if (symbol == name and there.has(keyword)) or (symbol == keyword and there.has(name)) {
+      words.add(renaming.identity(name))
+    }
+  }
+
+  words
+}
+
+fn symbols_in(side: Corpus) -> BitSet {
+  var found = BitSet.new()
+  for layer in side.layers {
+    for symbol in layer.symbols { found.add(symbol) }
+  }
+
+  found
+}
+
+fn outlines(side: Corpus) -> List<Shape> {
+  parallel.map(side.layers, layer => Shape.outline(layer.symbols))
 }
 
 // Pairs each of our windows with each of theirs. In a crowd it pairs them off in order instead,

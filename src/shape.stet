@@ -2,21 +2,34 @@
 // replaced by the distance to its last use, as in Baker's parameterized matching.
 import ./renaming { Symbol }
 
-// A fixed symbol stands for itself, and so is even. A name is `2 * distance + 1`.
+// A symbol that's left in is twice its spelling. One that's taken out is `2 * distance + 1`.
 type Code = u32
 
 const first_use: Code = 1
 const far_away: Code = 0xffff_ffff
 
 // `back` has the distance to each name's last use, and `ahead` the distance to its next.
-pub type Shape { back: List<Code>, ahead: List<Code> }
+pub type Shape { symbols: List<Symbol>, back: List<Code>, ahead: List<Code> }
 
-pub fn Shape.of(symbols: [Symbol]) -> Shape {
-  var back = symbols.map(symbol => if renaming.is_name(symbol) { far_away } else { symbol })
-  var ahead = copy back, last_use = Map<Symbol, Size>()
+pub fn Shape.of(symbols: [Symbol]) -> Shape { Shape.without(symbols, renaming.is_name) }
+
+// Takes nothing out, so that only runs that are spelled alike have one fingerprint.
+pub fn Shape.exact(symbols: [Symbol]) -> Shape { Shape.without(symbols, _ => false) }
+
+// Takes the keywords out too, since one language's keyword may be a name in the other.
+pub fn Shape.outline(symbols: [Symbol]) -> Shape {
+  Shape.without(symbols, symbol => not renaming.is_fixed(symbol))
+}
+
+fn Shape.without(symbols: [Symbol], is_taken_out: fn(Symbol) -> Bool) -> Shape {
+  var back = symbols.map(symbol => {
+    if is_taken_out(symbol) { far_away } else { Code(2 * renaming.spelling(symbol)) }
+  })
+
+  var ahead = copy back, last_use = Map<u32, Size>()
   for at, symbol in symbols {
-    if not renaming.is_name(symbol) { continue }
-    edit last = last_use.get_or_insert(symbol, at)
+    if not is_taken_out(symbol) { continue }
+    edit last = last_use.get_or_insert(renaming.identity(symbol), at)
     if last < at {
       back[at] = u32(2 * (at - last) + 1)
       ahead[last] = back[at]
@@ -24,13 +37,7 @@ pub fn Shape.of(symbols: [Symbol]) -> Shape {
     }
   }
 
-  Shape { back, ahead }
-}
-
-// Treats every symbol as fixed, so that only runs that are spelled alike match.
-pub fn Shape.exact(symbols: [Symbol]) -> Shape {
-  codes = symbols.map(symbol => Code(2 * renaming.spelling(symbol)))
-  Shape { back: codes, ahead: codes }
+  Shape { symbols, back, ahead }
 }
 
 // A use that's more than `reach` symbols away is outside the run, and so doesn't count.
@@ -38,13 +45,15 @@ fn within(code: Code, reach: Int) -> Code {
   if code % 2 == 1 and code / 2 > reach { first_use } else { code }
 }
 
-// Returns the size of the longest match that begins at these two places.
+// Returns the size of the longest match that begins at these two places in two outlines.
 pub fn match_ahead(ours: Shape, our_start: Size, theirs: Shape, their_start: Size) -> Size {
   our_codes = ours.back[our_start..]
   their_codes = theirs.back[their_start..]
   limit = min(our_codes.size, their_codes.size)
   var size = 0
-  while size < limit and within(our_codes[size], size) == within(their_codes[size], size) {
+  while size < limit
+      and within(our_codes[size], size) == within(their_codes[size], size)
+      and renaming.can_pair(ours.symbols[our_start + size], theirs.symbols[their_start + size]) {
     size += 1
   }
 
@@ -62,8 +71,11 @@ pub fn match_behind(
 ) -> Size {
   most = min(limit, min(our_start, their_start))
   for added in 0..most {
-    our_code = within(ours.ahead[our_start - added - 1], size + added)
-    if our_code != within(theirs.ahead[their_start - added - 1], size + added) { return added }
+    (here, there) = (our_start - added - 1, their_start - added - 1)
+    if within(ours.ahead[here], size + added) != within(theirs.ahead[there], size + added)
+        or not renaming.can_pair(ours.symbols[here], theirs.symbols[there]) {
+      return added
+    }
   }
 
   most

@@ -2,7 +2,18 @@
 type Few = u8 where it < 5
 
 fn symbols_of(choices: [Few]) -> List<Symbol> {
-  choices.map(choice => renaming.symbol_for(choice, choice < 3))
+  choices.map(choice => renaming.symbol_for(choice, if choice < 3 { :name } else { :fixed }))
+}
+
+// The same, in a language that reserves one of those names.
+fn reserving(keyword: Few, choices: [Few]) -> List<Symbol> {
+  symbols_of(choices).map(symbol => {
+    if symbol == renaming.symbol_for(keyword, :name) {
+      renaming.symbol_for(keyword, :keyword)
+    } else {
+      symbol
+    }
+  })
 }
 
 test "two runs have one fingerprint exactly when they match" (choices: List<Few>) {
@@ -17,9 +28,15 @@ test "two runs have one fingerprint exactly when they match" (choices: List<Few>
   }
 }
 
-test "a match grows as far as it can in each direction" (left: List<Few>, right: List<Few>) {
-  (ours, theirs) = (symbols_of(left.first_items(15)), symbols_of(right.first_items(15)))
-  (our_shape, their_shape) = (Shape.of(ours), Shape.of(theirs))
+test "a match grows as far as it can in each direction" (
+  left: List<Few>,
+  right: List<Few>,
+  our_keyword: Few,
+  their_keyword: Few,
+) {
+  ours = reserving(our_keyword, left.first_items(15))
+  theirs = reserving(their_keyword, right.first_items(15))
+  (our_shape, their_shape) = (Shape.outline(ours), Shape.outline(theirs))
   for i in 0..ours.size {
     for j in 0..theirs.size {
       size = match_ahead(our_shape, i, their_shape, j)

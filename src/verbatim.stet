@@ -4,7 +4,7 @@ import bitset { BitSet }
 import ./comparison { Passage }
 import ./corpus { Corpus, Layer }
 import ./lexer { LayerKind }
-import ./renaming { Symbol }
+import ./renaming
 import ./search { Run, RunInLayer }
 import ./thresholds { Thresholds }
 
@@ -85,11 +85,11 @@ fn part_read_alike(run: Run, ours: [Layer], theirs: [Layer], limits: Thresholds)
 }
 
 // The symbols of a run that a file reads as code, each with its step along the run.
-fn code_in(layers: [Layer], start: Size, size: Size) -> List<(Symbol, Int)> {
+fn code_in(layers: [Layer], start: Size, size: Size) -> List<(u32, Int)> {
   code = layers[Int(LayerKind.code)]
   held = code.within(start, size)
   List.filled_by(held.size(), at => {
-    (code.symbols[held.start + at], code.positions[held.start + at] - start)
+    (renaming.identity(code.symbols[held.start + at]), code.positions[held.start + at] - start)
   })
 }
 

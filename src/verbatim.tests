@@ -75,7 +75,7 @@ test "a copy is dimmed if many files have its comment in other frames" {
 
 test "a copy that's shown as code and as comments isn't listed again" {
   text = prose("//") + mix
-  name = each("b.c", "b.java")
+  name = each("b.c", "b.java", "b.js")
   expect listed(compare([("a.c", text)], [(name, text)]))
     == ["60 identical comments a.c:1-60 {name}:1-60", "58 identical a.c:61-69 {name}:61-69"]
   expect listed(compare([("a.py", totals)], [("b.py", totals)]))

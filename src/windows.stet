@@ -1,4 +1,5 @@
 // Brings together the windows of symbols that look alike, by sorting them by their fingerprints.
+import bitset { BitSet }
 import parallel
 import ./corpus { Corpus }
 import ./lexer { LayerKind }
@@ -8,8 +9,12 @@ import ./shape { Shape }
 pub data Place { layer: u32, at: u32 }
 pub data Window { fingerprint: Int, place: Place }
 
-// Which layers to look at, and what makes two of their windows alike.
-pub data Lens { kinds: List<LayerKind>, shape_of: fn([Symbol]) -> Shape }
+// Which windows to look at, and what makes two of them alike.
+pub data Lens {
+  kinds: List<LayerKind>,
+  shape_of: fn([Symbol]) -> Shape,
+  holding: BitSet? = none,  // only those that hold a symbol with one of these identities
+}
 
 // Calls `visit` with our windows and theirs, for each fingerprint that both sides have. Each
 // side's windows are in the order of their places.
@@ -32,19 +37,30 @@ pub fn each_shared(
 }
 
 fn sorted(side: Corpus, lens: Lens, size: Size) -> List<Window> {
-  by_layer = parallel.map(side.layers, layer => {
-    if lens.kinds.has(layer.kind) { lens.shape_of(layer.symbols).fingerprints(size) } else { [] }
-  })
-
+  by_layer = parallel.filled_by(side.layers.size, layer => windows_of(side, layer, lens, size))
   var windows = List<Window>()
-  windows.reserve(by_layer.sum(hashes => hashes.size))
-  for layer, hashes in take by_layer {
-    for at, hash in hashes {
-      place = Place { layer: u32(layer), at: u32(at) }
-      windows.push(Window { fingerprint: Int(hash >> 1), place })
+  windows.reserve(by_layer.sum(found => found.size))
+  for found in take by_layer { windows.append(found) }
+  parallel.sort_by_int(edit windows, window => window.fingerprint)
+  windows
+}
+
+fn windows_of(side: Corpus, layer: Size, lens: Lens, size: Size) -> List<Window> {
+  var windows = List<Window>(), wanted = BitSet.new()
+  if not lens.kinds.has(side.layers[layer].kind) { return windows }
+
+  symbols = side.layers[layer].symbols
+  if lens.holding is some(words) {
+    for at, symbol in symbols {
+      if words.has(renaming.identity(symbol)) { wanted.add(at) }
     }
   }
 
-  parallel.sort_by_int(edit windows, window => window.fingerprint)
+  for at, hash in lens.shape_of(symbols).fingerprints(size) {
+    if lens.holding is not none and wanted.count_in(at, at + size) == 0 { continue }
+    place = Place { layer: u32(layer), at: u32(at) }
+    windows.push(Window { fingerprint: Int(hash >> 1), place })
+  }
+
   windows
 }
