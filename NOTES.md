@@ -8,21 +8,21 @@ None.
 2. **A renaming is consistent and one-to-one.** Within a match, a name never becomes two names, and two names never become one.
 3. **A match never runs from one file into the next,** and nor does a chain.
 4. **A line is counted once,** however many matches it's in.
-5. **A copy that's long enough is never missed,** whatever its names, layout and comments were changed to, so long as both files are read as the same language.
+5. **Within one language, a copy that's long enough is never missed,** whatever its names, layout and comments were changed to, short of that language's own words.
 6. **Text that was copied unchanged, and is long enough, is found whatever its files are called.**
 7. **Boilerplate is dimmed, and a copy that stands next to it isn't.**
 8. **No file is changed, and none is left out without a word.**
 
 ## Other rules
 - Keywords, numbers, punctuation and the words in a literal have to be the same on both sides. Any other word of code is a name, even a library's. Blanks never count, even in a literal.
-- A file's extension chooses its keywords, comments and literals (src/language.stet). An unknown one is read much like C.
+- A file's extension chooses its keywords, comments and literals (src/language.stet). `.inc`, `.m`, `.y` and `.l` are read as C, and `.mm` and `.cu` as C++.
 - Prose, data and files with no extension have no names, and nor do comments, so they match only word for word.
 - Comments are compared apart from code, and without their punctuation, so changing them doesn't hide a copy. A file that was copied whole is then two passages.
 - Unchanged text is also compared whole, with every comment and its punctuation, and such runs aren't chained. If both files read a run alike, only each stretch of `--min-passage` symbols that no other passage touches is listed.
 - If they read it differently, the run is listed whole, in place of the passages that lie inside it. A passage that reaches beyond it stays, and the run is then listed only if it adds `--min-passage` symbols.
 - "Many files" is 8, counting both sets, and is an option. Boilerplate is still drawn, listed and counted, apart from the rest. Files count together if they hold the same code, the same comment or the same whole text.
 - Text that overlaps its own repeat, such as a row of zeros or a ruled line in a comment, is dimmed like boilerplate, even in two files.
-- Text that was copied with its names is boilerplate only if many files have it with those names. Renamed text is boilerplate if many files have it under any names.
+- Text that was copied with its names is boilerplate only if many files have it with those names. Renamed text is boilerplate if many files have it under any names, or under any keywords too if it has a word that only one side reserves.
 - Inside a copy, common text is dimmed only where it's as long as a passage. A match is dimmed whole if the rest of it is shorter than `--min-match`.
 - A passage's ends are cut back to a line break, by less than `--min-match` symbols, unless that would make it too short to show.
 - A line is counted if it holds a matched symbol, and as shared if any of those isn't boilerplate. The counts are of the area in view. Its total includes blank lines, and hiding boilerplate doesn't change them.

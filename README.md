@@ -48,6 +48,8 @@ A *symbol* is a word or a punctuation mark. A *match* is a run of symbols that's
 
 A file's extension chooses its language. Text that was copied unchanged, with its comments as they were, is found whatever either file is called. But the viewer doesn't guess a language from the text, so **between files that are read as different languages, a copy whose names or comments were changed may be missed.** Prose, data and files with no extension have no names at all.
 
+**A word can be renamed unless the language of its own file reserves it, and a word that's kept always matches,** even if only one side reserves it. So `new` in a `.c` file can become `fresh` in a `.cpp` file, and `class` in a `.h` file matches `class` in a `.cpp` file. The reserved words are a language's keywords, built-in types and constants, as src/language.stet lists them. A `.h` file is read as C, so there C++'s words count as names. An extension that the viewer doesn't know is read as C++, with a few more keywords such as `fn` and `let`.
+
 | Option | Default | Meaning |
 |-|-|-|
 | `--min-passage N` | 50 | A passage is shown if it has this many matched symbols |
@@ -59,12 +61,12 @@ A file's extension chooses its language. Text that was copied unchanged, with it
 On four cores, 1.6 million lines against 3.5 million took 7 seconds and 2 GB. Comparing 3.3 million lines with themselves took 15 seconds and 3.6 GB, and then a key took under a second.
 
 ## What's proved
-- The check of a match accepts two runs of symbols exactly when they differ only in names, and the names correspond one-to-one.
+- The check of a match accepts two runs of symbols exactly when they differ only in names, and the names correspond one-to-one. A keyword and a name that are spelled alike count as one word.
 - Every match that's kept has passed that check, lies inside one file's symbols on each side, and is called renamed exactly when its sides differ. This is checked on each run: the search only proposes matches, and the program would stop at a false one.
 - The count of shared lines is the number of lines marked as shared, and likewise for boilerplate. Marking a line again doesn't add to them, and together they never exceed the lines there are.
 
 ## What's only tested
-- Breaking a file into symbols, and deciding which are names.
+- Breaking a file into symbols, and deciding which are names. Each language's reserved words are checked against a second list.
 - That copies are found. The search is compared with one that tries every pair of places, and must find planted copies, under any pair of file names if they're unchanged.
 - Chaining, listing a copy only once, deciding what's boilerplate, and which lines a match marks.
 - Reading files, the plot, the side-by-side view and the keys. test/run.stet drives the built program over a million lines a side.

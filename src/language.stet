@@ -74,14 +74,28 @@ const slash_comments: List<Enclosure> = [line_comment("//"), block_comment("/*",
 const c_quotes: List<Enclosure> = [quotes(`"`, :line), quotes("'", :char)]
 const script_quotes: List<Enclosure> = [quotes(`"`, :line), quotes("'", :line)]
 
+const java_enclosures: List<Enclosure> = slash_comments + [raw_quotes(`"""`, :file)] + c_quotes
+const js_enclosures: List<Enclosure> = slash_comments + [quotes("`", :file)] + script_quotes
+const shell_enclosures: List<Enclosure> = [line_comment("#")] + script_quotes
+
+// A language lists only its own words, since a copy is missed if a name was changed to one of them.
+// Related languages needn't agree, since a keyword matches a name that's spelled like it.
 const control_words = "if else for while break continue return "
 
-// C and C++ share these, so that a copy from one to the other is found.
 const c_words = control_words
   + "do switch case default goto sizeof typedef struct union enum static extern const volatile "
   + "inline register void char short int long float double signed unsigned bool true false NULL "
-  + "nullptr class public private protected virtual template typename namespace using new delete "
-  + "this operator try catch throw auto include define undef ifdef ifndef elif endif pragma "
+  + "nullptr auto include define undef ifdef ifndef elif endif pragma "
+
+const cpp_words = c_words
+  + "class public private protected virtual template typename namespace using new delete this "
+  + "operator try catch throw "
+
+const java_words = control_words
+  + "do switch case default goto enum static const volatile void char short int long float double "
+  + "true false class public private protected new this try catch throw package import interface "
+  + "extends implements final abstract throws finally null super instanceof synchronized boolean "
+  + "byte "
 
 // Its keywords let a table of data match the same table in code.
 const prose = Language {
@@ -97,26 +111,53 @@ const prose = Language {
 const other_code = code(
   "",
   slash_comments + c_quotes,
-  c_words + "fn func function def let var pub import type match in and or not then end",
+  cpp_words + "fn func function def let var pub import type match in and or not then end",
 )
 
 const known: List<Language> = [
   prose,
-  code("c h cc cpp cxx hh hpp hxx inc ipp m mm cu y l", slash_comments + c_quotes, c_words),
+  // A header may be C or C++. It's read as C, which leaves more words free to be names.
+  code("c h inc m y l", slash_comments + c_quotes, c_words),
+  code("cc cpp cxx hh hpp hxx ipp mm cu", slash_comments + c_quotes, cpp_words),
+  code("java", java_enclosures, java_words),
+  code("groovy", java_enclosures, java_words + "def in"),
   code(
-    "java kt kts scala cs groovy swift",
-    slash_comments + [raw_quotes(`"""`, :file)] + c_quotes,
-    c_words
-      + "package import interface extends implements final abstract throws finally null super "
-      + "instanceof synchronized boolean byte fun func def val var let when override object in",
+    "cs",
+    java_enclosures,
+    control_words
+      + "do switch case default goto sizeof struct enum static extern const volatile void char "
+      + "short int long float double bool true false class public private protected virtual "
+      + "namespace using new this operator try catch throw interface abstract finally null byte "
+      + "override object in",
+  ),
+  code(
+    "kt kts",
+    java_enclosures,
+    control_words
+      + "do enum const inline true false class public private protected this operator try catch "
+      + "throw package import interface final abstract finally null super fun val var when "
+      + "override object in",
+  ),
+  code(
+    "scala",
+    java_enclosures,
+    "if else for while return do case enum true false class private protected new this try "
+      + "catch throw package import extends final abstract finally null super def val var "
+      + "override object",
+  ),
+  code(
+    "swift",
+    java_enclosures,
+    control_words
+      + "do switch case default struct enum static true false class public private operator try "
+      + "catch throw import final throws super func var let override in",
   ),
   code(
     "go",
     slash_comments + [raw_quotes("`", :file)] + c_quotes,
-    control_words
-      + "case chan const default defer fallthrough func go goto import interface map package "
-      + "range select struct switch type var nil true false len cap make append panic bool byte "
-      + "error string int int32 int64 uint uint32 uint64 float64",
+    "if else for break continue return case chan const default defer fallthrough func go goto "
+      + "import interface map package range select struct switch type var nil true false bool "
+      + "byte error string int int32 int64 uint uint32 uint64 float64",
   ),
   code(
     "rs",
@@ -127,12 +168,26 @@ const known: List<Language> = [
       + "u32 u64 i32 i64 f64 Some None Ok Err",
   ),
   code(
-    "js jsx mjs cjs ts tsx dart php",
-    slash_comments + [quotes("`", :file)] + script_quotes,
+    "js jsx mjs cjs ts tsx",
+    js_enclosures,
     control_words
-      + "async await case catch class const default delete do export extends false finally from "
-      + "function import in instanceof interface let new null of static super switch this throw "
-      + "true try typeof undefined var void yield",
+      + "async await case catch class const default delete do export extends false finally "
+      + "function import in instanceof interface let new null static super switch this throw true "
+      + "try typeof undefined var void yield",
+  ),
+  code(
+    "dart",
+    js_enclosures,
+    control_words
+      + "async await case catch class const default do export extends false finally import in "
+      + "interface new null static super switch this throw true try var void yield",
+  ),
+  code(
+    "php",
+    js_enclosures,
+    control_words
+      + "case catch class const default do extends false finally function instanceof interface "
+      + "new null static switch this throw true try var void yield",
   ),
   code(
     "py pyi pyx",
@@ -142,22 +197,36 @@ const known: List<Language> = [
       + "import in is lambda nonlocal not or pass raise try with yield",
   ),
   code(
-    "sh bash zsh pl pm rb r tcl cmake mk",
-    [line_comment("#")] + script_quotes,
-    control_words
-      + "begin case class def do done elif elsif end esac false fi foreach function in local "
-      + "module my next nil rescue self sub then true unless until use when",
+    "sh bash zsh",
+    shell_enclosures,
+    control_words + "case do done elif esac false fi function in local then true until",
   ),
+  code(
+    "pl pm",
+    shell_enclosures,
+    "if else for while continue return do elsif foreach local my next sub unless until use",
+  ),
+  code(
+    "rb",
+    shell_enclosures,
+    "if else for while break return begin case class def do elsif end false in module next "
+      + "nil rescue self then true unless until when",
+  ),
+  code("r", shell_enclosures, "if else for while break return function in next"),
+  code("tcl", shell_enclosures, control_words + "foreach then"),
+  code("cmake", shell_enclosures, "if else while break continue return foreach function"),
+  code("mk", shell_enclosures, "if else foreach"),
   code(
     "lua",
     [block_comment("--[[", "]]"), line_comment("--")] + script_quotes,
-    control_words + "and do elseif end false function in local nil not or repeat then true until",
+    "if else for while break return and do elseif end false function in local nil not or "
+      + "repeat then true until",
   ),
   Language {
     ..code(
       "sql psql pgsql",
       [line_comment("--"), block_comment("/*", "*/"), raw_quotes("'", :line)],
-      control_words
+      "if else for while continue return "
         + "all alter and as asc begin between by case create declare default delete desc "
         + "distinct drop end exists foreign from function group having in index inner insert int "
         + "integer into is join key left like limit not null on or order outer primary "

@@ -17,6 +17,12 @@ test "a copy is found when a name became an everyday word" {
   expect Evidence.of(all, passage).renamings(passage.matches[0]) == [(word, "value")]
 }
 
+test "a C name that C++ reserves can be changed on the way there" {
+  name = each("a.c", "a.h")
+  all = compare([(name, mix.replace("value", "new"))], [("b.cpp", mix)])
+  expect listed(all) == ["58 renamed {name}:1-9 b.cpp:1-9"]
+}
+
 test "a keyword isn't renamed, even where the other language has no such word" {
   (ours, theirs) = each(("a.c", "b.c"), ("a.c", "b.js"), ("a.js", "b.c"))
   all = compare([(ours, mix)], [(theirs, mix.replace("int", "long"))])
