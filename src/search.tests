@@ -3,12 +3,17 @@ import ./renaming
 
 const small = Thresholds { min_match: 3, min_passage: 5, max_copies: 1000 }
 
-fn sides(ours: Str, theirs: Str) -> (Corpus, Corpus) {
-  corpus.pair([Source { name: "a.c", text: ours }], [Source { name: "b.c", text: theirs }])
+fn sides(ours: Str, theirs: Str, their_name: Str = "b.c") -> (Corpus, Corpus) {
+  corpus.pair([Source { name: "a.c", text: ours }], [Source { name: their_name, text: theirs }])
 }
 
-fn runs_between(ours: Str, theirs: Str, limits: Thresholds = small) -> List<Run> {
-  (our_side, their_side) = sides(ours, theirs)
+fn runs_between(
+  ours: Str,
+  theirs: Str,
+  limits: Thresholds = small,
+  their_name: Str = "b.c",
+) -> List<Run> {
+  (our_side, their_side) = sides(ours, theirs, their_name)
   Index.new(our_side, their_side, limits).runs(0).map(found => found.run)
 }
 
@@ -41,8 +46,13 @@ fn text_of(words: [Word]) -> Text {
 }
 
 // Tries every pair of windows, and returns where those that match begin.
-fn matching_windows(ours: Str, theirs: Str, size: Size) -> List<(Int, Int)> {
-  (our_side, their_side) = sides(ours, theirs)
+fn matching_windows(
+  ours: Str,
+  theirs: Str,
+  size: Size,
+  their_name: Str = "b.c",
+) -> List<(Int, Int)> {
+  (our_side, their_side) = sides(ours, theirs, their_name)
   (left, right) = (our_side.layers[0].symbols, their_side.layers[0].symbols)
   var found = List<(Int, Int)>()
   for i in 0..=left.size - size {
@@ -55,15 +65,18 @@ fn matching_windows(ours: Str, theirs: Str, size: Size) -> List<(Int, Int)> {
 }
 
 test "the runs hold all the matching windows, and no others" (left: List<Word>, right: List<Word>) {
-  (ours, theirs) = (text_of(left), text_of(right + left))
-  runs = runs_between(ours, theirs)
+  // Only C reserves `int`, and only JavaScript `let`.
+  (their_name, a, b) = each(("b.c", "a", "b"), ("b.js", "int", "let"))
+  ours = text_of(left).replace("a", a).replace("b", b)
+  theirs = text_of(right + left).replace("a", a).replace("b", b)
+  runs = runs_between(ours, theirs, small, their_name)
   for size in [3, 5] {
     var held = Set<(Int, Int)>()
     for run in runs {
       for step in 0..=run.size - size { held.add((run.ours + step, run.theirs + step)) }
     }
 
-    expect held == Set.of(matching_windows(ours, theirs, size))
+    expect held == Set.of(matching_windows(ours, theirs, size, their_name))
   }
 }
 
