@@ -1,7 +1,7 @@
 # Notes
 
 ## Open questions
-None.
+- **Is a ruled line in a comment a copy?** Fifty dashes are a run of unchanged symbols, so we show them, dimmed. They never count as shared, but two projects that both rule their comments can have thousands of such passages.
 
 ## What must always hold
 1. **Nothing is shown as a match unless it is one.** Symbol by symbol, the two sides are the same, apart from names.

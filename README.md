@@ -46,9 +46,9 @@ Theirs ↓ sample/theirs/                   62 of 94 lines shared + 16 boilerpla
 
 A *symbol* is a word or a punctuation mark. A *match* is a run of symbols that's the same on both sides, apart from names that were changed one-to-one. A *passage* is a chain of matches.
 
-A file's extension chooses its language. Text that was copied unchanged, with its comments as they were, is found whatever either file is called. But the viewer doesn't guess a language from the text, so **between files that are read as different languages, a copy whose names or comments were changed may be missed.** Prose, data and files with no extension have no names at all.
+A file's extension chooses its language. Text that was copied unchanged, with its comments as they were, is found whatever either file is called. If it's shown as code or as comments, it isn't listed again, so a short comment in it may go uncounted. The viewer doesn't guess a language from the text, so **between files that are read as different languages, a copy whose names or comments were changed may be missed.** Prose, data and files with no extension have no names at all.
 
-**A word can be renamed unless the language of its own file reserves it, and a word that's kept always matches,** even if only one side reserves it. So `new` in a `.c` file can become `fresh` in a `.cpp` file, and `class` in a `.h` file matches `class` in a `.cpp` file. The reserved words are a language's keywords, built-in types and constants, as src/language.stet lists them. A `.h` file is read as C, so there C++'s words count as names. An extension that the viewer doesn't know is read as C++, with a few more keywords such as `fn` and `let`.
+**A word can be renamed unless the language of its own file reserves it, and a word that's kept matches even if only one side reserves it.** So `new` in a `.c` file can become `fresh` in a `.cpp` file, and `class` in a `.h` file matches `class` in a `.cpp` file. The reserved words are a language's keywords, built-in types and constants, as src/language.stet lists them. A `.h` file is read as C, so there C++'s words count as names. An extension that the viewer doesn't know is read as C++, with a few more keywords such as `fn` and `let`.
 
 | Option | Default | Meaning |
 |-|-|-|
@@ -58,7 +58,7 @@ A file's extension chooses its language. Text that was copied unchanged, with it
 | `--boilerplate-files N` | 8 | Text that's in this many files is dimmed |
 | `--max-copies N` | 16 | If *both* sets hold some text more often than this, each copy is drawn against some of the others, and not all. Such text starts a match only if it's a passage by itself |
 
-On four cores, 1.6 million lines against 3.5 million took 7 seconds and 2 GB. Comparing 3.3 million lines with themselves took 15 seconds and 3.6 GB, and then a key took under a second.
+On four cores, 1.6 million lines against 3.1 million took 11 seconds and 3.4 GB. Comparing 2.8 million lines with themselves took 22 seconds and 4.5 GB, and then a key took under a second.
 
 ## What's proved
 - The check of a match accepts two runs of symbols exactly when they differ only in names, and the names correspond one-to-one. A keyword and a name that are spelled alike count as one word.
