@@ -88,3 +88,9 @@ test "in a crowd, each long window still gets a partner" (left: List<Word>, righ
     expect runs.any(run => run.theirs <= j and j + 5 <= run.theirs + run.size)
   }
 }
+
+test "in a crowd, a window isn't paired with one that ends differently" {
+  ours = "a a a a a + a a a a a +"
+  runs = runs_between(ours, "a a {ours}", Thresholds { ..small, max_copies: 1 })
+  expect runs.any(run => run.theirs <= 1 and 6 <= run.theirs + run.size)
+}
