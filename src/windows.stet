@@ -59,7 +59,10 @@ fn windows_of(side: Corpus, layer: Size, lens: Lens, size: Size) -> List<Window>
   for at, hash in lens.shape_of(symbols).fingerprints(size) {
     if lens.holding is not none and wanted.count_in(at, at + size) == 0 { continue }
     place = Place { layer: u32(layer), at: u32(at) }
-    windows.push(Window { fingerprint: Int(hash >> 1), place })
+
+    // An Int has room for 63 bits. The lowest has to stay, since it tells a name from a fixed
+    // symbol.
+    windows.push(Window { fingerprint: Int(hash & 0x7fff_ffff_ffff_ffff), place })
   }
 
   windows
