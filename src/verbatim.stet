@@ -14,11 +14,13 @@ pub data Choice { runs: List<RunInLayer> = [], replaced: Set<Size> = Set() }
 // A run, and the steps along it that other passages show.
 type Candidate {
   run: Run,
-  // The two files disagree on what's a name or a comment, so they match only in scraps.
-  is_misread: Bool,
+  alike: Run?,  // the part that both files read alike
   shown: BitSet = BitSet.new(),
   replaces_some: Bool = false,
 }
+
+// The two files disagree on what's a name or a comment, so they match only in scraps.
+fn Candidate.is_misread(self) -> Bool { @alike is none }
 
 // `runs` and `passages` are all those of one of our files.
 pub fn choose(
@@ -35,7 +37,11 @@ pub fn choose(
   for their_layer, group in runs.group_by(found => found.their_layer) {
     their_file = theirs.layers[their_layer].file
     (here, there) = (ours.layers_of(our_file), theirs.layers_of(their_file))
-    var candidates = group.map(found => Candidate.new(found.run, here, there, limits))
+    var candidates = group.map(found => Candidate {
+      run: found.run,
+      alike: part_read_alike(found.run, here, there, limits),
+    })
+
     candidates.sort_by(each => (each.run.theirs - each.run.ours, each.run.ours))
     for number in by_file.get(their_file) else [] {
       pairs = pairs_of(passages[number], ours, theirs)
@@ -46,31 +52,19 @@ pub fn choose(
       }
     }
 
-    for run in candidates.flat_map(each => each.parts_to_list(limits)) {
-      choice.runs.push(RunInLayer { their_layer, run })
+    for edit candidate in candidates {
+      candidate.mark_crowded_out(here, limits)
+      for run in candidate.parts_to_list(limits) {
+        choice.runs.push(RunInLayer { their_layer, run })
+      }
     }
   }
 
   choice
 }
 
-// `ours` and `theirs` are the layers of the two files.
-fn Candidate.new(run: Run, ours: [Layer], theirs: [Layer], limits: Thresholds) -> Candidate {
-  alike = part_read_alike(run, ours, theirs, limits) else return Candidate { run, is_misread: true }
-
-  // Such code or comments are always found, though in a crowd it may be against other copies.
-  var shown = BitSet.new()
-  for kind in [LayerKind.code, LayerKind.comments] {
-    layer = ours[Int(kind)]
-    held = layer.within(alike.ours, alike.size)
-    if held.size() < limits.min_passage { continue }
-    for position in layer.positions[held.start..held.end] { shown.add(position - run.ours) }
-  }
-
-  Candidate { run, is_misread: false, shown }
-}
-
-// That's the whole run, or all but its first line, which one side may have commented out.
+// That's the whole run, or all but its first line, which one side may have commented out. `ours`
+// and `theirs` are the layers of the two files.
 fn part_read_alike(run: Run, ours: [Layer], theirs: [Layer], limits: Thresholds) -> Run? {
   lines = ours[Int(LayerKind.verbatim)].lines[run.ours..run.ours + run.size]
   for skipped in [0, lines.partition_point(line => line == lines[0])] {
@@ -125,7 +119,7 @@ fn try_replacing(edit candidates: [Candidate], pairs: [Pair]) -> Bool {
   var followed = Set<Size>(), strays = List<Pair>()
   for pair in pairs {
     match holder(candidates, pair) {
-      some(at) if candidates[at].is_misread => followed.add(at)
+      some(at) if candidates[at].is_misread() => followed.add(at)
       else => strays.push(pair)
     }
   }
@@ -142,10 +136,23 @@ fn mark_shown(edit candidates: [Candidate], pairs: [Pair]) {
   }
 }
 
+// Code or comments that are read alike and are long enough are always found. If no passage between
+// these two files shows them, they're in a crowd, and are shown against other copies.
+fn Candidate.mark_crowded_out(edit self, ours: [Layer], limits: Thresholds) {
+  alike = @alike else return
+  for kind in [LayerKind.code, LayerKind.comments] {
+    layer = ours[Int(kind)]
+    held = layer.within(alike.ours, alike.size)
+    steps = layer.positions[held.start..held.end].map(position => position - @run.ours)
+    if steps.size < limits.min_passage or steps.any(step => @shown.has(step)) { continue }
+    for step in steps { @shown.add(step) }
+  }
+}
+
 // A misread run is listed whole, if it adds enough. Any other is left to its code and its comments,
 // apart from each long stretch in which neither is shown.
 fn Candidate.parts_to_list(self, limits: Thresholds) -> List<Run> {
-  if @is_misread {
+  if @is_misread() {
     adds_enough = @replaces_some or @run.size - @shown.count() >= limits.min_passage
     return if adds_enough { [@run] } else { [] }
   }

@@ -135,6 +135,12 @@ test "a long comment of few words is found beside a copy that's shown as code" {
     == ["62 identical a.c:1-9 b.c:1-9", "54 identical a.c:10-18 b.c:10-18"]
 }
 
+test "a line that's cut from a passage of code is found if its comment makes it long enough" {
+  rest = "+ y; /* {filler(2, 7).replace("\n", " ")} and so on */\n{filler(1, 9)}"
+  expect listed(compare([("a.c", "1 {rest}")], [("b.c", "2 {rest}")]))
+    == ["54 identical a.c:2-10 b.c:2-10", "52 identical a.c:1 b.c:1"]
+}
+
 const file_names: List<Text> = [
   "a", "a.txt", "a.c", "a.java", "a.go", "a.rs", "a.js", "a.py", "a.sh", "a.lua", "a.sql", "a.in",
 ]
