@@ -58,7 +58,7 @@ A file's extension chooses its language. Text that was copied unchanged, with it
 | `--boilerplate-files N` | 8 | Text that's in this many files is dimmed |
 | `--max-copies N` | 16 | If *both* sets hold some text more often than this, each copy is drawn against some of the others, and not all. Such text starts a match only if it's a passage by itself |
 
-On four cores, 1.6 million lines against 3.1 million took 11 seconds and 3.4 GB. Comparing 2.8 million lines with themselves took 22 seconds and 4.5 GB, and then a key took under a second.
+On four idle cores, 1.6 million lines against 3.1 million took 7 seconds and 3.4 GB. Comparing 2.8 million lines with themselves took 14 seconds and 4.5 GB, and then a key took under a second.
 
 ## What's proved
 - The check of a match accepts two runs of symbols exactly when they differ only in names, and the names correspond one-to-one. A keyword and a name that are spelled alike count as one word.
