@@ -50,17 +50,31 @@ pub fn Index.new(ours: Corpus, theirs: Corpus, limits: Thresholds) -> Index {
 
   // A long window is a passage by itself, so each one that has a partner gets a seed.
   var seeds = List.filled(ours.layers.size, List<Seed>()), partners = List<Place>()
-  for lens in [in_shape, in_outline, verbatim] {
-    windows.each_shared(ours, theirs, lens, limits.min_passage, (here, there) => {
-      is_crowded = min(here.size, there.size) > limits.max_copies
-      add_seeds(edit seeds, edit partners, here, there, limits.min_passage, is_crowded)
+  long = limits.min_passage
+  for lens in [in_shape, in_outline] {
+    windows.each_shared(ours, theirs, lens, long, (here, there) => {
+      add_seeds(edit seeds, edit partners, here, there, long, limits)
+      if not is_crowded(here, there, limits) { return }
+
+      // A partner from the crowd may have other names, or other keywords and so not match at all.
+      // So those that were copied unchanged are paired among themselves as well.
+      (our_crowd, their_crowd) =
+        (windows.by_identity(here, ours, long), windows.by_identity(there, theirs, long))
+      windows.each_in_both(our_crowd, their_crowd, (our_copies, their_copies) => {
+        if our_copies.size == here.size and their_copies.size == there.size { return }
+        add_seeds(edit seeds, edit partners, our_copies, their_copies, long, limits)
+      })
     })
   }
 
+  windows.each_shared(ours, theirs, verbatim, long, (here, there) => {
+    add_seeds(edit seeds, edit partners, here, there, long, limits)
+  })
+
   // A short one is only of use in a chain, and a crowded one says nothing about which chain.
   windows.each_shared(ours, theirs, in_shape, limits.min_match, (here, there) => {
-    if min(here.size, there.size) <= limits.max_copies {
-      add_seeds(edit seeds, edit partners, here, there, limits.min_match, false)
+    if not is_crowded(here, there, limits) {
+      add_seeds(edit seeds, edit partners, here, there, limits.min_match, limits)
     }
 
     if boilerplate.is_common(here, ours, there, theirs, limits) {
@@ -69,8 +83,8 @@ pub fn Index.new(ours: Corpus, theirs: Corpus, limits: Thresholds) -> Index {
   })
 
   windows.each_shared(ours, theirs, in_outline, limits.min_match, (here, there) => {
-    if min(here.size, there.size) <= limits.max_copies {
-      add_seeds(edit seeds, edit partners, here, there, limits.min_match, false)
+    if not is_crowded(here, there, limits) {
+      add_seeds(edit seeds, edit partners, here, there, limits.min_match, limits)
     }
 
     if boilerplate.is_common(here, ours, there, theirs, limits) {
@@ -111,6 +125,10 @@ fn outlines(side: Corpus) -> List<Shape> {
   parallel.map(side.layers, layer => Shape.outline(layer.symbols))
 }
 
+fn is_crowded(ours: [Window], theirs: [Window], limits: Thresholds) -> Bool {
+  min(ours.size, theirs.size) > limits.max_copies
+}
+
 // Pairs each of our windows with each of theirs. In a crowd it pairs them off in order instead,
 // going round the smaller side as often as it takes for every window to have a partner.
 fn add_seeds(
@@ -119,12 +137,17 @@ fn add_seeds(
   ours: [Window],
   theirs: [Window],
   size: Size,
-  is_crowded: Bool,
+  limits: Thresholds,
 ) {
   first = partners.size
   for window in theirs { partners.push(window.place) }
   for number, window in ours {
-    (skipped, step) = if is_crowded { (number % theirs.size, ours.size) } else { (0, 1) }
+    (skipped, step) = if is_crowded(ours, theirs, limits) {
+      (number % theirs.size, ours.size)
+    } else {
+      (0, 1)
+    }
+
     seeds[window.place.layer].push(Seed {
       at: window.place.at,
       size: u32(size),

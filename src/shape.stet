@@ -83,6 +83,13 @@ pub fn match_behind(
 
 const hash_base: u64 = 0x9e37_79b9_7f4a_7c15
 
+// Runs that match with no renaming have the same hash.
+pub fn identity_hash(symbols: [Symbol]) -> u64 {
+  var hash = u64(0)
+  for symbol in symbols { hash = hash *% hash_base +% u64(renaming.identity(symbol)) }
+  hash
+}
+
 // Returns a hash of each run of `size` symbols, in order. Runs that match have the same hash.
 pub fn Shape.fingerprints(self, size: Size) -> List<u64> {
   require size > 0

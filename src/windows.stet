@@ -9,6 +9,11 @@ import ./shape { Shape }
 pub data Place { layer: u32, at: u32 }
 pub data Window { fingerprint: Int, place: Place }
 
+// An Int has room for 63 bits. The lowest has to stay, since it tells a name from a fixed symbol.
+fn Window.new(hash: u64, place: Place) -> Window {
+  Window { fingerprint: Int(hash & 0x7fff_ffff_ffff_ffff), place }
+}
+
 // Which windows to look at, and what makes two of them alike.
 pub data Lens {
   kinds: List<LayerKind>,
@@ -25,8 +30,12 @@ pub fn each_shared(
   size: Size,
   visit: fn([Window], [Window]),
 ) {
-  (all_ours, all_theirs) = (sorted(our_side, lens, size), sorted(their_side, lens, size))
-  var ours = all_ours[..], theirs = all_theirs[..]
+  each_in_both(sorted(our_side, lens, size), sorted(their_side, lens, size), visit)
+}
+
+// The same, for windows that are already sorted by their fingerprints.
+pub fn each_in_both(all_ours: [Window], all_theirs: [Window], visit: fn([Window], [Window])) {
+  var ours = all_ours, theirs = all_theirs
   while not ours.is_empty() and not theirs.is_empty() {
     fingerprint = min(ours[0].fingerprint, theirs[0].fingerprint)
     our_count = ours.find_where(window => window.fingerprint != fingerprint) else ours.size
@@ -34,6 +43,17 @@ pub fn each_shared(
     if our_count > 0 and their_count > 0 { visit(ours[..our_count], theirs[..their_count]) }
     (ours, theirs) = (ours[our_count..], theirs[their_count..])
   }
+}
+
+// Sorts some windows again, by a fingerprint that they share only if nothing in them was changed.
+pub fn by_identity(found: [Window], side: Corpus, size: Size) -> List<Window> {
+  var windows = found.map(window => {
+    symbols = side.layers[window.place.layer].symbols[window.place.at..][..size]
+    Window.new(shape.identity_hash(symbols), window.place)
+  })
+
+  windows.sort_by_int(window => window.fingerprint)
+  windows
 }
 
 fn sorted(side: Corpus, lens: Lens, size: Size) -> List<Window> {
@@ -58,11 +78,7 @@ fn windows_of(side: Corpus, layer: Size, lens: Lens, size: Size) -> List<Window>
 
   for at, hash in lens.shape_of(symbols).fingerprints(size) {
     if lens.holding is not none and wanted.count_in(at, at + size) == 0 { continue }
-    place = Place { layer: u32(layer), at: u32(at) }
-
-    // An Int has room for 63 bits. The lowest has to stay, since it tells a name from a fixed
-    // symbol.
-    windows.push(Window { fingerprint: Int(hash & 0x7fff_ffff_ffff_ffff), place })
+    windows.push(Window.new(hash, Place { layer: u32(layer), at: u32(at) }))
   }
 
   windows
