@@ -1,6 +1,7 @@
 // Joins the runs between two layers into chains. An edit breaks a copy into several runs, which
 // follow one another closely on both sides.
 import ./search { Run }
+import ./span { Span }
 import ./thresholds { Thresholds }
 
 // `size` counts a symbol once, even where two runs overlap.
@@ -68,6 +69,14 @@ pub fn Chain.trim(edit self, our_lines: [u32], their_lines: [u32], limits: Thres
       return @try_replacing(@runs.size - 1, Run { ..last, size }, limits)
     }
   }
+}
+
+// The most that `trim` can cut from the start and the end of these symbols, whatever they match.
+pub fn ragged_ends(lines: [u32], held: Span, limits: Thresholds) -> (Size, Size) {
+  var head = 0, tail = 0
+  while head < limits.min_match - 1 and not is_line_break(lines, held.start + head) { head += 1 }
+  while tail < limits.min_match - 1 and not is_line_break(lines, held.end - tail) { tail += 1 }
+  (head, tail)
 }
 
 // Whether there's one just before the symbol at `at`.

@@ -1,7 +1,9 @@
 // In a crowd, not every pair of copies is drawn. That mustn't lose a copy that's unchanged.
+import random { Rng }
 import ./comparison { Comparison }
 import ./corpus { Source }
-import ./samples { counted, listed }
+import ./drawn { Spot, one_of, small }
+import ./samples { counted, filler, listed }
 import ./thresholds { Thresholds }
 
 // This has 63 symbols. C++ reserves `new`, and a header doesn't.
@@ -48,4 +50,123 @@ test "an unchanged copy is found in a crowd that has its keywords in a literal" 
   flags = List.filled_by(15, number => "{number}: true,\n").join("")
   all = among(("go", "`{flags}`"), ("go", "`{flags}`"), flags)
   expect listed(all).has("60 boilerplate a.go:1-15 z.go:1-15")
+}
+
+// Each copy chooses its own NAME, TYPE and NOTE. The languages disagree on `class`, `new` and
+// `let`.
+const code_pieces = ["NAME", "TYPE", "a", "b", "class", "new", "let", "if", "1", ";", "+", "\n"]
+
+const comment_pieces = [
+  "/* NOTE */",
+  "// so NOTE\n",
+  "/* NOTE it is, if b is new */",
+  "# NOTE\n",
+  `"`,
+]
+
+fn draw_template(edit rng: Rng, pieces: [Str]) -> Text {
+  List.filled_by(rng.between(10, 30), _ => one_of(edit rng, pieces)).join(" ")
+}
+
+// Near copies of the template, in the order of their names, each with a stray symbol at its ends.
+fn draw_crowd(edit rng: Rng, template: Str, extensions: [Str]) -> List<Source> {
+  List.filled_by(rng.between(2, 6), number => {
+    body = template
+      .replace("NAME", one_of(edit rng, ["x", "y", "a", "delete"]))
+      .replace("TYPE", one_of(edit rng, ["int", "long", "char"]))
+      .replace("NOTE", one_of(edit rng, ["why", "how"]))
+    before = one_of(edit rng, ["", "2", "3", "4", "5\n"])
+    after = one_of(edit rng, ["", "6", "7", "8", "\n9"])
+    Source { name: "{number}.{one_of(edit rng, extensions)}", text: "{before} {body} {after}" }
+  })
+}
+
+// Where each run of symbols that's as long as a passage begins.
+fn stretches(side: [Source]) -> Map<Text, List<Spot>> {
+  var found = Map<Text, List<Spot>>()
+  for file, source in side {
+    symbols = drawn.symbols_of(source.text)
+    for at in 0..=symbols.size - small.min_passage {
+      found.get_or_insert(symbols[at..][..small.min_passage].join(" "), []).push(Spot { file, at })
+    }
+  }
+
+  found
+}
+
+const steps: List<Size> = List.filled_by(small.min_passage, step => step)
+
+test "unchanged code is drawn against all its copies, or one at least if they're a crowd" (
+  seed: u64,
+) {
+  var rng = random.new(seed)
+  template = draw_template(edit rng, code_pieces)
+  extensions = ["cpp", "h", "c", "java", "js"]
+  ours = draw_crowd(edit rng, template, extensions)
+  theirs = draw_crowd(edit rng, template, extensions)
+  limits = Thresholds { ..small, max_copies: each(1, 2) }
+  pairs = drawn.matched_pairs(Comparison.new(ours, theirs, limits))
+
+  their_stretches = stretches(theirs)
+  for text, here in stretches(ours) {
+    there = their_stretches.get(text) else continue
+    if min(here.size, there.size) <= limits.max_copies {
+      expect here.all(a => there.all(b => are_drawn(pairs, a, b)))
+    } else {
+      expect here.all(a => there.any(b => are_drawn(pairs, a, b)))
+      expect there.all(b => here.any(a => are_drawn(pairs, a, b)))
+    }
+  }
+}
+
+// Some of a stretch may be cut from the end of a passage, but never all of it.
+fn are_drawn(pairs: Set<(Spot, Spot)>, ours: Spot, theirs: Spot) -> Bool {
+  steps.any(step => pairs.has((ours.after(step), theirs.after(step))))
+}
+
+// The stretches that both sets hold, in the files where no passage touches them.
+fn missed(ours: [Source], theirs: [Source], limits: Thresholds) -> List<Text> {
+  pairs = drawn.matched_pairs(Comparison.new(ours, theirs, limits))
+  untouched(ours, Set.of(pairs.map(pair => pair.0)), theirs)
+    + untouched(theirs, Set.of(pairs.map(pair => pair.1)), ours)
+}
+
+fn untouched(side: [Source], shown: Set<Spot>, other_side: [Source]) -> List<Text> {
+  held = stretches(other_side)
+  var found = List<Text>()
+  for text, starts in stretches(side) {
+    for start in starts {
+      if held.has(text) and not steps.any(step => shown.has(start.after(step))) {
+        found.push("{side[start.file].name}: {text}")
+      }
+    }
+  }
+
+  found
+}
+
+test "a line that's cut from a passage is found, though its code is drawn against another copy" {
+  ours = [Source { name: "a.c", text: ragged(1, 7) }, Source { name: "b.c", text: ragged(2, 8) }]
+  theirs = [Source { name: "c.c", text: ragged(3, 8) }, Source { name: "d.c", text: ragged(4, 7) }]
+  all = Comparison.new(ours, theirs, Thresholds { max_copies: 1 })
+  expect listed(all) == [
+    "54 identical a.c:2-10 c.c:2-10",
+    "54 identical b.c:2-10 d.c:2-10",
+    "52 identical a.c:1 d.c:1",
+    "52 identical b.c:1 c.c:1",
+  ]
+}
+
+// After `first`, the first line has 3 symbols of code and 49 of a comment.
+fn ragged(first: Int, comment: Int) -> Text {
+  "{first} + y; /* {filler(comment, 7).replace("\n", " ")} and so on */\n{filler(1, 9)}"
+}
+
+test "no unchanged stretch is missed in a crowd, whatever its comments and file names" (seed: u64) {
+  var rng = random.new(seed)
+  template = draw_template(edit rng, code_pieces[..] + code_pieces[..] + comment_pieces[..])
+  extensions = ["cpp", "cpp", "h", "h", "js", "py", "txt"]
+  ours = draw_crowd(edit rng, template, extensions)
+  theirs = draw_crowd(edit rng, template, extensions)
+  expect missed(ours, theirs, Thresholds { ..small, max_copies: each(1, 2) }) == []
 }

@@ -1,6 +1,7 @@
 // Decides which runs between verbatim layers become passages. Every unchanged copy is such a run,
 // but most are shown already, as code and as comments, and mustn't be listed a second time.
 import bitset { BitSet }
+import ./chain
 import ./comparison { Passage }
 import ./corpus { Corpus, Layer }
 import ./lexer { LayerKind }
@@ -53,7 +54,7 @@ pub fn choose(
     }
 
     for edit candidate in candidates {
-      candidate.mark_crowded_out(here, limits)
+      candidate.mark_crowded_out(here, there, limits)
       for run in candidate.parts_to_list(limits) {
         choice.runs.push(RunInLayer { their_layer, run })
       }
@@ -137,15 +138,23 @@ fn mark_shown(edit candidates: [Candidate], pairs: [Pair]) {
 }
 
 // Code or comments that are read alike and are long enough are always found. If no passage between
-// these two files shows them, they're in a crowd, and are shown against other copies.
-fn Candidate.mark_crowded_out(edit self, ours: [Layer], limits: Thresholds) {
+// these two files shows them, they're in a crowd, and are shown against other copies, apart from
+// the ends that may have been trimmed there.
+fn Candidate.mark_crowded_out(edit self, ours: [Layer], theirs: [Layer], limits: Thresholds) {
   alike = @alike else return
   for kind in [LayerKind.code, LayerKind.comments] {
-    layer = ours[Int(kind)]
-    held = layer.within(alike.ours, alike.size)
-    steps = layer.positions[held.start..held.end].map(position => position - @run.ours)
+    here = ours[Int(kind)]
+    there = theirs[Int(kind)]
+    held = here.within(alike.ours, alike.size)
+    steps = here.positions[held.start..held.end].map(position => position - @run.ours)
     if steps.size < limits.min_passage or steps.any(step => @shown.has(step)) { continue }
-    for step in steps { @shown.add(step) }
+
+    (our_head, our_tail) = chain.ragged_ends(here.lines, held, limits)
+    (their_head, their_tail) =
+      chain.ragged_ends(there.lines, there.within(alike.theirs, alike.size), limits)
+    for at in max(our_head, their_head)..steps.size - max(our_tail, their_tail) {
+      @shown.add(steps[at])
+    }
   }
 }
 

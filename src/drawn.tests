@@ -1,0 +1,47 @@
+// What the tests that draw whole sets of files have in common.
+import random { Rng }
+import ./comparison { Comparison }
+import ./thresholds { Thresholds }
+
+pub const small = Thresholds { min_match: 4, min_passage: 8, max_gap: 3 }
+
+pub fn one_of(edit rng: Rng, choices: [Str]) -> Text { choices[rng.below(choices.size)] }
+
+// The words and marks of an ASCII text, found without the lexer.
+pub fn symbols_of(text: Str) -> List<Text> {
+  var found = List<Text>(), is_in_word = false
+  for byte in text.bytes {
+    is_word = byte.is_letter() or byte.is_digit() or byte == '_'
+    if is_word and is_in_word {
+      found[found.size - 1].push_char(Char(byte))
+    } else if not byte.is_space() {
+      found.push("{Char(byte)}")
+    }
+
+    is_in_word = is_word
+  }
+
+  found
+}
+
+// One of `symbols_of` a file's text.
+pub data Spot { file: Size, at: Size }
+
+pub fn Spot.after(self, steps: Size) -> Spot { Spot { file: @file, at: @at + steps } }
+
+// Each of our symbols that some match holds, with the one of theirs that it's matched to.
+pub fn matched_pairs(all: Comparison) -> Set<(Spot, Spot)> {
+  var pairs = Set<(Spot, Spot)>()
+  for passage in all.passages {
+    ours = all.ours.layers[passage.our_layer]
+    theirs = all.theirs.layers[passage.their_layer]
+    for found in passage.matches {
+      for step in 0..found.size {
+        here = Spot { file: ours.file, at: ours.positions[found.ours + step] }
+        pairs.add((here, Spot { file: theirs.file, at: theirs.positions[found.theirs + step] }))
+      }
+    }
+  }
+
+  pairs
+}
