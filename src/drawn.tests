@@ -1,6 +1,7 @@
 // What the tests that draw whole sets of files have in common.
 import random { Rng }
 import ./comparison { Comparison }
+import ./corpus { Source }
 import ./thresholds { Thresholds }
 
 pub const small = Thresholds { min_match: 4, min_passage: 8, max_gap: 3 }
@@ -44,4 +45,29 @@ pub fn matched_pairs(all: Comparison) -> Set<(Spot, Spot)> {
   }
 
   pairs
+}
+
+const phrase_pieces = ["a", "b", "if", "for", "0", "1", "2", "3", ";", "\n"]
+
+// Two sets of files that are made of the same few phrases, as code and in comments. So matches
+// overlap, lie in every layer, and are often partly boilerplate.
+pub fn patchwork(edit rng: Rng) -> Comparison {
+  phrases = List.filled_by(4, _ => {
+    List.filled_by(rng.between(8, 18), _ => one_of(edit rng, phrase_pieces)).join(" ")
+  })
+
+  ours = patchwork_files(edit rng, phrases)
+  theirs = patchwork_files(edit rng, phrases)
+  Comparison.new(ours, theirs, Thresholds { ..small, boilerplate_files: 4 })
+}
+
+fn patchwork_files(edit rng: Rng, phrases: [Text]) -> List<Source> {
+  List.filled_by(rng.between(2, 3), number => {
+    parts = List.filled_by(rng.between(2, 7), _ => {
+      phrase = phrases[rng.below(phrases.size)].replace("b", one_of(edit rng, ["b", "b", "c"]))
+      one_of(edit rng, ["@ ", "@\n", "/* @ */ ", "/* @ */ "]).replace("@", phrase)
+    })
+
+    Source { name: "{number}.{one_of(edit rng, ["c", "c", "c", "txt"])}", text: parts.join("") }
+  })
 }

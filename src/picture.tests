@@ -1,4 +1,9 @@
+import random { Rng }
+import ./corpus { Corpus }
+import ./drawn
+import ./lexer { LayerKind }
 import ./samples { compare, filler, original, renamed }
+import ./tally { Mark }
 
 fn whole(all: Comparison, columns: Size, rows: Size, shows_boilerplate: Bool = true) -> Picture {
   Picture.new(all, Grid { area: streak.whole_plot(all), columns, rows }, shows_boilerplate)
@@ -62,4 +67,108 @@ test "any area counts just its own lines" (left: u8, right: u8, top: u8, bottom:
   on_diagonal = max(0, min(ours.end, theirs.end) - max(ours.start, theirs.start))
   expect picture.ours.shared == on_diagonal and picture.theirs.shared == on_diagonal
   expect picture.passages.is_empty() == (on_diagonal == 0)
+}
+
+// One pair of matched symbols.
+data Hit { point: Point, is_boilerplate: Bool, passage: Size, kind: LayerKind }
+
+// The line on the axis of each symbol of each file, worked out from the text.
+fn symbol_lines(side: Corpus) -> List<List<Size>> {
+  var by_file = List<List<Size>>(), number = 0
+  for file in side.files {
+    var lines = List<Size>()
+    for line in file.text.lines() {
+      lines.grow_by(drawn.symbols_of(line).size, number)
+      number += 1
+    }
+
+    by_file.push(lines)
+  }
+
+  by_file
+}
+
+fn hits_of(all: Comparison) -> List<Hit> {
+  (our_lines, their_lines) = (symbol_lines(all.ours), symbol_lines(all.theirs))
+  var hits = List<Hit>()
+  for number, passage in all.passages {
+    ours = all.ours.layers[passage.our_layer]
+    theirs = all.theirs.layers[passage.their_layer]
+    for found in passage.matches {
+      for step in 0..found.size {
+        point = Point {
+          ours: our_lines[ours.file][ours.positions[found.ours + step]],
+          theirs: their_lines[theirs.file][theirs.positions[found.theirs + step]],
+        }
+
+        is_boilerplate = found.boilerplate.any(part => part.start <= step < part.end)
+        hits.push(Hit { point, is_boilerplate, passage: number, kind: ours.kind })
+      }
+    }
+  }
+
+  hits
+}
+
+fn marks_of(lines: Span, hits: [Hit], line_of: fn(Point) -> Size) -> List<Mark> {
+  List.filled_by(lines.size(), at => {
+    held = hits.filter(hit => line_of(hit.point) == lines.start + at)
+    if held.is_empty() { return Mark.unmatched }
+    if held.all(hit => hit.is_boilerplate) { Mark.boilerplate } else { Mark.shared }
+  })
+}
+
+fn draw_span(edit rng: Rng, line_count: Size) -> Span {
+  if rng.chance(0.5) { return Span { start: 0, end: line_count } }
+  start = rng.below(line_count)
+  Span { start, end: start + 1 + rng.below(line_count - start) }
+}
+
+fn draw_grid(edit rng: Rng, all: Comparison) -> Grid {
+  ours = draw_span(edit rng, all.ours.line_count)
+  area = Area { ours, theirs: draw_span(edit rng, all.theirs.line_count) }
+  Grid { area, columns: rng.between(1, 20), rows: rng.between(1, 10) }
+}
+
+test "a line is marked by the matched symbols on it, however their matches overlap" (seed: u64) {
+  var rng = random.new(seed)
+  all = drawn.patchwork(edit rng)
+  grid = draw_grid(edit rng, all)
+  picture = Picture.new(all, grid, each(true, false))
+  hits = hits_of(all).filter(hit => grid.area.has(hit.point))
+  expect picture.ours.marks == marks_of(grid.area.ours, hits, point => point.ours)
+  expect picture.theirs.marks == marks_of(grid.area.theirs, hits, point => point.theirs)
+}
+
+test "each match in view is drawn and listed, and only boilerplate is dim" (seed: u64) {
+  var rng = random.new(seed)
+  all = drawn.patchwork(edit rng)
+  grid = draw_grid(edit rng, all)
+  shows_boilerplate = each(true, false)
+  picture = Picture.new(all, grid, shows_boilerplate)
+  hits = hits_of(all)
+    .filter(hit => grid.area.has(hit.point) and (shows_boilerplate or not hit.is_boilerplate))
+  expect picture.passages == Set.of(hits.map(hit => hit.passage)).keys()
+
+  has_copies = hits.any(hit => not hit.is_boilerplate)
+  for hit in hits {
+    (column, row) = grid.cell_of(hit.point)
+    tone = picture.cell(column, row)?.tone
+    expect tone is not none
+    if not hit.is_boilerplate { expect tone != some(Tone.boilerplate) }
+    if not has_copies { expect tone == some(Tone.boilerplate) }
+  }
+}
+
+test "the sets that those tests draw often put both marks on a line, from different layers" {
+  var rng = random.new(1)
+  mixed = List.filled_by(50, _ => hits_of(drawn.patchwork(edit rng))).count(hits => {
+    dimmed = Set.of(hits.filter(hit => hit.is_boilerplate).map(hit => (hit.point.ours, hit.kind)))
+    hits.any(hit => {
+      not hit.is_boilerplate
+        and LayerKind.all.any(kind => kind != hit.kind and dimmed.has((hit.point.ours, kind)))
+    })
+  })
+
+  expect mixed >= 10
 }
