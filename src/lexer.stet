@@ -26,12 +26,65 @@ fn is_word_byte(byte: u8) -> Bool {
   byte is 'a'..='z' | 'A'..='Z' | '0'..='9' | '_' | 0x80..=0xff
 }
 
+// The number of the line that holds this byte.
+pub spec fn line_at(text: [u8], at: Int) -> Int {
+  if 0 <= at <= text.size { text[..at].count(byte => byte == '\n') } else { 0 }
+}
+
+// The token is one whole word or one mark, and knows its line.
+pub spec fn is_token_of(token: Token, text: [u8]) -> Bool {
+  token.start < token.end <= text.size
+    and text[token.start] > ' '
+    and token.line == line_at(text, token.start)
+    and is_boundary(text, token.start)
+    and is_boundary(text, token.end)
+    and every at in token.start + 1..token.end { not is_boundary(text, at) }
+}
+
+// It's not in the middle of a word.
+spec fn is_boundary(text: [u8], at: Int) -> Bool {
+  not (0 < at < text.size and is_word_byte(text[at - 1]) and is_word_byte(text[at]))
+}
+
+// These are all the tokens that come before `end`, in order, since only blanks lie between them.
+pub spec fn are_all_tokens(tokens: [Token], text: [u8], end: Int) -> Bool {
+  (every at, token in tokens {
+    is_token_of(token, text) and token.position == at and token.class is :fixed
+  })
+    and (every at, token in tokens { is_blank(text, end_before(tokens, at), token.start) })
+    and is_blank(text, end_before(tokens, tokens.size), end)
+}
+
+spec fn end_before(tokens: [Token], at: Int) -> Int {
+  if 0 < at <= tokens.size { tokens[at - 1].end } else { 0 }
+}
+
+spec fn is_blank(text: [u8], start: Int, end: Int) -> Bool {
+  0 <= start <= end <= text.size and every at in start..end { text[at] <= ' ' }
+}
+
+// The layer has some of the verbatim layer's tokens, in order, and may class them differently.
+pub spec fn is_selection(layer: [Token], verbatim: [Token]) -> Bool {
+  (every token in layer {
+    verbatim.get(token.position) is some(whole)
+      and (token.start, token.end, token.line) == (whole.start, whole.end, whole.line)
+  }) and every at in 1..layer.size { layer[at - 1].position < layer[at].position }
+}
+
 type Context = code | literal | comment
 
 type Lexer { text: Str, language: read Language, at: Size = 0, line: u32 = 0, tokens: Tokens }
+  claim @at <= @text.size and is_boundary(@text, @at) and @line == line_at(@text, @at)
+  claim are_all_tokens(@tokens.verbatim, @text, @at)
+  claim is_selection(@tokens.code, @tokens.verbatim)
+  claim is_selection(@tokens.comments, @tokens.verbatim)
 
 // The text has to be under 4 GiB.
 pub fn split(text: Str, language: Language) -> Tokens {
+  claim are_all_tokens(result.verbatim, text, text.size)
+  claim is_selection(result.code, result.verbatim)
+  claim is_selection(result.comments, result.verbatim)
+
   var lexer = Lexer { text, language, tokens: Tokens {} }
   while lexer.at < text.size {
     if lexer.enclosure_here() is some((context, end)) {
@@ -46,6 +99,8 @@ pub fn split(text: Str, language: Language) -> Tokens {
 
 // Moves past one word, one punctuation mark or one blank.
 fn Lexer.step(edit self, context: Context) {
+  claim @text == old @text
+
   start = @at
   byte = @text[start]
   @at += 1
