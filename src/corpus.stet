@@ -1,6 +1,6 @@
 // The two sets of files, as symbols.
 import ./language
-import ./lexer { LayerKind }
+import ./lexer { LayerKind, Token }
 import ./renaming { Symbol }
 import ./span { Span }
 
@@ -18,6 +18,27 @@ pub data Layer {
   symbols: List<Symbol>,
   lines: List<u32>,      // each symbol's line on the axis
   positions: List<u32>,  // where each symbol is in the file's verbatim layer
+  // What each symbol was made from. Only proofs keep these, to save memory.
+  tokens: ProofOnly<List<Token>>,
+}
+
+// It has a symbol for each of the lexer's tokens, with that token's class, position and line, and
+// that line is one of this file's.
+pub spec fn is_layer_of(layer: Layer, file: File) -> Bool {
+  size = layer.tokens.size
+  layer.symbols.size == size
+    and layer.lines.size == size
+    and layer.positions.size == size
+    and (if lexer.split(file.text, language.of_file(file.name)) returns tokens {
+      layer.tokens == tokens.layer(layer.kind)
+    })
+    and every at, token in layer.tokens {
+      lexer.is_token_of(token, file.text)
+        and layer.symbols[at] % 4 == token.class.bits
+        and layer.positions[at] == token.position
+        and layer.lines[at] == file.first_line + token.line
+        and token.line < file.line_count
+    }
 }
 
 // The symbols that lie in a run of the file's verbatim layer.
@@ -30,44 +51,146 @@ pub fn Layer.within(self, start: Size, size: Size) -> Span {
 
 // The files are sorted by name, which keeps each folder's files together. Each has a layer of each
 // kind, in turn.
-pub data Corpus { files: List<File> = [], layers: List<Layer> = [], line_count: Size = 0 }
+pub type Corpus {
+  pub readonly files: List<File> = [],
+  pub readonly layers: List<Layer> = [],
+  pub readonly line_count: Size = 0,
+}
+  claim @layers.size == 3 * @files.size
+  claim every at, layer in @layers { layer.file == at / 3 and Int(layer.kind) == at % 3 }
+  claim every layer in @layers {
+    layer.file < @files.size and is_layer_of(layer, @files[layer.file])
+  }
+  // No line of the axis is in two files.
+  claim every at, file in @files {
+    file.first_line + file.line_count <= @line_count and every later in at + 1..@files.size {
+      file.first_line + file.line_count <= @files[later].first_line
+    }
+  }
 
-// Returns our corpus and theirs, which number their symbols alike.
+// What's written in the file, where a layer has its symbol `at`.
+pub spec fn Corpus.text_at(self, layer: Layer, at: Int) -> [u8] {
+  file = @files.get(layer.file) else return []
+  token = layer.tokens.get(at) else return []
+  token.text_in(file.text)
+}
+
+// A symbol of one corpus has the same spelling as one of the other exactly when their text is
+// equal.
+pub spec fn are_numbered_alike(one: Corpus, other: Corpus) -> Bool {
+  every here in one.layers {
+    every there in other.layers {
+      every i, symbol in here.symbols {
+        every j, second in there.symbols {
+          (symbol / 4 == second / 4) == (one.text_at(here, i) == other.text_at(there, j))
+        }
+      }
+    }
+  }
+}
+
+// Numbers each spelling, in the order that they're first seen.
+type Spellings { numbers: Map<Text, Size> = Map() }
+  claim every at, entry in @numbers.entry_list() { entry.value == at }
+
+spec fn Spellings.has(self, number: Int, text: [u8]) -> Bool {
+  @numbers.entry_list().get(number) is some(entry) and entry.key.bytes == text
+}
+
+spec fn Spellings.extends(self, earlier: Spellings) -> Bool {
+  earlier.numbers.entry_list().is_prefix_of(@numbers.entry_list())
+}
+
+spec fn Spellings.spells(self, side: Corpus) -> Bool {
+  every layer in side.layers {
+    every at, symbol in layer.symbols { @has(symbol / 4, side.text_at(layer, at)) }
+  }
+}
+
+fn Spellings.number(edit self, text: Str) -> Size {
+  claim @has(result, text) and @extends(old self)
+
+  unused = @numbers.size
+  @numbers.get_or_insert(text, unused)
+}
+
+// Returns our corpus and theirs.
 pub fn pair(take ours: List<Source>, take theirs: List<Source>) -> (Corpus, Corpus) {
-  var spellings = Map<Text, Size>()
+  claim are_numbered_alike(result.0, result.1)
+  claim are_numbered_alike(result.0, result.0) and are_numbered_alike(result.1, result.1)
+
+  var spellings = Spellings {}
   (build(ours, edit spellings), build(theirs, edit spellings))
 }
 
-fn build(take sources: List<Source>, edit spellings: Map<Text, Size>) -> Corpus {
+fn build(take sources: List<Source>, edit spellings: Spellings) -> Corpus {
+  claim spellings.spells(result) and spellings.extends(old spellings)
+
   sources.sort_by(source => source.name[..])
   var built = Corpus {}
   for source in take sources { built.add(source, edit spellings) }
   built
 }
 
-fn Corpus.add(edit self, take source: Source, edit spellings: Map<Text, Size>) {
+fn Corpus.add(edit self, take source: Source, edit spellings: Spellings) {
+  claim spellings.extends(old spellings)
+  claim if (old spellings).spells(old self) { spellings.spells(self) }
+
   Source { name, text } = take source
-  tokens = lexer.split(text, language.of_file(name))
-  var spelled = List<Size>()
-  for token in tokens.verbatim {
-    unused = spellings.size
-    spelled.push(spellings.get_or_insert(text[token.start..token.end], unused))
+  line_count = count_lines(text)
+  file = File { name, text, first_line: @line_count, line_count }
+  @layers.append(layers_from(file, @files.size, edit spellings))
+  @files.push(file)
+  @line_count += line_count
+}
+
+fn count_lines(text: [u8]) -> Size {
+  claim every at in 0..text.size { lexer.line_at(text, at) < result }
+
+  // A line break at the very end doesn't begin another line.
+  if text.is_empty() { 0 } else { text[..text.size - 1].count(byte => byte == '\n') + 1 }
+}
+
+fn layers_from(file: File, number: Size, edit spellings: Spellings) -> List<Layer> {
+  proved require every at in 0..file.text.size { lexer.line_at(file.text, at) < file.line_count }
+
+  claim result.size == 3
+  claim every at, layer in result {
+    layer.file == number and Int(layer.kind) == at and is_layer_of(layer, file)
   }
 
+  claim spellings.extends(old spellings)
+  claim every layer in result {
+    every at, token in layer.tokens {
+      spellings.has(layer.symbols[at] / 4, token.text_in(file.text))
+    }
+  }
+
+  tokens = lexer.split(file.text, language.of_file(file.name))
+  var spelled = List<Size>()
+  for done, token in tokens.verbatim {
+    invariant spelled.size == done and spellings.extends(old spellings)
+    invariant every at, each in spelled {
+      spellings.has(each, tokens.verbatim[at].text_in(file.text))
+    }
+
+    spelled.push(spellings.number(file.text[token.start..token.end]))
+  }
+
+  var layers = List<Layer>()
   for kind in LayerKind.all {
     held = tokens.layer(kind)
-    @layers.push(Layer {
-      file: @files.size,
+    layers.push(Layer {
+      file: number,
       kind,
       symbols: held.map(token => renaming.symbol_for(spelled[token.position], token.class)),
-      lines: held.map(token => u32(@line_count + token.line)),
+      lines: held.map(token => u32(file.first_line + token.line)),
       positions: held.map(token => token.position),
+      tokens: proof_only(held),
     })
   }
 
-  line_count = text.count("\n") + Int(not text.is_empty() and not text.ends_with("\n"))
-  @files.push(File { name, text, first_line: @line_count, line_count })
-  @line_count += line_count
+  layers
 }
 
 // The number of one of a file's layers.

@@ -6,6 +6,10 @@ import ./renaming { Class }
 // counts the file's tokens that come before it, in code and comments alike.
 pub data Token { start: u32, end: u32, line: u32, position: u32, class: Class }
 
+pub spec fn Token.text_in(self, text: [u8]) -> [u8] {
+  if @start <= @end <= text.size { text[@start..@end] } else { [] }
+}
+
 // Code and comments are compared apart, so that changing the comments can't hide copied code. The
 // verbatim layer has every token and no names, so it's the same whatever the file is called.
 pub type LayerKind = code | comments | verbatim
