@@ -48,6 +48,8 @@ pub type Comparison {
   pub readonly passages: List<Passage>,
 }
   claim every passage in @passages { is_true_passage(passage, @ours, @theirs) }
+  claim corpus.are_numbered_alike(@ours, @theirs)
+  claim corpus.are_numbered_alike(@ours, @ours) and corpus.are_numbered_alike(@theirs, @theirs)
 
 spec fn is_true_passage(passage: Passage, ours: Corpus, theirs: Corpus) -> Bool {
   passage.our_layer < ours.layers.size
