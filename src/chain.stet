@@ -7,11 +7,41 @@ import ./thresholds { Thresholds }
 // `size` counts a symbol once, even where two runs overlap.
 pub data Chain { runs: List<Run>, size: Size }
 
+// The runs are long enough, each follows the one before it, and they add up to `size`, which is
+// enough to show.
+pub spec fn is_chain(runs: [Run], size: Int, limits: Thresholds) -> Bool {
+  runs.size > 0
+    and (every run in runs { run.size >= limits.min_match })
+    and (every at in 1..runs.size { follows(runs[at - 1], runs[at], limits) })
+    and size == size_of(runs)
+    and size >= limits.min_passage
+}
+
+// On each side, `later` both begins and ends after `earlier` does, and the gap is short enough.
+spec fn follows(earlier: Run, later: Run, limits: Thresholds) -> Bool {
+  earlier.ours < later.ours <= earlier.ours + earlier.size + limits.max_gap
+    and earlier.theirs < later.theirs <= earlier.theirs + earlier.size + limits.max_gap
+    and earlier.ours + earlier.size < later.ours + later.size
+    and earlier.theirs + earlier.size < later.theirs + later.size
+}
+
+// Each run counts for the part that's past the end of the one before it, on both sides.
+spec fn size_of(runs: [Run]) -> Int {
+  last = runs.last() else return 0
+  before = runs.get(runs.size - 2) else return last.size
+  advance = min(last.ours - before.ours, last.theirs - before.theirs)
+  size_of(runs[..runs.size - 1]) + min(last.size, advance + last.size - before.size)
+}
+
 // The best chain that ends with some run.
 data Link { size: Size, previous: Size? }
 
 // Returns the chains that are long enough to show. No run is in two of them.
 pub fn chains(take runs: List<Run>, limits: Thresholds) -> List<Chain> {
+  require every run in runs { run.size >= limits.min_match }
+
+  claim every linked in result { is_chain(linked.runs, linked.size, limits) }
+
   if runs.sum(run => run.size) < limits.min_passage { return [] }
 
   runs.sort_by(run => (run.ours, run.theirs))
@@ -24,6 +54,12 @@ pub fn chains(take runs: List<Run>, limits: Thresholds) -> List<Chain> {
   for end in ends {
     var backward = List<Run>(), next: Size? = end
     while next is some(at) and not is_taken[at] {
+      invariant every run in backward { run.size >= limits.min_match }
+      invariant every i in 1..backward.size { follows(backward[i], backward[i - 1], limits) }
+      invariant if next is some(i) and backward.last() is some(later) {
+        i < runs.size and follows(runs[i], later, limits)
+      }
+
       is_taken[at] = true
       backward.push(runs[at])
       next = links[at].previous
@@ -36,9 +72,21 @@ pub fn chains(take runs: List<Run>, limits: Thresholds) -> List<Chain> {
   found
 }
 
-pub fn Chain.of(take runs: List<Run>) -> Chain {
+pub fn Chain.of_one(run: Run, limits: Thresholds) -> Chain {
+  require run.size >= limits.min_passage
+
+  claim is_chain(result.runs, result.size, limits)
+
+  Chain.of([run])
+}
+
+fn Chain.of(take runs: List<Run>) -> Chain {
+  claim result.runs == old runs and result.size == size_of(result.runs)
+
   var size = 0
   for at, run in runs {
+    invariant size == size_of(runs[..at])
+
     size += if at == 0 { run.size } else { gain(runs[at - 1], run) }
   }
 
@@ -49,6 +97,8 @@ pub fn Chain.of(take runs: List<Run>) -> Chain {
 // next function. That would add a line to the count, and make an identical copy look renamed. So
 // each end is cut back to a line break on either side, unless that leaves too little.
 pub fn Chain.trim(edit self, our_lines: [u32], their_lines: [u32], limits: Thresholds) {
+  claim if is_chain(old @runs, old @size, limits) { is_chain(@runs, @size, limits) }
+
   first = @runs[0]
   for cut in 0..limits.min_match {
     if is_line_break(our_lines, first.ours + cut)
@@ -85,6 +135,8 @@ fn is_line_break(lines: [u32], at: Size) -> Bool {
 }
 
 fn Chain.try_replacing(edit self, at: Size, run: Run, limits: Thresholds) {
+  claim if is_chain(old @runs, old @size, limits) { is_chain(@runs, @size, limits) }
+
   var runs = copy @runs
   runs[at] = run
   for later in 1..runs.size {
@@ -116,6 +168,11 @@ fn can_follow(earlier: Run, later: Run, limits: Thresholds) -> Bool {
 }
 
 fn best_links(runs: [Run], limits: Thresholds) -> List<Link> {
+  claim result.size == runs.size
+  claim every at, link in result {
+    if link.previous is some(earlier) { earlier < at and follows(runs[earlier], runs[at], limits) }
+  }
+
   // Runs are filed on a grid by where they end. Its cells are so large that all those that a run
   // can follow are in a square of four.
   cell = limits.max_gap + limits.min_passage

@@ -27,6 +27,10 @@ pub fn Match.is_boilerplate_at(self, step: Size) -> Bool {
 // A chain of one or more matches between two layers. `size` counts each of its symbols once.
 pub data Passage { our_layer: Size, their_layer: Size, matches: List<Match>, size: Size }
 
+pub spec fn Passage.runs(self) -> [Run] {
+  @matches.map(found => Run { ours: found.ours, theirs: found.theirs, size: found.size })
+}
+
 pub type Kind = identical | renamed | edited
 
 pub fn Passage.kind(self) -> Kind {
@@ -46,13 +50,20 @@ pub type Comparison {
   pub readonly ours: Corpus,
   pub readonly theirs: Corpus,
   pub readonly passages: List<Passage>,
+  pub readonly limits: Thresholds,
 }
-  claim every passage in @passages { is_true_passage(passage, @ours, @theirs) }
+  claim every passage in @passages { is_true_passage(passage, @ours, @theirs, @limits) }
   claim corpus.are_numbered_alike(@ours, @theirs)
   claim corpus.are_numbered_alike(@ours, @ours) and corpus.are_numbered_alike(@theirs, @theirs)
 
-spec fn is_true_passage(passage: Passage, ours: Corpus, theirs: Corpus) -> Bool {
-  passage.our_layer < ours.layers.size
+spec fn is_true_passage(
+  passage: Passage,
+  ours: Corpus,
+  theirs: Corpus,
+  limits: Thresholds,
+) -> Bool {
+  chain.is_chain(passage.runs(), passage.size, limits)
+    and passage.our_layer < ours.layers.size
     and passage.their_layer < theirs.layers.size
     and every found in passage.matches {
       is_true_match(
@@ -92,6 +103,8 @@ pub fn Comparison.new(
   take their_sources: List<Source>,
   limits: Thresholds,
 ) -> Comparison {
+  claim result.limits == limits
+
   (ours, theirs) = corpus.pair(our_sources, their_sources)
   index = Index.new(ours, theirs, limits)
   by_file = parallel.filled_by(ours.files.size, file => {
@@ -101,7 +114,7 @@ pub fn Comparison.new(
   var passages = List<Passage>()
   for found in take by_file { passages.append(found) }
   passages.sort_by(passage => (-passage.weight(), -passage.size))
-  Comparison { ours, theirs, passages }
+  Comparison { ours, theirs, passages, limits }
 }
 
 fn passages_of_file(
@@ -111,7 +124,7 @@ fn passages_of_file(
   theirs: Corpus,
   limits: Thresholds,
 ) -> List<Passage> {
-  claim every passage in result { is_true_passage(passage, ours, theirs) }
+  claim every passage in result { is_true_passage(passage, ours, theirs, limits) }
 
   apart = passages_from(corpus.layer_of(file, :code), index, ours, theirs, limits)
     + passages_from(corpus.layer_of(file, :comments), index, ours, theirs, limits)
@@ -124,7 +137,7 @@ fn passages_of_file(
   }
 
   for found in choice.runs {
-    linked = Chain.of([found.run])
+    linked = Chain.of_one(found.run, limits)
     passages.push(passage_of(linked, whole, found.their_layer, index, ours, theirs, limits))
   }
 
@@ -138,7 +151,7 @@ fn passages_from(
   theirs: Corpus,
   limits: Thresholds,
 ) -> List<Passage> {
-  claim every passage in result { is_true_passage(passage, ours, theirs) }
+  claim every passage in result { is_true_passage(passage, ours, theirs, limits) }
 
   var runs = index.runs(our_layer), passages = List<Passage>()
   runs.sort_by_int(found => found.their_layer)
@@ -161,7 +174,9 @@ fn passage_of(
   theirs: Corpus,
   limits: Thresholds,
 ) -> Passage {
-  claim is_true_passage(result, ours, theirs)
+  proved require chain.is_chain(linked.runs, linked.size, limits)
+
+  claim is_true_passage(result, ours, theirs, limits)
 
   here = ours.layers[our_layer]
   there = theirs.layers[their_layer]
@@ -179,6 +194,7 @@ fn verified(
   limits: Thresholds,
 ) -> Match {
   claim is_true_match(result, ours, theirs)
+  claim result.ours == run.ours and result.theirs == run.theirs and result.size == run.size
 
   our_side = ours[run.ours..run.ours + run.size]
   their_side = theirs[run.theirs..run.theirs + run.size]
