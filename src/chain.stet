@@ -26,7 +26,7 @@ spec fn follows(earlier: Run, later: Run, limits: Thresholds) -> Bool {
 }
 
 // Each run counts for the part that's past the end of the one before it, on both sides.
-spec fn size_of(runs: [Run]) -> Int {
+pub spec fn size_of(runs: [Run]) -> Int {
   last = runs.last() else return 0
   before = runs.get(runs.size - 2) else return last.size
   advance = min(last.ours - before.ours, last.theirs - before.theirs)

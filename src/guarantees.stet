@@ -1,8 +1,12 @@
 // What a reviewer can rely on in any match, in terms of the files' own text and lines. The program
 // works with numbered symbols, and never runs anything here.
+import ./chain
 import ./comparison { Comparison, Match, Passage }
 import ./corpus { Corpus }
 import ./renaming { Class }
+import ./search { Run }
+import ./span { Side }
+import ./thresholds { Thresholds }
 
 // A symbol as it stands in its file.
 spec data Word { text: [u8], class: Class }
@@ -75,4 +79,49 @@ spec fn is_only_in_own_file(side: Corpus, layer: Int, at: Int) -> Bool {
   held.file < side.files.size and every number, file in side.files {
     (file.first_line <= line < file.first_line + file.line_count) == (number == held.file)
   }
+}
+
+// However its matches overlap, a passage never counts more symbols than they hold on either side.
+pub proof fn no_symbol_counts_twice(all: Comparison, passage: Passage, side: Side) {
+  require all.passages.has(passage)
+
+  spec runs = passage.runs()
+  claim runs.last() is some(last) and passage.size <= held_before(runs, side, end_of(last, side))
+
+  first_runs_count_once(runs, passage.size, all.limits, side, runs.size)
+}
+
+spec fn start_of(run: Run, side: Side) -> Int {
+  if side is :ours { run.ours } else { run.theirs }
+}
+
+spec fn end_of(run: Run, side: Side) -> Int { start_of(run, side) + run.size }
+
+// How many of the symbols before `end` are in at least one of the runs.
+spec fn held_before(runs: [Run], side: Side, end: Int) -> Int {
+  claim result >= 0
+
+  if end <= 0 { return 0 }
+  is_held = any run in runs { start_of(run, side) < end <= end_of(run, side) }
+  held_before(runs, side, end - 1) + Int(is_held)
+}
+
+proof fn first_runs_count_once(runs: [Run], size: Int, limits: Thresholds, side: Side, count: Int) {
+  require chain.is_chain(runs, size, limits), 0 < count <= runs.size
+
+  claim chain.size_of(runs[..count]) <= held_before(runs, side, end_of(runs[count - 1], side))
+
+  last = runs[count - 1]
+  if count > 1 { first_runs_count_once(runs, size, limits, side, count - 1) }
+  start = if count > 1 { end_of(runs[count - 2], side) } else { 0 }
+  a_run_is_held(runs, side, last, start, end_of(last, side))
+}
+
+proof fn a_run_is_held(runs: [Run], side: Side, run: Run, start: Int, end: Int) {
+  require runs.has(run), 0 <= start <= end <= end_of(run, side)
+
+  claim held_before(runs, side, end) - held_before(runs, side, start)
+    >= max(0, end - max(start, start_of(run, side)))
+
+  if start < end { a_run_is_held(runs, side, run, start, end - 1) }
 }

@@ -11,6 +11,8 @@ pub fn Span.has(self, at: Int) -> Bool { @start <= at < @end }
 
 pub fn Span.overlaps(self, other: Span) -> Bool { @start < other.end and other.start < @end }
 
+pub type Side = ours | theirs
+
 // A line on our axis and one on theirs.
 pub data Point { ours: Size, theirs: Size }
 
