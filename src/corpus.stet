@@ -32,6 +32,7 @@ pub spec fn is_layer_of(layer: Layer, file: File) -> Bool {
     and (if lexer.split(file.text, language.of_file(file.name)) returns tokens {
       layer.tokens == tokens.layer(layer.kind)
     })
+    and lexer.go_down(layer.tokens)
     and every at, token in layer.tokens {
       lexer.is_token_of(token, file.text)
         and layer.symbols[at] % 4 == token.class.bits

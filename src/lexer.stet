@@ -75,6 +75,12 @@ pub spec fn is_selection(layer: [Token], verbatim: [Token]) -> Bool {
   }) and every at in 1..layer.size { layer[at - 1].position < layer[at].position }
 }
 
+pub spec fn go_down(tokens: [Token]) -> Bool {
+  every at, token in tokens {
+    every later in at..tokens.size { token.line <= tokens[later].line }
+  }
+}
+
 type Context = code | literal | comment
 
 type Lexer { text: Str, language: read Language, at: Size = 0, line: u32 = 0, tokens: Tokens }
@@ -82,12 +88,15 @@ type Lexer { text: Str, language: read Language, at: Size = 0, line: u32 = 0, to
   claim are_all_tokens(@tokens.verbatim, @text, @at)
   claim is_selection(@tokens.code, @tokens.verbatim)
   claim is_selection(@tokens.comments, @tokens.verbatim)
+  claim every token in @tokens.verbatim { token.line <= @line }
+  claim go_down(@tokens.code) and go_down(@tokens.comments) and go_down(@tokens.verbatim)
 
 // The text has to be under 4 GiB.
 pub fn split(text: Str, language: Language) -> Tokens {
   claim are_all_tokens(result.verbatim, text, text.size)
   claim is_selection(result.code, result.verbatim)
   claim is_selection(result.comments, result.verbatim)
+  claim go_down(result.code) and go_down(result.comments) and go_down(result.verbatim)
 
   var lexer = Lexer { text, language, tokens: Tokens {} }
   while lexer.at < text.size {

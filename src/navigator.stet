@@ -3,7 +3,7 @@ import ./axis
 import ./comparison { Comparison }
 import ./picture { Grid, Picture }
 import ./span { Area, Point, Span }
-import ./streak
+import ./streak { Hit }
 
 // Zooming in stops at this many lines.
 const min_lines = 4
@@ -69,11 +69,11 @@ fn Navigator.snap_cursor(edit self, all: Comparison) {
   (area, from) = (@area(), @cursor)
   var nearest = (true, Int.max_value())
   for found in passage.matches {
-    streak.each_point(all, passage, found, (point, is_boilerplate) => {
+    for Hit { point, is_boilerplate } in streak.hits(all, passage, found) {
       distance =
         (is_boilerplate, (point.ours - from.ours).abs() + (point.theirs - from.theirs).abs())
       if area.has(point) and distance < nearest { (nearest, @cursor) = (distance, point) }
-    })
+    }
   }
 }
 

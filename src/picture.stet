@@ -1,7 +1,7 @@
 // Draws an area of the plot as Braille dots, and counts what's in it.
 import ./comparison { Comparison, Passage }
 import ./span { Area, Point, Span }
-import ./streak
+import ./streak { Hit }
 import ./tally { Tally }
 
 pub type Tone = identical | renamed | boilerplate
@@ -80,13 +80,13 @@ fn Picture.add(
   has_code = all.ours.layers[passage.our_layer].kind is not :comments
   for found in passage.matches {
     var pen: (Point, (Int, Int))? = none
-    streak.each_point(all, passage, found, (point, is_boilerplate) => {
-      if not grid.area.has(point) { return }
+    for Hit { point, is_boilerplate } in streak.hits(all, passage, found) {
+      if not grid.area.has(point) { continue }
       @ours.add(point.ours - grid.area.ours.start, is_boilerplate)
       @theirs.add(point.theirs - grid.area.theirs.start, is_boilerplate)
       if is_boilerplate and not shows_boilerplate {
         pen = none
-        return
+        continue
       }
 
       if @passages.last() != number { @passages.push(number) }
@@ -108,7 +108,7 @@ fn Picture.add(
 
       each_dot(from, to, dot => @paint(dot, tone, number))
       pen = (point, to)
-    })
+    }
   }
 }
 
@@ -144,13 +144,13 @@ fn Picture.paint(edit self, dot: (Int, Int), tone: Tone, passage: Size) {
 pub fn Grid.path(self, all: Comparison, passage: Passage) -> Set<(Int, Int)> {
   var cells = Set<(Int, Int)>(), pen: (Int, Int)? = none
   for found in passage.matches {
-    streak.each_point(all, passage, found, (point, _) => {
-      if not @area.has(point) { return }
-      to = @dot_of(point)
+    for hit in streak.hits(all, passage, found) {
+      if not @area.has(hit.point) { continue }
+      to = @dot_of(hit.point)
       from = if pen is some(last) and last.0 <= to.0 and last.1 <= to.1 { last } else { to }
       each_dot(from, to, dot => { cells.add((dot.0 / 2, dot.1 / 4)) })
       pen = to
-    })
+    }
   }
 
   cells

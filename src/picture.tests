@@ -70,7 +70,7 @@ test "any area counts just its own lines" (left: u8, right: u8, top: u8, bottom:
 }
 
 // One pair of matched symbols.
-data Hit { point: Point, is_boilerplate: Bool, passage: Size, kind: LayerKind }
+data ModelHit { point: Point, is_boilerplate: Bool, passage: Size, kind: LayerKind }
 
 // The line on the axis of each symbol of each file, worked out from the text.
 fn symbol_lines(side: Corpus) -> List<List<Size>> {
@@ -88,9 +88,9 @@ fn symbol_lines(side: Corpus) -> List<List<Size>> {
   by_file
 }
 
-fn hits_of(all: Comparison) -> List<Hit> {
+fn hits_of(all: Comparison) -> List<ModelHit> {
   (our_lines, their_lines) = (symbol_lines(all.ours), symbol_lines(all.theirs))
-  var hits = List<Hit>()
+  var hits = List<ModelHit>()
   for number, passage in all.passages {
     ours = all.ours.layers[passage.our_layer]
     theirs = all.theirs.layers[passage.their_layer]
@@ -102,7 +102,7 @@ fn hits_of(all: Comparison) -> List<Hit> {
         }
 
         is_boilerplate = found.boilerplate.any(part => part.start <= step < part.end)
-        hits.push(Hit { point, is_boilerplate, passage: number, kind: ours.kind })
+        hits.push(ModelHit { point, is_boilerplate, passage: number, kind: ours.kind })
       }
     }
   }
@@ -110,7 +110,7 @@ fn hits_of(all: Comparison) -> List<Hit> {
   hits
 }
 
-fn marks_of(lines: Span, hits: [Hit], line_of: fn(Point) -> Size) -> List<Mark> {
+fn marks_of(lines: Span, hits: [ModelHit], line_of: fn(Point) -> Size) -> List<Mark> {
   List.filled_by(lines.size(), at => {
     held = hits.filter(hit => line_of(hit.point) == lines.start + at)
     if held.is_empty() { return Mark.unmatched }

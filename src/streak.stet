@@ -1,26 +1,58 @@
 // Where matches lie on the plot, whose axes are in lines.
 import ./comparison { Comparison, Match, Passage }
+import ./corpus { Corpus }
 import ./span { Area, Point, Span }
+import ./chain
 
-// Calls `visit` with each pair of lines that hold a symbol of the match, in order, and whether that
-// symbol is boilerplate. A pair comes again if that changes partway through it.
-pub fn each_point(all: Comparison, passage: Passage, found: Match, visit: fn(Point, Bool)) {
+// The lines of a pair of matched symbols, and whether that pair is boilerplate.
+pub data Hit { point: Point, is_boilerplate: Bool }
+
+pub spec fn hit_at(all: Comparison, passage: Passage, found: Match, step: Size) -> Hit {
+  ours = line_of(all.ours, passage.our_layer, found.ours + step)
+  theirs = line_of(all.theirs, passage.their_layer, found.theirs + step)
+  Hit { point: Point { ours, theirs }, is_boilerplate: found.is_boilerplate_at(step) }
+}
+
+spec fn line_of(side: Corpus, layer: Int, at: Int) -> u32 {
+  held = side.layers.get(layer) else return 0
+  held.lines.get(at) else 0
+}
+
+// Returns the hits of a match in order, apart from each that's the same as the one before it.
+pub fn hits(all: Comparison, passage: Passage, found: Match) -> List<Hit> {
+  claim every step in 0..found.size { result.has(hit_at(all, passage, found, step)) }
+  claim every hit in result {
+    any step in 0..found.size { hit == hit_at(all, passage, found, step) }
+  }
+
   ours = all.ours.layers[passage.our_layer].lines[found.ours..found.ours + found.size]
   theirs = all.theirs.layers[passage.their_layer].lines[found.theirs..found.theirs + found.size]
-  var was_boilerplate = false
+  var kept = List<Hit>()
   for step in 0..found.size {
-    is_boilerplate = found.is_boilerplate_at(step)
-    is_new = step == 0 or ours[step] != ours[step - 1] or theirs[step] != theirs[step - 1]
-    if is_new or is_boilerplate != was_boilerplate {
-      visit(Point { ours: ours[step], theirs: theirs[step] }, is_boilerplate)
+    invariant every done in 0..step { kept.has(hit_at(all, passage, found, done)) }
+    invariant every each in kept {
+      any done in 0..step { each == hit_at(all, passage, found, done) }
     }
 
-    was_boilerplate = is_boilerplate
+    point = Point { ours: ours[step], theirs: theirs[step] }
+    hit = Hit { point, is_boilerplate: found.is_boilerplate_at(step) }
+    prove hit == hit_at(all, passage, found, step)
+    if kept.last() != hit { kept.push(hit) }
   }
+
+  kept
 }
 
 // The lines from a passage's first symbol to its last.
 pub fn bounds(all: Comparison, passage: Passage) -> Area {
+  claim if all.passages.has(passage) {
+    every found in passage.matches {
+      every step in 0..found.size { result.has(hit_at(all, passage, found, step).point) }
+    }
+  } by {
+    chain.lies_between_its_ends(passage.runs(), passage.size, all.limits)
+  }
+
   (first, last) = (passage.matches[0], passage.matches[passage.matches.size - 1])
   ours = all.ours.layers[passage.our_layer].lines
   theirs = all.theirs.layers[passage.their_layer].lines
