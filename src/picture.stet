@@ -1,6 +1,6 @@
 // Draws an area of the plot as Braille dots, and counts what's in it.
-import ./comparison { Comparison, Passage }
-import ./span { Area, Point, Span }
+import ./comparison { Comparison, Match, Passage }
+import ./span { Area, Point, Side, Span }
 import ./streak { Hit }
 import ./tally { Tally }
 
@@ -21,6 +21,8 @@ pub type Picture {
   pub readonly theirs: Tally,
   cells: List<Cell?>,
 }
+  claim @ours.marks.size == @grid.area.ours.end - @grid.area.ours.start
+  claim @theirs.marks.size == @grid.area.theirs.end - @grid.area.theirs.start
 
 // A cell is two dots wide and four tall, which makes a dot about square.
 const dot_bits: [[u8; 4]; 2] = [[0x01, 0x02, 0x04, 0x40], [0x08, 0x10, 0x20, 0x80]]
@@ -47,7 +49,49 @@ fn Grid.dot_of(self, point: Point) -> (Int, Int) {
   (part_of(@area.ours, 2 * @columns, point.ours), part_of(@area.theirs, 4 * @rows, point.theirs))
 }
 
+// Does this line hold a symbol whose match is in view? It may ask for one that isn't boilerplate.
+pub data Question { side: Side, line: Size, allows_boilerplate: Bool }
+
+// What the line's mark says.
+pub spec fn Picture.says_yes(self, asked: Question) -> Bool {
+  mark = match asked.side {
+    :ours => @ours.marks.get(asked.line - @grid.area.ours.start)
+    :theirs => @theirs.marks.get(asked.line - @grid.area.theirs.start)
+  }
+
+  mark is some(:shared) or (asked.allows_boilerplate and mark is some(:boilerplate))
+}
+
+pub spec fn is_true_of(asked: Question, all: Comparison, passage: Passage, area: Area) -> Bool {
+  any found in passage.matches { is_true_of_match(asked, all, passage, found, area) }
+}
+
+spec fn is_true_of_match(
+  asked: Question,
+  all: Comparison,
+  passage: Passage,
+  found: Match,
+  area: Area,
+) -> Bool {
+  any step in 0..found.size {
+    is_true_of_hit(asked, streak.hit_at(all, passage, found, step), area)
+  }
+}
+
+spec fn is_true_of_hit(asked: Question, hit: Hit, area: Area) -> Bool {
+  area.ours.start <= hit.point.ours < area.ours.end
+    and area.theirs.start <= hit.point.theirs < area.theirs.end
+    and asked.line == (if asked.side is :ours { hit.point.ours } else { hit.point.theirs })
+    and (asked.allows_boilerplate or not hit.is_boilerplate)
+}
+
 pub fn Picture.new(all: Comparison, grid: Grid, shows_boilerplate: Bool) -> Picture {
+  claim result.grid == grid
+  claim every asked: Question {
+    result.says_yes(asked)
+      == any passage in all.passages { is_true_of(asked, all, passage, grid.area) }
+  }
+
   var picture = Picture {
     grid,
     ours: Tally.new(grid.area.ours.size()),
@@ -56,6 +100,12 @@ pub fn Picture.new(all: Comparison, grid: Grid, shows_boilerplate: Bool) -> Pict
   }
 
   for number, passage in all.passages {
+    invariant picture.grid == grid
+    invariant every asked: Question {
+      picture.says_yes(asked)
+        == any each in all.passages[..number] { is_true_of(asked, all, each, grid.area) }
+    }
+
     if streak.bounds(all, passage).overlaps(grid.area) {
       picture.add(all, passage, number, shows_boilerplate)
     }
@@ -76,39 +126,82 @@ fn Picture.add(
   number: Size,
   shows_boilerplate: Bool,
 ) {
-  grid = @grid
+  claim @grid == old @grid
+  claim every asked: Question {
+    @says_yes(asked) == ((old self).says_yes(asked) or is_true_of(asked, all, passage, @grid.area))
+  }
+
   has_code = all.ours.layers[passage.our_layer].kind is not :comments
-  for found in passage.matches {
-    var pen: (Point, (Int, Int))? = none
-    for Hit { point, is_boilerplate } in streak.hits(all, passage, found) {
-      if not grid.area.has(point) { continue }
-      @ours.add(point.ours - grid.area.ours.start, is_boilerplate)
-      @theirs.add(point.theirs - grid.area.theirs.start, is_boilerplate)
-      if is_boilerplate and not shows_boilerplate {
-        pen = none
-        continue
-      }
-
-      if @passages.last() != number { @passages.push(number) }
-      tone: Tone = if is_boilerplate {
-        :boilerplate
-      } else if found.is_renamed {
-        :renamed
-      } else {
-        :identical
-      }
-
-      // A streak of code crosses blank lines and comments, but one of comments mustn't cross code.
-      to = grid.dot_of(point)
-      from = if pen is some((last, dot)) and (has_code or is_next_to(last, point)) {
-        dot
-      } else {
-        to
-      }
-
-      each_dot(from, to, dot => @paint(dot, tone, number))
-      pen = (point, to)
+  for done, found in passage.matches {
+    invariant @grid == old @grid
+    invariant every asked: Question {
+      @says_yes(asked)
+        == ((old self).says_yes(asked) or any each in passage.matches[..done] {
+          is_true_of_match(asked, all, passage, each, @grid.area)
+        })
     }
+
+    hits = streak.hits(all, passage, found)
+    @count(hits)
+    @draw(
+      hits,
+      number,
+      if found.is_renamed { :renamed } else { :identical },
+      has_code,
+      shows_boilerplate,
+    )
+  }
+}
+
+fn Picture.count(edit self, hits: [Hit]) {
+  claim @grid == old @grid
+  claim every asked: Question {
+    @says_yes(asked)
+      == ((old self).says_yes(asked) or any hit in hits { is_true_of_hit(asked, hit, @grid.area) })
+  }
+
+  area = @grid.area
+  for done, hit in hits {
+    invariant every asked: Question {
+      @says_yes(asked)
+        == ((old self).says_yes(asked)
+          or any each in hits[..done] { is_true_of_hit(asked, each, area) })
+    }
+
+    if not area.has(hit.point) { continue }
+    @ours.add(hit.point.ours - area.ours.start, hit.is_boilerplate)
+    @theirs.add(hit.point.theirs - area.theirs.start, hit.is_boilerplate)
+  }
+}
+
+// Draws one match of a passage, in `bright` wherever it isn't boilerplate.
+fn Picture.draw(
+  edit self,
+  hits: [Hit],
+  number: Size,
+  bright: Tone,
+  has_code: Bool,
+  shows_boilerplate: Bool,
+) {
+  claim @grid == old @grid and @ours == old @ours and @theirs == old @theirs
+
+  grid = @grid
+  var pen: (Point, (Int, Int))? = none
+  for Hit { point, is_boilerplate } in hits {
+    if not grid.area.has(point) { continue }
+    if is_boilerplate and not shows_boilerplate {
+      pen = none
+      continue
+    }
+
+    if @passages.last() != number { @passages.push(number) }
+    tone = if is_boilerplate { Tone.boilerplate } else { bright }
+
+    // A streak of code crosses blank lines and comments, but one of comments mustn't cross code.
+    to = grid.dot_of(point)
+    from = if pen is some((last, dot)) and (has_code or is_next_to(last, point)) { dot } else { to }
+    each_dot(from, to, dot => @paint(dot, tone, number))
+    pen = (point, to)
   }
 }
 
