@@ -3,6 +3,7 @@ import random { Rng }
 import ./comparison { Comparison }
 import ./corpus { Source }
 import ./drawn { Spot, one_of, small }
+import ./samples { compare, counted, listed }
 import ./thresholds { Thresholds }
 
 // Each language, by its extension, with its ways to write a comment around WORDS.
@@ -32,13 +33,16 @@ fn draw_code(edit rng: Rng, size: Size) -> List<Piece> {
   })
 }
 
-fn draw_spacing(edit rng: Rng, dialect: Dialect) -> Text {
-  if rng.chance(0.8) {
-    return one_of(edit rng, ["", "", " ", " ", "\t", "\n", "\r\n", "\n\n  "])
-  }
+const layouts = ["", "", " ", " ", "\t", "\n", "\r\n", "\n\n  ", " \\\n"]
 
+fn draw_spacing(edit rng: Rng, dialect: Dialect, previous: Piece) -> Text {
+  if rng.chance(0.8) { return one_of(edit rng, layouts) }
   words = one_of(edit rng, ["", "why", "it's 17", `say "a`, "if (a) b = count + 0;"])
-  one_of(edit rng, [dialect.line_comment, dialect.other_comment]).replace("WORDS", words)
+
+  // In the middle of an expression, Python's three quotes would add a literal, and not a comment.
+  is_in_expression = dialect is :py and previous is :kept("(" | "+" | "=")
+  other = if is_in_expression { dialect.line_comment } else { dialect.other_comment }
+  one_of(edit rng, [dialect.line_comment, other]).replace("WORDS", words)
 }
 
 // Adds the code to a text, in a new layout with new comments. Returns which symbols are the code.
@@ -51,7 +55,7 @@ fn write(
 ) -> List<Size> {
   var written = List<Size>()
   for at, piece in code {
-    if at > 0 { text.add(draw_spacing(edit rng, dialect)) }
+    if at > 0 { text.add(draw_spacing(edit rng, dialect, code[at - 1])) }
     spelling = match piece {
       :name(slot) => own_names[slot]
       :kept(kept) => kept[..]
@@ -123,4 +127,26 @@ test "in a crowd, each disguised copy is matched to something" (seed: u64, diale
   for there in theirs.copies {
     expect Set.of(pairs.map(pair => pair.1)).has_all(Set.of(there[cut..there.size - cut]))
   }
+}
+
+// Each of these has 6 symbols.
+fn calls(name: Str, count: Size) -> List<Text> {
+  List.filled_by(count, number => "{name}({number}, 0)")
+}
+
+test "a renamed macro is found, though its lines are continued in other places" {
+  line_break = each("\n", "\r\n")
+  ours = "#define A {calls("put", 9).join(" \\{line_break}")}"
+  theirs = "#define B {calls("add", 9).join(" ")}"
+  expect listed(compare([("a.c", ours)], [("b.c", theirs)])) == ["57 renamed a.c:1-9 b.c:1"]
+}
+
+test "renamed Python is found, though a literal in three quotes was moved to a line of its own" {
+  (head, tail) = each(("run(", ")"), ("run(0,", ")"), ("run =", ""))
+  line_break = if tail.is_empty() { " \\\n" } else { "\n" }
+  ours = calls("put", 4).map(call => "{call}\n{head}{line_break}'''select 1'''{tail}\n")
+  theirs = calls("add", 4).map(call => "{call}\n{head}'''select 1'''{tail}\n")
+  all = compare([("a.py", ours.join(""))], [("b.py", theirs.join(""))])
+  expect all.passages.map(passage => passage.kind()) == [:renamed]
+  expect counted(all) == "12+0/12 8+0/8"
 }

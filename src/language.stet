@@ -2,7 +2,7 @@
 // comments and literals are written, and which of its words can't be renamed.
 import ./renaming { Class }
 
-// A docstring is a comment if it begins a line, and otherwise a literal.
+// A docstring is a comment if it begins a statement, and otherwise a literal.
 pub type Role = comment | literal | docstring
 
 // How far an enclosure can go. One that's never closed ends with its line or its file, except that

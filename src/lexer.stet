@@ -132,11 +132,16 @@ fn Lexer.step(edit self, context: Context) {
   position = u32(@tokens.verbatim.size)
   token = Token { start: u32(start), end: u32(@at), line: @line, position, class }
   @tokens.verbatim.push(Token { ..token, class: :fixed })
-  if context is not :comment {
-    @tokens.code.push(token)
-  } else if is_word {
-    @tokens.comments.push(token)
+  match context {
+    :code => if not continues_line(@text.bytes[start..], @language) { @tokens.code.push(token) }
+    :literal => @tokens.code.push(token)
+    :comment => if is_word { @tokens.comments.push(token) }
   }
+}
+
+// In code, a backslash that ends a line is only layout.
+fn continues_line(rest: [u8], language: Language) -> Bool {
+  language.has_names and rest is ['\\', '\n' | '\r', ..]
 }
 
 // If a comment or a literal begins here, returns which it is and where it ends.
@@ -148,15 +153,18 @@ fn Lexer.enclosure_here(self) -> (Context, Size)? {
   context: Context = match enclosure.role {
     :comment => :comment
     :literal => :literal
-    :docstring => if @is_first_on_line() { :comment } else { :literal }
+    :docstring => if @begins_statement() { :comment } else { :literal }
   }
 
   (context, @at + try enclosed_size(rest, enclosure))
 }
 
-fn Lexer.is_first_on_line(self) -> Bool {
+// After one of these, an expression goes on, even on the next line.
+const unfinished = ascii_set("([\{,=+%")
+
+fn Lexer.begins_statement(self) -> Bool {
   previous = @tokens.code.last() else return true
-  previous.line < @line
+  previous.line < @line and not unfinished.has(@text[previous.start])
 }
 
 // Returns the size of the enclosure that `text` begins with, including its marks.

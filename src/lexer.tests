@@ -35,10 +35,16 @@ test "a lifetime in Rust doesn't open a literal" {
   expect spelled("a.rs", "&'a T, &'b U") == "& ' $a $T , & ' $b $U"
 }
 
-test "three quotes in Python are a comment only at the start of a line" {
+test "three quotes in Python are a comment only at the start of a statement" {
   text = "def f():\n  '''Some help.'''\n  x = '''a\nb''' // 2 # half"
   expect spelled("a.py", text) == "def $f ( ) : $x = ' ' ' a b ' ' ' / / 2"
   expect spelled("a.py", text, :comments) == "Some help half"
+}
+
+test "a backslash that ends a line of code is left out, and any other is kept" {
+  expect spelled("a.c", "a \\\nb \\ c") == `$a $b \ $c`
+  expect spelled("a.go", "`a \\\nb`") == "` a \\ b `"
+  expect spelled("a.txt", "a \\\nb") == `a \ b`
 }
 
 test "the language goes by the extension, in either case" {

@@ -163,6 +163,7 @@ const pieces: List<Text> = [
   "//",
   "#",
   "--",
+  "\\\n",
   "'''",
 ]
 
