@@ -76,6 +76,43 @@ test "text in many files is boilerplate, and a copy that follows it isn't" {
   }
 }
 
+type FewFiles = Int where 1 <= it <= 6
+type LineCount = Int where 9 <= it <= 20
+
+// Every file has the common text and a line of its own. In the first, a copy stands beside it.
+fn sharing(first: Str, common: Str, count: Size, own: Int, extensions: [Str]) -> List<Source> {
+  List.filled_by(count, at => Source {
+    name: "{at}.{extensions[at % extensions.size]}",
+    text: "{if at == 0 { first } else { common }}{own + at}\n",
+  })
+}
+
+test "just the common text is dimmed, and just when enough files have it" (
+  our_files: FewFiles,
+  their_files: FewFiles,
+  common_lines: LineCount,
+  copied_lines: LineCount,
+  is_copy_first: Bool,
+) {
+  (common, copied) = (filler(1, common_lines), filler(2, copied_lines))
+  first = if is_copy_first { copied + common } else { common + copied }
+  limits = Thresholds { boilerplate_files: each(3, 8), max_copies: each(1, 16) }
+  all = Comparison.new(
+    sharing(first, common, our_files, 100, ["c", "h", "txt"]),
+    sharing(first, common, their_files, 200, ["cpp", "md", "py"]),
+    limits,
+  )
+
+  is_common = our_files + their_files >= limits.boilerplate_files
+  expected = [our_files, their_files].map(files => {
+    matched = files * common_lines + copied_lines
+    dimmed = if is_common { files * common_lines } else { 0 }
+    "{matched - dimmed}+{dimmed}/{matched + files}"
+  })
+
+  expect samples.counted(all) == expected.join(" ")
+}
+
 test "text in fewer files isn't boilerplate, however often they repeat it" {
   expect not samples.with_boilerplate(4, 3).passages.any(each => each.is_boilerplate())
   repeated = compare([("a.c", original.repeat(9))], [("b.c", original)]).passages
