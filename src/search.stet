@@ -48,24 +48,28 @@ pub fn Index.new(ours: Corpus, theirs: Corpus, limits: Thresholds) -> Index {
 
   boilerplate.share_between_layers(edit common, ours, limits)
 
-  // A long window is a passage by itself, so each one that has a partner gets a seed.
   var seeds = List.filled(ours.layers.size, List<Seed>()), partners = List<Place>()
+  var our_crowded = List.filled(ours.layers.size, BitSet.new())
+  var their_crowded = List.filled(theirs.layers.size, BitSet.new())
+
+  // A long window is a passage by itself, so each one that has a partner gets a seed.
   long = limits.min_passage
   for lens in [in_shape, in_outline] {
     windows.each_shared(ours, theirs, lens, long, (here, there) => {
       add_seeds(edit seeds, edit partners, here, there, long, limits)
       if not is_crowded(here, there, limits) { return }
-
-      // A partner from the crowd may have other names, or other keywords and so not match at all.
-      // So those that were copied unchanged are paired among themselves as well.
-      (our_crowd, their_crowd) =
-        (windows.by_identity(here, ours, long), windows.by_identity(there, theirs, long))
-      windows.each_in_both(our_crowd, their_crowd, (our_copies, their_copies) => {
-        if our_copies.size == here.size and their_copies.size == there.size { return }
-        add_seeds(edit seeds, edit partners, our_copies, their_copies, long, limits)
-      })
+      for window in here { our_crowded[window.place.layer].add(window.place.at) }
+      for window in there { their_crowded[window.place.layer].add(window.place.at) }
     })
   }
+
+  // A partner from a crowd may have other names, or other keywords and so not match at all. So
+  // those that were copied unchanged are paired among themselves as well.
+  windows.each_in_both(
+    windows.by_identity(ours, our_crowded, long),
+    windows.by_identity(theirs, their_crowded, long),
+    (here, there) => add_seeds(edit seeds, edit partners, here, there, long, limits),
+  )
 
   windows.each_shared(ours, theirs, verbatim, long, (here, there) => {
     add_seeds(edit seeds, edit partners, here, there, long, limits)

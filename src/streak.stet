@@ -28,6 +28,7 @@ pub fn hits(all: Comparison, passage: Passage, found: Match) -> List<Hit> {
   ours = all.ours.layers[passage.our_layer].lines[found.ours..found.ours + found.size]
   theirs = all.theirs.layers[passage.their_layer].lines[found.theirs..found.theirs + found.size]
   var kept = List<Hit>()
+  kept.reserve(found.size)
   for step in 0..found.size {
     invariant every done in 0..step { kept.has(hit_at(all, passage, found, done)) }
     invariant every each in kept {

@@ -45,19 +45,20 @@ pub fn each_in_both(all_ours: [Window], all_theirs: [Window], visit: fn([Window]
   }
 }
 
-// Sorts some windows again, by a fingerprint that they share only if nothing in them was changed.
-pub fn by_identity(found: [Window], side: Corpus, size: Size) -> List<Window> {
-  var windows = found.map(window => {
-    symbols = side.layers[window.place.layer].symbols[window.place.at..][..size]
-    Window.new(shape.identity_hash(symbols), window.place)
-  })
-
-  windows.sort_by_int(window => window.fingerprint)
-  windows
+// Returns the windows that begin at `starts`, which has a set for each layer. They're sorted by a
+// fingerprint that two of them share only if nothing in them was changed.
+pub fn by_identity(side: Corpus, starts: [BitSet], size: Size) -> List<Window> {
+  merged(parallel.filled_by(side.layers.size, layer => starts[layer].iter().map(at => {
+    hash = shape.identity_hash(side.layers[layer].symbols[at..at + size])
+    Window.new(hash, Place { layer: u32(layer), at: u32(at) })
+  })))
 }
 
 fn sorted(side: Corpus, lens: Lens, size: Size) -> List<Window> {
-  by_layer = parallel.filled_by(side.layers.size, layer => windows_of(side, layer, lens, size))
+  merged(parallel.filled_by(side.layers.size, layer => windows_of(side, layer, lens, size)))
+}
+
+fn merged(take by_layer: List<List<Window>>) -> List<Window> {
   var windows = List<Window>()
   windows.reserve(by_layer.sum(found => found.size))
   for found in take by_layer { windows.append(found) }
