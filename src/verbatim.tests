@@ -93,6 +93,17 @@ test "nor is it in a crowd, where its comments and its whole text have different
   expect all.passages.size == 3
 }
 
+test "a short comment between long code goes uncounted, and so does short code between comments" {
+  mostly_code = "{filler(1, 9)}// why\n{filler(2, 9)}"
+  expect counted(compare([("a.c", mostly_code)], [("b.c", mostly_code)])) == "18+0/19 18+0/19"
+
+  words = List.filled_by(60, number => "word{number}").join(" ")
+  mostly_comments = "// {words}\n{filler(1, 7)}// {words.replace("word", "term")}\n"
+  all = compare([("a.c", mostly_comments)], [("b.c", mostly_comments)])
+  expect listed(all) == ["120 identical comments a.c:1-9 b.c:1-9"]
+  expect counted(all) == "2+0/9 2+0/9"
+}
+
 test "a copy that was found only in scraps is one passage" {
   text = "{filler(1, 9)}# why\n{filler(2, 9)}# how\n{prose("#")}{filler(3, 9)}"
   expect listed(compare([("a.py", text)], [("a.py.in", text)]))
