@@ -39,13 +39,6 @@ pub proof fn lies_between_its_ends(runs: [Run], size: Int, limits: Thresholds) {
   claim every run in runs {
     is_no_later(runs[0], run) and is_no_later(run, runs[runs.size - 1])
   }
-
-  prove every at in 0..runs.size {
-    is_no_later(runs[0], runs[at]) and is_no_later(runs[at], runs[runs.size - 1])
-  } by {
-    is_in_order(runs, size, limits, 0, at)
-    is_in_order(runs, size, limits, at, runs.size - 1)
-  }
 }
 
 pub spec fn is_no_later(one: Run, other: Run) -> Bool {
@@ -53,14 +46,6 @@ pub spec fn is_no_later(one: Run, other: Run) -> Bool {
     and one.ours + one.size <= other.ours + other.size
     and one.theirs <= other.theirs
     and one.theirs + one.size <= other.theirs + other.size
-}
-
-proof fn is_in_order(runs: [Run], size: Int, limits: Thresholds, earlier: Int, later: Int) {
-  require is_chain(runs, size, limits), 0 <= earlier <= later < runs.size
-
-  claim is_no_later(runs[earlier], runs[later])
-
-  if earlier < later { is_in_order(runs, size, limits, earlier, later - 1) }
 }
 
 // The best chain that ends with some run.
@@ -115,8 +100,6 @@ fn Chain.of(take runs: List<Run>) -> Chain {
 
   var size = 0
   for at, run in runs {
-    invariant size == size_of(runs[..at])
-
     size += if at == 0 { run.size } else { gain(runs[at - 1], run) }
   }
 

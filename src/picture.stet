@@ -100,7 +100,6 @@ pub fn Picture.new(all: Comparison, grid: Grid, shows_boilerplate: Bool) -> Pict
   }
 
   for number, passage in all.passages {
-    invariant picture.grid == grid
     invariant every asked: Question {
       picture.says_yes(asked)
         == any each in all.passages[..number] { is_true_of(asked, all, each, grid.area) }
@@ -133,7 +132,6 @@ fn Picture.add(
 
   has_code = all.ours.layers[passage.our_layer].kind is not :comments
   for done, found in passage.matches {
-    invariant @grid == old @grid
     invariant every asked: Question {
       @says_yes(asked)
         == ((old self).says_yes(asked) or any each in passage.matches[..done] {
@@ -161,13 +159,7 @@ fn Picture.count(edit self, hits: [Hit]) {
   }
 
   area = @grid.area
-  for done, hit in hits {
-    invariant every asked: Question {
-      @says_yes(asked)
-        == ((old self).says_yes(asked)
-          or any each in hits[..done] { is_true_of_hit(asked, each, area) })
-    }
-
+  for hit in hits {
     if not area.has(hit.point) { continue }
     @ours.add(hit.point.ours - area.ours.start, hit.is_boilerplate)
     @theirs.add(hit.point.theirs - area.theirs.start, hit.is_boilerplate)

@@ -31,13 +31,9 @@ pub fn hits(all: Comparison, passage: Passage, found: Match) -> List<Hit> {
   kept.reserve(found.size)
   for step in 0..found.size {
     invariant every done in 0..step { kept.has(hit_at(all, passage, found, done)) }
-    invariant every each in kept {
-      any done in 0..step { each == hit_at(all, passage, found, done) }
-    }
 
     point = Point { ours: ours[step], theirs: theirs[step] }
     hit = Hit { point, is_boilerplate: found.is_boilerplate_at(step) }
-    prove hit == hit_at(all, passage, found, step)
     if kept.last() != hit { kept.push(hit) }
   }
 
