@@ -7,7 +7,13 @@ pub data Region { label: Text, lines: Span }
 // With more files than this in view, they're grouped by folder.
 const max_loose_files = 6
 
-pub fn file_at(side: Corpus, line: Size) -> read File { side.files[index_at(side, line)] }
+pub fn file_at(side: Corpus, line: Size) -> read File {
+  claim every file in side.files {
+    if file.first_line <= line < file.first_line + file.line_count { result == file }
+  }
+
+  side.files[index_at(side, line)]
+}
 
 fn index_at(side: Corpus, line: Size) -> Size {
   side.files.partition_point(file => file.first_line + file.line_count <= line)

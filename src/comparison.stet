@@ -103,6 +103,7 @@ pub fn Comparison.new(
   take their_sources: List<Source>,
   limits: Thresholds,
 ) -> Comparison {
+  claim result.ours.is_made_of(old our_sources) and result.theirs.is_made_of(old their_sources)
   claim result.limits == limits
 
   (ours, theirs) = corpus.pair(our_sources, their_sources)

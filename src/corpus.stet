@@ -69,6 +69,15 @@ pub type Corpus {
     }
   }
 
+// Its files are these sources, with none lost, added or changed.
+pub spec fn Corpus.is_made_of(self, sources: [Source]) -> Bool {
+  is_permutation(@sources(), sources)
+}
+
+spec fn Corpus.sources(self) -> [Source] {
+  @files.map(file => Source { name: file.name, text: file.text })
+}
+
 // What's written in the file, where a layer has its symbol `at`.
 pub spec fn Corpus.text_at(self, layer: Layer, at: Int) -> [u8] {
   file = @files.get(layer.file) else return []
@@ -117,6 +126,7 @@ fn Spellings.number(edit self, text: Str) -> Size {
 
 // Returns our corpus and theirs.
 pub fn pair(take ours: List<Source>, take theirs: List<Source>) -> (Corpus, Corpus) {
+  claim result.0.is_made_of(old ours) and result.1.is_made_of(old theirs)
   claim are_numbered_alike(result.0, result.1)
   claim are_numbered_alike(result.0, result.0) and are_numbered_alike(result.1, result.1)
 
@@ -125,15 +135,23 @@ pub fn pair(take ours: List<Source>, take theirs: List<Source>) -> (Corpus, Corp
 }
 
 fn build(take sources: List<Source>, edit spellings: Spellings) -> Corpus {
+  claim result.is_made_of(old sources)
   claim spellings.spells(result) and spellings.extends(old spellings)
 
   sources.sort_by(source => source.name[..])
   var built = Corpus {}
-  for source in take sources { built.add(source, edit spellings) }
+  spec sorted = sources
+  for done, source in take sources {
+    invariant built.sources() == sorted[..done]
+
+    built.add(source, edit spellings)
+  }
+
   built
 }
 
 fn Corpus.add(edit self, take source: Source, edit spellings: Spellings) {
+  claim @sources() == (old self).sources() + [old source]
   claim spellings.extends(old spellings)
   claim if (old spellings).spells(old self) { spellings.spells(self) }
 
