@@ -58,7 +58,7 @@ A file's extension chooses its language. Text that was copied unchanged, with it
 | `--boilerplate-files N` | 8 | Text that's in this many files is dimmed |
 | `--max-copies N` | 16 | If *both* sets hold some text more often than this, each copy is drawn against some of the others, and not all, with an unchanged one among them if there is one. Such text starts a match only if it's a passage by itself |
 
-On four idle cores, 1.6 million lines against 3.1 million took 7 seconds and 3.4 GB. Comparing 2.8 million lines with themselves took 14 seconds and 4.5 GB, and then a key took under a second.
+On four cores, 0.3 million lines against 0.5 million took 3 seconds and 0.6 GB. Comparing 2.8 million lines with themselves took 29 seconds and 4.8 GB, and then a key took under a second.
 
 ## What's proved
 The proofs begin with the text of the files, once that's been read, and end with the passages and the counts, before they're put on the screen. src/guarantees.stet states the rules of a match in terms of that text.
