@@ -150,3 +150,21 @@ test "renamed Python is found, though a literal in three quotes was moved to a l
   expect all.passages.map(passage => passage.kind()) == [:renamed]
   expect counted(all) == "12+0/12 8+0/8"
 }
+
+test "a copy is found when its blanks aren't ASCII, as in code that's pasted from a web page" {
+  pasted = samples.mix.replace(" ", each("\u{a0}", "\u{3000}", " \u{200b}"))
+  expect listed(compare([("a.c", pasted)], [("b.c", samples.mix)]))
+    == ["58 identical a.c:1-9 b.c:1-9"]
+}
+
+test "a comment is found when its frame and its quotes aren't ASCII" {
+  plain = List.filled_by(20, line => "// | it's \"word{line}\" |\n").join("")
+  typeset = List.filled_by(20, line => "// │ it’s “word{line}” │\n").join("")
+  expect listed(compare([("a.c", typeset)], [("b.c", plain)]))
+    == ["60 identical comments a.c:1-20 b.c:1-20"]
+}
+
+test "an operator that isn't ASCII isn't a name" {
+  ours = List.filled_by(20, line => "a ≤ {line};\n").join("")
+  expect listed(compare([("a.scala", ours)], [("b.scala", ours.replace("≤", "≥"))])) == []
+}
