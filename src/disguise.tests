@@ -33,7 +33,7 @@ fn draw_code(edit rng: Rng, size: Size) -> List<Piece> {
   })
 }
 
-const layouts = ["", "", " ", " ", "\t", "\n", "\r\n", "\n\n  ", " \\\n"]
+const layouts = ["", "", " ", " ", "\t", "\n", "\r\n", "\n\n  ", " \\\n", "\u{a0}", "\u{3000}"]
 
 fn draw_spacing(edit rng: Rng, dialect: Dialect, previous: Piece) -> Text {
   if rng.chance(0.8) { return one_of(edit rng, layouts) }

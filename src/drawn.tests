@@ -8,15 +8,15 @@ pub const small = Thresholds { min_match: 4, min_passage: 8, max_gap: 3 }
 
 pub fn one_of(edit rng: Rng, choices: [Str]) -> Text { choices[rng.below(choices.size)] }
 
-// The words and marks of an ASCII text, found without the lexer.
+// The words and marks of a text, found without the lexer. Only its blanks may be beyond ASCII.
 pub fn symbols_of(text: Str) -> List<Text> {
   var found = List<Text>(), is_in_word = false
-  for byte in text.bytes {
-    is_word = byte.is_letter() or byte.is_digit() or byte == '_'
+  for char in text.chars {
+    is_word = char is 'a'..='z' | 'A'..='Z' | '0'..='9' | '_'
     if is_word and is_in_word {
-      found[found.size - 1].push_char(Char(byte))
-    } else if not byte.is_space() {
-      found.push("{Char(byte)}")
+      found[found.size - 1].push_char(char)
+    } else if not char.is_space() {
+      found.push("{char}")
     }
 
     is_in_word = is_word

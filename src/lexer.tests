@@ -1,3 +1,5 @@
+import unicode
+
 // Spells out a layer's tokens, with a $ before each name.
 fn spelled(path: Str, text: Str, kind: LayerKind = :code) -> Text {
   tokens = split(text, language.of_file(path))
@@ -51,6 +53,23 @@ test "the language goes by the extension, in either case" {
   expect spelled("db/A.SQL", "Select a -- b") == "Select $a"
   expect spelled("a.zig", "fn a // b") == "fn $a"
   expect spelled(each("a.md", "LICENSE", "v1.c/LICENSE"), "if a // b") == "if a / / b"
+}
+
+// How `a`, this character and `b` are spelled, by Unicode's own categories. It's none for the
+// categories that could go either way, such as controls.
+fn expected_around(char: Char) -> Text? {
+  category = unicode.category(char)
+  if category is :space_separator | :line_separator | :paragraph_separator { return "$a $b" }
+  if unicode.is_default_ignorable(char) { return "$a $b" }
+  if char == '_' or category.label[0] is 'L' | 'M' | 'N' { return "$a{char}b" }
+  if category.label[0] is 'P' | 'S' and char != '"' { "$a {char} $b" } else { none }
+}
+
+test "in any script, a blank parts words, a letter joins them, and a mark stands alone" {
+  for code in u32(0)..0x20000 {
+    char = Char.of(code) else continue
+    expect spelled("a.c", "a{char}b") == (expected_around(char) else continue)
+  }
 }
 
 const pieces: List<Text> = [
