@@ -62,7 +62,7 @@ On four cores, 0.3 million lines against 0.5 million took 3 seconds and 0.6 GB. 
 
 ## What's proved
 The proofs begin with the text of the files, once that's been read, and end with the passages and the counts, before they're put on the screen. src/guarantees.stet states the rules of a match in terms of that text.
-- **Symbols.** Each file that was read is on its own set's axis, once. It's broken into whole words and single marks, with only blanks between them. Each symbol has the line that it's written on, which on the plot belongs to its own file and to no other. Two symbols are taken to be spelled alike exactly when their text is equal.
+- **Symbols.** Each file that was read is on its own set's axis, once. It's broken into whole words and single marks, with only blanks between them. Which characters are letters, marks and blanks is only tested. Each symbol has the line that it's written on, which on the plot belongs to its own file and to no other. Two symbols are taken to be spelled alike exactly when their text is equal.
 - **The check of a match** accepts two runs of symbols exactly when they differ only in names, and the names correspond one-to-one. A keyword and a name that are spelled alike count as one word.
 - **Matches.** Every match that's kept has passed that check, lies inside one file on each side, and is called renamed exactly when its text differs. This is checked on each run: the search only proposes matches, and the program would stop at a false one, or at one that's too short.
 - **Passages.** Each has one or more matches between the same two files. They're in order on both sides, each has at least `--min-match` symbols, and they're at most `--max-gap` apart. Its size is the sum of theirs less their overlaps, is at least `--min-passage`, and counts no symbol twice.

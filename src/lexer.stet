@@ -1,4 +1,5 @@
 // Breaks a file into words and symbols. It accepts any text, since a file needn't compile.
+import ./characters { Sort, sort_at }
 import ./language { Enclosure, Language }
 import ./renaming { Class }
 
@@ -25,9 +26,10 @@ pub fn Tokens.layer(self, kind: LayerKind) -> [Token] {
   }
 }
 
-// Every byte of a character beyond ASCII is here, so no token ends inside a character.
-fn is_word_byte(byte: u8) -> Bool {
-  byte is 'a'..='z' | 'A'..='Z' | '0'..='9' | '_' | 0x80..=0xff
+// The sort of the character that holds this byte.
+spec fn sort_around(text: [u8], at: Int) -> Sort {
+  if not (0 <= at < text.size) { return :blank }
+  sort_at(text, at) else sort_around(text, at - 1)
 }
 
 // The number of the line that holds this byte.
@@ -38,16 +40,18 @@ pub spec fn line_at(text: [u8], at: Int) -> Int {
 // The token is one whole word or one mark, and knows its line.
 pub spec fn is_token_of(token: Token, text: [u8]) -> Bool {
   token.start < token.end <= text.size
-    and text[token.start] > ' '
+    and sort_around(text, token.start) is not :blank
     and token.line == line_at(text, token.start)
     and is_boundary(text, token.start)
     and is_boundary(text, token.end)
     and every at in token.start + 1..token.end { not is_boundary(text, at) }
 }
 
-// It's not in the middle of a word.
+// It's not in the middle of a character or a word.
 spec fn is_boundary(text: [u8], at: Int) -> Bool {
-  not (0 < at < text.size and is_word_byte(text[at - 1]) and is_word_byte(text[at]))
+  if not (0 < at < text.size) { return true }
+  sort_at(text, at) is not none
+    and not (sort_around(text, at - 1) is :letter and sort_around(text, at) is :letter)
 }
 
 // These are all the tokens that come before `end`, in order, since only blanks lie between them.
@@ -64,7 +68,7 @@ spec fn end_before(tokens: [Token], at: Int) -> Int {
 }
 
 spec fn is_blank(text: [u8], start: Int, end: Int) -> Bool {
-  0 <= start <= end <= text.size and every at in start..end { text[at] <= ' ' }
+  0 <= start <= end <= text.size and every at in start..end { sort_around(text, at) is :blank }
 }
 
 // The layer has some of the verbatim layer's tokens, in order, and may class them differently.
@@ -115,13 +119,16 @@ fn Lexer.step(edit self, context: Context) {
   claim @text == old @text
 
   start = @at
-  byte = @text[start]
+  sort = sort_at(@text, start) else panic("a step begins at a character")
+  is_word = sort is :letter
   @at += 1
-  if byte == '\n' { @line += 1 }
-  if byte <= ' ' { return }
+  while @at < @text.size {
+    if sort_at(@text, @at) is some(next) and not (is_word and next is :letter) { break }
+    @at += 1
+  }
 
-  is_word = is_word_byte(byte)
-  while is_word and @at < @text.size and is_word_byte(@text[@at]) { @at += 1 }
+  if @text[start] == '\n' { @line += 1 }
+  if sort is :blank { return }
 
   class: Class = if is_word and context is :code {
     @language.class_of(@text[start..@at])
@@ -147,7 +154,7 @@ fn continues_line(rest: [u8], language: Language) -> Bool {
 // If a comment or a literal begins here, returns which it is and where it ends.
 fn Lexer.enclosure_here(self) -> (Context, Size)? {
   rest = @text.bytes[@at..]
-  if rest[0] <= ' ' or is_word_byte(rest[0]) { return none }
+  if sort_at(rest, 0) is not some(:mark) { return none }
 
   enclosure = try @language.enclosures.first_where(each => rest.starts_with(each.open))
   context: Context = match enclosure.role {

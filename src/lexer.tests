@@ -99,7 +99,8 @@ test "every word is in one token, which knows its line" (choices: List<u8>) {
   for token in all { expect text[..token.end].count("\n") == token.line }
   for at, byte in text.bytes {
     holders = all.count(token => token.start <= at < token.end)
-    expect if is_word_byte(byte) { holders == 1 } else { holders <= 1 }
+    is_in_word = byte.is_letter() or byte.is_digit() or "é".bytes.has(byte)
+    expect if is_in_word { holders == 1 } else { holders <= 1 }
   }
 }
 
