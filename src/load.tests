@@ -46,3 +46,11 @@ test "text is read in the usual encodings, and with old line endings" {
   expect decode([0xe9]) == "é"
   expect decode("a\rb") == "a\nb" and decode("a\r\nb") == "a\r\nb"
 }
+
+test "one byte that isn't UTF-8 doesn't garble the rest of a file" {
+  expect decode(concat([[0xa9], " слово"])) == "© слово"
+}
+
+test "old line endings are read though one line ends in the new way" {
+  expect decode("// a\rb\rc\n") == "// a\nb\nc\n"
+}
