@@ -54,3 +54,26 @@ test "one byte that isn't UTF-8 doesn't garble the rest of a file" {
 test "old line endings are read though one line ends in the new way" {
   expect decode("// a\rb\rc\n") == "// a\nb\nc\n"
 }
+
+const scraps: List<List<u8>> = [
+  ['a'],
+  ['\n'],
+  ['\r'],
+  [0xc3, 0xa9],
+  [0xe2, 0x80, 0x99],
+  [0xa9],
+  [0xc3],
+  [0xe2, 0x80],
+]
+
+fn bytes_of(choices: [u8]) -> List<u8> { choices.flat_map(choice => scraps[choice % scraps.size]) }
+
+test "a passage is read the same way whatever else is in its file" (
+  before: List<u8>,
+  copied: List<u8>,
+  after: List<u8>,
+) {
+  passage = concat(["<", bytes_of(copied), ">"])
+  whole = decode(concat([bytes_of(before), passage, bytes_of(after)])) else panic("it's text")
+  expect whole.contains(decode(passage) else panic("it's text"))
+}
