@@ -33,5 +33,5 @@
 - Passages are ordered by how much of them isn't boilerplate. If there's no next one in view, `n` zooms out until there is.
 - Each match has one renaming, and a chain needn't. A chain is called "edited", and if its matches disagree it says so when it's opened.
 - Binary files, links, `.git`, `.hg` and `.svn`, files over 1 GiB, and whatever can't be read are left out and listed. So is a second name for a file in the same set. A file that's in both sets matches itself.
-- A file is read as UTF-8, as UTF-16 if it has a byte-order mark, and otherwise as Latin-1.
+- A file is read as UTF-16 if it has that byte-order mark, and otherwise as UTF-8, with each byte that doesn't fit read as Latin-1. A line ends at LF, CR LF or a CR by itself.
 - It exits with 1 if an operand can't be read, a set has no text or there's no terminal, with 2 for a wrong command line, and with 130 at Ctrl-C.

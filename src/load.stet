@@ -68,8 +68,8 @@ fn reason_for(error: io.Error) -> Text {
   io.Error { path: "", reason: error.reason }.unquoted().trim_prefix(": ")
 }
 
-// Returns none for a binary file. What isn't Unicode is read as Latin-1, which keeps different
-// bytes different, whatever the real encoding is.
+// Returns none for a binary file. A passage has to read the same in any file that it's copied to,
+// so only a byte-order mark decides anything for the whole of one.
 fn decode(bytes: [u8]) -> Text? {
   text = match bytes {
     [0xff, 0xfe, ..] => from_utf16(bytes[2..], 0)
@@ -79,7 +79,19 @@ fn decode(bytes: [u8]) -> Text? {
   }
 
   if text.has('\0') { return none }
-  if text.has('\n') { text } else { text.replace("\r", "\n") }
+  if text.has('\r') { with_line_feeds(text) } else { text }
+}
+
+// A CR ends a line by itself, unless it's a part of an ending that has an LF.
+fn with_line_feeds(text: Str) -> Text {
+  var fed = Text(), rest = text
+  while rest.cut('\n') is (line, some(after)) {
+    body = line.trim_end_chars("\r")
+    fed.add("{body.replace("\r", "\n")}{line[body.size..]}\n")
+    rest = after
+  }
+
+  fed + rest.replace("\r", "\n")
 }
 
 // `low` is the place of the low byte in each pair.
@@ -89,9 +101,16 @@ fn from_utf16(bytes: [u8], low: Size) -> Text {
   Text.from_utf16(units)
 }
 
+// A byte that isn't UTF-8 is read as Latin-1, which keeps such bytes different, whatever the real
+// encoding is.
 fn from_bytes(bytes: [u8]) -> Text {
   if bytes.utf8() is some(text) { return text }
-  var latin = Text()
-  for byte in bytes { latin.push_char(Char(byte)) }
-  latin
+  var mixed = Text(), at = 0
+  while at < bytes.size {
+    (char, size) = bytes.decode_char(at) else (Char(bytes[at]), 1)
+    mixed.push_char(char)
+    at += size
+  }
+
+  mixed
 }

@@ -53,6 +53,7 @@ test "one byte that isn't UTF-8 doesn't garble the rest of a file" {
 
 test "old line endings are read though one line ends in the new way" {
   expect decode("// a\rb\rc\n") == "// a\nb\nc\n"
+  expect decode("a\r\r\nb\r") == "a\r\r\nb\n"
 }
 
 const scraps: List<List<u8>> = [
