@@ -168,3 +168,35 @@ test "an operator that isn't ASCII isn't a name" {
   ours = List.filled_by(20, line => "a ≤ {line};\n").join("")
   expect listed(compare([("a.scala", ours)], [("b.scala", ours.replace("≤", "≥"))])) == []
 }
+
+test "a renamed copy is found after a literal or a comment that holds other marks" {
+  (name, before) = each(
+    ("a.rs", `let s = r"\";`),
+    ("a.rs", `/* a /* b */ 5" disk */`),
+    ("a.js", `s.replace(/\/*$/, "");`),
+    ("a.js", "s = `$\{a ? `http://b` : 1}`;"),
+    ("a.cpp", "s = R\"(\nrm old/*\n)\";"),
+    ("a.cs", "s = @\"\nrm old/*\n\";"),
+  )
+
+  ours = "{before}\n{calls("put", 9).join("\n")}"
+  expect counted(compare([(name, ours)], [(name, calls("add", 9).join("\n"))])).ends_with("9+0/9")
+}
+
+test "a renamed copy is found when comments of a less common form were added" {
+  (name, comment) = each(
+    ("a.php", "# why"),
+    ("a.py", `r"""why"""`),
+    ("a.lua", "--[=[\nwhy ]=]"),
+    ("a.rb", "=begin\nwhy\n=end"),
+  )
+
+  ours = calls("put", 9).join("\n{comment}\n")
+  expect counted(compare([(name, ours)], [(name, calls("add", 9).join("\n"))])).ends_with("9+0/9")
+}
+
+test "renamed Python is found, though a dict's value was moved to a line of its own" {
+  ours = calls("put", 4).map(call => "\{{call}:\n'''select 1'''}\n")
+  theirs = calls("add", 4).map(call => "\{{call}: '''select 1'''}\n")
+  expect counted(compare([("a.py", ours.join(""))], [("b.py", theirs.join(""))])) == "8+0/8 4+0/4"
+}
