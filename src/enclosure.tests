@@ -1,0 +1,126 @@
+// Each comment and literal ends where its language says, whatever it holds. Otherwise the code
+// after it would be read as text, and a renamed copy there would be missed.
+import ./language
+import ./lexer { Token }
+
+// A way to write TEXT in some languages. It can hold any of `pieces` but those that are barred.
+data Form { extensions: Text, written: Text, barred: Text }
+
+const pieces = [
+  "word",
+  `"`,
+  "'",
+  "`",
+  `\`,
+  `\"`,
+  "/",
+  "/*",
+  "*/",
+  "//",
+  "#",
+  "--",
+  "]]",
+  "\{",
+  "}",
+  "\n",
+]
+
+fn form(extensions: Str, written: Str, barred: Str = "") -> Form {
+  Form { extensions, written, barred }
+}
+
+// These come from each language's own reference, and not from language.stet.
+const comments: List<Form> = [
+  form("c cpp java groovy cs kt scala swift go rs js dart php", "// TEXT \n", "LF"),
+  form("c cpp java groovy cs go js php sql", "/* TEXT */", "*/"),
+  form("kt scala swift rs dart", "/* TEXT /* TEXT */ TEXT */", "/* */"),
+  form("py sh pl rb r tcl cmake mk php", "# TEXT \n", "LF"),
+  form("lua sql", "-- TEXT \n", "LF"),
+  form("lua", "--[[ TEXT ]]", "]]"),
+  form("lua", "--[==[ TEXT ]==]"),
+  form("cmake", "#[=[ TEXT ]=]"),
+  form("rb", "\n=begin\n TEXT \n=end"),
+  form("pl", "\n=head1 TEXT \n=cut"),
+  form("py", "\n\"\"\" TEXT \"\"\""),
+  form("py", "\nr''' TEXT '''"),
+]
+
+const literals: List<Form> = [
+  form("c cpp java groovy cs kt scala swift go js dart php py sh pl rb r lua", `" TEXT "`, `" LF`),
+  form("c cpp js py", "\" TEXT \\\r\n TEXT \"", `" LF`),
+  form("groovy js dart php py pl rb r lua sql", "' TEXT '", "' LF"),
+  form("java groovy kt scala swift cs dart py", `""" TEXT """`),
+  form("java groovy swift dart py", `""" TEXT \""" TEXT """`),
+  form("groovy dart py", "''' TEXT '''"),
+  form("py", "\{1:\n''' TEXT '''}"),
+  form("go js", "` TEXT `", "`"),
+  form("js", "` TEXT $\{1 ? ` TEXT ` : '`'} TEXT `", "`"),
+  form("js", "/ TEXT [ TEXT /] TEXT /", "/ /* */ // ]] LF"),
+  form("js", `/ TEXT \/* TEXT /`, "/ /* */ // LF"),
+  form("cpp h", `R"( TEXT )"`),
+  form("cpp h", `u8R"sql( TEXT )" TEXT )sql"`),
+  form("cs", `@" TEXT "" TEXT \"`, `" \"`),
+  form("rs", `" TEXT "`, `"`),
+  form("rs", `r" TEXT \"`, `" \"`),
+  form("rs", `br##" TEXT "# TEXT "##`),
+  form("swift", `#" TEXT \"#`, "LF"),
+  form("dart", `r' TEXT \'`, "' LF"),
+  form("lua", "[[ TEXT ]]", "]]"),
+  form("lua", "[=[ TEXT ]=]"),
+]
+
+fn Form.filled(self, choices: [u8]) -> Text {
+  barred = @barred.words().map(piece => piece.replace("LF", "\n"))
+  allowed = pieces.filter(piece => not barred.has(piece))
+  held = choices.first_items(12).map(choice => allowed[choice % allowed.size]).join(" ")
+  @written.replace("TEXT", "word {held}")
+}
+
+// The names of a text, and the words of its comments.
+fn read_as(extension: Str, text: Str) -> (List<Text>, List<Text>) {
+  tokens = lexer.split(text, language.of_file("a.{extension}"))
+  names = tokens.code.filter(token => token.class is :name)
+  (spellings(names, text), spellings(tokens.comments, text))
+}
+
+fn spellings(tokens: [Token], text: Str) -> List<Text> {
+  tokens.map(token => "{text[token.start..token.end]}")
+}
+
+test "a comment ends where its language says, whatever it holds" (choices: List<u8>) {
+  for each_form in comments {
+    text = "before; {each_form.filled(choices)} after"
+    for extension in each_form.extensions.words() {
+      (names, words) = read_as(extension, text)
+      expect (extension, text, names) == (extension, text, ["before", "after"])
+      expect (text, words.count(word => word == "word")) == (text, text.count("word"))
+    }
+  }
+}
+
+test "so does a literal" (choices: List<u8>) {
+  for each_form in literals {
+    text = "before = {each_form.filled(choices)}; after"
+    for extension in each_form.extensions.words() {
+      expect (extension, text, read_as(extension, text))
+        == (extension, text, (["before", "after"], []))
+    }
+  }
+}
+
+test "a mark opens nothing where its language gives it another meaning" {
+  (extension, written) = each(
+    ("js", "/ 2;"),
+    ("js", "() / 2;"),
+    ("js", "</"),
+    ("sh", "$#"),
+    ("sh", "$\{1##*/}"),
+    ("pl", "$#"),
+    ("pl", "=over"),
+    ("rb", "=begin"),
+    ("php", "#[1]"),
+  )
+
+  (names, words) = read_as(extension, "before {written} after")
+  expect names.last() == "after" and words.is_empty()
+}
