@@ -113,6 +113,7 @@ test "a mark opens nothing where its language gives it another meaning" {
     ("js", "/ 2;"),
     ("js", "() / 2;"),
     ("js", "</"),
+    ("js", "`$\{1 /* ` */}`"),
     ("sh", "$#"),
     ("sh", "$\{1##*/}"),
     ("pl", "$#"),

@@ -1,16 +1,9 @@
 // What we need to know about a programming language in order to break it into symbols: how its
 // comments and literals are written, and which of its words can't be renamed.
+import ./enclosure {
+  Enclosure, block_comment, hole, line_comment, paragraph, plain, quotes, raw_quotes, tagged,
+}
 import ./renaming { Class }
-
-// A docstring is a comment if it begins a statement, and otherwise a literal.
-pub type Role = comment | literal | docstring
-
-// How far an enclosure can go. One that's never closed ends with its line or its file, except that
-// the opening mark of a `char` is then an ordinary symbol, as in Rust's `&'a str`.
-pub type Reach = char | line | file
-
-// A comment or a literal.
-pub data Enclosure { open: Text, close: Text, role: Role, reach: Reach, has_escapes: Bool = false }
 
 pub data Language {
   extensions: List<Text>,
@@ -42,24 +35,6 @@ pub fn of_file(path: Str) -> read Language {
   known.first_where(language => language.extensions.has(extension)) else other_code
 }
 
-fn line_comment(open: Str) -> Enclosure {
-  Enclosure { open, close: "\n", role: :comment, reach: :line }
-}
-
-fn block_comment(open: Str, close: Str) -> Enclosure {
-  Enclosure { open, close, role: :comment, reach: :file }
-}
-
-fn quotes(mark: Str, reach: Reach) -> Enclosure {
-  Enclosure { open: mark, close: mark, role: :literal, reach, has_escapes: true }
-}
-
-fn raw_quotes(mark: Str, reach: Reach) -> Enclosure {
-  Enclosure { ..quotes(mark, reach), has_escapes: false }
-}
-
-fn docstring(mark: Str) -> Enclosure { Enclosure { ..quotes(mark, :file), role: :docstring } }
-
 fn word_list(words: Str) -> List<Text> {
   var list = List<Text>()
   for word in words.words() { list.push(word) }
@@ -74,9 +49,79 @@ const slash_comments: List<Enclosure> = [line_comment("//"), block_comment("/*",
 const c_quotes: List<Enclosure> = [quotes(`"`, :line), quotes("'", :char)]
 const script_quotes: List<Enclosure> = [quotes(`"`, :line), quotes("'", :line)]
 
-const java_enclosures: List<Enclosure> = slash_comments + [raw_quotes(`"""`, :file)] + c_quotes
-const js_enclosures: List<Enclosure> = slash_comments + [quotes("`", :file)] + script_quotes
-const shell_enclosures: List<Enclosure> = [line_comment("#")] + script_quotes
+const nesting_comments: List<Enclosure> = [
+  line_comment("//"),
+  Enclosure { ..block_comment("/*", "*/"), nested: "/*" },
+]
+
+const hashes = ascii_set("#")
+
+const cpp_tag = ascii_set_where(byte => byte > ' ' and byte is not '(' | ')' | '\\')
+const cpp_raw = tagged(`R"`, cpp_tag, "(", `)TAG"`)
+
+const c_enclosures: List<Enclosure> =
+  slash_comments + [cpp_raw] + cpp_raw.after("L u U u8") + c_quotes
+
+const java_enclosures: List<Enclosure> = slash_comments + [quotes(`"""`, :file)] + c_quotes
+
+const cs_verbatim = Enclosure { ..raw_quotes(`"`, :file), inner: [plain(`""`, :literal)] }
+
+const cs_enclosures: List<Enclosure> =
+  slash_comments + cs_verbatim.after("@ @$") + [raw_quotes(`"""`, :file)] + c_quotes
+
+const kotlin_enclosures: List<Enclosure> = nesting_comments + [raw_quotes(`"""`, :file)] + c_quotes
+
+const swift_enclosures: List<Enclosure> = nesting_comments
+  + [tagged("#", hashes, `"""`, `"""#TAG`), tagged("#", hashes, `"`, `"#TAG`), quotes(`"""`, :file)]
+  + c_quotes
+
+const rust_enclosures: List<Enclosure> = nesting_comments
+  + tagged("", hashes, `"`, `"TAG`).after("r br cr")
+  + [quotes(`"`, :file), quotes("'", :char)]
+
+const js_template = Enclosure { ..quotes("`", :file), inner: [hole("$\{", "}", :file)] }
+
+const js_pattern = Enclosure {
+  ..quotes("/", :line),
+  place: :operand,
+  inner: [Enclosure { ..quotes("[", :line), close: "]" }],
+}
+
+const js_enclosures: List<Enclosure> = slash_comments + [js_template, js_pattern] + script_quotes
+
+const all_quotes: List<Enclosure> = [quotes(`"""`, :file), quotes("'''", :file)] + script_quotes
+
+const dart_enclosures: List<Enclosure> = nesting_comments
+  + all_quotes
+  + all_quotes.flat_map(each => Enclosure { ..each, has_escapes: false }.after("r"))
+
+const php_enclosures: List<Enclosure> =
+  slash_comments + [plain("#[", :code), line_comment("#"), quotes("`", :file)] + script_quotes
+
+const docstrings: List<Enclosure> =
+  [`"""`, "'''"].map(mark => Enclosure { ..quotes(mark, :file), role: :docstring })
+
+const python_enclosures: List<Enclosure> = [line_comment("#")]
+  + docstrings
+  + docstrings.flat_map(each => each.after("r u R U"))
+  + script_quotes
+
+const script_enclosures: List<Enclosure> = [line_comment("#")] + script_quotes
+
+const shell_enclosures: List<Enclosure> = [
+  plain("$#", :code),
+  Enclosure { ..hole("$\{", "}", :line), has_escapes: true },
+] + script_enclosures
+
+const perl_enclosures: List<Enclosure> = [plain("$#", :code)]
+  + "pod head over item begin for encoding".words().map(command => paragraph("={command}", "=cut"))
+  + script_enclosures
+
+const long_brackets = tagged("[", ascii_set("="), "[", "]TAG]")
+
+fn long_comment(mark: Str) -> Enclosure {
+  Enclosure { ..long_brackets, open: "{mark}[", role: :comment }
+}
 
 // A language lists only its own words, since a copy is missed if a name was changed to one of them.
 // Related languages needn't agree, since a keyword matches a name that's spelled like it.
@@ -110,20 +155,20 @@ const prose = Language {
 // For a file whose extension we don't know.
 const other_code = code(
   "",
-  slash_comments + c_quotes,
+  c_enclosures,
   cpp_words + "fn func function def let var pub import type match in and or not then end",
 )
 
 const known: List<Language> = [
   prose,
   // A header may be C or C++. It's read as C, which leaves more words free to be names.
-  code("c h inc m y l", slash_comments + c_quotes, c_words),
-  code("cc cpp cxx hh hpp hxx ipp mm cu", slash_comments + c_quotes, cpp_words),
+  code("c h inc m y l", c_enclosures, c_words),
+  code("cc cpp cxx hh hpp hxx ipp mm cu", c_enclosures, cpp_words),
   code("java", java_enclosures, java_words),
-  code("groovy", java_enclosures, java_words + "def in"),
+  code("groovy", slash_comments + all_quotes, java_words + "def in"),
   code(
     "cs",
-    java_enclosures,
+    cs_enclosures,
     control_words
       + "do switch case default goto sizeof struct enum static extern const volatile void char "
       + "short int long float double bool true false class public private protected virtual "
@@ -132,7 +177,7 @@ const known: List<Language> = [
   ),
   code(
     "kt kts",
-    java_enclosures,
+    kotlin_enclosures,
     control_words
       + "do enum const inline true false class public private protected this operator try catch "
       + "throw package import interface final abstract finally null super fun val var when "
@@ -140,14 +185,14 @@ const known: List<Language> = [
   ),
   code(
     "scala",
-    java_enclosures,
+    kotlin_enclosures,
     "if else for while return do case enum true false class private protected new this try "
       + "catch throw package import extends final abstract finally null super def val var "
       + "override object",
   ),
   code(
     "swift",
-    java_enclosures,
+    swift_enclosures,
     control_words
       + "do switch case default struct enum static true false class public private operator try "
       + "catch throw import final throws super func var let override in",
@@ -161,7 +206,7 @@ const known: List<Language> = [
   ),
   code(
     "rs",
-    slash_comments + [quotes(`"`, :file), quotes("'", :char)],
+    rust_enclosures,
     control_words
       + "as async await const crate dyn enum extern false fn impl in let loop match mod move mut "
       + "pub ref self Self static struct super trait true type unsafe use where bool str usize u8 "
@@ -177,21 +222,21 @@ const known: List<Language> = [
   ),
   code(
     "dart",
-    js_enclosures,
+    dart_enclosures,
     control_words
       + "async await case catch class const default do export extends false finally import in "
       + "interface new null static super switch this throw true try var void yield",
   ),
   code(
     "php",
-    js_enclosures,
+    php_enclosures,
     control_words
       + "case catch class const default do extends false finally function instanceof interface "
       + "new null static switch this throw true try var void yield",
   ),
   code(
     "py pyi pyx",
-    [line_comment("#"), docstring(`"""`), docstring("'''")] + script_quotes,
+    python_enclosures,
     control_words
       + "False None True and as assert async await class def del elif except finally from global "
       + "import in is lambda nonlocal not or pass raise try with yield",
@@ -203,22 +248,26 @@ const known: List<Language> = [
   ),
   code(
     "pl pm",
-    shell_enclosures,
+    perl_enclosures,
     "if else for while continue return do elsif foreach local my next sub unless until use",
   ),
   code(
     "rb",
-    shell_enclosures,
+    [paragraph("=begin", "=end")] + script_enclosures,
     "if else for while break return begin case class def do elsif end false in module next "
       + "nil rescue self then true unless until when",
   ),
-  code("r", shell_enclosures, "if else for while break return function in next"),
-  code("tcl", shell_enclosures, control_words + "foreach then"),
-  code("cmake", shell_enclosures, "if else while break continue return foreach function"),
-  code("mk", shell_enclosures, "if else foreach"),
+  code("r", script_enclosures, "if else for while break return function in next"),
+  code("tcl", script_enclosures, control_words + "foreach then"),
+  code(
+    "cmake",
+    [long_comment("#")] + script_enclosures,
+    "if else while break continue return foreach function",
+  ),
+  code("mk", script_enclosures, "if else foreach"),
   code(
     "lua",
-    [block_comment("--[[", "]]"), line_comment("--")] + script_quotes,
+    [long_comment("--"), line_comment("--"), long_brackets] + script_quotes,
     "if else for while break return and do elseif end false function in local nil not or "
       + "repeat then true until",
   ),

@@ -1,6 +1,7 @@
 // Breaks a file into words and symbols. It accepts any text, since a file needn't compile.
 import ./characters { Sort, sort_at }
-import ./language { Enclosure, Language }
+import ./enclosure { Enclosure, Place }
+import ./language { Language }
 import ./renaming { Class }
 
 // A word, or one punctuation mark. It lies within one line, and lines count from 0. `position`
@@ -87,7 +88,14 @@ pub spec fn go_down(tokens: [Token]) -> Bool {
 
 type Context = code | literal | comment
 
-type Lexer { text: Str, language: read Language, at: Size = 0, line: u32 = 0, tokens: Tokens }
+type Lexer {
+  text: Str,
+  language: read Language,
+  at: Size = 0,
+  line: u32 = 0,
+  tokens: Tokens,
+  braces: Size = 0,  // how many are open in the code
+}
   claim @at <= @text.size and is_boundary(@text, @at) and @line == line_at(@text, @at)
   claim are_all_tokens(@tokens.verbatim, @text, @at)
   claim is_selection(@tokens.code, @tokens.verbatim)
@@ -104,9 +112,13 @@ pub fn split(text: Str, language: Language) -> Tokens {
 
   var lexer = Lexer { text, language, tokens: Tokens {} }
   while lexer.at < text.size {
-    if lexer.enclosure_here() is some((context, end)) {
-      while lexer.at < end { lexer.step(context) }
+    invariant lexer.text == text
+
+    if lexer.opening_among(language.enclosures) is some(found) {
+      lexer.read_enclosed(found, language, 0)
     } else {
+      if text[lexer.at] == '{' { lexer.braces += 1 }
+      if text[lexer.at] == '}' { lexer.braces = max(lexer.braces - 1, 0) }
       lexer.step(:code)
     }
   }
@@ -151,19 +163,83 @@ fn continues_line(rest: [u8], language: Language) -> Bool {
   language.has_names and rest is ['\\', '\n' | '\r', ..]
 }
 
-// If a comment or a literal begins here, returns which it is and where it ends.
-fn Lexer.enclosure_here(self) -> (Context, Size)? {
-  rest = @text.bytes[@at..]
-  if sort_at(rest, 0) is not some(:mark) { return none }
+fn Lexer.rest(self) -> [u8] { @text.bytes[@at..] }
 
-  enclosure = try @language.enclosures.first_where(each => rest.starts_with(each.open))
-  context: Context = match enclosure.role {
+// Moves past this many bytes, and on to the end of a word that they end in.
+fn Lexer.advance(edit self, size: Size, context: Context) {
+  claim @text == old @text
+
+  end = min(@at + size, @text.size)
+  while @at < end { @step(context) }
+}
+
+// Returns the first of these that opens here.
+fn Lexer.opening_among(self, enclosures: [Enclosure]) -> read Enclosure? {
+  from enclosures
+
+  if @text[@at] <= ' ' { return none }
+  enclosures.first_where(each => each.opening_size(@rest()) is not none and @is_at(each.place))
+}
+
+// What's nested deeper than this is read as a part of the enclosure around it.
+const max_depth = 32
+
+// Moves past an enclosure that opens here, with its marks.
+fn Lexer.read_enclosed(edit self, found: Enclosure, language: Language, depth: Size) {
+  claim @text == old @text
+
+  context: Context = match found.role {
+    :code => :code
     :comment => :comment
     :literal => :literal
-    :docstring => if @begins_statement() { :comment } else { :literal }
+    :docstring => if depth == 0 and @begins_statement() { :comment } else { :literal }
   }
 
-  (context, @at + try enclosed_size(rest, enclosure))
+  size = found.opening_size(@rest()) else panic("it opens here")
+  close = found.closing_for(@text[@at..@at + size])
+  @advance(size, context)
+
+  // A literal's code may hold anything but a # comment, since that's a format in `{count:#x}`.
+  inner = if context is :code { language.enclosures[..] } else { found.inner[..] }
+  var unclosed = Int(not close.is_empty())
+  while unclosed > 0 and @at < @text.size {
+    if depth < max_depth and @opening_among(inner) is some(held) and held.open != "#" {
+      @read_enclosed(held, language, depth + 1)
+    } else if @rest().starts_with(close) {
+      unclosed -= 1
+      @advance(close.size, context)
+    } else if found.nested is some(mark) and @rest().starts_with(mark) {
+      unclosed += 1
+      @advance(mark.size, context)
+    } else if @text[@at] == '\n' and found.reach is not :file {
+      return
+    } else {
+      @advance(if found.has_escapes { escape_size(@rest()) } else { 1 }, context)
+    }
+  }
+}
+
+// A backslash takes what follows it along.
+fn escape_size(rest: [u8]) -> Size {
+  match rest {
+    ['\\', '\r', '\n', ..] => 3
+    ['\\', ..] => 2
+    else => 1
+  }
+}
+
+// After one of these comes an operand. `<` is left out for the sake of `</p>`, and `+` for `n++`.
+const before_operand = ascii_set("([\{,;:=>!?&|")
+
+fn Lexer.is_at(self, place: Place) -> Bool {
+  match place {
+    :anywhere => true
+    :line_start => @at == 0 or @text[@at - 1] == '\n'
+    :operand => {
+      previous = @tokens.code.last() else return true
+      before_operand.has(@text[previous.start]) or @text[previous.start..previous.end] == "return"
+    }
+  }
 }
 
 // After one of these, an expression goes on, even on the next line.
@@ -171,24 +247,5 @@ const unfinished = ascii_set("([\{,=+%")
 
 fn Lexer.begins_statement(self) -> Bool {
   previous = @tokens.code.last() else return true
-  previous.line < @line and not unfinished.has(@text[previous.start])
-}
-
-// Returns the size of the enclosure that `text` begins with, including its marks.
-fn enclosed_size(text: [u8], enclosure: Enclosure) -> Size? {
-  if enclosure.reach is :char and not is_char_literal(text) { return none }
-
-  var at = enclosure.open.size
-  while at < text.size {
-    if text[at..].starts_with(enclosure.close) { return at + enclosure.close.size }
-    if text[at] == '\n' and enclosure.reach is not :file { return at }
-    at += if text[at] == '\\' and enclosure.has_escapes { 2 } else { 1 }
-  }
-
-  text.size
-}
-
-fn is_char_literal(text: [u8]) -> Bool {
-  (char, size) = text.decode_char(1) else return false
-  char == '\\' or text.get(1 + size) == '\''
+  previous.line < @line and not unfinished.has(@text[previous.start]) and @braces == 0
 }

@@ -1,0 +1,94 @@
+// How comments and literals are written.
+
+// A docstring is a comment if it begins a statement, and otherwise a literal. Code is enclosed
+// where a literal holds some, or where a comment's mark has another meaning, as in `${#list}`.
+pub type Role = comment | literal | docstring | code
+
+// How far an enclosure can go. One that's never closed ends with its line or its file, except that
+// the opening mark of a `char` is then an ordinary symbol, as in Rust's `&'a str`.
+pub type Reach = char | line | file
+
+// Where an enclosure can open. An operand begins after an operator, so a slash there can't divide.
+pub type Place = anywhere | line_start | operand
+
+// Some bytes that the writer chooses, and the mark that ends them, as `sql(` in `R"sql(`. They're
+// repeated in place of TAG in the closing mark.
+pub data Tag { bytes: AsciiSet, end: Text }
+
+pub data Enclosure {
+  open: Text,
+  close: Text,
+  role: Role,
+  reach: Reach,
+  place: Place = :anywhere,
+  tag: Tag? = none,
+  has_escapes: Bool = false,
+  // Each of these inside it takes one more `close`.
+  nested: Text? = none,
+  // What can open inside it.
+  inner: List<Enclosure> = [],
+}
+
+// C++ allows no more, and it keeps a row of marks from being read again and again.
+const max_tag_size = 16
+
+// If `text` begins with the opening mark, returns that mark's size, tag and all.
+pub fn Enclosure.opening_size(self, text: [u8]) -> Size? {
+  rest = try text.strip_prefix(@open)
+  if @reach is :char and not is_char_literal(rest) { return none }
+
+  tag = @tag else return @open.size
+  size = rest.first_items(max_tag_size).skip(0, tag.bytes)
+  if rest[size..].starts_with(tag.end) { @open.size + size + tag.end.size } else { none }
+}
+
+fn is_char_literal(after_quote: [u8]) -> Bool {
+  (char, size) = after_quote.decode_char(0) else return false
+  char == '\\' or after_quote.get(size) == '\''
+}
+
+pub fn Enclosure.closing_for(self, opening: Str) -> Text {
+  tag = @tag else return @close
+  @close.replace("TAG", opening[@open.size..opening.size - tag.end.size])
+}
+
+pub fn line_comment(open: Str) -> Enclosure {
+  Enclosure { open, close: "\n", role: :comment, reach: :line }
+}
+
+pub fn block_comment(open: Str, close: Str) -> Enclosure {
+  Enclosure { open, close, role: :comment, reach: :file }
+}
+
+// A comment whose marks both begin a line.
+pub fn paragraph(open: Str, close: Str) -> Enclosure {
+  Enclosure { ..block_comment(open, "\n{close}"), place: :line_start }
+}
+
+pub fn quotes(mark: Str, reach: Reach) -> Enclosure {
+  Enclosure { open: mark, close: mark, role: :literal, reach, has_escapes: true }
+}
+
+pub fn raw_quotes(mark: Str, reach: Reach) -> Enclosure {
+  Enclosure { ..quotes(mark, reach), has_escapes: false }
+}
+
+// A raw literal whose opening mark is `open`, a tag made of `bytes`, and `end`.
+pub fn tagged(open: Str, bytes: AsciiSet, end: Str, close: Str) -> Enclosure {
+  Enclosure { open, close, role: :literal, reach: :file, tag: Tag { bytes, end } }
+}
+
+// A mark that's passed over whole, so that no part of it opens or closes anything.
+pub fn plain(mark: Str, role: Role) -> Enclosure {
+  Enclosure { open: mark, close: "", role, reach: :line }
+}
+
+// Code between brackets. `open` ends with the first of them.
+pub fn hole(open: Str, close: Str, reach: Reach) -> Enclosure {
+  Enclosure { open, close, role: :code, reach, nested: open.last_bytes(1) }
+}
+
+// The same enclosure after each of these words.
+pub fn Enclosure.after(self, prefixes: Str) -> List<Enclosure> {
+  prefixes.words().map(prefix => Enclosure { ..self, open: prefix + @open })
+}
