@@ -200,3 +200,12 @@ test "renamed Python is found, though a dict's value was moved to a line of its 
   theirs = calls("add", 4).map(call => "\{{call}: '''select 1'''}\n")
   expect counted(compare([("a.py", ours.join(""))], [("b.py", theirs.join(""))])) == "8+0/8 4+0/4"
 }
+
+test "a renamed copy is found when its literals hold its names" {
+  (name, line) =
+    each(("a.sh", `cp "$source" "$backups/LINE"`), ("a.py", `print(f"{source} is in row LINE")`))
+
+  theirs = List.filled_by(9, number => line.replace("LINE", "{number}")).join("\n")
+  all = compare([(name, theirs.replace("source", "file"))], [(name, theirs)])
+  expect counted(all) == "9+0/9 9+0/9" and all.passages[0].kind() is :renamed
+}
