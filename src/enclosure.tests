@@ -67,6 +67,38 @@ const literals: List<Form> = [
   form("dart", `r' TEXT \'`, "' LF"),
   form("lua", "[[ TEXT ]]", "]]"),
   form("lua", "[=[ TEXT ]=]"),
+  form("groovy kt dart php sh pl tcl", `" TEXT \$word TEXT "`, `" LF`),
+  form("groovy php sh pl rb", "'$word #\{word}'"),
+  form("c java scala cs go js py", `"$word {word} ${word}"`),
+  form("py", `f" TEXT {{word}} TEXT "`, "\" \{ } LF"),
+  form("py", `rf""" TEXT \{{ TEXT """`, "\{ }"),
+  form("cs", `$" TEXT {{word}} TEXT "`, "\" \{ } LF"),
+  form("cs", `$$""" TEXT """`),
+  form("rs", `" TEXT {{word}} TEXT "`, `"`),
+]
+
+// Each of these holds the name `held`.
+const interpolations: List<Form> = [
+  form("groovy kt dart php sh pl tcl", `" TEXT $held TEXT "`, `" LF`),
+  form("groovy kt dart php sh pl tcl cmake mk", `" TEXT ${held} TEXT "`, `" LF`),
+  form("groovy kt dart", `""" TEXT ${{1}["}"] + held} TEXT """`),
+  form("dart", "' TEXT $held TEXT '", "' LF"),
+  form("scala", `s" TEXT $held $$word TEXT "`, `" LF`),
+  form("scala", `f""" TEXT ${held} TEXT """`),
+  form("swift", `" TEXT \((1) + held) TEXT "`, `" LF`),
+  form("swift", `""" TEXT \(held) TEXT """`),
+  form("php", `" TEXT {$held['word']} TEXT "`, `" LF`),
+  form("sh mk", `" TEXT $(held "word") TEXT "`, `" LF`),
+  form("pl", `" TEXT @held TEXT "`, `" LF`),
+  form("rb", `" TEXT #{held["word"]} TEXT "`, `" LF`),
+  form("js", "` TEXT $\{held} TEXT `", "`"),
+  form("py", `f" TEXT {held['word']:#010} TEXT "`, "\" \{ } LF"),
+  form("py", "fr''' TEXT \{held} TEXT '''", "\{ }"),
+  form("cs", `$" TEXT {held} TEXT "`, "\" \{ } LF"),
+  form("cs", `$@" TEXT {held} TEXT \"`, "\" \\\" \{ }"),
+  form("cs", `$""" TEXT {held} TEXT """`, "\{ }"),
+  form("rs", `" TEXT {held:?} TEXT "`, `"`),
+  form("rs", `r#" TEXT {held} TEXT "#`),
 ]
 
 fn Form.filled(self, choices: [u8]) -> Text {
@@ -98,12 +130,17 @@ test "a comment ends where its language says, whatever it holds" (choices: List<
   }
 }
 
-test "so does a literal" (choices: List<u8>) {
-  for each_form in literals {
+test "so does a literal, and only the code that it holds has names" (choices: List<u8>) {
+  for each_form in literals + interpolations {
     text = "before = {each_form.filled(choices)}; after"
+    names: List<Text> = if text.contains("held") {
+      ["before", "held", "after"]
+    } else {
+      ["before", "after"]
+    }
+
     for extension in each_form.extensions.words() {
-      expect (extension, text, read_as(extension, text))
-        == (extension, text, (["before", "after"], []))
+      expect (extension, text, read_as(extension, text)) == (extension, text, (names, []))
     }
   }
 }
