@@ -15,10 +15,10 @@
 8. **No file is changed, and none is left out without a word.**
 
 ## Other rules
-- Keywords, numbers, punctuation and the words in a literal have to be the same on both sides. Any other word of code is a name, even a library's. Blanks never count, even in a literal, and nor does a backslash that ends a line of code.
+- Keywords, numbers, punctuation and the words in a literal have to be the same on both sides. Any other word of code is a name, even a library's, and so is one in the code that a literal holds, as in `"$name"` or `f"{name}"`. Blanks never count, even in a literal, and nor does a backslash that ends a line of code.
 - Unicode says what's a letter, a mark or a blank. A character that's invisible is a blank.
 - In Python, three quotes open a comment if they begin a line outside braces, and the code before them doesn't end with one of `( [ { , = + %`. Otherwise they open a literal.
-- A file's extension chooses its keywords, comments and literals (src/language.stet). `.inc`, `.m`, `.y` and `.l` are read as C, and `.mm` and `.cu` as C++.
+- A file's extension chooses its keywords, comments and literals (src/language.stet and src/syntax.stet). `.inc`, `.m`, `.y` and `.l` are read as C, and `.mm` and `.cu` as C++.
 - Prose, data and files with no extension have no names, and nor do comments, so they match only word for word.
 - Comments are compared apart from code, and without their punctuation, so changing them doesn't hide a copy. A file that was copied whole is then two passages.
 - Unchanged text is also compared whole, with every comment and its punctuation, and such runs aren't chained. If both files read a run alike, only each stretch of `--min-passage` symbols that no other passage touches is listed.

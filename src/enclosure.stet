@@ -1,12 +1,14 @@
 // How comments and literals are written.
+import ./characters
 
 // A docstring is a comment if it begins a statement, and otherwise a literal. Code is enclosed
 // where a literal holds some, or where a comment's mark has another meaning, as in `${#list}`.
 pub type Role = comment | literal | docstring | code
 
 // How far an enclosure can go. One that's never closed ends with its line or its file, except that
-// the opening mark of a `char` is then an ordinary symbol, as in Rust's `&'a str`.
-pub type Reach = char | line | file
+// the opening mark of a `char` is then an ordinary symbol, as in Rust's `&'a str`. A `word` is the
+// one that follows the opening mark, and there has to be one.
+pub type Reach = char | word | line | file
 
 // Where an enclosure can open. An operand begins after an operator, so a slash there can't divide.
 pub type Place = anywhere | line_start | operand
@@ -36,6 +38,7 @@ const max_tag_size = 16
 pub fn Enclosure.opening_size(self, text: [u8]) -> Size? {
   rest = try text.strip_prefix(@open)
   if @reach is :char and not is_char_literal(rest) { return none }
+  if @reach is :word and characters.sort_at(rest, 0) is not some(:letter) { return none }
 
   tag = @tag else return @open.size
   size = rest.first_items(max_tag_size).skip(0, tag.bytes)
@@ -83,9 +86,27 @@ pub fn plain(mark: Str, role: Role) -> Enclosure {
   Enclosure { open: mark, close: "", role, reach: :line }
 }
 
-// Code between brackets. `open` ends with the first of them.
-pub fn hole(open: Str, close: Str, reach: Reach) -> Enclosure {
-  Enclosure { open, close, role: :code, reach, nested: open.last_bytes(1) }
+// Code between braces or parentheses.
+pub fn hole(open: Str, close: Str) -> Enclosure {
+  Enclosure {
+    open,
+    close,
+    role: :code,
+    reach: :line,
+    nested: if close == ")" { "(" } else { "\{" },
+  }
+}
+
+// A name after a mark, as in `$name`.
+pub fn sigil(mark: Str) -> Enclosure { Enclosure { ..plain(mark, :code), reach: :word } }
+
+// The same literal, with these in it too. Code can run over lines if its literal can.
+pub fn Enclosure.holding(self, held: [Enclosure]) -> Enclosure {
+  added = held.map(each => {
+    Enclosure { ..each, reach: if each.nested is none { each.reach } else { @reach } }
+  })
+
+  Enclosure { ..self, inner: @inner + added }
 }
 
 // The same enclosure after each of these words.

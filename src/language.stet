@@ -1,13 +1,11 @@
 // What we need to know about a programming language in order to break it into symbols: how its
 // comments and literals are written, and which of its words can't be renamed.
-import ./enclosure {
-  Enclosure, block_comment, hole, line_comment, paragraph, plain, quotes, raw_quotes, tagged,
-}
+import ./enclosure { Enclosure }
 import ./renaming { Class }
+import ./syntax
 
 pub data Language {
   extensions: List<Text>,
-  // The first that fits is used, so `"""` has to come before `"`.
   enclosures: List<Enclosure>,
   keywords: Set<Text>,
   ignores_keyword_case: Bool = false,
@@ -45,84 +43,6 @@ fn code(extensions: Str, take enclosures: List<Enclosure>, keywords: Str) -> Lan
   Language { extensions: word_list(extensions), enclosures, keywords: Set.of(word_list(keywords)) }
 }
 
-const slash_comments: List<Enclosure> = [line_comment("//"), block_comment("/*", "*/")]
-const c_quotes: List<Enclosure> = [quotes(`"`, :line), quotes("'", :char)]
-const script_quotes: List<Enclosure> = [quotes(`"`, :line), quotes("'", :line)]
-
-const nesting_comments: List<Enclosure> = [
-  line_comment("//"),
-  Enclosure { ..block_comment("/*", "*/"), nested: "/*" },
-]
-
-const hashes = ascii_set("#")
-
-const cpp_tag = ascii_set_where(byte => byte > ' ' and byte is not '(' | ')' | '\\')
-const cpp_raw = tagged(`R"`, cpp_tag, "(", `)TAG"`)
-
-const c_enclosures: List<Enclosure> =
-  slash_comments + [cpp_raw] + cpp_raw.after("L u U u8") + c_quotes
-
-const java_enclosures: List<Enclosure> = slash_comments + [quotes(`"""`, :file)] + c_quotes
-
-const cs_verbatim = Enclosure { ..raw_quotes(`"`, :file), inner: [plain(`""`, :literal)] }
-
-const cs_enclosures: List<Enclosure> =
-  slash_comments + cs_verbatim.after("@ @$") + [raw_quotes(`"""`, :file)] + c_quotes
-
-const kotlin_enclosures: List<Enclosure> = nesting_comments + [raw_quotes(`"""`, :file)] + c_quotes
-
-const swift_enclosures: List<Enclosure> = nesting_comments
-  + [tagged("#", hashes, `"""`, `"""#TAG`), tagged("#", hashes, `"`, `"#TAG`), quotes(`"""`, :file)]
-  + c_quotes
-
-const rust_enclosures: List<Enclosure> = nesting_comments
-  + tagged("", hashes, `"`, `"TAG`).after("r br cr")
-  + [quotes(`"`, :file), quotes("'", :char)]
-
-const js_template = Enclosure { ..quotes("`", :file), inner: [hole("$\{", "}", :file)] }
-
-const js_pattern = Enclosure {
-  ..quotes("/", :line),
-  place: :operand,
-  inner: [Enclosure { ..quotes("[", :line), close: "]" }],
-}
-
-const js_enclosures: List<Enclosure> = slash_comments + [js_template, js_pattern] + script_quotes
-
-const all_quotes: List<Enclosure> = [quotes(`"""`, :file), quotes("'''", :file)] + script_quotes
-
-const dart_enclosures: List<Enclosure> = nesting_comments
-  + all_quotes
-  + all_quotes.flat_map(each => Enclosure { ..each, has_escapes: false }.after("r"))
-
-const php_enclosures: List<Enclosure> =
-  slash_comments + [plain("#[", :code), line_comment("#"), quotes("`", :file)] + script_quotes
-
-const docstrings: List<Enclosure> =
-  [`"""`, "'''"].map(mark => Enclosure { ..quotes(mark, :file), role: :docstring })
-
-const python_enclosures: List<Enclosure> = [line_comment("#")]
-  + docstrings
-  + docstrings.flat_map(each => each.after("r u R U"))
-  + script_quotes
-
-const script_enclosures: List<Enclosure> = [line_comment("#")] + script_quotes
-
-const shell_enclosures: List<Enclosure> = [
-  plain("$#", :code),
-  Enclosure { ..hole("$\{", "}", :line), has_escapes: true },
-] + script_enclosures
-
-const perl_enclosures: List<Enclosure> = [plain("$#", :code)]
-  + "pod head over item begin for encoding".words().map(command => paragraph("={command}", "=cut"))
-  + script_enclosures
-
-const long_brackets = tagged("[", ascii_set("="), "[", "]TAG]")
-
-fn long_comment(mark: Str) -> Enclosure {
-  Enclosure { ..long_brackets, open: "{mark}[", role: :comment }
-}
-
 // A language lists only its own words, since a copy is missed if a name was changed to one of them.
 // Related languages needn't agree, since a keyword matches a name that's spelled like it.
 const control_words = "if else for while break continue return "
@@ -155,20 +75,20 @@ const prose = Language {
 // For a file whose extension we don't know.
 const other_code = code(
   "",
-  c_enclosures,
+  syntax.c(),
   cpp_words + "fn func function def let var pub import type match in and or not then end",
 )
 
 const known: List<Language> = [
   prose,
   // A header may be C or C++. It's read as C, which leaves more words free to be names.
-  code("c h inc m y l", c_enclosures, c_words),
-  code("cc cpp cxx hh hpp hxx ipp mm cu", c_enclosures, cpp_words),
-  code("java", java_enclosures, java_words),
-  code("groovy", slash_comments + all_quotes, java_words + "def in"),
+  code("c h inc m y l", syntax.c(), c_words),
+  code("cc cpp cxx hh hpp hxx ipp mm cu", syntax.c(), cpp_words),
+  code("java", syntax.java(), java_words),
+  code("groovy", syntax.groovy(), java_words + "def in"),
   code(
     "cs",
-    cs_enclosures,
+    syntax.cs(),
     control_words
       + "do switch case default goto sizeof struct enum static extern const volatile void char "
       + "short int long float double bool true false class public private protected virtual "
@@ -177,7 +97,7 @@ const known: List<Language> = [
   ),
   code(
     "kt kts",
-    kotlin_enclosures,
+    syntax.kotlin(),
     control_words
       + "do enum const inline true false class public private protected this operator try catch "
       + "throw package import interface final abstract finally null super fun val var when "
@@ -185,28 +105,28 @@ const known: List<Language> = [
   ),
   code(
     "scala",
-    kotlin_enclosures,
+    syntax.scala(),
     "if else for while return do case enum true false class private protected new this try "
       + "catch throw package import extends final abstract finally null super def val var "
       + "override object",
   ),
   code(
     "swift",
-    swift_enclosures,
+    syntax.swift(),
     control_words
       + "do switch case default struct enum static true false class public private operator try "
       + "catch throw import final throws super func var let override in",
   ),
   code(
     "go",
-    slash_comments + [raw_quotes("`", :file)] + c_quotes,
+    syntax.go(),
     "if else for break continue return case chan const default defer fallthrough func go goto "
       + "import interface map package range select struct switch type var nil true false bool "
       + "byte error string int int32 int64 uint uint32 uint64 float64",
   ),
   code(
     "rs",
-    rust_enclosures,
+    syntax.rust(),
     control_words
       + "as async await const crate dyn enum extern false fn impl in let loop match mod move mut "
       + "pub ref self Self static struct super trait true type unsafe use where bool str usize u8 "
@@ -214,7 +134,7 @@ const known: List<Language> = [
   ),
   code(
     "js jsx mjs cjs ts tsx",
-    js_enclosures,
+    syntax.js(),
     control_words
       + "async await case catch class const default delete do export extends false finally "
       + "function import in instanceof interface let new null static super switch this throw true "
@@ -222,59 +142,55 @@ const known: List<Language> = [
   ),
   code(
     "dart",
-    dart_enclosures,
+    syntax.dart(),
     control_words
       + "async await case catch class const default do export extends false finally import in "
       + "interface new null static super switch this throw true try var void yield",
   ),
   code(
     "php",
-    php_enclosures,
+    syntax.php(),
     control_words
       + "case catch class const default do extends false finally function instanceof interface "
       + "new null static switch this throw true try var void yield",
   ),
   code(
     "py pyi pyx",
-    python_enclosures,
+    syntax.python(),
     control_words
       + "False None True and as assert async await class def del elif except finally from global "
       + "import in is lambda nonlocal not or pass raise try with yield",
   ),
   code(
     "sh bash zsh",
-    shell_enclosures,
+    syntax.shell(),
     control_words + "case do done elif esac false fi function in local then true until",
   ),
   code(
     "pl pm",
-    perl_enclosures,
+    syntax.perl(),
     "if else for while continue return do elsif foreach local my next sub unless until use",
   ),
   code(
     "rb",
-    [paragraph("=begin", "=end")] + script_enclosures,
+    syntax.ruby(),
     "if else for while break return begin case class def do elsif end false in module next "
       + "nil rescue self then true unless until when",
   ),
-  code("r", script_enclosures, "if else for while break return function in next"),
-  code("tcl", script_enclosures, control_words + "foreach then"),
-  code(
-    "cmake",
-    [long_comment("#")] + script_enclosures,
-    "if else while break continue return foreach function",
-  ),
-  code("mk", script_enclosures, "if else foreach"),
+  code("r", syntax.r(), "if else for while break return function in next"),
+  code("tcl", syntax.tcl(), control_words + "foreach then"),
+  code("cmake", syntax.cmake(), "if else while break continue return foreach function"),
+  code("mk", syntax.make(), "if else foreach"),
   code(
     "lua",
-    [long_comment("--"), line_comment("--"), long_brackets] + script_quotes,
+    syntax.lua(),
     "if else for while break return and do elseif end false function in local nil not or "
       + "repeat then true until",
   ),
   Language {
     ..code(
       "sql psql pgsql",
-      [line_comment("--"), block_comment("/*", "*/"), raw_quotes("'", :line)],
+      syntax.sql(),
       "if else for while continue return "
         + "all alter and as asc begin between by case create declare default delete desc "
         + "distinct drop end exists foreign from function group having in index inner insert int "

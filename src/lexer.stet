@@ -177,8 +177,11 @@ fn Lexer.advance(edit self, size: Size, context: Context) {
 fn Lexer.opening_among(self, enclosures: [Enclosure]) -> read Enclosure? {
   from enclosures
 
-  if @text[@at] <= ' ' { return none }
-  enclosures.first_where(each => each.opening_size(@rest()) is not none and @is_at(each.place))
+  byte = @text[@at]
+  if byte <= ' ' { return none }
+  enclosures.first_where(each => {
+    each.open[0] == byte and each.opening_size(@rest()) is not none and @is_at(each.place)
+  })
 }
 
 // What's nested deeper than this is read as a part of the enclosure around it.
@@ -197,7 +200,7 @@ fn Lexer.read_enclosed(edit self, found: Enclosure, language: Language, depth: S
 
   size = found.opening_size(@rest()) else panic("it opens here")
   close = found.closing_for(@text[@at..@at + size])
-  @advance(size, context)
+  @advance(size + Int(found.reach is :word), context)
 
   // A literal's code may hold anything but a # comment, since that's a format in `{count:#x}`.
   inner = if context is :code { language.enclosures[..] } else { found.inner[..] }

@@ -1,0 +1,143 @@
+// Each language's comments and literals. The first that fits is used, so `"""` has to come before
+// `"`.
+import ./enclosure {
+  Enclosure, block_comment, hole, line_comment, paragraph, plain, quotes, raw_quotes, sigil, tagged,
+}
+
+const slash_comments: List<Enclosure> = [line_comment("//"), block_comment("/*", "*/")]
+
+const nesting_comments: List<Enclosure> = [
+  line_comment("//"),
+  Enclosure { ..block_comment("/*", "*/"), nested: "/*" },
+]
+
+const hash_comment = line_comment("#")
+const long_brackets = tagged("[", ascii_set("="), "[", "]TAG]")
+
+fn long_comment(mark: Str) -> Enclosure {
+  Enclosure { ..long_brackets, open: "{mark}[", role: :comment }
+}
+
+const string = quotes(`"`, :line)
+const single = quotes("'", :line)
+const character = quotes("'", :char)
+const block = quotes(`"""`, :file)
+const raw_block = raw_quotes(`"""`, :file)
+const single_block = quotes("'''", :file)
+const all_quotes: List<Enclosure> = [block, single_block, string, single]
+const hashes = ascii_set("#")
+
+// The ways to put code in a literal.
+const dollars: List<Enclosure> = [plain("$$", :literal), hole("$\{", "}"), sigil("$")]
+const braces: List<Enclosure> = [plain("\{\{", :literal), hole("\{", "}")]
+const substitution = hole("$(", ")")
+
+pub fn c() -> List<Enclosure> {
+  tag = ascii_set_where(byte => byte > ' ' and byte is not '(' | ')' | '\\')
+  slash_comments + tagged(`"`, tag, "(", `)TAG"`).after("R LR uR UR u8R") + [string, character]
+}
+
+pub fn groovy() -> List<Enclosure> {
+  slash_comments + [block.holding(dollars), single_block, string.holding(dollars), single]
+}
+
+pub fn cs() -> List<Enclosure> {
+  verbatim = raw_quotes(`"`, :file).holding([plain(`""`, :literal)])
+  slash_comments
+    + verbatim.after("@")
+    + verbatim.holding(braces).after("$@ @$")
+    + raw_block.after("$$")
+    + [raw_block, string].flat_map(each => each.holding(braces).after("$"))
+    + [raw_block, string, character]
+}
+
+pub fn kotlin() -> List<Enclosure> {
+  nesting_comments + [raw_block.holding(dollars), string.holding(dollars), character]
+}
+
+pub fn scala() -> List<Enclosure> {
+  nesting_comments
+    + [raw_block, string].flat_map(each => each.holding(dollars).after("s f raw"))
+    + [raw_block, string, character]
+}
+
+pub fn swift() -> List<Enclosure> {
+  nesting_comments
+    + [`"""`, `"`].map(mark => tagged("#", hashes, mark, "{mark}#TAG"))
+    + [block, string].map(each => each.holding([hole(`\(`, ")")]))
+}
+
+// Any literal may be a format, and only a name can be put in one.
+pub fn rust() -> List<Enclosure> {
+  names = [plain("\{\{", :literal), sigil("\{")]
+  nesting_comments
+    + tagged("", hashes, `"`, `"TAG`).holding(names).after("r br cr")
+    + [quotes(`"`, :file).holding(names), character]
+}
+
+pub fn js() -> List<Enclosure> {
+  class = Enclosure { ..quotes("[", :line), close: "]" }
+  pattern = Enclosure { ..quotes("/", :line), place: :operand }.holding([class])
+  slash_comments + [quotes("`", :file).holding([hole("$\{", "}")]), pattern, string, single]
+}
+
+pub fn dart() -> List<Enclosure> {
+  nesting_comments
+    + all_quotes.map(each => each.holding(dollars))
+    + all_quotes.flat_map(each => Enclosure { ..each, has_escapes: false }.after("r"))
+}
+
+pub fn php() -> List<Enclosure> {
+  slash_comments
+    + [plain("#[", :code), hash_comment, quotes("`", :file), single]
+    + [string.holding(dollars + [hole("\{$", "}")])]
+}
+
+pub fn python() -> List<Enclosure> {
+  docstrings = [block, single_block].map(each => Enclosure { ..each, role: :docstring })
+
+  // A backslash doesn't escape a brace.
+  fields = braces + [plain(`\{{`, :literal)]
+  [hash_comment]
+    + docstrings
+    + docstrings.flat_map(each => each.after("r u R U"))
+    + all_quotes.flat_map(each => each.holding(fields).after("f F rf fr"))
+    + [string, single]
+}
+
+pub fn shell() -> List<Enclosure> {
+  expansion = Enclosure { ..hole("$\{", "}"), has_escapes: true }
+  [plain("$#", :code), expansion, hash_comment, string.holding(dollars + [substitution]), single]
+}
+
+pub fn perl() -> List<Enclosure> {
+  "pod head over item begin for encoding".words().map(command => paragraph("={command}", "=cut"))
+    + [plain("$#", :code), hash_comment, string.holding(dollars + [sigil("@")]), single]
+}
+
+pub fn ruby() -> List<Enclosure> {
+  [paragraph("=begin", "=end"), hash_comment, string.holding([hole("#\{", "}")]), single]
+}
+
+pub fn make() -> List<Enclosure> {
+  variables = dollars + [substitution]
+  [hash_comment, string.holding(variables), single.holding(variables)]
+}
+
+pub fn java() -> List<Enclosure> { slash_comments + [block, string, character] }
+
+pub fn go() -> List<Enclosure> { slash_comments + [raw_quotes("`", :file), string, character] }
+
+pub fn r() -> List<Enclosure> { [hash_comment, string, single] }
+
+pub fn tcl() -> List<Enclosure> { [hash_comment, string.holding(dollars), single] }
+
+pub fn cmake() -> List<Enclosure> { [long_comment("#")] + tcl() }
+
+pub fn lua() -> List<Enclosure> {
+  [long_comment("--"), line_comment("--"), long_brackets, string, single]
+}
+
+pub fn sql() -> List<Enclosure> {
+  [line_comment("--"), block_comment("/*", "*/"), raw_quotes("'", :line)]
+}
