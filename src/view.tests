@@ -91,6 +91,23 @@ test "a match far along a line is scrolled into view" {
   expect frame_after(all, " ").text().contains("! ‹)int find_key(struct page *page›│")
 }
 
+// What the two sides show, without the headings and the rows below them.
+fn panes(frame: Frame) -> (Text, Text) {
+  rows = frame.text().lines()[2..].map(row => "{row}").filter(row => row.contains("│"))
+  (
+    rows.map(row => row.split_text("│").list()[0]).join("\n"),
+    rows.map(row => row.split_text("│").list()[1]).join("\n"),
+  )
+}
+
+test "a minified copy opens beside the start of its original" {
+  spread = samples.filler(1, 40) + samples.original
+  minified = spread.replace("\n", " ")
+  (ours, theirs) = each((minified, spread), (spread, minified))
+  (left, right) = panes(frame_after(samples.compare([("a.c", ours)], [("b.c", theirs)]), " "))
+  expect left.contains("put(1, 0)") and right.contains("put(1, 0)")
+}
+
 test "a file can't send commands to the terminal" {
   text = "// \x1b[2J\n{samples.original}"
   all = samples.compare([("\x1b[2J.c", text)], [("b.c", text)])
