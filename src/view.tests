@@ -1,4 +1,5 @@
 // A Session runs the view with no terminal.
+import random { Rng }
 import ./comparison { Comparison }
 import ./samples
 
@@ -106,6 +107,32 @@ test "a minified copy opens beside the start of its original" {
   (ours, theirs) = each((minified, spread), (spread, minified))
   (left, right) = panes(frame_after(samples.compare([("a.c", ours)], [("b.c", theirs)]), " "))
   expect left.contains("put(1, 0)") and right.contains("put(1, 0)")
+}
+
+// Three runs of 60 numbers, from 1000, 2000 and 3000, with numbers from `own` around them.
+fn laid_out(edit rng: Rng, own: Int) -> Text {
+  breaks = [0.0, 0.02, 0.2, 1.0][rng.below(4)]
+  var text = ""
+  for part in 1..=3 {
+    added = List.filled_by(rng.between(1, 40), at => own + 100 * part + at)
+    for number in added + List.filled_by(60, at => 1000 * part + at) {
+      text.add("{number}{if rng.chance(breaks) { "\n" } else { " " }}")
+    }
+  }
+
+  text
+}
+
+test "both sides show where a match begins, however their lines are broken" (seed: u64) {
+  var rng = random.new(seed)
+  all = samples.compare([("a.c", laid_out(edit rng, 5000))], [("b.c", laid_out(edit rng, 7000))])
+  size = (rng.between(40, 120), rng.between(12, 40))
+  (keys, first) = each((" ", 1000), (" \t", 2000), (" [", 3000))
+  (left, right) = panes(frame_after(all, keys, size))
+
+  // Up to 19 symbols may be trimmed, and as many passed over on the way to a line break.
+  start = List.filled_by(39, at => "{first + at}")
+  expect start.any(number => left.contains(number) and right.contains(number))
 }
 
 test "a file can't send commands to the terminal" {
