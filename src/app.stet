@@ -4,7 +4,7 @@ import ./comparison { Comparison }
 import ./load { LeftOut }
 import ./navigator { Navigator }
 import ./page { Page }
-import ./reader { Reader }
+import ./reader { Reader, Room }
 import ./streak
 
 // A capital H, J, K or L moves this many times as far.
@@ -44,14 +44,13 @@ table direction(key: Key) -> (Int, Int)? {
   else                 => none
 }
 
-// `page_rows` is how much text the screen has room for.
-pub fn App.press(edit self, key: Key, page_rows: Size) {
+pub fn App.press(edit self, key: Key, room: Room) {
   match key {
-    _ if @page is not none => @press_on_page(key, page_rows)
+    _ if @page is not none => @press_on_page(key, room.rows)
     :char('?') => @page = page.help()
     :char('s') => @page = page.left_out(@left_out)
-    _ if @reader is not none => @press_in_reader(key, page_rows)
-    else => @press_on_plot(key)
+    _ if @reader is not none => @press_in_reader(key, room)
+    else => @press_on_plot(key, room)
   }
 }
 
@@ -61,11 +60,11 @@ fn App.press_on_page(edit self, key: Key, page_rows: Size) {
   if key is :escape | :backspace | :enter | :char('?' | 's' | 'r') { @page = none }
 }
 
-fn App.press_on_plot(edit self, key: Key) {
+fn App.press_on_plot(edit self, key: Key, room: Room) {
   if direction(key) is some((across, down)) { return @navigator.move(@all, across, down) }
   match key {
-    :enter => if not @navigator.go_in(@all) { @open_selected() }
-    :char(' ') => @open_selected()
+    :enter => if not @navigator.go_in(@all) { @open_selected(room) }
+    :char(' ') => @open_selected(room)
     :escape | :backspace => @navigator.go_out(@all)
     :char('+') | :char('=') => @navigator.zoom_in(@all)
     :char('-') => @navigator.zoom_out(@all)
@@ -77,21 +76,21 @@ fn App.press_on_plot(edit self, key: Key) {
   }
 }
 
-fn App.open_selected(edit self) {
-  @reader = Reader.open(@all, @all.passages[@navigator.selected else return])
+fn App.open_selected(edit self, room: Room) {
+  @reader = Reader.open(@all, @all.passages[@navigator.selected else return], room)
 }
 
-fn App.press_in_reader(edit self, key: Key, page_rows: Size) {
+fn App.press_in_reader(edit self, key: Key, room: Room) {
   edit open = @reader else return
-  if scrolling(key, page_rows) is some((across, down)) { return open.scroll(across, down) }
+  if scrolling(key, room.rows) is some((across, down)) { return open.scroll(across, down) }
   match key {
-    :tab | :char(']') => open.step_match(1)
-    :char('[') => open.step_match(-1)
+    :tab | :char(']') => open.step_match(1, room)
+    :char('[') => open.step_match(-1, room)
     :char('r') => @page = page.renaming(open.evidence.renamings(open.current()))
     :escape | :backspace => @reader = none
     :char('n') | :char('p') => {
-      @press_on_plot(key)
-      @open_selected()
+      @press_on_plot(key, room)
+      @open_selected(room)
     }
     else => {}
   }

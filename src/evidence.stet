@@ -76,6 +76,10 @@ fn Pane.spelling(self, at: Size) -> Str {
   @lines[token.line][token.start..token.end]
 }
 
+pub fn Pane.begins_line(self, at: Size) -> Bool {
+  at == 0 or @tokens[at - 1].line != @tokens[at].line
+}
+
 pub fn Pane.tokens_on(self, line: Size) -> Span {
   start = @tokens.partition_point(token => token.line < line)
   Span { start, end: @tokens.partition_point(token => token.line <= line) }
@@ -143,9 +147,13 @@ fn aligned(found: [Anchor], our_lines: Size, their_lines: Size) -> List<Row> {
   rows
 }
 
-pub fn Evidence.first_row_of(self, found: Match) -> Size {
-  line = Size(@ours.tokens[found.ours].line)
-  @rows.find_where(row => row.ours == line) else panic("every line has a row")
+// The rows of one of our tokens and one of theirs.
+pub fn Evidence.rows_of(self, ours: Size, theirs: Size) -> (Size, Size) {
+  (our_line, their_line) = (Size(@ours.tokens[ours].line), Size(@theirs.tokens[theirs].line))
+  (
+    @rows.find_where(row => row.ours == our_line) else panic("every line has a row"),
+    @rows.find_where(row => row.theirs == their_line) else panic("every line has a row"),
+  )
 }
 
 // Each name that differs in a match, as ours and theirs, in the order of first use.

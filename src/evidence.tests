@@ -27,7 +27,8 @@ test "an added line that begins like the next one doesn't take its place" {
 test "the rest of each file is there too, unmarked" {
   (evidence, passage) = between("1\r\n2\r\n{filler(1, 9)}3", "4\n{filler(1, 9)}// 5\n6")
   expect signs(evidence) == " _|  |==|==|==|==|==|==|==|==|==|  |_ "
-  expect evidence.first_row_of(passage.matches[0]) == 2 and evidence.ours.lines[0] == "1"
+  found = passage.matches[0]
+  expect evidence.rows_of(found.ours, found.theirs) == (2, 2) and evidence.ours.lines[0] == "1"
 }
 
 test "a line that only partly matches is marked as unmatched" {

@@ -3,7 +3,7 @@ import extra/tui { Frame, Run, Style }
 import ./comparison { Comparison }
 import ./drawing { muted, plain, rule, strong }
 import ./evidence { Fate, Pane }
-import ./reader { Reader }
+import ./reader { Reader, Room }
 import ./span { Span }
 import ./streak
 
@@ -31,7 +31,12 @@ fn style_of(fate: Fate) -> Style {
   }
 }
 
-pub fn text_rows(screen_rows: Size) -> Size { screen_rows - text_top - bottom_rows }
+// For a line's number and sign, and a short word at its end.
+const spare_columns = 14
+
+pub fn room(columns: Size, rows: Size) -> Room {
+  Room { columns: (columns - 1) / 2 - spare_columns, rows: rows - text_top - bottom_rows }
+}
 
 pub fn draw(edit frame: Frame, all: Comparison, open: Reader) {
   (passage, found, shown) = (open.passage, open.current(), open.evidence)
@@ -40,7 +45,7 @@ pub fn draw(edit frame: Frame, all: Comparison, open: Reader) {
   frame.put(0, 0, "Passage: {drawing.kind_of(all, passage)}, {size} in {matches}", strong)
   if not open.has_one_renaming { frame.append(", whose renamings disagree", drawing.warning) }
 
-  (width, height) = ((frame.columns - 1) / 2, text_rows(frame.rows))
+  (width, height) = ((frame.columns - 1) / 2, room(frame.columns, frame.rows).rows)
   bounds = streak.bounds(all, passage)
   frame.put(0, 1, heading("Ours", drawing.place(all.ours, bounds.ours), width), Style {
     reverse: true,
@@ -55,7 +60,8 @@ pub fn draw(edit frame: Frame, all: Comparison, open: Reader) {
 
   our_match = Span { start: found.ours, end: found.ours + found.size }
   their_match = Span { start: found.theirs, end: found.theirs + found.size }
-  for offset, row in shown.rows[open.top..].first_items(height) {
+  for offset in 0..height {
+    row = open.row_at(offset)
     if row.ours is some(line) {
       frame.put_frame(
         0,

@@ -21,7 +21,7 @@ pub fn show(edit app: App) {
 
     ui.on_event(event => {
       :key(key, :plain) = event else return false
-      app.press(key, reader_screen.text_rows(rows))
+      app.press(key, reader_screen.room(columns, rows))
       true
     })
 
