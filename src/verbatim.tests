@@ -252,3 +252,21 @@ test "a file that was copied whole is found under any name, and no part of it is
   listings = spots(text).map(spot => shown.count(pairs => pairs.has((spot, spot))))
   expect listings.max() == 1
 }
+
+// Ours is one file with a licence and `body`. Theirs is the same, among others with that licence.
+fn under_licence(body: Str, limits: Thresholds = Thresholds {}) -> Comparison {
+  licence = prose("//")
+  names = List.filled_by(7, number => "{number}.c")
+  text = licence + body
+  compare([("a.c", text)], names.map(name => (name[..], licence[..])) + [("b.c", text[..])], limits)
+}
+
+fn remark(seed: Int, words: Size) -> Text {
+  "// {List.filled_by(words, number => "note{seed}x{number}").join(" ")}\n"
+}
+
+test "a small file that was copied whole is shared, though it has a common licence" {
+  body = "{filler(1, 4)}{remark(1, 15)}{filler(2, 4)}"
+  expect counted(compare([("a.c", body)], [("b.c", body)])) == "9+0/9 9+0/9"
+  expect counted(under_licence(body)) == "9+60/69 9+480/489"
+}
