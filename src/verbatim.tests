@@ -254,11 +254,11 @@ test "a file that was copied whole is found under any name, and no part of it is
 }
 
 // Ours is one file with a licence and `body`. Theirs is the same, among others with that licence.
-fn under_licence(body: Str, limits: Thresholds = Thresholds {}) -> Comparison {
+fn under_licence(body: Str) -> Comparison {
   licence = prose("//")
   names = List.filled_by(7, number => "{number}.c")
   text = licence + body
-  compare([("a.c", text)], names.map(name => (name[..], licence[..])) + [("b.c", text[..])], limits)
+  compare([("a.c", text)], names.map(name => (name[..], licence[..])) + [("b.c", text[..])])
 }
 
 fn remark(seed: Int, words: Size) -> Text {
@@ -269,4 +269,18 @@ test "a small file that was copied whole is shared, though it has a common licen
   body = "{filler(1, 4)}{remark(1, 15)}{filler(2, 4)}"
   expect counted(compare([("a.c", body)], [("b.c", body)])) == "9+0/9 9+0/9"
   expect counted(under_licence(body)) == "9+60/69 9+480/489"
+}
+
+fn has_shared_lines(all: Comparison) -> Bool { not counted(all).starts_with("0+") }
+
+// Each part is some lines of code, or a comment of some words.
+test "a common licence never hides a copy" (parts: List<(Bool, u8)>) {
+  lines = List.filled_by(min(parts.size, 6), at => {
+    (is_code, size) = parts[at]
+    if is_code { filler(at, size % 6) } else { remark(at, size % 15) }
+  })
+
+  body = "{filler(10, 3)}{lines.join("")}{filler(11, 3)}"
+  alone = compare([("a.c", body)], [("b.c", body)])
+  if has_shared_lines(alone) { expect has_shared_lines(under_licence(body)) }
 }
