@@ -16,6 +16,11 @@ pub data Common {
   in_outline: BitSet = BitSet.new(),
 }
 
+// Whether the symbol at `at` is in a window that's common as it's written.
+pub fn Common.has_as_written(self, at: Size, limits: Thresholds) -> Bool {
+  @as_written.count_in(max(at + 1 - limits.min_match, 0), at + 1) > 0
+}
+
 // Judges a window by all the places that it's found in, on our side and on theirs.
 pub fn is_common(
   here: [Window],

@@ -130,7 +130,7 @@ fn passages_of_file(
   apart = passages_from(corpus.layer_of(file, :code), index, ours, theirs, limits)
     + passages_from(corpus.layer_of(file, :comments), index, ours, theirs, limits)
   whole = corpus.layer_of(file, :verbatim)
-  choice = verbatim.choose(file, index.runs(whole), apart, ours, theirs, limits)
+  choice = verbatim.choose(file, index.runs(whole), apart, index.common, ours, theirs, limits)
 
   var passages = List<Passage>()
   for number, passage in take apart {

@@ -1,12 +1,14 @@
 // Decides which runs between verbatim layers become passages. Every unchanged copy is such a run,
 // but most are shown already, as code and as comments, and mustn't be listed a second time.
 import bitset { BitSet }
+import ./boilerplate { Common }
 import ./chain
 import ./comparison { Passage }
 import ./corpus { Corpus, Layer }
 import ./lexer { LayerKind }
 import ./renaming
 import ./search { Run, RunInLayer }
+import ./span { Span }
 import ./thresholds { Thresholds }
 
 // The runs to list, and the numbers of the passages that they take the place of.
@@ -15,19 +17,22 @@ pub data Choice { runs: List<RunInLayer> = [], replaced: Set<Size> = Set() }
 // A run, and the steps along it that other passages show.
 type Candidate {
   run: Run,
-  alike: Run?,  // the part that both files read alike
+  alike: Run?,  // the part that's left to its code and its comments
   shown: BitSet = BitSet.new(),
+  hidden: BitSet = BitSet.new(),
   replaces_some: Bool = false,
 }
 
-// The two files disagree on what's a name or a comment, so they match only in scraps.
-fn Candidate.is_misread(self) -> Bool { @alike is none }
+// The two files disagree on what's a name or a comment, so they match only in scraps. Or else the
+// scraps hide a copy.
+fn Candidate.is_whole(self) -> Bool { @alike is none }
 
 // `runs` and `passages` are all those of one of our files.
 pub fn choose(
   our_file: Size,
   runs: [RunInLayer],
   passages: [Passage],
+  common: [Common],
   ours: Corpus,
   theirs: Corpus,
   limits: Thresholds,
@@ -44,17 +49,22 @@ pub fn choose(
     })
 
     candidates.sort_by(each => (each.run.theirs - each.run.ours, each.run.ours))
-    for number in by_file.get(their_file) else [] {
-      pairs = pairs_of(passages[number], ours, theirs)
-      if try_replacing(edit candidates, pairs) {
-        choice.replaced.add(number)
-      } else {
-        mark_shown(edit candidates, pairs)
-      }
+    between = (by_file.get(their_file) else []).map(number => {
+      passage = passages[number]
+      (Size(number), pairs_of(passage, common[passage.our_layer], ours, theirs, limits))
+    })
+
+    var replaced = mark_all(edit candidates, between, here, there, limits)
+    if candidates.any(each => each.hides_copy(limits)) {
+      candidates = candidates.map(each => {
+        Candidate { run: each.run, alike: if each.hides_copy(limits) { none } else { each.alike } }
+      })
+
+      replaced = mark_all(edit candidates, between, here, there, limits)
     }
 
-    for edit candidate in candidates {
-      candidate.mark_crowded_out(here, there, limits)
+    choice.replaced.extend(replaced)
+    for candidate in candidates {
       for run in candidate.parts_to_list(limits) {
         choice.runs.push(RunInLayer { their_layer, run })
       }
@@ -62,6 +72,27 @@ pub fn choose(
   }
 
   choice
+}
+
+// Marks what the numbered passages between two files show. Returns those that the runs replace.
+fn mark_all(
+  edit candidates: [Candidate],
+  passages: [(Size, List<Pair>)],
+  ours: [Layer],
+  theirs: [Layer],
+  limits: Thresholds,
+) -> List<Size> {
+  var replaced = List<Size>()
+  for (number, pairs) in passages {
+    if try_replacing(edit candidates, pairs) {
+      replaced.push(number)
+    } else {
+      mark_shown(edit candidates, pairs)
+    }
+  }
+
+  for edit candidate in candidates { candidate.mark_crowded_out(ours, theirs, limits) }
+  replaced
 }
 
 // That's the whole run, or all but its first line, which one side may have commented out. `ours`
@@ -88,14 +119,23 @@ fn code_in(layers: [Layer], start: Size, size: Size) -> List<(u32, Int)> {
   })
 }
 
-// A position in our verbatim layer, and one in theirs.
-data Pair { ours: Size, theirs: Size }
+// A position in our verbatim layer, and one in theirs. They're hidden if they aren't common, but
+// are dimmed with the boilerplate beside them.
+data Pair { ours: Size, theirs: Size, is_hidden: Bool }
 
-fn pairs_of(passage: Passage, ours: Corpus, theirs: Corpus) -> List<Pair> {
+fn pairs_of(
+  passage: Passage,
+  common: Common,
+  ours: Corpus,
+  theirs: Corpus,
+  limits: Thresholds,
+) -> List<Pair> {
   here = ours.layers[passage.our_layer].positions
   there = theirs.layers[passage.their_layer].positions
   passage.matches.flat_map(found => List.filled_by(found.size, step => {
-    Pair { ours: here[found.ours + step], theirs: there[found.theirs + step] }
+    at = found.ours + step
+    is_hidden = found.is_boilerplate_at(step) and not common.has_as_written(at, limits)
+    Pair { ours: here[at], theirs: there[found.theirs + step], is_hidden }
   }))
 }
 
@@ -115,12 +155,12 @@ fn holder(candidates: [Candidate], pair: Pair) -> Size? {
   if found.run.theirs - found.run.ours == diagonal and found.spans(pair) { at } else { none }
 }
 
-// A passage is only a scrap if it lies wholly inside the misread runs that it follows.
+// A passage is only a scrap if it lies wholly inside the whole runs that it follows.
 fn try_replacing(edit candidates: [Candidate], pairs: [Pair]) -> Bool {
   var followed = Set<Size>(), strays = List<Pair>()
   for pair in pairs {
     match holder(candidates, pair) {
-      some(at) if candidates[at].is_misread() => followed.add(at)
+      some(at) if candidates[at].is_whole() => followed.add(at)
       else => strays.push(pair)
     }
   }
@@ -133,7 +173,8 @@ fn try_replacing(edit candidates: [Candidate], pairs: [Pair]) -> Bool {
 fn mark_shown(edit candidates: [Candidate], pairs: [Pair]) {
   for pair in pairs {
     edit candidate = candidates[holder(candidates, pair) else continue]
-    candidate.shown.add(pair.ours - candidate.run.ours)
+    step = pair.ours - candidate.run.ours
+    if pair.is_hidden { candidate.hidden.add(step) } else { candidate.shown.add(step) }
   }
 }
 
@@ -158,21 +199,30 @@ fn Candidate.mark_crowded_out(edit self, ours: [Layer], theirs: [Layer], limits:
   }
 }
 
-// A misread run is listed whole, if it adds enough. Any other is left to its code and its comments,
-// apart from each long stretch in which neither is shown.
+// A whole run is listed if it adds enough. Any other is left to its code and its comments, apart
+// from each long stretch in which neither is shown.
 fn Candidate.parts_to_list(self, limits: Thresholds) -> List<Run> {
-  if @is_misread() {
+  if @is_whole() {
     adds_enough = @replaces_some or @run.size - @shown.count() >= limits.min_passage
     return if adds_enough { [@run] } else { [] }
   }
 
-  var parts = List<Run>(), start = 0
+  @unshown(limits).map(part => {
+    Run { ours: @run.ours + part.start, theirs: @run.theirs + part.start, size: part.size() }
+  })
+}
+
+// Such a stretch can't be listed by itself, or its hidden symbols would be listed twice.
+fn Candidate.hides_copy(self, limits: Thresholds) -> Bool {
+  @unshown(limits).any(part => @hidden.count_in(part.start, part.end) > 0)
+}
+
+// The stretches of steps that aren't shown, and are as long as a passage.
+fn Candidate.unshown(self, limits: Thresholds) -> List<Span> {
+  var parts = List<Span>(), start = 0
   while start < @run.size {
     end = @shown.first_from(start) else @run.size
-    if end - start >= limits.min_passage {
-      parts.push(Run { ours: @run.ours + start, theirs: @run.theirs + start, size: end - start })
-    }
-
+    if end - start >= limits.min_passage { parts.push(Span { start, end }) }
     start = end + 1
   }
 
