@@ -170,3 +170,14 @@ test "no unchanged stretch is missed in a crowd, whatever its comments and file 
   theirs = draw_crowd(edit rng, template, extensions)
   expect missed(ours, theirs, Thresholds { ..small, max_copies: each(1, 2) }) == []
 }
+
+// How many pairs of symbols are matched. Verifying and drawing take time for each of them.
+fn pair_count(all: Comparison) -> Size {
+  all.passages.sum(passage => passage.matches.sum(found => found.size))
+}
+
+test "a long list of names whose parts were moved isn't matched whole for each part" {
+  parts = List.filled_by(100, part => List.filled_by(40, at => "a{part}x{at},\n").join(""))
+  all = samples.compare([("a.c", parts.join(""))], [("b.c", parts.reversed().join(""))])
+  expect pair_count(all) <= 3 * 8000 and counted(all) == "4000+0/4000 4000+0/4000"
+}
