@@ -181,3 +181,16 @@ test "a long list of names whose parts were moved isn't matched whole for each p
   all = samples.compare([("a.c", parts.join(""))], [("b.c", parts.reversed().join(""))])
   expect pair_count(all) <= 3 * 8000 and counted(all) == "4000+0/4000 4000+0/4000"
 }
+
+// In any crowd, the matches have to grow with the text, and not with its square.
+test "rows of one shape are matched only a few times each, however they're moved" (seed: u64) {
+  var rng = random.new(seed)
+  row = List.filled_by(rng.between(1, 9), _ => one_of(edit rng, ["NAME", "if", "0", ";", "+"]))
+  rows = List.filled_by(200, at => "NAME {row.join(" ")}\n".replace("NAME", "a{at}"))
+  var parts = rows.chunks(rng.between(1, 12)).map(part => part.join(""))
+  rng.shuffle(edit parts)
+  limits = Thresholds { ..small, max_copies: 2 }
+  all = samples.compare([("a.c", rows.join(""))], [("b.c", parts.join(""))], limits)
+
+  expect pair_count(all) <= 8 * rows.size * (row.size + 1)
+}
