@@ -6,7 +6,7 @@ import ./boilerplate { Common }
 import ./corpus { Corpus }
 import ./lexer { LayerKind }
 import ./renaming { Symbol }
-import ./shape { Shape }
+import ./shape { Likeness, Shape }
 import ./thresholds { Thresholds }
 import ./windows { Lens, Place, Window }
 
@@ -22,8 +22,10 @@ pub type Index {
   our_shapes: List<Shape>,
   their_shapes: List<Shape>,
   partners: List<Place>,
-  // These two have an item for each of our layers.
+  min_passage: Size,
+  // These have an item for each of our layers.
   seeds: List<List<Seed>>,
+  unchanged_seeds: List<List<Seed>>,
   pub readonly common: List<Common>,
 }
 
@@ -49,6 +51,7 @@ pub fn Index.new(ours: Corpus, theirs: Corpus, limits: Thresholds) -> Index {
   boilerplate.share_between_layers(edit common, ours, limits)
 
   var seeds = List.filled(ours.layers.size, List<Seed>()), partners = List<Place>()
+  var unchanged_seeds = copy seeds
   var our_crowded = List.filled(ours.layers.size, BitSet.new())
   var their_crowded = List.filled(theirs.layers.size, BitSet.new())
 
@@ -68,7 +71,7 @@ pub fn Index.new(ours: Corpus, theirs: Corpus, limits: Thresholds) -> Index {
   windows.each_in_both(
     windows.by_identity(ours, our_crowded, long),
     windows.by_identity(theirs, their_crowded, long),
-    (here, there) => add_seeds(edit seeds, edit partners, here, there, long, limits),
+    (here, there) => add_seeds(edit unchanged_seeds, edit partners, here, there, long, limits),
   )
 
   windows.each_shared(ours, theirs, verbatim, long, (here, there) => {
@@ -97,7 +100,16 @@ pub fn Index.new(ours: Corpus, theirs: Corpus, limits: Thresholds) -> Index {
   })
 
   seeds.parallel_each((_, edit of_layer) => of_layer.sort_by_int(seed => seed.at))
-  Index { our_shapes: outlines(ours), their_shapes: outlines(theirs), partners, seeds, common }
+  unchanged_seeds.parallel_each((_, edit of_layer) => of_layer.sort_by_int(seed => seed.at))
+  Index {
+    our_shapes: outlines(ours),
+    their_shapes: outlines(theirs),
+    partners,
+    min_passage: limits.min_passage,
+    seeds,
+    unchanged_seeds,
+    common,
+  }
 }
 
 // The identities of the words that are a keyword in one set and a name in the other.
@@ -165,22 +177,61 @@ fn add_seeds(
 // Returns the runs that one of our layers shares with any of theirs. Two on one diagonal overlap
 // where each has a consistent renaming, but they have none together.
 pub fn Index.runs(self, our_layer: Size) -> List<RunInLayer> {
+  var runs = @grown(our_layer, @seeds[our_layer], :renamed)
+  if @unchanged_seeds[our_layer].is_empty() { return runs }
+
+  // In a crowd, nearly any text is a renaming of any other. If these seeds were grown across it,
+  // each part of a long list of names would match the whole list.
+  by_diagonal = runs.group_by(found => found.diagonal())
+  for found in @grown(our_layer, @unchanged_seeds[our_layer], :unchanged) {
+    if @beyond(found.run, by_diagonal.get(found.diagonal()) else []) is some(run) {
+      runs.push(RunInLayer { ..found, run })
+    }
+  }
+
+  runs
+}
+
+fn RunInLayer.diagonal(self) -> (Size, Int) { (@their_layer, @run.theirs - @run.ours) }
+
+// Returns what an unchanged run adds to the others on its diagonal, which can only cover its ends.
+// It overlaps them where that keeps it as long as a passage.
+fn Index.beyond(self, run: Run, others: [RunInLayer]) -> Run? {
+  var start = run.ours, end = run.ours + run.size
+  for other in others[others.partition_point(each => each.run.ours + each.run.size <= start)..] {
+    if other.run.ours > start {
+      end = min(end, other.run.ours)
+      break
+    }
+
+    start = other.run.ours + other.run.size
+    if start >= end { return none }
+  }
+
+  size = max(end - start, min(run.size, @min_passage))
+  skipped = min(start - run.ours, run.size - size)
+  Run { ours: run.ours + skipped, theirs: run.theirs + skipped, size }
+}
+
+// Grows each seed as far as it matches. The runs on a diagonal come in order.
+fn Index.grown(self, our_layer: Size, seeds: [Seed], likeness: Likeness) -> List<RunInLayer> {
   ours = @our_shapes[our_layer]
   var runs = List<RunInLayer>()
 
   // Where the last run on each diagonal of each of their layers ended, on our side.
   var ends = Map<(u32, Int), Size>()
-  for seed in @seeds[our_layer] {
+  for seed in seeds {
     for partner in Int(seed.first)..Int(seed.end) by Int(seed.step) {
       place = @partners[partner]
       edit end = ends.get_or_insert((place.layer, Int(place.at) - seed.at), 0)
       if Int(seed.at) + seed.size <= end { continue }
 
       theirs = @their_shapes[place.layer]
-      size = shape.match_ahead(ours, seed.at, theirs, place.at)
+      size = shape.match_ahead(ours, seed.at, theirs, place.at, likeness)
       if size < seed.size { continue }  // The fingerprints were equal by chance.
 
-      added = shape.match_behind(ours, seed.at, theirs, place.at, size, max(seed.at - end, 0))
+      limit = max(seed.at - end, 0)
+      added = shape.match_behind(ours, seed.at, theirs, place.at, size, limit, likeness)
       run = Run { ours: seed.at - added, theirs: place.at - added, size: size + added }
       runs.push(RunInLayer { their_layer: place.layer, run })
       end = seed.at + size

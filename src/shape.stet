@@ -45,15 +45,31 @@ fn within(code: Code, reach: Int) -> Code {
   if code % 2 == 1 and code / 2 > reach { first_use } else { code }
 }
 
+// Whether a match may have other names.
+pub type Likeness = renamed | unchanged
+
+fn Likeness.allows(self, ours: Symbol, theirs: Symbol) -> Bool {
+  match self {
+    :renamed => renaming.can_pair(ours, theirs)
+    :unchanged => renaming.identity(ours) == renaming.identity(theirs)
+  }
+}
+
 // Returns the size of the longest match that begins at these two places in two outlines.
-pub fn match_ahead(ours: Shape, our_start: Size, theirs: Shape, their_start: Size) -> Size {
+pub fn match_ahead(
+  ours: Shape,
+  our_start: Size,
+  theirs: Shape,
+  their_start: Size,
+  likeness: Likeness = :renamed,
+) -> Size {
   our_codes = ours.back[our_start..]
   their_codes = theirs.back[their_start..]
   limit = min(our_codes.size, their_codes.size)
   var size = 0
   while size < limit
       and within(our_codes[size], size) == within(their_codes[size], size)
-      and renaming.can_pair(ours.symbols[our_start + size], theirs.symbols[their_start + size]) {
+      and likeness.allows(ours.symbols[our_start + size], theirs.symbols[their_start + size]) {
     size += 1
   }
 
@@ -68,12 +84,13 @@ pub fn match_behind(
   their_start: Size,
   size: Size,
   limit: Size,
+  likeness: Likeness = :renamed,
 ) -> Size {
   most = min(limit, min(our_start, their_start))
   for added in 0..most {
     (here, there) = (our_start - added - 1, their_start - added - 1)
     if within(ours.ahead[here], size + added) != within(theirs.ahead[there], size + added)
-        or not renaming.can_pair(ours.symbols[here], theirs.symbols[there]) {
+        or not likeness.allows(ours.symbols[here], theirs.symbols[there]) {
       return added
     }
   }
