@@ -194,3 +194,22 @@ test "rows of one shape are matched only a few times each, however they're moved
 
   expect pair_count(all) <= 8 * rows.size * (row.size + 1)
 }
+
+// Each line has 11 symbols, and the same shape.
+fn assignments(owner: Str, first: Size, count: Size) -> Text {
+  List.filled_by(count, at => "{owner}.f{first + at} = get({owner}, k{first + at});\n").join("")
+}
+
+test "an edited copy is still found when unrelated code has the same shape" {
+  (head, tail) = (assignments("page", 0, 3), assignments("page", 3, 3))
+  ours = Source { name: "a.c", text: "{head}trace();\n{tail}" }
+  theirs = Source { name: "z.c", text: head + tail }
+  expect listed(Comparison.new([ours], [theirs], Thresholds {})).has("66 edited a.c:1-7 z.c:1-6")
+
+  all = Comparison.new(
+    near_copies("c", assignments("row", 10, 3)) + [ours],
+    near_copies("c", assignments("log", 20, 3)) + [theirs],
+    Thresholds {},
+  )
+  expect listed(all) == ["66 edited a.c:1-7 z.c:1-6"]
+}
