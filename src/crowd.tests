@@ -213,3 +213,34 @@ test "an edited copy is still found when unrelated code has the same shape" {
   )
   expect listed(all) == ["66 edited a.c:1-7 z.c:1-6"]
 }
+
+// A line that's long enough to be a match, and too short to be a passage. Each begins with its own
+// number, and every other symbol is a name that no other line has.
+fn draw_line(edit rng: Rng, number: Size) -> Text {
+  symbols = List.filled_by(rng.between(small.min_match, small.min_passage - 1), at => {
+    if at == 0 { return "{number}" }
+    if at % 2 == 1 { "NAME{number}x{at}" } else { one_of(edit rng, ["if", "new", "+", ";"]) }
+  })
+
+  symbols.join(" ") + "\n"
+}
+
+test "no crowd with other names hides an edited copy" (seed: u64) {
+  var rng = random.new(seed)
+  lines = List.filled_by(rng.between(2, 5), number => draw_line(edit rng, number))
+  (our_kind, their_kind) = each(("c", "c"), ("cpp", "h"))
+  ours = Source { name: "a.{our_kind}", text: lines.join("%\n") }
+  theirs = Source { name: "z.{their_kind}", text: lines.join("") }
+  [alone] = listed(Comparison.new([ours], [theirs], small)) else panic("it's one passage")
+
+  crowd = lines.reversed().join("")
+  all = Comparison.new(
+    near_copies(our_kind, crowd.replace("NAME", "ours")) + [ours],
+    near_copies(their_kind, crowd.replace("NAME", "theirs")) + [theirs],
+    small,
+  )
+
+  // It may be dimmed, since its lines have a common shape.
+  places = alone.split_text("edited").list()[1]
+  expect listed(all).any(passage => passage.ends_with(places))
+}
