@@ -23,7 +23,7 @@
 - Comments are compared apart from code, and without their punctuation, so changing them doesn't hide a copy. A file that was copied whole is then two passages.
 - Unchanged text is also compared whole, with every comment and its punctuation, and such runs aren't chained. If both files read a run alike, only each stretch of `--min-passage` symbols that no other passage touches is listed.
 - If they read it differently, the run is listed whole, in place of the passages that lie inside it. A passage that reaches beyond it stays, and the run is then listed only if it adds `--min-passage` symbols. The same goes for a run that has such a stretch once we ignore what's dimmed only for standing next to boilerplate.
-- In a crowd of near copies, code that was copied unchanged is drawn against all its unchanged copies, unless those are a crowd too. Such a match stops at the first name that differs.
+- In a crowd of near copies, code that was copied unchanged is drawn against all its unchanged copies, unless those are a crowd too. That includes the pieces of an edited copy. Such a match stops at the first name that differs.
 - "Many files" is 8, counting both sets, and is an option. Boilerplate is still drawn, listed and counted, apart from the rest. Files count together if they hold the same code, the same comment or the same whole text.
 - Text that overlaps its own repeat, such as a row of zeros or a ruled line in a comment, is dimmed like boilerplate, even in two files.
 - Text that was copied with its names is boilerplate only if many files have it with those names. Renamed text is boilerplate if many files have it under any names, or under any keywords too if it has a word that only one side reserves.

@@ -56,7 +56,7 @@ A file's extension chooses its language. Text that was copied unchanged, with it
 | `--min-match N` | 20 | The shortest match in a chain |
 | `--max-gap N` | 60 | The longest edit that a chain crosses |
 | `--boilerplate-files N` | 8 | Text that's in this many files is dimmed |
-| `--max-copies N` | 16 | If *both* sets hold some text more often than this, each copy is drawn against some of the others, and not all, with an unchanged one among them if there is one. Such text starts a match only if it's a passage by itself |
+| `--max-copies N` | 16 | If *both* sets hold some text more often than this, each copy is drawn against some of the others, and not all, with an unchanged one among them if there is one. Such text starts a match only if it's a passage by itself. Text that kept its names counts only the copies that have those names |
 
 On four cores, 0.3 million lines against 0.5 million took 3 seconds and 0.6 GB. Comparing 2.8 million lines with themselves took 29 seconds and 4.8 GB, and then a key took under a second.
 

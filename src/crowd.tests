@@ -231,8 +231,6 @@ test "no crowd with other names hides an edited copy" (seed: u64) {
   (our_kind, their_kind) = each(("c", "c"), ("cpp", "h"))
   ours = Source { name: "a.{our_kind}", text: lines.join("%\n") }
   theirs = Source { name: "z.{their_kind}", text: lines.join("") }
-  [alone] = listed(Comparison.new([ours], [theirs], small)) else panic("it's one passage")
-
   crowd = lines.reversed().join("")
   all = Comparison.new(
     near_copies(our_kind, crowd.replace("NAME", "ours")) + [ours],
@@ -241,6 +239,6 @@ test "no crowd with other names hides an edited copy" (seed: u64) {
   )
 
   // It may be dimmed, since its lines have a common shape.
-  places = alone.split_text("edited").list()[1]
+  places = " {ours.name}:1-{2 * lines.size - 1} {theirs.name}:1-{lines.size}"
   expect listed(all).any(passage => passage.ends_with(places))
 }

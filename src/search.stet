@@ -52,50 +52,57 @@ pub fn Index.new(ours: Corpus, theirs: Corpus, limits: Thresholds) -> Index {
 
   var seeds = List.filled(ours.layers.size, List<Seed>()), partners = List<Place>()
   var unchanged_seeds = copy seeds
-  var our_crowded = List.filled(ours.layers.size, BitSet.new())
-  var their_crowded = List.filled(theirs.layers.size, BitSet.new())
 
   // A long window is a passage by itself, so each one that has a partner gets a seed.
   long = limits.min_passage
+  var crowds = Crowds.new(ours, theirs)
   for lens in [in_shape, in_outline] {
     windows.each_shared(ours, theirs, lens, long, (here, there) => {
       add_seeds(edit seeds, edit partners, here, there, long, limits)
-      if not is_crowded(here, there, limits) { return }
-      for window in here { our_crowded[window.place.layer].add(window.place.at) }
-      for window in there { their_crowded[window.place.layer].add(window.place.at) }
+      if is_crowded(here, there, limits) { crowds.add(here, there) }
     })
   }
 
   // A partner from a crowd may have other names, or other keywords and so not match at all. So
   // those that were copied unchanged are paired among themselves as well.
-  windows.each_in_both(
-    windows.by_identity(ours, our_crowded, long),
-    windows.by_identity(theirs, their_crowded, long),
-    (here, there) => add_seeds(edit unchanged_seeds, edit partners, here, there, long, limits),
-  )
+  crowds.each_unchanged(ours, theirs, long, (here, there) => {
+    add_seeds(edit unchanged_seeds, edit partners, here, there, long, limits)
+  })
 
   windows.each_shared(ours, theirs, verbatim, long, (here, there) => {
     add_seeds(edit seeds, edit partners, here, there, long, limits)
   })
 
   // A short one is only of use in a chain, and a crowded one says nothing about which chain.
-  windows.each_shared(ours, theirs, in_shape, limits.min_match, (here, there) => {
+  short = limits.min_match
+  crowds = Crowds.new(ours, theirs)
+  for is_outline in [false, true] {
+    windows.each_shared(
+      ours,
+      theirs,
+      if is_outline { in_outline } else { in_shape },
+      short,
+      (here, there) => {
+        if is_crowded(here, there, limits) {
+          crowds.add(here, there)
+        } else {
+          add_seeds(edit seeds, edit partners, here, there, short, limits)
+        }
+
+        if not boilerplate.is_common(here, ours, there, theirs, limits) { return }
+        for window in here {
+          edit of_layer = common[window.place.layer]
+          edit starts = if is_outline { of_layer.in_outline } else { of_layer.in_shape }
+          starts.add(window.place.at)
+        }
+      },
+    )
+  }
+
+  // Its names may still tell it from the rest of its crowd.
+  crowds.each_unchanged(ours, theirs, short, (here, there) => {
     if not is_crowded(here, there, limits) {
-      add_seeds(edit seeds, edit partners, here, there, limits.min_match, limits)
-    }
-
-    if boilerplate.is_common(here, ours, there, theirs, limits) {
-      for window in here { common[window.place.layer].in_shape.add(window.place.at) }
-    }
-  })
-
-  windows.each_shared(ours, theirs, in_outline, limits.min_match, (here, there) => {
-    if not is_crowded(here, there, limits) {
-      add_seeds(edit seeds, edit partners, here, there, limits.min_match, limits)
-    }
-
-    if boilerplate.is_common(here, ours, there, theirs, limits) {
-      for window in here { common[window.place.layer].in_outline.add(window.place.at) }
+      add_seeds(edit unchanged_seeds, edit partners, here, there, short, limits)
     }
   })
 
@@ -145,6 +152,36 @@ fn is_crowded(ours: [Window], theirs: [Window], limits: Thresholds) -> Bool {
   min(ours.size, theirs.size) > limits.max_copies
 }
 
+// Where the crowded windows of one size begin, in each layer.
+type Crowds { ours: List<BitSet>, theirs: List<BitSet> }
+
+fn Crowds.new(ours: Corpus, theirs: Corpus) -> Crowds {
+  Crowds {
+    ours: List.filled(ours.layers.size, BitSet.new()),
+    theirs: List.filled(theirs.layers.size, BitSet.new()),
+  }
+}
+
+fn Crowds.add(edit self, here: [Window], there: [Window]) {
+  for window in here { @ours[window.place.layer].add(window.place.at) }
+  for window in there { @theirs[window.place.layer].add(window.place.at) }
+}
+
+// Calls `visit` with our windows and theirs, for each text that both sides have unchanged.
+fn Crowds.each_unchanged(
+  self,
+  ours: Corpus,
+  theirs: Corpus,
+  size: Size,
+  visit: fn([Window], [Window]),
+) {
+  windows.each_in_both(
+    windows.by_identity(ours, @ours, size),
+    windows.by_identity(theirs, @theirs, size),
+    visit,
+  )
+}
+
 // Pairs each of our windows with each of theirs. In a crowd it pairs them off in order instead,
 // going round the smaller side as often as it takes for every window to have a partner.
 fn add_seeds(
@@ -182,23 +219,25 @@ pub fn Index.runs(self, our_layer: Size) -> List<RunInLayer> {
 
   // In a crowd, nearly any text is a renaming of any other. If these seeds were grown across it,
   // each part of a long list of names would match the whole list.
-  by_diagonal = runs.group_by(found => found.diagonal())
-  for found in @grown(our_layer, @unchanged_seeds[our_layer], :unchanged) {
-    if @beyond(found.run, by_diagonal.get(found.diagonal()) else []) is some(run) {
-      runs.push(RunInLayer { ..found, run })
-    }
-  }
-
-  runs
+  unchanged = @grown(our_layer, @unchanged_seeds[our_layer], :unchanged)
+  runs.sort_by(found => (found.diagonal(), found.run.ours))
+  added = unchanged.filter_map(found => @beyond(found, runs))
+  runs + added
 }
 
-fn RunInLayer.diagonal(self) -> (Size, Int) { (@their_layer, @run.theirs - @run.ours) }
+fn RunInLayer.diagonal(self) -> (Int, Int) { (@their_layer, @run.theirs - @run.ours) }
 
 // Returns what an unchanged run adds to the others on its diagonal, which can only cover its ends.
-// It overlaps them where that keeps it as long as a passage.
-fn Index.beyond(self, run: Run, others: [RunInLayer]) -> Run? {
+// It overlaps them where that keeps it as long as a passage. `others` are sorted by diagonal.
+fn Index.beyond(self, found: RunInLayer, others: [RunInLayer]) -> RunInLayer? {
+  (run, diagonal) = (found.run, found.diagonal())
+  first = others.partition_point(each => {
+    (each.diagonal(), each.run.ours + each.run.size) <= (diagonal, run.ours)
+  })
+
   var start = run.ours, end = run.ours + run.size
-  for other in others[others.partition_point(each => each.run.ours + each.run.size <= start)..] {
+  for other in others[first..] {
+    if other.diagonal() != diagonal { break }
     if other.run.ours > start {
       end = min(end, other.run.ours)
       break
@@ -210,10 +249,10 @@ fn Index.beyond(self, run: Run, others: [RunInLayer]) -> Run? {
 
   size = max(end - start, min(run.size, @min_passage))
   skipped = min(start - run.ours, run.size - size)
-  Run { ours: run.ours + skipped, theirs: run.theirs + skipped, size }
+  RunInLayer { ..found, run: Run { ours: run.ours + skipped, theirs: run.theirs + skipped, size } }
 }
 
-// Grows each seed as far as it matches. The runs on a diagonal come in order.
+// Grows each seed as far as it matches.
 fn Index.grown(self, our_layer: Size, seeds: [Seed], likeness: Likeness) -> List<RunInLayer> {
   ours = @our_shapes[our_layer]
   var runs = List<RunInLayer>()
