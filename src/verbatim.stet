@@ -49,18 +49,26 @@ pub fn choose(
     })
 
     candidates.sort_by(each => (each.run.theirs - each.run.ours, each.run.ours))
-    between = (by_file.get(their_file) else []).map(number => {
-      passage = passages[number]
-      (Size(number), pairs_of(passage, common[passage.our_layer], ours, theirs, limits))
-    })
+    var replaced = List<Size>()
+    loop {
+      for number in by_file.get(their_file) else [] {
+        passage = passages[number]
+        pairs = pairs_of(passage, common[passage.our_layer], ours, theirs, limits)
+        if try_replacing(edit candidates, pairs) {
+          replaced.push(number)
+        } else {
+          mark_shown(edit candidates, pairs)
+        }
+      }
 
-    var replaced = mark_all(edit candidates, between, here, there, limits)
-    if candidates.any(each => each.hides_copy(limits)) {
+      for edit candidate in candidates { candidate.mark_crowded_out(here, there, limits) }
+      if not candidates.any(each => each.hides_copy(limits)) { break }
+
+      // Those runs are to be listed whole, which changes what the passages do.
+      replaced.clear()
       candidates = candidates.map(each => {
         Candidate { run: each.run, alike: if each.hides_copy(limits) { none } else { each.alike } }
       })
-
-      replaced = mark_all(edit candidates, between, here, there, limits)
     }
 
     choice.replaced.extend(replaced)
@@ -72,27 +80,6 @@ pub fn choose(
   }
 
   choice
-}
-
-// Marks what the numbered passages between two files show. Returns those that the runs replace.
-fn mark_all(
-  edit candidates: [Candidate],
-  passages: [(Size, List<Pair>)],
-  ours: [Layer],
-  theirs: [Layer],
-  limits: Thresholds,
-) -> List<Size> {
-  var replaced = List<Size>()
-  for (number, pairs) in passages {
-    if try_replacing(edit candidates, pairs) {
-      replaced.push(number)
-    } else {
-      mark_shown(edit candidates, pairs)
-    }
-  }
-
-  for edit candidate in candidates { candidate.mark_crowded_out(ours, theirs, limits) }
-  replaced
 }
 
 // That's the whole run, or all but its first line, which one side may have commented out. `ours`
@@ -214,7 +201,7 @@ fn Candidate.parts_to_list(self, limits: Thresholds) -> List<Run> {
 
 // Such a stretch can't be listed by itself, or its hidden symbols would be listed twice.
 fn Candidate.hides_copy(self, limits: Thresholds) -> Bool {
-  @unshown(limits).any(part => @hidden.count_in(part.start, part.end) > 0)
+  not @is_whole() and @unshown(limits).any(part => @hidden.count_in(part.start, part.end) > 0)
 }
 
 // The stretches of steps that aren't shown, and are as long as a passage.
