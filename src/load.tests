@@ -40,6 +40,13 @@ test "a root that's missing is an error" {
   expect read_set(["db"]) fails io.Error { reason: :missing, .. }
 }
 
+test "so is a root that can't be read" {
+  Fs.write_file("db/a.c", "x")
+  root: Path = each("db", "db/a.c")
+  file_details.chmod(root, 0)
+  expect read_set([root]) fails io.Error { reason: :denied, .. }
+}
+
 test "text is read in the usual encodings, and with old line endings" {
   expect decode([0xef, 0xbb, 0xbf, 0xc3, 0xa9]) == "é"
   expect decode([0xff, 0xfe, 0xe9, 0]) == "é" and decode([0xfe, 0xff, 0, 0xe9]) == "é"

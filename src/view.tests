@@ -1,6 +1,7 @@
 // A Session runs the view with no terminal.
 import random { Rng }
 import ./comparison { Comparison }
+import ./drawn
 import ./samples
 
 fn frame_after(take all: Comparison, keys: Str, size: (Int, Int) = (80, 24)) -> Frame {
@@ -153,4 +154,43 @@ const some_keys = "hjklHJKL+-0npbrs? []\t\r\x7f"
 test "any keys work on a screen of any size" (choices: List<u8>, columns: u8, rows: u8) {
   keys = choices.first_items(20).map(choice => "{Char(some_keys[choice % some_keys.size])}")
   _ = frame_after(samples.projects(), keys.join(""), (Int(columns), Int(rows) / 4))
+}
+
+const odd_pieces = [
+  "a",
+  "7",
+  "語",
+  "é",
+  "e\u{301}",
+  "👩\u{200d}💻",
+  "“",
+  "\u{a0}",
+  "\u{202e}",
+  "\t",
+  "\r\n",
+  "\n",
+  "\x1b",
+  `"`,
+  "`",
+  "$\{",
+  "}",
+  `\`,
+  "/",
+  "/*",
+  "*/",
+  "#",
+  `r#"`,
+  `f"`,
+  "$",
+  "[=[",
+  "=begin",
+]
+
+test "any keys work on any text" (text: List<u8>, choices: List<u8>) {
+  body = text.first_items(60).map(choice => odd_pieces[choice % odd_pieces.size]).join("")
+  name = "語.{each("js", "rs", "py", "sh")}"
+  all = samples.compare([(name, "{body}a")], [(name, "7{body}\n{body}")], drawn.small)
+  keys = choices.first_items(12).map(choice => "{Char(some_keys[choice % some_keys.size])}")
+  screen = frame_after(all, " {keys.join("")}", (40, 12)).text()
+  expect not screen.contains("\x1b") and not screen.contains("\u{202e}")
 }
