@@ -44,6 +44,19 @@ pub const mix = """
   }
   """
 
+// This has 108 symbols: 21 of code, and 68 words in its comments.
+pub const journal = """
+  /* Opens the journal at the given path and replays every record that was
+   * written since the last checkpoint, oldest first. If the tail of the journal
+   * is torn, the torn record is dropped and the rest are kept. */
+  int journal_open(const char *path);
+
+  /* Appends one record and returns its sequence number. The record is not
+   * durable until the journal has been flushed, so callers that need that
+   * promise must flush before they answer. */
+  long journal_append(int journal, const void *record);
+  """
+
 // Lines that match no others, unless they have the same `seed`. Each has 6 symbols.
 pub fn filler(seed: Int, lines: Size) -> Text {
   List.filled_by(lines, line => "put({seed}, {line})\n").join("")
