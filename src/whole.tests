@@ -1,6 +1,13 @@
 // Text that was copied unchanged is one passage, with its code and its comments together.
+import random { Rng }
+import ./comparison { Comparison }
+import ./corpus { Source }
+import ./drawn { one_of, small }
 import ./evidence { Evidence }
+import ./picture { Grid, Picture }
 import ./samples { compare, counted, journal, listed, mix }
+import ./streak
+import ./thresholds { Thresholds }
 
 test "a header that was copied whole has its declarations counted and marked" {
   all = compare([("a.h", journal)], [("b.h", journal)])
@@ -22,4 +29,97 @@ test "they're listed apart if the code goes on, renamed, past what's unchanged" 
   all = compare([("a.c", text.replace("value", "v"))], [("b.c", text)])
   expect listed(all) == ["79 renamed a.c:4-18 b.c:4-18", "68 identical comments a.c:1-8 b.c:1-8"]
   expect counted(all) == "17+0/18 17+0/18"
+}
+
+const extensions = ["c", "h", "cpp", "js", "py", "sql", "lua", "in", "txt"]
+
+// Comments and literals open and close in different places in each language.
+const pieces = [
+  "a",
+  "b",
+  "if",
+  "7",
+  ";",
+  "\n",
+  "\n",
+  "\n\n",
+  "\\\n",
+  `"`,
+  "/*",
+  "*/",
+  "\n/*\n * so it is\n */\n",
+  "// why not\n",
+  "#",
+  "--",
+]
+
+fn draw_text(edit rng: Rng) -> Text {
+  var text = "a "
+  while drawn.symbols_of(text).size < rng.between(small.min_passage, 60) {
+    text.add("{one_of(edit rng, pieces)} ")
+  }
+
+  text
+}
+
+// Whether each line of each side's file is counted, as shared or as boilerplate.
+fn counted_lines(all: Comparison, our_file: Size, their_file: Size) -> (List<Bool>, List<Bool>) {
+  whole = Picture.new(all, Grid { area: streak.whole_plot(all), columns: 1, rows: 1 }, true)
+  (here, there) = (all.ours.files[our_file], all.theirs.files[their_file])
+  (
+    whole.ours.marks[here.first_line..][..here.line_count].map(mark => mark is not :unmatched),
+    whole.theirs.marks[there.first_line..][..there.line_count].map(mark => mark is not :unmatched),
+  )
+}
+
+// A file that holds the text, and `count` others in which one piece of it was changed.
+fn among_near(edit rng: Rng, name: Str, text: Str, count: Size) -> List<Source> {
+  var sources: List<Source> = [Source { name: "{name}.{one_of(edit rng, extensions)}", text }]
+  for number in 0..count {
+    var words = text.split(' ').map(word => "{word}")
+    words[rng.below(words.size)] = one_of(edit rng, ["c", "8", "/* how */", ""])
+    sources.push(Source {
+      name: "near{number}.{one_of(edit rng, extensions)}",
+      text: words.join(" "),
+    })
+  }
+
+  sources
+}
+
+test "each line of a file that was copied whole is counted, under any names and in any crowd" (
+  seed: u64,
+) {
+  var rng = random.new(seed)
+  text = draw_text(edit rng)
+  crowd = each(0, 6)
+  (ours, theirs) = (among_near(edit rng, "a", text, crowd), among_near(edit rng, "z", text, crowd))
+  all = Comparison.new(ours, theirs, Thresholds { ..small, max_copies: 1 })
+  has_symbols = text.lines().map(line => not line.is_blank())
+  expect counted_lines(all, 0, crowd) == (has_symbols, has_symbols)
+}
+
+// Each passage that matches some of our symbols to the one that's `shift` further on in their file.
+fn along(all: Comparison, shift: Int) -> List<(comparison.Kind, Size)> {
+  followers = all.passages.filter(passage => passage.matches.any(found => {
+    ours = all.ours.layers[passage.our_layer].positions[found.ours..][..found.size]
+    theirs = all.theirs.layers[passage.their_layer].positions[found.theirs..][..found.size]
+    List.filled_by(found.size, step => Int(theirs[step]) - ours[step]).has(shift)
+  }))
+
+  followers.map(passage => (passage.kind(), passage.size))
+}
+
+test "unchanged text among other text is one identical passage, under any names" (seed: u64) {
+  var rng = random.new(seed)
+  text = draw_text(edit rng)
+  (ours, theirs) = each((text, text), ("1\n{text}\n2", "3 4 5\n{text}\n6"))
+  all = compare(
+    [("a.{one_of(edit rng, extensions)}", ours)],
+    [("b.{one_of(edit rng, extensions)}", theirs)],
+    Thresholds { ..small, max_copies: 1000 },
+  )
+
+  expect along(all, if ours == theirs { 0 } else { 2 })
+    == [(:identical, drawn.symbols_of(text).size)]
 }
