@@ -1,7 +1,6 @@
 # Notes
 
 ## Open questions
-- **Should the short parts of an unchanged copy be counted?** Code and comments are passages apart, and each needs `--min-passage` symbols. So a header of long comments and a few declarations, copied whole, is shown only as comments, and the declarations' lines aren't counted. We leave them out, so that the copy isn't listed twice.
 - **Is a ruled line in a comment a copy?** Fifty dashes are a run of unchanged symbols, so we show them, dimmed. They never count as shared, but two projects that both rule their comments can have thousands of such passages.
 - **Is code boilerplate if only its pieces are common?** Each run of `--min-match` symbols is judged by itself. So a short renamed function that's all everyday lines is dimmed, even if only two files hold the whole of it. Judging whole matches would show it, but would also brighten a licence that has one word changed.
 - **Is `SELECT` the same as `select`?** We take a change of case in SQL as an edit, as we do `'a'` for `"a"` in any language, so a copy that a formatter has recased is missed. If they were the same, an "identical" match could differ in its text.
@@ -17,6 +16,7 @@
 6. **Text that was copied unchanged, and is long enough, is found whatever its files are called.**
 7. **Boilerplate is dimmed, and a copy that stands next to it isn't.**
 8. **No file is changed, and none is left out without a word.**
+9. **When a file that's long enough is copied whole, every line of it that holds a symbol is counted,** whatever the two files are called.
 
 ## Other rules
 - Keywords, numbers, punctuation and the words in a literal have to be the same on both sides. Any other word of code is a name, even a library's, and so is one in the code that a literal holds, as in `"$name"` or `f"{name}"`. Blanks never count, even in a literal, and nor does a backslash that ends a line of code.
@@ -24,15 +24,16 @@
 - In Python, three quotes open a comment if they begin a line outside braces, and the code before them doesn't end with one of `( [ { , = + %`. Otherwise they open a literal.
 - A file's extension chooses its keywords, comments and literals (src/language.stet and src/syntax.stet). `.inc`, `.m`, `.y` and `.l` are read as C, and `.mm` and `.cu` as C++.
 - Prose, data and files with no extension have no names, and nor do comments, so they match only word for word.
-- Comments are compared apart from code, and without their punctuation, so changing them doesn't hide a copy. A file that was copied whole is then two passages.
-- Unchanged text is also compared whole, with every comment and its punctuation, and such runs aren't chained. If both files read a run alike, only each stretch of `--min-passage` symbols that no other passage touches is listed.
+- Comments are compared apart from code, and without their punctuation, so changing them doesn't hide a copy.
+- Unchanged text is also compared whole, with every comment and its punctuation, and such runs aren't chained. A run takes the place of the passages inside it if none reaches beyond it, or if it's all of either file. It's called "comments" if neither side reads any of it as code.
+- If a passage does reach beyond a run that both files read alike, only each stretch of the run that's long enough, and that no passage touches, is listed.
 - If they read it differently, the run is listed whole, in place of the passages that lie inside it. A passage that reaches beyond it stays, and the run is then listed only if it adds `--min-passage` symbols. The same goes for a run that has such a stretch once we ignore what's dimmed only for standing next to boilerplate.
-- In a crowd of near copies, code that was copied unchanged is drawn against all its unchanged copies, unless those are a crowd too. That includes the pieces of an edited copy. Such a match stops at the first name that differs.
+- In a crowd of near copies, code that was copied unchanged is drawn against all its unchanged copies, unless those are a crowd too. That includes the pieces of an edited copy. Such a match stops at the first name that differs. A file that was copied whole is drawn against a whole copy.
 - "Many files" is 8, counting both sets, and is an option. Boilerplate is still drawn, listed and counted, apart from the rest. Files count together if they hold the same code, the same comment or the same whole text.
 - Text that overlaps its own repeat, such as a row of zeros or a ruled line in a comment, is dimmed like boilerplate, even in two files.
 - Text that was copied with its names is boilerplate only if many files have it with those names. Renamed text is boilerplate if many files have it under any names, or under any keywords too if it has a word that only one side reserves.
-- Inside a copy, common text is dimmed only where it's as long as a passage. A match is dimmed whole if the rest of it is shorter than `--min-match`.
-- A passage's ends are cut back to a line break, by less than `--min-match` symbols, unless that would make it too short to show.
+- Inside a copy, common text is dimmed only where it's as long as a passage. In unchanged text, that goes for the code without its comments too, and for the comments without the code. A match is dimmed whole if the rest of it is shorter than `--min-match`.
+- A passage's ends are cut back to a line break, by less than `--min-match` symbols, unless that would make it too short to show. The cut stops at any symbol of a passage that it replaces.
 - A line is counted if it holds a matched symbol, and as shared if any of those isn't boilerplate. The counts are of the area in view. Its total includes blank lines, and hiding boilerplate doesn't change them.
 - Passages are ordered by how much of them isn't boilerplate. If there's no next one in view, `n` zooms out until there is.
 - A match opens with its beginning in view on both sides. If one side's lines are so much longer that this can't be done level, the sides are scrolled apart.

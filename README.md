@@ -46,7 +46,9 @@ Theirs ↓ sample/theirs/                   62 of 94 lines shared + 16 boilerpla
 
 A *symbol* is a word or a punctuation mark. A *match* is a run of symbols that's the same on both sides, apart from names that were changed one-to-one. A *passage* is a chain of matches.
 
-A file's extension chooses its language. Text that was copied unchanged, with its comments as they were, is found whatever either file is called. If it's shown as code or as comments, it isn't listed again. So a short comment between long code may go uncounted, and so may short code between long comments, even in a file that was copied whole. Each stretch that's left out has fewer than `--min-passage` symbols. The viewer doesn't guess a language from the text, so **between files that are read as different languages, a copy whose names or comments were changed may be missed.** Prose, data and files with no extension have no names at all. Nor is a language parsed in full, so a renamed copy may be missed below a here-document or the like that holds a comment's opening mark. NOTES.md lists those forms.
+Text that was copied unchanged, with its comments as they were, is one identical passage, whatever either file is called. So each line of a file that was copied whole is counted, unless it's blank. Where the copy goes on past the unchanged text, renamed or edited, its code and its comments are listed apart. A short comment between long code may then go uncounted, and so may short code between long comments. Each stretch that's left out is too short to be a passage.
+
+A file's extension chooses its language. The viewer doesn't guess a language from the text, so **between files that are read as different languages, a copy whose names or comments were changed may be missed.** Prose, data and files with no extension have no names at all. Nor is a language parsed in full, so a renamed copy may be missed below a here-document or the like that holds a comment's opening mark. NOTES.md lists those forms.
 
 **A word can be renamed unless the language of its own file reserves it, and a word that's kept matches even if only one side reserves it.** So `new` in a `.c` file can become `fresh` in a `.cpp` file, and `class` in a `.h` file matches `class` in a `.cpp` file. The reserved words are a language's keywords, built-in types and constants, as src/language.stet lists them. A `.h` file is read as C, so there C++'s words count as names. An extension that the viewer doesn't know is read as C++, with a few more keywords such as `fn` and `let`.
 
@@ -73,5 +75,6 @@ The runtime keeps the program from changing any file, by the limits in package.s
 ## What's only tested
 - **That copies are found.** A search that found nothing would satisfy every proof. It's compared with one that tries every pair of places. It must find planted copies among several files: in ten languages if their names, layout and comments were changed, and under any file names if they're unchanged, even in a crowd of near copies. It must also find an edited copy that kept its names, in a crowd that has its shape.
 - Which symbols are code, comments or literals, and which are names. Each language's reserved words, and its ways to write a comment or a literal, are checked against a second list.
+- That unchanged text is one passage, and that each line of a whole copy is counted.
 - That the best chain is chosen, that a copy is listed only once, and what's boilerplate.
 - Reading files and listing those that are left out, the plot's dots and colors, the side-by-side view and the keys. test/run.stet drives the built program over a million lines a side.

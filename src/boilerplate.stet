@@ -99,6 +99,84 @@ pub fn parts(
   common: Common,
   limits: Thresholds,
 ) -> List<Span> {
+  stretches = common_stretches(first, ours, theirs, common, limits)
+  if is_all_common(ours.size, stretches.sum(stretch => stretch.size()), limits) {
+    return [Span { start: 0, end: ours.size }]
+  }
+
+  stretches.filter(stretch => is_dimmed(stretch, limits))
+}
+
+// What stands next to boilerplate often agrees for a few symbols by chance.
+fn is_all_common(size: Size, common_size: Int, limits: Thresholds) -> Bool {
+  size - common_size < limits.min_match
+}
+
+// Any real copy has some everyday lines, such as the head of a loop, and they're a part of it.
+fn is_dimmed(stretch: Span, limits: Thresholds) -> Bool { stretch.size() >= limits.min_passage }
+
+// The same as `parts`, for a match that begins at `first` in the verbatim layer of one of our
+// files. Its code and its comments are judged apart too, so that rare comments can't brighten
+// common code.
+pub fn parts_of_whole(
+  first: Size,
+  size: Size,
+  file: Size,
+  common: [Common],
+  ours: Corpus,
+  limits: Thresholds,
+) -> List<Span> {
+  // These hold steps along the match. A comment's punctuation isn't among the `words`.
+  var words = BitSet.new(), usual = BitSet.new(), dimmed = BitSet.new()
+  for kind in [LayerKind.code, LayerKind.comments, LayerKind.verbatim] {
+    layer = corpus.layer_of(file, kind)
+    held = ours.layers[layer].within(first, size)
+    symbols = ours.layers[layer].symbols[held.start..held.end]
+    steps = ours.layers[layer].positions[held.start..held.end].map(position => position - first)
+    if kind is :verbatim {
+      (usual, dimmed) =
+        (with_punctuation(usual, words, size), with_punctuation(dimmed, words, size))
+    } else {
+      for step in steps { words.add(step) }
+    }
+
+    for stretch in common_stretches(held.start, symbols, symbols, common[layer], limits) {
+      for step in steps[stretch.start..stretch.end] {
+        usual.add(step)
+        if is_dimmed(stretch, limits) { dimmed.add(step) }
+      }
+    }
+  }
+
+  if is_all_common(size, usual.count(), limits) { return [Span { start: 0, end: size }] }
+
+  var found = List<Span>()
+  for step in dimmed.iter() { add_stretch(edit found, Span { start: step, end: step + 1 }) }
+  found
+}
+
+// Adds all that lies between each chosen word and the words on either side of it.
+fn with_punctuation(chosen: BitSet, words: BitSet, size: Size) -> BitSet {
+  var grown = BitSet.new(), start = 0
+  for word in words.iter() {
+    if chosen.has(word) {
+      _ = grown.add_range(start, words.first_from(word + 1) else size)
+    }
+
+    start = word + 1
+  }
+
+  grown
+}
+
+// The parts of a match that its common windows cover, in order.
+fn common_stretches(
+  first: Size,
+  ours: [Symbol],
+  theirs: [Symbol],
+  common: Common,
+  limits: Thresholds,
+) -> List<Span> {
   var stretches = List<Span>(), unchanged = 0, classed_alike = 0
   for at in 0..ours.size {
     is_same = renaming.identity(ours[at]) == renaming.identity(theirs[at])
@@ -113,21 +191,19 @@ pub fn parts(
       common.in_outline
     }
 
-    if start < 0 or not starts.has(first + start) { continue }
-
-    end = start + limits.min_match
-    if edit stretches.last() is some(last) and start <= last.end {
-      last.end = end
-    } else {
-      stretches.push(Span { start, end })
+    if start >= 0 and starts.has(first + start) {
+      add_stretch(edit stretches, Span { start, end: start + limits.min_match })
     }
   }
 
-  // What stands next to boilerplate often agrees for a few symbols by chance.
-  if ours.size - stretches.sum(stretch => stretch.size()) < limits.min_match {
-    return [Span { start: 0, end: ours.size }]
-  }
+  stretches
+}
 
-  // Any real copy has some everyday lines, such as the head of a loop, and they're a part of it.
-  stretches.filter(stretch => stretch.size() >= limits.min_passage)
+// Joins it to the last one if they touch.
+fn add_stretch(edit stretches: List<Span>, next: Span) {
+  if edit stretches.last() is some(last) and next.start <= last.end {
+    last.end = next.end
+  } else {
+    stretches.push(next)
+  }
 }

@@ -108,14 +108,22 @@ fn Chain.of(take runs: List<Run>) -> Chain {
 
 // What stands beside a copy often agrees for a few symbols, such as the `int name(` that begins the
 // next function. That would add a line to the count, and make an identical copy look renamed. So
-// each end is cut back to a line break on either side, unless that leaves too little.
-pub fn Chain.trim(edit self, our_lines: [u32], their_lines: [u32], limits: Thresholds) {
+// each end is cut back to a line break on either side, unless that leaves too little. A cut stops
+// at `kept`, which is a part of our layer.
+pub fn Chain.trim(
+  edit self,
+  our_lines: [u32],
+  their_lines: [u32],
+  kept: Span?,
+  limits: Thresholds,
+) {
   claim if is_chain(old @runs, old @size, limits) { is_chain(@runs, @size, limits) }
 
   first = @runs[0]
   for cut in 0..limits.min_match {
     if is_line_break(our_lines, first.ours + cut)
-        or is_line_break(their_lines, first.theirs + cut) {
+        or is_line_break(their_lines, first.theirs + cut)
+        or kept?.start == first.ours + cut {
       @try_replacing(
         0,
         Run { ours: first.ours + cut, theirs: first.theirs + cut, size: first.size - cut },
@@ -128,7 +136,8 @@ pub fn Chain.trim(edit self, our_lines: [u32], their_lines: [u32], limits: Thres
   last = @runs[@runs.size - 1]
   for size in reverse last.size - limits.min_match + 1..=last.size {
     if is_line_break(our_lines, last.ours + size)
-        or is_line_break(their_lines, last.theirs + size) {
+        or is_line_break(their_lines, last.theirs + size)
+        or kept?.end == last.ours + size {
       return @try_replacing(@runs.size - 1, Run { ..last, size }, limits)
     }
   }

@@ -1,7 +1,7 @@
 // The passages that two sets of files share. Nothing else is ever drawn or counted, and each match
 // is verified on its way in, so a mistake in the search can't become false evidence.
 import parallel
-import ./boilerplate { Common }
+import ./boilerplate
 import ./chain { Chain }
 import ./corpus { Corpus, Source }
 import ./renaming { Symbol }
@@ -85,6 +85,17 @@ spec fn is_true_match(found: Match, ours: [Symbol], theirs: [Symbol]) -> Bool {
       == not (every at in 0..found.size { our_side[at] / 2 == their_side[at] / 2 })
 }
 
+// Whether it's a copy of comments alone. Unchanged text is one if neither side has code in it.
+pub fn Comparison.is_comments(self, passage: Passage) -> Bool {
+  (here, there) = (@ours.layers[passage.our_layer], @theirs.layers[passage.their_layer])
+  if here.kind is not :verbatim { return here.kind is :comments }
+  passage.matches.all(found => {
+    our_code = @ours.layers[corpus.layer_of(here.file, :code)].within(found.ours, found.size)
+    their_code = @theirs.layers[corpus.layer_of(there.file, :code)].within(found.theirs, found.size)
+    our_code.size() + their_code.size() == 0
+  })
+}
+
 // Each match has a renaming of its own. This says whether one would do for them all.
 pub fn Comparison.has_one_renaming(self, passage: Passage) -> Bool {
   var ours = List<Symbol>(), theirs = List<Symbol>()
@@ -139,7 +150,9 @@ fn passages_of_file(
 
   for found in choice.runs {
     linked = Chain.of_one(found.run, limits)
-    passages.push(passage_of(linked, whole, found.their_layer, index, ours, theirs, limits))
+    passages.push(
+      passage_of(linked, whole, found.their_layer, found.inherited, index, ours, theirs, limits)
+    )
   }
 
   passages
@@ -159,17 +172,19 @@ fn passages_from(
   for group in runs.chunks_by(found => found.their_layer) {
     their_layer = group[0].their_layer
     for linked in take chain.chains(group.map(found => found.run), limits) {
-      passages.push(passage_of(linked, our_layer, their_layer, index, ours, theirs, limits))
+      passages.push(passage_of(linked, our_layer, their_layer, none, index, ours, theirs, limits))
     }
   }
 
   passages
 }
 
+// `kept` is a part of our layer that mustn't be trimmed away.
 fn passage_of(
   take linked: Chain,
   our_layer: Size,
   their_layer: Size,
+  kept: Span?,
   index: Index,
   ours: Corpus,
   theirs: Corpus,
@@ -181,19 +196,23 @@ fn passage_of(
 
   here = ours.layers[our_layer]
   there = theirs.layers[their_layer]
-  common = index.common[our_layer]
-  linked.trim(here.lines, there.lines, limits)
-  matches = linked.runs.map(run => verified(run, here.symbols, there.symbols, common, limits))
+  linked.trim(here.lines, there.lines, kept, limits)
+  matches = linked.runs.map(run => {
+    dimmed = if here.kind is :verbatim {
+      boilerplate.parts_of_whole(run.ours, run.size, here.file, index.common, ours, limits)
+    } else {
+      our_side = here.symbols[run.ours..run.ours + run.size]
+      their_side = there.symbols[run.theirs..run.theirs + run.size]
+      boilerplate.parts(run.ours, our_side, their_side, index.common[our_layer], limits)
+    }
+
+    verified(run, here.symbols, there.symbols, dimmed)
+  })
+
   Passage { our_layer, their_layer, matches, size: linked.size }
 }
 
-fn verified(
-  run: Run,
-  ours: [Symbol],
-  theirs: [Symbol],
-  common: Common,
-  limits: Thresholds,
-) -> Match {
+fn verified(run: Run, ours: [Symbol], theirs: [Symbol], take dimmed: List<Span>) -> Match {
   claim is_true_match(result, ours, theirs)
   claim result.ours == run.ours and result.theirs == run.theirs and result.size == run.size
 
@@ -205,6 +224,6 @@ fn verified(
     theirs: run.theirs,
     size: run.size,
     is_renamed: our_side.map(renaming.identity) != their_side.map(renaming.identity),
-    boilerplate: boilerplate.parts(run.ours, our_side, their_side, common, limits),
+    boilerplate: dimmed,
   }
 }

@@ -150,10 +150,10 @@ test "a line that's cut from a passage is found, though its code is drawn agains
   theirs = [Source { name: "c.c", text: ragged(3, 8) }, Source { name: "d.c", text: ragged(4, 7) }]
   all = Comparison.new(ours, theirs, Thresholds { max_copies: 1 })
   expect listed(all) == [
+    "106 identical a.c:1-10 d.c:1-10",
+    "106 identical b.c:1-10 c.c:1-10",
     "54 identical a.c:2-10 c.c:2-10",
     "54 identical b.c:2-10 d.c:2-10",
-    "52 identical a.c:1 d.c:1",
-    "52 identical b.c:1 c.c:1",
   ]
 }
 

@@ -53,7 +53,7 @@ pub fn place(side: Corpus, lines: Span) -> Text {
 }
 
 pub fn kind_of(all: Comparison, passage: Passage) -> Text {
-  layer = if all.ours.layers[passage.our_layer].kind is :comments { " comments" } else { "" }
+  layer = if all.is_comments(passage) { " comments" } else { "" }
   if passage.is_boilerplate() { "boilerplate" } else { "{passage.kind().name}{layer}" }
 }
 

@@ -29,9 +29,10 @@ const help_text = """
 
   A match is a run of symbols that's the same on both sides, apart from names
   that were changed one-to-one. A passage is a chain of matches. Code and
-  comments are compared apart. Boilerplate is text that's in many files, or
-  that only repeats itself. The counts are of lines in view that hold a matched
-  symbol, and no line is counted twice. A match doesn't say who copied whom.
+  comments are compared apart, unless both were copied unchanged. Boilerplate is
+  text that's in many files, or that only repeats itself. The counts are of
+  lines in view that hold a matched symbol, and no line is counted twice.
+  A match doesn't say who copied whom.
   """
 
 pub fn help() -> Page {

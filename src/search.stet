@@ -73,6 +73,12 @@ pub fn Index.new(ours: Corpus, theirs: Corpus, limits: Thresholds) -> Index {
     add_seeds(edit seeds, edit partners, here, there, long, limits)
   })
 
+  // Every part of a file may be in a crowd, and be paired with a near copy in place of its own.
+  (our_files, their_files) = (windows.whole_files(ours, long), windows.whole_files(theirs, long))
+  windows.each_in_both(our_files, their_files, (here, there) => {
+    add_seeds(edit seeds, edit partners, here, there, long, limits)
+  })
+
   // A short one is only of use in a chain, and a crowded one says nothing about which chain.
   short = limits.min_match
   crowds = Crowds.new(ours, theirs)

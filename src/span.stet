@@ -11,6 +11,12 @@ pub fn Span.has(self, at: Int) -> Bool { @start <= at < @end }
 
 pub fn Span.overlaps(self, other: Span) -> Bool { @start < other.end and other.start < @end }
 
+// The smallest span that holds both.
+pub fn Span.joined(self, other: Span?) -> Span {
+  second = other else return self
+  Span { start: min(@start, second.start), end: max(@end, second.end) }
+}
+
 pub type Side = ours | theirs
 
 // A line on our axis and one on theirs.

@@ -1,5 +1,5 @@
 // Decides which runs between verbatim layers become passages. Every unchanged copy is such a run,
-// but most are shown already, as code and as comments, and mustn't be listed a second time.
+// and takes the place of its code and its comments, unless it's only a part of a longer copy.
 import bitset { BitSet }
 import ./boilerplate { Common }
 import ./chain
@@ -12,19 +12,22 @@ import ./span { Span }
 import ./thresholds { Thresholds }
 
 // The runs to list, and the numbers of the passages that they take the place of.
-pub data Choice { runs: List<RunInLayer> = [], replaced: Set<Size> = Set() }
+pub data Choice { runs: List<Listed> = [], replaced: Set<Size> = Set() }
+
+// `inherited` is the part of our layer that was shown by the passages that the run replaces.
+pub data Listed { their_layer: Size, run: Run, inherited: Span? }
 
 // A run, and the steps along it that other passages show.
 type Candidate {
   run: Run,
-  alike: Run?,  // the part that's left to its code and its comments
+  alike: Run? = none,  // the part that's left to its code and its comments
   shown: BitSet = BitSet.new(),
   hidden: BitSet = BitSet.new(),
-  replaces_some: Bool = false,
+  inherited: Span? = none,
 }
 
-// The two files disagree on what's a name or a comment, so they match only in scraps. Or else the
-// scraps hide a copy.
+// No passage reaches beyond it. Or else the two files disagree on what's a name or a comment, so
+// they match only in scraps, or the scraps hide a copy.
 fn Candidate.is_whole(self) -> Bool { @alike is none }
 
 // `runs` and `passages` are all those of one of our files.
@@ -43,15 +46,27 @@ pub fn choose(
   for their_layer, group in runs.group_by(found => found.their_layer) {
     their_file = theirs.layers[their_layer].file
     (here, there) = (ours.layers_of(our_file), theirs.layers_of(their_file))
-    var candidates = group.map(found => Candidate {
-      run: found.run,
-      alike: part_read_alike(found.run, here, there, limits),
-    })
-
+    between = by_file.get(their_file) else []
+    var candidates = group.map(found => Candidate { run: found.run })
     candidates.sort_by(each => (each.run.theirs - each.run.ours, each.run.ours))
+
+    var outrun = Set<Size>()
+    for number in between {
+      passage = passages[number]
+      pairs = pairs_of(passage, common[passage.our_layer], ours, theirs, limits)
+      outrun.extend(reached_beyond(candidates, pairs))
+    }
+
+    for at in outrun {
+      edit candidate = candidates[at]
+      if not is_a_file(candidate.run, here, there) {
+        candidate.alike = part_read_alike(candidate.run, here, there, limits)
+      }
+    }
+
     var replaced = List<Size>()
     loop {
-      for number in by_file.get(their_file) else [] {
+      for number in between {
         passage = passages[number]
         pairs = pairs_of(passage, common[passage.our_layer], ours, theirs, limits)
         if try_replacing(edit candidates, pairs) {
@@ -73,8 +88,8 @@ pub fn choose(
 
     choice.replaced.extend(replaced)
     for candidate in candidates {
-      for run in candidate.parts_to_list(limits) {
-        choice.runs.push(RunInLayer { their_layer, run })
+      for run in candidate.parts_to_list(here, there, limits) {
+        choice.runs.push(Listed { their_layer, run, inherited: candidate.inherited })
       }
     }
   }
@@ -82,8 +97,13 @@ pub fn choose(
   choice
 }
 
-// That's the whole run, or all but its first line, which one side may have commented out. `ours`
-// and `theirs` are the layers of the two files.
+// Whether the run is all of either file. `ours` and `theirs` are the layers of the two files.
+fn is_a_file(run: Run, ours: [Layer], theirs: [Layer]) -> Bool {
+  whole = Int(LayerKind.verbatim)
+  run.size == min(ours[whole].symbols.size, theirs[whole].symbols.size)
+}
+
+// That's the whole run, or all but its first line, which one side may have commented out.
 fn part_read_alike(run: Run, ours: [Layer], theirs: [Layer], limits: Thresholds) -> Run? {
   lines = ours[Int(LayerKind.verbatim)].lines[run.ours..run.ours + run.size]
   for skipped in [0, lines.partition_point(line => line == lines[0])] {
@@ -142,18 +162,33 @@ fn holder(candidates: [Candidate], pair: Pair) -> Size? {
   if found.run.theirs - found.run.ours == diagonal and found.spans(pair) { at } else { none }
 }
 
+// Returns the runs that a passage follows, unless it lies inside one of them.
+fn reached_beyond(candidates: [Candidate], pairs: [Pair]) -> List<Size> {
+  var followed = pairs.filter_map(pair => holder(candidates, pair))
+  followed.dedup()
+  (first, last) = (pairs[0], pairs[pairs.size - 1])
+  is_inside = followed.any(at => candidates[at].spans(first) and candidates[at].spans(last))
+  if is_inside { [] } else { followed }
+}
+
 // A passage is only a scrap if it lies wholly inside the whole runs that it follows.
 fn try_replacing(edit candidates: [Candidate], pairs: [Pair]) -> Bool {
-  var followed = Set<Size>(), strays = List<Pair>()
+  var followed = Map<Size, Span>(), strays = List<Pair>()
   for pair in pairs {
     match holder(candidates, pair) {
-      some(at) if candidates[at].is_whole() => followed.add(at)
+      some(at) if candidates[at].is_whole() => {
+        step = Span { start: pair.ours, end: pair.ours + 1 }
+        followed[at] = step.joined(followed.get(at))
+      }
       else => strays.push(pair)
     }
   }
 
-  if not strays.all(pair => followed.any(at => candidates[at].spans(pair))) { return false }
-  for at in followed { candidates[at].replaces_some = true }
+  if not strays.all(pair => followed.any((at, _) => candidates[at].spans(pair))) { return false }
+  for at, part in followed {
+    candidates[at].inherited = part.joined(candidates[at].inherited)
+  }
+
   true
 }
 
@@ -188,9 +223,11 @@ fn Candidate.mark_crowded_out(edit self, ours: [Layer], theirs: [Layer], limits:
 
 // A whole run is listed if it adds enough. Any other is left to its code and its comments, apart
 // from each long stretch in which neither is shown.
-fn Candidate.parts_to_list(self, limits: Thresholds) -> List<Run> {
+fn Candidate.parts_to_list(self, ours: [Layer], theirs: [Layer], limits: Thresholds) -> List<Run> {
   if @is_whole() {
-    adds_enough = @replaces_some or @run.size - @shown.count() >= limits.min_passage
+    adds_enough = @inherited is not none
+      or is_a_file(@run, ours, theirs)
+      or @run.size - @shown.count() >= limits.min_passage
     return if adds_enough { [@run] } else { [] }
   }
 

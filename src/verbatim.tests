@@ -73,16 +73,26 @@ test "a copy is dimmed if many files have its comment in other frames" {
   expect all.passages.size == 8 and counted(all) == "0+60/60 0+480/480"
 }
 
-test "a copy that's shown as code and as comments isn't listed again" {
+test "a copy that's listed whole isn't listed again as code or as comments" {
   text = prose("//") + mix
   name = each("b.c", "b.java", "b.js")
-  expect listed(compare([("a.c", text)], [(name, text)]))
-    == ["60 identical comments a.c:1-60 {name}:1-60", "58 identical a.c:61-69 {name}:61-69"]
+  expect listed(compare([("a.c", text)], [(name, text)])) == ["238 identical a.c:1-69 {name}:1-69"]
   expect listed(compare([("a.py", totals)], [("b.py", totals)]))
-    == ["52 identical a.py:1-8 b.py:1-8"]
+    == ["67 identical a.py:1-8 b.py:1-8"]
 }
 
-test "nor is it in a crowd, where its comments and its whole text have different partners" {
+// The code of the text goes on in both files, renamed, for a line of 7 symbols.
+fn going_on(ours: Str, theirs: Str) -> Comparison {
+  compare([("a.c", "{ours}\nf(p, 1);")], [("b.c", "{theirs}\ng(q, 1);")])
+}
+
+test "a part of a longer copy is shown as code and as comments, and isn't listed again" {
+  text = prose("//") + mix
+  expect listed(going_on(text, text))
+    == ["65 renamed a.c:61-70 b.c:61-70", "60 identical comments a.c:1-60 b.c:1-60"]
+}
+
+test "in a crowd, two files list a copy once, though its comments have other partners" {
   (bare, framed) = (prose("//"), prose("// -"))
   limits = Thresholds { max_copies: 1 }
   all = compare(
@@ -90,18 +100,27 @@ test "nor is it in a crowd, where its comments and its whole text have different
     [("d.c", framed), ("e.c", framed), ("f.c", bare)],
     limits,
   )
-  expect all.passages.size == 3
+  expect listed(all) == [
+    "240 identical comments b.c:1-60 d.c:1-60",
+    "240 identical comments c.c:1-60 e.c:1-60",
+    "180 identical comments a.c:1-60 f.c:1-60",
+    "60 identical comments a.c:1-60 d.c:1-60",
+    "60 identical comments b.c:1-60 e.c:1-60",
+    "60 identical comments c.c:1-60 f.c:1-60",
+  ]
 }
 
-test "a short comment between long code goes uncounted, and so does short code between comments" {
-  mostly_code = "{filler(1, 9)}// why\n{filler(2, 9)}"
-  expect counted(compare([("a.c", mostly_code)], [("b.c", mostly_code)])) == "18+0/19 18+0/19"
+test "a short comment between long code is counted, unless the copy goes on past it" {
+  text = "{filler(1, 9)}// why\n{filler(2, 9)}"
+  expect counted(compare([("a.c", text)], [("b.c", text)])) == "19+0/19 19+0/19"
+  expect counted(going_on(text, text)) == "19+0/21 19+0/21"
+}
 
+test "short code between long comments is counted" {
   words = List.filled_by(60, number => "word{number}").join(" ")
-  mostly_comments = "// {words}\n{filler(1, 7)}// {words.replace("word", "term")}\n"
-  all = compare([("a.c", mostly_comments)], [("b.c", mostly_comments)])
-  expect listed(all) == ["120 identical comments a.c:1-9 b.c:1-9"]
-  expect counted(all) == "2+0/9 2+0/9"
+  text = "// {words}\n{filler(1, 7)}// {words.replace("word", "term")}\n"
+  all = compare([("a.c", text)], [("b.c", text)])
+  expect listed(all) == ["166 identical a.c:1-9 b.c:1-9"] and counted(all) == "9+0/9 9+0/9"
 }
 
 test "a copy that was found only in scraps is one passage" {
@@ -142,14 +161,17 @@ test "in one language, a copy is found if it takes its code and its comments to 
 
 test "a long comment of few words is found beside a copy that's shown as code" {
   text = "/* {mix} */\n{filler(1, 9)}"
-  expect listed(compare([("a.c", text)], [("b.c", text)]))
-    == ["62 identical a.c:1-9 b.c:1-9", "54 identical a.c:10-18 b.c:10-18"]
+  expect listed(compare([("a.c", text)], [("b.c", text)])) == ["116 identical a.c:1-18 b.c:1-18"]
+  expect listed(going_on(text, text))
+    == ["62 identical comments a.c:1-9 b.c:1-9", "61 renamed a.c:10-20 b.c:10-20"]
 }
 
 test "a line that's cut from a passage of code is found if its comment makes it long enough" {
   rest = "+ y; /* {filler(2, 7).replace("\n", " ")} and so on */\n{filler(1, 9)}"
   expect listed(compare([("a.c", "1 {rest}")], [("b.c", "2 {rest}")]))
-    == ["54 identical a.c:2-10 b.c:2-10", "52 identical a.c:1 b.c:1"]
+    == ["106 identical a.c:1-10 b.c:1-10"]
+  expect listed(going_on("1 {rest}", "2 {rest}"))
+    == ["61 renamed a.c:2-12 b.c:2-12", "52 identical a.c:1 b.c:1"]
 }
 
 const file_names: List<Text> = [
@@ -243,22 +265,24 @@ test "no stretch of an unchanged copy is missed, whatever its files are called" 
   }
 }
 
-test "a file that was copied whole is found under any name, and no part of it is listed twice" (
+test "a file that was copied whole is found under any name, and each part of it is listed once" (
   copied: List<u8>,
 ) {
   text = long_enough(copied)
   shown =
     shown_pairs(compare([(each(file_names), text)], [(each("a", "a.c", "a.py"), text)], small))
   listings = spots(text).map(spot => shown.count(pairs => pairs.has((spot, spot))))
-  expect listings.max() == 1
+  expect listings.all(count => count == 1)
 }
 
 // Ours is one file with a licence and `body`. Theirs is the same, among others with that licence.
-fn under_licence(body: Str) -> Comparison {
+// If one of our lines is framed in another way, the licence reaches beyond what's unchanged.
+fn under_licence(body: Str, our_frame: Str = "//") -> Comparison {
   licence = prose("//")
   names = List.filled_by(7, number => "{number}.c")
   text = licence + body
-  compare([("a.c", text)], names.map(name => (name[..], licence[..])) + [("b.c", text[..])])
+  ours = text.replace("// word1\n", "{our_frame} word1\n")
+  compare([("a.c", ours)], names.map(name => (name[..], licence[..])) + [("b.c", text[..])])
 }
 
 fn remark(seed: Int, words: Size) -> Text {
@@ -268,7 +292,7 @@ fn remark(seed: Int, words: Size) -> Text {
 test "a small file that was copied whole is shared, though it has a common licence" {
   body = "{filler(1, 4)}{remark(1, 15)}{filler(2, 4)}"
   expect counted(compare([("a.c", body)], [("b.c", body)])) == "9+0/9 9+0/9"
-  expect counted(under_licence(body)) == "9+60/69 9+480/489"
+  expect counted(under_licence(body, each("//", "///"))) == "9+60/69 9+480/489"
 }
 
 fn has_shared_lines(all: Comparison) -> Bool { not counted(all).starts_with("0+") }
@@ -282,5 +306,7 @@ test "a common licence never hides a copy" (parts: List<(Bool, u8)>) {
 
   body = "{filler(10, 3)}{lines.join("")}{filler(11, 3)}"
   alone = compare([("a.c", body)], [("b.c", body)])
-  if has_shared_lines(alone) { expect has_shared_lines(under_licence(body)) }
+  if has_shared_lines(alone) {
+    expect has_shared_lines(under_licence(body, each("//", "///")))
+  }
 }

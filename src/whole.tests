@@ -5,7 +5,7 @@ import ./corpus { Source }
 import ./drawn { one_of, small }
 import ./evidence { Evidence }
 import ./picture { Grid, Picture }
-import ./samples { compare, counted, journal, listed, mix }
+import ./samples { compare, counted, filler, journal, listed, mix }
 import ./streak
 import ./thresholds { Thresholds }
 
@@ -29,6 +29,42 @@ test "they're listed apart if the code goes on, renamed, past what's unchanged" 
   all = compare([("a.c", text.replace("value", "v"))], [("b.c", text)])
   expect listed(all) == ["79 renamed a.c:4-18 b.c:4-18", "68 identical comments a.c:1-8 b.c:1-8"]
   expect counted(all) == "17+0/18 17+0/18"
+}
+
+// Each line has 6 words, which match no others unless they have the same `seed`.
+fn remarks(seed: Int, lines: Size) -> Text {
+  List
+    .filled_by(lines, line => "// {List.filled_by(6, at => "w{seed}x{line}x{at}").join(" ")}\n")
+    .join("")
+}
+
+test "a copy of comments alone is called so, and the lines of its frame are counted" {
+  text = "/*\n{remarks(1, 9).replace("//", " *")} */\n"
+  (ours, theirs) = each((text, text), ("int a;\n{text}int b;", "f(1);\n{text}int *c;"))
+  all = compare([("a.c", ours)], [("b.c", theirs)])
+  expect listed(all).size == 1 and listed(all)[0].starts_with("67 identical comments")
+  expect counted(all).starts_with("11+0/")
+}
+
+test "the first and last lines of a copy are counted, though their comments differ" {
+  code = "{filler(1, 5)}// why\n{filler(2, 5)}".trim()
+  all = compare([("a.c", "/* so */ {code} // ours")], [("b.c", "/* as */ {code} // theirs")])
+  expect listed(all) == ["63 identical a.c:1-11 b.c:1-11"]
+}
+
+test "so are those of a comment, though the code beside it differs" {
+  comment = remarks(1, 9)
+  all = compare([("a.c", "f(1); {comment}")], [("b.c", "f(2); {comment}")])
+  expect listed(all) == ["70 identical comments a.c:1-9 b.c:1-9"]
+}
+
+test "common code is dimmed between rare comments, and common comments between rare code" {
+  (common, rare) = each((filler(1, 12), remarks(2, 12)), (remarks(1, 12), filler(2, 12)))
+  text = List.filled_by(12, at => "{common.lines()[at]}\n{rare.lines()[at]}\n").join("")
+  others = List.filled_by(6, number => "{number}.c").map(name => (name[..], common[..]))
+  all = compare([("a.c", text)], others + [("b.c", text[..])])
+  expect listed(all)[0] == "168 identical a.c:1-24 b.c:1-24"
+  expect counted(all) == "12+12/24 12+84/96"
 }
 
 const extensions = ["c", "h", "cpp", "js", "py", "sql", "lua", "in", "txt"]

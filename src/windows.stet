@@ -54,6 +54,15 @@ pub fn by_identity(side: Corpus, starts: [BitSet], size: Size) -> List<Window> {
   })))
 }
 
+// Returns a window for the whole text of each file that has `min_size` symbols, sorted in that way.
+pub fn whole_files(side: Corpus, min_size: Size) -> List<Window> {
+  merged(parallel.filled_by(side.layers.size, layer => {
+    symbols = side.layers[layer].symbols
+    if side.layers[layer].kind is not :verbatim or symbols.size < min_size { return [] }
+    [Window.new(shape.identity_hash(symbols), Place { layer: u32(layer), at: 0 })]
+  }))
+}
+
 fn sorted(side: Corpus, lens: Lens, size: Size) -> List<Window> {
   merged(parallel.filled_by(side.layers.size, layer => windows_of(side, layer, lens, size)))
 }
