@@ -1,5 +1,10 @@
 // A ruled line is no evidence of copying, so it can't make a passage long enough.
+import random { Rng }
+import ./comparison { Comparison }
+import ./corpus { Source }
+import ./drawn { one_of }
 import ./samples { compare, counted, listed, mix }
+import ./thresholds { Thresholds }
 
 const ruled_comment = "/* {"-".repeat(70)} */\n"
 
@@ -13,4 +18,54 @@ test "a passage that's long enough keeps its ruled line, and its size" {
   text = ruled_comment + mix
   all = compare([("a.c", text)], [("b.c", text)])
   expect listed(all) == ["132 identical a.c:1-10 b.c:1-10"] and counted(all) == "10+0/10 10+0/10"
+}
+
+// The ticket's measure: ten or more of the same mark in a row count as one symbol.
+fn length_of(symbols: [Text]) -> Int {
+  symbols.chunks_by(symbol => symbol[..]).sum(row => {
+    is_mark = not row[0][0].is_letter() and not row[0][0].is_digit()
+    if is_mark and row.size >= 10 { 1 } else { row.size }
+  })
+}
+
+const limits = Thresholds { min_match: 4, min_passage: 14, max_gap: 3 }
+
+// Words, and rows of marks or of words that are about as long as a ruled line.
+fn draw_text(edit rng: Rng) -> Text {
+  pieces = List.filled_by(rng.between(1, 18), _ => {
+    if rng.chance(0.75) {
+      return one_of(edit rng, ["a", "b", "if", "7", ";", "+", "\n"])
+    }
+
+    one_of(edit rng, ["=", "+", "═", "= ", "~\n", "7 "]).repeat(rng.between(8, 20))
+  })
+
+  "b {pieces.join(" ")} ;"
+}
+
+test "unchanged text is a passage exactly when it's long enough, in code, comments or prose" (
+  seed: u64,
+) {
+  var rng = random.new(seed)
+  body = draw_text(edit rng)
+  (name, text) = each(("a.c", body), ("a.c", "/* {body} */"), ("a.txt", body))
+  symbols = drawn.symbols_of(text)
+  passages = compare([(name, text)], [(name, text)], limits).passages
+  expect passages.any(passage => passage.size == symbols.size)
+    == (length_of(symbols) >= limits.min_passage)
+}
+
+test "no passage is too short without its ruled lines, even if it's renamed or edited" (seed: u64) {
+  var rng = random.new(seed)
+  parts = List.filled_by(3, _ => draw_text(edit rng))
+  (name, joint) = each(("a.c", "1"), ("a.c", "/* 1 */"), ("a.c", "// 1"), ("a.txt", "1"))
+  ours = parts.join(joint).replace("a", each("a", "c"))
+  all = compare([(name, ours)], [(name, parts.join(joint.replace("1", "2 3")))], limits)
+  symbols = drawn.symbols_of(ours)
+  for passage in all.passages {
+    positions = all.ours.layers[passage.our_layer].positions
+    expect limits.min_passage <= passage.matches.sum(found => {
+      length_of(positions[found.ours..][..found.size].map(position => symbols[position]))
+    })
+  }
 }
