@@ -1,7 +1,6 @@
 # Notes
 
 ## Open questions
-- **Is a ruled line in a comment a copy?** Fifty dashes are a run of unchanged symbols, so we show them, dimmed. They never count as shared, but two projects that both rule their comments can have thousands of such passages.
 - **Is code boilerplate if only its pieces are common?** Each run of `--min-match` symbols is judged by itself. So a short renamed function that's all everyday lines is dimmed, even if only two files hold the whole of it. Judging whole matches would show it, but would also brighten a licence that has one word changed.
 - **Is `SELECT` the same as `select`?** We take a change of case in SQL as an edit, as we do `'a'` for `"a"` in any language, so a copy that a formatter has recased is missed. If they were the same, an "identical" match could differ in its text.
 - **Should Chinese and Japanese be compared character by character?** A word is a run of letters, so a whole clause is one symbol, and a comment has to be long to be found. Single characters would find shorter ones, but would split names in code.
@@ -24,6 +23,7 @@
 - In Python, three quotes open a comment if they begin a line outside braces, and the code before them doesn't end with one of `( [ { , = + %`. Otherwise they open a literal.
 - A file's extension chooses its keywords, comments and literals (src/language.stet and src/syntax.stet). `.inc`, `.m`, `.y` and `.l` are read as C, and `.mm` and `.cu` as C++.
 - Prose, data and files with no extension have no names, and nor do comments, so they match only word for word.
+- Marks are "in a row" whatever blanks or line breaks lie between them, and only those that a match holds are counted. Ruled lines count in full toward `--min-match` and `--max-gap`. Of two ways to chain a match, the one that's longer without its ruled lines is chosen.
 - Comments are compared apart from code, and without their punctuation, so changing them doesn't hide a copy.
 - Unchanged text is also compared whole, with every comment and its punctuation, and such runs aren't chained. A run takes the place of the passages inside it if none reaches beyond it, or if it's all of either file. It's called "comments" if neither side reads any of it as code.
 - If a passage does reach beyond a run that both files read alike, only each stretch of the run that's long enough, and that no passage touches, is listed.

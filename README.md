@@ -54,7 +54,7 @@ A file's extension chooses its language. The viewer doesn't guess a language fro
 
 | Option | Default | Meaning |
 |-|-|-|
-| `--min-passage N` | 50 | A passage is shown if it has this many matched symbols |
+| `--min-passage N` | 50 | A passage is shown if it has this many matched symbols. Ten or more of the same mark in a row count as one here, though not in the size that's shown |
 | `--min-match N` | 20 | The shortest match in a chain |
 | `--max-gap N` | 60 | The longest edit that a chain crosses |
 | `--boilerplate-files N` | 8 | Text that's in this many files is dimmed |
@@ -75,6 +75,7 @@ The runtime keeps the program from changing any file, by the limits in package.s
 ## What's only tested
 - **That copies are found.** A search that found nothing would satisfy every proof. It's compared with one that tries every pair of places. It must find planted copies among several files: in ten languages if their names, layout and comments were changed, and under any file names if they're unchanged, even in a crowd of near copies. It must also find an edited copy that kept its names, in a crowd that has its shape.
 - Which symbols are code, comments or literals, and which are names. Each language's reserved words, and its ways to write a comment or a literal, are checked against a second list.
+- That a ruled line counts as one symbol toward `--min-passage`.
 - That unchanged text is one passage, and that each line of a whole copy is counted.
 - That the best chain is chosen, that a copy is listed only once, and what's boilerplate.
 - Reading files and listing those that are left out, the plot's dots and colors, the side-by-side view and the keys. test/run.stet drives the built program over a million lines a side.

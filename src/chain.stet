@@ -1,5 +1,7 @@
 // Joins the runs between two layers into chains. An edit breaks a copy into several runs, which
 // follow one another closely on both sides.
+import ./corpus { Layer }
+import ./ruling { Ruling }
 import ./search { Run }
 import ./span { Span }
 import ./thresholds { Thresholds }
@@ -48,11 +50,13 @@ pub spec fn is_no_later(one: Run, other: Run) -> Bool {
     and one.theirs + one.size <= other.theirs + other.size
 }
 
-// The best chain that ends with some run.
-data Link { size: Size, previous: Size? }
+// The best chain that ends with some run. That's the longest, so that a ruled line can't draw a run
+// away from a chain that would be shown.
+data Link { length: Size, size: Size, previous: Size? }
 
-// Returns the chains that are long enough to show. No run is in two of them.
-pub fn chains(take runs: List<Run>, limits: Thresholds) -> List<Chain> {
+// Returns the chains that are long enough to show. No run is in two of them. `ruling` is that of
+// our layer.
+pub fn chains(take runs: List<Run>, ruling: Ruling, limits: Thresholds) -> List<Chain> {
   require every run in runs { run.size >= limits.min_match }
 
   claim every linked in result { is_chain(linked.runs, linked.size, limits) }
@@ -60,11 +64,11 @@ pub fn chains(take runs: List<Run>, limits: Thresholds) -> List<Chain> {
   if runs.sum(run => run.size) < limits.min_passage { return [] }
 
   runs.sort_by(run => (run.ours, run.theirs))
-  links = best_links(runs, limits)
+  links = best_links(runs, ruling, limits)
 
-  // Larger chains choose first, and a later one stops at a run that's been taken.
+  // Longer chains choose first, and a later one stops at a run that's been taken.
   var ends = List.filled_by(runs.size, at => at), is_taken = List.filled(runs.size, false)
-  ends.sort_by_int(at => -links[at].size)
+  ends.sort_by(at => (-links[at].length, -links[at].size))
   var found = List<Chain>()
   for end in ends {
     var backward = List<Run>(), next: Size? = end
@@ -81,7 +85,7 @@ pub fn chains(take runs: List<Run>, limits: Thresholds) -> List<Chain> {
     }
 
     linked = Chain.of(backward.reversed())
-    if linked.size >= limits.min_passage { found.push(linked) }
+    if linked.is_long_enough(ruling, limits) { found.push(linked) }
   }
 
   found
@@ -106,27 +110,32 @@ fn Chain.of(take runs: List<Run>) -> Chain {
   Chain { runs, size }
 }
 
+fn Chain.is_long_enough(self, ruling: Ruling, limits: Thresholds) -> Bool {
+  claim if result { @size >= limits.min_passage }
+
+  if @size < limits.min_passage { return false }
+
+  var length = ruling.length(@runs[0].ours, @runs[0].size)
+  for at in 1..@runs.size { length += gain_in_length(@runs[at - 1], @runs[at], ruling) }
+  length >= limits.min_passage
+}
+
 // What stands beside a copy often agrees for a few symbols, such as the `int name(` that begins the
 // next function. That would add a line to the count, and make an identical copy look renamed. So
 // each end is cut back to a line break on either side, unless that leaves too little. A cut stops
 // at `kept`, which is a part of our layer.
-pub fn Chain.trim(
-  edit self,
-  our_lines: [u32],
-  their_lines: [u32],
-  kept: Span?,
-  limits: Thresholds,
-) {
+pub fn Chain.trim(edit self, ours: Layer, theirs: Layer, kept: Span?, limits: Thresholds) {
   claim if is_chain(old @runs, old @size, limits) { is_chain(@runs, @size, limits) }
 
   first = @runs[0]
   for cut in 0..limits.min_match {
-    if is_line_break(our_lines, first.ours + cut)
-        or is_line_break(their_lines, first.theirs + cut)
+    if is_line_break(ours.lines, first.ours + cut)
+        or is_line_break(theirs.lines, first.theirs + cut)
         or kept?.start == first.ours + cut {
       @try_replacing(
         0,
         Run { ours: first.ours + cut, theirs: first.theirs + cut, size: first.size - cut },
+        ours.ruling,
         limits,
       )
       break
@@ -135,10 +144,10 @@ pub fn Chain.trim(
 
   last = @runs[@runs.size - 1]
   for size in reverse last.size - limits.min_match + 1..=last.size {
-    if is_line_break(our_lines, last.ours + size)
-        or is_line_break(their_lines, last.theirs + size)
+    if is_line_break(ours.lines, last.ours + size)
+        or is_line_break(theirs.lines, last.theirs + size)
         or kept?.end == last.ours + size {
-      return @try_replacing(@runs.size - 1, Run { ..last, size }, limits)
+      return @try_replacing(@runs.size - 1, Run { ..last, size }, ours.ruling, limits)
     }
   }
 }
@@ -156,7 +165,7 @@ fn is_line_break(lines: [u32], at: Size) -> Bool {
   at == 0 or at == lines.size or lines[at - 1] != lines[at]
 }
 
-fn Chain.try_replacing(edit self, at: Size, run: Run, limits: Thresholds) {
+fn Chain.try_replacing(edit self, at: Size, run: Run, ruling: Ruling, limits: Thresholds) {
   claim if is_chain(old @runs, old @size, limits) { is_chain(@runs, @size, limits) }
 
   var runs = copy @runs
@@ -166,13 +175,17 @@ fn Chain.try_replacing(edit self, at: Size, run: Run, limits: Thresholds) {
   }
 
   shorter = Chain.of(runs)
-  if run.size >= limits.min_match and shorter.size >= limits.min_passage { self = shorter }
+  if run.size >= limits.min_match and shorter.is_long_enough(ruling, limits) { self = shorter }
 }
 
 // How many symbols `later` adds to a chain that ends with `earlier`.
 fn gain(earlier: Run, later: Run) -> Int {
   (our_gap, their_gap) = gaps(earlier, later)
   later.size + min(0, min(our_gap, their_gap))
+}
+
+fn gain_in_length(earlier: Run, later: Run, ruling: Ruling) -> Size {
+  ruling.length(later.ours, later.size, skipped: later.size - gain(earlier, later))
 }
 
 // The symbols between two runs, on our side and on theirs. An overlap is negative.
@@ -189,7 +202,7 @@ fn can_follow(earlier: Run, later: Run, limits: Thresholds) -> Bool {
     and -limits.min_passage < their_gap <= limits.max_gap
 }
 
-fn best_links(runs: [Run], limits: Thresholds) -> List<Link> {
+fn best_links(runs: [Run], ruling: Ruling, limits: Thresholds) -> List<Link> {
   claim result.size == runs.size
   claim every at, link in result {
     if link.previous is some(earlier) { earlier < at and follows(runs[earlier], runs[at], limits) }
@@ -200,15 +213,17 @@ fn best_links(runs: [Run], limits: Thresholds) -> List<Link> {
   cell = limits.max_gap + limits.min_passage
   var grid = Map<(Int, Int), List<Size>>(), links = List<Link>()
   for at, run in runs {
-    var best = Link { size: run.size, previous: none }
+    var best = Link { length: ruling.length(run.ours, run.size), size: run.size, previous: none }
     column = (run.ours - limits.max_gap).floor_div(cell)
     row = (run.theirs - limits.max_gap).floor_div(cell)
     for key in [(column, row), (column + 1, row), (column, row + 1), (column + 1, row + 1)] {
       candidates = grid.get(key) else continue
       for earlier in candidates {
+        if not can_follow(runs[earlier], run, limits) { continue }
+        length = links[earlier].length + gain_in_length(runs[earlier], run, ruling)
         size = links[earlier].size + gain(runs[earlier], run)
-        if size > best.size and can_follow(runs[earlier], run, limits) {
-          best = Link { size, previous: earlier }
+        if (length, size) > (best.length, best.size) {
+          best = Link { length, size, previous: earlier }
         }
       }
     }

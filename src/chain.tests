@@ -1,7 +1,8 @@
 const limits = Thresholds { min_match: 3, min_passage: 10, max_gap: 5 }
+const unruled = Ruling.of([], _ => false)
 
 fn sizes(runs: [(Size, Size, Size)]) -> List<Size> {
-  found = chains(runs.map(((ours, theirs, size)) => Run { ours, theirs, size }), limits)
+  found = chains(runs.map(((ours, theirs, size)) => Run { ours, theirs, size }), unruled, limits)
   found.map(chain => chain.size)
 }
 
@@ -43,7 +44,7 @@ test "the best chain is found, and no long run is lost" (
 ) {
   runs =
     Set.of(drawn.first_items(12).map(((ours, theirs, size)) => Run { ours, theirs, size })).keys()
-  found = chains(runs, limits)
+  found = chains(runs, unruled, limits)
   best = runs.map(run => run.size + most_after(run, runs)).max() else 0
   expect found.first()?.size == if best >= limits.min_passage { some(best) } else { none }
   for run in runs {

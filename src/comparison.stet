@@ -167,11 +167,12 @@ fn passages_from(
 ) -> List<Passage> {
   claim every passage in result { is_true_passage(passage, ours, theirs, limits) }
 
+  ruling = ours.layers[our_layer].ruling
   var runs = index.runs(our_layer), passages = List<Passage>()
   runs.sort_by_int(found => found.their_layer)
   for group in runs.chunks_by(found => found.their_layer) {
     their_layer = group[0].their_layer
-    for linked in take chain.chains(group.map(found => found.run), limits) {
+    for linked in take chain.chains(group.map(found => found.run), ruling, limits) {
       passages.push(passage_of(linked, our_layer, their_layer, none, index, ours, theirs, limits))
     }
   }
@@ -196,7 +197,7 @@ fn passage_of(
 
   here = ours.layers[our_layer]
   there = theirs.layers[their_layer]
-  linked.trim(here.lines, there.lines, kept, limits)
+  linked.trim(here, there, kept, limits)
   matches = linked.runs.map(run => {
     dimmed = if here.kind is :verbatim {
       boilerplate.parts_of_whole(run.ours, run.size, here.file, index.common, ours, limits)

@@ -1,7 +1,9 @@
 // The two sets of files, as symbols.
+import ./characters
 import ./language
 import ./lexer { LayerKind, Token }
 import ./renaming { Symbol }
+import ./ruling { Ruling }
 import ./span { Span }
 
 // A name has a slash after each of its folders.
@@ -18,6 +20,7 @@ pub data Layer {
   symbols: List<Symbol>,
   lines: List<u32>,      // each symbol's line on the axis
   positions: List<u32>,  // where each symbol is in the file's verbatim layer
+  ruling: Ruling,
   // What each symbol was made from. Only proofs keep these, to save memory.
   tokens: ProofOnly<List<Token>>,
 }
@@ -199,12 +202,15 @@ fn layers_from(file: File, number: Size, edit spellings: Spellings) -> List<Laye
   var layers = List<Layer>()
   for kind in LayerKind.all {
     held = tokens.layer(kind)
+    symbols = held.map(token => renaming.symbol_for(spelled[token.position], token.class))
+    ruled = Ruling.of(symbols, at => characters.sort_at(file.text, held[at].start) is some(:mark))
     layers.push(Layer {
       file: number,
       kind,
-      symbols: held.map(token => renaming.symbol_for(spelled[token.position], token.class)),
+      symbols,
       lines: held.map(token => u32(file.first_line + token.line)),
       positions: held.map(token => token.position),
+      ruling: ruled,
       tokens: proof_only(held),
     })
   }

@@ -3,7 +3,7 @@ import random { Rng }
 import ./comparison { Comparison }
 import ./corpus { Source }
 import ./drawn { one_of }
-import ./samples { compare, counted, listed, mix }
+import ./samples { compare, counted, filler, listed, mix }
 import ./thresholds { Thresholds }
 
 const ruled_comment = "/* {"-".repeat(70)} */\n"
@@ -20,7 +20,48 @@ test "a passage that's long enough keeps its ruled line, and its size" {
   expect listed(all) == ["132 identical a.c:1-10 b.c:1-10"] and counted(all) == "10+0/10 10+0/10"
 }
 
-// The ticket's measure: ten or more of the same mark in a row count as one symbol.
+test "nine marks in a row count as nine symbols, and ten as one" {
+  (marks, lines, found) = each((9, 7, true), (10, 7, false), (10, 8, false), (10, 9, true))
+  text = "{filler(1, lines)}{"=".repeat(marks)}"
+  name = each("a.c", "a.txt")
+  expect listed(compare([(name, text)], [(name, text)])).size == Int(found)
+}
+
+test "a passage's ragged ends stay if it would be too short with only its ruled line" {
+  rest = "+ 2\n{"=".repeat(15)}\n{filler(1, 7)}3 4 5 6 7"
+  name = each("a.c", "a.txt")
+  expect listed(compare([(name, "1 {rest} 8")], [(name, "0 {rest} 9")]))
+    == ["64 identical {name}:1-10 {name}:1-10"]
+}
+
+test "a ruled line doesn't draw a match away from an edited copy" {
+  (head, tail, rule) = (filler(1, 5), filler(2, 5), "=".repeat(40))
+  all = compare([("a.txt", "{head}1\n{rule}\n2\n{tail}")], [("b.txt", "{head}3\n{tail}4\n{rule}")])
+  expect listed(all) == ["60 edited a.txt:1-13 b.txt:1-11"]
+}
+
+// The copy is in `name`, and each of the others has one of its halves.
+fn among_halves(name: Str, first_line: Int, head: Str, tail: Str, rule: Str) -> List<Source> {
+  halves = List.filled_by(34, number => Source {
+    name: "near{number}.c",
+    text: if number % 2 == 0 { head + rule } else { rule + tail },
+  })
+
+  halves + [Source { name: "{name}.c", text: "{first_line}\n{head}{rule}{tail}" }]
+}
+
+test "a copy with a ruled line in it is found, though each of its halves is in a crowd" {
+  (rule, name, end) = each((ruled_comment, "put", ""), ("{"=".repeat(70)}\n", "add", "end"))
+  (head, tail) = (filler(1, 4), filler(2, 4).trim() + end)
+  all = Comparison.new(
+    among_halves("a", 1, head.replace("put", name), tail.replace("put", name), rule),
+    among_halves("z", 2, head, tail, rule),
+    Thresholds {},
+  )
+  expect listed(all).any(passage => passage.ends_with(" a.c:2-10 z.c:2-10"))
+}
+
+// Ten or more of the same mark in a row count as one symbol.
 fn length_of(symbols: [Text]) -> Int {
   symbols.chunks_by(symbol => symbol[..]).sum(row => {
     is_mark = not row[0][0].is_letter() and not row[0][0].is_digit()

@@ -32,7 +32,7 @@ pub type Index {
 pub fn Index.new(ours: Corpus, theirs: Corpus, limits: Thresholds) -> Index {
   as_written = Lens { kinds: LayerKind.all, shape_of: Shape.exact }
   in_shape = Lens { kinds: [:code, :comments], shape_of: Shape.of }
-  verbatim = Lens { kinds: [:verbatim], shape_of: Shape.exact }
+  verbatim = Lens { kinds: [:verbatim], shape_of: Shape.exact, by_length: true }
 
   // Far more windows share an outline than a shape, so it's used only where the shapes can't agree.
   in_outline = Lens {
@@ -53,11 +53,12 @@ pub fn Index.new(ours: Corpus, theirs: Corpus, limits: Thresholds) -> Index {
   var seeds = List.filled(ours.layers.size, List<Seed>()), partners = List<Place>()
   var unchanged_seeds = copy seeds
 
-  // A long window is a passage by itself, so each one that has a partner gets a seed.
+  // A long window is a passage by itself, so each one that has a partner gets a seed. One that
+  // holds a ruled line has to be stretched before that's so.
   long = limits.min_passage
   var crowds = Crowds.new(ours, theirs)
   for lens in [in_shape, in_outline] {
-    windows.each_shared(ours, theirs, lens, long, (here, there) => {
+    windows.each_shared(ours, theirs, Lens { ..lens, by_length: true }, long, (here, there) => {
       add_seeds(edit seeds, edit partners, here, there, long, limits)
       if is_crowded(here, there, limits) { crowds.add(here, there) }
     })

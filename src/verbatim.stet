@@ -7,6 +7,7 @@ import ./comparison { Passage }
 import ./corpus { Corpus, Layer }
 import ./lexer { LayerKind }
 import ./renaming
+import ./ruling { Ruling }
 import ./search { Run, RunInLayer }
 import ./span { Span }
 import ./thresholds { Thresholds }
@@ -42,8 +43,10 @@ pub fn choose(
 ) -> Choice {
   numbers = List.filled_by(passages.size, number => number)
   by_file = numbers.group_by(number => theirs.layers[passages[number].their_layer].file)
+  ruling = ours.layers[corpus.layer_of(our_file, :verbatim)].ruling
+  long = runs.filter(found => ruling.length(found.run.ours, found.run.size) >= limits.min_passage)
   var choice = Choice {}
-  for their_layer, group in runs.group_by(found => found.their_layer) {
+  for their_layer, group in long.group_by(found => found.their_layer) {
     their_file = theirs.layers[their_layer].file
     (here, there) = (ours.layers_of(our_file), theirs.layers_of(their_file))
     between = by_file.get(their_file) else []
@@ -77,12 +80,15 @@ pub fn choose(
       }
 
       for edit candidate in candidates { candidate.mark_crowded_out(here, there, limits) }
-      if not candidates.any(each => each.hides_copy(limits)) { break }
+      if not candidates.any(each => each.hides_copy(ruling, limits)) { break }
 
       // Those runs are to be listed whole, which changes what the passages do.
       replaced.clear()
       candidates = candidates.map(each => {
-        Candidate { run: each.run, alike: if each.hides_copy(limits) { none } else { each.alike } }
+        Candidate {
+          run: each.run,
+          alike: if each.hides_copy(ruling, limits) { none } else { each.alike },
+        }
       })
     }
 
@@ -210,7 +216,8 @@ fn Candidate.mark_crowded_out(edit self, ours: [Layer], theirs: [Layer], limits:
     there = theirs[Int(kind)]
     held = here.within(alike.ours, alike.size)
     steps = here.positions[held.start..held.end].map(position => position - @run.ours)
-    if steps.size < limits.min_passage or steps.any(step => @shown.has(step)) { continue }
+    is_long = here.ruling.length(held.start, held.size()) >= limits.min_passage
+    if not is_long or steps.any(step => @shown.has(step)) { continue }
 
     (our_head, our_tail) = chain.ragged_ends(here.lines, held, limits)
     (their_head, their_tail) =
@@ -224,29 +231,39 @@ fn Candidate.mark_crowded_out(edit self, ours: [Layer], theirs: [Layer], limits:
 // A whole run is listed if it adds enough. Any other is left to its code and its comments, apart
 // from each long stretch in which neither is shown.
 fn Candidate.parts_to_list(self, ours: [Layer], theirs: [Layer], limits: Thresholds) -> List<Run> {
+  ruling = ours[Int(LayerKind.verbatim)].ruling
   if @is_whole() {
     adds_enough = @inherited is not none
       or is_a_file(@run, ours, theirs)
-      or @run.size - @shown.count() >= limits.min_passage
+      or @unshown().sum(part => @length_of(part, ruling)) >= limits.min_passage
     return if adds_enough { [@run] } else { [] }
   }
 
-  @unshown(limits).map(part => {
+  @long_unshown(ruling, limits).map(part => {
     Run { ours: @run.ours + part.start, theirs: @run.theirs + part.start, size: part.size() }
   })
 }
 
 // Such a stretch can't be listed by itself, or its hidden symbols would be listed twice.
-fn Candidate.hides_copy(self, limits: Thresholds) -> Bool {
-  not @is_whole() and @unshown(limits).any(part => @hidden.count_in(part.start, part.end) > 0)
+fn Candidate.hides_copy(self, ruling: Ruling, limits: Thresholds) -> Bool {
+  not @is_whole()
+    and @long_unshown(ruling, limits).any(part => @hidden.count_in(part.start, part.end) > 0)
 }
 
-// The stretches of steps that aren't shown, and are as long as a passage.
-fn Candidate.unshown(self, limits: Thresholds) -> List<Span> {
+fn Candidate.long_unshown(self, ruling: Ruling, limits: Thresholds) -> List<Span> {
+  @unshown().filter(part => @length_of(part, ruling) >= limits.min_passage)
+}
+
+fn Candidate.length_of(self, steps: Span, ruling: Ruling) -> Size {
+  ruling.length(@run.ours + steps.start, steps.size())
+}
+
+// The stretches of steps that aren't shown.
+fn Candidate.unshown(self) -> List<Span> {
   var parts = List<Span>(), start = 0
   while start < @run.size {
     end = @shown.first_from(start) else @run.size
-    if end - start >= limits.min_passage { parts.push(Span { start, end }) }
+    if end > start { parts.push(Span { start, end }) }
     start = end + 1
   }
 

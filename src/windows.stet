@@ -19,6 +19,8 @@ pub data Lens {
   kinds: List<LayerKind>,
   shape_of: fn([Symbol]) -> Shape,
   holding: BitSet? = none,  // only those that hold a symbol with one of these identities
+  // Also those that hold a ruled line, and have the given size if that counts as one symbol.
+  by_length: Bool = false,
 }
 
 // Calls `visit` with our windows and theirs, for each fingerprint that both sides have. Each
@@ -89,6 +91,21 @@ fn windows_of(side: Corpus, layer: Size, lens: Lens, size: Size) -> List<Window>
   for at, hash in lens.shape_of(symbols).fingerprints(size) {
     if lens.holding is not none and wanted.count_in(at, at + size) == 0 { continue }
     windows.push(Window.new(hash, Place { layer: u32(layer), at: u32(at) }))
+  }
+
+  ruling = side.layers[layer].ruling
+  if not lens.by_length or ruling.is_empty() { return windows }
+
+  counted = ruling.counted(symbols.size)
+  for first, hash in lens.shape_of(counted.map(at => symbols[at])).fingerprints(size) {
+    (at, end) = (counted[first], counted.get(first + size) else symbols.size)
+    if end - at == size or (lens.holding is not none and wanted.count_in(at, end) == 0) { continue }
+
+    // Ruled lines match only if they're of one size, so that goes into the hash.
+    windows.push(Window.new(hash *% u64(2 * (end - at) + 1), Place {
+      layer: u32(layer),
+      at: u32(at),
+    }))
   }
 
   windows
