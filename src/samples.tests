@@ -57,6 +57,17 @@ pub const journal = """
   long journal_append(int journal, const void *record);
   """
 
+// This has 67 symbols.
+pub const query = """
+  SELECT c.name, SUM(o.total) AS spent
+  FROM customers c
+  LEFT JOIN orders o ON o.customer_id = c.id
+  WHERE o.state = 'Paid' AND o.region IN (1, 2, 3)
+  GROUP BY c.name
+  HAVING SUM(o.total) > 100
+  ORDER BY spent DESC;
+  """
+
 // Lines that match no others, unless they have the same `seed`. Each has 6 symbols.
 pub fn filler(seed: Int, lines: Size) -> Text {
   List.filled_by(lines, line => "put({seed}, {line})\n").join("")
