@@ -2,12 +2,11 @@
 
 ## Open questions
 - **Is code boilerplate if only its pieces are common?** Each run of `--min-match` symbols is judged by itself. So a short renamed function that's all everyday lines is dimmed, even if only two files hold the whole of it. Judging whole matches would show it, but would also brighten a licence that has one word changed.
-- **Is `SELECT` the same as `select`?** We take a change of case in SQL as an edit, as we do `'a'` for `"a"` in any language, so a copy that a formatter has recased is missed. If they were the same, an "identical" match could differ in its text.
 - **Should Chinese and Japanese be compared character by character?** A word is a run of letters, so a whole clause is one symbol, and a comment has to be long to be found. Single characters would find shorter ones, but would split names in code.
 - **Should each language be parsed in full?** We don't know here-documents, nested comments in SQL, patterns outside JavaScript, text in JSX or around PHP, or `"` and `'` literals that run over lines outside Rust. They're read as code, so a `/*` in one can hide a renamed copy below it. Reading them wrongly would hide more.
 
 ## What must always hold
-1. **Nothing is shown as a match unless it is one.** Symbol by symbol, the two sides are the same, apart from names.
+1. **Nothing is shown as a match unless it is one.** Symbol by symbol, the two sides are the same, apart from names and, between SQL files, the case of reserved words.
 2. **A renaming is consistent and one-to-one.** Within a match, a name never becomes two names, and two names never become one.
 3. **A match never runs from one file into the next,** and nor does a chain.
 4. **A line is counted once,** however many matches it's in.
@@ -16,9 +15,11 @@
 7. **Boilerplate is dimmed, and a copy that stands next to it isn't.**
 8. **No file is changed, and none is left out without a word.**
 9. **When a file that's long enough is copied whole, every line of it that holds a symbol is counted,** whatever the two files are called.
+10. **A passage that's called identical has the same symbols, letter for letter, on both sides.**
 
 ## Other rules
 - Keywords, numbers, punctuation and the words in a literal have to be the same on both sides. Any other word of code is a name, even a library's, and so is one in the code that a literal holds, as in `"$name"` or `f"{name}"`. Blanks never count, even in a literal, and nor does a backslash that ends a line of code.
+- SQL whose reserved words were only recased has kept its names, for the rules on crowds and boilerplate. A function such as `SUM` is a name.
 - Unicode says what's a letter, a mark or a blank. A character that's invisible is a blank. A name is one word, so changing `row` to `$row` is an edit.
 - In Python, three quotes open a comment if they begin a line outside braces, and the code before them doesn't end with one of `( [ { , = + %`. Otherwise they open a literal.
 - A file's extension chooses its keywords, comments and literals (src/language.stet and src/syntax.stet). `.inc`, `.m`, `.y` and `.l` are read as C, and `.mm` and `.cu` as C++.

@@ -52,6 +52,8 @@ A file's extension chooses its language. The viewer doesn't guess a language fro
 
 **A word can be renamed unless the language of its own file reserves it, and a word that's kept matches even if only one side reserves it.** So `new` in a `.c` file can become `fresh` in a `.cpp` file, and `class` in a `.h` file matches `class` in a `.cpp` file. The reserved words are a language's keywords, built-in types and constants, as src/language.stet lists them. A `.h` file is read as C, so there C++'s words count as names. An extension that the viewer doesn't know is read as C++, with a few more keywords such as `fn` and `let`.
 
+Between SQL files, a reserved word matches itself in any case, even if one file writes it in several ways. Such a match is called renamed, and `r` lists the two spellings. Names and literals keep their case, and so does SQL against any other language.
+
 | Option | Default | Meaning |
 |-|-|-|
 | `--min-passage N` | 50 | A passage is shown if it has this many matched symbols. Ten or more of the same mark in a row count as one here, though not in the size that's shown |
@@ -65,8 +67,8 @@ On four cores, 0.3 million lines against 0.5 million took 3 seconds and 0.6 GB. 
 ## What's proved
 The proofs begin with the text of the files, once that's been read, and end with the passages and the counts, before they're put on the screen. src/guarantees.stet states the rules of a match in terms of that text.
 - **Symbols.** Each file that was read is on its own set's axis, once. It's broken into whole words and single marks, with only blanks between them. Which characters are letters, marks and blanks is only tested. Each symbol has the line that it's written on, which on the plot belongs to its own file and to no other. Two symbols are taken to be spelled alike exactly when their text is equal.
-- **The check of a match** accepts two runs of symbols exactly when they differ only in names, and the names correspond one-to-one. A keyword and a name that are spelled alike count as one word.
-- **Matches.** Every match that's kept has passed that check, lies inside one file on each side, and is called renamed exactly when its text differs. This is checked on each run: the search only proposes matches, and the program would stop at a false one, or at one that's too short.
+- **The check of a match** accepts two runs of symbols exactly when they differ only in names, and the names correspond one-to-one. A keyword and a name that are spelled alike count as one word. Between the code of two SQL files, and nowhere else, it's given each reserved word in lower case.
+- **Matches.** Every match that's kept has passed that check, lies inside one file on each side, and is called renamed exactly when its text differs, if only in case. So one that's called identical is the same letter for letter. This is checked on each run: the search only proposes matches, and the program would stop at a false one, or at one that's too short.
 - **Passages.** Each has one or more matches between the same two files. They're in order on both sides, each has at least `--min-match` symbols, and they're at most `--max-gap` apart. Its size is the sum of theirs less their overlaps, is at least `--min-passage`, and counts no symbol twice.
 - **Counts.** A line is counted as shared exactly when it holds a matched symbol that isn't boilerplate, and both it and the line that it's matched to are in view. It's counted as boilerplate exactly when it has matched symbols in view, and all of them are boilerplate. No line is counted twice. Which symbols are boilerplate is only tested, and so is the total of lines that the counts are out of.
 

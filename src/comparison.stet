@@ -3,7 +3,7 @@
 import parallel
 import ./boilerplate
 import ./chain { Chain }
-import ./corpus { Corpus, Source }
+import ./corpus { Corpus, Layer, Source }
 import ./renaming { Symbol }
 import ./search { Index, Run }
 import ./span { Span }
@@ -66,23 +66,27 @@ spec fn is_true_passage(
     and passage.our_layer < ours.layers.size
     and passage.their_layer < theirs.layers.size
     and every found in passage.matches {
-      is_true_match(
-        found,
-        ours.layers[passage.our_layer].symbols,
-        theirs.layers[passage.their_layer].symbols,
-      )
+      is_true_match(found, ours.layers[passage.our_layer], theirs.layers[passage.their_layer])
     }
 }
 
 // The match lies inside both layers, its sides are the same under a one-to-one renaming, and it's
-// called renamed exactly when they differ.
-spec fn is_true_match(found: Match, ours: [Symbol], theirs: [Symbol]) -> Bool {
-  if found.ours + found.size > ours.size or found.theirs + found.size > theirs.size { return false }
-  our_side = ours[found.ours..found.ours + found.size]
-  their_side = theirs[found.theirs..found.theirs + found.size]
-  renaming.is_renaming(our_side, their_side)
+// called renamed exactly when they differ, if only in a keyword's case.
+spec fn is_true_match(found: Match, here: Layer, there: Layer) -> Bool {
+  ignores_case = corpus.ignore_case(here, there)
+  (our_end, their_end) = (found.ours + found.size, found.theirs + found.size)
+  our_end <= min(here.symbols.size, here.compared(ignores_case).size)
+    and their_end <= min(there.symbols.size, there.compared(ignores_case).size)
+    and renaming.is_renaming(
+      here.compared(ignores_case)[found.ours..our_end],
+      there.compared(ignores_case)[found.theirs..their_end],
+    )
     and found.is_renamed
-      == not (every at in 0..found.size { our_side[at] / 2 == their_side[at] / 2 })
+      == not are_same(here.symbols[found.ours..our_end], there.symbols[found.theirs..their_end])
+}
+
+spec fn are_same(ours: [Symbol], theirs: [Symbol]) -> Bool {
+  ours.size == theirs.size and every at in 0..ours.size { ours[at] / 2 == theirs[at] / 2 }
 }
 
 // Whether it's a copy of comments alone. Unchanged text is one if neither side has code in it.
@@ -98,12 +102,12 @@ pub fn Comparison.is_comments(self, passage: Passage) -> Bool {
 
 // Each match has a renaming of its own. This says whether one would do for them all.
 pub fn Comparison.has_one_renaming(self, passage: Passage) -> Bool {
+  (here, there) = (@ours.layers[passage.our_layer], @theirs.layers[passage.their_layer])
+  ignores_case = corpus.ignore_case(here, there)
   var ours = List<Symbol>(), theirs = List<Symbol>()
   for found in passage.matches {
-    ours.extend(@ours.layers[passage.our_layer].symbols[found.ours..found.ours + found.size])
-    theirs.extend(
-      @theirs.layers[passage.their_layer].symbols[found.theirs..found.theirs + found.size]
-    )
+    ours.extend(here.compared(ignores_case)[found.ours..found.ours + found.size])
+    theirs.extend(there.compared(ignores_case)[found.theirs..found.theirs + found.size])
   }
 
   renaming.verify(ours, theirs)
@@ -202,29 +206,36 @@ fn passage_of(
     dimmed = if here.kind is :verbatim {
       boilerplate.parts_of_whole(run.ours, run.size, here.file, index.common, ours, limits)
     } else {
-      our_side = here.symbols[run.ours..run.ours + run.size]
-      their_side = there.symbols[run.theirs..run.theirs + run.size]
+      (our_side, their_side) = sides_of(run, here, there, corpus.ignore_case(here, there))
       boilerplate.parts(run.ours, our_side, their_side, index.common[our_layer], limits)
     }
 
-    verified(run, here.symbols, there.symbols, dimmed)
+    verified(run, here, there, dimmed)
   })
 
   Passage { our_layer, their_layer, matches, size: linked.size }
 }
 
-fn verified(run: Run, ours: [Symbol], theirs: [Symbol], take dimmed: List<Span>) -> Match {
-  claim is_true_match(result, ours, theirs)
+fn verified(run: Run, here: Layer, there: Layer, take dimmed: List<Span>) -> Match {
+  claim is_true_match(result, here, there)
   claim result.ours == run.ours and result.theirs == run.theirs and result.size == run.size
 
-  our_side = ours[run.ours..run.ours + run.size]
-  their_side = theirs[run.theirs..run.theirs + run.size]
+  (our_side, their_side) = sides_of(run, here, there, corpus.ignore_case(here, there))
   if not renaming.verify(our_side, their_side) { panic("the search proposed a false match") }
+
+  (our_text, their_text) = sides_of(run, here, there, false)
   Match {
     ours: run.ours,
     theirs: run.theirs,
     size: run.size,
-    is_renamed: our_side.map(renaming.identity) != their_side.map(renaming.identity),
+    is_renamed: our_text.map(renaming.identity) != their_text.map(renaming.identity),
     boilerplate: dimmed,
   }
+}
+
+fn sides_of(run: Run, here: Layer, there: Layer, ignores_case: Bool) -> ([Symbol], [Symbol]) {
+  (
+    here.compared(ignores_case)[run.ours..run.ours + run.size],
+    there.compared(ignores_case)[run.theirs..run.theirs + run.size],
+  )
 }

@@ -18,6 +18,8 @@ pub data Layer {
   file: Size,
   kind: LayerKind,
   symbols: List<Symbol>,
+  // The same with each keyword in lower case, if this is code whose keywords can have any case.
+  caseless: List<Symbol>?,
   lines: List<u32>,      // each symbol's line on the axis
   positions: List<u32>,  // where each symbol is in the file's verbatim layer
   ruling: Ruling,
@@ -25,11 +27,23 @@ pub data Layer {
   tokens: ProofOnly<List<Token>>,
 }
 
+// Two layers are compared without the case of their keywords only if both allow that.
+pub fn ignore_case(one: Layer, other: Layer) -> Bool {
+  one.caseless is not none and other.caseless is not none
+}
+
+pub fn Layer.compared(self, ignores_case: Bool) -> [Symbol] {
+  if ignores_case and @caseless is some(caseless) { caseless } else { @symbols }
+}
+
 // It has a symbol for each of the lexer's tokens, with that token's class, position and line, and
 // that line is one of this file's.
 pub spec fn is_layer_of(layer: Layer, file: File) -> Bool {
   size = layer.tokens.size
   layer.symbols.size == size
+    and layer.compared(true).size == size
+    and (layer.caseless is not none)
+      == (layer.kind is :code and language.of_file(file.name).ignores_keyword_case)
     and layer.lines.size == size
     and layer.positions.size == size
     and (if lexer.split(file.text, language.of_file(file.name)) returns tokens {
@@ -39,6 +53,7 @@ pub spec fn is_layer_of(layer: Layer, file: File) -> Bool {
     and every at, token in layer.tokens {
       lexer.is_token_of(token, file.text)
         and layer.symbols[at] % 4 == token.class.bits
+        and layer.compared(true)[at] % 4 == token.class.bits
         and layer.positions[at] == token.position
         and layer.lines[at] == file.first_line + token.line
         and token.line < file.line_count
@@ -82,20 +97,32 @@ spec fn Corpus.sources(self) -> [Source] {
 }
 
 // What's written in the file, where a layer has its symbol `at`.
-pub spec fn Corpus.text_at(self, layer: Layer, at: Int) -> [u8] {
+pub spec fn Corpus.text_at(self, layer: Layer, at: Int, ignores_case: Bool) -> [u8] {
   file = @files.get(layer.file) else return []
   token = layer.tokens.get(at) else return []
-  token.text_in(file.text)
+  text_of(token, file.text, ignores_case and layer.caseless is not none)
 }
+
+spec fn text_of(token: Token, text: [u8], ignores_case: Bool) -> [u8] {
+  written = token.text_in(text)
+  if ignores_case and token.class is :keyword { lower_case(written) } else { written }
+}
+
+pub spec fn lower_case(word: [u8]) -> [u8] { word.map(byte => byte.lower_ascii()) }
 
 // A symbol of one corpus has the same spelling as one of the other exactly when their text is
 // equal.
 pub spec fn are_numbered_alike(one: Corpus, other: Corpus) -> Bool {
+  are_spelled_alike(one, other, false) and are_spelled_alike(one, other, true)
+}
+
+spec fn are_spelled_alike(one: Corpus, other: Corpus, ignores_case: Bool) -> Bool {
   every here in one.layers {
     every there in other.layers {
-      every i, symbol in here.symbols {
-        every j, second in there.symbols {
-          (symbol / 4 == second / 4) == (one.text_at(here, i) == other.text_at(there, j))
+      every i, symbol in here.compared(ignores_case) {
+        every j, second in there.compared(ignores_case) {
+          (symbol / 4 == second / 4)
+            == (one.text_at(here, i, ignores_case) == other.text_at(there, j, ignores_case))
         }
       }
     }
@@ -116,7 +143,10 @@ spec fn Spellings.extends(self, earlier: Spellings) -> Bool {
 
 spec fn Spellings.spells(self, side: Corpus) -> Bool {
   every layer in side.layers {
-    every at, symbol in layer.symbols { @has(symbol / 4, side.text_at(layer, at)) }
+    (every at, symbol in layer.symbols { @has(symbol / 4, side.text_at(layer, at, false)) })
+      and every at, symbol in layer.compared(true) {
+        @has(symbol / 4, side.text_at(layer, at, true))
+      }
   }
 }
 
@@ -185,10 +215,15 @@ fn layers_from(file: File, number: Size, edit spellings: Spellings) -> List<Laye
   claim every layer in result {
     every at, token in layer.tokens {
       spellings.has(layer.symbols[at] / 4, token.text_in(file.text))
+        and spellings.has(
+          layer.compared(true)[at] / 4,
+          text_of(token, file.text, layer.caseless is not none),
+        )
     }
   }
 
-  tokens = lexer.split(file.text, language.of_file(file.name))
+  dialect = language.of_file(file.name)
+  tokens = lexer.split(file.text, dialect)
   var spelled = List<Size>()
   for done, token in tokens.verbatim {
     invariant spelled.size == done and spellings.extends(old spellings)
@@ -197,6 +232,12 @@ fn layers_from(file: File, number: Size, edit spellings: Spellings) -> List<Laye
     }
 
     spelled.push(spellings.number(file.text[token.start..token.end]))
+  }
+
+  caseless: List<Symbol>? = if dialect.ignores_keyword_case {
+    without_case(tokens.code, file.text, spelled, edit spellings)
+  } else {
+    none
   }
 
   var layers = List<Layer>()
@@ -208,6 +249,7 @@ fn layers_from(file: File, number: Size, edit spellings: Spellings) -> List<Laye
       file: number,
       kind,
       symbols,
+      caseless: if kind is :code { caseless } else { none },
       lines: held.map(token => u32(file.first_line + token.line)),
       positions: held.map(token => token.position),
       ruling: ruled,
@@ -216,6 +258,41 @@ fn layers_from(file: File, number: Size, edit spellings: Spellings) -> List<Laye
   }
 
   layers
+}
+
+// `spelled` has the spelling of each token of the file, as it's written.
+fn without_case(
+  code: [Token],
+  text: Str,
+  spelled: [Size],
+  edit spellings: Spellings,
+) -> List<Symbol> {
+  proved require every token in code {
+    spelled.get(token.position) is some(number) and spellings.has(number, token.text_in(text))
+  }
+
+  claim spellings.extends(old spellings) and result.size == code.size
+  claim every at, symbol in result {
+    symbol % 4 == code[at].class.bits and spellings.has(symbol / 4, text_of(code[at], text, true))
+  }
+
+  var symbols = List<Symbol>()
+  for done, token in code {
+    invariant symbols.size == done and spellings.extends(old spellings)
+    invariant every at, symbol in symbols {
+      symbol % 4 == code[at].class.bits and spellings.has(symbol / 4, text_of(code[at], text, true))
+    }
+
+    number = if token.class is :keyword {
+      spellings.number(text[token.start..token.end].lower_ascii())
+    } else {
+      spelled[token.position]
+    }
+
+    symbols.push(renaming.symbol_for(number, token.class))
+  }
+
+  symbols
 }
 
 // The number of one of a file's layers.

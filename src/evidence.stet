@@ -156,7 +156,7 @@ pub fn Evidence.rows_of(self, ours: Size, theirs: Size) -> (Size, Size) {
   )
 }
 
-// Each name that differs in a match, as ours and theirs, in the order of first use.
+// Each word that differs in a match, as ours and theirs, in the order of first use.
 pub fn Evidence.renamings(self, found: Match) -> List<(Text, Text)> {
   var names = Set<(Text, Text)>()
   for step in 0..found.size {
@@ -165,4 +165,16 @@ pub fn Evidence.renamings(self, found: Match) -> List<(Text, Text)> {
   }
 
   names.keys()
+}
+
+// A keyword can differ only in its case, which needn't be one-to-one.
+pub fn Evidence.has_recased_keyword(self, found: Match) -> Bool {
+  for step in 0..found.size {
+    (here, there) = (found.ours + step, found.theirs + step)
+    if @ours.tokens[here].class is :keyword and @ours.spelling(here) != @theirs.spelling(there) {
+      return true
+    }
+  }
+
+  false
 }

@@ -3,6 +3,7 @@
 import ./chain
 import ./comparison { Comparison, Match, Passage }
 import ./corpus { Corpus }
+import ./language
 import ./renaming { Class }
 import ./search { Run }
 import ./span { Side }
@@ -13,15 +14,30 @@ spec data Word { text: [u8], class: Class }
 
 spec fn word_at(side: Corpus, layer: Int, at: Int) -> Word {
   if side.layers.get(layer) is some(held) and held.tokens.get(at) is some(token) {
-    Word { text: side.text_at(held, at), class: token.class }
+    Word { text: side.text_at(held, at, false), class: token.class }
   } else {
     Word { text: [], class: :fixed }
   }
 }
 
+// Whether both sides are code in a language whose keywords can have any case, which is SQL.
+spec fn is_sql(all: Comparison, passage: Passage) -> Bool {
+  is_sql_code(all.ours, passage.our_layer) and is_sql_code(all.theirs, passage.their_layer)
+}
+
+spec fn is_sql_code(side: Corpus, layer: Int) -> Bool {
+  held = side.layers.get(layer) else return false
+  file = side.files.get(held.file) else return false
+  held.kind is :code and language.of_file(file.name).ignores_keyword_case
+}
+
+spec fn Word.spelling(self, in_sql: Bool) -> [u8] {
+  if in_sql and @class is :keyword { corpus.lower_case(@text) } else { @text }
+}
+
 // A word in a literal isn't the same as a name that's spelled like it, but a keyword is.
-spec fn Word.is_same(self, other: Word) -> Bool {
-  @text == other.text and (@class is :fixed) == (other.class is :fixed)
+spec fn Word.is_same(self, other: Word, in_sql: Bool) -> Bool {
+  @spelling(in_sql) == other.spelling(in_sql) and (@class is :fixed) == (other.class is :fixed)
 }
 
 pub proof fn only_names_differ(all: Comparison, passage: Passage, found: Match, step: Size) {
@@ -30,7 +46,21 @@ pub proof fn only_names_differ(all: Comparison, passage: Passage, found: Match, 
   spec ours = word_at(all.ours, passage.our_layer, found.ours + step)
   spec theirs = word_at(all.theirs, passage.their_layer, found.theirs + step)
   claim ours.text.size > 0 and theirs.text.size > 0
-  claim ours.is_same(theirs) or (found.is_renamed and ours.class is :name and theirs.class is :name)
+  claim ours.is_same(theirs, is_sql(all, passage))
+    or (found.is_renamed and ours.class is :name and theirs.class is :name)
+}
+
+pub proof fn an_identical_match_has_the_same_letters(
+  all: Comparison,
+  passage: Passage,
+  found: Match,
+  step: Size,
+) {
+  require all.passages.has(passage), passage.matches.has(found), step < found.size
+  require passage.kind() is :identical or not found.is_renamed
+
+  claim word_at(all.ours, passage.our_layer, found.ours + step).text
+    == word_at(all.theirs, passage.their_layer, found.theirs + step).text
 }
 
 pub proof fn a_renaming_is_one_to_one(
@@ -47,7 +77,40 @@ pub proof fn a_renaming_is_one_to_one(
   spec our_second = word_at(all.ours, passage.our_layer, found.ours + second)
   spec their_first = word_at(all.theirs, passage.their_layer, found.theirs + first)
   spec their_second = word_at(all.theirs, passage.their_layer, found.theirs + second)
-  claim our_first.is_same(our_second) == their_first.is_same(their_second)
+  spec in_sql = is_sql(all, passage)
+  claim our_first.is_same(our_second, in_sql) == their_first.is_same(their_second, in_sql)
+
+  same_words_have_one_identity(
+    all.ours,
+    passage.our_layer,
+    found.ours + first,
+    found.ours + second,
+    in_sql,
+  )
+  same_words_have_one_identity(
+    all.theirs,
+    passage.their_layer,
+    found.theirs + first,
+    found.theirs + second,
+    in_sql,
+  )
+}
+
+proof fn same_words_have_one_identity(
+  side: Corpus,
+  layer: Int,
+  first: Int,
+  second: Int,
+  in_sql: Bool,
+) {
+  require corpus.are_numbered_alike(side, side), 0 <= layer < side.layers.size
+  require 0 <= first < side.layers[layer].symbols.size,
+    0 <= second < side.layers[layer].symbols.size
+  require not in_sql or is_sql_code(side, layer)
+
+  spec symbols = side.layers[layer].compared(in_sql)
+  claim word_at(side, layer, first).is_same(word_at(side, layer, second), in_sql)
+    == (symbols[first] / 2 == symbols[second] / 2)
 }
 
 pub proof fn a_renamed_match_has_a_changed_word(all: Comparison, passage: Passage, found: Match) {

@@ -28,11 +28,11 @@ const help_text = """
     Esc            return to the plot
 
   A match is a run of symbols that's the same on both sides, apart from names
-  that were changed one-to-one. A passage is a chain of matches. Code and
-  comments are compared apart, unless both were copied unchanged. Boilerplate is
-  text that's in many files, or that only repeats itself. The counts are of
-  lines in view that hold a matched symbol, and no line is counted twice.
-  A match doesn't say who copied whom.
+  that were changed one-to-one, and the case of SQL's reserved words. A passage
+  is a chain of matches. Code and comments are compared apart, unless both were
+  copied unchanged. Boilerplate is text that's in many files, or that only
+  repeats itself. The counts are of lines in view that hold a matched symbol,
+  and no line is counted twice. A match doesn't say who copied whom.
   """
 
 pub fn help() -> Page {

@@ -146,6 +146,8 @@ fn put_match(edit frame: Frame, row: Size, open: Reader) {
   size = open.current().size.with_noun("symbol", "symbols")
   how = if names.is_empty() {
     "identical"
+  } else if open.evidence.has_recased_keyword(open.current()) {
+    "{names.size.with_noun("word", "words")} recased or renamed"
   } else {
     "{names.size.with_noun("name", "names")} changed one-to-one"
   }

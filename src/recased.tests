@@ -29,6 +29,20 @@ test "a literal keeps its case" {
   expect listed(all) == ["66 edited a.sql:1-7 b.sql:1-7"]
 }
 
+test "files count together toward boilerplate, whatever the case of their reserved words" {
+  (count, lines) = each((7, "0+7/7 0+49/49"), (6, "7+0/7 42+0/42"))
+  texts = ["BY", "by"].map(word => query.replace("BY", word))
+  theirs = List.filled_by(count, at => Source { name: "{at}.sql", text: texts[at % 2] })
+  all = Comparison.new([Source { name: "a.sql", text: query }], theirs, Thresholds {})
+  expect counted(all) == lines
+}
+
+test "recased rows of one shape aren't dimmed, since they kept their names" {
+  rows = List.filled_by(20, at => "a{at} INT NOT NULL,\n").join("")
+  all = compare([("a.sql", rows.lower_ascii())], [("b.sql", rows)])
+  expect listed(all)[0] == "100 renamed a.sql:1-20 b.sql:1-20" and counted(all) == "20+0/20 20+0/20"
+}
+
 // C reserves `if` and `NULL` too, but only as they're spelled here.
 const reserved = ["select", "by", "if", "NULL"]
 

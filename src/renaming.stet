@@ -21,6 +21,8 @@ pub fn identity(symbol: Symbol) -> u32 { symbol / 2 }
 
 pub fn is_name(symbol: Symbol) -> Bool { symbol % 4 == 2 }
 
+pub fn is_keyword(symbol: Symbol) -> Bool { symbol % 4 == 3 }
+
 pub fn is_fixed(symbol: Symbol) -> Bool { symbol % 4 == 0 }
 
 pub fn can_pair(ours: Symbol, theirs: Symbol) -> Bool {

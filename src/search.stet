@@ -18,9 +18,12 @@ pub data RunInLayer { their_layer: Size, run: Run }
 // Our window at `at` is to be tried against every `step`th of `Index.partners[first..end]`.
 data Seed { at: u32, size: u32, first: u32, end: u32, step: u32 }
 
+// A layer's outline, and the one without its keywords' case if they can have any.
+data Outlines { written: Shape, caseless: Shape? }
+
 pub type Index {
-  our_shapes: List<Shape>,
-  their_shapes: List<Shape>,
+  our_outlines: List<Outlines>,
+  their_outlines: List<Outlines>,
   partners: List<Place>,
   min_passage: Size,
   // These have an item for each of our layers.
@@ -30,8 +33,9 @@ pub type Index {
 }
 
 pub fn Index.new(ours: Corpus, theirs: Corpus, limits: Thresholds) -> Index {
+  (sql_keywords, only_in_sql) = sql_words(ours, theirs)
   as_written = Lens { kinds: LayerKind.all, shape_of: Shape.exact }
-  in_shape = Lens { kinds: [:code, :comments], shape_of: Shape.of }
+  in_shape = Lens { kinds: [:code, :comments], shape_of: Shape.of, lacking: only_in_sql }
   verbatim = Lens { kinds: [:verbatim], shape_of: Shape.exact, by_length: true }
 
   // Far more windows share an outline than a shape, so it's used only where the shapes can't agree.
@@ -41,12 +45,23 @@ pub fn Index.new(ours: Corpus, theirs: Corpus, limits: Thresholds) -> Index {
     holding: disputed_words(ours, theirs),
   }
 
+  // SQL's keywords keep their case against any other language, so a window is in both this and
+  // `in_shape` if another language reserves all of its keywords.
+  in_any_case = Lens {
+    kinds: [:code],
+    shape_of: Shape.of,
+    holding: sql_keywords,
+    ignores_case: true,
+  }
+
   var common = List.filled(ours.layers.size, Common {})
-  windows.each_shared(ours, theirs, as_written, limits.min_match, (here, there) => {
-    if boilerplate.is_common(here, ours, there, theirs, limits) {
-      for window in here { common[window.place.layer].as_written.add(window.place.at) }
-    }
-  })
+  for lens in [as_written, Lens { ..in_any_case, shape_of: Shape.exact }] {
+    windows.each_shared(ours, theirs, lens, limits.min_match, (here, there) => {
+      if boilerplate.is_common(here, ours, there, theirs, limits) {
+        for window in here { common[window.place.layer].as_written.add(window.place.at) }
+      }
+    })
+  }
 
   boilerplate.share_between_layers(edit common, ours, limits)
 
@@ -57,7 +72,7 @@ pub fn Index.new(ours: Corpus, theirs: Corpus, limits: Thresholds) -> Index {
   // holds a ruled line has to be stretched before that's so.
   long = limits.min_passage
   var crowds = Crowds.new(ours, theirs)
-  for lens in [in_shape, in_outline] {
+  for lens in [in_shape, in_any_case, in_outline] {
     windows.each_shared(ours, theirs, Lens { ..lens, by_length: true }, long, (here, there) => {
       add_seeds(edit seeds, edit partners, here, there, long, limits)
       if is_crowded(here, there, limits) { crowds.add(here, there) }
@@ -83,27 +98,21 @@ pub fn Index.new(ours: Corpus, theirs: Corpus, limits: Thresholds) -> Index {
   // A short one is only of use in a chain, and a crowded one says nothing about which chain.
   short = limits.min_match
   crowds = Crowds.new(ours, theirs)
-  for is_outline in [false, true] {
-    windows.each_shared(
-      ours,
-      theirs,
-      if is_outline { in_outline } else { in_shape },
-      short,
-      (here, there) => {
-        if is_crowded(here, there, limits) {
-          crowds.add(here, there)
-        } else {
-          add_seeds(edit seeds, edit partners, here, there, short, limits)
-        }
+  for (lens, is_outline) in [(in_shape, false), (in_any_case, false), (in_outline, true)] {
+    windows.each_shared(ours, theirs, lens, short, (here, there) => {
+      if is_crowded(here, there, limits) {
+        crowds.add(here, there)
+      } else {
+        add_seeds(edit seeds, edit partners, here, there, short, limits)
+      }
 
-        if not boilerplate.is_common(here, ours, there, theirs, limits) { return }
-        for window in here {
-          edit of_layer = common[window.place.layer]
-          edit starts = if is_outline { of_layer.in_outline } else { of_layer.in_shape }
-          starts.add(window.place.at)
-        }
-      },
-    )
+      if not boilerplate.is_common(here, ours, there, theirs, limits) { return }
+      for window in here {
+        edit of_layer = common[window.place.layer]
+        edit starts = if is_outline { of_layer.in_outline } else { of_layer.in_shape }
+        starts.add(window.place.at)
+      }
+    })
   }
 
   // Its names may still tell it from the rest of its crowd.
@@ -116,8 +125,8 @@ pub fn Index.new(ours: Corpus, theirs: Corpus, limits: Thresholds) -> Index {
   seeds.parallel_each((_, edit of_layer) => of_layer.sort_by_int(seed => seed.at))
   unchanged_seeds.parallel_each((_, edit of_layer) => of_layer.sort_by_int(seed => seed.at))
   Index {
-    our_shapes: outlines(ours),
-    their_shapes: outlines(theirs),
+    our_outlines: outlines(ours),
+    their_outlines: outlines(theirs),
     partners,
     min_passage: limits.min_passage,
     seeds,
@@ -126,7 +135,7 @@ pub fn Index.new(ours: Corpus, theirs: Corpus, limits: Thresholds) -> Index {
   }
 }
 
-// The identities of the words that are a keyword in one set and a name in the other.
+// Both symbols of each word that's a keyword in one set and a name in the other.
 fn disputed_words(ours: Corpus, theirs: Corpus) -> BitSet {
   (here, there) = (symbols_in(ours), symbols_in(theirs))
   var words = BitSet.new()
@@ -135,11 +144,35 @@ fn disputed_words(ours: Corpus, theirs: Corpus) -> BitSet {
     (name, keyword) =
       (renaming.symbol_for(spelling, :name), renaming.symbol_for(spelling, :keyword))
     if (symbol == name and there.has(keyword)) or (symbol == keyword and there.has(name)) {
-      words.add(renaming.identity(name))
+      words.add(name)
+      words.add(keyword)
     }
   }
 
   words
+}
+
+// Returns the keywords that the two sets' SQL holds, in lower case, and then as they're written,
+// less those that are keywords in their other code too.
+fn sql_words(ours: Corpus, theirs: Corpus) -> (BitSet, BitSet) {
+  var caseless = BitSet.new(), written = BitSet.new(), elsewhere = BitSet.new()
+  for layers in [ours.layers[..], theirs.layers[..]] {
+    for layer in layers {
+      if layer.kind is not :code { continue }
+      for at, symbol in layer.symbols {
+        if not renaming.is_keyword(symbol) { continue }
+        if layer.caseless is some(lowered) {
+          caseless.add(lowered[at])
+          written.add(symbol)
+        } else {
+          elsewhere.add(symbol)
+        }
+      }
+    }
+  }
+
+  written.remove_all(elsewhere)
+  (caseless, written)
 }
 
 fn symbols_in(side: Corpus) -> BitSet {
@@ -151,8 +184,11 @@ fn symbols_in(side: Corpus) -> BitSet {
   found
 }
 
-fn outlines(side: Corpus) -> List<Shape> {
-  parallel.map(side.layers, layer => Shape.outline(layer.symbols))
+fn outlines(side: Corpus) -> List<Outlines> {
+  parallel.map(side.layers, layer => Outlines {
+    written: Shape.outline(layer.symbols),
+    caseless: layer.caseless.map(symbols => Shape.outline(symbols)),
+  })
 }
 
 fn is_crowded(ours: [Window], theirs: [Window], limits: Thresholds) -> Bool {
@@ -174,7 +210,8 @@ fn Crowds.add(edit self, here: [Window], there: [Window]) {
   for window in there { @theirs[window.place.layer].add(window.place.at) }
 }
 
-// Calls `visit` with our windows and theirs, for each text that both sides have unchanged.
+// Calls `visit` with our windows and theirs, for each text that both sides have unchanged, or with
+// only its keywords' case changed.
 fn Crowds.each_unchanged(
   self,
   ours: Corpus,
@@ -182,11 +219,13 @@ fn Crowds.each_unchanged(
   size: Size,
   visit: fn([Window], [Window]),
 ) {
-  windows.each_in_both(
-    windows.by_identity(ours, @ours, size),
-    windows.by_identity(theirs, @theirs, size),
-    visit,
-  )
+  for ignores_case in [false, true] {
+    windows.each_in_both(
+      windows.by_identity(ours, @ours, size, ignores_case),
+      windows.by_identity(theirs, @theirs, size, ignores_case),
+      visit,
+    )
+  }
 }
 
 // Pairs each of our windows with each of theirs. In a crowd it pairs them off in order instead,
@@ -261,7 +300,6 @@ fn Index.beyond(self, found: RunInLayer, others: [RunInLayer]) -> RunInLayer? {
 
 // Grows each seed as far as it matches.
 fn Index.grown(self, our_layer: Size, seeds: [Seed], likeness: Likeness) -> List<RunInLayer> {
-  ours = @our_shapes[our_layer]
   var runs = List<RunInLayer>()
 
   // Where the last run on each diagonal of each of their layers ended, on our side.
@@ -272,7 +310,7 @@ fn Index.grown(self, our_layer: Size, seeds: [Seed], likeness: Likeness) -> List
       edit end = ends.get_or_insert((place.layer, Int(place.at) - seed.at), 0)
       if Int(seed.at) + seed.size <= end { continue }
 
-      theirs = @their_shapes[place.layer]
+      (ours, theirs) = compared(@our_outlines[our_layer], @their_outlines[place.layer])
       size = shape.match_ahead(ours, seed.at, theirs, place.at, likeness)
       if size < seed.size { continue }  // The fingerprints were equal by chance.
 
@@ -285,4 +323,9 @@ fn Index.grown(self, our_layer: Size, seeds: [Seed], likeness: Likeness) -> List
   }
 
   runs
+}
+
+fn compared(ours: Outlines, theirs: Outlines) -> (read Shape, read Shape) {
+  if ours.caseless is some(here) and theirs.caseless is some(there) { return (here, there) }
+  (ours.written, theirs.written)
 }

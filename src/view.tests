@@ -87,6 +87,15 @@ test "a copy under another file name is drawn and opened like any other" {
   expect frame_after(all, " ").text().contains("58 symbols verified, identical")
 }
 
+test "recased SQL is marked as renamed, and r lists both spellings" {
+  ours = samples.query.replace("GROUP BY", "GROUP by").replace("ORDER BY", "ORDER By")
+  all = samples.compare([("a.sql", ours)], [("b.sql", samples.query)])
+  screen = squeezed(frame_after(all, " ").text())
+  expect screen.contains("5 ~ GROUP by c.name │ 5 ~ GROUP BY c.name")
+  expect screen.contains("67 symbols verified, 2 words recased or renamed")
+  expect squeezed(frame_after(all, " r").text()).contains("by ↔ BY By ↔ BY")
+}
+
 test "a match far along a line is scrolled into view" {
   minified = (samples.filler(1, 999) + samples.original).replace("\n", "")
   all = samples.compare([("a.c", minified)], [("b.c", samples.renamed())])
