@@ -183,6 +183,23 @@ test "a renamed copy is found after a literal or a comment that holds other mark
   expect counted(compare([(name, ours)], [(name, calls("add", 9).join("\n"))])).ends_with("9+0/9")
 }
 
+test "a renamed copy is found below a string that runs over lines and holds a comment's mark" {
+  body = samples.mix.replace("static int mix(int value, int seed)", "function mix(value, seed)")
+  theirs = body.replace("value", "$value").replace("seed", "$seed")
+  help = "$help = \"Usage: tool [files]\n  for example: tool logs/*.txt\n\";\n"
+  all = compare(
+    [("a.php", "<?php\n{help}{theirs.replace("$value", "$v")}")],
+    [("b.php", "<?php\n{theirs}")],
+  )
+  expect listed(all) == ["69 renamed a.php:5-13 b.php:2-10"] and counted(all) == "9+0/13 9+0/10"
+}
+
+test "a renamed copy is found below a pattern of file names" {
+  ours = "SOURCES = src/*.c\n{calls("put", 9).join("\n")}"
+  expect listed(compare([("Makefile.in", ours)], [("b.in", calls("add", 9).join("\n"))]))
+    == ["54 renamed Makefile.in:2-10 b.in:1-9"]
+}
+
 test "a renamed copy is found when comments of a less common form were added" {
   (name, comment) = each(
     ("a.php", "# why"),
