@@ -162,3 +162,68 @@ test "a mark opens nothing where its language gives it another meaning" {
   (names, words) = read_as(extension, "before {written} after")
   expect names.last() == "after" and words.is_empty()
 }
+
+// Each way to open what may run over lines, in the languages that have it, with its closing mark.
+const openings: List<(Text, Text, Text)> = [
+  ("c cpp java groovy cs kt scala swift go rs js dart php sql in", "/*", "*/"),
+  ("lua", "--[[", "]]"),
+  ("lua", "--[==[", "]==]"),
+  ("lua", "[=[", "]=]"),
+  ("cmake", "#[[", "]]"),
+  ("rb", "\n=begin", "\n=end"),
+  ("pl", "\n=pod", "\n=cut"),
+  ("py", "\n'''", "'''"),
+  ("java groovy kt scala swift cs dart py", `"""`, `"""`),
+  ("go js php", "`", "`"),
+  ("cpp in", `R"sql(`, `)sql"`),
+  ("cs", `@"`, `"`),
+  ("rs", `"`, `"`),
+  ("rs", `r#"`, `"#`),
+  ("swift", `#"""`, `"""#`),
+]
+
+// None of these opens or closes anything.
+const harmless = ["word", "\n", "7", "*", ")", "]", "=", ";"]
+
+test "an opening mark that's never closed hides nothing, and is read as symbols" (
+  choices: List<u8>,
+) {
+  held = choices.first_items(12).map(choice => harmless[choice % harmless.size]).join(" ")
+  for (extensions, open, close) in openings {
+    closed = "before {open} hidden {close}"
+    text = "{closed} = {open} {held} after"
+    for extension in extensions.words() {
+      tokens = lexer.split(text, language.of_file("a.{extension}"))
+      in_code = tokens.code.filter(token => token.start >= closed.size)
+      expect (extension, text, in_code.size)
+        == (extension, text, tokens.verbatim.count(token => token.start >= closed.size))
+      (names, _) = read_as(extension, text)
+      expect (extension, text, names.has("hidden"), names.last())
+        == (extension, text, false, "after")
+    }
+  }
+}
+
+// Counts the words in a text's nested comments, by looking ahead from each in turn.
+fn commented(marks: [Text]) -> Size {
+  var count = 0, at = 0
+  while at < marks.size {
+    var depth = 0, end = at
+    while marks[at] == "/*" and end < marks.size {
+      depth += Int(marks[end] == "/*") - Int(marks[end] == "*/")
+      if depth == 0 { break }
+      end += 1
+    }
+
+    is_closed = marks[at] == "/*" and end < marks.size
+    if is_closed { count += marks[at..end].count(mark => mark == "word") }
+    at = if is_closed { end + 1 } else { at + 1 }
+  }
+
+  count
+}
+
+test "where comments nest, just those that are closed are comments" (choices: List<u8>) {
+  marks = choices.first_items(30).map(choice => "{["/*", "*/", "word"][choice % 3]}")
+  expect read_as("rs", marks.join(" ")).1.size == commented(marks)
+}
