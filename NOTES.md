@@ -3,14 +3,13 @@
 ## Open questions
 - **Is code boilerplate if only its pieces are common?** Each run of `--min-match` symbols is judged by itself. So a short renamed function that's all everyday lines is dimmed, even if only two files hold the whole of it. Judging whole matches would show it, but would also brighten a licence that has one word changed.
 - **Should Chinese and Japanese be compared character by character?** A word is a run of letters, so a whole clause is one symbol, and a comment has to be long to be found. Single characters would find shorter ones, but would split names in code.
-- **Should each language be parsed in full?** We don't know here-documents, nested comments in SQL, patterns outside JavaScript, text in JSX or around PHP, or `"` and `'` literals that run over lines outside Rust. They're read as code, so a `/*` in one can hide a renamed copy below it. Reading them wrongly would hide more.
 
 ## What must always hold
 1. **Nothing is shown as a match unless it is one.** Symbol by symbol, the two sides are the same, apart from names and, between SQL files, the case of reserved words.
 2. **A renaming is consistent and one-to-one.** Within a match, a name never becomes two names, and two names never become one.
 3. **A match never runs from one file into the next,** and nor does a chain.
 4. **A line is counted once,** however many matches it's in.
-5. **Within one language, a copy that's long enough is never missed,** whatever its names, layout and comments were changed to, short of that language's own words and the open questions above.
+5. **Within one language, a copy that's long enough is never missed,** whatever its names, layout and comments were changed to, short of that language's own words. The one exception is text between a misread opening mark and a later closing one.
 6. **Text that was copied unchanged, and is long enough, is found whatever its files are called.**
 7. **Boilerplate is dimmed, and a copy that stands next to it isn't.**
 8. **No file is changed, and none is left out without a word.**
@@ -22,6 +21,7 @@
 - SQL whose reserved words were only recased has kept its names, for the rules on crowds and boilerplate. A function such as `SUM` is a name.
 - Unicode says what's a letter, a mark or a blank. A character that's invisible is a blank. A name is one word, so changing `row` to `$row` is an edit.
 - In Python, three quotes open a comment if they begin a line outside braces, and the code before them doesn't end with one of `( [ { , = + %`. Otherwise they open a literal.
+- The opening mark of a block comment that's never closed in its file opens nothing, and is ordinary symbols. So is that of a literal that could run over lines. Where comments nest, a closing mark goes to the innermost.
 - A file's extension chooses its keywords, comments and literals (src/language.stet and src/syntax.stet). `.inc`, `.m`, `.y` and `.l` are read as C, and `.mm` and `.cu` as C++.
 - Prose, data and files with no extension have no names, and nor do comments, so they match only word for word.
 - Marks are "in a row" whatever blanks or line breaks lie between them, and only those that a match holds are counted. Ruled lines count in full toward `--min-match` and `--max-gap`. Of two ways to chain a match, the one that's longer without its ruled lines is chosen.

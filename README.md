@@ -48,7 +48,9 @@ A *symbol* is a word or a punctuation mark. A *match* is a run of symbols that's
 
 Text that was copied unchanged, with its comments as they were, is one identical passage, whatever either file is called. So each line of a file that was copied whole is counted, unless it's blank. Where the copy goes on past the unchanged text, renamed or edited, its code and its comments are listed apart. A short comment between long code may then go uncounted, and so may short code between long comments. Each stretch that's left out is too short to be a passage.
 
-A file's extension chooses its language. The viewer doesn't guess a language from the text, so **between files that are read as different languages, a copy whose names or comments were changed may be missed.** Prose, data and files with no extension have no names at all. Nor is a language parsed in full, so a renamed copy may be missed below a here-document or the like that holds a comment's opening mark. NOTES.md lists those forms.
+A file's extension chooses its language. The viewer doesn't guess a language from the text, so **between files that are read as different languages, a copy whose names or comments were changed may be missed.** Prose, data and files with no extension have no names at all.
+
+Nor is a language parsed in full. Here-documents, nested comments in SQL, patterns outside JavaScript, text in JSX or around PHP, and `"` and `'` literals that run over lines outside Rust are read as code. So a `/*` or a quote in one is misread as an opening mark, as is the `/*` of `src/*.c` in a `Makefile.in`. **A renamed copy may be missed between such a mark and a later closing one,** which for `//` or a one-line literal may be the end of its line. A mark that nothing in its file closes hides nothing.
 
 **A word can be renamed unless the language of its own file reserves it, and a word that's kept matches even if only one side reserves it.** So `new` in a `.c` file can become `fresh` in a `.cpp` file, and `class` in a `.h` file matches `class` in a `.cpp` file. The reserved words are a language's keywords, built-in types and constants, as src/language.stet lists them. A `.h` file is read as C, so there C++'s words count as names. An extension that the viewer doesn't know is read as C++, with a few more keywords such as `fn` and `let`.
 

@@ -5,9 +5,9 @@ import ./characters
 // where a literal holds some, or where a comment's mark has another meaning, as in `${#list}`.
 pub type Role = comment | literal | docstring | code
 
-// How far an enclosure can go. One that's never closed ends with its line or its file, except that
-// the opening mark of a `char` is then an ordinary symbol, as in Rust's `&'a str`. A `word` is the
-// one that follows the opening mark, and there has to be one.
+// How far an enclosure can go. If it's never closed, a `line` ends with its line, but the opening
+// mark of a `file` is ordinary symbols, and so is that of a `char`, as in Rust's `&'a str`. A
+// `word` is the one that follows the opening mark, and there has to be one.
 pub type Reach = char | word | line | file
 
 // Where an enclosure can open. An operand begins after an operator, so a slash there can't divide.
@@ -32,7 +32,7 @@ pub data Enclosure {
 }
 
 // C++ allows no more, and it keeps a row of marks from being read again and again.
-const max_tag_size = 16
+pub const max_tag_size = 16
 
 // If `text` begins with the opening mark, returns that mark's size, tag and all.
 pub fn Enclosure.opening_size(self, text: [u8]) -> Size? {
@@ -48,6 +48,15 @@ pub fn Enclosure.opening_size(self, text: [u8]) -> Size? {
 fn is_char_literal(after_quote: [u8]) -> Bool {
   (char, size) = after_quote.decode_char(0) else return false
   char == '\\' or after_quote.get(size) == '\''
+}
+
+// A backslash takes what follows it along.
+pub fn escape_size(rest: [u8]) -> Size {
+  match rest {
+    ['\\', '\r', '\n', ..] => 3
+    ['\\', ..] => 2
+    else => 1
+  }
 }
 
 pub fn Enclosure.closing_for(self, opening: Str) -> Text {

@@ -1,8 +1,10 @@
 // Breaks a file into words and symbols. It accepts any text, since a file needn't compile.
+import bitset { BitSet }
 import ./characters { Sort, sort_at }
-import ./enclosure { Enclosure, Place }
+import ./enclosure { Enclosure, Place, escape_size }
 import ./language { Language }
 import ./renaming { Class }
+import ./stray
 
 // A word, or one punctuation mark. It lies within one line, and lines count from 0. `position`
 // counts the file's tokens that come before it, in code and comments alike.
@@ -95,6 +97,8 @@ type Lexer {
   line: u32 = 0,
   tokens: Tokens,
   braces: Size = 0,  // how many are open in the code
+  // Where the marks are that are never closed, for each pair of marks that's been met.
+  strays: Map<(Text, Text), BitSet> = Map(),
 }
   claim @at <= @text.size and is_boundary(@text, @at) and @line == line_at(@text, @at)
   claim are_all_tokens(@tokens.verbatim, @text, @at)
@@ -187,7 +191,8 @@ fn Lexer.opening_among(self, enclosures: [Enclosure]) -> read Enclosure? {
 // What's nested deeper than this is read as a part of the enclosure around it.
 const max_depth = 32
 
-// Moves past an enclosure that opens here, with its marks.
+// Moves past an enclosure that opens here, with its marks, or past a mark that turns out to be
+// stray.
 fn Lexer.read_enclosed(edit self, found: Enclosure, language: Language, depth: Size) {
   claim @text == old @text
 
@@ -199,6 +204,8 @@ fn Lexer.read_enclosed(edit self, found: Enclosure, language: Language, depth: S
   }
 
   size = found.opening_size(@rest()) else panic("it opens here")
+  if @is_stray(found) { return @advance(size, :code) }
+
   close = found.closing_for(@text[@at..@at + size])
   @advance(size + Int(found.reach is :word), context)
 
@@ -222,13 +229,13 @@ fn Lexer.read_enclosed(edit self, found: Enclosure, language: Language, depth: S
   }
 }
 
-// A backslash takes what follows it along.
-fn escape_size(rest: [u8]) -> Size {
-  match rest {
-    ['\\', '\r', '\n', ..] => 3
-    ['\\', ..] => 2
-    else => 1
-  }
+// Whether the mark that opens here would run to the end of the file. Code hides nothing, so it may.
+fn Lexer.is_stray(edit self, found: Enclosure) -> Bool {
+  claim @text == old @text
+
+  if found.reach is not :file or found.role is :code { return false }
+  text = @text
+  @strays.get_or_insert_by((found.open, found.close), () => stray.marks_in(text, found)).has(@at)
 }
 
 // After one of these comes an operand. `<` is left out for the sake of `</p>`, and `+` for `n++`.

@@ -27,10 +27,28 @@ test "a comment's mark means nothing in a literal, and nor does a quote in a com
   expect spelled("a.c", `'"' a`) == `' " ' $a`
 }
 
-test "what's never closed ends with its line or its file" {
+test "what's never closed ends with its line, or opens nothing if it could run over lines" {
   expect spelled("a.c", "\"a\nb") == "\" a $b"
-  expect spelled("a.c", "a /* b\nc", :comments) == "b c"
+  expect spelled("a.c", each("a /* b\nc", "a /* b\nc // /*")) == "$a / * $b $c"
+  expect spelled("a.c", "a /*/ b") == "$a / * / $b"
+  expect spelled("a.lua", "a --[[ b\nc") == "$a - - [ [ $b $c"
+  expect spelled("a.js", "`a \\` b") == "` $a \\ ` $b"
   expect spelled("a.c", `"a\`) == `" a \`
+}
+
+test "a file that's full of marks that are never closed is read in good time" {
+  (path, line, end) = each(
+    ("a.c", "src/*.c\n", ""),
+    ("a.rs", "/* a\n", "*/"),
+    ("a.rs", "/* /* */* a\n", ""),
+    ("a.lua", "--[=[ a ]]\n", ""),
+    ("a.rb", "=begin\n", ""),
+    ("a.cpp", "R\"NUMBER( a )\n", ""),
+  )
+
+  text = List.filled_by(50_000, number => line.replace("NUMBER", "{number}")).join("")
+  tokens = split("{text}{end} last", language.of_file(path))
+  expect tokens.code.last()?.class == :name
 }
 
 test "a lifetime in Rust doesn't open a literal" {
