@@ -1,8 +1,7 @@
 # Notes
 
 ## Open questions
-- **Is code boilerplate if only its pieces are common?** Each run of `--min-match` symbols is judged by itself. So a short renamed function that's all everyday lines is dimmed, even if only two files hold the whole of it. Judging whole matches would show it, but would also brighten a licence that has one word changed.
-- **Should Chinese and Japanese be compared character by character?** A word is a run of letters, so a whole clause is one symbol, and a comment has to be long to be found. Single characters would find shorter ones, but would split names in code.
+There are none.
 
 ## What must always hold
 1. **Nothing is shown as a match unless it is one.** Symbol by symbol, the two sides are the same, apart from names and, between SQL files, the case of reserved words.

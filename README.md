@@ -56,6 +56,10 @@ Nor is a language parsed in full. Here-documents, nested comments in SQL, patter
 
 Between SQL files, a reserved word matches itself in any case, even if one file writes it in several ways. Such a match is called renamed, and `r` lists the two spellings. Names and literals keep their case, and so does SQL against any other language.
 
+**Code whose every piece is common is dimmed, even if only two files hold the whole of it.** Each run of `--min-match` symbols is judged by itself, so a short renamed function that's all everyday lines can be shown as boilerplate. Look through the dimmed passages before you clear a file.
+
+**Chinese and Japanese aren't split into characters.** A word is a run of letters, so a whole clause is one symbol, and a comment or prose in those languages has to be long to be found.
+
 | Option | Default | Meaning |
 |-|-|-|
 | `--min-passage N` | 50 | A passage is shown if it has this many matched symbols. Ten or more of the same mark in a row count as one here, though not in the size that's shown |
