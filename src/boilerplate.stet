@@ -126,26 +126,33 @@ pub fn parts_of_whole(
   ours: Corpus,
   limits: Thresholds,
 ) -> List<Span> {
+  whole = corpus.layer_of(file, :verbatim)
+  text = ours.layers[whole].symbols[first..first + size]
+  stretches = common_stretches(first, text, text, common[whole], limits)
+  if is_all_common(size, stretches.sum(stretch => stretch.size()), limits) {
+    return [Span { start: 0, end: size }]
+  }
+
   // These hold steps along the match. A comment's punctuation isn't among the `words`.
   var words = BitSet.new(), usual = BitSet.new(), dimmed = BitSet.new()
-  for kind in [LayerKind.code, LayerKind.comments, LayerKind.verbatim] {
+  for kind in [LayerKind.code, LayerKind.comments] {
     layer = corpus.layer_of(file, kind)
     held = ours.layers[layer].within(first, size)
     symbols = ours.layers[layer].symbols[held.start..held.end]
-    steps = ours.layers[layer].positions[held.start..held.end].map(position => position - first)
-    if kind is :verbatim {
-      (usual, dimmed) =
-        (with_punctuation(usual, words, size), with_punctuation(dimmed, words, size))
-    } else {
-      for step in steps { words.add(step) }
-    }
-
+    positions = ours.layers[layer].positions[held.start..held.end]
+    for position in positions { words.add(position - first) }
     for stretch in common_stretches(held.start, symbols, symbols, common[layer], limits) {
-      for step in steps[stretch.start..stretch.end] {
-        usual.add(step)
-        if is_dimmed(stretch, limits) { dimmed.add(step) }
+      for position in positions[stretch.start..stretch.end] {
+        usual.add(position - first)
+        if is_dimmed(stretch, limits) { dimmed.add(position - first) }
       }
     }
+  }
+
+  (usual, dimmed) = (with_punctuation(usual, words, size), with_punctuation(dimmed, words, size))
+  for stretch in stretches {
+    _ = usual.add_range(stretch.start, stretch.end)
+    if is_dimmed(stretch, limits) { _ = dimmed.add_range(stretch.start, stretch.end) }
   }
 
   if is_all_common(size, usual.count(), limits) { return [Span { start: 0, end: size }] }

@@ -10,9 +10,19 @@ pub fn marks_in(text: Str, found: Enclosure) -> BitSet {
 }
 
 fn untagged(text: [u8], found: Enclosure) -> BitSet {
+  var begins_mark = [false; 256]
+  for mark in [found.open[..], found.close[..], found.nested else "", `\`] {
+    if mark.get(0) is some(first) { begins_mark[first] = true }
+  }
+
   // How many open enclosures would be closed by reading on from each byte.
   var closes = List.filled(text.size + 1, u32(0)), strays = BitSet.new()
   for at in reverse 0..text.size {
+    if not begins_mark[text[at]] {
+      closes[at] = closes[at + 1]
+      continue
+    }
+
     rest = text[at..]
     closes[at] = if rest.starts_with(found.close) {
       closes[at + found.close.size] + 1

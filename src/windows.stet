@@ -120,11 +120,12 @@ data Filter { wanted: BitSet?, barred: BitSet }
 
 fn Filter.admits(self, start: Size, end: Size) -> Bool {
   if @wanted is some(places) and places.count_in(start, end) == 0 { return false }
-  @barred.count_in(start, end) == 0
+  @barred.is_empty() or @barred.count_in(start, end) == 0
 }
 
 fn places_of(words: BitSet, symbols: [Symbol]) -> BitSet {
   var places = BitSet.new()
+  if words.is_empty() { return places }
   for at, symbol in symbols {
     if words.has(symbol) { places.add(at) }
   }
