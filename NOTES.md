@@ -17,7 +17,7 @@ There are none.
 
 ## Other rules
 - Keywords, numbers, punctuation and the words in a literal have to be the same on both sides. Any other word of code is a name, even a library's, and so is one in the code that a literal holds, as in `"$name"` or `f"{name}"`. Blanks never count, even in a literal, and nor does a backslash that ends a line of code.
-- SQL whose reserved words were only recased has kept its names, for the rules on crowds and boilerplate. A function such as `SUM` is a name.
+- SQL whose reserved words were only recased has kept its names, for the rules on crowds and boilerplate. A function such as `SUM` is a name, and a reserved word is one even in double quotes.
 - Unicode says what's a letter, a mark or a blank. A character that's invisible is a blank. A name is one word, so changing `row` to `$row` is an edit.
 - In Python, three quotes open a comment if they begin a line outside braces, and the code before them doesn't end with one of `( [ { , = + %`. Otherwise they open a literal.
 - The opening mark of a block comment that's never closed in its file opens nothing, and is ordinary symbols. So is that of a literal that could run over lines. Where comments nest, a closing mark goes to the innermost.
@@ -30,7 +30,7 @@ There are none.
 - If they read it differently, the run is listed whole, in place of the passages that lie inside it. A passage that reaches beyond it stays, and the run is then listed only if it adds `--min-passage` symbols. The same goes for a run that has such a stretch once we ignore what's dimmed only for standing next to boilerplate.
 - In a crowd of near copies, code that was copied unchanged is drawn against all its unchanged copies, unless those are a crowd too. That includes the pieces of an edited copy. Such a match stops at the first name that differs. A file that was copied whole is drawn against a whole copy.
 - "Many files" is 8, counting both sets, and is an option. Boilerplate is still drawn, listed and counted, apart from the rest. Files count together if they hold the same code, the same comment or the same whole text.
-- Text that overlaps its own repeat, such as a row of zeros or a ruled line in a comment, is dimmed like boilerplate, even in two files.
+- Text that overlaps its own repeat, such as a row of zeros or a ruled line in a passage, is dimmed like boilerplate, even in two files.
 - Text that was copied with its names is boilerplate only if many files have it with those names. Renamed text is boilerplate if many files have it under any names, or under any keywords too if it has a word that only one side reserves.
 - Inside a copy, common text is dimmed only where it's as long as a passage. In unchanged text, that goes for the code without its comments too, and for the comments without the code. A match is dimmed whole if the rest of it is shorter than `--min-match`.
 - A passage's ends are cut back to a line break, by less than `--min-match` symbols, unless that would make it too short to show. The cut stops at any symbol of a passage that it replaces.

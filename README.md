@@ -50,7 +50,7 @@ Text that was copied unchanged, with its comments as they were, is one identical
 
 A file's extension chooses its language. The viewer doesn't guess a language from the text, so **between files that are read as different languages, a copy whose names or comments were changed may be missed.** Prose, data and files with no extension have no names at all.
 
-Nor is a language parsed in full. Here-documents, nested comments in SQL, patterns outside JavaScript, text in JSX or around PHP, and `"` and `'` literals that run over lines outside Rust are read as code. So a `/*` or a quote in one is misread as an opening mark, as is the `/*` of `src/*.c` in a `Makefile.in`. **A renamed copy may be missed between such a mark and a later closing one,** which for `//` or a one-line literal may be the end of its line. A mark that nothing in its file closes hides nothing.
+Nor is a language parsed in full. Here-documents, nested comments in SQL, patterns outside JavaScript, text in JSX or around PHP, and `"` and `'` literals that run over lines outside Rust are read as code. So a `/*` or a quote in one is misread as an opening mark, as is the `/*` of `src/*.c` in a `Makefile.in`. **A renamed copy may be missed between such a mark and a later closing one,** which for `//` or a one-line literal may be the end of its line. A block comment's mark that nothing in its file closes hides nothing.
 
 **A word can be renamed unless the language of its own file reserves it, and a word that's kept matches even if only one side reserves it.** So `new` in a `.c` file can become `fresh` in a `.cpp` file, and `class` in a `.h` file matches `class` in a `.cpp` file. The reserved words are a language's keywords, built-in types and constants, as src/language.stet lists them. A `.h` file is read as C, so there C++'s words count as names. An extension that the viewer doesn't know is read as C++, with a few more keywords such as `fn` and `let`.
 
@@ -81,8 +81,8 @@ The proofs begin with the text of the files, once that's been read, and end with
 The runtime keeps the program from changing any file, by the limits in package.stet.
 
 ## What's only tested
-- **That copies are found.** A search that found nothing would satisfy every proof. It's compared with one that tries every pair of places. It must find planted copies among several files: in ten languages if their names, layout and comments were changed, and under any file names if they're unchanged, even in a crowd of near copies. It must also find an edited copy that kept its names, in a crowd that has its shape.
-- Which symbols are code, comments or literals, and which are names. Each language's reserved words, and its ways to write a comment or a literal, are checked against a second list.
+- **That copies are found.** A search that found nothing would satisfy every proof. It's compared with one that tries every pair of places. It must find planted copies among several files: in ten languages if their names, layout and comments were changed, and under any file names if they're unchanged, even in a crowd of near copies. It must find recased SQL. It must also find an edited copy that kept its names, in a crowd that has its shape.
+- Which files are SQL, which symbols are code, comments or literals, and which are names or reserved words. Each language's reserved words, and its ways to write a comment or a literal, are checked against a second list.
 - That a ruled line counts as one symbol toward `--min-passage`.
 - That unchanged text is one passage, and that each line of a whole copy is counted.
 - That the best chain is chosen, that a copy is listed only once, and what's boilerplate.
