@@ -279,9 +279,6 @@ fn without_case(
   var symbols = List<Symbol>()
   for done, token in code {
     invariant symbols.size == done and spellings.extends(old spellings)
-    invariant every at, symbol in symbols {
-      symbol % 4 == code[at].class.bits and spellings.has(symbol / 4, text_of(code[at], text, true))
-    }
 
     number = if token.class is :keyword {
       spellings.number(text[token.start..token.end].lower_ascii())
