@@ -40,6 +40,12 @@ test "a ruled line doesn't draw a match away from an edited copy" {
   expect listed(all) == ["60 edited a.txt:1-13 b.txt:1-11"]
 }
 
+test "a renamed copy with a ruled line is whole, though a false match overlaps its first half" {
+  text = "{filler(1, 5)}{"=".repeat(70)}\nx {filler(2, 5)}"
+  all = compare([("a.c", "x\n{text}")], [("b.c", "y\n{text.replace("put", "add")}")])
+  expect listed(all) == ["131 renamed a.c:2-12 b.c:2-12"]
+}
+
 // The copy is in `name`, and each of the others has one of its halves.
 fn among_halves(name: Str, first_line: Int, head: Str, tail: Str, rule: Str) -> List<Source> {
   halves = List.filled_by(34, number => Source {

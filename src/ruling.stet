@@ -35,6 +35,17 @@ pub fn Ruling.length(self, first: Size, size: Size, skipped: Size = 0) -> Size {
   length
 }
 
+// The size of what has this length, and begins at `first`. That isn't inside a ruled line.
+pub fn Ruling.size_for(self, first: Size, length: Size) -> Size {
+  var size = length
+  for row in @rows[@rows.partition_point(row => row.start < first)..] {
+    if row.start >= first + size { break }
+    size += row.size() - 1
+  }
+
+  size
+}
+
 // The places of the symbols that count, in a layer of this size.
 pub fn Ruling.counted(self, size: Size) -> List<Size> {
   var places = List<Size>(), next = 0

@@ -36,7 +36,7 @@ pub fn Index.new(ours: Corpus, theirs: Corpus, limits: Thresholds) -> Index {
   (sql_keywords, only_in_sql) = sql_words(ours, theirs)
   as_written = Lens { kinds: LayerKind.all, shape_of: Shape.exact }
   in_shape = Lens { kinds: [:code, :comments], shape_of: Shape.of, lacking: only_in_sql }
-  verbatim = Lens { kinds: [:verbatim], shape_of: Shape.exact, by_length: true }
+  verbatim = Lens { kinds: [:verbatim], shape_of: Shape.exact }
 
   // Far more windows share an outline than a shape, so it's used only where the shapes can't agree.
   in_outline = Lens {
@@ -68,12 +68,11 @@ pub fn Index.new(ours: Corpus, theirs: Corpus, limits: Thresholds) -> Index {
   var seeds = List.filled(ours.layers.size, List<Seed>()), partners = List<Place>()
   var unchanged_seeds = copy seeds
 
-  // A long window is a passage by itself, so each one that has a partner gets a seed. One that
-  // holds a ruled line has to be stretched before that's so.
+  // A long window is a passage by itself, so each one that has a partner gets a seed.
   long = limits.min_passage
   var crowds = Crowds.new(ours, theirs)
   for lens in [in_shape, in_any_case, in_outline] {
-    windows.each_shared(ours, theirs, Lens { ..lens, by_length: true }, long, (here, there) => {
+    windows.each_shared(ours, theirs, lens, long, (here, there) => {
       add_seeds(edit seeds, edit partners, here, there, long, limits)
       if is_crowded(here, there, limits) { crowds.add(here, there) }
     })
@@ -88,6 +87,14 @@ pub fn Index.new(ours: Corpus, theirs: Corpus, limits: Thresholds) -> Index {
   windows.each_shared(ours, theirs, verbatim, long, (here, there) => {
     add_seeds(edit seeds, edit partners, here, there, long, limits)
   })
+
+  // A window that holds a ruled line has to be stretched before it's a passage by itself.
+  for lens in [in_shape, in_any_case, in_outline, verbatim] {
+    windows.each_shared(ours, theirs, Lens { ..lens, by_length: true }, long, (here, there) => {
+      size = ours.layers[here[0].place.layer].ruling.size_for(here[0].place.at, long)
+      add_seeds(edit seeds, edit partners, here, there, size, limits)
+    })
+  }
 
   // Every part of a file may be in a crowd, and be paired with a near copy in place of its own.
   (our_files, their_files) = (windows.whole_files(ours, long), windows.whole_files(theirs, long))

@@ -21,7 +21,7 @@ pub data Lens {
   shape_of: fn([Symbol]) -> Shape,
   holding: BitSet? = none,         // only those that hold one of these symbols
   lacking: BitSet = BitSet.new(),  // and none of these
-  // Also those that hold a ruled line, and have the given size if that counts as one symbol.
+  // Only those that hold a ruled line, and have the given size if that counts as one symbol.
   by_length: Bool = false,
   // Only code whose keywords can have any case, and without that case.
   ignores_case: Bool = false,
@@ -88,7 +88,10 @@ fn merged(take by_layer: List<List<Window>>) -> List<Window> {
 
 fn windows_of(side: Corpus, layer: Size, lens: Lens, size: Size) -> List<Window> {
   var windows = List<Window>()
-  if not lens.kinds.has(side.layers[layer].kind) { return windows }
+  ruling = side.layers[layer].ruling
+  if not lens.kinds.has(side.layers[layer].kind) or (lens.by_length and ruling.is_empty()) {
+    return windows
+  }
 
   symbols = seen_in(side.layers[layer], lens.ignores_case) else return windows
   filter = Filter {
@@ -96,12 +99,13 @@ fn windows_of(side: Corpus, layer: Size, lens: Lens, size: Size) -> List<Window>
     barred: places_of(lens.lacking, symbols),
   }
 
-  for at, hash in lens.shape_of(symbols).fingerprints(size) {
-    if filter.admits(at, at + size) { windows.push(Window.new(hash, layer, at)) }
-  }
+  if not lens.by_length {
+    for at, hash in lens.shape_of(symbols).fingerprints(size) {
+      if filter.admits(at, at + size) { windows.push(Window.new(hash, layer, at)) }
+    }
 
-  ruling = side.layers[layer].ruling
-  if not lens.by_length or ruling.is_empty() { return windows }
+    return windows
+  }
 
   counted = ruling.counted(symbols.size)
   for first, hash in lens.shape_of(counted.map(at => symbols[at])).fingerprints(size) {
