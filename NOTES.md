@@ -23,7 +23,7 @@ There are none.
 - The opening mark of a block comment that's never closed in its file opens nothing, and is ordinary symbols. So is that of a literal that could run over lines. Where comments nest, a closing mark goes to the innermost.
 - A file's extension chooses its keywords, comments and literals (src/language.stet and src/syntax.stet). `.inc`, `.m`, `.y` and `.l` are read as C, and `.mm` and `.cu` as C++.
 - Prose, data and files with no extension have no names, and nor do comments, so they match only word for word.
-- Marks are "in a row" whatever blanks or line breaks lie between them, and only those that a match holds are counted. Ruled lines count in full toward `--min-match` and `--max-gap`. Of two ways to chain a match, the one that's longer without its ruled lines is chosen.
+- Marks are "in a row" whatever blanks or line breaks lie between them, and only those that a match holds are counted. A match that's only a piece of one of our ruled lines counts as one symbol. Ruled lines count in full toward `--min-match` and `--max-gap`. Of two ways to chain a match, the one that's longer without its ruled lines is chosen.
 - Comments are compared apart from code, and without their punctuation, so changing them doesn't hide a copy.
 - Unchanged text is also compared whole, with every comment and its punctuation, and such runs aren't chained. A run takes the place of the passages inside it if none reaches beyond it, or if it's all of either file. It's called "comments" if neither side reads any of it as code.
 - If a passage does reach beyond a run that both files read alike, only each stretch of the run that's long enough, and that no passage touches, is listed.

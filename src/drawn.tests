@@ -25,6 +25,14 @@ pub fn symbols_of(text: Str) -> List<Text> {
   found
 }
 
+// Ten or more of the same mark in a row count as one symbol.
+pub fn length_of(symbols: [Text]) -> Int {
+  symbols.chunks_by(symbol => symbol[..]).sum(row => {
+    is_mark = not row[0][0].is_letter() and not row[0][0].is_digit()
+    if is_mark and row.size >= 10 { 1 } else { row.size }
+  })
+}
+
 // One of `symbols_of` a file's text.
 pub data Spot { file: Size, at: Size }
 

@@ -34,6 +34,15 @@ test "a passage's ragged ends stay if it would be too short with only its ruled 
     == ["64 identical {name}:1-10 {name}:1-10"]
 }
 
+test "short pieces of ruled lines aren't chained into a passage" {
+  ours = List.filled_by(12, at => "{"=".repeat(12)}\n{at}\n").join("")
+  theirs = List.filled_by(12, at => "{"=".repeat(12)}\n{at + 100}\n").join("")
+  expect listed(compare([("a.txt", ours)], [("b.txt", theirs)], Thresholds {
+    min_match: 5,
+    max_copies: 1000,
+  })) == []
+}
+
 test "a ruled line doesn't draw a match away from an edited copy" {
   (head, tail, rule) = (filler(1, 5), filler(2, 5), "=".repeat(40))
   all = compare([("a.txt", "{head}1\n{rule}\n2\n{tail}")], [("b.txt", "{head}3\n{tail}4\n{rule}")])
@@ -67,14 +76,6 @@ test "a copy with a ruled line in it is found, though each of its halves is in a
   expect listed(all).any(passage => passage.ends_with(" a.c:2-10 z.c:2-10"))
 }
 
-// Ten or more of the same mark in a row count as one symbol.
-fn length_of(symbols: [Text]) -> Int {
-  symbols.chunks_by(symbol => symbol[..]).sum(row => {
-    is_mark = not row[0][0].is_letter() and not row[0][0].is_digit()
-    if is_mark and row.size >= 10 { 1 } else { row.size }
-  })
-}
-
 const limits = Thresholds { min_match: 4, min_passage: 14, max_gap: 3 }
 
 // Words, and rows of marks or of words that are about as long as a ruled line.
@@ -99,7 +100,7 @@ test "unchanged text is a passage exactly when it's long enough, in code, commen
   symbols = drawn.symbols_of(text)
   passages = compare([(name, text)], [(name, text)], limits).passages
   expect passages.any(passage => passage.size == symbols.size)
-    == (length_of(symbols) >= limits.min_passage)
+    == (drawn.length_of(symbols) >= limits.min_passage)
 }
 
 test "no passage is too short without its ruled lines, even if it's renamed or edited" (seed: u64) {
@@ -112,7 +113,7 @@ test "no passage is too short without its ruled lines, even if it's renamed or e
   for passage in all.passages {
     positions = all.ours.layers[passage.our_layer].positions
     expect limits.min_passage <= passage.matches.sum(found => {
-      length_of(positions[found.ours..][..found.size].map(position => symbols[position]))
+      drawn.length_of(positions[found.ours..][..found.size].map(position => symbols[position]))
     })
   }
 }

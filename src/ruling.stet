@@ -23,13 +23,13 @@ pub fn Ruling.of(symbols: [Symbol], is_mark: fn(Size) -> Bool) -> Ruling {
 pub fn Ruling.is_empty(self) -> Bool { @rows.is_empty() }
 
 // The length of the `size` symbols that begin at `first`, less what the first `skipped` of them
-// count for. They hold a ruled line only if they hold enough of it.
+// count for. They hold a ruled line if they hold enough of it, or nothing else.
 pub fn Ruling.length(self, first: Size, size: Size, skipped: Size = 0) -> Size {
   var length = size - skipped
   for row in @rows[@rows.partition_point(row => row.end <= first + skipped)..] {
     if row.start >= first + size { break }
     (start, end) = (max(row.start, first), min(row.end, first + size))
-    if end - start >= min_marks { length -= end - max(start + 1, first + skipped) }
+    if end - start >= min(min_marks, size) { length -= end - max(start + 1, first + skipped) }
   }
 
   length

@@ -3,6 +3,7 @@ import ./comparison { Comparison }
 import ./evidence { Evidence }
 import ./samples { compare, counted, filler, listed, mix }
 import ./thresholds { Thresholds }
+import ./drawn
 
 // This has 52 symbols of code, and 15 in its comments.
 const totals = """
@@ -260,8 +261,17 @@ test "no stretch of an unchanged copy is missed, whatever its files are called" 
     shown.any(pairs => pairs.has((our_spots[at], their_spots[at])))
   })
 
-  for start in 0..=is_shown.size - small.min_passage {
-    expect is_shown[start..start + small.min_passage].has(true)
+  // A ruled line counts as its last mark.
+  counts = drawn.symbols_of(ours)
+    .chunks_by(symbol => symbol[..])
+    .flat_map(row => {
+      List.filled_by(row.size, at => at >= row.size - drawn.length_of(row))
+    })[spots(our_head).size..]
+
+  var missed = 0
+  for at, is_found in is_shown {
+    missed = if is_found { 0 } else { missed + Int(counts[at]) }
+    expect missed < small.min_passage
   }
 }
 

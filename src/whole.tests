@@ -91,7 +91,7 @@ const pieces = [
 
 fn draw_text(edit rng: Rng) -> Text {
   var text = "a "
-  while drawn.symbols_of(text).size < rng.between(small.min_passage, 60) {
+  while drawn.length_of(drawn.symbols_of(text)) < rng.between(small.min_passage, 60) {
     text.add("{one_of(edit rng, pieces)} ")
   }
 
