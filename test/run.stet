@@ -63,7 +63,9 @@ fn main() {
   :started(child) = exec.start("{program} ours theirs", options) else panic("it didn't start")
   terminal = Exec.stream(child, :input) else panic("it has no terminal")
   var screen = tui.Pane.new(100, 30, 0)
-  wait_for(terminal, edit screen, "40 of 1,000,000 lines shared + 1,000 boilerplate")
+
+  // By chance, two pairs of files have the same statement after the licence, and it's dimmed too.
+  wait_for(terminal, edit screen, "40 of 1,000,000 lines shared + 1,002 boilerplate")
   for (key, text) in [
     ("b", "1 passage in view"),
     ("\r", "40 of 50,000 lines shared"),
