@@ -1,5 +1,6 @@
 // The viewer's state, and what each key does to it.
 import extra/tui { Key }
+import ./audit { Audit }
 import ./comparison { Comparison }
 import ./load { LeftOut }
 import ./navigator { Navigator }
@@ -16,15 +17,20 @@ const side_step = 8
 pub type App {
   pub readonly all: Comparison,
   pub readonly left_out: List<LeftOut>,
+  pub readonly audit: Audit?,
   pub readonly navigator: Navigator,
   // While a passage is open it hides the plot, and a page hides both.
   pub readonly reader: Reader? = none,
   pub readonly page: Page? = none,
 }
 
-pub fn App.new(take all: Comparison, take left_out: List<LeftOut> = []) -> App {
+pub fn App.new(
+  take all: Comparison,
+  take left_out: List<LeftOut> = [],
+  take audit: Audit? = none,
+) -> App {
   navigator = Navigator.new(all)
-  App { all, left_out, navigator }
+  App { all, left_out, audit, navigator }
 }
 
 pub fn App.resize_plot(edit self, columns: Size, rows: Size) {

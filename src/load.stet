@@ -2,21 +2,39 @@
 // vanished without a word would look like one that had been cleared.
 import io
 import ./corpus { Source }
+import ./subject
 
 pub data LeftOut { name: Text, reason: Text }
 
-pub data Loaded { sources: List<Source> = [], left_out: List<LeftOut> = [] }
+pub data Loaded {
+  sources: List<Source> = [],
+  left_out: List<LeftOut> = [],
+  // If there's a review, each source's path from its folder, by the source's name.
+  paths: Map<Text, Text> = Map(),
+}
+
+// Where the review's file is, however it was spelled.
+pub type ReviewSite { real_path: Text, stat: io.Stat }
+
+pub fn ReviewSite.of(path: Path) -> ReviewSite {
+  stat = io.stat(path) else fail io.error(path, :missing)
+  ReviewSite { real_path: io.real_path(path), stat }
+}
 
 // Places in a file are kept in 31 bits, and decoding can double its size.
 const max_file_bytes = 1 << 30
 
 const history_folders = [".git", ".hg", ".svn"]
 
-type Loader { loaded: Loaded = Loaded {}, names: Map<(Int, Int), Text> = Map() }
+type Loader {
+  review: ReviewSite?,
+  loaded: Loaded = Loaded {},
+  names: Map<(Int, Int), Text> = Map(),
+}
 
 // Each root is a file or a folder. It fails if a root itself can't be read.
-pub fn read_set(roots: [Path]) -> Loaded {
-  var loader = Loader {}
+pub fn read_set(roots: [Path], review: ReviewSite? = none) -> Loaded {
+  var loader = Loader { review }
   for root in roots {
     stat = io.stat(root) else fail io.error(root, :missing)
     name = root.display()
@@ -51,13 +69,35 @@ fn Loader.add_folder(edit self, root: Path, root_name: Str) {
 }
 
 fn Loader.add_file(edit self, path: Path, name: Str, stat: io.Stat) {
+  var from_review: Text? = none
+  if @review is some(site) {
+    // Another viewer's save changes the file's identity, and a hard link has a path of its own.
+    real_path = io.real_path(path)
+    if real_path == site.real_path or stat.is_same_file(site.stat) {
+      return @leave_out(name, "the review")
+    }
+
+    from_review = subject.path_from(site.real_path, real_path)
+  }
+
   // If roots overlap, a file's lines would otherwise be counted twice.
   identity = (stat.device, stat.inode)
-  if @names.get(identity) is some(first) { return @leave_out(name, "already read as {first}") }
+  if @names.get(identity) is some(first) {
+    @loaded.offer_path(first, from_review)
+    return @leave_out(name, "already read as {first}")
+  }
 
   text = decode(io.read(path, max_bytes: max_file_bytes)) else return @leave_out(name, "binary")
   @names[identity] = name
+  @loaded.offer_path(name, from_review)
   @loaded.sources.push(Source { name, text })
+}
+
+// A file with several paths keeps the least, so that the order of the operands doesn't matter.
+fn Loaded.offer_path(edit self, name: Str, offered: Text?) {
+  path = offered else return
+  edit kept = @paths.get_or_insert(name, path)
+  if path < kept { kept = path }
 }
 
 fn Loader.leave_out(edit self, name: Str, reason: Str) {

@@ -36,6 +36,25 @@ test "all that's left out is listed" {
   ]
 }
 
+test "the review is left out under any name, even if it's been saved again" {
+  for path in ["db/a.c", "db/audit"] { Fs.write_file(path, "x") }
+  file_details.make_hard_link("db/audit", "db/twin")
+  site = ReviewSite.of("./db/audit")
+  io.save("db/audit", "y")
+  loaded = read_set(["db", "db/../db/audit"], site)
+  expect names(loaded) == ["db/a.c"]
+  expect reasons(loaded)
+    == ["db/../db/audit: the review", "db/audit: the review", "db/twin: the review"]
+}
+
+test "a file has one path from the review, however the roots are spelled or ordered" {
+  for path in ["db/a.c", "legal/audit"] { Fs.write_file(path, "x") }
+  file_details.make_hard_link("db/a.c", "db/twin.c")
+  file_details.make_symlink("db", "link")
+  root: Path = each("db", "./db/", "legal/../db/a.c", "link", "db/twin.c")
+  expect read_set([root, "db"], ReviewSite.of("legal/audit")).paths.values() == ["../db/a.c"]
+}
+
 test "a root that's missing is an error" {
   expect read_set(["db"]) fails io.Error { reason: :missing, .. }
 }

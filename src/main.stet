@@ -7,8 +7,12 @@ import screen_io { ScreenIo }
 import terminal
 import extra/term_ui as ui
 import ./app { App }
+import ./audit { Audit }
 import ./comparison { Comparison }
-import ./load { Loaded }
+import ./load { Loaded, ReviewSite }
+import ./review { Review }
+import ./review_file
+import ./subject
 import ./thresholds { FileCount, Gap, Positive, Thresholds }
 import ./view
 
@@ -21,6 +25,7 @@ type Roots = List<cli.File> where it.size > 0
 data Options {
   ours: cli.File,
   theirs: Roots,
+  review: cli.File?,  // keep a verdict on each passage in FILE
   min_passage: Positive = usual.min_passage,  // show passages with at least N matched symbols
   min_match: Positive = usual.min_match,  // chain matches of at least N symbols
   max_gap: Gap = usual.max_gap,  // chain across edits of up to N symbols
@@ -36,8 +41,23 @@ const time_to_stop = 5s
 
 type Failure { message: LogLine }
 
-fn read_side(side: LogLine, roots: [cli.File]) -> Loaded {
-  loaded = load.read_set(roots.map(root => root.path())) catch e { fail Failure { message: "{e}" } }
+data OpenReview { path: Path, saved: Review, site: ReviewSite }
+
+fn open_review(options: Options) -> OpenReview? {
+  path = (try options.review).path()
+  {
+    review_file.create_if_missing(path)
+    OpenReview { path, saved: review_file.read(path), site: ReviewSite.of(path) }
+  } catch e {
+    fail Failure { message: "can't use the review: {e}" }
+  }
+}
+
+fn read_side(side: LogLine, roots: [cli.File], site: ReviewSite?) -> Loaded {
+  loaded = load.read_set(roots.map(root => root.path()), site) catch e {
+    fail Failure { message: "{e}" }
+  }
+
   if loaded.sources.all(source => source.text.is_empty()) {
     fail Failure { message: "there's no text to compare in {side}" }
   }
@@ -46,8 +66,9 @@ fn read_side(side: LogLine, roots: [cli.File]) -> Loaded {
 }
 
 fn prepare(options: Options) -> App {
-  ours = read_side("OURS", [options.ours])
-  theirs = read_side("THEIRS", options.theirs)
+  opened = open_review(options)
+  ours = read_side("OURS", [options.ours], opened?.site)
+  theirs = read_side("THEIRS", options.theirs, opened?.site)
 
   // Millions of lines take some seconds.
   io.print_error(
@@ -61,10 +82,14 @@ fn prepare(options: Options) -> App {
     max_copies: options.max_copies,
   }
 
-  App.new(
-    Comparison.new(take ours.sources, take theirs.sources, limits),
-    ours.left_out + theirs.left_out,
-  )
+  all = Comparison.new(take ours.sources, take theirs.sources, limits)
+  audited = opened.map(open => {
+    our_paths = all.ours.files.map(file => ours.paths[file.name])
+    their_paths = all.theirs.files.map(file => theirs.paths[file.name])
+    Audit.new(open.path, open.saved, subject.sightings(all, our_paths, their_paths))
+  })
+
+  App.new(all, ours.left_out + theirs.left_out, audited)
 }
 
 // Takes over the terminal, runs the view until it ends, and then puts the terminal back.

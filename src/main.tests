@@ -79,3 +79,19 @@ test "a command line that makes no sense is refused" {
     each("db", "db lib --min-match 0", "db lib --min-match 51").words().map(word => "{word}")
   expect main() == 2
 }
+
+test "the viewer creates a missing review, and doesn't compare it" {
+  run_as_written()
+  Env.arguments = ["db", "lib", "--review", "db/audit"]
+  Stdin.after(1s, "q")
+  expect main() == 0 and Stdout.out.contains("1 left out: press s")
+  expect review_file.read("db/audit") == Review {}
+}
+
+test "a review that can't be used stops it before it compares anything" {
+  (file, reason) =
+    each(("db/a.c", "isn't a review"), ("nowhere/audit", "no such file"), ("db", "isn't a review"))
+  Env.arguments = ["db", "lib", "--review", file]
+  expect main() == 1 and has_logged(reason) and not has_logged("Comparing")
+  expect Fs.files == disk().files
+}

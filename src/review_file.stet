@@ -27,9 +27,9 @@ pub Problem is Shown {
 pub fn read(path: Path) -> Review {
   contents = {
     // A pipe or a device might never end.
-    if io.stat(path) is some(stat) and stat.kind is not :file { fail io.error(path, :not_file) }
+    if io.stat(path) is some(stat) and stat.kind is not :file { fail Problem.not_a_review }
     io.read(path)
-  } catch e {
+  } catch io.Error(e) {
     fail Problem.inaccessible(e)
   }
 

@@ -1,9 +1,12 @@
 // Source text for the tests of several modules.
+import ./audit { Audit }
 import ./comparison { Comparison }
 import ./corpus { Source }
 import ./drawing
 import ./picture { Grid, Picture }
+import ./review_file
 import ./streak
+import ./subject
 import ./thresholds { Thresholds }
 
 // This has 89 symbols.
@@ -83,6 +86,13 @@ pub fn compare(
 
 fn sources(files: [(Str, Str)]) -> List<Source> {
   files.map(((name, text)) => Source { name, text })
+}
+
+// Opens the review in a file called audit, beside the sets.
+pub fn audited(all: Comparison) -> Audit {
+  review_file.create_if_missing("audit")
+  (ours, theirs) = (all.ours.files.map(file => file.name), all.theirs.files.map(file => file.name))
+  Audit.new("audit", review_file.read("audit"), subject.sightings(all, ours, theirs))
 }
 
 // Each passage, much as the plot lists it.
