@@ -5,7 +5,9 @@ import ./comparison { Comparison }
 import ./load { LeftOut }
 import ./navigator { Navigator }
 import ./page { Page }
+import ./prompt { Prompt }
 import ./reader { Reader, Room }
+import ./review { Change }
 import ./streak
 
 // A capital H, J, K or L moves this many times as far.
@@ -22,6 +24,7 @@ pub type App {
   // While a passage is open it hides the plot, and a page hides both.
   pub readonly reader: Reader? = none,
   pub readonly page: Page? = none,
+  pub readonly prompt: Prompt? = none,
 }
 
 pub fn App.new(
@@ -51,10 +54,12 @@ table direction(key: Key) -> (Int, Int)? {
 }
 
 pub fn App.press(edit self, key: Key, room: Room) {
+  @prompt = none
   match key {
     _ if @page is not none => @press_on_page(key, room.rows)
     :char('?') => @page = page.help()
     :char('s') => @page = page.left_out(@left_out)
+    :char('c' | 'x' | 'u') => @press_to_review(key)
     _ if @reader is not none => @press_in_reader(key, room)
     else => @press_on_plot(key, room)
   }
@@ -101,6 +106,24 @@ fn App.press_in_reader(edit self, key: Key, room: Room) {
     else => {}
   }
 }
+
+fn App.press_to_review(edit self, key: Key) {
+  audit = @audit else return @say("Verdicts need --review FILE")
+  seen = audit.sightings[@navigator.selected else return @say("No passage is selected")]
+  match key {
+    :char('c') => @record(:mark(seen, :copied))
+    :char('x') => @record(:mark(seen, :cleared))
+    :char('u') => @record(:remove(seen.subject))
+    else => {}
+  }
+}
+
+fn App.record(edit self, change: Change) {
+  edit audit = @audit else panic("only a review can be changed")
+  audit.record(change) catch problem { return @say("Not saved: {problem.reason()}") }
+}
+
+fn App.say(edit self, text: Str) { @prompt = :notice(text) }
 
 // How far a key scrolls text, in columns and rows.
 fn scrolling(key: Key, page_rows: Size) -> (Int, Int)? {

@@ -4,6 +4,7 @@ import ./axis
 import ./comparison { Comparison, Passage }
 import ./corpus { Corpus }
 import ./picture { Tone }
+import ./review { Verdict }
 import ./span { Span }
 
 pub const plain = Style {}
@@ -16,6 +17,11 @@ pub table style_of(tone: Tone) -> Style {
   :identical   => Style { color: :cyan }
   :renamed     => Style { color: :yellow }
   :boilerplate => muted
+}
+
+pub table color_of(verdict: Verdict) -> tui.Color {
+  :copied  => :magenta
+  :cleared => :green
 }
 
 // Cuts the start off a name that's too long, since its end says the most.

@@ -104,7 +104,7 @@ fn Loader.leave_out(edit self, name: Str, reason: Str) {
   @loaded.left_out.push(LeftOut { name, reason })
 }
 
-fn reason_for(error: io.Error) -> Text {
+pub fn reason_for(error: io.Error) -> Text {
   io.Error { path: "", reason: error.reason }.unquoted().trim_prefix(": ")
 }
 

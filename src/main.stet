@@ -44,12 +44,13 @@ type Failure { message: LogLine }
 data OpenReview { path: Path, saved: Review, site: ReviewSite }
 
 fn open_review(options: Options) -> OpenReview? {
-  path = (try options.review).path()
+  file = try options.review
+  path = file.path()
   {
     review_file.create_if_missing(path)
     OpenReview { path, saved: review_file.read(path), site: ReviewSite.of(path) }
   } catch e {
-    fail Failure { message: "can't use the review: {e}" }
+    fail Failure { message: "can't use {file} for the review: {e}" }
   }
 }
 

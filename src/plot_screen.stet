@@ -1,5 +1,6 @@
 // The main screen: the counts, the plot with its axes, and a list of the passages in view.
 import extra/tui { Frame, Run, Style }
+import ./audit { Audit }
 import ./axis { Region }
 import ./comparison { Comparison }
 import ./corpus { Corpus }
@@ -36,7 +37,13 @@ pub fn Layout.of(columns: Size, rows: Size) -> Layout {
   Layout { left, columns: columns - left - 1, rows: rows - plot_top - list_rows - 3, list_rows }
 }
 
-pub fn draw(edit frame: Frame, all: Comparison, navigator: Navigator, left_out_count: Size) {
+pub fn draw(
+  edit frame: Frame,
+  all: Comparison,
+  navigator: Navigator,
+  left_out_count: Size,
+  audit: Audit?,
+) {
   layout = Layout.of(frame.columns, frame.rows)
   area = navigator.area()
   put_counts(edit frame, 0, "Ours →", axis.title(all.ours, area.ours), navigator.picture.ours)
@@ -48,15 +55,11 @@ pub fn draw(edit frame: Frame, all: Comparison, navigator: Navigator, left_out_c
     navigator.picture.theirs,
   )
   put_axes(edit frame, layout, all, navigator)
-  if left_out_count > 0 {
-    notice = " {left_out_count.with_commas()} left out: press s "
-    drawing.put_right(edit frame, frame.columns - 2, plot_top - 1, notice, plain)
-  }
-
+  put_notices(edit frame, audit?.stale.size else 0, left_out_count)
   put_dots(edit frame, layout, navigator)
   put_legend(edit frame, plot_top + layout.rows, navigator.shows_boilerplate)
-  put_cursor_place(edit frame, plot_top + layout.rows + 1, all, navigator)
-  put_list(edit frame, plot_top + layout.rows + 2, layout.list_rows, all, navigator)
+  put_cursor_place(edit frame, plot_top + layout.rows + 1, all, navigator, audit)
+  put_list(edit frame, plot_top + layout.rows + 2, layout.list_rows, all, navigator, audit)
   drawing.put_keys(edit frame, keys)
 }
 
@@ -67,6 +70,17 @@ fn put_counts(edit frame: Frame, row: Size, side: Str, title: Str, tally: Tally)
   frame.put(0, row, side, muted)
   frame.put(9, row, drawing.tail(title, frame.columns - counts.size - 11), strong)
   frame.put(max(9, frame.columns - counts.size), row, counts, plain)
+}
+
+// They're set into the plot's upper border.
+fn put_notices(edit frame: Frame, stale: Size, left_out: Size) {
+  var text = if left_out > 0 { " {left_out.with_commas()} left out: press s " } else { "" }
+  if stale > 0 {
+    full = " {stale.with_noun("stale verdict", "stale verdicts")} {text}"
+    text = if full.size <= frame.columns - 2 { full } else { " {stale.with_commas()} stale{text}" }
+  }
+
+  drawing.put_right(edit frame, frame.columns - 2, plot_top - 1, text, plain)
 }
 
 // A region's label, and the cells that it takes.
@@ -166,9 +180,19 @@ fn short_place(side: Corpus, lines: Span, in_view: Span) -> Text {
   drawing.place(side, lines)[if title.find_last('/') is some(slash) { slash + 1 } else { 0 }..]
 }
 
-fn put_cursor_place(edit frame: Frame, row: Size, all: Comparison, navigator: Navigator) {
-  count = navigator.picture.passages.size
-  total = "{count.with_noun("passage", "passages")} in view"
+fn put_cursor_place(
+  edit frame: Frame,
+  row: Size,
+  all: Comparison,
+  navigator: Navigator,
+  audit: Audit?,
+) {
+  listed = navigator.picture.passages
+  var total = "{listed.size.with_noun("passage", "passages")} in view"
+  if audit is some(open) {
+    total.add(", {listed.count(number => not open.verdicts.has(number)).with_commas()} unreviewed")
+  }
+
   frame.put(0, row, total, strong)
 
   room = (frame.columns - total.size - 5) / 2
@@ -181,7 +205,14 @@ fn put_cursor_place(edit frame: Frame, row: Size, all: Comparison, navigator: Na
 }
 
 // Shows the page of the list that has the selected passage.
-fn put_list(edit frame: Frame, top: Size, rows: Size, all: Comparison, navigator: Navigator) {
+fn put_list(
+  edit frame: Frame,
+  top: Size,
+  rows: Size,
+  all: Comparison,
+  navigator: Navigator,
+  audit: Audit?,
+) {
   first = (navigator.position() else 0) / rows * rows
   shown = navigator.picture.passages[first..].first_items(rows)
   kind_width =
@@ -192,7 +223,13 @@ fn put_list(edit frame: Frame, top: Size, rows: Size, all: Comparison, navigator
     style = Style { dim: passage.is_boilerplate(), reverse: is_selected }
     mark = if is_selected { ">" } else { " " }
     size = passage.size.with_noun("symbol", "symbols").pad_start(15)
-    summary = "{mark}{size} {drawing.kind_of(all, passage).pad_end(kind_width)}  "
+    verdict = if audit is some(open) {
+      " {open.verdicts.get(number)?.name else ""}".pad_end(9)
+    } else {
+      ""
+    }
+
+    summary = "{mark}{verdict}{size} {drawing.kind_of(all, passage).pad_end(kind_width)}  "
     frame.put(0, top + offset, summary.pad_end(frame.columns), style)
 
     bounds = streak.bounds(all, passage)

@@ -4,6 +4,7 @@ import ./comparison { Comparison }
 import ./drawing { muted, plain, rule, strong }
 import ./evidence { Fate, Pane }
 import ./reader { Reader, Room }
+import ./review { Verdict }
 import ./span { Span }
 import ./streak
 
@@ -34,18 +35,22 @@ fn style_of(fate: Fate) -> Style {
 // For a line's number and sign, and a short word at its end.
 const spare_columns = 14
 
-pub fn room(columns: Size, rows: Size) -> Room {
-  Room { columns: (columns - 1) / 2 - spare_columns, rows: rows - text_top - bottom_rows }
+// A review takes one more row, for the verdict.
+pub fn room(columns: Size, rows: Size, has_review: Bool) -> Room {
+  Room {
+    columns: (columns - 1) / 2 - spare_columns,
+    rows: rows - text_top - bottom_rows - Int(has_review),
+  }
 }
 
-pub fn draw(edit frame: Frame, all: Comparison, open: Reader) {
+pub fn draw(edit frame: Frame, all: Comparison, open: Reader, has_review: Bool) {
   (passage, found, shown) = (open.passage, open.current(), open.evidence)
   size = passage.size.with_noun("symbol", "symbols")
   matches = passage.matches.size.with_noun("match", "matches")
   frame.put(0, 0, "Passage: {drawing.kind_of(all, passage)}, {size} in {matches}", strong)
   if not open.has_one_renaming { frame.append(", whose renamings disagree", drawing.warning) }
 
-  (width, height) = ((frame.columns - 1) / 2, room(frame.columns, frame.rows).rows)
+  (width, height) = ((frame.columns - 1) / 2, room(frame.columns, frame.rows, has_review).rows)
   bounds = streak.bounds(all, passage)
   frame.put(0, 1, heading("Ours", drawing.place(all.ours, bounds.ours), width), Style {
     reverse: true,
@@ -83,6 +88,13 @@ pub fn draw(edit frame: Frame, all: Comparison, open: Reader) {
   put_legend(edit frame, text_top + height)
   put_match(edit frame, text_top + height + 1, open)
   drawing.put_keys(edit frame, keys)
+}
+
+pub fn put_verdict(edit frame: Frame, verdict: Verdict?, note: Str) {
+  frame.put(0, frame.rows - 2, "Verdict: ", plain)
+  given = verdict else return frame.append("unreviewed", plain)
+  frame.append(given.name, Style { color: drawing.color_of(given), bold: true })
+  frame.append(tui.truncate("  {note}", frame.columns - frame.write_position().0), plain)
 }
 
 fn heading(side: Str, place: Str, width: Size) -> Text {

@@ -3,6 +3,8 @@
 import bytes
 import crc
 import io
+import system
+import ./load
 import ./review { Change, Review }
 
 // The review and its checksum follow this. The zero makes the file binary, so neither a backup nor
@@ -14,14 +16,17 @@ const patience = 5s
 
 pub type Problem = not_a_review | damaged | inaccessible(io.Error)
 
-pub Problem is Shown {
-  fn text(self) -> LogLine {
-    match self {
-      :not_a_review => "the file isn't a review"
-      :damaged => "the file is damaged"
-      :inaccessible(error) => "{error}"
-    }
+// It leaves out the path, which could fill the screen's one row.
+pub fn Problem.reason(self) -> Text {
+  match self {
+    :not_a_review => "the file isn't a review"
+    :damaged => "the file is damaged"
+    :inaccessible(error) => load.reason_for(error)
   }
+}
+
+pub Problem is Shown {
+  fn text(self) -> LogLine { system.unquoted_line(@reason()) }
 }
 
 pub fn read(path: Path) -> Review {

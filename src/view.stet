@@ -21,7 +21,7 @@ pub fn show(edit app: App) {
 
     ui.on_event(event => {
       :key(key, :plain) = event else return false
-      app.press(key, reader_screen.room(columns, rows))
+      app.press(key, reader_screen.room(columns, rows, app.audit is not none))
       true
     })
 
@@ -31,6 +31,14 @@ pub fn show(edit app: App) {
 
 fn draw(edit frame: Frame, app: App) {
   if app.page is some(shown) { return shown.draw(edit frame) }
-  if app.reader is some(open) { return reader_screen.draw(edit frame, app.all, open) }
-  plot_screen.draw(edit frame, app.all, app.navigator, app.left_out.size)
+  if app.reader is some(open) {
+    reader_screen.draw(edit frame, app.all, open, app.audit is not none)
+    if app.audit is some(audit) and app.navigator.selected is some(number) {
+      reader_screen.put_verdict(edit frame, audit.verdicts.get(number), audit.note_on(number))
+    }
+  } else {
+    plot_screen.draw(edit frame, app.all, app.navigator, app.left_out.size, app.audit)
+  }
+
+  if app.prompt is some(shown) { shown.draw(edit frame) }
 }

@@ -1,0 +1,78 @@
+// The keys that give verdicts, and what the screens then show.
+import io
+import system { FakeDisk }
+import extra/term_ui as ui
+import extra/tui { Frame }
+import ./app { App }
+import ./comparison { Comparison }
+import ./samples
+import ./view
+
+with Fs, Disk, FileInfo, FileControl = FakeDisk.new()
+
+type Viewer { app: App, session: ui.Session }
+
+fn Viewer.new(take all: Comparison, size: (Int, Int) = (80, 24)) -> Viewer {
+  audit = samples.audited(all)
+  Viewer { app: App.new(all, [], audit), session: ui.Session.new(size) }
+}
+
+fn Viewer.frame(edit self) -> Frame {
+  @session.render((edit provider) => with ui.View = edit provider { view.show(edit @app) })
+}
+
+// Returns the screen, with each run of blanks as one space.
+fn Viewer.press(edit self, keys: Str) -> Text {
+  _ = @frame()
+  @session.send_keys(keys, uses_alt: false)
+  @frame().text().words().list().join(" ")
+}
+
+fn three_passages() -> Comparison {
+  samples.compare(
+    [("a.c", samples.mix.replace("value", "v")), ("j.h", samples.journal)],
+    [("b.c", samples.mix), ("c.c", samples.mix), ("k.h", samples.journal)],
+  )
+}
+
+test "the list shows each verdict and counts the unreviewed, and the counts of lines stay" {
+  var viewer = Viewer(three_passages())
+  expect viewer.press("").contains("3 passages in view, 3 unreviewed")
+  screen = viewer.press("xnc")
+  expect screen.contains("3 passages in view, 1 unreviewed") and not screen.contains("stale")
+  expect screen.contains("cleared 108 symbols identical j.h:1-9 k.h:1-9 > copied 58 symbols")
+  expect screen.contains("17 of 18 lines shared") and screen.contains("26 of 27 lines shared")
+  expect viewer.press("u").contains("k.h:1-9 > 58 symbols")
+}
+
+test "a verdict can be given side by side, and to boilerplate" {
+  var viewer = Viewer(samples.with_boilerplate(4, 4))
+  expect viewer.press("n ").contains("Verdict: unreviewed")
+  screen = viewer.press("c")
+  expect screen.contains("Passage: boilerplate") and screen.contains("Verdict: copied")
+  expect viewer.press("x").contains("Verdict: cleared")
+  expect viewer.press("u").contains("Verdict: unreviewed")
+}
+
+test "the plot says how many verdicts are stale" {
+  var first = Viewer(three_passages())
+  _ = first.press("xncnc")
+  var later = Viewer(samples.compare([("j.h", samples.journal)], [("k.h", samples.journal)]))
+  expect later.press("").contains("2 stale verdicts")
+}
+
+test "if a save fails the screen says so, and nothing else changes" {
+  var viewer = Viewer(three_passages())
+  before = viewer.press(each("x", " x"))
+  Fs.free_bytes = 0
+  (above, reason) = viewer.press(each("c", "u")).cut_text("Not saved: ")
+  expect reason is not none and before.starts_with(above)
+  expect viewer.press("z") == before
+}
+
+test "without a review, its keys only say that it's needed" {
+  var viewer = Viewer { app: App.new(three_passages()), session: ui.Session.new((80, 24)) }
+  before = viewer.press(each("", " "))
+  expect viewer.press(each("c", "x", "u")).ends_with("Verdicts need --review FILE")
+  expect viewer.press("z") == before and not io.exists("audit")
+}
