@@ -5,6 +5,7 @@ import ./comparison { Comparison }
 import ./load { LeftOut }
 import ./navigator { Navigator }
 import ./page { Page }
+import ./picture { Filter }
 import ./prompt { Prompt }
 import ./reader { Reader, Room }
 import ./review { Change }
@@ -32,7 +33,7 @@ pub fn App.new(
   take left_out: List<LeftOut> = [],
   take audit: Audit? = none,
 ) -> App {
-  navigator = Navigator.new(all)
+  navigator = Navigator.new(all, Filter { verdicts: audit?.verdicts else Map() })
   App { all, left_out, audit, navigator }
 }
 
@@ -59,7 +60,7 @@ pub fn App.press(edit self, key: Key, room: Room) {
     _ if @page is not none => @press_on_page(key, room.rows)
     :char('?') => @page = page.help()
     :char('s') => @page = page.left_out(@left_out)
-    :char('c' | 'x' | 'u') => @press_to_review(key)
+    :char('c' | 'x' | 'u') => @press_to_review(key, room)
     _ if @reader is not none => @press_in_reader(key, room)
     else => @press_on_plot(key, room)
   }
@@ -83,6 +84,7 @@ fn App.press_on_plot(edit self, key: Key, room: Room) {
     :char('n') => @navigator.step(@all, true)
     :char('p') => @navigator.step(@all, false)
     :char('b') => @navigator.toggle_boilerplate(@all)
+    :char('v') => @press_to_review(key, room)
     else => {}
   }
 }
@@ -107,20 +109,29 @@ fn App.press_in_reader(edit self, key: Key, room: Room) {
   }
 }
 
-fn App.press_to_review(edit self, key: Key) {
+fn App.press_to_review(edit self, key: Key, room: Room) {
   audit = @audit else return @say("Verdicts need --review FILE")
+  if key is :char('v') { return @navigator.toggle_reviewed(@all) }
+
   seen = audit.sightings[@navigator.selected else return @say("No passage is selected")]
   match key {
-    :char('c') => @record(:mark(seen, :copied))
-    :char('x') => @record(:mark(seen, :cleared))
-    :char('u') => @record(:remove(seen.subject))
+    :char('c') => @record(:mark(seen, :copied), room)
+    :char('x') => @record(:mark(seen, :cleared), room)
+    :char('u') => @record(:remove(seen.subject), room)
     else => {}
   }
 }
 
-fn App.record(edit self, change: Change) {
+fn App.record(edit self, change: Change, room: Room) {
   edit audit = @audit else panic("only a review can be changed")
   audit.record(change) catch problem { return @say("Not saved: {problem.reason()}") }
+
+  before = @navigator.selected
+  @navigator.set_verdicts(@all, audit.verdicts)
+  if @reader is not none and @navigator.selected != before {
+    @reader = none
+    @open_selected(room)
+  }
 }
 
 fn App.say(edit self, text: Str) { @prompt = :notice(text) }

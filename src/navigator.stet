@@ -1,7 +1,8 @@
 // Where the user is on the plot: the area in view, the cursor and the selected passage.
+import ./audit { Verdicts }
 import ./axis
 import ./comparison { Comparison }
-import ./picture { Grid, Picture }
+import ./picture { Filter, Grid, Picture }
 import ./span { Area, Point, Span }
 import ./streak { Hit }
 
@@ -15,13 +16,13 @@ pub type Navigator {
   // One of the picture's passages, and the cells that it runs through.
   pub readonly selected: Size? = none,
   pub readonly path: Set<(Int, Int)> = Set(),
-  pub readonly shows_boilerplate: Bool = true,
+  pub readonly filter: Filter,
 }
 
 // Begins with the whole plot in view, and its first passage selected. Neither side may be empty.
-pub fn Navigator.new(all: Comparison) -> Navigator {
+pub fn Navigator.new(all: Comparison, filter: Filter = Filter {}) -> Navigator {
   grid = Grid { area: streak.whole_plot(all), columns: 1, rows: 1 }
-  var navigator = Navigator { picture: Picture.new(all, grid, true) }
+  var navigator = Navigator { picture: Picture.new(all, grid, filter), filter }
   navigator.select(all, navigator.picture.passages.first())
   navigator
 }
@@ -37,8 +38,31 @@ pub fn Navigator.resize(edit self, all: Comparison, columns: Size, rows: Size) {
 }
 
 pub fn Navigator.toggle_boilerplate(edit self, all: Comparison) {
-  @shows_boilerplate = not @shows_boilerplate
+  @filter.shows_boilerplate = not @filter.shows_boilerplate
   @redraw(all, @picture.grid)
+}
+
+pub fn Navigator.toggle_reviewed(edit self, all: Comparison) {
+  @filter.shows_reviewed = not @filter.shows_reviewed
+  @refilter(all, may_zoom_out: false)
+}
+
+pub fn Navigator.set_verdicts(edit self, all: Comparison, verdicts: Verdicts) {
+  @filter.verdicts = verdicts
+  @refilter(all, may_zoom_out: true)
+}
+
+// If the selected passage is now hidden, this selects the next, and goes round after the last.
+fn Navigator.refilter(edit self, all: Comparison, may_zoom_out: Bool) {
+  @picture = Picture.new(all, @picture.grid, @filter)
+  if @selected is none { return @mark(all, @passage_near_cursor()) }
+  if @position() is not none { return }
+
+  @step(all, true, may_zoom_out)
+  if @position() is none {
+    @mark(all, none)
+    @step(all, true, may_zoom_out)
+  }
 }
 
 pub fn Navigator.show(edit self, all: Comparison, area: Area) {
@@ -46,7 +70,7 @@ pub fn Navigator.show(edit self, all: Comparison, area: Area) {
 }
 
 fn Navigator.redraw(edit self, all: Comparison, grid: Grid) {
-  @picture = Picture.new(all, grid, @shows_boilerplate)
+  @picture = Picture.new(all, grid, @filter)
   @mark(all, if @position() is none { @passage_near_cursor() } else { @selected })
 }
 
@@ -166,11 +190,12 @@ fn is_smaller(inner: Area, outer: Area) -> Bool {
 
 // Selects the next passage in view, or the previous one. If there's none, it zooms out as far as
 // it takes to find one.
-pub fn Navigator.step(edit self, all: Comparison, is_forward: Bool) {
+pub fn Navigator.step(edit self, all: Comparison, is_forward: Bool, may_zoom_out: Bool = true) {
   if @neighbor(@picture, is_forward) is some(number) { return @select(all, number) }
+  if not may_zoom_out { return }
   for area in reverse @levels(all) {
     if not is_smaller(@area(), area) { continue }
-    wider = Picture.new(all, Grid { ..@picture.grid, area }, @shows_boilerplate)
+    wider = Picture.new(all, Grid { ..@picture.grid, area }, @filter)
     number = @neighbor(wider, is_forward) else continue
     @picture = wider
     return @select(all, number)

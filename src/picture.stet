@@ -1,13 +1,29 @@
 // Draws an area of the plot as Braille dots, and counts what's in it.
+import ./audit { Verdicts }
 import ./comparison { Comparison, Match, Passage }
+import ./review { Verdict }
 import ./span { Area, Point, Side, Span }
 import ./streak { Hit }
 import ./tally { Tally }
 
 pub type Tone = identical | renamed | boilerplate
 
-// A cell has only one color, so it takes the tone of the first passage to reach it.
-pub data Cell { dots: u8, tone: Tone, passage: Size }
+// A cell has only one color, so it takes the tone of the first passage to reach it, and the
+// most urgent verdict of any.
+pub data Cell { dots: u8, tone: Tone, passage: Size, verdict: Verdict? }
+
+table urgency(verdict: Verdict?) -> Int {
+  some(:cleared) => 0
+  none           => 1
+  some(:copied)  => 2
+}
+
+// What's drawn and listed. It doesn't change what's counted.
+pub data Filter {
+  shows_boilerplate: Bool = true,
+  shows_reviewed: Bool = true,
+  verdicts: Verdicts = Map(),
+}
 
 // An area, and the terminal cells that it's spread over.
 pub data Grid { area: Area, columns: Size, rows: Size } where columns > 0 and rows > 0
@@ -16,7 +32,7 @@ pub type Picture {
   pub readonly grid: Grid,
   // The passages that are drawn, in the order of `Comparison.passages`.
   pub readonly passages: List<Size> = [],
-  // These include boilerplate, even where it's hidden.
+  // These include whatever is hidden.
   pub readonly ours: Tally,
   pub readonly theirs: Tally,
   cells: List<Cell?>,
@@ -85,7 +101,7 @@ spec fn is_true_of_hit(asked: Question, hit: Hit, area: Area) -> Bool {
     and (asked.allows_boilerplate or not hit.is_boilerplate)
 }
 
-pub fn Picture.new(all: Comparison, grid: Grid, shows_boilerplate: Bool) -> Picture {
+pub fn Picture.new(all: Comparison, grid: Grid, filter: Filter) -> Picture {
   claim result.grid == grid
   claim every asked: Question {
     result.says_yes(asked)
@@ -105,9 +121,7 @@ pub fn Picture.new(all: Comparison, grid: Grid, shows_boilerplate: Bool) -> Pict
         == any each in all.passages[..number] { is_true_of(asked, all, each, grid.area) }
     }
 
-    if streak.bounds(all, passage).overlaps(grid.area) {
-      picture.add(all, passage, number, shows_boilerplate)
-    }
+    if streak.bounds(all, passage).overlaps(grid.area) { picture.add(all, passage, number, filter) }
   }
 
   picture
@@ -118,13 +132,7 @@ pub fn Picture.cell(self, column: Int, row: Int) -> Cell? {
   @cells[row * @grid.columns + column]
 }
 
-fn Picture.add(
-  edit self,
-  all: Comparison,
-  passage: Passage,
-  number: Size,
-  shows_boilerplate: Bool,
-) {
+fn Picture.add(edit self, all: Comparison, passage: Passage, number: Size, filter: Filter) {
   claim @grid == old @grid
   claim every asked: Question {
     @says_yes(asked) == ((old self).says_yes(asked) or is_true_of(asked, all, passage, @grid.area))
@@ -141,13 +149,7 @@ fn Picture.add(
 
     hits = streak.hits(all, passage, found)
     @count(hits)
-    @draw(
-      hits,
-      number,
-      if found.is_renamed { :renamed } else { :identical },
-      has_code,
-      shows_boilerplate,
-    )
+    @draw(hits, number, if found.is_renamed { :renamed } else { :identical }, has_code, filter)
   }
 }
 
@@ -173,15 +175,18 @@ fn Picture.draw(
   number: Size,
   bright: Tone,
   has_code: Bool,
-  shows_boilerplate: Bool,
+  filter: Filter,
 ) {
   claim @grid == old @grid and @ours == old @ours and @theirs == old @theirs
+
+  verdict = filter.verdicts.get(number)
+  if verdict is not none and not filter.shows_reviewed { return }
 
   grid = @grid
   var pen: (Point, (Int, Int))? = none
   for Hit { point, is_boilerplate } in hits {
     if not grid.area.has(point) { continue }
-    if is_boilerplate and not shows_boilerplate {
+    if is_boilerplate and not filter.shows_boilerplate {
       pen = none
       continue
     }
@@ -192,7 +197,7 @@ fn Picture.draw(
     // A streak of code crosses blank lines and comments, but one of comments mustn't cross code.
     to = grid.dot_of(point)
     from = if pen is some((last, dot)) and (has_code or is_next_to(last, point)) { dot } else { to }
-    each_dot(from, to, dot => @paint(dot, tone, number))
+    each_dot(from, to, dot => @paint(dot, tone, number, verdict))
     pen = (point, to)
   }
 }
@@ -215,13 +220,14 @@ fn each_dot(from: (Int, Int), to: (Int, Int), visit: fn((Int, Int))) {
 }
 
 // Boilerplate gives up a cell to anything else, so that it's never drawn bright.
-fn Picture.paint(edit self, dot: (Int, Int), tone: Tone, passage: Size) {
+fn Picture.paint(edit self, dot: (Int, Int), tone: Tone, passage: Size, verdict: Verdict?) {
   bit = dot_bits[dot.0 % 2][dot.1 % 4]
   edit cell = @cells[dot.1 / 4 * @grid.columns + dot.0 / 2]
   if edit cell is some(painted) and (painted.tone is :boilerplate) == (tone is :boilerplate) {
     painted.dots |= bit
+    if urgency(verdict) > urgency(painted.verdict) { painted.verdict = verdict }
   } else if cell is none or tone is not :boilerplate {
-    cell = Cell { dots: bit, tone, passage }
+    cell = Cell { dots: bit, tone, passage, verdict }
   }
 }
 

@@ -6,7 +6,11 @@ import ./samples { compare, filler, original, renamed }
 import ./tally { Mark }
 
 fn whole(all: Comparison, columns: Size, rows: Size, shows_boilerplate: Bool = true) -> Picture {
-  Picture.new(all, Grid { area: streak.whole_plot(all), columns, rows }, shows_boilerplate)
+  Picture.new(
+    all,
+    Grid { area: streak.whole_plot(all), columns, rows },
+    Filter { shows_boilerplate },
+  )
 }
 
 // Each cell as the first letter of its tone.
@@ -62,8 +66,11 @@ test "any area counts just its own lines" (left: u8, right: u8, top: u8, bottom:
   all = compare([("a.c", filler(1, 256))], [("b.c", filler(1, 256))])
   ours = Span { start: min(left, right), end: Int(max(left, right)) + 1 }
   theirs = Span { start: min(top, bottom), end: Int(max(top, bottom)) + 1 }
-  picture =
-    Picture.new(all, Grid { area: Area { ours, theirs }, columns: Int(columns) + 1, rows: 7 }, true)
+  picture = Picture.new(
+    all,
+    Grid { area: Area { ours, theirs }, columns: Int(columns) + 1, rows: 7 },
+    Filter {},
+  )
   on_diagonal = max(0, min(ours.end, theirs.end) - max(ours.start, theirs.start))
   expect picture.ours.shared == on_diagonal and picture.theirs.shared == on_diagonal
   expect picture.passages.is_empty() == (on_diagonal == 0)
@@ -134,7 +141,7 @@ test "a line is marked by the matched symbols on it, however their matches overl
   var rng = random.new(seed)
   all = drawn.patchwork(edit rng)
   grid = draw_grid(edit rng, all)
-  picture = Picture.new(all, grid, each(true, false))
+  picture = Picture.new(all, grid, Filter { shows_boilerplate: each(true, false) })
   hits = hits_of(all).filter(hit => grid.area.has(hit.point))
   expect picture.ours.marks == marks_of(grid.area.ours, hits, point => point.ours)
   expect picture.theirs.marks == marks_of(grid.area.theirs, hits, point => point.theirs)
@@ -145,7 +152,7 @@ test "each match in view is drawn and listed, and only boilerplate is dim" (seed
   all = drawn.patchwork(edit rng)
   grid = draw_grid(edit rng, all)
   shows_boilerplate = each(true, false)
-  picture = Picture.new(all, grid, shows_boilerplate)
+  picture = Picture.new(all, grid, Filter { shows_boilerplate })
   hits = hits_of(all)
     .filter(hit => grid.area.has(hit.point) and (shows_boilerplate or not hit.is_boilerplate))
   expect picture.passages == Set.of(hits.map(hit => hit.passage)).keys()
@@ -157,6 +164,34 @@ test "each match in view is drawn and listed, and only boilerplate is dim" (seed
     expect tone is not none
     if not hit.is_boilerplate { expect tone != some(Tone.boilerplate) }
     if not has_copies { expect tone == some(Tone.boilerplate) }
+  }
+}
+
+test "verdicts color and hide their own streaks, and change no count" (seed: u64) {
+  var rng = random.new(seed), verdicts = Verdicts()
+  all = drawn.patchwork(edit rng)
+  for number in 0..all.passages.size {
+    if Verdict.all.get(rng.below(3)) is some(verdict) { verdicts[number] = verdict }
+  }
+
+  grid = draw_grid(edit rng, all)
+  filter = Filter { shows_boilerplate: rng.chance(0.5), shows_reviewed: rng.chance(0.5), verdicts }
+  picture = Picture.new(all, grid, filter)
+  unmarked = Picture.new(all, grid, Filter { shows_boilerplate: filter.shows_boilerplate })
+  expect picture.ours == unmarked.ours and picture.theirs == unmarked.theirs
+  expect picture.passages
+    == unmarked.passages.filter(number => filter.shows_reviewed or not verdicts.has(number))
+
+  for hit in hits_of(all) {
+    if hit.is_boilerplate or not grid.area.has(hit.point) { continue }
+    (column, row) = grid.cell_of(hit.point)
+    shown = picture.cell(column, row)?.verdict
+    match verdicts.get(hit.passage) {
+      _ if not filter.shows_reviewed => expect shown is none
+      some(:copied) => expect shown is some(:copied)
+      none => expect shown is not some(:cleared)
+      some(:cleared) => {}
+    }
   }
 }
 

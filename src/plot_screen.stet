@@ -6,7 +6,8 @@ import ./comparison { Comparison }
 import ./corpus { Corpus }
 import ./drawing { muted, plain, rule, strong }
 import ./navigator { Navigator }
-import ./picture { Tone }
+import ./picture { Filter, Tone }
+import ./review { Verdict }
 import ./span { Span }
 import ./streak
 import ./tally { Tally }
@@ -57,7 +58,7 @@ pub fn draw(
   put_axes(edit frame, layout, all, navigator)
   put_notices(edit frame, audit?.stale.size else 0, left_out_count)
   put_dots(edit frame, layout, navigator)
-  put_legend(edit frame, plot_top + layout.rows, navigator.shows_boilerplate)
+  put_legend(edit frame, plot_top + layout.rows, navigator.filter, audit is not none)
   put_cursor_place(edit frame, plot_top + layout.rows + 1, all, navigator, audit)
   put_list(edit frame, plot_top + layout.rows + 2, layout.list_rows, all, navigator, audit)
   drawing.put_keys(edit frame, keys)
@@ -143,12 +144,13 @@ fn put_dots(edit frame: Frame, layout: Layout, navigator: Navigator) {
       (is_cursor, is_selected) = ((column, row) == cursor, navigator.path.has((column, row)))
       if cell is none and not is_cursor and not is_selected { continue }
 
-      style = Style {
+      var style = Style {
         ..drawing.style_of(cell?.tone else :identical),
         background: if is_selected { selection_background } else { :usual },
         bold: is_selected and cell?.tone != some(Tone.boilerplate),
       }
 
+      if cell?.verdict is some(verdict) { style.color = drawing.color_of(verdict) }
       glyph = "{cell?.glyph() else ' '}"
       frame.put(
         layout.left + column,
@@ -161,15 +163,26 @@ fn put_dots(edit frame: Frame, layout: Layout, navigator: Navigator) {
 }
 
 // It's set into the plot's lower border.
-fn put_legend(edit frame: Frame, row: Size, shows_boilerplate: Bool) {
-  runs = Tone.all.map(tone => Run {
-    text: if tone is :boilerplate and not shows_boilerplate {
+fn put_legend(edit frame: Frame, row: Size, filter: Filter, has_review: Bool) {
+  var runs = Tone.all.map(tone => Run {
+    text: if tone is :boilerplate and not filter.shows_boilerplate {
       " boilerplate hidden "
     } else {
       " ⠑⢄ {tone.name} "
     },
     style: drawing.style_of(tone),
   })
+
+  if not filter.shows_reviewed {
+    runs.push(Run { text: " verdicts hidden ", style: muted })
+  } else if has_review {
+    for verdict in Verdict.all {
+      runs.push(Run {
+        text: " ⠑⢄ {verdict.name} ",
+        style: Style { color: drawing.color_of(verdict) },
+      })
+    }
+  }
 
   frame.put_row(frame.columns - tui.row_width(runs) - 2, row, runs)
 }

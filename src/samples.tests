@@ -3,7 +3,7 @@ import ./audit { Audit }
 import ./comparison { Comparison }
 import ./corpus { Source }
 import ./drawing
-import ./picture { Grid, Picture }
+import ./picture { Filter, Grid, Picture }
 import ./review_file
 import ./streak
 import ./subject
@@ -107,7 +107,7 @@ pub fn listed(all: Comparison) -> List<Text> {
 
 // The lines of each side, as shared+boilerplate/all.
 pub fn counted(all: Comparison) -> Text {
-  whole = Picture.new(all, Grid { area: streak.whole_plot(all), columns: 1, rows: 1 }, true)
+  whole = Picture.new(all, Grid { area: streak.whole_plot(all), columns: 1, rows: 1 }, Filter {})
   sides = [whole.ours, whole.theirs]
   sides.map(side => "{side.shared}+{side.boilerplate}/{side.marks.size}").join(" ")
 }

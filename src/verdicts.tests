@@ -54,6 +54,56 @@ test "a verdict can be given side by side, and to boilerplate" {
   expect viewer.press("u").contains("Verdict: unreviewed")
 }
 
+// The styles of the plot's dots.
+fn Viewer.streaks(edit self) -> List<tui.Style> {
+  runs = @frame().runs()[4..17].flat_map(row => row)
+  runs
+    .filter(run => run.text.chars.any(char => char is '⠁'..='⣿') and not run.style.reverse)
+    .map(run => run.style)
+}
+
+test "copied, cleared and unreviewed streaks each have a color" {
+  var viewer = Viewer(three_passages())
+  _ = viewer.press("xnc")
+  expect Set.of(viewer.streaks().map(style => style.color)).keys() == [:magenta, :yellow, :green]
+}
+
+test "boilerplate with a verdict stays dim" {
+  var viewer = Viewer(samples.with_boilerplate(4, 4))
+  _ = viewer.press("nc")
+  marked = viewer.streaks().filter(style => style.color is :magenta)
+  expect not marked.is_empty() and marked.all(style => style.dim)
+}
+
+test "v and b combine" {
+  var viewer = Viewer(samples.with_boilerplate(4, 4))
+  expect viewer.press("x").contains("16 passages in view, 15 unreviewed")
+  expect viewer.press("v").contains("15 passages in view, 15 unreviewed")
+  expect viewer.press("b").contains(" 0 passages in view")
+  expect viewer.press("v").contains("1 passage in view, 0 unreviewed")
+}
+
+test "when the selected passage is hidden the next is selected, or the first after the last" {
+  var viewer = Viewer(three_passages())
+  (keys, next) = each(
+    ("vnx", "58 symbols renamed a.c:1-9 c.c"),
+    ("nxv", "58 symbols renamed a.c:1-9 c.c"),
+    ("vnnx", "108"),
+    ("v\rx", "58 symbols renamed a.c:1-9 b.c"),
+    ("vnn\rx", "108"),
+  )
+  expect viewer.press(keys).contains("> {next}")
+}
+
+test "side by side the next is opened, until none is left" {
+  var viewer = Viewer(three_passages())
+  expect viewer.press("v x").contains("Ours: a.c:1-9 │ Theirs: b.c:1-9")
+  screen = viewer.press("xx")
+  expect screen.contains("0 passages in view") and screen.contains("17 of 18 lines shared")
+  shown = viewer.press("v")
+  expect shown.contains("cleared 108 symbols") and shown.count("cleared 58 symbols") == 2
+}
+
 test "the plot says how many verdicts are stale" {
   var first = Viewer(three_passages())
   _ = first.press("xncnc")

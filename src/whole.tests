@@ -4,7 +4,7 @@ import ./comparison { Comparison }
 import ./corpus { Source }
 import ./drawn { one_of, small }
 import ./evidence { Evidence }
-import ./picture { Grid, Picture }
+import ./picture { Filter, Grid, Picture }
 import ./samples { compare, counted, filler, journal, listed, mix }
 import ./streak
 import ./thresholds { Thresholds }
@@ -100,7 +100,7 @@ fn draw_text(edit rng: Rng) -> Text {
 
 // Whether each line of each side's file is counted, as shared or as boilerplate.
 fn counted_lines(all: Comparison, our_file: Size, their_file: Size) -> (List<Bool>, List<Bool>) {
-  whole = Picture.new(all, Grid { area: streak.whole_plot(all), columns: 1, rows: 1 }, true)
+  whole = Picture.new(all, Grid { area: streak.whole_plot(all), columns: 1, rows: 1 }, Filter {})
   (here, there) = (all.ours.files[our_file], all.theirs.files[their_file])
   (
     whole.ours.marks[here.first_line..][..here.line_count].map(mark => mark is not :unmatched),
