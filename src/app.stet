@@ -8,7 +8,7 @@ import ./page { Page }
 import ./picture { Filter }
 import ./prompt { Prompt }
 import ./reader { Reader, Room }
-import ./review { Change }
+import ./review { Change, Verdict }
 import ./streak
 
 // A capital H, J, K or L moves this many times as far.
@@ -55,7 +55,11 @@ table direction(key: Key) -> (Int, Int)? {
 }
 
 pub fn App.press(edit self, key: Key, room: Room) {
-  @prompt = none
+  if @prompt.take() is some(:question(listed, verdict)) {
+    if key is :char('y') { @record(:mark_unreviewed(listed, verdict), room) }
+    return
+  }
+
   match key {
     _ if @page is not none => @press_on_page(key, room.rows)
     :char('?') => @page = page.help()
@@ -84,7 +88,7 @@ fn App.press_on_plot(edit self, key: Key, room: Room) {
     :char('n') => @navigator.step(@all, true)
     :char('p') => @navigator.step(@all, false)
     :char('b') => @navigator.toggle_boilerplate(@all)
-    :char('v') => @press_to_review(key, room)
+    :char('v' | 'C' | 'X') => @press_to_review(key, room)
     else => {}
   }
 }
@@ -111,15 +115,21 @@ fn App.press_in_reader(edit self, key: Key, room: Room) {
 
 fn App.press_to_review(edit self, key: Key, room: Room) {
   audit = @audit else return @say("Verdicts need --review FILE")
-  if key is :char('v') { return @navigator.toggle_reviewed(@all) }
-
-  seen = audit.sightings[@navigator.selected else return @say("No passage is selected")]
-  match key {
-    :char('c') => @record(:mark(seen, :copied), room)
-    :char('x') => @record(:mark(seen, :cleared), room)
-    :char('u') => @record(:remove(seen.subject), room)
-    else => {}
+  match (key, @navigator.selected.map(number => audit.sightings[number])) {
+    (:char('v'), _) => @navigator.toggle_reviewed(@all)
+    (:char('C'), _) => @prompt = question(audit, @navigator.picture.passages, :copied)
+    (:char('X'), _) => @prompt = question(audit, @navigator.picture.passages, :cleared)
+    (:char('c'), some(seen)) => @record(:mark(seen, :copied), room)
+    (:char('x'), some(seen)) => @record(:mark(seen, :cleared), room)
+    (:char('u'), some(seen)) => @record(:remove(seen.subject), room)
+    else => @say("No passage is selected")
   }
+}
+
+fn question(audit: Audit, listed: [Size], verdict: Verdict) -> Prompt {
+  unreviewed = audit.unreviewed(listed).map(number => audit.sightings[number])
+  if unreviewed.is_empty() { return :notice("No listed passage is unreviewed") }
+  :question(unreviewed, verdict)
 }
 
 fn App.record(edit self, change: Change, room: Room) {

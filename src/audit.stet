@@ -52,6 +52,10 @@ pub fn Audit.record(edit self, change: Change) {
   @saved = saved
 }
 
+pub fn Audit.unreviewed(self, passages: [Size]) -> List<Size> {
+  passages.filter(number => not @verdicts.has(number))
+}
+
 pub fn Audit.note_on(self, passage: Size) -> Str { @saved.note_on(@sightings[passage].subject) }
 
 fn verdicts_of(saved: Review, sightings: [Sighting]) -> Verdicts {

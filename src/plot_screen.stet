@@ -203,7 +203,7 @@ fn put_cursor_place(
   listed = navigator.picture.passages
   var total = "{listed.size.with_noun("passage", "passages")} in view"
   if audit is some(open) {
-    total.add(", {listed.count(number => not open.verdicts.has(number)).with_commas()} unreviewed")
+    total.add(", {open.unreviewed(listed).size.with_commas()} unreviewed")
   }
 
   frame.put(0, row, total, strong)

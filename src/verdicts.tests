@@ -104,6 +104,23 @@ test "side by side the next is opened, until none is left" {
   expect shown.contains("cleared 108 symbols") and shown.count("cleared 58 symbols") == 2
 }
 
+test "C and X mark the unreviewed passages, but only after y" {
+  var viewer = Viewer(three_passages())
+  before = viewer.press("c")
+  expect viewer.press("X").ends_with("Mark 2 passages as cleared? y/n")
+  expect viewer.press(each("n", "x", "\r", "ny")) == before
+  expect viewer.press("Xy").contains("3 passages in view, 0 unreviewed")
+  expect viewer.app.audit?.verdicts.values() == [:copied, :cleared, :cleared]
+  expect viewer.press("C").ends_with("No listed passage is unreviewed")
+}
+
+test "they leave alone what's hidden or out of view" {
+  var viewer = Viewer(samples.with_boilerplate(4, 4))
+  (narrow, widen) = each(("b", "b"), ("\r", "0"))
+  expect viewer.press("{narrow}C").ends_with("Mark 1 passage as copied? y/n")
+  expect viewer.press("y{widen}").contains("16 passages in view, 15 unreviewed")
+}
+
 test "the plot says how many verdicts are stale" {
   var first = Viewer(three_passages())
   _ = first.press("xncnc")
@@ -122,7 +139,8 @@ test "if a save fails the screen says so, and nothing else changes" {
 
 test "without a review, its keys only say that it's needed" {
   var viewer = Viewer { app: App.new(three_passages()), session: ui.Session.new((80, 24)) }
-  before = viewer.press(each("", " "))
-  expect viewer.press(each("c", "x", "u")).ends_with("Verdicts need --review FILE")
+  key = each("c", "x", "u", "C", "X", "v")
+  before = viewer.press(if "CXv".contains(key) { "" } else { each("", " ") })
+  expect viewer.press(key).ends_with("Verdicts need --review FILE")
   expect viewer.press("z") == before and not io.exists("audit")
 }
