@@ -1,5 +1,5 @@
 // The viewer's state, and what each key does to it.
-import extra/tui { Key }
+import extra/tui { Editor, Event, Key }
 import ./audit { Audit }
 import ./comparison { Comparison }
 import ./load { LeftOut }
@@ -10,6 +10,7 @@ import ./prompt { Prompt }
 import ./reader { Reader, Room }
 import ./review { Change, Verdict }
 import ./streak
+import ./subject { Subject }
 
 // A capital H, J, K or L moves this many times as far.
 const long_step = 8
@@ -54,7 +55,25 @@ table direction(key: Key) -> (Int, Int)? {
   else                 => none
 }
 
-pub fn App.press(edit self, key: Key, room: Room) {
+pub fn App.is_typing(self) -> Bool { @prompt is some(:note(..)) }
+
+// Returns false if the event isn't one that it uses.
+pub fn App.handle(edit self, event: Event, room: Room) -> Bool {
+  if edit @prompt is some(:note(about, editor)) {
+    match event {
+      :key(:enter, :plain) => @keep_note(copy about, editor.text(), room)
+      :key(:escape, :plain) => @prompt = none
+      else => return prompt.type_into(edit editor, event)
+    }
+  } else {
+    :key(key, :plain) = event else return false
+    @press(key, room)
+  }
+
+  true
+}
+
+fn App.press(edit self, key: Key, room: Room) {
   if @prompt.take() is some(:question(listed, verdict)) {
     if key is :char('y') { @record(:mark_unreviewed(listed, verdict), room) }
     return
@@ -64,7 +83,7 @@ pub fn App.press(edit self, key: Key, room: Room) {
     _ if @page is not none => @press_on_page(key, room.rows)
     :char('?') => @page = page.help()
     :char('s') => @page = page.left_out(@left_out)
-    :char('c' | 'x' | 'u') => @press_to_review(key, room)
+    :char('c' | 'x' | 'u' | 'm') => @press_to_review(key, room)
     _ if @reader is not none => @press_in_reader(key, room)
     else => @press_on_plot(key, room)
   }
@@ -122,6 +141,7 @@ fn App.press_to_review(edit self, key: Key, room: Room) {
     (:char('c'), some(seen)) => @record(:mark(seen, :copied), room)
     (:char('x'), some(seen)) => @record(:mark(seen, :cleared), room)
     (:char('u'), some(seen)) => @record(:remove(seen.subject), room)
+    (:char('m'), some(seen)) => @prompt = note_editor(audit, seen.subject)
     else => @say("No passage is selected")
   }
 }
@@ -130,6 +150,17 @@ fn question(audit: Audit, listed: [Size], verdict: Verdict) -> Prompt {
   unreviewed = audit.unreviewed(listed).map(number => audit.sightings[number])
   if unreviewed.is_empty() { return :notice("No listed passage is unreviewed") }
   :question(unreviewed, verdict)
+}
+
+fn note_editor(audit: Audit, about: Subject) -> Prompt {
+  entry = audit.saved.entries.get(about) else return :notice("A note needs a verdict: press c or x")
+  :note(about, Editor.with_text(entry.note, []))
+}
+
+fn App.keep_note(edit self, about: Subject, note: Str, room: Room) {
+  @prompt = none
+  @record(:set_note(about, note), room)
+  if @audit?.saved.verdict_on(about) is none { @say("Not saved: the verdict has been removed") }
 }
 
 fn App.record(edit self, change: Change, room: Room) {

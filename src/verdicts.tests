@@ -121,6 +121,62 @@ test "they leave alone what's hidden or out of view" {
   expect viewer.press("y{widen}").contains("16 passages in view, 15 unreviewed")
 }
 
+test "a note takes any letters, is shown side by side, and lasts as long as a verdict" {
+  var viewer = Viewer(three_passages())
+  expect viewer.press("m").ends_with("A note needs a verdict: press c or x")
+  expect viewer.press("cmquite sure, é?").ends_with("Note: quite sure, é?")
+  expect viewer.press("\r x").contains("Verdict: cleared quite sure, é? q quit")
+  expect viewer.press("m\x7f\x7f!\r").contains("Verdict: cleared quite sure, ! q quit")
+  expect viewer.press("uc").contains("Verdict: copied q quit")
+  expect not viewer.session.has_quit()
+}
+
+test "Esc cancels a note's edit, and nothing else" {
+  var viewer = Viewer(three_passages())
+  before = viewer.press(" cmold\r")
+  _ = viewer.press("m and new")
+  viewer.session.send_event(:key(:escape, :plain))
+  expect viewer.press("") == before
+}
+
+test "a note stays on one line" {
+  var viewer = Viewer(three_passages())
+  _ = viewer.press("cma\n")
+  viewer.session.send_event(:paste("b\r\nc\rd\te\x1b"))
+  _ = viewer.press("\r")
+  expect viewer.app.audit?.note_on(0) == "ab c d e\u{fffd}"
+}
+
+test "a note doesn't undo what another viewer did to its verdict" {
+  var first = Viewer(three_passages())
+  _ = first.press(" cmlate")
+  var second = Viewer(three_passages())
+  (key, outcome) =
+    each(("x", "cleared late"), ("u", "unreviewed Not saved: the verdict has been removed"))
+  _ = second.press(key)
+  expect first.press("\r").contains("Verdict: {outcome}")
+}
+
+const some_keys = "ccxxumCXyyvnpb+-0l? \r\x7f"
+
+test "after any keys, on a screen of any size, what's shown is what's saved" (
+  choices: List<u8>,
+  columns: u8,
+  rows: u8,
+) {
+  var viewer = Viewer(samples.with_boilerplate(4, 4), (Int(columns), Int(rows) / 4))
+  for choice in choices.first_items(20) {
+    _ = viewer.press("{Char(some_keys[choice % some_keys.size])}")
+    (all, navigator) = (viewer.app.all, viewer.app.navigator)
+    expect (navigator.selected is none) == (navigator.position() is none)
+    if viewer.app.reader is some(open) {
+      expect navigator.selected.map(number => all.passages[number]) == open.passage
+    }
+  }
+
+  expect viewer.app.navigator.filter.verdicts == samples.audited(viewer.app.all).verdicts
+}
+
 test "the plot says how many verdicts are stale" {
   var first = Viewer(three_passages())
   _ = first.press("xncnc")
@@ -139,7 +195,7 @@ test "if a save fails the screen says so, and nothing else changes" {
 
 test "without a review, its keys only say that it's needed" {
   var viewer = Viewer { app: App.new(three_passages()), session: ui.Session.new((80, 24)) }
-  key = each("c", "x", "u", "C", "X", "v")
+  key = each("c", "x", "u", "m", "C", "X", "v")
   before = viewer.press(if "CXv".contains(key) { "" } else { each("", " ") })
   expect viewer.press(key).ends_with("Verdicts need --review FILE")
   expect viewer.press("z") == before and not io.exists("audit")

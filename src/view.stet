@@ -9,9 +9,10 @@ const min_columns = 40
 const min_rows = 12
 
 pub fn show(edit app: App) {
-  if ui.is_pressed(:char('q')) { ui.quit() }
   ui.with_size((columns, rows) => {
-    if columns < min_columns or rows < min_rows {
+    is_too_small = columns < min_columns or rows < min_rows
+    if (is_too_small or not app.is_typing()) and ui.is_pressed(:char('q')) { ui.quit() }
+    if is_too_small {
       return ui.text("The window has to be at least {min_columns} by {min_rows}. Press q to quit.")
     }
 
@@ -19,11 +20,8 @@ pub fn show(edit app: App) {
     layout = Layout.of(columns, rows)
     app.resize_plot(layout.columns, layout.rows)
 
-    ui.on_event(event => {
-      :key(key, :plain) = event else return false
-      app.press(key, reader_screen.room(columns, rows, app.audit is not none))
-      true
-    })
+    room = reader_screen.room(columns, rows, app.audit is not none)
+    ui.on_event(event => app.handle(event, room))
 
     ui.canvas((edit frame) => draw(edit frame, app))
   })
