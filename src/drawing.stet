@@ -51,6 +51,10 @@ pub fn put_keys(edit frame: Frame, keys: [(Text, Text)]) {
   frame.put_row(0, frame.rows - 1, runs)
 }
 
+pub fn review_keys(has_review: Bool) -> List<(Text, Text)> {
+  if has_review { [("c", "copied"), ("x", "cleared"), ("m", "note")] } else { [] }
+}
+
 // Names some lines of one file, as in db/page.c:10-25.
 pub fn place(side: Corpus, lines: Span) -> Text {
   file = axis.file_at(side, lines.start)

@@ -27,12 +27,22 @@ const help_text = """
     n p            go to the next or the previous passage
     Esc            return to the plot
 
+  Verdicts, with --review FILE
+    c x            mark the selected passage copied or cleared
+    u              remove its verdict and note
+    m              edit its note: Enter keeps it, and Esc cancels
+    C X            on the plot, mark each listed passage that's unreviewed
+    v              on the plot, hide or show the passages that have verdicts
+
   A match is a run of symbols that's the same on both sides, apart from names
   that were changed one-to-one, and the case of SQL's reserved words. A passage
   is a chain of matches. Code and comments are compared apart, unless both were
   copied unchanged. Boilerplate is text that's in many files, or that only
   repeats itself. The counts are of lines in view that hold a matched symbol,
   and no line is counted twice. A match doesn't say who copied whom.
+
+  Each verdict is saved at once. One that fits no passage of this run is stale,
+  and applies again if its passage returns. --report prints them all.
   """
 
 pub fn help() -> Page {

@@ -61,7 +61,7 @@ pub fn draw(
   put_legend(edit frame, plot_top + layout.rows, navigator.filter, audit is not none)
   put_cursor_place(edit frame, plot_top + layout.rows + 1, all, navigator, audit)
   put_list(edit frame, plot_top + layout.rows + 2, layout.list_rows, all, navigator, audit)
-  drawing.put_keys(edit frame, keys)
+  drawing.put_keys(edit frame, keys + drawing.review_keys(audit is not none))
 }
 
 fn put_counts(edit frame: Frame, row: Size, side: Str, title: Str, tally: Tally) {

@@ -87,7 +87,7 @@ pub fn draw(edit frame: Frame, all: Comparison, open: Reader, has_review: Bool) 
   for row in 1..text_top + height { frame.put(width, row, "│", rule) }
   put_legend(edit frame, text_top + height)
   put_match(edit frame, text_top + height + 1, open)
-  drawing.put_keys(edit frame, keys)
+  drawing.put_keys(edit frame, keys + drawing.review_keys(has_review))
 }
 
 pub fn put_verdict(edit frame: Frame, verdict: Verdict?, note: Str) {

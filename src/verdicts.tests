@@ -157,6 +157,13 @@ test "a note doesn't undo what another viewer did to its verdict" {
   expect first.press("\r").contains("Verdict: {outcome}")
 }
 
+test "the help covers these keys" {
+  var viewer = Viewer(three_passages(), (120, 40))
+  expect viewer.press(each("", " ")).ends_with("c copied x cleared m note")
+  help = viewer.press("?")
+  expect ["c x mark", "u remove", "m edit", "C X on", "v on"].all(line => help.contains(line))
+}
+
 const some_keys = "ccxxumCXyyvnpb+-0l? \r\x7f"
 
 test "after any keys, on a screen of any size, what's shown is what's saved" (
