@@ -12,6 +12,10 @@ pub data Source { name: Text, text: Text }
 // A set's files are laid end to end along its axis, and this one begins at `first_line`.
 pub data File { name: Text, text: Text, first_line: Size, line_count: Size }
 
+pub fn File.own_lines(self, on_axis: Span) -> Span {
+  Span { start: on_axis.start - @first_line, end: on_axis.end - @first_line }
+}
+
 // The code of one file, its comments or all of it. A match is a part of one layer on each side,
 // which is why it can't run into another file.
 pub data Layer {

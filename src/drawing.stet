@@ -58,8 +58,13 @@ pub fn review_keys(has_review: Bool) -> List<(Text, Text)> {
 // Names some lines of one file, as in db/page.c:10-25.
 pub fn place(side: Corpus, lines: Span) -> Text {
   file = axis.file_at(side, lines.start)
-  (first, last) = (lines.start - file.first_line + 1, lines.end - file.first_line)
-  if first == last { "{file.name}:{first}" } else { "{file.name}:{first}-{last}" }
+  place_in(file.name, file.own_lines(lines))
+}
+
+// The lines count from 0 in the file.
+pub fn place_in(name: Str, lines: Span) -> Text {
+  (first, last) = (lines.start + 1, lines.end)
+  if first == last { "{name}:{first}" } else { "{name}:{first}-{last}" }
 }
 
 pub fn kind_of(all: Comparison, passage: Passage) -> Text {

@@ -29,9 +29,16 @@ pub data Evidence { ours: Pane, theirs: Pane, rows: List<Row> }
 
 pub fn Evidence.of(all: Comparison, passage: Passage) -> Evidence {
   var ours = Pane.of(all.ours, passage.our_layer), theirs = Pane.of(all.theirs, passage.their_layer)
+  _ = mark(edit ours, edit theirs, passage)
+  rows = aligned(anchors(passage, ours, theirs), ours.lines.size, theirs.lines.size)
+  Evidence { ours, theirs, rows }
+}
+
+// Gives a new fate to each token on the passage's lines, and returns those lines of each file.
+pub fn mark(edit ours: Pane, edit theirs: Pane, passage: Passage) -> (Span, Span) {
   (first, last) = (passage.matches[0], passage.matches[passage.matches.size - 1])
-  ours.mark_unmatched(first.ours, last.ours + last.size - 1)
-  theirs.mark_unmatched(first.theirs, last.theirs + last.size - 1)
+  our_lines = ours.mark_unmatched(first.ours, last.ours + last.size - 1)
+  their_lines = theirs.mark_unmatched(first.theirs, last.theirs + last.size - 1)
   for found in passage.matches {
     for step in 0..found.size {
       is_same = ours.spelling(found.ours + step) == theirs.spelling(found.theirs + step)
@@ -48,12 +55,11 @@ pub fn Evidence.of(all: Comparison, passage: Passage) -> Evidence {
     }
   }
 
-  rows = aligned(anchors(passage, ours, theirs), ours.lines.size, theirs.lines.size)
-  Evidence { ours, theirs, rows }
+  (our_lines, their_lines)
 }
 
 // A corpus doesn't keep its tokens, to save memory, so the file is split again.
-fn Pane.of(side: Corpus, layer: Size) -> Pane {
+pub fn Pane.of(side: Corpus, layer: Size) -> Pane {
   file = side.file_of(layer)
   var lines = List<Text>(), starts = List<u32>(), start = 0
   for line in file.text.split('\n').list()[..file.line_count] {
@@ -87,10 +93,12 @@ pub fn Pane.tokens_on(self, line: Size) -> Span {
 
 // Takes in the whole of the first and last lines, so that one isn't shown as the same when only
 // its end is.
-fn Pane.mark_unmatched(edit self, first: Size, last: Size) {
+fn Pane.mark_unmatched(edit self, first: Size, last: Size) -> Span {
   for at in @tokens_on(@tokens[first].line).start..@tokens_on(@tokens[last].line).end {
     @fates[at] = Fate.unmatched
   }
+
+  Span { start: @tokens[first].line, end: @tokens[last].line + 1 }
 }
 
 pub fn Pane.fate_of_line(self, line: Size) -> Fate? {
@@ -157,14 +165,18 @@ pub fn Evidence.rows_of(self, ours: Size, theirs: Size) -> (Size, Size) {
 }
 
 // Each word that differs in a match, as ours and theirs, in the order of first use.
-pub fn Evidence.renamings(self, found: Match) -> List<(Text, Text)> {
+pub fn renamings(ours: Pane, theirs: Pane, found: Match) -> List<(Text, Text)> {
   var names = Set<(Text, Text)>()
   for step in 0..found.size {
-    (ours, theirs) = (@ours.spelling(found.ours + step), @theirs.spelling(found.theirs + step))
-    if ours != theirs { names.add((ours, theirs)) }
+    (one, other) = (ours.spelling(found.ours + step), theirs.spelling(found.theirs + step))
+    if one != other { names.add((one, other)) }
   }
 
   names.keys()
+}
+
+pub fn Evidence.renamings(self, found: Match) -> List<(Text, Text)> {
+  renamings(@ours, @theirs, found)
 }
 
 // A keyword can differ only in its case, which needn't be one-to-one.

@@ -10,6 +10,7 @@ import ./app { App }
 import ./audit { Audit }
 import ./comparison { Comparison }
 import ./load { Loaded, ReviewSite }
+import ./report { Operands }
 import ./review { Review }
 import ./review_file
 import ./subject
@@ -26,6 +27,7 @@ data Options {
   ours: cli.File,
   theirs: Roots,
   review: cli.File?,  // keep a verdict on each passage in FILE
+  report: Bool,  // print the evidence as plain text, in place of the viewer
   min_passage: Positive = usual.min_passage,  // show passages with at least N matched symbols
   min_match: Positive = usual.min_match,  // chain matches of at least N symbols
   max_gap: Gap = usual.max_gap,  // chain across edits of up to N symbols
@@ -47,7 +49,7 @@ fn open_review(options: Options) -> OpenReview? {
   file = try options.review
   path = file.path()
   {
-    review_file.create_if_missing(path)
+    if not options.report { review_file.create_if_missing(path) }
     OpenReview { path, saved: review_file.read(path), site: ReviewSite.of(path) }
   } catch e {
     fail Failure { message: "can't use {file} for the review: {e}" }
@@ -93,6 +95,18 @@ fn prepare(options: Options) -> App {
   App.new(all, ours.left_out + theirs.left_out, audited)
 }
 
+fn print_report(app: App, options: Options) {
+  operands = Operands {
+    ours: options.ours.text(),
+    theirs: options.theirs.map(root => "{root.text()}"),
+    review: options.review.map(file => "{file.text()}"),
+  }
+
+  report.print(app.all, app.audit, app.left_out, operands) catch e {
+    fail Failure { message: "can't write the report: {e}" }
+  }
+}
+
 // Takes over the terminal, runs the view until it ends, and then puts the terminal back.
 fn run_on_screen(edit app: App) -> ui.Ending {
   // With the mouse left alone, the terminal can select text to paste into a report.
@@ -115,6 +129,11 @@ fn main() -> u8 {
   options = cli.read<Options>("dotplot") catch e { return cli.report(e) }
   ending = {
     var app = prepare(options)
+    if options.report {
+      print_report(app, options)
+      return 0
+    }
+
     run_on_screen(edit app)
   } catch failure {
     return io.report(1, "dotplot: {failure.message}")

@@ -95,3 +95,11 @@ test "a review that can't be used stops it before it compares anything" {
   expect main() == 1 and has_logged(reason) and not has_logged("Comparing")
   expect Fs.files == disk().files
 }
+
+test "the report needs no terminal and no review" {
+  run_as_written()
+  Terminal.attached = false
+  Env.arguments = ["db", "lib", "--report"]
+  expect main() == 0 and Fs.files == disk().files
+  expect Stdout.out.starts_with("Passages: 0 copied, 0 cleared, 1 unreviewed\nOurs: 0 of 12 lines")
+}

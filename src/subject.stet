@@ -38,16 +38,12 @@ pub fn sightings(all: Comparison, our_paths: [Text], their_paths: [Text]) -> Lis
     bounds = streak.bounds(all, passage)
     place = Place {
       is_ours_first,
-      ours: lines_in(all.ours.files[our_file], bounds.ours),
-      theirs: lines_in(all.theirs.files[their_file], bounds.theirs),
+      ours: all.ours.files[our_file].own_lines(bounds.ours),
+      theirs: all.theirs.files[their_file].own_lines(bounds.theirs),
     }
 
     Sighting { subject: Subject { first, second }, place }
   })
-}
-
-fn lines_in(file: File, on_axis: Span) -> Span {
-  Span { start: on_axis.start - file.first_line, end: on_axis.end - file.first_line }
 }
 
 // A passage's number, and its part of one file's verbatim layer.
