@@ -1,0 +1,224 @@
+// Whole reviews: viewers and reports run as processes that share one disk.
+import extra/tui
+import server/scenarios {
+  HostProcess, becomes_true, main_host, read_file, read_file_bytes, remove_file, run_command,
+  start_command, write_file,
+}
+import ./main as program
+import ./samples { journal, mix }
+
+const usual = "ours theirs --review audit"
+
+fn with_files(story: fn()) {
+  renamed = mix.replace("value", "v")
+  files: [(Str, [u8])] = [
+    ("ours/a.c", renamed),
+    ("ours/j.h", journal),
+    ("theirs/b.c", mix),
+    ("theirs/c.c", mix),
+    ("theirs/k.h", journal),
+  ]
+
+  scenarios.run(program.main, autostart: false, files: files, story)
+}
+
+// With each run of blanks as one space.
+fn screen(viewer: HostProcess) -> Text {
+  var pane = tui.Pane.new(80, 24, 0)
+  _ = pane.push(viewer.terminal_output().bytes)
+  pane.frame(0).text().words().list().join(" ")
+}
+
+// Types the keys, and says whether the screen then shows the text.
+fn shows(viewer: HostProcess, keys: Str, text: Str) -> Bool {
+  viewer.type_text(keys)
+  becomes_true(30s, () => screen(viewer).contains(text))
+}
+
+fn open(arguments: Str = usual) -> HostProcess {
+  viewer = start_command(arguments, has_terminal: true)
+  expect shows(viewer, "", "in view")
+  viewer
+}
+
+fn quit_after(viewer: HostProcess, keys: Str) {
+  viewer.type_text("{keys}q")
+  expect viewer.wait_for_exit(30s) == 0
+}
+
+fn printed(arguments: Str = usual) -> Text {
+  outcome = run_command("{arguments} --report")
+  expect outcome.exit_code == 0
+  outcome.stdout
+}
+
+// The numbers in a report's first four lines.
+fn totals(arguments: Str = usual) -> Text {
+  printed(arguments)
+    .lines()[..4]
+    .map(line => line.words().filter(word => word[0].is_digit()).join(" "))
+    .join(", ")
+}
+
+fn review_all_three() {
+  viewer = open()
+  expect shows(viewer, "xncmquite old, é?\rnc", "0 unreviewed")
+  expect ["17 of 18 lines shared", "26 of 27 lines shared"].all(
+    text => screen(viewer).contains(text)
+  )
+  viewer.signal(:kill)
+}
+
+test "verdicts outlast a kill, and the report has their evidence" with scenarios {
+  with_files(() => {
+    review_all_three()
+    text = printed()
+    expect text.starts_with("""
+      Passages: 2 copied, 1 cleared, 0 unreviewed
+      Ours: 9 of 18 lines copied
+      Theirs: 18 of 27 lines copied
+      Stale verdicts: 0
+
+      """)
+    expect text.contains("ours/a.c:1-9  theirs/b.c:1-9  Note: quite old, é?\n")
+    expect text.count("v ↔ value") == 2 and not text.contains("journal")
+    for at, line in mix.lines()[..8] {
+      expect text.count("{at + 1} ~ {line}\n") == 2
+      expect text.count("{at + 1} ~ {line.replace("value", "v")}\n") == 2
+    }
+
+    expect text.count("9 = }\n") == 4
+  })
+}
+
+test "they follow code that's laid out anew, moved and named in another way" with scenarios {
+  with_files(() => {
+    review_all_three()
+    write_file(
+      "ours/a.c",
+      "#include <stdio.h>\n\n{mix.replace("value", "v").replace("    ", "\t")}",
+    )
+    for path in ["ours/a.c", "ours/j.h", "theirs/b.c", "theirs/c.c", "theirs/k.h", "audit"] {
+      write_file("moved/{path}", read_file_bytes(path) else panic("it was written"))
+      remove_file(path)
+    }
+
+    arguments =
+      "./moved/ours/ moved/theirs/k.h moved/theirs/c.c moved/theirs/b.c --review moved/audit"
+    expect totals(arguments) == "2 1 0, 9 20, 18 27, 0"
+    expect printed(arguments).count("ours/a.c:3-11") == 2
+    expect totals("moved/theirs moved/ours --review moved/audit") == "2 1 0, 18 27, 9 20, 0"
+  })
+}
+
+test "they don't follow code into other files, even under the same operands' names" with scenarios {
+  with_files(() => {
+    review_all_three()
+    write_file("other/audit", read_file_bytes("audit") else panic("it was written"))
+    expect totals("ours theirs --review other/audit") == "0 0 3, 0 18, 0 27, 3"
+  })
+}
+
+test "an edit makes a verdict stale, until it's undone" with scenarios {
+  with_files(() => {
+    review_all_three()
+    write_file("theirs/c.c", mix.replace("13", "15"))
+    expect totals() == "1 1 1, 9 18, 9 27, 1"
+    viewer = open()
+    expect shows(viewer, "nnx", "> cleared 57 symbols edited")
+    quit_after(viewer, "")
+
+    write_file("theirs/c.c", mix.replace("13", "17"))
+    expect totals() == "1 1 1, 9 18, 9 27, 2"
+    write_file("theirs/c.c", mix)
+    expect totals() == "2 1 0, 9 18, 18 27, 1"
+  })
+}
+
+test "X clears the rest, and an option that drops their passages makes them stale" with scenarios {
+  with_files(() => {
+    viewer = open()
+    expect shows(viewer, "cX", "Mark 2 passages") and shows(viewer, "\x1b", "q quit")
+    expect screen(viewer).contains("2 unreviewed") and shows(viewer, "X", "Mark 2 passages")
+    quit_after(viewer, "y")
+    expect totals() == "1 2 0, 8 18, 8 27, 0"
+    expect totals("{usual} --min-passage 60") == "1 0 0, 8 18, 8 27, 2"
+  })
+}
+
+test "two viewers keep each other's verdicts, and on one passage the later wins" with scenarios {
+  with_files(() => {
+    (first, second) = (open(), open())
+    expect shows(first, "x", "> cleared") and shows(second, "nc", "> copied")
+    expect totals() == "1 1 1, 9 18, 9 27, 0"
+    quit_after(first, "nx")
+    quit_after(second, "")
+    expect totals() == "0 2 1, 0 18, 0 27, 0"
+  })
+}
+
+test "one key marks both copies in a file, and one unmarks them" with scenarios {
+  with_files(() => {
+    for path in ["ours/j.h", "theirs/c.c", "theirs/k.h"] { remove_file(path) }
+    write_file("theirs/b.c", "{mix}\n\n{mix}\n")
+    quit_after(open(), "c")
+    expect totals() == "2 0 0, 9 9, 18 19, 0"
+    quit_after(open(), "u")
+    expect totals() == "0 0 2, 0 9, 0 19, 0"
+  })
+}
+
+test "a source isn't taken for a review, nor a review for a source" with scenarios {
+  with_files(() => {
+    expect run_command("ours theirs --review ours/a.c", has_terminal: true).exit_code == 1
+    expect read_file("ours/a.c") == mix.replace("value", "v")
+    expect run_command("{usual} --report").exit_code == 1 and read_file_bytes("audit") is none
+
+    quit_after(open("ours theirs --review ours/audit"), "c")
+    next = open("ours theirs --review ours/audit")
+    expect screen(next).contains("17 of 18 lines") and shows(next, "s", "ours/audit: the review")
+    quit_after(next, "")
+  })
+}
+
+test "a report that can't be written gives 1" with scenarios {
+  with_files(() => {
+    reporter = start_command("ours theirs --report", has_piped_output: true)
+    reporter.close_output()
+    expect reporter.wait_for_exit(30s) == 1
+  })
+}
+
+// Has two viewers mark a passage each at the same moment, and says which then shows its verdict.
+fn race(first: HostProcess, second: HostProcess) -> List<Bool> {
+  for viewer in [first, second] { viewer.type_text("c") }
+  scenarios.wait(30s)
+  [first, second].map(viewer => screen(viewer).contains("> copied"))
+}
+
+// The first passage is cleared, and each viewer has selected one of the others.
+fn two_viewers() -> (HostProcess, HostProcess) {
+  (first, second) = (open(), open())
+  expect shows(first, "xn", "> 58") and shows(second, "nn", "> 58 symbols renamed a.c:1-9 c.c")
+  (first, second)
+}
+
+test "two viewers can save at once" with scenarios {
+  with_files(() => {
+    (first, second) = two_viewers()
+    expect simulate(only: [], () => race(first, second)) == [true, true]
+    expect totals() == "2 1 0, 9 18, 18 27, 0"
+  })
+}
+
+test "whatever fails as they do, no verdict that was shown is lost" with scenarios {
+  with_files(() => {
+    (first, second) = two_viewers()
+    shown = simulate(() => race(first, second))
+    scenarios.power_loss()
+    copied = printed().cut_text("Cleared passages").0
+    expect copied.contains(" 1 cleared")
+    if shown[0] { expect copied.contains("theirs/b.c") }
+    if shown[1] { expect copied.contains("theirs/c.c") }
+  })
+}
