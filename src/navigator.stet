@@ -54,15 +54,30 @@ pub fn Navigator.set_verdicts(edit self, all: Comparison, verdicts: Verdicts) {
 
 // If the selected passage is now hidden, this selects the next, and goes round after the last.
 fn Navigator.refilter(edit self, all: Comparison, may_zoom_out: Bool) {
-  @picture = Picture.new(all, @picture.grid, @filter)
-  if @selected is none { return @mark(all, @passage_near_cursor()) }
+  @picture.paint(@filter.verdicts, @filter.shows_reviewed)
+  current = @selected else return @mark(all, @passage_near_cursor())
   if @position() is not none { return }
 
-  @step(all, true, may_zoom_out)
-  if @position() is none {
-    @mark(all, none)
-    @step(all, true, may_zoom_out)
+  last = if may_zoom_out {
+    @last_shown(all, streak.whole_plot(all))
+  } else {
+    @picture.passages.last()
   }
+
+  if (last else return @mark(all, none)) < current { @mark(all, none) }
+  @step(all, true)
+}
+
+// The last passage that isn't hidden and whose bounds reach into the area. It's far quicker to ask
+// this than to draw the area.
+fn Navigator.last_shown(self, all: Comparison, area: Area) -> Size? {
+  for number, passage in reverse all.passages {
+    if not @filter.shows_reviewed and @filter.verdicts.has(number) { continue }
+    if not @filter.shows_boilerplate and passage.is_boilerplate() { continue }
+    if streak.bounds(all, passage).overlaps(area) { return number }
+  }
+
+  none
 }
 
 pub fn Navigator.show(edit self, all: Comparison, area: Area) {
@@ -190,11 +205,13 @@ fn is_smaller(inner: Area, outer: Area) -> Bool {
 
 // Selects the next passage in view, or the previous one. If there's none, it zooms out as far as
 // it takes to find one.
-pub fn Navigator.step(edit self, all: Comparison, is_forward: Bool, may_zoom_out: Bool = true) {
+pub fn Navigator.step(edit self, all: Comparison, is_forward: Bool) {
   if @neighbor(@picture, is_forward) is some(number) { return @select(all, number) }
-  if not may_zoom_out { return }
   for area in reverse @levels(all) {
     if not is_smaller(@area(), area) { continue }
+    last = @last_shown(all, area) else continue
+    if is_forward and @selected is some(current) and last <= current { continue }
+
     wider = Picture.new(all, Grid { ..@picture.grid, area }, @filter)
     number = @neighbor(wider, is_forward) else continue
     @picture = wider

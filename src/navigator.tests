@@ -1,3 +1,5 @@
+import random
+import ./drawn
 import ./samples
 
 fn started(all: Comparison) -> Navigator {
@@ -39,6 +41,28 @@ test "stepping past the last passage in view zooms out to the next, if there is 
   expect navigator.selected == 1 and navigator.titles(all) == "db/log/write.c lib/wal.c"
 }
 
+fn Navigator.clear_selected(edit self, all: Comparison) {
+  var verdicts = copy @filter.verdicts
+  verdicts[@selected else return] = :cleared
+  @set_verdicts(all, verdicts)
+}
+
+test "from anywhere, hiding each passage in turn leads through all that the plot lists" (
+  seed: u64,
+) {
+  var rng = random.new(seed)
+  all = drawn.patchwork(edit rng)
+  var navigator = started(all)
+  if rng.chance(0.5) { navigator.toggle_boilerplate(all) }
+  navigator.toggle_reviewed(all)
+  listed = copy navigator.picture.passages
+  for _ in 0..rng.below(5) { navigator.step(all, true) }
+  for _ in 0..rng.below(3) { _ = navigator.go_in(all) }
+
+  for _ in listed { navigator.clear_selected(all) }
+  expect navigator.selected is none and navigator.filter.verdicts.keys().sorted() == listed
+}
+
 test "the cursor selects the streak that it's on" {
   all = samples.projects()
   var navigator = started(all)
@@ -57,7 +81,17 @@ test "zooming by halves stays on the selected passage" {
   expect navigator.area() == streak.whole_plot(all)
 }
 
-type Action = move(i8, i8) | zoom_in | zoom_out | go_in | go_out | step(Bool) | toggle | resize(u8)
+type Action =
+  | move(i8, i8)
+  | zoom_in
+  | zoom_out
+  | go_in
+  | go_out
+  | step(Bool)
+  | toggle
+  | resize(u8)
+  | toggle_reviewed
+  | clear
 
 test "the cursor and the selection are always in view" (
   actions: List<Action>,
@@ -73,6 +107,8 @@ test "the cursor and the selection are always in view" (
       :go_in => _ = navigator.go_in(all)
       :go_out => navigator.go_out(all)
       :step(is_forward) => navigator.step(all, is_forward)
+      :toggle_reviewed => navigator.toggle_reviewed(all)
+      :clear => navigator.clear_selected(all)
       :toggle => navigator.toggle_boilerplate(all)
       :resize(size) => navigator.resize(all, Int(size) + 1, Int(size) / 8 + 1)
     }

@@ -12,6 +12,9 @@ pub type Tone = identical | renamed | boilerplate
 // most urgent verdict of any.
 pub data Cell { dots: u8, tone: Tone, passage: Size, verdict: Verdict? }
 
+// The dots that a passage puts in the cell with this number.
+data Stroke { cell: Size, dots: u8, tone: Tone, passage: Size }
+
 table urgency(verdict: Verdict?) -> Int {
   some(:cleared) => 0
   none           => 1
@@ -35,7 +38,8 @@ pub type Picture {
   // These include whatever is hidden.
   pub readonly ours: Tally,
   pub readonly theirs: Tally,
-  cells: List<Cell?>,
+  strokes: List<Stroke> = [],
+  cells: List<Cell?> = [],
 }
   claim @ours.marks.size == @grid.area.ours.end - @grid.area.ours.start
   claim @theirs.marks.size == @grid.area.theirs.end - @grid.area.theirs.start
@@ -112,7 +116,6 @@ pub fn Picture.new(all: Comparison, grid: Grid, filter: Filter) -> Picture {
     grid,
     ours: Tally.new(grid.area.ours.size()),
     theirs: Tally.new(grid.area.theirs.size()),
-    cells: List.filled(grid.columns * grid.rows, none),
   }
 
   for number, passage in all.passages {
@@ -121,9 +124,12 @@ pub fn Picture.new(all: Comparison, grid: Grid, filter: Filter) -> Picture {
         == any each in all.passages[..number] { is_true_of(asked, all, each, grid.area) }
     }
 
-    if streak.bounds(all, passage).overlaps(grid.area) { picture.add(all, passage, number, filter) }
+    if streak.bounds(all, passage).overlaps(grid.area) {
+      picture.add(all, passage, number, filter.shows_boilerplate)
+    }
   }
 
+  picture.paint(filter.verdicts, filter.shows_reviewed)
   picture
 }
 
@@ -132,7 +138,13 @@ pub fn Picture.cell(self, column: Int, row: Int) -> Cell? {
   @cells[row * @grid.columns + column]
 }
 
-fn Picture.add(edit self, all: Comparison, passage: Passage, number: Size, filter: Filter) {
+fn Picture.add(
+  edit self,
+  all: Comparison,
+  passage: Passage,
+  number: Size,
+  shows_boilerplate: Bool,
+) {
   claim @grid == old @grid
   claim every asked: Question {
     @says_yes(asked) == ((old self).says_yes(asked) or is_true_of(asked, all, passage, @grid.area))
@@ -149,7 +161,13 @@ fn Picture.add(edit self, all: Comparison, passage: Passage, number: Size, filte
 
     hits = streak.hits(all, passage, found)
     @count(hits)
-    @draw(hits, number, if found.is_renamed { :renamed } else { :identical }, has_code, filter)
+    @draw(
+      hits,
+      number,
+      if found.is_renamed { :renamed } else { :identical },
+      has_code,
+      shows_boilerplate,
+    )
   }
 }
 
@@ -175,29 +193,25 @@ fn Picture.draw(
   number: Size,
   bright: Tone,
   has_code: Bool,
-  filter: Filter,
+  shows_boilerplate: Bool,
 ) {
   claim @grid == old @grid and @ours == old @ours and @theirs == old @theirs
-
-  verdict = filter.verdicts.get(number)
-  if verdict is not none and not filter.shows_reviewed { return }
 
   grid = @grid
   var pen: (Point, (Int, Int))? = none
   for Hit { point, is_boilerplate } in hits {
     if not grid.area.has(point) { continue }
-    if is_boilerplate and not filter.shows_boilerplate {
+    if is_boilerplate and not shows_boilerplate {
       pen = none
       continue
     }
 
-    if @passages.last() != number { @passages.push(number) }
     tone = if is_boilerplate { Tone.boilerplate } else { bright }
 
     // A streak of code crosses blank lines and comments, but one of comments mustn't cross code.
     to = grid.dot_of(point)
     from = if pen is some((last, dot)) and (has_code or is_next_to(last, point)) { dot } else { to }
-    each_dot(from, to, dot => @paint(dot, tone, number, verdict))
+    each_dot(from, to, dot => @add_dot(dot, tone, number))
     pen = (point, to)
   }
 }
@@ -219,15 +233,39 @@ fn each_dot(from: (Int, Int), to: (Int, Int), visit: fn((Int, Int))) {
   visit(to)
 }
 
+fn Picture.add_dot(edit self, dot: (Int, Int), tone: Tone, passage: Size) {
+  (cell, bit) = (dot.1 / 4 * @grid.columns + dot.0 / 2, dot_bits[dot.0 % 2][dot.1 % 4])
+  if edit @strokes.last() is some(last)
+      and (last.cell, last.tone, last.passage) == (cell, tone, passage) {
+    last.dots |= bit
+  } else {
+    @strokes.push(Stroke { cell, dots: bit, tone, passage })
+  }
+}
+
+// Fills the cells and the list. This is all that has to be done again when verdicts change.
+pub fn Picture.paint(edit self, verdicts: Verdicts, shows_reviewed: Bool) {
+  claim @grid == old @grid and @ours == old @ours and @theirs == old @theirs
+
+  var cells: List<Cell?> = List.filled(@grid.columns * @grid.rows, none), listed = List<Size>()
+  for stroke in @strokes {
+    verdict = verdicts.get(stroke.passage)
+    if verdict is not none and not shows_reviewed { continue }
+    if listed.last() != stroke.passage { listed.push(stroke.passage) }
+    paint_cell(edit cells[stroke.cell], stroke, verdict)
+  }
+
+  (@cells, @passages) = (cells, listed)
+}
+
 // Boilerplate gives up a cell to anything else, so that it's never drawn bright.
-fn Picture.paint(edit self, dot: (Int, Int), tone: Tone, passage: Size, verdict: Verdict?) {
-  bit = dot_bits[dot.0 % 2][dot.1 % 4]
-  edit cell = @cells[dot.1 / 4 * @grid.columns + dot.0 / 2]
+fn paint_cell(edit cell: Cell?, stroke: Stroke, verdict: Verdict?) {
+  Stroke { dots, tone, passage, .. } = stroke
   if edit cell is some(painted) and (painted.tone is :boilerplate) == (tone is :boilerplate) {
-    painted.dots |= bit
+    painted.dots |= dots
     if urgency(verdict) > urgency(painted.verdict) { painted.verdict = verdict }
   } else if cell is none or tone is not :boilerplate {
-    cell = Cell { dots: bit, tone, passage, verdict }
+    cell = Cell { dots, tone, passage, verdict }
   }
 }
 
