@@ -1,12 +1,8 @@
 // Runs the built program, PROGRAM, on a terminal of its own. Each set has a million lines, and one
 // edited copy is hidden among them.
-import exec
 import io
-import net
 import random
-import settings
-import tasks
-import extra/tui
+import ./viewer { Viewer }
 
 const folders = 20
 const files_in_folder = 50
@@ -39,33 +35,14 @@ fn write_set(root: Path, first_seed: Int, planted: Str) {
   }
 }
 
-// Plays the program's output on `screen`, which is a terminal emulator, until that shows `text`.
-fn wait_for(terminal: net.Conn, edit screen: tui.Pane, text: Str) {
-  while not screen.frame(0).text().contains(text) {
-    output = tasks.limit_waits(60s, () => terminal.next()) catch _ { none }
-    _ = screen.push(output else panic("it didn't show {text}, but {screen.frame(0).text()}"))
-  }
-}
-
 fn main() {
   write_set("ours", 1000, "{statements(1, "new", 20)}trace()\n{statements(2, "new", 20)}")
   write_set("theirs", 2000, statements(1, "old", 20) + statements(2, "old", 20))
 
-  program = settings.program("PROGRAM") else panic("PROGRAM isn't set")
-  options = exec.Start {
-    input: :terminal,
-    output: :terminal,
-    rows: 30,
-    columns: 100,
-    input_permit: exec.any_input(),
-  }
-
-  :started(child) = exec.start("{program} ours theirs", options) else panic("it didn't start")
-  terminal = Exec.stream(child, :input) else panic("it has no terminal")
-  var screen = tui.Pane.new(100, 30, 0)
+  var open = Viewer.start(has_review: false)
 
   // By chance, two pairs of files have the same statement after the licence, and it's dimmed too.
-  wait_for(terminal, edit screen, "40 of 1,000,000 lines shared + 1,002 boilerplate")
+  open.wait_for("40 of 1,000,000 lines shared + 1,002 boilerplate")
   for (key, text) in [
     ("b", "1 passage in view"),
     ("\r", "40 of 50,000 lines shared"),
@@ -75,13 +52,8 @@ fn main() {
     ("\t", "22 ! trace()"),
     ("r", "new0 ↔ old0"),
   ] {
-    terminal.add(key.bytes)
-    wait_for(terminal, edit screen, text)
+    open.press(key, text)
   }
 
-  terminal.add("q".bytes)
-
-  // Read to the end, since it can't end while the terminal's buffer is full.
-  while tasks.limit_waits(10s, () => terminal.next()) is not none {}
-  if not exec.wait_for_end(child) is :exited(0) { panic("it didn't end cleanly") }
+  open.quit()
 }
