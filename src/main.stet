@@ -36,7 +36,9 @@ data Options {
   max_copies: Positive = usual.max_copies,
 } where min_match <= min_passage, "--min-match can't be above --min-passage"
 
-Options is cli.Cli { ours as "OURS", theirs as "THEIRS" }
+Options is cli.Cli {
+  ours as "OURS", theirs as "THEIRS", review as "--review FILE"
+}
 
 // How long the program has to finish after a signal such as SIGTERM.
 const time_to_stop = 5s
