@@ -59,6 +59,8 @@ pub fn create_if_missing(path: Path) {
 // Applies the change to what the file holds now, and returns what was saved. If the file has
 // disappeared, it goes on from `known`.
 pub fn save(path: Path, known: Review, change: Change) -> Review {
+  claim if succeeds { io.update returned _ }
+
   var saved = Review {}
   io.update(path, wait: patience, had => {
     saved = if had is some(contents) { decode(contents) } else { known }
