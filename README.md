@@ -42,6 +42,10 @@ Theirs ↓ sample/theirs/                   62 of 94 lines shared + 16 boilerpla
 | Space | Open the selected passage | Page down |
 | Tab, `r` | | Go to the chain's next match, list its renaming |
 | `b` | Hide or show boilerplate | |
+| `c` `x` `u` | Mark the selected passage copied or cleared, or remove its verdict and note | The same |
+| `m` | Edit its verdict's note. Enter keeps it, and Esc cancels | The same |
+| `C` `X` | Mark every listed passage that's unreviewed, after `y` | |
+| `v` | Hide or show the passages that have verdicts | |
 | `s` `?` `q` | List the files that were left out, help, quit | The same |
 
 A *symbol* is a word or a punctuation mark. A *match* is a run of symbols that's the same on both sides, apart from names that were changed one-to-one. A *passage* is a chain of matches.
@@ -70,6 +74,19 @@ Between SQL files, a reserved word matches itself in any case, even if one file 
 
 On four cores, 0.3 million lines against 0.5 million took 3 seconds and 0.6 GB. Comparing 2.8 million lines with themselves took 29 seconds and 4.8 GB, and then a key took under a second.
 
+## Verdicts and the report
+
+    tmp/dotplot sample/ours sample/theirs --review tmp/audit
+    tmp/dotplot sample/ours sample/theirs --review tmp/audit --report > tmp/report.txt
+
+The keys for verdicts need `--review FILE`. The viewer creates FILE if it's missing, and saves each verdict there before it shows it. Copied streaks are magenta, and cleared ones green. Several viewers on one machine can share FILE. It's binary, has a checksum, and is never compared. If it's damaged or isn't a review, the program exits with 1 and leaves it alone. Each save replaces it whole, by way of a hidden file beside it, so its folder has to be writable. A kill may leave that hidden file until the next save.
+
+A verdict belongs to two files, and to every symbol from the passage's first to its last on each side, edits and comments included. It outlasts changes to blanks, line numbers and options, so long as the passage keeps those symbols. Passages with the same files and texts share it. A file is known by its path from FILE's folder, so **move FILE and the sets together.** A verdict that fits no passage of this run is *stale*. It stays in FILE, and applies again if its passage returns.
+
+`--report` prints plain text, needs no terminal and writes no file. It gives the totals, the operands and thresholds, our files that have copied lines, each copied passage in full, a line for each cleared passage, unreviewed passage and stale verdict, and the files that were left out. A line is copied if it holds a matched symbol of a copied passage, boilerplate or not.
+
+With 50,000 verdicts, FILE had 14 MB, and a key that saves took a quarter of a second.
+
 ## What's proved
 The proofs begin with the text of the files, once that's been read, and end with the passages and the counts, before they're put on the screen. src/guarantees.stet states the rules of a match in terms of that text.
 - **Symbols.** Each file that was read is on its own set's axis, once. It's broken into whole words and single marks, with only blanks between them. Which characters are letters, marks and blanks is only tested. Each symbol has the line that it's written on, which on the plot belongs to its own file and to no other. Two symbols are taken to be spelled alike exactly when their text is equal.
@@ -77,8 +94,11 @@ The proofs begin with the text of the files, once that's been read, and end with
 - **Matches.** Every match that's kept has passed that check, lies inside one file on each side, and is called renamed exactly when its text differs, if only in case. So one that's called identical is the same letter for letter. This is checked on each run: the search only proposes matches, and the program would stop at a false one, or at one that's too short.
 - **Passages.** Each has one or more matches between the same two files. They're in order on both sides, each has at least `--min-match` symbols, and they're at most `--max-gap` apart. Its size is the sum of theirs less their overlaps, is at least `--min-passage`, and counts no symbol twice.
 - **Counts.** A line is counted as shared exactly when it holds a matched symbol that isn't boilerplate, and both it and the line that it's matched to are in view. It's counted as boilerplate exactly when it has matched symbols in view, and all of them are boilerplate. No line is counted twice. Which symbols are boilerplate is only tested, and so is the total of lines that the counts are out of.
+- **Changing a review.** A change leaves every other verdict and note as it was, and adds no verdict but the one that was given. Marking many passages replaces no verdict, changing a verdict keeps its note, and changing a note keeps its verdict. A change is taken up only once FILE's update has succeeded, and if that fails, the viewer's review is as it was. What's written to FILE and read from it is only tested.
+- **Applying a review.** A passage has exactly the verdict that the review holds for its paths and the digests of its texts. A verdict is stale exactly when no passage has those. Working out the paths and the digests is only tested.
+- **The report's figures.** Each passage is in exactly one of the copied, cleared and unreviewed lists, by its verdict and in order. Given the copied passages, a line is counted exactly when it holds one of their matched symbols, and only once. Printing them, and the count for each file, is only tested.
 
-The runtime keeps the program from changing any file, by the limits in package.stet.
+The runtime keeps the program from changing any file but FILE, by the limits in package.stet.
 
 ## What's only tested
 - **That copies are found.** A search that found nothing would satisfy every proof. It's compared with one that tries every pair of places. It must find planted copies among several files: in ten languages if their names, layout and comments were changed, and under any file names if they're unchanged, even in a crowd of near copies. It must find recased SQL. It must also find an edited copy that kept its names, in a crowd that has its shape.
@@ -87,3 +107,6 @@ The runtime keeps the program from changing any file, by the limits in package.s
 - That unchanged text is one passage, and that each line of a whole copy is counted.
 - That the best chain is chosen, that a copy is listed only once, and what's boilerplate.
 - Reading files and listing those that are left out, the plot's dots and colors, the side-by-side view and the keys. test/run.stet drives the built program over a million lines a side.
+- That a verdict that was shown outlasts a kill, a power cut, a failing disk and another viewer's save, which are simulated. That a damaged FILE is refused.
+- That a verdict follows its files and text, and no others. Texts are told apart by their SHA-256 digests.
+- Which verdicts the screens show, and the report's text, which has no control character but its line breaks. test/review.stet gives 50,000 verdicts in the built program, and times the keys.
