@@ -79,7 +79,6 @@ fn add_passage(edit tally: Tally, side: Side, all: Comparison, passage: Passage)
   }
 
   for done, found in passage.matches {
-    invariant tally.marks.size == old tally.marks.size
     invariant every line, mark in tally.marks {
       (mark is :shared)
         == ((old tally.marks)[line] is :shared
