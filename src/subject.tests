@@ -55,3 +55,9 @@ test "two passages have one subject exactly when their files and symbols are the
   subjects = seen(all).map(sighting => sighting.subject)
   expect subjects.map(each => subjects.find(each)) == texts.map(each => texts.find(each))
 }
+
+test "a digest is worked out as it was for the reviews that are already saved" {
+  text = "é_1+=f(2) /*x*/;"
+  digest = subject_of(text, text, Thresholds { min_match: 4, min_passage: 8 }).first.digest
+  expect digest == sha256.sha256("é_1 + = f ( 2 ) / * x * / ; ")
+}
