@@ -1,7 +1,7 @@
 # Notes
 
 ## Open questions
-There are none.
+- Should `--output` replace any file at all? The ticket says that one that's there is replaced without a question. But a review would lose its verdicts (rule 11), and the sets are only read (rule 8). So it refuses a review, and a file in OURS or THEIRS that's neither empty nor an earlier report.
 
 ## What must always hold
 1. **Nothing is shown as a match unless it is one.** Symbol by symbol, the two sides are the same, apart from names and, between SQL files, the case of reserved words.
@@ -11,13 +11,15 @@ There are none.
 5. **Within one language, a copy that's long enough is never missed,** whatever its names, layout and comments were changed to, short of that language's own words. The one exception is text between a misread opening mark and a later closing one.
 6. **Text that was copied unchanged, and is long enough, is found whatever its files are called.**
 7. **Boilerplate is dimmed, and a copy that stands next to it isn't.**
-8. **No file is changed but the review's FILE, and none is left out without a word.**
+8. **No file is changed but the review's FILE and the report's PATH, no source is changed at all, and no file is left out without a word.**
 9. **When a file that's long enough is copied whole, every line of it that holds a symbol is counted,** whatever the two files are called.
 10. **A passage that's called identical has the same symbols, letter for letter, on both sides.**
 11. **A verdict that was shown is never lost,** unless a reviewer changes or removes it, even if the program is killed.
 12. **A verdict is never shown on text or files other than those it was given for.**
 13. **The report lists every passage once, and counts no line twice.**
 14. **No control character from a file or its name reaches the report raw.**
+15. **PATH holds either what it held before or a whole report, and never a part of one.**
+16. **A saved report is the same, byte for byte, as the printed one.**
 
 ## Other rules
 - Keywords, numbers, punctuation and the words in a literal have to be the same on both sides. Any other word of code is a name, even a library's, and so is one in the code that a literal holds, as in `"$name"` or `f"{name}"`. Blanks never count, even in a literal, and nor does a backslash that ends a line of code.
@@ -52,4 +54,6 @@ There are none.
 - When a verdict hides the selected passage, the next is the one that `n` would select, or the first if there's none after it. When `v` hides it, the next is chosen in the same way, but only among those in view.
 - Boilerplate with a verdict takes the verdict's color, and stays dim. Where streaks share a cell, copied shows over unreviewed, and that over cleared, though boilerplate still gives way to any other text.
 - The report shows a tab in a file's text as four spaces, and any other control character or direction mark as `�`. A stale verdict's files are named from FILE's folder, and its lines are those that it had when it was last marked.
-- It exits with 1 if an operand can't be read, a set has no text, FILE can't be used, the report can't be written or the viewer has no terminal, with 2 for a wrong command line, and with 130 at Ctrl-C.
+- PATH is tried before any set is read. A pipe, a device and a file that can't be both read and replaced are refused then. A link is followed, and stays a link. A file that's replaced keeps its permissions.
+- If the disk fails in the very last step of a save, as it's told to keep the new name, the exit is 1 though PATH already holds the whole new report.
+- It exits with 1 if an operand can't be read, a set has no text, FILE or PATH can't be used, the report can't be written or the viewer has no terminal, with 2 for a wrong command line, and with 130 at Ctrl-C.
