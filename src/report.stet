@@ -19,57 +19,69 @@ pub data Operands { ours: Text, theirs: List<Text>, review: Text? }
 // A report can be far larger than its files, so it's written a piece at a time.
 const piece_bytes = 1 << 16
 
-type Output { pending: Text = "" }
-
-// All that's printed comes through here, so no control character does.
-fn Output.line(edit self, text: Str) {
-  @pending.add(printf.replace_control_chars(text))
-  @pending.push('\n')
-  if @pending.size >= piece_bytes { @flush() }
-}
-
-fn Output.flush(edit self) {
-  io.write_stdout(@pending)
-  @pending.clear()
-}
-
-fn Output.heading(edit self, title: Str, is_empty: Bool) {
-  for line in ["", title, "-".repeat(title.size)] { @line(line) }
-  if is_empty { @line("None") }
-}
-
-fn Output.section(edit self, title: Str, lines: [Text]) {
-  @heading(title, lines.is_empty())
-  for line in lines { @line(line) }
-}
-
 pub fn print(all: Comparison, audit: Audit?, left_out: [LeftOut], operands: Operands) {
+  // `io.with_stdout` would choose the exit code itself if output were lost.
+  var pending = List<u8>()
+  write(all, audit, left_out, operands, piece => {
+    pending.extend(piece)
+    if pending.size >= piece_bytes {
+      io.write_stdout(pending)
+      pending.clear()
+    }
+  })
+
+  io.write_stdout(pending)
+}
+
+// All that's written comes through here, so no control character does.
+fn add_line(add: fn([u8]) fails io.Error, text: Str) {
+  add(printf.replace_control_chars(text))
+  add("\n")
+}
+
+fn add_heading(add: fn([u8]) fails io.Error, title: Str, is_empty: Bool) {
+  for line in ["", title, "-".repeat(title.size)] { add_line(add, line) }
+  if is_empty { add_line(add, "None") }
+}
+
+fn add_section(add: fn([u8]) fails io.Error, title: Str, lines: [Text]) {
+  add_heading(add, title, lines.is_empty())
+  for line in lines { add_line(add, line) }
+}
+
+// Passes the report to `add`, a piece at a time.
+pub fn write(
+  all: Comparison,
+  audit: Audit?,
+  left_out: [LeftOut],
+  operands: Operands,
+  add: fn([u8]) fails io.Error,
+) {
   groups = findings.grouped(all.passages.size, audit?.verdicts else Map())
   copied = groups.copied.map(number => all.passages[number])
   (ours, theirs) = (findings.lines_of(all, copied, :ours), findings.lines_of(all, copied, :theirs))
   stale: List<Text> = if audit is some(open) { stale_verdicts(open) } else { [] }
 
-  var output = Output {}
   counts = [groups.copied.size, groups.cleared.size, groups.unreviewed.size].map(
     count => count.with_commas()
   )
-  output.line("Passages: {counts[0]} copied, {counts[1]} cleared, {counts[2]} unreviewed")
-  output.line("Ours: {share(ours)}")
-  output.line("Theirs: {share(theirs)}")
-  output.line("Stale verdicts: {stale.size.with_commas()}")
+  add_line(add, "Passages: {counts[0]} copied, {counts[1]} cleared, {counts[2]} unreviewed")
+  add_line(add, "Ours: {share(ours)}")
+  add_line(add, "Theirs: {share(theirs)}")
+  add_line(add, "Stale verdicts: {stale.size.with_commas()}")
 
-  output.section("What was compared", settings(operands, all.limits))
-  output.section("Our files with copied lines", copied_files(all, ours))
-  output.heading("Copied passages", copied.is_empty())
-  print_evidence(edit output, all, audit, groups.copied)
-  output.section("Cleared passages", groups.cleared.map(number => summary(all, audit, number)))
-  output.section(
+  add_section(add, "What was compared", settings(operands, all.limits))
+  add_section(add, "Our files with copied lines", copied_files(all, ours))
+  add_heading(add, "Copied passages", copied.is_empty())
+  add_evidence(add, all, audit, groups.copied)
+  add_section(add, "Cleared passages", groups.cleared.map(number => summary(all, audit, number)))
+  add_section(
+    add,
     "Unreviewed passages",
     groups.unreviewed.map(number => summary(all, audit, number)),
   )
-  output.section("Stale verdicts", stale)
-  output.section("Files left out", left_out.map(entry => "{entry.name}: {entry.reason}"))
-  output.flush()
+  add_section(add, "Stale verdicts", stale)
+  add_section(add, "Files left out", left_out.map(entry => "{entry.name}: {entry.reason}"))
 }
 
 fn share(copied: Tally) -> Text {
@@ -111,9 +123,9 @@ fn listing(what: Str, ours: Str, theirs: Str, note: Str) -> Text {
   "{what}  {ours}  {theirs}" + if note.is_empty() { "" } else { "  Note: {note}" }
 }
 
-fn print_evidence(edit output: Output, all: Comparison, audit: Audit?, numbers: [Size]) {
+fn add_evidence(add: fn([u8]) fails io.Error, all: Comparison, audit: Audit?, numbers: [Size]) {
   if numbers.is_empty() { return }
-  output.line("Signs: {Fate.all.map(fate => "{fate.sign} {fate.name}").join(", ")}")
+  add_line(add, "Signs: {Fate.all.map(fate => "{fate.sign} {fate.name}").join(", ")}")
 
   // A long file can be in thousands of passages, so each layer is split only once.
   var our_panes = Map<Size, Pane>(), their_panes = Map<Size, Pane>()
@@ -124,24 +136,24 @@ fn print_evidence(edit output: Output, all: Comparison, audit: Audit?, numbers: 
     edit theirs = their_panes.get_or_insert_by(there, () => Pane.of(all.theirs, there))
     (our_lines, their_lines) = evidence.mark(edit ours, edit theirs, passage)
 
-    output.line("")
-    output.line(summary(all, audit, number))
-    print_side(edit output, "Ours", ours, our_lines)
-    print_side(edit output, "Theirs", theirs, their_lines)
+    add_line(add, "")
+    add_line(add, summary(all, audit, number))
+    add_side(add, "Ours", ours, our_lines)
+    add_side(add, "Theirs", theirs, their_lines)
     for position, found in passage.matches {
       names = evidence.renamings(ours, theirs, found).map(((one, other)) => "{one} ↔ {other}")
       how = if names.is_empty() { "identical" } else { names.join(", ") }
-      output.line("  Match {position + 1} of {passage.matches.size}: {how}")
+      add_line(add, "  Match {position + 1} of {passage.matches.size}: {how}")
     }
   }
 }
 
-fn print_side(edit output: Output, side: Str, pane: Pane, lines: Span) {
-  output.line("  {side}")
+fn add_side(add: fn([u8]) fails io.Error, side: Str, pane: Pane, lines: Span) {
+  add_line(add, "  {side}")
   digits = max("{lines.end}".size, 3)
   for line in lines.start..lines.end {
     (number, sign) = ("{line + 1}".pad_start(digits), pane.fate_of_line(line)?.sign else " ")
-    output.line("  {number} {sign} {reader.expand_tabs(pane.lines[line])}")
+    add_line(add, "  {number} {sign} {reader.expand_tabs(pane.lines[line])}")
   }
 }
 
