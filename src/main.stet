@@ -11,6 +11,7 @@ import ./audit { Audit }
 import ./comparison { Comparison }
 import ./load { Loaded, ReviewSite }
 import ./report { Operands }
+import ./report_file
 import ./review { Review }
 import ./review_file
 import ./subject
@@ -28,6 +29,7 @@ data Options {
   theirs: Roots,
   review: cli.File?,  // keep a verdict on each passage in FILE
   report: Bool,  // print the evidence as plain text, in place of the viewer
+  output: cli.File?,  // save the whole report as PATH, or leave PATH as it was (implies --report)
   min_passage: Positive = usual.min_passage,  // show passages with at least N matched symbols
   min_match: Positive = usual.min_match,  // chain matches of at least N symbols
   max_gap: Gap = usual.max_gap,  // chain across edits of up to N symbols
@@ -37,8 +39,10 @@ data Options {
 } where min_match <= min_passage, "--min-match can't be above --min-passage"
 
 Options is cli.Cli {
-  ours as "OURS", theirs as "THEIRS", review as "--review FILE"
+  ours as "OURS", theirs as "THEIRS", review as "--review FILE", output as "--output PATH"
 }
+
+fn Options.wants_report(self) -> Bool { @report or @output is not none }
 
 // How long the program has to finish after a signal such as SIGTERM.
 const time_to_stop = 5s
@@ -51,10 +55,17 @@ fn open_review(options: Options) -> OpenReview? {
   file = try options.review
   path = file.path()
   {
-    if not options.report { review_file.create_if_missing(path) }
+    if not options.wants_report() { review_file.create_if_missing(path) }
     OpenReview { path, saved: review_file.read(path), site: ReviewSite.of(path) }
   } catch e {
     fail Failure { message: "can't use {file} for the review: {e}" }
+  }
+}
+
+fn check_output(options: Options) {
+  file = options.output else return
+  report_file.check(file.path()) catch e {
+    fail Failure { message: "can't use {file} for the report: {e}" }
   }
 }
 
@@ -71,6 +82,7 @@ fn read_side(side: LogLine, roots: [cli.File], site: ReviewSite?) -> Loaded {
 }
 
 fn prepare(options: Options) -> App {
+  check_output(options)
   opened = open_review(options)
   ours = read_side("OURS", [options.ours], opened?.site)
   theirs = read_side("THEIRS", options.theirs, opened?.site)
@@ -97,15 +109,23 @@ fn prepare(options: Options) -> App {
   App.new(all, ours.left_out + theirs.left_out, audited)
 }
 
-fn print_report(app: App, options: Options) {
+fn give_report(app: App, options: Options) {
   operands = Operands {
     ours: options.ours.text(),
     theirs: options.theirs.map(root => "{root.text()}"),
     review: options.review.map(file => "{file.text()}"),
   }
 
-  report.print(app.all, app.audit, app.left_out, operands) catch e {
-    fail Failure { message: "can't write the report: {e}" }
+  if options.output is some(file) {
+    report_file.save(file.path(), add => {
+      report.write(app.all, app.audit, app.left_out, operands, add)
+    }) catch e {
+      fail Failure { message: "can't save the report as {file}: {e}" }
+    }
+  } else {
+    report.print(app.all, app.audit, app.left_out, operands) catch e {
+      fail Failure { message: "can't write the report: {e}" }
+    }
   }
 }
 
@@ -131,8 +151,8 @@ fn main() -> u8 {
   options = cli.read<Options>("dotplot") catch e { return cli.report(e) }
   ending = {
     var app = prepare(options)
-    if options.report {
-      print_report(app, options)
+    if options.wants_report() {
+      give_report(app, options)
       return 0
     }
 

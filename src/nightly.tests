@@ -1,0 +1,171 @@
+// Saving the report with --output. The program runs as a process, with no terminal.
+import file_details
+import server/scenarios {
+  CommandResult, check_all_or_nothing, check_concurrent, main_host, read_file, run_command,
+  start_command, write_file,
+}
+import ./main as program
+import ./samples { mix }
+
+const reviewed = "ours theirs --review audit"
+const nightly = "{reviewed} --output out/report.txt"
+
+// In `audit`, a.c with b.c is copied, and a.c with c.c is unreviewed. `out` is an empty folder.
+fn with_files(story: fn()) {
+  renamed = mix.replace("value", "v")
+  files: [(Str, [u8])] = [("ours/a.c", renamed), ("theirs/b.c", mix), ("theirs/c.c", mix)]
+  scenarios.run(program.main, autostart: false, files: files, () => {
+    main_host().edit_disk(disk => disk.folders["out"] = true)
+    viewer = start_command(reviewed, has_terminal: true)
+    scenarios.wait_for(30s, () => viewer.terminal_output().contains("in view"))
+    viewer.type_text("cq")
+    expect viewer.wait_for_exit(30s) == 0
+    story()
+  })
+}
+
+// Every file and folder, with each file's contents.
+fn snapshot() -> (Map<Text, List<u8>>, Map<Text, Bool>) {
+  var files = Map<Text, List<u8>>(), folders = Map<Text, Bool>()
+  main_host().edit_disk(disk => {
+    files = disk.files
+    folders = disk.folders
+  })
+
+  (files, folders)
+}
+
+fn names_in_out() -> List<Text> { snapshot().0.keys().filter(name => name.starts_with("out/")) }
+
+fn printed(arguments: Str) -> Text {
+  outcome = run_command("{arguments} --report")
+  expect outcome.exit_code == 0
+  outcome.stdout
+}
+
+fn saved(arguments: Str, path: Str = "out/report.txt") -> Text {
+  outcome = run_command("{arguments} --output {path}")
+  expect outcome.exit_code == 0 and outcome.stdout == ""
+  read_file(path) else panic("it wasn't saved")
+}
+
+fn expect_refusal(arguments: Str, path: Str, reason: Str) {
+  before = snapshot()
+  stderr = "dotplot: can't use {path} for the report: {reason}\n"
+  expect run_command("{arguments} --output {path}") == CommandResult { exit_code: 1, stderr }
+  expect snapshot() == before
+}
+
+test "the saved report is the printed one" with scenarios {
+  with_files(() => {
+    text = saved(reviewed)
+    expect text == printed(reviewed) and names_in_out() == ["out/report.txt"]
+    expect text.starts_with("""
+      Passages: 1 copied, 0 cleared, 1 unreviewed
+      Ours: 9 of 9 lines copied
+      Theirs: 9 of 18 lines copied
+      Stale verdicts: 0
+
+      """)
+  })
+}
+
+test "so is one that's written in many pieces" with scenarios {
+  with_files(() => {
+    write_file("theirs/b.c", mix.replace("13;", "13;{" ".repeat(150_000)}"))
+    text = saved(reviewed)
+    expect text.size > 150_000 and text == printed(reviewed)
+  })
+}
+
+test "so is one that lists a file that couldn't be read" with scenarios {
+  with_files(() => {
+    main_host().edit_disk(disk => with Fs, Disk, FileInfo, FileControl = edit disk {
+      file_details.chmod("theirs/c.c", 0)
+    })
+
+    text = saved(reviewed)
+    expect text.ends_with("theirs/c.c: access is denied\n") and text == printed(reviewed)
+  })
+}
+
+test "it needs no review, and --report can be given too" with scenarios {
+  with_files(() => {
+    text = saved("ours theirs --report")
+    expect text == printed("ours theirs") and text == saved("ours theirs", "other.txt")
+    expect text.starts_with("""
+      Passages: 0 copied, 0 cleared, 2 unreviewed
+      Ours: 0 of 9 lines copied
+      Theirs: 0 of 18 lines copied
+      """)
+  })
+}
+
+test "a shorter report replaces all of the last" with scenarios {
+  with_files(() => {
+    first = saved(reviewed)
+    second = saved("{reviewed} --min-passage 60")
+    expect second == printed("{reviewed} --min-passage 60") and second.size < first.size
+    expect second.starts_with("Passages: 0 copied, 0 cleared, 0 unreviewed\n")
+    expect second.contains("Stale verdicts: 1\n")
+  })
+}
+
+test "a run that fails changes nothing, whether or not there's a report" with scenarios {
+  with_files(() => {
+    if each(true, false) { _ = saved(reviewed) }
+    before = snapshot()
+    for arguments in ["ourz theirs --review audit", "ours theirs --review missing", "ours out/no"] {
+      expect run_command("{arguments} --output out/report.txt").exit_code == 1
+      expect snapshot() == before
+    }
+  })
+}
+
+test "a path that can't be used stops it before it compares anything" with scenarios {
+  with_files(() => {
+    expect_refusal("ours theirs", "out", "it's a folder")
+    expect_refusal("ours theirs", "nowhere/report.txt", "no such file or folder")
+    expect_refusal("ours theirs", "audit/report.txt", "it isn't a folder")
+    expect_refusal(
+      "ours theirs",
+      "/dev/null",
+      "it's a pipe, a socket or a device that can't be used here",
+    )
+  })
+}
+
+test "--output needs a path, as the help says" with scenarios {
+  with_files(() => {
+    expect run_command("--help").stdout.contains("--output PATH")
+    for rest in ["", " --report"] {
+      expect run_command("ours theirs --output{rest}").exit_code == 2
+    }
+  })
+}
+
+test "a disk that fills up partway leaves the last report" with scenarios {
+  with_files(() => {
+    _ = saved(reviewed)
+    before = snapshot()
+    room = each(0, 100)
+    main_host().edit_disk(disk => disk.free_bytes = room)
+    outcome = run_command("{nightly} --min-passage 60")
+    expect outcome.exit_code == 1 and outcome.stderr.contains("out/report.txt")
+    expect snapshot() == before
+  })
+}
+
+test "a kill, a power cut or a failing disk leaves the last report or the new" with scenarios {
+  with_files(() => {
+    if each(true, false) { _ = saved(reviewed) }
+
+    // In a folder, a file that failed to read would rightly be left out, for a third whole report.
+    files = "ours/a.c theirs/b.c theirs/c.c"
+    check_all_or_nothing("{files} --review audit --output out/report.txt --min-passage 60")
+  })
+}
+
+test "two runs at once leave the whole of one's report" with scenarios {
+  with_files(() => check_concurrent(nightly, "{nightly} --min-passage 60"))
+}
