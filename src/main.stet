@@ -64,7 +64,8 @@ fn open_review(options: Options) -> OpenReview? {
 
 fn check_output(options: Options) {
   file = options.output else return
-  report_file.check(file.path()) catch e {
+  roots = [options.ours.path()] + options.theirs.map(root => root.path())
+  report_file.check(file.path(), roots) catch e {
     fail Failure { message: "can't use {file} for the report: {e}" }
   }
 }

@@ -135,6 +135,56 @@ test "a path that can't be used stops it before it compares anything" with scena
   })
 }
 
+fn make_link(target: Path, at: Path) {
+  main_host().edit_disk(disk => with Fs, Disk, FileInfo, FileControl = edit disk {
+    file_details.make_symlink(target, at)
+  })
+}
+
+test "a review is never replaced, even one that this run wasn't given" with scenarios {
+  with_files(() => {
+    make_link("audit", "link")
+    for path in ["audit", "./out/../audit", "link"] {
+      for arguments in [reviewed, "ours theirs"] {
+        expect_refusal(arguments, path, "it's a review")
+      }
+    }
+  })
+}
+
+test "nor is a source" with scenarios {
+  with_files(() => {
+    make_link("ours/a.c", "link")
+    write_file("ours/notes", "Passages: see a.c")
+    reason = "it's in OURS or THEIRS, and isn't a report"
+    for path in ["ours/a.c", "ours/notes", "out/../theirs/c.c", "link"] {
+      expect_refusal("ours theirs", path, reason)
+    }
+
+    expect_refusal("link theirs", "ours/a.c", reason)
+    expect_refusal("ours theirs/b.c theirs/c.c", "theirs/c.c", reason)
+  })
+}
+
+test "any other file is, even through a link" with scenarios {
+  with_files(() => {
+    write_file("ours.c", mix)
+    make_link("ours.c", "link")
+    expect run_command("{reviewed} --output {each("ours.c", "link")}").exit_code == 0
+    expect read_file("ours.c") == printed(reviewed)
+  })
+}
+
+test "a report can be kept in a set, where it's read as --report would read it" with scenarios {
+  with_files(() => {
+    if each(true, false) { write_file("ours/report.txt", "") }
+    for _ in 0..2 {
+      expected = printed(reviewed)
+      expect saved(reviewed, "ours/report.txt") == expected
+    }
+  })
+}
+
 test "--output needs a path, as the help says" with scenarios {
   with_files(() => {
     expect run_command("--help").stdout.contains("--output PATH")

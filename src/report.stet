@@ -84,6 +84,11 @@ pub fn write(
   add_section(add, "Files left out", left_out.map(entry => "{entry.name}: {entry.reason}"))
 }
 
+// Whether a file's first bytes are those that `write` begins with.
+pub fn is_report(opening: [u8]) -> Bool {
+  opening.starts_with("Passages: ") and opening.contains(" unreviewed\nOurs: ")
+}
+
 fn share(copied: Tally) -> Text {
   "{copied.shared.with_commas()} of {copied.marks.size.with_commas()} lines copied"
 }

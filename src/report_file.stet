@@ -2,6 +2,8 @@
 import io
 import system
 import ./load
+import ./report
+import ./review_file
 
 pub type Problem { reason: Text }
 
@@ -14,19 +16,32 @@ pub Problem is Shown {
 // Ends a trial save before it has replaced anything.
 type Abandoned {}
 
-// Fails if `path` can't be used, and leaves it as it was.
-pub fn check(path: Path) {
+// Enough of a file to tell a review or a report by.
+const opening_bytes = 256
+
+// Fails if `path` can't be used, and leaves it as it was. `roots` are the operands of both sets.
+pub fn check(path: Path, roots: [Path]) {
   {
     if io.stat(path) is some(stat) {
       if stat.kind is :folder { fail io.error(path, :is_folder) }
 
       // A pipe or a device can't be replaced whole.
       if stat.kind is not :file { fail io.error(path, :not_file) }
+
+      file = io.open(path)
+      opening = file.read_exact(0, min(file.size(), opening_bytes)) else fail file.error(:changed)
+      if review_file.is_review(opening) { fail Problem { reason: "it's a review" } }
+
+      // A redirected --report that failed leaves an empty file.
+      is_spare = opening.is_empty() or report.is_report(opening)
+      if not is_spare and roots.any(root => io.is_within(path, root)) {
+        fail Problem { reason: "it's in OURS or THEIRS, and isn't a report" }
+      }
     }
 
     // The real save begins later, so that its hidden file isn't there while the sets are read.
     io.save_with(path, _ => fail Abandoned {}) catch Abandoned(_) {}
-  } catch e {
+  } catch io.Error(e) {
     fail Problem.of(e)
   }
 }

@@ -29,6 +29,9 @@ pub Problem is Shown {
   fn text(self) -> LogLine { system.unquoted_line(@reason()) }
 }
 
+// It goes by a file's first bytes, so a damaged review counts too.
+pub fn is_review(opening: [u8]) -> Bool { opening.starts_with(header) }
+
 pub fn read(path: Path) -> Review {
   contents = {
     // A pipe or a device might never end.
@@ -81,7 +84,7 @@ fn encode(held: Review) -> List<u8> {
 }
 
 fn decode(contents: [u8]) -> Review {
-  if not contents.starts_with(header) { fail Problem.not_a_review }
+  if not is_review(contents) { fail Problem.not_a_review }
   end = contents.size - 4
   if end < header.size or contents.be32(end) != crc.crc32c(0, contents[..end]) {
     fail Problem.damaged
