@@ -111,6 +111,9 @@ fn prepare(options: Options) -> App {
 }
 
 fn give_report(app: App, options: Options) {
+  claim if options.output is not none { io.write_stdout never called }
+  claim if options.output is not none and succeeds { report_file.save returned _ }
+
   operands = Operands {
     ours: options.ours.text(),
     theirs: options.theirs.map(root => "{root.text()}"),
@@ -149,6 +152,9 @@ fn run_on_screen(edit app: App) -> ui.Ending {
 }
 
 fn main() -> u8 {
+  claim before report_file.save(path, _) { report_file.check(path) returned _ }
+  claim never uses files except [files.read, io.update, io.save_with]
+
   options = cli.read<Options>("dotplot") catch e { return cli.report(e) }
   ending = {
     var app = prepare(options)

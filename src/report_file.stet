@@ -47,5 +47,8 @@ pub fn check(path: Path, roots: [Path]) {
 }
 
 pub fn save(path: Path, fill: fn(fn([u8]) fails io.Error) fails io.Error) {
+  claim if succeeds { io.save_with(path) returned _ }
+  claim never uses files except [io.save_with]
+
   io.save_with(path, fill) catch e { fail Problem.of(e) }
 }
