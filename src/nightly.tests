@@ -206,6 +206,27 @@ test "a disk that fills up partway leaves the last report" with scenarios {
   })
 }
 
+test "a run that fails on the disk leaves the last report, until the final sync" with scenarios {
+  with_files(() => {
+    (last, next) = (saved(reviewed), printed("{reviewed} --min-passage 60"))
+    var outcomes = List<(Int, Text?)>()
+    for passing in 0..20 {
+      write_file("out/report.txt", last)
+      main_host().edit_disk(disk => disk.failing_changes = [passing])
+      outcome = run_command("{nightly} --min-passage 60")
+      main_host().edit_disk(disk => disk.failing_changes = [])
+      outcomes.push((outcome.exit_code, read_file("out/report.txt")))
+    }
+
+    // The last step to fail is the folder's sync, which comes after the new report has its name.
+    final = outcomes.find_last_where(((code, _)) => code != 0) else panic("none failed")
+    expect outcomes[final] == (1, next) and final < outcomes.size - 1
+    _ = outcomes.remove(final)
+    expect outcomes.has((1, last))
+    expect outcomes.all(outcome => outcome == (1, last) or outcome == (0, next))
+  })
+}
+
 test "a kill, a power cut or a failing disk leaves the last report or the new" with scenarios {
   with_files(() => {
     if each(true, false) { _ = saved(reviewed) }

@@ -1,4 +1,4 @@
-// Gives 50,000 verdicts in the built program, times the keys, and then prints the report.
+// Gives 50,000 verdicts in the built program, times the keys, and then prints and saves the report.
 import exec
 import io
 import random
@@ -57,5 +57,10 @@ fn main() {
   totals = "Passages: 49,999 copied, 1 cleared, 0 unreviewed\nOurs: 49,999 of 50,000 lines copied"
   if not report.starts_with(totals) or report.count("52 symbols identical") != 50_000 {
     panic("the report is wrong, and begins {report.first_bytes(200)}")
+  }
+
+  printed = exec.output("{program} ours theirs --review audit --output report.txt")
+  if not printed.is_empty() or io.read_text("report.txt") != report {
+    panic("the saved report isn't the printed one")
   }
 }
