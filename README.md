@@ -77,7 +77,7 @@ On four cores, 0.3 million lines against 0.5 million took 3 seconds and 0.6 GB. 
 ## Verdicts and the report
 
     tmp/dotplot sample/ours sample/theirs --review tmp/audit
-    tmp/dotplot sample/ours sample/theirs --review tmp/audit --report > tmp/report.txt
+    tmp/dotplot sample/ours sample/theirs --review tmp/audit --output tmp/report.txt
 
 The keys for verdicts need `--review FILE`. The viewer creates FILE if it's missing, and saves each verdict there before it shows it. Copied streaks are magenta, and cleared ones green. Several viewers on one machine can share FILE. It's binary, has a checksum, and is never compared. If it's damaged or isn't a review, the program exits with 1 and leaves it alone. Each save replaces it whole, by way of a hidden file beside it, so its folder has to be writable. A kill may leave that hidden file until the next save.
 
@@ -85,7 +85,9 @@ A verdict belongs to two files, and to every symbol from the passage's first to 
 
 `--report` prints plain text, needs no terminal and writes no file. It gives the totals, the operands and thresholds, our files that have copied lines, each copied passage in full, a line for each cleared passage, unreviewed passage and stale verdict, and the files that were left out. A line is copied if it holds a matched symbol of a copied passage, boilerplate or not.
 
-With 50,000 verdicts, FILE had 14 MB, and a key that saves took a quarter of a second.
+`--output PATH` saves that same report as PATH, and prints nothing on standard output. It implies `--report`. **PATH holds either what it held before or a whole report,** even if the run fails or is killed, so use it in place of `>`. A file that's there is replaced without a question, unless it's a review, or is in OURS or THEIRS and is neither empty nor an earlier report. Those are refused with exit code 1 before anything is compared, as are a folder, a pipe, a device and a PATH whose folder is missing or can't be written. A kill may leave a part of a report in a hidden file beside PATH, until the next run removes it. **Keep PATH outside the sets,** or the last report is compared like any other file.
+
+With 50,000 verdicts, FILE had 14 MB, and a key that saves took a quarter of a second. A report of 1.1 GB, on 1.6 million lines against themselves, took 39 seconds to make and save.
 
 ## What's proved
 The proofs begin with the text of the files, once that's been read, and end with the passages and the counts, before they're put on the screen. src/guarantees.stet states the rules of a match in terms of that text.
@@ -97,8 +99,9 @@ The proofs begin with the text of the files, once that's been read, and end with
 - **Changing a review.** A change leaves every other verdict and note as it was, and adds no verdict but the one that was given. Marking many passages replaces no verdict, changing a verdict keeps its note, and changing a note keeps its verdict. A change is taken up only once FILE's update has succeeded, and if that fails, the viewer's review is as it was. What's written to FILE and read from it is only tested.
 - **Applying a review.** A passage has exactly the verdict that the review holds for its paths and the digests of its texts. A verdict is stale exactly when no passage has those. Working out the paths and the digests is only tested.
 - **The report's figures.** Each passage is in exactly one of the copied, cleared and unreviewed lists, by its verdict and in order. Given the copied passages, a line is counted exactly when it holds one of their matched symbols, and only once. Printing them, and the count for each file, is only tested.
+- **Saving the report.** The report is saved only under a PATH that has passed its check, and only by the library's call that replaces a file whole. A save succeeds only if that call did. What the check refuses, and what's written, is only tested.
 
-The runtime keeps the program from changing any file but FILE, by the limits in package.stet.
+The runtime keeps the program from changing any file but FILE and PATH, by the limits in package.stet.
 
 ## What's only tested
 - **That copies are found.** A search that found nothing would satisfy every proof. It's compared with one that tries every pair of places. It must find planted copies among several files: in ten languages if their names, layout and comments were changed, and under any file names if they're unchanged, even in a crowd of near copies. It must find recased SQL. It must also find an edited copy that kept its names, in a crowd that has its shape.
@@ -108,5 +111,6 @@ The runtime keeps the program from changing any file but FILE, by the limits in 
 - That the best chain is chosen, that a copy is listed only once, and what's boilerplate.
 - Reading files and listing those that are left out, the plot's dots and colors, the side-by-side view and the keys. test/run.stet drives the built program over a million lines a side.
 - That a verdict that was shown outlasts a kill, a power cut, a failing disk and another viewer's save, which are simulated. That a damaged FILE is refused.
+- That a saved report is the printed one, byte for byte. That PATH is as it was or a whole report after a kill, a power cut, a full or failing disk and two runs at once, which are simulated. That a review or a source isn't replaced.
 - That a verdict follows its files and text, and no others. Texts are told apart by their SHA-256 digests.
 - Which verdicts the screens show, and the report's text, which has no control character but its line breaks. test/review.stet gives 50,000 verdicts in the built program, and times the keys.
