@@ -90,18 +90,18 @@ A verdict belongs to two files, and to every symbol from the passage's first to 
 With 50,000 verdicts, FILE had 14 MB, and a key that saves took a quarter of a second. A report of 1.1 GB, on 1.6 million lines against themselves, took 39 seconds to make and save.
 
 ## What's proved
-The proofs begin with the text of the files, once that's been read, and end with the passages and the counts, before they're put on the screen. src/guarantees.stet states the rules of a match in terms of that text.
+The proofs begin with the text of the files, once that's been read. They cover the passages, the counts and the verdicts, but not how those are shown or printed. **They say that each match is real, and not that each copy is found.** src/guarantees.stet states the rules of a match in terms of the files' text.
 - **Symbols.** Each file that was read is on its own set's axis, once. It's broken into whole words and single marks, with only blanks between them. Which characters are letters, marks and blanks is only tested. Each symbol has the line that it's written on, which on the plot belongs to its own file and to no other. Two symbols are taken to be spelled alike exactly when their text is equal.
 - **The check of a match** accepts two runs of symbols exactly when they differ only in names, and the names correspond one-to-one. A keyword and a name that are spelled alike count as one word. Between the code of two SQL files, and nowhere else, it's given each reserved word in lower case.
-- **Matches.** Every match that's kept has passed that check, lies inside one file on each side, and is called renamed exactly when its text differs, if only in case. So one that's called identical is the same letter for letter. This is checked on each run: the search only proposes matches, and the program would stop at a false one, or at one that's too short.
-- **Passages.** Each has one or more matches between the same two files. They're in order on both sides, each has at least `--min-match` symbols, and they're at most `--max-gap` apart. Its size is the sum of theirs less their overlaps, is at least `--min-passage`, and counts no symbol twice.
+- **Matches.** Every match that's kept has passed that check, lies inside one file on each side, and is called renamed exactly when its symbols differ, if only in case. So one that's called identical has the same symbols, letter for letter, though the blanks between them may differ, and so may the comments in a match of code. This is checked on each run: the search only proposes matches, and the program would stop at a false one, or at one that's too short.
+- **Passages.** Each has one or more matches between the same two files. They're in order on both sides, each has at least `--min-match` symbols, and they're at most `--max-gap` apart. Its size is the sum of its matches' sizes, less their overlaps. That's at least `--min-passage`, and counts no symbol twice.
 - **Counts.** A line is counted as shared exactly when it holds a matched symbol that isn't boilerplate, and both it and the line that it's matched to are in view. It's counted as boilerplate exactly when it has matched symbols in view, and all of them are boilerplate. No line is counted twice. Which symbols are boilerplate is only tested, and so is the total of lines that the counts are out of.
-- **Changing a review.** A change leaves every other verdict and note as it was, and adds no verdict but the one that was given. Marking many passages replaces no verdict, changing a verdict keeps its note, and changing a note keeps its verdict. A change is taken up only once FILE's update has succeeded, and if that fails, the viewer's review is as it was. What's written to FILE and read from it is only tested.
-- **Applying a review.** A passage has exactly the verdict that the review holds for its paths and the digests of its texts. A verdict is stale exactly when no passage has those. Working out the paths and the digests is only tested.
-- **The report's figures.** Each passage is in exactly one of the copied, cleared and unreviewed lists, by its verdict and in order. Given the copied passages, a line is counted exactly when it holds one of their matched symbols, and only once. Printing them, and the count for each file, is only tested.
-- **Saving the report.** The report is saved only under a PATH that has passed its check, and only by the library's call that replaces a file whole. A save succeeds only if that call did. What the check refuses, and what's written, is only tested.
+- **Changing a review.** A change leaves every other verdict and note as it was, and adds no verdict but the one that was given. Marking many passages replaces no verdict, changing a verdict keeps its note, and changing a note keeps its verdict. The viewer takes up a change only once FILE has been updated, and if that fails, its review is as it was. It's only tested that each key makes the right change, and that FILE then holds that change along with other viewers' verdicts.
+- **Applying a review.** A passage is known by its two files' paths and a digest of its text on each side. It has exactly the verdict that the review holds for those, and a verdict is stale exactly when no passage has them. Working out the paths and the digests is only tested. Nor is it proved that a later run finds the same passages, so a verdict can go stale though its files haven't changed.
+- **The report's figures.** Each passage is in exactly one of the copied, cleared and unreviewed lists, by its verdict and in order. A line is counted exactly when it holds a matched symbol of the passages being counted, and only once. It's only tested that the report counts the copied ones, and that its figure for each file is right.
+- **Saving the report.** PATH is checked before the report is saved. The report is saved only by the library's call that replaces a file in one step, and the save succeeds only if that call did. It's only tested that what's saved is the whole report, and that the check refuses the right files and leaves PATH as it was.
 
-The runtime keeps the program from changing any file but FILE and PATH, by the limits in package.stet.
+The runtime keeps the program from changing any file but FILE, PATH and the hidden files that they're saved through, by the limits in package.stet.
 
 ## What's only tested
 - **That copies are found.** A search that found nothing would satisfy every proof. It's compared with one that tries every pair of places. It must find planted copies among several files: in ten languages if their names, layout and comments were changed, and under any file names if they're unchanged, even in a crowd of near copies. It must find recased SQL. It must also find an edited copy that kept its names, in a crowd that has its shape.
