@@ -75,3 +75,88 @@ These look deliberate, or follow from what README.md or NOTES.md says, but could
 - **Size:** 7,911 headers against themselves took 30 seconds. Large tables of zeros, SQL dumps, lists of names and JSON records each took under 9 seconds.
 - **The viewer:** 20 sessions of 1,200 random keys and resizes, on odd text and names, without a panic.
 - **Not tried:** files that can't be read, since the review ran as root, a power cut, and a disk that fails in a save's last step.
+
+## 2027-01-08, second review, at 6e51ac6
+Four more bugs. The code is the same as above, so those four stand, and aren't repeated. All were seen in the built program, with the default options unless others are given. M is as above.
+
+### Bugs, worst first
+**1. Of two edited copies in a row, the second is missed.** `b.c` is M. `a.c` is M with `15` for `13`, a blank line, and M with `mix2` for `mix` and `17` for `13`. Run `dotplot a.c b.c --report`.
+- Right: two passages of "57 symbols edited", at `a.c:1-9` and `a.c:11-19`, since SPEC.md says that edited copies are chained. Each is found alone. Both are found if `int unrelated;` is put between them, or with the stricter `--max-gap 10`.
+- Seen: only `a.c:1-9`, and no warning. The plot says "9 of 19 lines shared", and not 18. Swapping the operands misses it too.
+- With a third copy (`mix3` and `11`), there are two passages, and one is `a.c:11-29`, which takes its matches from two functions. 19 of 29 lines are shared, and not 27.
+- It needs short copies that are close together. Of 948 edited copies planted from Go's library, once or twice in a row, 21 lost half or a part of their lines, and each of those had just two matches. In four pairs of real folders, I found no passage that was lost whole.
+
+**2. A renamed copy is missed if a literal holds the name in one of these ways.** In each pair, `a` is `b` with the names changed throughout. Run `dotplot a.pl b.pl --report`, and so on.
+- Right: one renamed passage, by rule 5. NOTES.md says that a word "in the code that a literal holds" is a name.
+- Seen: no passage, and no warning, in all five.
+
+Perl, with `row` renamed to `r`. Both print the same under `perl`. It's found if it's written `$row->{name}`.
+
+    sub show {
+        my ($row) = @_;
+        print "Name: $$row{name}\n";
+        print "Mail: $$row{mail}\n";
+        print "Age: $$row{age}\n" if $$row{age} > 17;
+        return "$$row{name} <$$row{mail}>";
+    }
+
+PHP, with `name`, `email` and `age` renamed to `title`, `address` and `years`. It's found if it's written `{$user->name}`. The like in Groovy, with `"$user.name"`, is missed too.
+
+    <?php
+    function label($user) {
+        echo "Name: $user->name\n";
+        echo "Mail: $user->email\n";
+        if ($user->age > 17) {
+            echo "Age: $user->age\n";
+        }
+        log_line("sent to $user->email");
+        return "$user->name <$user->email>";
+    }
+
+Rust, with `width` renamed to `cols`. It's found if `row` is renamed instead.
+
+    fn show(row: &Row, width: usize) {
+        println!("{:<width$}|", row.name);
+        println!("{:>width$}|", row.total);
+        println!("{:^width$}|", row.note);
+        println!("{:-<width$}+", "");
+    }
+
+Kotlin, with `price` renamed to `cost`. It's found without the currency signs.
+
+    fun bill(price: Int) {
+        println("Net: $$price")
+        println("Tax: $${price / 5}")
+        if (price > 100) println("Saved: $${price / 10}")
+        println("Due: $${price + price / 5}")
+    }
+
+**3. If FILE disappears while two viewers are open, verdicts are lost without a word.** `ours/a.c` is M with `v` for `value`, and `theirs/b.c`, `c.c` and `d.c` are M. Start `dotplot ours theirs --review audit`, and press `c`, `n` and `c`. Delete `audit`, as `git clean` would. Start a second viewer with the same arguments. In the first, press `n` and `x`.
+- Right: 2 copied and 1 cleared, which is the answer without the second viewer. NOTES.md says, "If FILE disappears while a viewer is open, its next save writes back all that it knew", and rule 11 says that a verdict that was shown is never lost.
+- Seen: 0 copied, 1 cleared and 2 unreviewed, both on the screen and in FILE. There's no message, and the first viewer had held the last copy of those verdicts.
+- It's the same if the second viewer was open from the start, and is the first to save after the deletion.
+
+**4. A line break outside a passage makes its verdict stale.** `b.c` is M, a blank line and `int theirs_only(char *p) { return *p; }`. `a.c` is M with `v` for `value`, a blank line and `int ours_only(void) { return 1; }`. Press `c` in `dotplot a.c b.c --review audit`. The report has 9 of 11 lines copied. Now break the last line of `a.c` after its `int`, as a formatter might, and run the report again.
+- Right: 1 copied, and none stale. No symbol has changed, and the ticket for verdicts (d9cbfd6) says, "Line numbers, blanks, options and dimming don't matter." README.md promises that only "so long as the passage keeps those symbols", but here the blank is what changes them.
+- Seen: 0 copied, 1 unreviewed, 1 stale, and **0 of 12 lines copied**. The passage has taken in the next function's `int`. The verdict is still in FILE.
+- On real code, with Go's `syscall` against x/sys's `windows` and `plan9`, breaking the line after each `func name(` in ours made 1,486 verdicts stale, of 13,747 marked passages. With no file changed, `--boilerplate-files 1000` made one stale.
+
+### For the owner to decide
+These look deliberate, or follow from what README.md or NOTES.md says, but could hurt a user. Each was tried.
+- **A note that's typed after a refused `m` is taken as keys.** Mark a passage and give it a note. Press `n` and `m`, and type `per counsel` without noticing "A note needs a verdict". The `p` goes back, and the `u` removes that verdict and its note, with no undo. With `v` on, `c` and then `m` is always refused, since the selection has moved on. Typing `exact copy` there gave three other passages verdicts.
+- **An older copy of FILE wins silently.** If one is put back while a viewer is open, as by `git checkout`, the next save drops the newer verdicts from the screen, and says nothing.
+- **Seven releases of one library turn a copy into boilerplate.** With M in ours and in each release, the plot says "0 of 9 lines shared + 9 boilerplate", and `b` would hide it.
+- **A file that's in both sets counts twice toward boilerplate.** With M in `db/a.c` and four files under `db/vendor`, `dotplot db db/vendor` dims it, though only five files hold it.
+- **A copy that's commented out with `//` on each line isn't found.** Inside one `/* */`, it is.
+- **A reserved word can't be renamed even where it's an ordinary name,** as with PHP's `$class` and `$default`, or JavaScript's `opts.default`. Renaming those hid copies of 60 and 66 symbols.
+- **TypeScript's `v[0]! / total` is misread as a pattern.** Renaming `total` hid a copy of 74 symbols. Rule 5 excepts misread marks, but README.md doesn't list this one.
+- **A data file takes about 47 times its size in memory.** One CSV of 100 MB in ours took 4.7 GB and 16 seconds, and 25 MB took 1.3 GB. At that rate the limit of 1 GiB would need 50 GB, and no option leaves a file out.
+- **Names that differ only in bytes that aren't UTF-8 look alike in the report.** `caf\xe8.c` and `caf\xe9.c` are both `caf�.c`, so counsel can't tell which was cleared. Their verdicts are kept apart.
+
+### What was tried, and held
+- **Unchanged excerpts:** 1,280 from Go's library, pasted once or twice into other files under four extensions. None lost a passage's worth of symbols.
+- **Lopsided and repetitive text:** 32 zeros against 500,000, sparse and edited tables, long lists of names, and M 30,000 times, each in both directions, in 5 seconds or less. The zeros gave 499,983 passages, and the keys that I timed on them took under 0.2 seconds.
+- **Limits:** a 1 GiB file that's one Latin-1 word, one a byte longer, extreme values of each threshold, and `-` or nothing as a path.
+- **FILE:** through a link, through a link to nothing, and cut short while it's open.
+- **Escape sequences, direction marks and line separators** in a file's name and text reached neither the side-by-side view nor the report raw.
+- **Not tried:** what the review above didn't try, and a data file large enough to exhaust memory.
