@@ -157,6 +157,45 @@ test "two viewers keep each other's verdicts, and on one passage the later wins"
   })
 }
 
+// a.c is then in three passages, and no other file of ours is.
+fn with_three_copies(story: fn()) {
+  with_files(() => {
+    for path in ["ours/j.h", "theirs/k.h"] { remove_file(path) }
+    write_file("theirs/d.c", mix)
+    story()
+  })
+}
+
+test "a note that's typed after a refused m leaves another's verdict and note" with scenarios {
+  with_three_copies(() => {
+    viewer = open()
+    expect shows(viewer, "cmkept\rnm", "A note needs a verdict")
+    expect shows(viewer, "per counsel\r", "q quit")
+    expect screen(viewer).contains("> 58 symbols renamed a.c:1-9 c.c")
+    quit_after(viewer, "")
+    expect totals() == "1 0 2, 9 9, 9 27, 0" and printed().contains("b.c:1-9  Note: kept\n")
+  })
+}
+
+test "nor does it quit, or give verdicts to the passages that v moves on to" with scenarios {
+  with_three_copies(() => {
+    viewer = open()
+    expect shows(viewer, "vcmquite an exact copy", "A note needs a verdict")
+    expect shows(viewer, "\x1b", "q quit") and totals() == "1 0 2, 9 9, 9 27, 0"
+    quit_after(viewer, "x")
+    expect totals() == "1 1 1, 9 9, 9 27, 0"
+  })
+}
+
+test "Ctrl-C still quits after a refused m" with scenarios {
+  with_three_copies(() => {
+    viewer = open()
+    expect shows(viewer, "m", "A note needs a verdict")
+    viewer.type_text("\x03")
+    expect viewer.wait_for_exit(30s) == 130
+  })
+}
+
 test "one key marks both copies in a file, and one unmarks them" with scenarios {
   with_files(() => {
     for path in ["ours/j.h", "theirs/c.c", "theirs/k.h"] { remove_file(path) }
