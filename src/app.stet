@@ -59,6 +59,13 @@ pub fn App.is_typing(self) -> Bool { @prompt is some(:note(..)) }
 
 // Returns false if the event isn't one that it uses.
 pub fn App.handle(edit self, event: Event, room: Room) -> Bool {
+  // With a review, all from an `m` to the next Enter or Esc is typing, which can only change a
+  // note.
+  spec was_typing = (old self).is_typing()
+  claim if event is :key(:char('m'), :plain) and old @audit is not none { @is_typing() }
+  claim if was_typing and event is not :key(:enter | :escape, :plain) { @is_typing() }
+  claim before Audit.record(_, change) { not was_typing or change is :set_note(..) }
+
   if edit @prompt is some(:note(about, editor)) {
     match event {
       :key(:enter, :plain) => @keep_note(copy about, editor.text(), room)

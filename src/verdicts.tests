@@ -4,6 +4,7 @@ import system { FakeDisk }
 import extra/term_ui as ui
 import extra/tui { Frame }
 import ./app { App }
+import ./audit { Verdicts }
 import ./comparison { Comparison }
 import ./samples
 import ./view
@@ -27,6 +28,8 @@ fn Viewer.press(edit self, keys: Str) -> Text {
   @session.send_keys(keys, uses_alt: false)
   @frame().text().words().list().join(" ")
 }
+
+fn Viewer.saved_verdicts(self) -> Verdicts { samples.audited(@app.all).verdicts }
 
 fn three_passages() -> Comparison {
   samples.compare(
@@ -182,6 +185,32 @@ test "after any keys, on a screen of any size, what's shown is what's saved" (
   }
 
   expect viewer.app.navigator.filter.verdicts == samples.audited(viewer.app.all).verdicts
+}
+
+const printable: List<Text> = List.filled_by(95, at => "{Char(u8(32 + at))}")
+
+test "wherever m is pressed, what's typed up to Enter or Esc changes no verdict" (
+  before: List<u8>,
+  typed: List<u8>,
+) {
+  var viewer = Viewer(three_passages())
+  _ = viewer.press(
+    before.first_items(8).map(at => "{Char(some_keys[at % some_keys.size])}").join("")
+  )
+
+  // These lead to each screen, to a question, and to a plot with no passage.
+  _ = viewer.press(each("", "\r", "\r ", "\r r", "\r?", "\rs", "\rC", "\rvXy"))
+  verdicts = viewer.saved_verdicts()
+  _ = viewer.press("m")
+  for key in typed.first_items(8).map(at => printable[at % printable.size])
+      + ["\n", "\t", "rcuxq"] {
+    _ = viewer.press(key)
+    expect viewer.saved_verdicts() == verdicts
+  }
+
+  viewer.session.send_event(:key(each(tui.Key.enter, tui.Key.escape), :plain))
+  expect viewer.press("").contains("q quit") and not viewer.session.has_quit()
+  expect viewer.saved_verdicts() == verdicts
 }
 
 test "the plot says how many verdicts are stale" {
