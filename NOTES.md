@@ -20,6 +20,7 @@
 14. **No control character from a file or its name reaches the report raw.**
 15. **PATH holds either what it held before or a whole report, and never a part of one.**
 16. **A saved report is the same, byte for byte, as the printed one.**
+17. **With `--review`, what's typed after `m`, up to Enter or Esc, never gives, changes or removes a verdict.**
 
 ## Other rules
 - Keywords, numbers, punctuation and the words in a literal have to be the same on both sides. Any other word of code is a name, even a library's, and so is one in the code that a literal holds, as in `"$name"` or `f"{name}"`. Blanks never count, even in a literal, and nor does a backslash that ends a line of code.
@@ -50,7 +51,7 @@
 - Links in an operand or in FILE are followed before a file's path from FILE's folder is worked out. A file with several names in one set is known by the first in alphabetical order.
 - An empty FILE isn't a review. If FILE disappears while a viewer is open, its next save writes back all that it knew. If FILE is damaged meanwhile, saving fails.
 - A viewer takes in other viewers' verdicts each time that it saves. `C` and `X` leave alone a passage that another has marked meanwhile, `c` and `x` keep another's note, and `m` keeps another's verdict. If another has removed the verdict, `m` says so and keeps no note.
-- `m` needs a verdict, and an empty note is no note. After `C` or `X`, any key but `y` cancels.
+- `m` needs a verdict, and an empty note is no note. After `C` or `X`, any key but `y` cancels. With `--review`, `m` is refused there too, and on the help or a list.
 - When a verdict hides the selected passage, the next is the one that `n` would select, or the first if there's none after it. When `v` hides it, the next is chosen in the same way, but only among those in view.
 - Boilerplate with a verdict takes the verdict's color, and stays dim. Where streaks share a cell, copied shows over unreviewed, and that over cleared, though boilerplate still gives way to any other text.
 - The report shows a tab in a file's text as four spaces, and any other control character or direction mark as `�`. A stale verdict's files are named from FILE's folder, and its lines are those that it had when it was last marked.

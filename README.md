@@ -43,7 +43,7 @@ Theirs ↓ sample/theirs/                   62 of 94 lines shared + 16 boilerpla
 | Tab, `r` | | Go to the chain's next match, list its renaming |
 | `b` | Hide or show boilerplate | |
 | `c` `x` `u` | Mark the selected passage copied or cleared, or remove its verdict and note | The same |
-| `m` | Edit its verdict's note. Enter keeps it, and Esc cancels | The same |
+| `m` | Edit its verdict's note. Enter keeps it, and Esc cancels. If `m` is refused, every key but Ctrl-C is ignored until Enter or Esc | The same |
 | `C` `X` | Mark every listed passage that's unreviewed, after `y` | |
 | `v` | Hide or show the passages that have verdicts | |
 | `s` `?` `q` | List the files that were left out, help, quit | The same |
@@ -97,6 +97,7 @@ The proofs begin with the text of the files, once that's been read. They cover t
 - **Passages.** Each has one or more matches between the same two files. They're in order on both sides, each has at least `--min-match` symbols, and they're at most `--max-gap` apart. Its size is the sum of its matches' sizes, less their overlaps. That's at least `--min-passage`, and counts no symbol twice.
 - **Counts.** A line is counted as shared exactly when it holds a matched symbol that isn't boilerplate, and both it and the line that it's matched to are in view. It's counted as boilerplate exactly when it has matched symbols in view, and all of them are boilerplate. No line is counted twice. Which symbols are boilerplate is only tested, and so is the total of lines that the counts are out of.
 - **Changing a review.** A change leaves every other verdict and note as it was, and adds no verdict but the one that was given. Marking many passages replaces no verdict, changing a verdict keeps its note, and changing a note keeps its verdict. The viewer takes up a change only once FILE has been updated, and if that fails, its review is as it was. It's only tested that each key makes the right change, and that FILE then holds that change along with other viewers' verdicts.
+- **Typing a note.** With a review, `m` always begins typing, even where it's refused, and only Enter or Esc ends that. Meanwhile the viewer records no change but a note. It's only tested that `q` doesn't quit then.
 - **Applying a review.** A passage is known by its two files' paths and a digest of its text on each side. It has exactly the verdict that the review holds for those, and a verdict is stale exactly when no passage has them. Working out the paths and the digests is only tested. Nor is it proved that a later run finds the same passages, so a verdict can go stale though its files haven't changed.
 - **The report's figures.** Each passage is in exactly one of the copied, cleared and unreviewed lists, by its verdict and in order. A line is counted exactly when it holds a matched symbol of the passages being counted, and only once. It's only tested that the report counts the copied ones, and that its figure for each file is right.
 - **Saving the report.** PATH is checked before the report is saved. The report is saved only by the library's call that replaces a file in one step, and the save succeeds only if that call did. It's only tested that what's saved is the whole report, and that the check refuses the right files and leaves PATH as it was.

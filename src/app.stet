@@ -55,7 +55,7 @@ table direction(key: Key) -> (Int, Int)? {
   else                 => none
 }
 
-pub fn App.is_typing(self) -> Bool { @prompt is some(:note(..)) }
+pub fn App.is_typing(self) -> Bool { @prompt is some(:note(..) | :refusal(_)) }
 
 // Returns false if the event isn't one that it uses.
 pub fn App.handle(edit self, event: Event, room: Room) -> Bool {
@@ -72,6 +72,9 @@ pub fn App.handle(edit self, event: Event, room: Room) -> Bool {
       :key(:escape, :plain) => @prompt = none
       else => return prompt.type_into(edit editor, event)
     }
+  } else if @prompt is some(:refusal(_)) {
+    if event is not :key(:enter | :escape, :plain) { return false }
+    @prompt = none
   } else {
     :key(key, :plain) = event else return false
     @press(key, room)
@@ -81,6 +84,11 @@ pub fn App.handle(edit self, event: Event, room: Room) -> Bool {
 }
 
 fn App.press(edit self, key: Key, room: Room) {
+  if key is :char('m') and @audit is some(audit) {
+    @prompt = @note_prompt(audit)
+    return
+  }
+
   if @prompt.take() is some(:question(listed, verdict)) {
     if key is :char('y') { @record(:mark_unreviewed(listed, verdict), room) }
     return
@@ -148,7 +156,6 @@ fn App.press_to_review(edit self, key: Key, room: Room) {
     (:char('c'), some(seen)) => @record(:mark(seen, :copied), room)
     (:char('x'), some(seen)) => @record(:mark(seen, :cleared), room)
     (:char('u'), some(seen)) => @record(:remove(seen.subject), room)
-    (:char('m'), some(seen)) => @prompt = note_editor(audit, seen.subject)
     else => @say("No passage is selected")
   }
 }
@@ -159,8 +166,18 @@ fn question(audit: Audit, listed: [Size], verdict: Verdict) -> Prompt {
   :question(unreviewed, verdict)
 }
 
-fn note_editor(audit: Audit, about: Subject) -> Prompt {
-  entry = audit.saved.entries.get(about) else return :notice("A note needs a verdict: press c or x")
+// She may type her note without looking up, so whatever this returns has to take her keys.
+fn App.note_prompt(self, audit: Audit) -> Prompt {
+  if @prompt is some(:question(..)) { return :refusal("Nothing was marked. Press Enter or Esc") }
+  if @page is not none {
+    return :refusal("No note here. Press Enter or Esc, then Esc to go back")
+  }
+
+  number = @navigator.selected else return :refusal("No passage is selected. Press Enter or Esc")
+  about = audit.sightings[number].subject
+  entry = audit.saved.entries.get(about)
+    else return :refusal("A note needs a verdict. Press Enter or Esc, then c or x")
+
   :note(about, Editor.with_text(entry.note, []))
 }
 

@@ -5,8 +5,12 @@ import ./drawing
 import ./review { Verdict }
 import ./subject { Sighting, Subject }
 
-// A note lasts until Enter or Esc, and the others until the next key.
-pub type Prompt = notice(Text) | question(List<Sighting>, Verdict) | note(Subject, Editor)
+// A note, or the refusal of one, lasts until Enter or Esc, and the others until the next key.
+pub type Prompt =
+  | notice(Text)
+  | question(List<Sighting>, Verdict)
+  | note(Subject, Editor)
+  | refusal(Text)
 
 // Edits a note, and keeps it to one line. Returns false if the event isn't an edit.
 pub fn type_into(edit editor: Editor, event: Event) -> Bool {
@@ -23,7 +27,9 @@ pub fn Prompt.draw(self, edit frame: Frame) {
   row = frame.rows - 1
   frame.put(0, row, " ".repeat(frame.columns), drawing.plain)
   match self {
-    :notice(text) => frame.put(0, row, tui.truncate(text, frame.columns), drawing.warning)
+    :notice(text) | :refusal(text) => {
+      frame.put(0, row, tui.truncate(text, frame.columns), drawing.warning)
+    }
     :question(listed, verdict) => {
       count = listed.size.with_noun("passage", "passages")
       frame.put(0, row, "Mark {count} as {verdict.name}? y/n", drawing.strong)

@@ -126,12 +126,21 @@ test "they leave alone what's hidden or out of view" {
 
 test "a note takes any letters, is shown side by side, and lasts as long as a verdict" {
   var viewer = Viewer(three_passages())
-  expect viewer.press("m").ends_with("A note needs a verdict: press c or x")
-  expect viewer.press("cmquite sure, é?").ends_with("Note: quite sure, é?")
+  expect viewer.press("m").ends_with("A note needs a verdict. Press Enter or Esc, then c or x")
+  expect viewer.press("\rcmquite sure, é?").ends_with("Note: quite sure, é?")
   expect viewer.press("\r x").contains("Verdict: cleared quite sure, é? q quit")
   expect viewer.press("m\x7f\x7f!\r").contains("Verdict: cleared quite sure, ! q quit")
   expect viewer.press("uc").contains("Verdict: copied q quit")
   expect not viewer.session.has_quit()
+}
+
+test "a refused m says how to go on, until Enter or Esc, which only dismiss it" {
+  var viewer = Viewer(three_passages(), (each(40, 80), 24))
+  before = viewer.press(each("\r", " ", "?", "vXy"))
+  refused = viewer.press("m")
+  expect refused.contains("Press Enter") and viewer.press("nq?b+\t\x7f\x1b[B") == refused
+  viewer.session.send_event(:key(each(tui.Key.enter, tui.Key.escape), :plain))
+  expect viewer.press("") == before
 }
 
 test "Esc cancels a note's edit, and nothing else" {

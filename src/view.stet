@@ -28,8 +28,9 @@ pub fn show(edit app: App) {
 }
 
 fn draw(edit frame: Frame, app: App) {
-  if app.page is some(shown) { return shown.draw(edit frame) }
-  if app.reader is some(open) {
+  if app.page is some(shown) {
+    shown.draw(edit frame)
+  } else if app.reader is some(open) {
     reader_screen.draw(edit frame, app.all, open, app.audit is not none)
     if app.audit is some(audit) and app.navigator.selected is some(number) {
       reader_screen.put_verdict(edit frame, audit.verdicts.get(number), audit.note_on(number))
