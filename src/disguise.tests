@@ -226,3 +226,48 @@ test "a renamed copy is found when its literals hold its names" {
   all = compare([(name, theirs.replace("source", "file"))], [(name, theirs)])
   expect counted(all) == "9+0/9 9+0/9" and all.passages[0].kind() is :renamed
 }
+
+// How a text is listed when ours has `name` for each @, and theirs has `old_name`.
+fn listed_as_renamed(extension: Str, text: Str, name: Str, old_name: Str) -> List<Text> {
+  ours = text.replace("@", name)
+  listed(compare([("a.{extension}", ours)], [("b.{extension}", text.replace("@", old_name))]))
+}
+
+test "a variable can be renamed though it's spelled like the prefix of Python's bytes" {
+  text = """
+    def escape(@):
+        @ = @.replace(b"&", b"&amp;")
+        @ = @.replace(b"<", b"&lt;")
+        @ = @.replace(b">", b"&gt;")
+        @ = @.replace(b"'", b"&apos;")
+        @ = @.replace(b"\\t", b"&#9;")
+        return @
+    """
+  expect listed_as_renamed("py", text, "data", "b") == ["100 renamed a.py:1-7 b.py:1-7"]
+}
+
+test "or of Rust's" {
+  text = """
+    fn digit(@: u8) -> Option<u8> \{
+        match @ \{
+            b'0'..=b'9' => Some(@ - b'0'),
+            b'a'..=b'f' => Some(@ - b'a' + 10),
+            b'A'..=b'F' => Some(@ - b'A' + 10),
+            _ => None,
+        }
+    }
+    """
+  expect listed_as_renamed("rs", text, "byte", "b") == ["97 renamed a.rs:1-8 b.rs:1-8"]
+}
+
+test "or like the suffix of C's floats" {
+  text = """
+    float ease(float @) \{
+        if (@ < 0.f) return 0.f;
+        if (@ > 1.f) return 1.f;
+        if (@ < .5f) return 2.f * @ * @;
+        return 1.f - 2.f * (1.f - @) * (1.f - @);
+    }
+    """
+  expect listed_as_renamed("c", text, "t", "f") == ["79 renamed a.c:1-6 b.c:1-6"]
+}
