@@ -145,6 +145,95 @@ test "so does a literal, and only the code that it holds has names" (choices: Li
   }
 }
 
+const python_prefixes =
+  "b B r R u U f F t T br bR Br BR rb rB Rb RB fr fR Fr FR rf rF Rf RF tr Rt ur"
+
+// Some languages, a way to write a literal, and the words that they allow for its AFFIX.
+const affixed: List<(Text, Text, Text)> = [
+  ("c h cpp", `AFFIX"word"`, "L u U u8"),
+  ("c h cpp", "AFFIX'w'", "L u U u8"),
+  ("c h cpp", `AFFIX"(word)"`, "R LR uR UR u8R"),
+  ("cpp", `"word"AFFIX`, "s sv"),
+  ("cpp", `LR"(word)"AFFIX`, "s sv"),
+  ("cs", `"word"AFFIX`, "u8 U8"),
+  ("cs", `@"word"AFFIX`, "u8 U8"),
+  ("cs", `"""word"""AFFIX`, "u8 U8"),
+  ("rs", `AFFIX"word"`, "b c r br cr"),
+  ("rs", `AFFIX'\n'`, "b"),
+  ("rs", "AFFIX#type", "r"),
+  ("py", `AFFIX"word"`, python_prefixes),
+  ("py", "AFFIX'word'", python_prefixes),
+  ("py", `AFFIX"""word"""`, python_prefixes),
+  ("py", "AFFIX'''word'''", python_prefixes),
+  ("js ts", "/word/AFFIX", "d g i m s u v y gi gms"),
+  ("scala", `AFFIX"word"`, "s f raw"),
+  ("dart", "AFFIX'word'", "r"),
+  ("php", `AFFIX"word"`, "b B"),
+  ("php", "AFFIX'word'", "b B"),
+  ("r", `AFFIX"(word)"`, "r R"),
+  ("sql", "AFFIX'01'", "b B e E n N x X r R _binary _utf8 _utf8mb4 _latin1"),
+  ("sql", "AFFIX'[word]'", "q Q nq NQ"),
+  ("sql", "AFFIX&'word'", "u U"),
+  ("pl", "AFFIX(1)", "q qq qw qx"),
+  ("pl", "AFFIX\{1}", "q qq qw qx"),
+  ("rb", "%AFFIX[1]", "q Q w W i I"),
+  ("c h cpp java go py js php pl tcl lua r sql", "10.AFFIX", "e5 E10"),
+  ("c h cpp java go py js php pl tcl lua r sql", "1.AFFIX-5", "e E"),
+  ("c h cpp java go lua r swift", "0x1F.AFFIX", "p3 fp3 ABP0"),
+  ("c h cpp", "1.AFFIX", "f F l L f16 F128 bf16 df dd DL i j e5f e5L"),
+  ("c h cpp java", "0x1.AFFIX", "p3f cp3F"),
+  ("cpp", "1.AFFIX", "h min s ms us ns il"),
+  ("java sql", "1.AFFIX", "f F d D e5d"),
+  ("go r", "1.AFFIX", "i e5i"),
+  ("r", "1.AFFIX", "L"),
+  ("py", "1_000.AFFIX", "j J e5j"),
+]
+
+test "a literal's prefix or suffix isn't a name, and a variable that's spelled like it is" {
+  for (extensions, written, affixes) in affixed {
+    for extension in extensions.words() {
+      for affix in affixes.words() {
+        text = "{affix} = {written.replace("AFFIX", affix)} + {affix}"
+        expect (extension, text, read_as(extension, text).0) == (extension, text, [affix, affix])
+      }
+    }
+  }
+}
+
+// Some languages, a text, and the one name in it.
+const unaffixed: List<(Text, Text, Text)> = [
+  ("c h cpp", `"%"PRId64`, "PRId64"),
+  ("c cpp java go js lua", `b"word"`, "b"),
+  ("c h java", `"word"s`, "s"),
+  ("cpp", `"word"_km`, "_km"),
+  ("cpp", `"word" s`, "s"),
+  ("cpp", "1._km", "_km"),
+  ("c py sql", "u 'w'", "u"),
+  ("py", `rub"word"`, "rub"),
+  ("js", "r`word`", "r"),
+  ("js", "1 /2/g", "g"),
+  ("rs kt scala swift groovy cs dart rb sh", "1.f", "f"),
+  ("rs kt scala swift groovy cs dart rb sh", "1.e5", "e5"),
+  ("c go py", "1. e5", "e5"),
+  ("c go py", "1.size", "size"),
+  ("js py zig", "1.5.e", "e"),
+  ("js", "1..e", "e"),
+  ("js py swift", "0xff.e", "e"),
+  ("js py", "1e3.e", "e"),
+  ("c java", "if.f", "f"),
+  ("pl", "$q\{1}", "q"),
+  ("pl", "1->q(1)", "q"),
+  ("rb", "1 %w[1]", "w"),
+]
+
+test "a word beside a literal is a name where its language doesn't give it to the literal" {
+  for (extensions, text, name) in unaffixed {
+    for extension in extensions.words() {
+      expect (extension, text, read_as(extension, text).0) == (extension, text, [name])
+    }
+  }
+}
+
 test "a mark opens nothing where its language gives it another meaning" {
   (extension, written) = each(
     ("js", "/ 2;"),
