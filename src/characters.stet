@@ -14,6 +14,13 @@ pub fn sort_at(text: [u8], at: Int) -> Sort? {
   }
 }
 
+// The size of the word that `text` begins with, or 0.
+pub fn word_size(text: [u8]) -> Size {
+  var size = 0
+  while size < text.size and sort_at(text, size) is not some(:blank | :mark) { size += 1 }
+  size
+}
+
 fn sort_beyond_ascii(char: Char) -> Sort {
   if char.is_space() or unicode.is_default_ignorable(char) { return :blank }
   if unicode.is_punctuation_or_symbol(char) { :mark } else { :letter }

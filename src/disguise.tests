@@ -64,7 +64,8 @@ fn write(
     first = drawn.symbols_of(text).size
     end = first + drawn.symbols_of(spelling).size
     would_join_words = drawn.symbols_of(text + spelling).size < end
-    text.add(if would_join_words { " {spelling}" } else { spelling })
+    would_be_prefix = text.ends_with("b") and spelling.starts_with("'")
+    text.add(if would_join_words or would_be_prefix { " {spelling}" } else { spelling })
     for symbol in first..end { written.push(symbol) }
   }
 
@@ -269,5 +270,5 @@ test "or like the suffix of C's floats" {
         return 1.f - 2.f * (1.f - @) * (1.f - @);
     }
     """
-  expect listed_as_renamed("c", text, "t", "f") == ["79 renamed a.c:1-6 b.c:1-6"]
+  expect listed_as_renamed("c", text, "t", "f") == ["75 renamed a.c:1-6 b.c:1-6"]
 }

@@ -29,6 +29,8 @@ pub data Enclosure {
   nested: Text? = none,
   // What can open inside it.
   inner: List<Enclosure> = [],
+  // A word that's made of these bytes is a part of it, if it comes straight after `close`.
+  suffix: AsciiSet? = none,
 }
 
 // C++ allows no more, and it keeps a row of marks from being read again and again.
@@ -57,6 +59,12 @@ pub fn escape_size(rest: [u8]) -> Size {
     ['\\', ..] => 2
     else => 1
   }
+}
+
+pub fn Enclosure.suffix_size(self, after_close: [u8]) -> Size {
+  bytes = @suffix else return 0
+  size = characters.word_size(after_close)
+  if after_close.skip(0, bytes) == size { size } else { 0 }
 }
 
 pub fn Enclosure.closing_for(self, opening: Str) -> Text {
@@ -121,4 +129,9 @@ pub fn Enclosure.holding(self, held: [Enclosure]) -> Enclosure {
 // The same enclosure after each of these words.
 pub fn Enclosure.after(self, prefixes: Str) -> List<Enclosure> {
   prefixes.words().map(prefix => Enclosure { ..self, open: prefix + @open })
+}
+
+// The same literal, which may be followed by a suffix of these letters.
+pub fn Enclosure.before(self, letters: [Ascii]) -> Enclosure {
+  Enclosure { ..self, suffix: ascii_set(letters) }
 }

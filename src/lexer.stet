@@ -118,7 +118,7 @@ pub fn split(text: Str, language: Language) -> Tokens {
   while lexer.at < text.size {
     invariant lexer.text == text
 
-    if lexer.opening_among(language.enclosures) is some(found) {
+    if lexer.opening_among(language.enclosures[text[lexer.at]]) is some(found) {
       lexer.read_enclosed(found, language, 0)
     } else {
       if text[lexer.at] == '{' { lexer.braces += 1 }
@@ -146,7 +146,7 @@ fn Lexer.step(edit self, context: Context) {
   if @text[start] == '\n' { @line += 1 }
   if sort is :blank { return }
 
-  class: Class = if is_word and context is :code {
+  class: Class = if is_word and context is :code and not @ends_number(start) {
     @language.class_of(@text[start..@at])
   } else {
     :fixed
@@ -160,6 +160,15 @@ fn Lexer.step(edit self, context: Context) {
     :literal => @tokens.code.push(token)
     :comment => if is_word { @tokens.comments.push(token) }
   }
+}
+
+// Whether the word from `start` to here is the rest of a number that has a point, as in `1.f`.
+fn Lexer.ends_number(self, start: Size) -> Bool {
+  if not @text.bytes[..start].ends_with(".") { return false }
+  [.., whole, _] = @tokens.verbatim else return false
+  whole.end == start - 1
+    and not @text.bytes[..whole.start].ends_with(".")
+    and @language.is_number(@text[whole.start..whole.end], @text[start..@at])
 }
 
 // In code, a backslash that ends a line is only layout.
@@ -209,10 +218,10 @@ fn Lexer.read_enclosed(edit self, found: Enclosure, language: Language, depth: S
   close = found.closing_for(@text[@at..@at + size])
   @advance(size + Int(found.reach is :word), context)
 
-  // A literal's code may hold anything but a # comment, since that's a format in `{count:#x}`.
-  inner = if context is :code { language.enclosures[..] } else { found.inner[..] }
   var unclosed = Int(not close.is_empty())
   while unclosed > 0 and @at < @text.size {
+    // A literal's code may hold anything but a # comment, since that's a format in `{count:#x}`.
+    inner = if context is :code { language.enclosures[@text[@at]][..] } else { found.inner[..] }
     if depth < max_depth and @opening_among(inner) is some(held) and held.open != "#" {
       @read_enclosed(held, language, depth + 1)
     } else if @rest().starts_with(close) {
@@ -227,6 +236,8 @@ fn Lexer.read_enclosed(edit self, found: Enclosure, language: Language, depth: S
       @advance(if found.has_escapes { escape_size(@rest()) } else { 1 }, context)
     }
   }
+
+  @advance(found.suffix_size(@rest()), context)
 }
 
 // Whether the mark that opens here would run to the end of the file. Code hides nothing, so it may.

@@ -32,10 +32,25 @@ const dollars: List<Enclosure> = [plain("$$", :literal), hole("$\{", "}"), sigil
 const braces: List<Enclosure> = [plain("\{\{", :literal), hole("\{", "}")]
 const substitution = hole("$(", ")")
 
-pub fn c() -> List<Enclosure> {
-  tag = ascii_set_where(byte => byte > ' ' and byte is not '(' | ')' | '\\')
-  slash_comments + tagged(`"`, tag, "(", `)TAG"`).after("R LR uR UR u8R") + [string, character]
+// Each of these literals after each prefix, and then by itself.
+fn prefixed(literals: [Enclosure], prefixes: Str) -> List<Enclosure> {
+  literals.flat_map(each => each.after(prefixes)) + literals
 }
+
+// The openings of literals that choose their own marks, as `qw(` does. The rest is read as code.
+fn unquoted(prefixes: Str) -> List<Enclosure> {
+  "( [ \{ < / | !".words().list().flat_map(mark => plain(mark, :literal).after(prefixes))
+}
+
+// A word after a string is a macro, unless it's made of `suffix`.
+pub fn c(suffix: [Ascii] = "") -> List<Enclosure> {
+  tag = ascii_set_where(byte => byte > ' ' and byte is not '(' | ')' | '\\')
+  slash_comments
+    + tagged(`"`, tag, "(", `)TAG"`).before(suffix).after("R LR uR UR u8R")
+    + prefixed([string.before(suffix), character], "L u U u8")
+}
+
+pub fn cpp() -> List<Enclosure> { c("sv") }
 
 pub fn groovy() -> List<Enclosure> {
   slash_comments + [block.holding(dollars), single_block, string.holding(dollars), single]
@@ -44,11 +59,11 @@ pub fn groovy() -> List<Enclosure> {
 pub fn cs() -> List<Enclosure> {
   verbatim = raw_quotes(`"`, :file).holding([plain(`""`, :literal)])
   slash_comments
-    + verbatim.after("@")
+    + verbatim.before("uU8").after("@")
     + verbatim.holding(braces).after("$@ @$")
     + raw_block.after("$$")
     + [raw_block, string].flat_map(each => each.holding(braces).after("$"))
-    + [raw_block, string, character]
+    + [raw_block.before("uU8"), string.before("uU8"), character]
 }
 
 pub fn kotlin() -> List<Enclosure> {
@@ -72,12 +87,14 @@ pub fn rust() -> List<Enclosure> {
   names = [plain("\{\{", :literal), sigil("\{")]
   nesting_comments
     + tagged("", hashes, `"`, `"TAG`).holding(names).after("r br cr")
-    + [quotes(`"`, :file).holding(names), character]
+    + prefixed([quotes(`"`, :file).holding(names)], "b c")
+    + prefixed([character], "b")
+    + [plain("r#", :literal)]
 }
 
 pub fn js() -> List<Enclosure> {
   class = Enclosure { ..quotes("[", :line), close: "]" }
-  pattern = Enclosure { ..quotes("/", :line), place: :operand }.holding([class])
+  pattern = Enclosure { ..quotes("/", :line), place: :operand }.holding([class]).before("dgimsuvy")
   slash_comments + [quotes("`", :file).holding([hole("$\{", "}")]), pattern, string, single]
 }
 
@@ -89,8 +106,8 @@ pub fn dart() -> List<Enclosure> {
 
 pub fn php() -> List<Enclosure> {
   slash_comments
-    + [plain("#[", :code), hash_comment, quotes("`", :file), single]
-    + [string.holding(dollars + [hole("\{$", "}")])]
+    + [plain("#[", :code), hash_comment, quotes("`", :file)]
+    + prefixed([single, string.holding(dollars + [hole("\{$", "}")])], "b B")
 }
 
 pub fn python() -> List<Enclosure> {
@@ -98,11 +115,11 @@ pub fn python() -> List<Enclosure> {
 
   // A backslash doesn't escape a brace.
   fields = braces + [plain(`\{{`, :literal)]
+  formats = "f F fr fR Fr FR rf rF Rf RF t T tr tR Tr TR rt rT Rt RT"
   [hash_comment]
-    + docstrings
-    + docstrings.flat_map(each => each.after("r u R U"))
-    + all_quotes.flat_map(each => each.holding(fields).after("f F rf fr"))
-    + [string, single]
+    + prefixed(docstrings + [string, single], "r u R U")
+    + all_quotes.flat_map(each => each.after("b B br bR Br BR rb rB Rb RB ur uR Ur UR"))
+    + all_quotes.flat_map(each => each.holding(fields).after(formats))
 }
 
 pub fn shell() -> List<Enclosure> {
@@ -111,12 +128,17 @@ pub fn shell() -> List<Enclosure> {
 }
 
 pub fn perl() -> List<Enclosure> {
+  // After one of these, `q` or `s` is a name.
+  names = "$ @ % & -> ::".words().map(mark => sigil(mark))
   "pod head over item begin for encoding".words().map(command => paragraph("={command}", "=cut"))
+    + names
+    + unquoted("q qq qw qx qr m s tr y")
     + [plain("$#", :code), hash_comment, string.holding(dollars + [sigil("@")]), single]
 }
 
 pub fn ruby() -> List<Enclosure> {
   [paragraph("=begin", "=end"), hash_comment, string.holding([hole("#\{", "}")]), single]
+    + unquoted("%q %Q %w %W %i %I %r %s %x").map(each => Enclosure { ..each, place: :operand })
 }
 
 pub fn make() -> List<Enclosure> {
@@ -128,7 +150,7 @@ pub fn java() -> List<Enclosure> { slash_comments + [block, string, character] }
 
 pub fn go() -> List<Enclosure> { slash_comments + [raw_quotes("`", :file), string, character] }
 
-pub fn r() -> List<Enclosure> { [hash_comment, string, single] }
+pub fn r() -> List<Enclosure> { [hash_comment] + prefixed([string, single], "r R") }
 
 pub fn tcl() -> List<Enclosure> { [hash_comment, string.holding(dollars), single] }
 
@@ -139,5 +161,10 @@ pub fn lua() -> List<Enclosure> {
 }
 
 pub fn sql() -> List<Enclosure> {
-  [line_comment("--"), block_comment("/*", "*/"), raw_quotes("'", :line)]
+  [line_comment("--"), block_comment("/*", "*/")]
+    + single.after("e E")
+    + prefixed(
+      [raw_quotes("'", :line)],
+      "b B n N x X r R q Q nq NQ u& U& _binary _latin1 _utf8 _utf8mb4",
+    )
 }
