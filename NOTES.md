@@ -45,6 +45,7 @@
 - A line is counted if it holds a matched symbol, and as shared if any of those isn't boilerplate. The counts are of the area in view. Its total includes blank lines, and hiding boilerplate doesn't change them.
 - Passages are ordered by how much of them isn't boilerplate. If there's no next one in view, `n` zooms out until there is.
 - A match opens with its beginning in view on both sides. If one side's lines are so much longer that this can't be done level, the sides are scrolled apart.
+- Copies that stand in a row are each a passage. A chain is parted where both parts are long enough, and match mostly the same text or `--min-passage` symbols of it. It's also parted where it skipped nearer matches with which a part is long enough, even if the other part is then too short to show. Matches that no passage took are chained among themselves.
 - Each match has one renaming, and a chain needn't. A chain is called "edited", and if its matches disagree it says so when it's opened.
 - Binary files, links, `.git`, `.hg` and `.svn`, files over 1 GiB, and whatever can't be read are left out and listed. So is a second name for a file in the same set. A file that's in both sets matches itself.
 - A file is read as UTF-16 if it has that byte-order mark, and otherwise as UTF-8, with each byte that doesn't fit read as Latin-1. A line ends at LF, CR LF or a CR by itself.

@@ -1,6 +1,7 @@
 // Joins the runs between two layers into chains. An edit breaks a copy into several runs, which
 // follow one another closely on both sides.
 import ./corpus { Layer }
+import ./pool { Pool }
 import ./ruling { Ruling }
 import ./search { Run }
 import ./span { Span }
@@ -20,7 +21,7 @@ pub spec fn is_chain(runs: [Run], size: Int, limits: Thresholds) -> Bool {
 }
 
 // On each side, `later` both begins and ends after `earlier` does, and the gap is short enough.
-spec fn follows(earlier: Run, later: Run, limits: Thresholds) -> Bool {
+pub spec fn follows(earlier: Run, later: Run, limits: Thresholds) -> Bool {
   earlier.ours < later.ours <= earlier.ours + earlier.size + limits.max_gap
     and earlier.theirs < later.theirs <= earlier.theirs + earlier.size + limits.max_gap
     and earlier.ours + earlier.size < later.ours + later.size
@@ -50,42 +51,28 @@ pub spec fn is_no_later(one: Run, other: Run) -> Bool {
     and one.theirs + one.size <= other.theirs + other.size
 }
 
-// The best chain that ends with some run. That's the longest, so that a ruled line can't draw a run
-// away from a chain that would be shown.
-data Link { length: Size, size: Size, previous: Size? }
-
-// Returns the chains that are long enough to show. No run is in two of them. `ruling` is that of
-// our layer.
+// Returns the chains that are long enough to show. No run is in two of them, and the runs that are
+// left make none. `ruling` is that of our layer.
 pub fn chains(take runs: List<Run>, ruling: Ruling, limits: Thresholds) -> List<Chain> {
   require every run in runs { run.size >= limits.min_match }
 
   claim every linked in result { is_chain(linked.runs, linked.size, limits) }
 
-  if runs.sum(run => run.size) < limits.min_passage { return [] }
-
-  runs.sort_by(run => (run.ours, run.theirs))
-  links = best_links(runs, ruling, limits)
-
-  // Longer chains choose first, and a later one stops at a run that's been taken.
-  var ends = List.filled_by(runs.size, at => at), is_taken = List.filled(runs.size, false)
-  ends.sort_by(at => (-links[at].length, -links[at].size))
   var found = List<Chain>()
-  for end in ends {
-    var backward = List<Run>(), next: Size? = end
-    while next is some(at) and not is_taken[at] {
-      invariant every run in backward { run.size >= limits.min_match }
-      invariant every i in 1..backward.size { follows(backward[i], backward[i - 1], limits) }
-      invariant if next is some(i) and backward.last() is some(later) {
-        i < runs.size and follows(runs[i], later, limits)
+  while runs.sum(run => run.size) >= limits.min_passage {
+    runs.sort_by(run => (run.ours, run.theirs))
+    var left = List<Run>()
+    for path in Pool.new(runs, ruling, limits).paths() {
+      linked = Chain.of(path.map(at => runs[at]))
+      if linked.is_long_enough(ruling, limits) {
+        found.push(linked)
+      } else {
+        left.extend(linked.runs)
       }
-
-      is_taken[at] = true
-      backward.push(runs[at])
-      next = links[at].previous
     }
 
-    linked = Chain.of(backward.reversed())
-    if linked.is_long_enough(ruling, limits) { found.push(linked) }
+    if left.size == runs.size { break }
+    runs = left
   }
 
   found
@@ -179,58 +166,25 @@ fn Chain.try_replacing(edit self, at: Size, run: Run, ruling: Ruling, limits: Th
 }
 
 // How many symbols `later` adds to a chain that ends with `earlier`.
-fn gain(earlier: Run, later: Run) -> Int {
+pub fn gain(earlier: Run, later: Run) -> Int {
   (our_gap, their_gap) = gaps(earlier, later)
   later.size + min(0, min(our_gap, their_gap))
 }
 
-fn gain_in_length(earlier: Run, later: Run, ruling: Ruling) -> Size {
+pub fn gain_in_length(earlier: Run, later: Run, ruling: Ruling) -> Size {
   ruling.length(later.ours, later.size, skipped: later.size - gain(earlier, later))
 }
 
 // The symbols between two runs, on our side and on theirs. An overlap is negative.
-fn gaps(earlier: Run, later: Run) -> (Int, Int) {
+pub fn gaps(earlier: Run, later: Run) -> (Int, Int) {
   (later.ours - earlier.ours - earlier.size, later.theirs - earlier.theirs - earlier.size)
 }
 
-fn can_follow(earlier: Run, later: Run, limits: Thresholds) -> Bool {
+pub fn can_follow(earlier: Run, later: Run, limits: Thresholds) -> Bool {
   (our_gap, their_gap) = gaps(earlier, later)
   earlier.ours < later.ours
     and earlier.theirs < later.theirs
     and gain(earlier, later) > 0
     and -limits.min_passage < our_gap <= limits.max_gap
     and -limits.min_passage < their_gap <= limits.max_gap
-}
-
-fn best_links(runs: [Run], ruling: Ruling, limits: Thresholds) -> List<Link> {
-  claim result.size == runs.size
-  claim every at, link in result {
-    if link.previous is some(earlier) { earlier < at and follows(runs[earlier], runs[at], limits) }
-  }
-
-  // Runs are filed on a grid by where they end. Its cells are so large that all those that a run
-  // can follow are in a square of four.
-  cell = limits.max_gap + limits.min_passage
-  var grid = Map<(Int, Int), List<Size>>(), links = List<Link>()
-  for at, run in runs {
-    var best = Link { length: ruling.length(run.ours, run.size), size: run.size, previous: none }
-    column = (run.ours - limits.max_gap).floor_div(cell)
-    row = (run.theirs - limits.max_gap).floor_div(cell)
-    for key in [(column, row), (column + 1, row), (column, row + 1), (column + 1, row + 1)] {
-      candidates = grid.get(key) else continue
-      for earlier in candidates {
-        if not can_follow(runs[earlier], run, limits) { continue }
-        length = links[earlier].length + gain_in_length(runs[earlier], run, ruling)
-        size = links[earlier].size + gain(runs[earlier], run)
-        if (length, size) > (best.length, best.size) {
-          best = Link { length, size, previous: earlier }
-        }
-      }
-    }
-
-    links.push(best)
-    grid.get_or_insert(((run.ours + run.size) / cell, (run.theirs + run.size) / cell), []).push(at)
-  }
-
-  links
 }

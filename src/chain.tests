@@ -1,3 +1,5 @@
+import ./pool
+
 const limits = Thresholds { min_match: 3, min_passage: 10, max_gap: 5 }
 const unruled = Ruling.of([], _ => false)
 
@@ -30,6 +32,14 @@ test "of two runs that could come next, the one that leads further does" {
   expect sizes([(0, 0, 10), (10, 15, 12), (12, 10, 4), (20, 14, 9)]) == [23, 12]
 }
 
+test "a chain that would span two copies is parted, though each part is shorter" {
+  expect sizes([(0, 0, 8), (9, 9, 3), (12, 0, 4), (17, 5, 7)]) == [11, 11]
+}
+
+test "a copy keeps its own start, though a scrap before it is a little longer" {
+  expect sizes([(0, 0, 4), (4, 0, 3), (8, 4, 7)]) == [10]
+}
+
 type Coordinate = u8 where it < 60
 type Length = u8 where 3 <= it < 15
 
@@ -39,14 +49,21 @@ fn most_after(last: Run, runs: [Run]) -> Int {
   followers.map(run => gain(last, run) + most_after(run, runs)).max() else 0
 }
 
-test "the best chain is found, and no long run is lost" (
+fn best_size(runs: [Run]) -> Int {
+  runs.map(run => run.size + most_after(run, runs)).max() else 0
+}
+
+test "the best chain is found before it's parted, and no long run or chain is lost" (
   drawn: List<(Coordinate, Coordinate, Length)>,
 ) {
   runs =
     Set.of(drawn.first_items(12).map(((ours, theirs, size)) => Run { ours, theirs, size })).keys()
   found = chains(runs, unruled, limits)
-  best = runs.map(run => run.size + most_after(run, runs)).max() else 0
-  expect found.first()?.size == if best >= limits.min_passage { some(best) } else { none }
+  best = best_size(runs)
+  expect pool.longest(runs, unruled, limits) == best
+  expect found.is_empty() == (best < limits.min_passage)
+  expect best_size(runs.filter(run => not found.any(chain => chain.runs.has(run))))
+    < limits.min_passage
   for run in runs {
     uses = found.sum(chain => chain.runs.count(each => each == run))
     expect if run.size >= limits.min_passage { uses == 1 } else { uses <= 1 }

@@ -23,7 +23,8 @@ test "of two or three edited copies in a row, each is a passage, in either set" 
   expect counted(swapped) == "9+0/9 {lines}"
 }
 
-// The lines with up to three edits. A line that's added matches no other.
+// The lines with up to three edits, and a last that no match can cross. A line that's added matches
+// no other.
 fn draw_copy(edit rng: Rng, original: Str) -> Text {
   var lines = original.lines().map(line => "{line}\n")
   for _ in 0..rng.below(4) {
@@ -36,7 +37,7 @@ fn draw_copy(edit rng: Rng, original: Str) -> Text {
     }
   }
 
-  lines.join("")
+  "{lines.join("")}~\n"
 }
 
 fn compare_on(side: Side, copies: Str, original: Str, limits: Thresholds) -> Comparison {
@@ -46,12 +47,22 @@ fn compare_on(side: Side, copies: Str, original: Str, limits: Thresholds) -> Com
   }
 }
 
-// The lines of one side that hold a matched symbol.
+// The places of one side's matched symbols.
+fn matched_on(side: Side, all: Comparison) -> Set<Size> {
+  Set.of(drawn.matched_pairs(all)
+    .map(((ours, theirs)) => if side is :ours { ours.at } else { theirs.at }))
+}
+
+// The lines of one side that are matched whole. A ragged end is only kept where it's needed.
 fn lines_on(side: Side, all: Comparison) -> Set<u32> {
   lines = (if side is :ours { all.ours } else { all.theirs }).layers_of(0)[2].lines
-  Set.of(drawn.matched_pairs(all).map(((ours, theirs)) => {
-    lines[if side is :ours { ours.at } else { theirs.at }]
-  }))
+  matched = matched_on(side, all)
+  var whole = Set.of(lines)
+  for at, line in lines {
+    if not matched.has(at) { _ = whole.swap_remove(line) }
+  }
+
+  whole
 }
 
 test "whatever their edits, copies in a row keep the lines and passages that they have alone" (
@@ -72,8 +83,13 @@ test "whatever their edits, copies in a row keep the lines and passages that the
     expect lines_on(side, one).difference(lines_on(side, row)).keys() == []
   }
 
-  // A copy that's too short to be found may pass for a part of its neighbor.
-  if alone.all(one => not one.passages.is_empty()) {
+  // A scrap, or a copy of another part of the original, can't be told from more of its neighbor.
+  parts = alone.map(one => matched_on(if side is :ours { :theirs } else { :ours }, one))
+  are_of_one_text = parts.all(one => parts.all(other => {
+    3 * one.intersection(other).size > 2 * min(one.size, other.size)
+  }))
+
+  if are_of_one_text {
     expect listed(row).sorted() == alone.flat_map(one => listed(one)).sorted()
   }
 }
