@@ -272,3 +272,78 @@ test "or like the suffix of C's floats" {
     """
   expect listed_as_renamed("c", text, "t", "f") == ["75 renamed a.c:1-6 b.c:1-6"]
 }
+
+test "a renamed copy is found when Perl's literals follow a reference" {
+  text = """
+    sub show \{
+        my ($NAME) = @_;
+        print "Name: $$NAME\{name}\\n";
+        print "Mail: $$NAME\{mail}\\n";
+        print "Age: $$NAME\{age}\\n" if $$NAME\{age} > 17;
+        return "$$NAME\{name} <$$NAME\{mail}>";
+    }
+    """
+  all = compare([("a.pl", text.replace("NAME", "r"))], [("b.pl", text.replace("NAME", "row"))])
+  expect listed(all) == ["82 renamed a.pl:1-7 b.pl:1-7"]
+}
+
+test "or when Rust's give a width" {
+  text = """
+    fn show(row: &Row, @: usize) \{
+        println!("\{:<@$}|", row.name);
+        println!("\{:>@$}|", row.total);
+        println!("\{:^@$}|", row.note);
+        println!("\{:-<@$}+", "");
+    }
+    """
+  expect listed_as_renamed("rs", text, "cols", "width") == ["86 renamed a.rs:1-6 b.rs:1-6"]
+}
+
+test "or when Kotlin's have a dollar sign before a name" {
+  text = """
+    fun bill(@: Int) \{
+        println("Net: $$@")
+        println("Tax: $$\{@ / 5}")
+        if (@ > 100) println("Saved: $$\{@ / 10}")
+        println("Due: $$\{@ + @ / 5}")
+    }
+    """
+  expect listed_as_renamed("kt", text, "cost", "price") == ["69 renamed a.kt:1-6 b.kt:1-6"]
+}
+
+fn listed_with_other_fields(extension: Str, text: Str) -> List<Text> {
+  ours = text.replace("name", "title").replace("email", "address").replace("age", "years")
+  listed(compare([("a.{extension}", ours)], [("b.{extension}", text)]))
+}
+
+test "or when PHP's hold a field" {
+  text = """
+    <?php
+    function label($user) \{
+        echo "Name: $user->name\\n";
+        echo "Mail: $user->email\\n";
+        if ($user->age > 17) \{
+            echo "Age: $user->age\\n";
+        }
+        log_line("sent to $user->email");
+        return "$user->name <$user->email>";
+    }
+    """
+  expect listed_with_other_fields("php", text) == ["91 renamed a.php:1-10 b.php:1-10"]
+}
+
+test "or when Groovy's do, though Kotlin only prints the same text" {
+  text = """
+    def label(user) \{
+        println "Name: $user.name"
+        println "Mail: $user.email"
+        if (user.age > 17) \{
+            println "Age: $user.age"
+        }
+        logLine("sent to $user.email")
+        return "$user.name <$user.email>"
+    }
+    """
+  expect listed_with_other_fields("groovy", text) == ["68 renamed a.groovy:1-9 b.groovy:1-9"]
+  expect listed_with_other_fields("kt", text) == []
+}
