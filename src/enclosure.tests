@@ -77,7 +77,7 @@ const literals: List<Form> = [
   form("rs", `" TEXT {{word}} TEXT "`, `"`),
 ]
 
-// Each of these holds the name `held`.
+// Each `held` in these is a name, and each `word` is only printed.
 const interpolations: List<Form> = [
   form("groovy kt dart php sh pl tcl", `" TEXT $held TEXT "`, `" LF`),
   form("groovy kt dart php sh pl tcl cmake mk", `" TEXT ${held} TEXT "`, `" LF`),
@@ -99,6 +99,29 @@ const interpolations: List<Form> = [
   form("cs", `$""" TEXT {held} TEXT """`, "\{ }"),
   form("rs", `" TEXT {held:?} TEXT "`, `"`),
   form("rs", `r#" TEXT {held} TEXT "#`),
+  // A dollar sign before another is an escape or the process's id only in these three.
+  form("sh mk", `" TEXT $$word $held TEXT "`, `" LF`),
+  form("scala", `s" TEXT $${word} $$$held TEXT "`, `" LF`),
+  form("groovy kt dart php pl tcl", `" TEXT $$held $$$held $$ word TEXT "`, `" LF`),
+  form("groovy kt dart php pl tcl cmake", `" TEXT $${held} TEXT "`, `" LF`),
+  form("kt", `""" TEXT $$held $${held / 5} TEXT """`),
+  // How far a name's fields go.
+  form("kt dart php sh pl tcl", `" TEXT $held.word TEXT "`, `" LF`),
+  form("scala", `s" TEXT $held.word TEXT "`, `" LF`),
+  form("groovy kt dart sh pl tcl", `" TEXT $held->word TEXT "`, `" LF`),
+  form("groovy", `" TEXT $held.held.held. word $held..word ${held}.word TEXT "`, `" LF`),
+  form("groovy", `""" TEXT $held.held$held.held $5.word TEXT """`),
+  form("php", `" TEXT $held->held->word $held?->held $held-> word $held[word] TEXT "`, `" LF`),
+  form("php", `" TEXT {$held}->word $held-word $1->word TEXT "`, `" LF`),
+  form("php", "` TEXT $held->held \{$held} TEXT `", "`"),
+  form("pl", `" TEXT $$held{word} @$held $#held $#$held $#{held} @{[ held(1) ]} TEXT "`, `" LF`),
+  form("pl tcl", `" TEXT $held::held::held $::held $held:word TEXT "`, `" LF`),
+  form("rb", `" TEXT #@held.word #@@held #$held @word $word TEXT "`, `" LF`),
+  // The counts in a format.
+  form("rs", `" TEXT {:<held$} {:.held$} {:held$.held$} {held:>+#held$.held$e} TEXT "`, `"`),
+  form("rs", `" TEXT {0:x^held$x} {:─<held$?} {:}>held$} {:$<5.held$} {:1$x} TEXT "`, `"`),
+  form("rs", `r#" TEXT {{{:-<held$}}} TEXT "#`),
+  form("rs", `" TEXT {{:word$}} word$ (?:word$) {: word$ word} TEXT "`, `"`),
 ]
 
 fn Form.filled(self, choices: [u8]) -> Text {
@@ -133,16 +156,15 @@ test "a comment ends where its language says, whatever it holds" (choices: List<
 test "so does a literal, and only the code that it holds has names" (choices: List<u8>) {
   for each_form in literals + interpolations {
     text = "before = {each_form.filled(choices)}; after"
-    names: List<Text> = if text.contains("held") {
-      ["before", "held", "after"]
-    } else {
-      ["before", "after"]
-    }
-
+    names: List<Text> = ["before"] + List.filled(text.count("held"), "held") + ["after"]
     for extension in each_form.extensions.words() {
       expect (extension, text, read_as(extension, text)) == (extension, text, (names, []))
     }
   }
+}
+
+test "in Rust, a width's name is one word with the zero that pads it" {
+  expect read_as("rs", `"{:0width$} {:#0width$x} {:01$} {:0$} {:0e}"`).0 == ["0width", "0width"]
 }
 
 const python_prefixes =
