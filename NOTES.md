@@ -24,6 +24,7 @@
 
 ## Other rules
 - Keywords, numbers, punctuation and the words in a literal have to be the same on both sides. Any other word of code is a name, even a library's, and so is one in the code that a literal holds, as in `"$name"` or `f"{name}"`. Blanks never count, even in a literal, and nor does a backslash that ends a line of code.
+- A literal holds a name wherever its language reads one, as in PHP's `"$user->name"`, Groovy's `"$user.name"`, Kotlin's `"$$price"` and Rust's `"{:<width$}"`. A key in a literal is text, as `name` is in Perl's `"$$row{name}"`. In Rust's `"{:0width$}"`, `0width` is one word, and is renamed apart from `width`.
 - A prefix or a suffix that the file's language gives its literals is a part of the literal, as in `b"&"`, `1.f`, `1.e5` and JavaScript's `/a/g`. One that a program defines is a name, as in `"a"_km` or `"%"PRId64`. The `s` of `"a"s` is a suffix in C++, and a macro in C.
 - SQL whose reserved words were only recased has kept its names, for the rules on crowds and boilerplate. A function such as `SUM` is a name, and a reserved word is one even in double quotes.
 - Unicode says what's a letter, a mark or a blank. A character that's invisible is a blank. A name is one word, so changing `row` to `$row` is an edit.

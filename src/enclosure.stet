@@ -7,8 +7,9 @@ pub type Role = comment | literal | docstring | code
 
 // How far an enclosure can go. If it's never closed, a `line` ends with its line, but the opening
 // mark of a `file` is ordinary symbols, and so is that of a `char`, as in Rust's `&'a str`. A
-// `word` is the one that follows the opening mark, and there has to be one.
-pub type Reach = char | word | line | file
+// `word` is the one that follows the opening mark, and there has to be one. A `format` is Rust's
+// `{name:>width$}`, and has to be whole.
+pub type Reach = char | word | format | line | file
 
 // Where an enclosure can open. An operand begins after an operator, so a slash there can't divide.
 pub type Place = anywhere | line_start | operand
@@ -17,6 +18,9 @@ pub type Place = anywhere | line_start | operand
 // repeated in place of TAG in the closing mark.
 pub data Tag { bytes: AsciiSet, end: Text }
 
+// After a name, each of these marks leads to another, as in `$user.name`.
+pub data Fields { marks: List<Text>, repeats: Bool }
+
 pub data Enclosure {
   open: Text,
   close: Text,
@@ -24,6 +28,7 @@ pub data Enclosure {
   reach: Reach,
   place: Place = :anywhere,
   tag: Tag? = none,
+  fields: Fields? = none,
   has_escapes: Bool = false,
   // Each of these inside it takes one more `close`.
   nested: Text? = none,
@@ -36,15 +41,56 @@ pub data Enclosure {
 // C++ allows no more, and it keeps a row of marks from being read again and again.
 pub const max_tag_size = 16
 
-// If `text` begins with the opening mark, returns that mark's size, tag and all.
+// If `text` begins with the opening mark, returns that mark's size, tag and all. For a word or a
+// format, that's the size of the whole.
 pub fn Enclosure.opening_size(self, text: [u8]) -> Size? {
   rest = try text.strip_prefix(@open)
   if @reach is :char and not is_char_literal(rest) { return none }
-  if @reach is :word and characters.sort_at(rest, 0) is not some(:letter) { return none }
+  if @reach is :word { return @open.size + try @name_size(rest) }
+  if @reach is :format { return @open.size + try format_size(rest) }
 
   tag = @tag else return @open.size
   size = rest.first_items(max_tag_size).skip(0, tag.bytes)
   if rest[size..].starts_with(tag.end) { @open.size + size + tag.end.size } else { none }
+}
+
+// The size of the word that `text` begins with, and its fields. A number has none.
+fn Enclosure.name_size(self, text: [u8]) -> Size? {
+  var size = characters.word_size(text)
+  if size == 0 { return none }
+  fields = @fields else return size
+  while not text[0].is_digit() {
+    mark = fields.marks.first_where(each => text[size..].starts_with(each)) else break
+    field = characters.word_size(text[size + mark.size..])
+    if field == 0 { break }
+    size += mark.size + field
+    if not fields.repeats { break }
+  }
+
+  size
+}
+
+const format_marks = ascii_set("<^>+-#.$*?")
+
+fn format_size(after_brace: [u8]) -> Size? {
+  var size = characters.word_size(after_brace) + 1
+  if after_brace.get(size - 1) != ':' { return none }
+
+  // What comes before an alignment is the fill, whatever it is.
+  (fill, fill_size) = try after_brace.decode_char(size)
+  if fill != '"' and after_brace.get(size + fill_size) is some('<' | '^' | '>') {
+    size += fill_size
+  }
+
+  loop {
+    size = after_brace.skip(size, format_marks)
+    word = characters.word_size(after_brace[size..])
+    if word == 0 {
+      return if after_brace.get(size) == '}' { size + 1 } else { none }
+    }
+
+    size += word
+  }
 }
 
 fn is_char_literal(after_quote: [u8]) -> Bool {
@@ -115,7 +161,9 @@ pub fn hole(open: Str, close: Str) -> Enclosure {
 }
 
 // A name after a mark, as in `$name`.
-pub fn sigil(mark: Str) -> Enclosure { Enclosure { ..plain(mark, :code), reach: :word } }
+pub fn sigil(mark: Str, take fields: Fields? = none) -> Enclosure {
+  Enclosure { ..plain(mark, :code), reach: :word, fields }
+}
 
 // The same literal, with these in it too. Code can run over lines if its literal can.
 pub fn Enclosure.holding(self, held: [Enclosure]) -> Enclosure {

@@ -88,7 +88,8 @@ pub spec fn go_down(tokens: [Token]) -> Bool {
   }
 }
 
-type Context = code | literal | comment
+// An argument is a name or a number in a format. A zero before it is a flag, as in `{:0width$}`.
+type Context = code | argument | literal | comment
 
 type Lexer {
   text: Str,
@@ -146,10 +147,11 @@ fn Lexer.step(edit self, context: Context) {
   if @text[start] == '\n' { @line += 1 }
   if sort is :blank { return }
 
-  class: Class = if is_word and context is :code and not @ends_number(start) {
-    @language.class_of(@text[start..@at])
-  } else {
-    :fixed
+  word = @text[start..@at]
+  class: Class = match context {
+    :code if is_word and not @ends_number(start) => @language.class_of(word)
+    :argument if is_word and word != "0" => @language.class_of(word.trim_prefix("0"))
+    else => :fixed
   }
 
   position = u32(@tokens.verbatim.size)
@@ -157,7 +159,7 @@ fn Lexer.step(edit self, context: Context) {
   @tokens.verbatim.push(Token { ..token, class: :fixed })
   match context {
     :code => if not continues_line(@text.bytes[start..], @language) { @tokens.code.push(token) }
-    :literal => @tokens.code.push(token)
+    :argument | :literal => @tokens.code.push(token)
     :comment => if is_word { @tokens.comments.push(token) }
   }
 }
@@ -214,9 +216,10 @@ fn Lexer.read_enclosed(edit self, found: Enclosure, language: Language, depth: S
 
   size = found.opening_size(@rest()) else panic("it opens here")
   if @is_stray(found) { return @advance(size, :code) }
+  if found.reach is :format { return @read_format(size) }
 
   close = found.closing_for(@text[@at..@at + size])
-  @advance(size + Int(found.reach is :word), context)
+  @advance(size, context)
 
   var unclosed = Int(not close.is_empty())
   while unclosed > 0 and @at < @text.size {
@@ -238,6 +241,17 @@ fn Lexer.read_enclosed(edit self, found: Enclosure, language: Language, depth: S
   }
 
   @advance(found.suffix_size(@rest()), context)
+}
+
+// Its arguments are its first word, and each that has a dollar sign after it.
+fn Lexer.read_format(edit self, size: Size) {
+  claim @text == old @text
+
+  start = @at
+  while @at < start + size {
+    is_count = @rest().get(characters.word_size(@rest())) == '$'
+    @step(if @at == start + 1 or is_count { :argument } else { :literal })
+  }
 }
 
 // Whether the mark that opens here would run to the end of the file. Code hides nothing, so it may.

@@ -1,7 +1,8 @@
 // Each language's comments and literals. The first that fits is used, so `"""` has to come before
 // `"`.
 import ./enclosure {
-  Enclosure, block_comment, hole, line_comment, paragraph, plain, quotes, raw_quotes, sigil, tagged,
+  Enclosure, Fields, block_comment, hole, line_comment, paragraph, plain, quotes, raw_quotes, sigil,
+  tagged,
 }
 
 const slash_comments: List<Enclosure> = [line_comment("//"), block_comment("/*", "*/")]
@@ -28,9 +29,17 @@ const all_quotes: List<Enclosure> = [block, single_block, string, single]
 const hashes = ascii_set("#")
 
 // The ways to put code in a literal.
-const dollars: List<Enclosure> = [plain("$$", :literal), hole("$\{", "}"), sigil("$")]
+const dollars = dollars_with(none)
 const braces: List<Enclosure> = [plain("\{\{", :literal), hole("\{", "}")]
 const substitution = hole("$(", ")")
+
+// For languages in which two dollar signs are an escape, or the process's id.
+const paired_dollars: List<Enclosure> = [plain("$$", :literal)] + dollars
+
+const packages = Fields { marks: ["::"], repeats: true }
+const qualified_dollars = dollars_with(packages) + [sigil("$::", packages)]
+
+fn dollars_with(fields: Fields?) -> List<Enclosure> { [hole("$\{", "}"), sigil("$", fields)] }
 
 // Each of these literals after each prefix, and then by itself.
 fn prefixed(literals: [Enclosure], prefixes: Str) -> List<Enclosure> {
@@ -53,7 +62,8 @@ pub fn c(suffix: [Ascii] = "") -> List<Enclosure> {
 pub fn cpp() -> List<Enclosure> { c("sv") }
 
 pub fn groovy() -> List<Enclosure> {
-  slash_comments + [block.holding(dollars), single_block, string.holding(dollars), single]
+  paths = dollars_with(Fields { marks: ["."], repeats: true })
+  slash_comments + [block.holding(paths), single_block, string.holding(paths), single]
 }
 
 pub fn cs() -> List<Enclosure> {
@@ -72,7 +82,7 @@ pub fn kotlin() -> List<Enclosure> {
 
 pub fn scala() -> List<Enclosure> {
   nesting_comments
-    + [raw_block, string].flat_map(each => each.holding(dollars).after("s f raw"))
+    + [raw_block, string].flat_map(each => each.holding(paired_dollars).after("s f raw"))
     + [raw_block, string, character]
 }
 
@@ -84,7 +94,8 @@ pub fn swift() -> List<Enclosure> {
 
 // Any literal may be a format, and only a name can be put in one.
 pub fn rust() -> List<Enclosure> {
-  names = [plain("\{\{", :literal), sigil("\{")]
+  format = Enclosure { ..plain("\{", :literal), reach: :format }
+  names = [plain("\{\{", :literal), format, sigil("\{")]
   nesting_comments
     + tagged("", hashes, `"`, `"TAG`).holding(names).after("r br cr")
     + prefixed([quotes(`"`, :file).holding(names)], "b c")
@@ -105,9 +116,10 @@ pub fn dart() -> List<Enclosure> {
 }
 
 pub fn php() -> List<Enclosure> {
+  variables = dollars_with(Fields { marks: ["->", "?->"], repeats: false }) + [hole("\{$", "}")]
   slash_comments
-    + [plain("#[", :code), hash_comment, quotes("`", :file)]
-    + prefixed([single, string.holding(dollars + [hole("\{$", "}")])], "b B")
+    + [plain("#[", :code), hash_comment, quotes("`", :file).holding(variables)]
+    + prefixed([single, string.holding(variables)], "b B")
 }
 
 pub fn python() -> List<Enclosure> {
@@ -124,25 +136,33 @@ pub fn python() -> List<Enclosure> {
 
 pub fn shell() -> List<Enclosure> {
   expansion = Enclosure { ..hole("$\{", "}"), has_escapes: true }
-  [plain("$#", :code), expansion, hash_comment, string.holding(dollars + [substitution]), single]
+  [
+    plain("$#", :code),
+    expansion,
+    hash_comment,
+    string.holding(paired_dollars + [substitution]),
+    single,
+  ]
 }
 
 pub fn perl() -> List<Enclosure> {
   // After one of these, `q` or `s` is a name.
   names = "$ @ % & -> ::".words().map(mark => sigil(mark))
+  arrays = [sigil("@", packages), sigil("$#", packages), hole("$#\{", "}"), hole("@\{[", "}")]
   "pod head over item begin for encoding".words().map(command => paragraph("={command}", "=cut"))
     + names
     + unquoted("q qq qw qx qr m s tr y")
-    + [plain("$#", :code), hash_comment, string.holding(dollars + [sigil("@")]), single]
+    + [plain("$#", :code), hash_comment, string.holding(qualified_dollars + arrays), single]
 }
 
 pub fn ruby() -> List<Enclosure> {
-  [paragraph("=begin", "=end"), hash_comment, string.holding([hole("#\{", "}")]), single]
+  variables = [hole("#\{", "}"), sigil("#@"), sigil("#@@"), sigil("#$")]
+  [paragraph("=begin", "=end"), hash_comment, string.holding(variables), single]
     + unquoted("%q %Q %w %W %i %I %r %s %x").map(each => Enclosure { ..each, place: :operand })
 }
 
 pub fn make() -> List<Enclosure> {
-  variables = dollars + [substitution]
+  variables = paired_dollars + [substitution]
   [hash_comment, string.holding(variables), single.holding(variables)]
 }
 
@@ -152,9 +172,11 @@ pub fn go() -> List<Enclosure> { slash_comments + [raw_quotes("`", :file), strin
 
 pub fn r() -> List<Enclosure> { [hash_comment] + prefixed([string, single], "r R") }
 
-pub fn tcl() -> List<Enclosure> { [hash_comment, string.holding(dollars), single] }
+pub fn tcl() -> List<Enclosure> { [hash_comment, string.holding(qualified_dollars), single] }
 
-pub fn cmake() -> List<Enclosure> { [long_comment("#")] + tcl() }
+pub fn cmake() -> List<Enclosure> {
+  [long_comment("#"), hash_comment, string.holding(dollars), single]
+}
 
 pub fn lua() -> List<Enclosure> {
   [long_comment("--"), line_comment("--"), long_brackets, string, single]
