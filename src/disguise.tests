@@ -347,3 +347,16 @@ test "or when Groovy's do, though Kotlin only prints the same text" {
   expect listed_with_other_fields("groovy", text) == ["68 renamed a.groovy:1-9 b.groovy:1-9"]
   expect listed_with_other_fields("kt", text) == []
 }
+
+test "a query is found when it's given MySQL's comments, or nested ones" {
+  comment = each(" # why", " ##", " /* a /* b */ c */", " /* a /* b */")
+  ours = samples.query.lines().map(line => line + comment).join("\n")
+  expect listed(compare([("a.sql", ours)], [("b.sql", samples.query)]))
+    == ["67 identical a.sql:1-7 b.sql:1-7"]
+}
+
+test "a # that begins a table's name or an operator hides none of a query" {
+  text = samples.query.replace("customers", "#customers").replace("o.state", "o.doc #>> o.path")
+  ours = text.replace("c.", "k.").replace(" c\n", " k\n").replace("o.", "r.").replace(" o ", " r ")
+  expect listed(compare([("a.sql", ours)], [("b.sql", text)])) == ["74 renamed a.sql:1-7 b.sql:1-7"]
+}
