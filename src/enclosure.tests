@@ -33,8 +33,8 @@ fn form(extensions: Str, written: Str, barred: Str = "") -> Form {
 const comments: List<Form> = [
   form("c cpp java groovy cs kt scala swift go rs js dart php", "// TEXT \n", "LF"),
   form("c cpp java groovy cs go js php sql", "/* TEXT */", "*/"),
-  form("kt scala swift rs dart", "/* TEXT /* TEXT */ TEXT */", "/* */"),
-  form("py sh pl rb r tcl cmake mk php", "# TEXT \n", "LF"),
+  form("kt scala swift rs dart sql", "/* TEXT /* TEXT */ TEXT */", "/* */"),
+  form("py sh pl rb r tcl cmake mk php sql", "# TEXT \n", "LF"),
   form("lua sql", "-- TEXT \n", "LF"),
   form("lua", "--[[ TEXT ]]", "]]"),
   form("lua", "--[==[ TEXT ]==]"),
@@ -337,4 +337,52 @@ fn commented(marks: [Text]) -> Size {
 test "where comments nest, just those that are closed are comments" (choices: List<u8>) {
   marks = choices.first_items(30).map(choice => "{["/*", "*/", "word"][choice % 3]}")
   expect read_as("rs", marks.join(" ")).1.size == commented(marks)
+}
+
+// The words in the comments of some SQL, found by looking ahead from each mark.
+fn commented_in_sql(parts: [Text]) -> Size {
+  var count = 0, at = 0
+  while at < parts.size {
+    rest = parts[at..]
+    var size = 0
+    if rest[0].starts_with("#") {
+      after = rest.first_where(part => not part.starts_with("#")) else " "
+      if after.chars.all(char => char.is_space()) { size = rest.find("\n") else rest.size }
+    } else if rest[0] == "/*" {
+      balanced = List.filled_by(rest.size, end => {
+        rest[..end + 1].count(part => part == "/*") == rest[..end + 1].count(part => part == "*/")
+      })
+
+      size = balanced.find(true) else rest.find("*/") else 0
+    }
+
+    count += rest[..size].count(part => part == "(word)")
+    at += size + 1
+  }
+
+  count
+}
+
+test "in SQL, a row of # before a blank opens a comment, and comments nest if they close" (
+  choices: List<u8>,
+) {
+  kinds: List<Text> = [
+    "/*",
+    "*/",
+    "(word)",
+    "(word)",
+    "#",
+    "#".repeat(40),
+    ">",
+    " ",
+    "\t",
+    "\u{a0}",
+    "\r",
+    "\n",
+  ]
+  parts = choices.first_items(30).map(choice => kinds[choice % kinds.size])
+
+  // The parentheses keep two marks from making a third.
+  text = parts.map(part => if part.contains("*") { "({part})" } else { part }).join("")
+  expect (text, read_as("sql", text).1.size) == (text, commented_in_sql(parts))
 }

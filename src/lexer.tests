@@ -41,6 +41,8 @@ test "a file that's full of marks that are never closed is read in good time" {
     ("a.c", "src/*.c\n", ""),
     ("a.rs", "/* a\n", "*/"),
     ("a.rs", "/* /* */* a\n", ""),
+    ("a.sql", "/* a /* b */\n", ""),
+    ("a.sql", "##########", "a"),
     ("a.lua", "--[=[ a ]]\n", ""),
     ("a.rb", "=begin\n", ""),
     ("a.cpp", "R\"NUMBER( a )\n", ""),
