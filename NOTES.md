@@ -29,7 +29,8 @@
 - SQL whose reserved words were only recased has kept its names, for the rules on crowds and boilerplate. A function such as `SUM` is a name, and a reserved word is one even in double quotes.
 - Unicode says what's a letter, a mark or a blank. A character that's invisible is a blank. A name is one word, so changing `row` to `$row` is an edit.
 - In Python, three quotes open a comment if they begin a line outside braces, and the code before them doesn't end with one of `( [ { , = + %`. Otherwise they open a literal.
-- The opening mark of a block comment that's never closed in its file opens nothing, and is ordinary symbols. So is that of a literal that could run over lines. Where comments nest, a closing mark goes to the innermost.
+- The opening mark of a block comment that's never closed in its file opens nothing, and is ordinary symbols. So is that of a literal that could run over lines. Where comments nest, a closing mark goes to the innermost, except as the next line says.
+- In SQL, one or more `#` open a comment if a blank or the line's end follows them, even straight after a word or in double quotes. Block comments nest, but one that would then never close ends at its first `*/`.
 - A file's extension chooses its keywords, comments and literals (src/language.stet and src/syntax.stet). `.inc`, `.m`, `.y` and `.l` are read as C, and `.mm` and `.cu` as C++.
 - Prose, data and files with no extension have no names, and nor do comments, so they match only word for word.
 - Marks are "in a row" whatever blanks or line breaks lie between them, and only those that a match holds are counted. A match that's only a piece of one of our ruled lines counts as one symbol. Ruled lines count in full toward `--min-match` and `--max-gap`. Of two ways to chain a match, the one that's longer without its ruled lines is chosen.

@@ -12,7 +12,8 @@ pub type Role = comment | literal | docstring | code
 pub type Reach = char | word | format | line | file
 
 // Where an enclosure can open. An operand begins after an operator, so a slash there can't divide.
-pub type Place = anywhere | line_start | operand
+// `before_blank` is the start of a row of one mark, with a blank or the end of the text after it.
+pub type Place = anywhere | line_start | operand | before_blank
 
 // Some bytes that the writer chooses, and the mark that ends them, as `sql(` in `R"sql(`. They're
 // repeated in place of TAG in the closing mark.
@@ -32,6 +33,8 @@ pub data Enclosure {
   has_escapes: Bool = false,
   // Each of these inside it takes one more `close`.
   nested: Text? = none,
+  // What its opening mark is read as instead, if it would never be closed.
+  fallback: Box<Enclosure>? = none,
   // What can open inside it.
   inner: List<Enclosure> = [],
   // A word that's made of these bytes is a part of it, if it comes straight after `close`.

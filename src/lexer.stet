@@ -98,8 +98,8 @@ type Lexer {
   line: u32 = 0,
   tokens: Tokens,
   braces: Size = 0,  // how many are open in the code
-  // Where the marks are that are never closed, for each pair of marks that's been met.
-  strays: Map<(Text, Text), BitSet> = Map(),
+  // Where the marks are that are never closed, for each set of marks that's been met.
+  strays: Map<(Text, Text, Text?), BitSet> = Map(),
 }
   claim @at <= @text.size and is_boundary(@text, @at) and @line == line_at(@text, @at)
   claim are_all_tokens(@tokens.verbatim, @text, @at)
@@ -215,7 +215,11 @@ fn Lexer.read_enclosed(edit self, found: Enclosure, language: Language, depth: S
   }
 
   size = found.opening_size(@rest()) else panic("it opens here")
-  if @is_stray(found) { return @advance(size, :code) }
+  if @is_stray(found) {
+    fallback = found.fallback else return @advance(size, :code)
+    return @read_enclosed(fallback, language, depth)
+  }
+
   if found.reach is :format { return @read_format(size) }
 
   close = found.closing_for(@text[@at..@at + size])
@@ -260,7 +264,8 @@ fn Lexer.is_stray(edit self, found: Enclosure) -> Bool {
 
   if found.reach is not :file or found.role is :code { return false }
   text = @text
-  @strays.get_or_insert_by((found.open, found.close), () => stray.marks_in(text, found)).has(@at)
+  marks = (found.open, found.close, found.nested)
+  @strays.get_or_insert_by(marks, () => stray.marks_in(text, found)).has(@at)
 }
 
 // After one of these comes an operand. `<` is left out for the sake of `</p>`, and `+` for `n++`.
@@ -270,6 +275,12 @@ fn Lexer.is_at(self, place: Place) -> Bool {
   match place {
     :anywhere => true
     :line_start => @at == 0 or @text[@at - 1] == '\n'
+    :before_blank => {
+      mark = @text[@at]
+      if @at > 0 and @text[@at - 1] == mark { return false }
+      end = @rest().find_where(byte => byte != mark) else return true
+      sort_at(@rest(), end) is some(:blank)
+    }
     :operand => {
       previous = @tokens.code.last() else return true
       before_operand.has(@text[previous.start]) or @text[previous.start..previous.end] == "return"

@@ -182,8 +182,15 @@ pub fn lua() -> List<Enclosure> {
   [long_comment("--"), line_comment("--"), long_brackets, string, single]
 }
 
+// A file doesn't say its dialect. MySQL has # comments, but elsewhere # begins a table's name or an
+// operator. PostgreSQL's comments nest, and MySQL's don't.
 pub fn sql() -> List<Enclosure> {
-  [line_comment("--"), block_comment("/*", "*/")]
+  flat = block_comment("/*", "*/")
+  [
+    line_comment("--"),
+    Enclosure { ..hash_comment, place: :before_blank },
+    Enclosure { ..flat, nested: "/*", fallback: Box.of(flat) },
+  ]
     + single.after("e E")
     + prefixed(
       [raw_quotes("'", :line)],
