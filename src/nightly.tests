@@ -166,6 +166,18 @@ test "nor is a source" with scenarios {
   })
 }
 
+test "nor is an empty source, though an empty file outside the sets is" with scenarios {
+  with_files(() => {
+    for path in ["theirs/__init__.py", "spare.txt"] { write_file(path, "") }
+    expect_refusal(
+      "ours theirs",
+      "theirs/__init__.py",
+      "it's in OURS or THEIRS, and isn't a report",
+    )
+    expect saved("ours theirs", "spare.txt") == printed("ours theirs")
+  })
+}
+
 test "any other file is, even through a link" with scenarios {
   with_files(() => {
     write_file("ours.c", mix)
