@@ -178,6 +178,30 @@ test "nor is an empty source, though an empty file outside the sets is" with sce
   })
 }
 
+test "whatever a source holds, no option that writes a file changes it" (drawn: List<u8>)
+    with scenarios {
+  with_files(() => {
+    // The last two only begin like a report and a review. A report goes on with "Ours: ".
+    opening = each(
+      "",
+      "\n",
+      "\u{feff}",
+      "Passages: 0 copied, 0 cleared, 0 unreviewed\n",
+      "dotplot review\n",
+    )
+    write_file("theirs/__init__.py", concat([opening, drawn.replace("Ours: ", "")]))
+    make_link("theirs/__init__.py", "link")
+    before = snapshot()
+    for operands in ["ours theirs", "theirs ours", "ours theirs/b.c link"] {
+      for option in ["--output", "--review"] {
+        for path in ["theirs/__init__.py", "link"] {
+          expect run_command("{operands} {option} {path}").exit_code == 1 and snapshot() == before
+        }
+      }
+    }
+  })
+}
+
 test "any other file is, even through a link" with scenarios {
   with_files(() => {
     write_file("ours.c", mix)
