@@ -1,7 +1,7 @@
 # Notes
 
 ## Open questions
-- Should `--output` replace any file at all? The ticket says that one that's there is replaced without a question. But a review would lose its verdicts (rule 11), and the sets are only read (rule 8). So it refuses a review, and a file in OURS or THEIRS that's neither empty nor an earlier report.
+None.
 
 ## What must always hold
 1. **Nothing is shown as a match unless it is one.** Symbol by symbol, the two sides are the same, apart from names and, between SQL files, the case of reserved words.
@@ -11,7 +11,7 @@
 5. **Within one language, a copy that's long enough is never missed,** whatever its names, layout and comments were changed to, short of that language's own words. The one exception is text between a misread opening mark and a later closing one.
 6. **Text that was copied unchanged, and is long enough, is found whatever its files are called.**
 7. **Boilerplate is dimmed, and a copy that stands next to it isn't.**
-8. **No file is changed but the review's FILE and the report's PATH, no source is changed at all, and no file is left out without a word.**
+8. **No file is changed but the review's FILE and the report's PATH, no source is changed at all, even an empty one, and no file is left out without a word.** So `--output` refuses a review, and any file in a set that isn't an earlier report.
 9. **When a file that's long enough is copied whole, every line of it that holds a symbol is counted,** whatever the two files are called.
 10. **A passage that's called identical has the same symbols, letter for letter, on both sides.**
 11. **A verdict that was shown is never lost,** unless a reviewer changes or removes it, even if the program is killed.

@@ -85,7 +85,7 @@ A verdict belongs to two files, and to every symbol from the passage's first to 
 
 `--report` prints plain text, needs no terminal and writes no file. It gives the totals, the operands and thresholds, our files that have copied lines, each copied passage in full, a line for each cleared passage, unreviewed passage and stale verdict, and the files that were left out. A line is copied if it holds a matched symbol of a copied passage, boilerplate or not.
 
-`--output PATH` saves that same report as PATH, and prints nothing on standard output. It implies `--report`. **PATH holds either what it held before or a whole report,** even if the run fails or is killed, so use it in place of `>`. A file that's there is replaced without a question, unless it's a review, or is in OURS or THEIRS and is neither empty nor an earlier report. Those are refused with exit code 1 before anything is compared, as are a folder, a pipe, a device and a PATH whose folder is missing or can't be written. A kill may leave a part of a report in a hidden file beside PATH, until the next run removes it. **Keep PATH outside the sets,** or the last report is compared like any other file.
+`--output PATH` saves that same report as PATH, and prints nothing on standard output. It implies `--report`. **PATH holds either what it held before or a whole report,** even if the run fails or is killed, so use it in place of `>`. A file that's there is replaced without a question, unless it's a review, or is in OURS or THEIRS and isn't an earlier report, even if it's empty. Those are refused with exit code 1 before anything is compared, as are a folder, a pipe, a device and a PATH whose folder is missing or can't be written. A kill may leave a part of a report in a hidden file beside PATH, until the next run removes it. **Keep PATH outside the sets,** or the last report is compared like any other file.
 
 With 50,000 verdicts, FILE had 14 MB, and a key that saves took a quarter of a second. A report of 1.1 GB, on 1.6 million lines against themselves, took 39 seconds to make and save.
 

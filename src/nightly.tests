@@ -213,7 +213,6 @@ test "any other file is, even through a link" with scenarios {
 
 test "a report can be kept in a set, where it's read as --report would read it" with scenarios {
   with_files(() => {
-    if each(true, false) { write_file("ours/report.txt", "") }
     for _ in 0..2 {
       expected = printed(reviewed)
       expect saved(reviewed, "ours/report.txt") == expected

@@ -31,10 +31,7 @@ pub fn check(path: Path, roots: [Path]) {
       file = io.open(path)
       opening = file.read_exact(0, min(file.size(), opening_bytes)) else fail file.error(:changed)
       if review_file.is_review(opening) { fail Problem { reason: "it's a review" } }
-
-      // A redirected --report that failed leaves an empty file.
-      is_spare = opening.is_empty() or report.is_report(opening)
-      if not is_spare and roots.any(root => io.is_within(path, root)) {
+      if not report.is_report(opening) and roots.any(root => io.is_within(path, root)) {
         fail Problem { reason: "it's in OURS or THEIRS, and isn't a report" }
       }
     }
