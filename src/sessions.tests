@@ -220,6 +220,15 @@ test "a source isn't taken for a review, nor a review for a source" with scenari
   })
 }
 
+test "--min-passage can be below 20 with no --min-match" with scenarios {
+  with_three_copies(() => {
+    text = printed("ours theirs --min-passage 10")
+    expect text == printed("ours theirs --min-passage 10 --min-match 10")
+    expect text.starts_with("Passages: 0 copied, 0 cleared, 3 unreviewed\n")
+    expect run_command("ours theirs --report --min-passage 10 --min-match 20").exit_code == 2
+  })
+}
+
 test "a report that can't be written gives 1" with scenarios {
   with_files(() => {
     reporter = start_command("ours theirs --report", has_piped_output: true)
