@@ -67,7 +67,7 @@ Between SQL files, a reserved word matches itself in any case, even if one file 
 | Option | Default | Meaning |
 |-|-|-|
 | `--min-passage N` | 50 | A passage is shown if it has this many matched symbols. Ten or more of the same mark in a row count as one here, though not in the size that's shown |
-| `--min-match N` | 20 | The shortest match in a chain |
+| `--min-match N` | 20 | The shortest match in a chain. It can't be above `--min-passage`, so the default is that if it's less |
 | `--max-gap N` | 60 | The longest edit that a chain crosses |
 | `--boilerplate-files N` | 8 | Text that's in this many files is dimmed |
 | `--max-copies N` | 16 | If *both* sets hold some text more often than this, each copy is drawn against some of the others, and not all, with an unchanged one among them if there is one. Such text starts a match only if it's a passage by itself. Text that kept its names counts only the copies that have those names |

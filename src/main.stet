@@ -31,12 +31,13 @@ data Options {
   report: Bool,  // print the evidence as plain text, in place of the viewer
   output: cli.File?,  // save the whole report as PATH, or leave PATH as it was (implies --report)
   min_passage: Positive = usual.min_passage,  // show passages with at least N matched symbols
-  min_match: Positive = usual.min_match,  // chain matches of at least N symbols
-  max_gap: Gap = usual.max_gap,  // chain across edits of up to N symbols
+  // chain matches of at least N symbols (20 by default, or --min-passage if that's less)
+  min_match: Positive?,
+  max_gap: Gap = usual.max_gap,                            // chain across edits of up to N symbols
   boilerplate_files: FileCount = usual.boilerplate_files,  // dim text that's in N or more files
   // draw every pair of copies unless both sets have over N
   max_copies: Positive = usual.max_copies,
-} where min_match <= min_passage, "--min-match can't be above --min-passage"
+} where (min_match else 1) <= min_passage, "--min-match can't be above --min-passage"
 
 Options is cli.Cli {
   ours as "OURS", theirs as "THEIRS", review as "--review FILE", output as "--output PATH"
@@ -93,7 +94,7 @@ fn prepare(options: Options) -> App {
     "Comparing {ours.sources.size.with_noun("file", "files")} with {theirs.sources.size.with_commas()}…"
   )
   limits = Thresholds {
-    min_match: options.min_match,
+    min_match: options.min_match else min(usual.min_match, options.min_passage),
     min_passage: options.min_passage,
     max_gap: options.max_gap,
     boilerplate_files: options.boilerplate_files,
