@@ -140,6 +140,9 @@ fn Lexer.step(edit self, context: Context) {
   is_word = sort is :letter
   @at += 1
   while @at < @text.size {
+    invariant sort_around(@text, @at - 1) == sort
+    invariant every at in start + 1..@at { not is_boundary(@text, at) }
+
     if sort_at(@text, @at) is some(next) and not (is_word and next is :letter) { break }
     @at += 1
   }
@@ -147,16 +150,19 @@ fn Lexer.step(edit self, context: Context) {
   if @text[start] == '\n' { @line += 1 }
   if sort is :blank { return }
 
-  word = @text[start..@at]
-  class: Class = match context {
-    :code if is_word and not @ends_number(start) => @language.class_of(word)
-    :argument if is_word and word != "0" => @language.class_of(word.trim_prefix("0"))
-    else => :fixed
+  prove is_boundary(@text, @at) and @line == line_at(@text, start) and @line == line_at(@text, @at)
+
+  class: Class = if is_word {
+    class_of(@text, start, @at, context, @tokens.verbatim, @language)
+  } else {
+    :fixed
   }
 
   position = u32(@tokens.verbatim.size)
   token = Token { start: u32(start), end: u32(@at), line: @line, position, class }
+  prove is_token_of(Token { ..token, class: :fixed }, @text)
   @tokens.verbatim.push(Token { ..token, class: :fixed })
+  prove are_all_tokens(@tokens.verbatim, @text, @at)
   match context {
     :code => if not continues_line(@text.bytes[start..], @language) { @tokens.code.push(token) }
     :argument | :literal => @tokens.code.push(token)
@@ -164,13 +170,34 @@ fn Lexer.step(edit self, context: Context) {
   }
 }
 
-// Whether the word from `start` to here is the rest of a number that has a point, as in `1.f`.
-fn Lexer.ends_number(self, start: Size) -> Bool {
-  if not @text.bytes[..start].ends_with(".") { return false }
-  [.., whole, _] = @tokens.verbatim else return false
-  whole.end == start - 1
-    and not @text.bytes[..whole.start].ends_with(".")
-    and @language.is_number(@text[whole.start..whole.end], @text[start..@at])
+// The class of the word from `start` to `end`, which comes after the `earlier` tokens.
+fn class_of(
+  text: Str,
+  start: Size,
+  end: Size,
+  context: Context,
+  earlier: [Token],
+  language: Language,
+) -> Class {
+  word = text[start..end]
+  match context {
+    :code
+      if before_point(text, start, earlier) is some(whole) and language.is_number(whole, word) =>
+        :fixed
+    :code => language.class_of(word)
+    :argument if word != "0" => language.class_of(word.trim_prefix("0"))
+    else => :fixed
+  }
+}
+
+// The token that one point joins to what's at `start`, as in `1.f`, unless it follows a point too.
+fn before_point(text: Str, start: Size, earlier: [Token]) -> Str? {
+  from text
+
+  if not text.bytes[..start].ends_with(".") { return none }
+  [.., whole, _] = earlier else return none
+  if whole.end != start - 1 or text.bytes[..whole.start].ends_with(".") { return none }
+  text[whole.start..whole.end]
 }
 
 // In code, a backslash that ends a line is only layout.

@@ -104,12 +104,14 @@ fn Pool.best_links(self) -> List<Link> {
 }
 
 fn Pool.path_to(self, end: Size, links: [Link], is_taken: [Bool]) -> List<Size> {
-  proved require links.size == @runs.size and @are_links(links)
+  proved require end < links.size == @runs.size and @are_links(links)
 
   claim @is_path(result)
 
   var backward: List<Size> = [end], first = end
   while links[first].previous is some(previous) and not is_taken[previous] {
+    invariant @is_path(backward.reversed()) and backward.last() == first
+
     backward.push(previous)
     first = previous
   }
@@ -138,6 +140,9 @@ fn Pool.parted(self, path: [Size], edit is_taken: [Bool]) -> List<List<Size>> {
   // What `current` and `ahead` count for.
   var length = @length_of(current), rest = @length_added(path)
   while ahead.pop() is some(later) {
+    invariant @is_path(current) and @is_path([current[current.size - 1]] + ahead.reversed())
+    invariant every part in parts { @is_path(part) }
+
     earlier = current[current.size - 1]
     gained = @length_added([earlier, later])
     rest -= gained
@@ -256,6 +261,8 @@ fn edit_size(earlier: Run, later: Run) -> Size {
 
 // The path that goes on from `first` into the gap.
 fn Pool.ending(self, gap: Gap, first: Size, is_taken: [Bool]) -> List<Size> {
+  require first < @runs.size
+
   claim @is_path(result) and result[0] == first
 
   var path: List<Size> = [first]
@@ -268,6 +275,8 @@ fn Pool.ending(self, gap: Gap, first: Size, is_taken: [Bool]) -> List<Size> {
 
 // The path that leads out of the gap to `last`.
 fn Pool.opening(self, gap: Gap, last: Size, is_taken: [Bool]) -> List<Size> {
+  require last < @runs.size
+
   claim @is_path(result) and result.last() == last
 
   var path: List<Size> = [last]
