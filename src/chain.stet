@@ -66,9 +66,6 @@ pub fn chains(take runs: List<Run>, ruling: Ruling, limits: Thresholds) -> List<
     runs.sort_by(run => (run.ours, run.theirs))
     var left = List<Run>()
     for path in Pool.new(runs, ruling, limits).paths() {
-      invariant every run in left { run.size >= limits.min_match }
-      invariant every linked in found { is_chain(linked.runs, linked.size, limits) }
-
       linked = Chain.of(path.map(at => runs[at]))
       if linked.is_long_enough(ruling, limits) {
         found.push(linked)

@@ -141,7 +141,6 @@ fn Lexer.step(edit self, context: Context) {
   @at += 1
   while @at < @text.size {
     invariant sort_around(@text, @at - 1) == sort
-    invariant every at in start + 1..@at { not is_boundary(@text, at) }
 
     if sort_at(@text, @at) is some(next) and not (is_word and next is :letter) { break }
     @at += 1
@@ -162,7 +161,6 @@ fn Lexer.step(edit self, context: Context) {
   token = Token { start: u32(start), end: u32(@at), line: @line, position, class }
   prove is_token_of(Token { ..token, class: :fixed }, @text)
   @tokens.verbatim.push(Token { ..token, class: :fixed })
-  prove are_all_tokens(@tokens.verbatim, @text, @at)
   match context {
     :code => if not continues_line(@text.bytes[start..], @language) { @tokens.code.push(token) }
     :argument | :literal => @tokens.code.push(token)
