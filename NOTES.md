@@ -8,13 +8,13 @@ None.
 2. **A renaming is consistent and one-to-one.** Within a match, a name never becomes two names, and two names never become one.
 3. **A match never runs from one file into the next,** and nor does a chain.
 4. **A line is counted once,** however many matches it's in.
-5. **Within one language, a copy that's long enough is never missed,** whatever its names, layout and comments were changed to, short of that language's own words. The one exception is text between a misread opening mark and a later closing one.
+5. **Within one language, a copy that's long enough is never missed,** whatever its names, layout and comments were changed to, short of that language's own words and of README.md's limits.
 6. **Text that was copied unchanged, and is long enough, is found whatever its files are called.**
 7. **Boilerplate is dimmed, and a copy that stands next to it isn't.**
 8. **No file is changed but the review's FILE and the report's PATH, no source is changed at all, even an empty one, and no file is left out without a word.** So `--output` refuses a review, and any file in a set that isn't an earlier report.
 9. **When a file that's long enough is copied whole, every line of it that holds a symbol is counted,** whatever the two files are called.
 10. **A passage that's called identical has the same symbols, letter for letter, on both sides.**
-11. **A verdict that was shown is never lost,** unless a reviewer changes or removes it, even if the program is killed.
+11. **A verdict that was shown is never lost,** unless a reviewer changes or removes it, even if the program is killed. The one exception is a FILE that's deleted while two viewers are open.
 12. **A verdict is never shown on text or files other than those it was given for.**
 13. **The report lists every passage once, and counts no line twice.**
 14. **No control character from a file or its name reaches the report raw.**
@@ -51,9 +51,9 @@ None.
 - Each match has one renaming, and a chain needn't. A chain is called "edited", and if its matches disagree it says so when it's opened.
 - Binary files, links, `.git`, `.hg` and `.svn`, files over 1 GiB, and whatever can't be read are left out and listed. So is a second name for a file in the same set. A file that's in both sets matches itself.
 - A file is read as UTF-16 if it has that byte-order mark, and otherwise as UTF-8, with each byte that doesn't fit read as Latin-1. A line ends at LF, CR LF or a CR by itself.
-- A verdict still applies if OURS and THEIRS change places. So where a set is compared with itself, a passage and its mirror image share one.
+- A verdict doesn't say which set is ours, so a passage and its exact mirror image share one. But swapping OURS and THEIRS can change a passage, and make its verdict stale, as README.md's limits say.
 - Links in an operand or in FILE are followed before a file's path from FILE's folder is worked out. A file with several names in one set is known by the first in alphabetical order.
-- An empty FILE isn't a review. If FILE disappears while a viewer is open, its next save writes back all that it knew. If FILE is damaged meanwhile, saving fails.
+- An empty FILE isn't a review. If FILE disappears while a viewer is open, its next save writes back all that it knew, unless another viewer has made FILE anew. If FILE is damaged meanwhile, saving fails.
 - A viewer takes in other viewers' verdicts each time that it saves. `C` and `X` leave alone a passage that another has marked meanwhile, `c` and `x` keep another's note, and `m` keeps another's verdict. If another has removed the verdict, `m` says so and keeps no note.
 - `m` needs a verdict, and an empty note is no note. After `C` or `X`, any key but `y` cancels. With `--review`, `m` is refused there too, and on the help or a list.
 - When a verdict hides the selected passage, the next is the one that `n` would select, or the first if there's none after it. When `v` hides it, the next is chosen in the same way, but only among those in view.

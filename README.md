@@ -52,9 +52,17 @@ A *symbol* is a word or a punctuation mark. A *match* is a run of symbols that's
 
 Text that was copied unchanged, with its comments as they were, is one identical passage, whatever either file is called. So each line of a file that was copied whole is counted, unless it's blank. Where the copy goes on past the unchanged text, renamed or edited, its code and its comments are listed apart. A short comment between long code may then go uncounted, and so may short code between long comments. Each stretch that's left out is too short to be a passage.
 
-A file's extension chooses its language. The viewer doesn't guess a language from the text, so **between files that are read as different languages, a copy whose names or comments were changed may be missed.** Prose, data and files with no extension have no names at all.
+Edited copies that stand in a row are each a passage. But a copy of a text's start, followed by a copy of its end, looks like one edited copy, and is listed as one. **Where the copied code repeats itself, a passage may still take a match from the copy beside it,** and a few lines may then go uncounted.
 
-Nor is a language parsed in full. Here-documents, nested comments in SQL, patterns outside JavaScript, text in JSX or around PHP, and `"` and `'` literals that run over lines outside Rust are read as code. So a `/*` or a quote in one is misread as an opening mark, as is the `/*` of `src/*.c` in a `Makefile.in`. **A renamed copy may be missed between such a mark and a later closing one,** which for `//` or a one-line literal may be the end of its line. A block comment's mark that nothing in its file closes hides nothing.
+A file's extension chooses its language. The viewer doesn't guess a language from the text, so **between files that are read as different languages, or as a language that isn't theirs, a copy whose names or comments were changed may be missed.** Prose, data and files with no extension have no names at all.
+
+Nor is a language parsed in full. Here-documents, literals such as Perl's `qw(a b)`, patterns outside JavaScript, text in JSX or around PHP, and `"` and `'` literals that run over lines outside Rust are read as code. So a `/*` or a quote in one is misread as an opening mark, as is the `/*` of `src/*.c` in a `Makefile.in`, and the `/` of TypeScript's `v[0]! / total`. **A renamed copy may be missed between such a mark and a later closing one,** which for `//` or a one-line literal may be the end of its line. A block comment's mark that nothing in its file closes hides nothing.
+
+A SQL file doesn't say its dialect. One or more `#`, followed by a blank or the line's end, open a comment to the end of the line. So **`#why` is code, and PostgreSQL's `a # b` is misread as a comment,** as is the end of `"Order # 1"`. Block comments nest, but one that would then never close ends at its first `*/`.
+
+A literal's prefix or suffix, as in `b"&"` or `1.f`, has to be the same on both sides, and a variable that's spelled like it can be renamed freely. The code that a literal holds has names, as in `"$user->name"` or `"{:<width$}"`. **A renamed copy may still be missed where a word is taken for the wrong kind.**
+- These are text, so renaming them breaks a match: a key, as in Perl's `"$row{name}"`, what only a library or another program fills in, as in `"%(name)s"`, Scala's `sql"$name"` or make's `"$$name"`, a command in Tcl's `"[…]"` or in the shell's backticks inside quotes, and the code in Swift's `#"…"#` and C#'s `$$"""…"""`.
+- These are names, so renaming a variable that's spelled like one breaks a match: the format in Python's `f"{n:d}"`, `f"{n!r}"` or C#'s `$"{n:d}"`, a pattern's words and flags outside JavaScript, Ruby's `%w` unless it follows an operator or a bracket, and a word after `{` in any Rust string.
 
 **A word can be renamed unless the language of its own file reserves it, and a word that's kept matches even if only one side reserves it.** So `new` in a `.c` file can become `fresh` in a `.cpp` file, and `class` in a `.h` file matches `class` in a `.cpp` file. The reserved words are a language's keywords, built-in types and constants, as src/language.stet lists them. A `.h` file is read as C, so there C++'s words count as names. An extension that the viewer doesn't know is read as C++, with a few more keywords such as `fn` and `let`.
 
@@ -81,7 +89,14 @@ On four cores, 0.3 million lines against 0.5 million took 3 seconds and 0.6 GB. 
 
 The keys for verdicts need `--review FILE`. The viewer creates FILE if it's missing, and saves each verdict there before it shows it. Copied streaks are magenta, and cleared ones green. Several viewers on one machine can share FILE. It's binary, has a checksum, and is never compared. If it's damaged or isn't a review, the program exits with 1 and leaves it alone. Each save replaces it whole, by way of a hidden file beside it, so its folder has to be writable. A kill may leave that hidden file until the next save.
 
+**If FILE is deleted while two viewers are open, verdicts can be lost** without a word, since whichever makes it anew doesn't know the other's.
+
 A verdict belongs to two files, and to every symbol from the passage's first to its last on each side, edits and comments included. It outlasts changes to blanks, line numbers and options, so long as the passage keeps those symbols. Passages with the same files and texts share it. A file is known by its path from FILE's folder, so **move FILE and the sets together.** A verdict that fits no passage of this run is *stale*. It stays in FILE, and applies again if its passage returns.
+
+**A verdict can go stale though no symbol of its files has changed:**
+- when OURS and THEIRS are swapped, since the matches may then be chained in another way
+- when a line beside its passage is broken differently, since a passage's ends are cut back to a line break
+- in a crowd of more than `--max-copies` copies, when an operand is spelled differently, as `./theirs` for `theirs`, since other copies may then be paired
 
 `--report` prints plain text, needs no terminal and writes no file. It gives the totals, the operands and thresholds, our files that have copied lines, each copied passage in full, a line for each cleared passage, unreviewed passage and stale verdict, and the files that were left out. A line is copied if it holds a matched symbol of a copied passage, boilerplate or not.
 
@@ -97,7 +112,7 @@ The proofs begin with the text of the files, once that's been read. They cover t
 - **Passages.** Each has one or more matches between the same two files. They're in order on both sides, each has at least `--min-match` symbols, and they're at most `--max-gap` apart. Its size is the sum of its matches' sizes, less their overlaps. That's at least `--min-passage`, and counts no symbol twice.
 - **Counts.** A line is counted as shared exactly when it holds a matched symbol that isn't boilerplate, and both it and the line that it's matched to are in view. It's counted as boilerplate exactly when it has matched symbols in view, and all of them are boilerplate. No line is counted twice. Which symbols are boilerplate is only tested, and so is the total of lines that the counts are out of.
 - **Changing a review.** A change leaves every other verdict and note as it was, and adds no verdict but the one that was given. Marking many passages replaces no verdict, changing a verdict keeps its note, and changing a note keeps its verdict. The viewer takes up a change only once FILE has been updated, and if that fails, its review is as it was. It's only tested that each key makes the right change, and that FILE then holds that change along with other viewers' verdicts.
-- **Typing a note.** With a review, `m` always begins typing, even where it's refused, and only Enter or Esc ends that. Meanwhile the viewer records no change but a note. It's only tested that `q` doesn't quit then.
+- **Typing a note.** With a review, `m` always begins typing, even where it's refused, and only Enter or Esc ends that. Meanwhile the viewer records no change but a note. It's only tested that the keys reach it, and that `q` doesn't quit then.
 - **Applying a review.** A passage is known by its two files' paths and a digest of its text on each side. It has exactly the verdict that the review holds for those, and a verdict is stale exactly when no passage has them. Working out the paths and the digests is only tested. Nor is it proved that a later run finds the same passages, so a verdict can go stale though its files haven't changed.
 - **The report's figures.** Each passage is in exactly one of the copied, cleared and unreviewed lists, by its verdict and in order. A line is counted exactly when it holds a matched symbol of the passages being counted, and only once. It's only tested that the report counts the copied ones, and that its figure for each file is right.
 - **Saving the report.** PATH is checked before the report is saved. The report is saved only by the library's call that replaces a file in one step, and the save succeeds only if that call did. It's only tested that what's saved is the whole report, and that the check refuses the right files and leaves PATH as it was.
@@ -105,11 +120,11 @@ The proofs begin with the text of the files, once that's been read. They cover t
 The runtime keeps the program from changing any file but FILE, PATH and the hidden files that they're saved through, by the limits in package.stet.
 
 ## What's only tested
-- **That copies are found.** A search that found nothing would satisfy every proof. It's compared with one that tries every pair of places. It must find planted copies among several files: in ten languages if their names, layout and comments were changed, and under any file names if they're unchanged, even in a crowd of near copies. It must find recased SQL. It must also find an edited copy that kept its names, in a crowd that has its shape.
-- Which files are SQL, which symbols are code, comments or literals, and which are names or reserved words. Each language's reserved words, and its ways to write a comment or a literal, are checked against a second list.
+- **That copies are found.** A search that found nothing would satisfy every proof. It's compared with one that tries every pair of places. It must find planted copies among several files: in ten languages if their names, layout and comments were changed, and under any file names if they're unchanged, even in a crowd of near copies. It must find recased SQL, and edited copies in a row with the lines that each has alone. It must also find an edited copy that kept its names, in a crowd that has its shape.
+- Which files are SQL, which symbols are code, comments or literals, and which are names or reserved words. Each language's reserved words, its ways to write a comment or a literal, and its literals' prefixes, suffixes and names are checked against a second list.
 - That a ruled line counts as one symbol toward `--min-passage`.
 - That unchanged text is one passage, and that each line of a whole copy is counted.
-- That the best chain is chosen, that a copy is listed only once, and what's boilerplate.
+- That the best chain is chosen and is parted between copies, that a copy is listed only once, and what's boilerplate.
 - Reading files and listing those that are left out, the plot's dots and colors, the side-by-side view and the keys. test/run.stet drives the built program over a million lines a side.
 - That a verdict that was shown outlasts a kill, a power cut, a failing disk and another viewer's save, which are simulated. That a damaged FILE is refused.
 - That a saved report is the printed one, byte for byte. That PATH is as it was or a whole report after a kill, a power cut, a full or failing disk and two runs at once, which are simulated. That a review or a source isn't replaced.
