@@ -228,7 +228,8 @@ fn Pool.is_of_two_copies(self, found: Parting, joined: Size) -> Bool {
   shorter = min(found.head, found.tail)
   if shorter > 0 and (2 * shared > shorter or shared >= @limits.min_passage) { return true }
 
-  // Or the path skipped a copy's own runs, which come before those of a scrap beside it.
+  // Or the path skipped a copy's own runs. It gets them back, even at the cost of a scrap beside
+  // it.
   later = found.opening.last_items(1)
   skipped = @length_added(found.ending) + @length_of(found.opening) - @length_of(later)
   2 * skipped >= @limits.min_match
