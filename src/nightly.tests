@@ -2,24 +2,18 @@
 import file_details
 import server/scenarios {
   CommandResult, check_all_or_nothing, check_concurrent, main_host, read_file, run_command,
-  start_command, write_file,
+  write_file,
 }
-import ./main as program
+import ./processes { open, printed, quit_after, reviewed, with_copies }
 import ./samples { mix }
 
-const reviewed = "ours theirs --review audit"
 const nightly = "{reviewed} --output out/report.txt"
 
 // In `audit`, a.c with b.c is copied, and a.c with c.c is unreviewed. `out` is an empty folder.
-fn with_files(story: fn()) {
-  renamed = mix.replace("value", "v")
-  files: [(Str, [u8])] = [("ours/a.c", renamed), ("theirs/b.c", mix), ("theirs/c.c", mix)]
-  scenarios.run(program.main, autostart: false, files: files, () => {
+fn with_one_verdict(story: fn()) {
+  with_copies(["theirs/b.c", "theirs/c.c"], () => {
     main_host().edit_disk(disk => disk.folders["out"] = true)
-    viewer = start_command(reviewed, has_terminal: true)
-    scenarios.wait_for(30s, () => viewer.terminal_output().contains("in view"))
-    viewer.type_text("cq")
-    expect viewer.wait_for_exit(30s) == 0
+    quit_after(open(), "c")
     story()
   })
 }
@@ -37,12 +31,6 @@ fn snapshot() -> (Map<Text, List<u8>>, Map<Text, Bool>) {
 
 fn names_in_out() -> List<Text> { snapshot().0.keys().filter(name => name.starts_with("out/")) }
 
-fn printed(arguments: Str) -> Text {
-  outcome = run_command("{arguments} --report")
-  expect outcome.exit_code == 0
-  outcome.stdout
-}
-
 fn saved(arguments: Str, path: Str = "out/report.txt") -> Text {
   outcome = run_command("{arguments} --output {path}")
   expect outcome.exit_code == 0 and outcome.stdout == ""
@@ -57,7 +45,7 @@ fn expect_refusal(arguments: Str, path: Str, reason: Str) {
 }
 
 test "the saved report is the printed one" with scenarios {
-  with_files(() => {
+  with_one_verdict(() => {
     text = saved(reviewed)
     expect text == printed(reviewed) and names_in_out() == ["out/report.txt"]
     expect text.starts_with("""
@@ -71,7 +59,7 @@ test "the saved report is the printed one" with scenarios {
 }
 
 test "so is one that's written in many pieces" with scenarios {
-  with_files(() => {
+  with_one_verdict(() => {
     write_file("theirs/b.c", mix.replace("13;", "13;{" ".repeat(150_000)}"))
     text = saved(reviewed)
     expect text.size > 150_000 and text == printed(reviewed)
@@ -79,7 +67,7 @@ test "so is one that's written in many pieces" with scenarios {
 }
 
 test "so is one that lists a file that couldn't be read" with scenarios {
-  with_files(() => {
+  with_one_verdict(() => {
     main_host().edit_disk(disk => with Fs, Disk, FileInfo, FileControl = edit disk {
       file_details.chmod("theirs/c.c", 0)
     })
@@ -90,7 +78,7 @@ test "so is one that lists a file that couldn't be read" with scenarios {
 }
 
 test "it needs no review, and --report can be given too" with scenarios {
-  with_files(() => {
+  with_one_verdict(() => {
     text = saved("ours theirs --report")
     expect text == printed("ours theirs") and text == saved("ours theirs", "other.txt")
     expect text.starts_with("""
@@ -102,7 +90,7 @@ test "it needs no review, and --report can be given too" with scenarios {
 }
 
 test "a shorter report replaces all of the last" with scenarios {
-  with_files(() => {
+  with_one_verdict(() => {
     first = saved(reviewed)
     second = saved("{reviewed} --min-passage 60")
     expect second == printed("{reviewed} --min-passage 60") and second.size < first.size
@@ -112,7 +100,7 @@ test "a shorter report replaces all of the last" with scenarios {
 }
 
 test "a run that fails changes nothing, whether or not there's a report" with scenarios {
-  with_files(() => {
+  with_one_verdict(() => {
     if each(true, false) { _ = saved(reviewed) }
     before = snapshot()
     for arguments in ["ourz theirs --review audit", "ours theirs --review missing", "ours out/no"] {
@@ -123,7 +111,7 @@ test "a run that fails changes nothing, whether or not there's a report" with sc
 }
 
 test "a path that can't be used stops it before it compares anything" with scenarios {
-  with_files(() => {
+  with_one_verdict(() => {
     expect_refusal("ours theirs", "out", "it's a folder")
     expect_refusal("ours theirs", "nowhere/report.txt", "no such file or folder")
     expect_refusal("ours theirs", "audit/report.txt", "it isn't a folder")
@@ -142,7 +130,7 @@ fn make_link(target: Path, at: Path) {
 }
 
 test "a review is never replaced, even one that this run wasn't given" with scenarios {
-  with_files(() => {
+  with_one_verdict(() => {
     make_link("audit", "link")
     for path in ["audit", "./out/../audit", "link"] {
       for arguments in [reviewed, "ours theirs"] {
@@ -153,7 +141,7 @@ test "a review is never replaced, even one that this run wasn't given" with scen
 }
 
 test "nor is a source" with scenarios {
-  with_files(() => {
+  with_one_verdict(() => {
     make_link("ours/a.c", "link")
     write_file("ours/notes", "Passages: see a.c")
     reason = "it's in OURS or THEIRS, and isn't a report"
@@ -167,7 +155,7 @@ test "nor is a source" with scenarios {
 }
 
 test "nor is an empty source, though an empty file outside the sets is" with scenarios {
-  with_files(() => {
+  with_one_verdict(() => {
     for path in ["theirs/__init__.py", "spare.txt"] { write_file(path, "") }
     expect_refusal(
       "ours theirs",
@@ -180,7 +168,7 @@ test "nor is an empty source, though an empty file outside the sets is" with sce
 
 test "whatever a source holds, no option that writes a file changes it" (drawn: List<u8>)
     with scenarios {
-  with_files(() => {
+  with_one_verdict(() => {
     // The last two only begin like a report and a review. A report goes on with "Ours: ".
     opening = each(
       "",
@@ -203,7 +191,7 @@ test "whatever a source holds, no option that writes a file changes it" (drawn: 
 }
 
 test "any other file is, even through a link" with scenarios {
-  with_files(() => {
+  with_one_verdict(() => {
     write_file("ours.c", mix)
     make_link("ours.c", "link")
     expect run_command("{reviewed} --output {each("ours.c", "link")}").exit_code == 0
@@ -212,7 +200,7 @@ test "any other file is, even through a link" with scenarios {
 }
 
 test "a report can be kept in a set, where it's read as --report would read it" with scenarios {
-  with_files(() => {
+  with_one_verdict(() => {
     for _ in 0..2 {
       expected = printed(reviewed)
       expect saved(reviewed, "ours/report.txt") == expected
@@ -221,7 +209,7 @@ test "a report can be kept in a set, where it's read as --report would read it" 
 }
 
 test "--output needs a path, as the help says" with scenarios {
-  with_files(() => {
+  with_one_verdict(() => {
     expect run_command("--help").stdout.contains("--output PATH")
     for rest in ["", " --report"] {
       expect run_command("ours theirs --output{rest}").exit_code == 2
@@ -230,7 +218,7 @@ test "--output needs a path, as the help says" with scenarios {
 }
 
 test "a disk that fills up partway leaves the last report" with scenarios {
-  with_files(() => {
+  with_one_verdict(() => {
     _ = saved(reviewed)
     before = snapshot()
     room = each(0, 100)
@@ -242,7 +230,7 @@ test "a disk that fills up partway leaves the last report" with scenarios {
 }
 
 test "a run that fails on the disk leaves the last report, until the final sync" with scenarios {
-  with_files(() => {
+  with_one_verdict(() => {
     (last, next) = (saved(reviewed), printed("{reviewed} --min-passage 60"))
     var outcomes = List<(Int, Text?)>()
     for passing in 0..20 {
@@ -263,7 +251,7 @@ test "a run that fails on the disk leaves the last report, until the final sync"
 }
 
 test "a kill, a power cut or a failing disk leaves the last report or the new" with scenarios {
-  with_files(() => {
+  with_one_verdict(() => {
     if each(true, false) { _ = saved(reviewed) }
 
     // In a folder, a file that failed to read would rightly be left out, for a third whole report.
@@ -273,5 +261,5 @@ test "a kill, a power cut or a failing disk leaves the last report or the new" w
 }
 
 test "two runs at once leave the whole of one's report" with scenarios {
-  with_files(() => check_concurrent(nightly, "{nightly} --min-passage 60"))
+  with_one_verdict(() => check_concurrent(nightly, "{nightly} --min-passage 60"))
 }

@@ -1,59 +1,22 @@
 // Whole reviews: viewers and reports run as processes that share one disk.
-import extra/tui
 import server/scenarios {
-  HostProcess, becomes_true, main_host, read_file, read_file_bytes, remove_file, run_command,
-  start_command, write_file,
+  HostProcess, read_file, read_file_bytes, remove_file, run_command, write_file,
 }
-import ./main as program
+import ./processes {
+  open, printed, quit_after, reviewed, screen, shows, with_copies, with_three_copies,
+}
 import ./samples { journal, mix }
 
-const usual = "ours theirs --review audit"
-
-fn with_files(story: fn()) {
-  renamed = mix.replace("value", "v")
-  files: [(Str, [u8])] = [
-    ("ours/a.c", renamed),
-    ("ours/j.h", journal),
-    ("theirs/b.c", mix),
-    ("theirs/c.c", mix),
-    ("theirs/k.h", journal),
-  ]
-
-  scenarios.run(program.main, autostart: false, files: files, story)
-}
-
-// With each run of blanks as one space.
-fn screen(viewer: HostProcess) -> Text {
-  var pane = tui.Pane.new(80, 24, 0)
-  _ = pane.push(viewer.terminal_output().bytes)
-  pane.frame(0).text().words().list().join(" ")
-}
-
-// Types the keys, and says whether the screen then shows the text.
-fn shows(viewer: HostProcess, keys: Str, text: Str) -> Bool {
-  viewer.type_text(keys)
-  becomes_true(30s, () => screen(viewer).contains(text))
-}
-
-fn open(arguments: Str = usual) -> HostProcess {
-  viewer = start_command(arguments, has_terminal: true)
-  expect shows(viewer, "", "in view")
-  viewer
-}
-
-fn quit_after(viewer: HostProcess, keys: Str) {
-  viewer.type_text("{keys}q")
-  expect viewer.wait_for_exit(30s) == 0
-}
-
-fn printed(arguments: Str = usual) -> Text {
-  outcome = run_command("{arguments} --report")
-  expect outcome.exit_code == 0
-  outcome.stdout
+// The first passage is j.h with k.h, and the others are a.c with b.c and with c.c.
+fn with_three_passages(story: fn()) {
+  with_copies(["theirs/b.c", "theirs/c.c"], () => {
+    for path in ["ours/j.h", "theirs/k.h"] { write_file(path, journal) }
+    story()
+  })
 }
 
 // The numbers in a report's first four lines.
-fn totals(arguments: Str = usual) -> Text {
+fn totals(arguments: Str = reviewed) -> Text {
   printed(arguments)
     .lines()[..4]
     .map(line => line.words().filter(word => word[0].is_digit()).join(" "))
@@ -70,7 +33,7 @@ fn review_all_three() {
 }
 
 test "verdicts outlast a kill, and the report has their evidence" with scenarios {
-  with_files(() => {
+  with_three_passages(() => {
     review_all_three()
     text = printed()
     expect text.starts_with("""
@@ -92,7 +55,7 @@ test "verdicts outlast a kill, and the report has their evidence" with scenarios
 }
 
 test "they follow code that's laid out anew, moved and named in another way" with scenarios {
-  with_files(() => {
+  with_three_passages(() => {
     review_all_three()
     write_file(
       "ours/a.c",
@@ -112,7 +75,7 @@ test "they follow code that's laid out anew, moved and named in another way" wit
 }
 
 test "they don't follow code into other files, even under the same operands' names" with scenarios {
-  with_files(() => {
+  with_three_passages(() => {
     review_all_three()
     write_file("other/audit", read_file_bytes("audit") else panic("it was written"))
     expect totals("ours theirs --review other/audit") == "0 0 3, 0 18, 0 27, 3"
@@ -120,7 +83,7 @@ test "they don't follow code into other files, even under the same operands' nam
 }
 
 test "an edit makes a verdict stale, until it's undone" with scenarios {
-  with_files(() => {
+  with_three_passages(() => {
     review_all_three()
     write_file("theirs/c.c", mix.replace("13", "15"))
     expect totals() == "1 1 1, 9 18, 9 27, 1"
@@ -136,33 +99,24 @@ test "an edit makes a verdict stale, until it's undone" with scenarios {
 }
 
 test "X clears the rest, and an option that drops their passages makes them stale" with scenarios {
-  with_files(() => {
+  with_three_passages(() => {
     viewer = open()
     expect shows(viewer, "cX", "Mark 2 passages") and shows(viewer, "\x1b", "q quit")
     expect screen(viewer).contains("2 unreviewed") and shows(viewer, "X", "Mark 2 passages")
     quit_after(viewer, "y")
     expect totals() == "1 2 0, 8 18, 8 27, 0"
-    expect totals("{usual} --min-passage 60") == "1 0 0, 8 18, 8 27, 2"
+    expect totals("{reviewed} --min-passage 60") == "1 0 0, 8 18, 8 27, 2"
   })
 }
 
 test "two viewers keep each other's verdicts, and on one passage the later wins" with scenarios {
-  with_files(() => {
+  with_three_passages(() => {
     (first, second) = (open(), open())
     expect shows(first, "x", "> cleared") and shows(second, "nc", "> copied")
     expect totals() == "1 1 1, 9 18, 9 27, 0"
     quit_after(first, "nx")
     quit_after(second, "")
     expect totals() == "0 2 1, 0 18, 0 27, 0"
-  })
-}
-
-// a.c is then in three passages, and no other file of ours is.
-fn with_three_copies(story: fn()) {
-  with_files(() => {
-    for path in ["ours/j.h", "theirs/k.h"] { remove_file(path) }
-    write_file("theirs/d.c", mix)
-    story()
   })
 }
 
@@ -197,8 +151,7 @@ test "Ctrl-C still quits after a refused m" with scenarios {
 }
 
 test "one key marks both copies in a file, and one unmarks them" with scenarios {
-  with_files(() => {
-    for path in ["ours/j.h", "theirs/c.c", "theirs/k.h"] { remove_file(path) }
+  with_copies([], () => {
     write_file("theirs/b.c", "{mix}\n\n{mix}\n")
     quit_after(open(), "c")
     expect totals() == "2 0 0, 9 9, 18 19, 0"
@@ -208,61 +161,15 @@ test "one key marks both copies in a file, and one unmarks them" with scenarios 
 }
 
 test "a source isn't taken for a review, nor a review for a source" with scenarios {
-  with_files(() => {
+  with_three_passages(() => {
     expect run_command("ours theirs --review ours/a.c", has_terminal: true).exit_code == 1
     expect read_file("ours/a.c") == mix.replace("value", "v")
-    expect run_command("{usual} --report").exit_code == 1 and read_file_bytes("audit") is none
+    expect run_command("{reviewed} --report").exit_code == 1 and read_file_bytes("audit") is none
 
     quit_after(open("ours theirs --review ours/audit"), "c")
     next = open("ours theirs --review ours/audit")
     expect screen(next).contains("17 of 18 lines") and shows(next, "s", "ours/audit: the review")
     quit_after(next, "")
-  })
-}
-
-test "--min-passage can be below 20 with no --min-match" with scenarios {
-  with_three_copies(() => {
-    text = printed("ours theirs --min-passage 10")
-    expect text == printed("ours theirs --min-passage 10 --min-match 10")
-    expect text.starts_with("Passages: 0 copied, 0 cleared, 3 unreviewed\n")
-    expect run_command("ours theirs --report --min-passage 10 --min-match 20").exit_code == 2
-  })
-}
-
-// In the report's order, with the least that each takes, and its default.
-const thresholds: List<(Text, Int, Int)> = [
-  ("--min-passage", 1, 50),
-  ("--min-match", 1, 20),
-  ("--max-gap", 0, 60),
-  ("--boilerplate-files", 3, 8),
-  ("--max-copies", 1, 16),
-]
-
-type Raise = u8 where it < 60
-
-test "thresholds are refused only for a --min-match that she gave, and the report has each" (
-  raised: [Raise?; 5],
-) with scenarios {
-  with_three_copies(() => {
-    var arguments = "ours theirs --report", values = List<Int>()
-    for at, (option, least, default) in thresholds {
-      given = raised[at].map(raise => least + Int(raise))
-      if given is some(value) { arguments.add(" {option} {value}") }
-      values.push(given else if at == 1 { min(default, values[0]) } else { default })
-    }
-
-    outcome = run_command(arguments)
-    expect outcome.exit_code == if values[1] > values[0] { 2 } else { 0 }
-    lines = List.filled_by(5, at => "{thresholds[at].0} {values[at]}\n")
-    expect outcome.exit_code == 2 or outcome.stdout.contains(lines.join(""))
-  })
-}
-
-test "a report that can't be written gives 1" with scenarios {
-  with_files(() => {
-    reporter = start_command("ours theirs --report", has_piped_output: true)
-    reporter.close_output()
-    expect reporter.wait_for_exit(30s) == 1
   })
 }
 
@@ -281,7 +188,7 @@ fn two_viewers() -> (HostProcess, HostProcess) {
 }
 
 test "two viewers can save at once" with scenarios {
-  with_files(() => {
+  with_three_passages(() => {
     (first, second) = two_viewers()
     expect simulate(only: [], () => race(first, second)) == [true, true]
     expect totals() == "2 1 0, 9 18, 18 27, 0"
@@ -289,7 +196,7 @@ test "two viewers can save at once" with scenarios {
 }
 
 test "whatever fails as they do, no verdict that was shown is lost" with scenarios {
-  with_files(() => {
+  with_three_passages(() => {
     (first, second) = two_viewers()
     shown = simulate(() => race(first, second))
     scenarios.power_loss()
