@@ -3,6 +3,7 @@ import extra/tui
 import server/scenarios { HostProcess, becomes_true, run_command, start_command }
 import ./main as program
 import ./samples { mix }
+import ./viewer { squeezed }
 
 pub const reviewed = "ours theirs --review audit"
 
@@ -28,7 +29,7 @@ pub fn printed(arguments: Str = reviewed) -> Text {
 pub fn screen(viewer: HostProcess) -> Text {
   var pane = tui.Pane.new(80, 24, 0)
   _ = pane.push(viewer.terminal_output().bytes)
-  pane.frame(0).text().words().list().join(" ")
+  squeezed(pane.frame(0))
 }
 
 // Types the keys, and says whether the screen then shows the text.

@@ -1,33 +1,13 @@
 // The keys that give verdicts, and what the screens then show.
 import io
 import system { FakeDisk }
-import extra/term_ui as ui
-import extra/tui { Frame }
-import ./app { App }
+import extra/tui
 import ./audit { Verdicts }
 import ./comparison { Comparison }
 import ./samples
-import ./view
+import ./viewer { Viewer, chosen_keys, streaks_in }
 
 with Fs, Disk, FileInfo, FileControl = FakeDisk.new()
-
-type Viewer { app: App, session: ui.Session }
-
-fn Viewer.new(take all: Comparison, size: (Int, Int) = (80, 24)) -> Viewer {
-  audit = samples.audited(all)
-  Viewer { app: App.new(all, [], audit), session: ui.Session.new(size) }
-}
-
-fn Viewer.frame(edit self) -> Frame {
-  @session.render((edit provider) => with ui.View = edit provider { view.show(edit @app) })
-}
-
-// Returns the screen, with each run of blanks as one space.
-fn Viewer.press(edit self, keys: Str) -> Text {
-  _ = @frame()
-  @session.send_keys(keys, uses_alt: false)
-  @frame().text().words().list().join(" ")
-}
 
 fn Viewer.saved_verdicts(self) -> Verdicts { samples.audited(@app.all).verdicts }
 
@@ -39,7 +19,7 @@ fn three_passages() -> Comparison {
 }
 
 test "the list shows each verdict and counts the unreviewed, and the counts of lines stay" {
-  var viewer = Viewer(three_passages())
+  var viewer = Viewer.reviewing(three_passages())
   expect viewer.press("").contains("3 passages in view, 3 unreviewed")
   screen = viewer.press("xnc")
   expect screen.contains("3 passages in view, 1 unreviewed") and not screen.contains("stale")
@@ -49,7 +29,7 @@ test "the list shows each verdict and counts the unreviewed, and the counts of l
 }
 
 test "a verdict can be given side by side, and to boilerplate" {
-  var viewer = Viewer(samples.with_boilerplate(4, 4))
+  var viewer = Viewer.reviewing(samples.with_boilerplate(4, 4))
   expect viewer.press("n ").contains("Verdict: unreviewed")
   screen = viewer.press("c")
   expect screen.contains("Passage: boilerplate") and screen.contains("Verdict: copied")
@@ -59,27 +39,24 @@ test "a verdict can be given side by side, and to boilerplate" {
 
 // The styles of the plot's dots.
 fn Viewer.streaks(edit self) -> List<tui.Style> {
-  runs = @frame().runs()[4..17].flat_map(row => row)
-  runs
-    .filter(run => run.text.chars.any(char => char is '⠁'..='⣿') and not run.style.reverse)
-    .map(run => run.style)
+  @frame().runs()[4..17].flat_map(streaks_in).filter(style => not style.reverse)
 }
 
 test "copied, cleared and unreviewed streaks each have a color" {
-  var viewer = Viewer(three_passages())
+  var viewer = Viewer.reviewing(three_passages())
   _ = viewer.press("xnc")
   expect Set.of(viewer.streaks().map(style => style.color)).keys() == [:magenta, :yellow, :green]
 }
 
 test "boilerplate with a verdict stays dim" {
-  var viewer = Viewer(samples.with_boilerplate(4, 4))
+  var viewer = Viewer.reviewing(samples.with_boilerplate(4, 4))
   _ = viewer.press("nc")
   marked = viewer.streaks().filter(style => style.color is :magenta)
   expect not marked.is_empty() and marked.all(style => style.dim)
 }
 
 test "v and b combine" {
-  var viewer = Viewer(samples.with_boilerplate(4, 4))
+  var viewer = Viewer.reviewing(samples.with_boilerplate(4, 4))
   expect viewer.press("x").contains("16 passages in view, 15 unreviewed")
   expect viewer.press("v").contains("15 passages in view, 15 unreviewed")
   expect viewer.press("b").contains(" 0 passages in view")
@@ -87,7 +64,7 @@ test "v and b combine" {
 }
 
 test "when the selected passage is hidden the next is selected, or the first after the last" {
-  var viewer = Viewer(three_passages())
+  var viewer = Viewer.reviewing(three_passages())
   (keys, next) = each(
     ("vnx", "58 symbols renamed a.c:1-9 c.c"),
     ("nxv", "58 symbols renamed a.c:1-9 c.c"),
@@ -99,7 +76,7 @@ test "when the selected passage is hidden the next is selected, or the first aft
 }
 
 test "side by side the next is opened, until none is left" {
-  var viewer = Viewer(three_passages())
+  var viewer = Viewer.reviewing(three_passages())
   expect viewer.press("v x").contains("Ours: a.c:1-9 │ Theirs: b.c:1-9")
   screen = viewer.press("xx")
   expect screen.contains("0 passages in view") and screen.contains("17 of 18 lines shared")
@@ -108,7 +85,7 @@ test "side by side the next is opened, until none is left" {
 }
 
 test "C and X mark the unreviewed passages, but only after y" {
-  var viewer = Viewer(three_passages())
+  var viewer = Viewer.reviewing(three_passages())
   before = viewer.press("c")
   expect viewer.press("X").ends_with("Mark 2 passages as cleared? y/n")
   expect viewer.press(each("n", "x", "\r", "ny")) == before
@@ -118,14 +95,14 @@ test "C and X mark the unreviewed passages, but only after y" {
 }
 
 test "they leave alone what's hidden or out of view" {
-  var viewer = Viewer(samples.with_boilerplate(4, 4))
+  var viewer = Viewer.reviewing(samples.with_boilerplate(4, 4))
   (narrow, widen) = each(("b", "b"), ("\r", "0"))
   expect viewer.press("{narrow}C").ends_with("Mark 1 passage as copied? y/n")
   expect viewer.press("y{widen}").contains("16 passages in view, 15 unreviewed")
 }
 
 test "a note takes any letters, is shown side by side, and lasts as long as a verdict" {
-  var viewer = Viewer(three_passages())
+  var viewer = Viewer.reviewing(three_passages())
   expect viewer.press("m").ends_with("A note needs a verdict. Press Enter or Esc, then c or x")
   expect viewer.press("\rcmquite sure, é?").ends_with("Note: quite sure, é?")
   expect viewer.press("\r x").contains("Verdict: cleared quite sure, é? q quit")
@@ -135,24 +112,22 @@ test "a note takes any letters, is shown side by side, and lasts as long as a ve
 }
 
 test "a refused m says how to go on, until Enter or Esc, which only dismiss it" {
-  var viewer = Viewer(three_passages(), (each(40, 80), 24))
+  var viewer = Viewer.reviewing(three_passages(), (each(40, 80), 24))
   before = viewer.press(each("\r", " ", "?", "vXy"))
   refused = viewer.press("m")
   expect refused.contains("Press Enter") and viewer.press("nq?b+\t\x7f\x1b[B") == refused
-  viewer.session.send_event(:key(each(tui.Key.enter, tui.Key.escape), :plain))
-  expect viewer.press("") == before
+  expect viewer.press_key(each(tui.Key.enter, tui.Key.escape)) == before
 }
 
 test "Esc cancels a note's edit, and nothing else" {
-  var viewer = Viewer(three_passages())
+  var viewer = Viewer.reviewing(three_passages())
   before = viewer.press(" cmold\r")
   _ = viewer.press("m and new")
-  viewer.session.send_event(:key(:escape, :plain))
-  expect viewer.press("") == before
+  expect viewer.press_key(:escape) == before
 }
 
 test "a note stays on one line" {
-  var viewer = Viewer(three_passages())
+  var viewer = Viewer.reviewing(three_passages())
   _ = viewer.press("cma\n")
   viewer.session.send_event(:paste("b\r\nc\rd\te\x1b"))
   _ = viewer.press("\r")
@@ -160,9 +135,9 @@ test "a note stays on one line" {
 }
 
 test "a note doesn't undo what another viewer did to its verdict" {
-  var first = Viewer(three_passages())
+  var first = Viewer.reviewing(three_passages())
   _ = first.press(" cmlate")
-  var second = Viewer(three_passages())
+  var second = Viewer.reviewing(three_passages())
   (key, outcome) =
     each(("x", "cleared late"), ("u", "unreviewed Not saved: the verdict has been removed"))
   _ = second.press(key)
@@ -170,7 +145,7 @@ test "a note doesn't undo what another viewer did to its verdict" {
 }
 
 test "the help covers these keys" {
-  var viewer = Viewer(three_passages(), (120, 40))
+  var viewer = Viewer.reviewing(three_passages(), (120, 40))
   expect viewer.press(each("", " ")).ends_with("c copied x cleared m note")
   help = viewer.press("?")
   expect ["c x mark", "u remove", "m edit", "C X on", "v on"].all(line => help.contains(line))
@@ -183,9 +158,9 @@ test "after any keys, on a screen of any size, what's shown is what's saved" (
   columns: u8,
   rows: u8,
 ) {
-  var viewer = Viewer(samples.with_boilerplate(4, 4), (Int(columns), Int(rows) / 4))
-  for choice in choices.first_items(20) {
-    _ = viewer.press("{Char(some_keys[choice % some_keys.size])}")
+  var viewer = Viewer.reviewing(samples.with_boilerplate(4, 4), (Int(columns), Int(rows) / 4))
+  for key in chosen_keys(some_keys, choices.first_items(20)).chars {
+    _ = viewer.press("{key}")
     (all, navigator) = (viewer.app.all, viewer.app.navigator)
     expect (navigator.selected is none) == (navigator.position() is none)
     if viewer.app.reader is some(open) {
@@ -202,10 +177,8 @@ test "wherever m is pressed, what's typed up to Enter or Esc changes no verdict"
   before: List<u8>,
   typed: List<u8>,
 ) {
-  var viewer = Viewer(three_passages())
-  _ = viewer.press(
-    before.first_items(8).map(at => "{Char(some_keys[at % some_keys.size])}").join("")
-  )
+  var viewer = Viewer.reviewing(three_passages())
+  _ = viewer.press(chosen_keys(some_keys, before.first_items(8)))
 
   // These lead to each screen, to a question, and to a plot with no passage.
   _ = viewer.press(each("", "\r", "\r ", "\r r", "\r?", "\rs", "\rC", "\rvXy"))
@@ -217,20 +190,21 @@ test "wherever m is pressed, what's typed up to Enter or Esc changes no verdict"
     expect viewer.saved_verdicts() == verdicts
   }
 
-  viewer.session.send_event(:key(each(tui.Key.enter, tui.Key.escape), :plain))
-  expect viewer.press("").contains("q quit") and not viewer.session.has_quit()
+  expect viewer.press_key(each(tui.Key.enter, tui.Key.escape)).contains("q quit")
+    and not viewer.session.has_quit()
   expect viewer.saved_verdicts() == verdicts
 }
 
 test "the plot says how many verdicts are stale" {
-  var first = Viewer(three_passages())
+  var first = Viewer.reviewing(three_passages())
   _ = first.press("xncnc")
-  var later = Viewer(samples.compare([("j.h", samples.journal)], [("k.h", samples.journal)]))
+  var later =
+    Viewer.reviewing(samples.compare([("j.h", samples.journal)], [("k.h", samples.journal)]))
   expect later.press("").contains("2 stale verdicts")
 }
 
 test "if a save fails the screen says so, and nothing else changes" {
-  var viewer = Viewer(three_passages())
+  var viewer = Viewer.reviewing(three_passages())
   before = viewer.press(each("x", " x"))
   Fs.free_bytes = 0
   (above, reason) = viewer.press(each("c", "u")).cut_text("Not saved: ")
@@ -239,7 +213,7 @@ test "if a save fails the screen says so, and nothing else changes" {
 }
 
 test "without a review, its keys only say that it's needed" {
-  var viewer = Viewer { app: App.new(three_passages()), session: ui.Session.new((80, 24)) }
+  var viewer = Viewer.new(three_passages())
   key = each("c", "x", "u", "m", "C", "X", "v")
   before = viewer.press(if "CXv".contains(key) { "" } else { each("", " ") })
   expect viewer.press(key).ends_with("Verdicts need --review FILE")

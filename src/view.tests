@@ -1,23 +1,19 @@
-// A Session runs the view with no terminal.
+// What the screens show without a review.
 import random { Rng }
 import ./comparison { Comparison }
 import ./drawn
 import ./samples
+import ./viewer { Viewer, chosen_keys, squeezed, streaks_in }
 
 fn frame_after(take all: Comparison, keys: Str, size: (Int, Int) = (80, 24)) -> Frame {
-  var app = App.new(all), session = ui.Session.new(size)
-  _ = session.render((edit provider) => with ui.View = edit provider { show(edit app) })
-  session.send_keys(keys)
-  session.render((edit provider) => with ui.View = edit provider { show(edit app) })
+  var opened = Viewer.new(all, size)
+  opened.frame_after(keys)
 }
 
 fn screen_after(keys: Str) -> Text { frame_after(samples.projects(), keys).text() }
 
-// With each run of blanks as one space.
-fn squeezed(text: Str) -> Text { text.words().list().join(" ") }
-
 test "it opens on both whole sets, with the largest passage selected" {
-  screen = squeezed(screen_after(""))
+  screen = squeezed(frame_after(samples.projects(), ""))
 
   // The copies have 22 lines. The line that we added has a semicolon that matches, so it counts
   // too.
@@ -28,7 +24,7 @@ test "it opens on both whole sets, with the largest passage selected" {
 }
 
 test "the titles and counts follow the zoom" {
-  screen = squeezed(screen_after("n\r"))
+  screen = squeezed(frame_after(samples.projects(), "n\r"))
   expect screen.contains("Ours → db/log/write.c 10 of 60 lines shared")
   expect screen.contains("1 passage in view")
   expect screen_after("n\r0p") == screen_after("")
@@ -40,8 +36,8 @@ test "boilerplate is dim, and b hides it" {
 
   // These rows of the plot have only the last two of their files.
   for row in frame.runs()[11..16] {
-    streaks = row.filter(run => run.text.chars.any(char => char is '⠁'..='⣿'))
-    expect not streaks.is_empty() and streaks.all(run => run.style.dim)
+    streaks = streaks_in(row)
+    expect not streaks.is_empty() and streaks.all(style => style.dim)
   }
 
   hidden = frame_after(samples.with_boilerplate(4, 4), "b").text()
@@ -54,7 +50,7 @@ test "sets that share nothing can be explored too" {
 }
 
 test "Enter goes from the folders down to the two passages side by side" {
-  screen = squeezed(screen_after("\r\r\r\r"))
+  screen = squeezed(frame_after(samples.projects(), "\r\r\r\r"))
   expect screen.contains("Ours: db/index/search.c:31-43 │ Theirs: lib/btree/find.c:6-17")
   expect screen.contains("33 ~ while (lo < high) \{ │ 8 ~ while (low < high) \{")
   expect screen.contains("35 ! trace(mid); │ 36 ~")
@@ -90,10 +86,10 @@ test "a copy under another file name is drawn and opened like any other" {
 test "recased SQL is marked as renamed, and r lists both spellings" {
   ours = samples.query.replace("GROUP BY", "GROUP by").replace("ORDER BY", "ORDER By")
   all = samples.compare([("a.sql", ours)], [("b.sql", samples.query)])
-  screen = squeezed(frame_after(all, " ").text())
+  screen = squeezed(frame_after(all, " "))
   expect screen.contains("5 ~ GROUP by c.name │ 5 ~ GROUP BY c.name")
   expect screen.contains("67 symbols verified, 2 words recased or renamed")
-  expect squeezed(frame_after(all, " r").text()).contains("by ↔ BY By ↔ BY")
+  expect squeezed(frame_after(all, " r")).contains("by ↔ BY By ↔ BY")
 }
 
 test "a match far along a line is scrolled into view" {
@@ -161,8 +157,8 @@ test "the help and the list of names open over a screen, and close back to it" {
 const some_keys = "hjklHJKL+-0npbrs? []\t\r\x7f"
 
 test "any keys work on a screen of any size" (choices: List<u8>, columns: u8, rows: u8) {
-  keys = choices.first_items(20).map(choice => "{Char(some_keys[choice % some_keys.size])}")
-  _ = frame_after(samples.projects(), keys.join(""), (Int(columns), Int(rows) / 4))
+  keys = chosen_keys(some_keys, choices.first_items(20))
+  _ = frame_after(samples.projects(), keys, (Int(columns), Int(rows) / 4))
 }
 
 const odd_pieces = [
@@ -199,7 +195,7 @@ test "any keys work on any text" (text: List<u8>, choices: List<u8>) {
   body = text.first_items(60).map(choice => odd_pieces[choice % odd_pieces.size]).join("")
   name = "語.{each("js", "rs", "py", "sh")}"
   all = samples.compare([(name, "{body}a")], [(name, "7{body}\n{body}")], drawn.small)
-  keys = choices.first_items(12).map(choice => "{Char(some_keys[choice % some_keys.size])}")
-  screen = frame_after(all, " {keys.join("")}", (40, 12)).text()
+  keys = chosen_keys(some_keys, choices.first_items(12))
+  screen = frame_after(all, " {keys}", (40, 12)).text()
   expect not screen.contains("\x1b") and not screen.contains("\u{202e}")
 }
