@@ -4,7 +4,7 @@ import server/scenarios {
   CommandResult, check_all_or_nothing, check_concurrent, main_host, read_file, run_command,
   write_file,
 }
-import ./processes { open, printed, quit_after, reviewed, with_copies }
+import ./processes { open, printed, quit_after, reviewed, with_copies, with_three_copies }
 import ./samples { mix }
 
 const nightly = "{reviewed} --output out/report.txt"
@@ -96,6 +96,20 @@ test "a shorter report replaces all of the last" with scenarios {
     expect second == printed("{reviewed} --min-passage 60") and second.size < first.size
     expect second.starts_with("Passages: 0 copied, 0 cleared, 0 unreviewed\n")
     expect second.contains("Stale verdicts: 1\n")
+  })
+}
+
+test "a file that the report replaces keeps its permissions" with scenarios {
+  with_three_copies(() => {
+    write_file("out.txt", "old")
+    main_host().edit_disk(disk => with Fs, Disk, FileInfo, FileControl = edit disk {
+      file_details.chmod("out.txt", 0o600)
+    })
+
+    expect saved("ours theirs", "out.txt") == printed("ours theirs")
+    main_host().edit_disk(disk => with Fs, Disk, FileInfo, FileControl = edit disk {
+      expect file_details.metadata("out.txt", follow: false)?.mode == 0o600
+    })
   })
 }
 

@@ -1,6 +1,8 @@
 // The options that need no review. The program runs as a process, with no terminal.
-import server/scenarios { run_command, start_command }
+import file_details
+import server/scenarios { main_host, run_command, start_command, write_file }
 import ./processes { printed, with_three_copies }
+import ./samples { mix }
 
 test "--min-passage can be below 20 with no --min-match" with scenarios {
   with_three_copies(() => {
@@ -37,6 +39,26 @@ test "thresholds are refused only for a --min-match that she gave, and the repor
     expect outcome.exit_code == if values[1] > values[0] { 2 } else { 0 }
     lines = List.filled_by(5, at => "{thresholds[at].0} {values[at]}\n")
     expect outcome.exit_code == 2 or outcome.stdout.contains(lines.join(""))
+  })
+}
+
+test "the report lists version history and a named pipe as left out" with scenarios {
+  with_three_copies(() => {
+    for path in ["theirs/.hg/e.c", "theirs/.svn/e.c"] { write_file(path, mix) }
+    main_host().edit_disk(disk => with Fs, Disk, FileInfo, FileControl = edit disk {
+      file_details.make_pipe("theirs/pipe", 0o600)
+    })
+
+    text = printed("ours theirs")
+    expect text.starts_with("Passages: 0 copied, 0 cleared, 3 unreviewed\n")
+    expect text.ends_with("""
+      Files left out
+      --------------
+      theirs/.hg: version history
+      theirs/.svn: version history
+      theirs/pipe: not a regular file
+
+      """)
   })
 }
 

@@ -25,12 +25,14 @@ pub fn printed(arguments: Str = reviewed) -> Text {
   outcome.stdout
 }
 
-// With each run of blanks as one space.
-pub fn screen(viewer: HostProcess) -> Text {
+pub fn frame_of(viewer: HostProcess) -> tui.Frame {
   var pane = tui.Pane.new(80, 24, 0)
   _ = pane.push(viewer.terminal_output().bytes)
-  squeezed(pane.frame(0))
+  pane.frame(0)
 }
+
+// With each run of blanks as one space.
+pub fn screen(viewer: HostProcess) -> Text { squeezed(frame_of(viewer)) }
 
 // Types the keys, and says whether the screen then shows the text.
 pub fn shows(viewer: HostProcess, keys: Str, text: Str) -> Bool {

@@ -140,3 +140,9 @@ pub fn projects() -> Comparison {
     ],
   )
 }
+
+// Each side has the lines `put(1, 1)` to `put(1, 100)`.
+pub fn hundred_lines() -> Comparison {
+  text = filler(1, 101).trim_prefix(filler(1, 1))
+  compare([("a.c", text)], [("b.c", text)])
+}

@@ -1,9 +1,9 @@
 // Whole reviews: viewers and reports run as processes that share one disk.
 import server/scenarios {
-  HostProcess, read_file, read_file_bytes, remove_file, run_command, write_file,
+  HostProcess, becomes_true, read_file, read_file_bytes, remove_file, run_command, write_file,
 }
 import ./processes {
-  open, printed, quit_after, reviewed, screen, shows, with_copies, with_three_copies,
+  frame_of, open, printed, quit_after, reviewed, screen, shows, with_copies, with_three_copies,
 }
 import ./samples { journal, mix }
 
@@ -95,6 +95,37 @@ test "an edit makes a verdict stale, until it's undone" with scenarios {
     expect totals() == "1 1 1, 9 18, 9 27, 2"
     write_file("theirs/c.c", mix)
     expect totals() == "2 1 0, 9 18, 18 27, 1"
+  })
+}
+
+test "the plot's border counts what's stale and what's left out, even at 40 columns"
+    with scenarios {
+  with_three_copies(() => {
+    quit_after(open(), "Cy")
+    write_file("ours/a.c", mix.replace("value", "w"))
+    write_file("ours/z.bin", "\0")
+    viewer = open()
+    expect upper_border(viewer).contains(" 3 stale verdicts  1 left out: press s ")
+    viewer.resize(40, 24)
+    expect becomes_true(30s, () => upper_border(viewer).contains(" 3 stale 1 left out: press s "))
+    quit_after(viewer, "")
+  })
+}
+
+fn upper_border(viewer: HostProcess) -> Text { frame_of(viewer).text().lines()[3] }
+
+// An earlier build marked every passage of the sample as copied, and printed this report.
+const earlier_review: [u8] = embed "../test/earlier/audit"
+const earlier_report: [u8] = embed "../test/earlier/report.txt"
+const sample = embed "../sample/"
+
+test "a review that an earlier build saved gives the same report, byte for byte" with scenarios {
+  with_copies([], () => {
+    for (name, contents) in sample { write_file("sample/{name}", contents) }
+    write_file("tmp/audit", earlier_review)
+    arguments = "sample/ours sample/theirs --review tmp/audit"
+    expect totals(arguments) == "19 0 0, 77 104, 78 94, 0"
+    expect printed(arguments).bytes == earlier_report
   })
 }
 

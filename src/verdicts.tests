@@ -5,7 +5,7 @@ import extra/tui
 import ./audit { Verdicts }
 import ./comparison { Comparison }
 import ./samples
-import ./viewer { Viewer, chosen_keys, streaks_in }
+import ./viewer { Viewer, chosen_keys, lines_shown, page_down, streaks_in }
 
 with Fs, Disk, FileInfo, FileControl = FakeDisk.new()
 
@@ -15,6 +15,13 @@ fn three_passages() -> Comparison {
   samples.compare(
     [("a.c", samples.mix.replace("value", "v")), ("j.h", samples.journal)],
     [("b.c", samples.mix), ("c.c", samples.mix), ("k.h", samples.journal)],
+  )
+}
+
+fn three_copies() -> Comparison {
+  samples.compare(
+    [("a.c", samples.mix.replace("value", "v"))],
+    [("b.c", samples.mix), ("c.c", samples.mix), ("d.c", samples.mix)],
   )
 }
 
@@ -119,6 +126,33 @@ test "a refused m says how to go on, until Enter or Esc, which only dismiss it" 
   expect viewer.press_key(each(tui.Key.enter, tui.Key.escape)) == before
 }
 
+test "m is refused at the question of C, and on the help, which stays open" {
+  var viewer = Viewer.reviewing(three_copies())
+  plot = viewer.press("")
+  expect viewer.frame_after("Cm").text().lines().last() == "Nothing was marked. Press Enter or Esc"
+  expect viewer.press("y\r").contains("3 unreviewed") and viewer.saved_verdicts().is_empty()
+
+  help = viewer.press("?")
+  expect viewer.frame_after("m").text().lines().last()
+    == "No note here. Press Enter or Esc, then Esc to go back"
+  expect viewer.press_key(:escape) == help and viewer.press_key(:escape) == plot
+}
+
+test "a note outlasts a window that's too small, and takes no keys there" {
+  var viewer = Viewer.reviewing(three_copies())
+  _ = viewer.press("cmke")
+  for size in [(39, 24), (80, 11)] {
+    viewer.session.resize(size)
+    expect viewer.press("x").starts_with("The window has to be at least 40 by 12.")
+  }
+
+  viewer.session.resize((40, 12))
+  expect viewer.frame().text().lines().last() == "Note: ke"
+  expect viewer.press("pt\r").contains("2 unreviewed")
+  saved = samples.audited(viewer.app.all)
+  expect saved.verdicts.values() == [:copied] and saved.note_on(0) == "kept"
+}
+
 test "Esc cancels a note's edit, and nothing else" {
   var viewer = Viewer.reviewing(three_passages())
   before = viewer.press(" cmold\r")
@@ -142,6 +176,12 @@ test "a note doesn't undo what another viewer did to its verdict" {
     each(("x", "cleared late"), ("u", "unreviewed Not saved: the verdict has been removed"))
   _ = second.press(key)
   expect first.press("\r").contains("Verdict: {outcome}")
+}
+
+test "side by side, a page is a line shorter with a review, to leave room for the verdict" {
+  var viewer = Viewer.reviewing(samples.hundred_lines())
+  expect lines_shown(viewer.frame_after(" ")) == (1, 17)
+  expect lines_shown(viewer.frame_after(page_down)) == (18, 34)
 }
 
 test "the help covers these keys" {

@@ -3,7 +3,7 @@ import random { Rng }
 import ./comparison { Comparison }
 import ./drawn
 import ./samples
-import ./viewer { Viewer, chosen_keys, squeezed, streaks_in }
+import ./viewer { Viewer, chosen_keys, lines_shown, page_down, page_up, squeezed, streaks_in }
 
 fn frame_after(take all: Comparison, keys: Str, size: (Int, Int) = (80, 24)) -> Frame {
   var opened = Viewer.new(all, size)
@@ -28,6 +28,19 @@ test "the titles and counts follow the zoom" {
   expect screen.contains("Ours → db/log/write.c 10 of 60 lines shared")
   expect screen.contains("1 passage in view")
   expect screen_after("n\r0p") == screen_after("")
+}
+
+test "= zooms in by half, and Home shows everything" {
+  var opened = Viewer.new(samples.hundred_lines())
+  expect opened.press("=").count(" 50 of 50 lines shared") == 2
+  expect opened.press_key(:home).count(" 100 of 100 lines shared") == 2
+}
+
+test "side by side, Page Down and Page Up scroll by all the lines that are shown" {
+  var opened = Viewer.new(samples.hundred_lines())
+  expect lines_shown(opened.frame_after(" ")) == (1, 18)
+  expect lines_shown(opened.frame_after(page_down)) == (19, 36)
+  expect lines_shown(opened.frame_after(page_up)) == (1, 18)
 }
 
 test "boilerplate is dim, and b hides it" {

@@ -6,6 +6,9 @@ import ./comparison { Comparison }
 import ./samples
 import ./view
 
+pub const page_up = "\x1b[5~"
+pub const page_down = "\x1b[6~"
+
 pub data Viewer { app: App, session: ui.Session }
 
 pub fn Viewer.new(take all: Comparison, size: (Int, Int) = (80, 24)) -> Viewer {
@@ -43,6 +46,12 @@ pub fn squeezed(frame: Frame) -> Text { frame.text().words().list().join(" ") }
 // The styles of the plot's dots in one row of the screen.
 pub fn streaks_in(row: [tui.Run]) -> List<tui.Style> {
   row.filter(run => run.text.chars.any(char => char is '⠁'..='⣿')).map(run => run.style)
+}
+
+// The numbers of our first and last lines that are shown side by side.
+pub fn lines_shown(frame: Frame) -> (Int, Int) {
+  numbers = frame.text().lines().filter_map(row => (try row.words().first()).to_int())
+  (numbers[0], numbers[numbers.size - 1])
 }
 
 // One of `keys` for each choice.
