@@ -1,11 +1,12 @@
 // Decides which parts of a match are too common to be evidence of anything.
 import bitset { BitSet }
 import ./corpus { Corpus }
+import ./lens { Lens }
 import ./lexer { LayerKind }
 import ./renaming { Symbol }
 import ./span { Span }
 import ./thresholds { Thresholds }
-import ./windows { Window }
+import ./windows { Sets, Window }
 
 // Where each common window of `min_match` symbols begins, in one of our layers. Every list of names
 // has the same shape, so a window that was copied with its names is judged as it's written. One
@@ -21,15 +22,43 @@ pub fn Common.has_as_written(self, at: Size, limits: Thresholds) -> Bool {
   @as_written.count_in(max(at + 1 - limits.min_match, 0), at + 1) > 0
 }
 
-// Judges a window by all the places that it's found in, on our side and on theirs.
-pub fn is_common(
+// Returns what's common with its own names, for each of our layers.
+pub fn common_as_written(sets: Sets, limits: Thresholds) -> List<Common> {
+  var common = List.filled(sets.ours.layers.size, Common {})
+  for lens in [Lens.as_written, Lens.recased] {
+    sets.each_shared(lens, limits.min_match, (here, there) => {
+      judge(edit common, lens, here, there, sets, limits)
+    })
+  }
+
+  share_between_layers(edit common, sets.ours, limits)
+  common
+}
+
+// Judges a window by all the places that the lens finds it in, on our side and on theirs, and
+// records it if it's common.
+pub fn judge(
+  edit common: [Common],
+  lens: Lens,
   here: [Window],
-  ours: Corpus,
   there: [Window],
-  theirs: Corpus,
+  sets: Sets,
   limits: Thresholds,
-) -> Bool {
-  file_count(here, ours) + file_count(there, theirs) >= limits.boilerplate_files
+) {
+  if not is_common(here, there, sets, limits) { return }
+  for window in here { common[window.place.layer].add(lens, window.place.at) }
+}
+
+fn Common.add(edit self, lens: Lens, at: Size) {
+  match lens {
+    :as_written | :recased | :verbatim => @as_written.add(at)
+    :in_shape | :in_any_case => @in_shape.add(at)
+    :in_outline => @in_outline.add(at)
+  }
+}
+
+fn is_common(here: [Window], there: [Window], sets: Sets, limits: Thresholds) -> Bool {
+  file_count(here, sets.ours) + file_count(there, sets.theirs) >= limits.boilerplate_files
     or repeats_at_once(here, limits)
     or repeats_at_once(there, limits)
 }
@@ -58,7 +87,7 @@ fn repeats_at_once(found: [Window], limits: Thresholds) -> Bool {
 
 // A window that crosses a comment is a different one in each layer, so each has seen only some of
 // the files that hold it. This makes text that's common in one layer common in the others.
-pub fn share_between_layers(edit common: [Common], ours: Corpus, limits: Thresholds) {
+fn share_between_layers(edit common: [Common], ours: Corpus, limits: Thresholds) {
   size = limits.min_match
   for file in 0..ours.files.size {
     whole = corpus.layer_of(file, :verbatim)

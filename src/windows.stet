@@ -2,9 +2,8 @@
 import bitset { BitSet }
 import parallel
 import ./corpus { Corpus, Layer }
-import ./lexer { LayerKind }
-import ./renaming { Symbol }
-import ./shape { Shape }
+import ./lens { Lens, Words }
+import ./shape
 
 pub data Place { layer: u32, at: u32 }
 pub data Window { fingerprint: Int, place: Place }
@@ -15,32 +14,73 @@ fn Window.new(hash: u64, layer: Size, at: Size) -> Window {
   Window { fingerprint: Int(hash & 0x7fff_ffff_ffff_ffff), place }
 }
 
-// Which windows to look at, and what makes two of them alike.
-pub data Lens {
-  kinds: List<LayerKind>,
-  shape_of: fn([Symbol]) -> Shape,
-  holding: BitSet? = none,         // only those that hold one of these symbols
-  lacking: BitSet = BitSet.new(),  // and none of these
-  // Only those that hold a ruled line, and have the given size if that counts as one symbol.
-  by_length: Bool = false,
-  // Only code whose keywords can have any case, and without that case.
-  ignores_case: Bool = false,
+// Each of its `each_` methods calls `visit` with our windows and theirs, for each fingerprint that
+// both sets have. Each side's windows are in the order of their places.
+pub type Sets { pub readonly ours: read Corpus, pub readonly theirs: read Corpus, words: Words }
+
+pub fn Sets.new(ours: Corpus, theirs: Corpus) -> Sets {
+  Sets { ours, theirs, words: Words.of(ours, theirs) }
 }
 
-// Calls `visit` with our windows and theirs, for each fingerprint that both sides have. Each
-// side's windows are in the order of their places.
-pub fn each_shared(
-  our_side: Corpus,
-  their_side: Corpus,
-  lens: Lens,
-  size: Size,
-  visit: fn([Window], [Window]),
-) {
-  each_in_both(sorted(our_side, lens, size), sorted(their_side, lens, size), visit)
+// The windows of this size.
+pub fn Sets.each_shared(self, lens: Lens, size: Size, visit: fn([Window], [Window])) {
+  each_in_both(
+    sorted(@ours, (layer, number) => windows_of(layer, number, lens, @words, size)),
+    sorted(@theirs, (layer, number) => windows_of(layer, number, lens, @words, size)),
+    visit,
+  )
 }
 
-// The same, for windows that are already sorted by their fingerprints.
-pub fn each_in_both(all_ours: [Window], all_theirs: [Window], visit: fn([Window], [Window])) {
+// The windows that hold a ruled line, and have this length when that counts as one symbol.
+pub fn Sets.each_ruled(self, lens: Lens, length: Size, visit: fn([Window], [Window])) {
+  each_in_both(
+    sorted(@ours, (layer, number) => ruled_windows_of(layer, number, lens, @words, length)),
+    sorted(@theirs, (layer, number) => ruled_windows_of(layer, number, lens, @words, length)),
+    visit,
+  )
+}
+
+// A window for the whole text of each file that has `min_size` symbols.
+pub fn Sets.each_whole_file(self, min_size: Size, visit: fn([Window], [Window])) {
+  each_in_both(
+    sorted(@ours, (layer, number) => whole_file(layer, number, min_size)),
+    sorted(@theirs, (layer, number) => whole_file(layer, number, min_size)),
+    visit,
+  )
+}
+
+// The windows of the crowds. Here two are alike only if nothing but a keyword's case was changed.
+pub fn Sets.each_unchanged(self, crowds: Crowds, visit: fn([Window], [Window])) {
+  size = crowds.size
+  for lens in [Lens.as_written, Lens.recased] {
+    each_in_both(
+      sorted(@ours, (layer, number) => by_identity(layer, number, lens, crowds.ours[number], size)),
+      sorted(
+        @theirs,
+        (layer, number) => by_identity(layer, number, lens, crowds.theirs[number], size),
+      ),
+      visit,
+    )
+  }
+}
+
+// Where the crowded windows of one size begin, in each layer.
+pub type Crowds { size: Size, ours: List<BitSet>, theirs: List<BitSet> }
+
+pub fn Crowds.new(sets: Sets, size: Size) -> Crowds {
+  Crowds {
+    size,
+    ours: List.filled(sets.ours.layers.size, BitSet.new()),
+    theirs: List.filled(sets.theirs.layers.size, BitSet.new()),
+  }
+}
+
+pub fn Crowds.add(edit self, here: [Window], there: [Window]) {
+  for window in here { @ours[window.place.layer].add(window.place.at) }
+  for window in there { @theirs[window.place.layer].add(window.place.at) }
+}
+
+fn each_in_both(all_ours: [Window], all_theirs: [Window], visit: fn([Window], [Window])) {
   var ours = all_ours, theirs = all_theirs
   while not ours.is_empty() and not theirs.is_empty() {
     fingerprint = min(ours[0].fingerprint, theirs[0].fingerprint)
@@ -51,34 +91,9 @@ pub fn each_in_both(all_ours: [Window], all_theirs: [Window], visit: fn([Window]
   }
 }
 
-// Returns the windows that begin at `starts`, which has a set for each layer. They're sorted by a
-// fingerprint that two of them share only if nothing in them was changed.
-pub fn by_identity(side: Corpus, starts: [BitSet], size: Size, ignores_case: Bool) -> List<Window> {
-  merged(parallel.filled_by(side.layers.size, layer => {
-    symbols = seen_in(side.layers[layer], ignores_case) else return []
-    starts[layer].iter()
-      .map(at => Window.new(shape.identity_hash(symbols[at..at + size]), layer, at))
-  }))
-}
-
-fn seen_in(layer: Layer, ignores_case: Bool) -> [Symbol]? {
-  if ignores_case and layer.caseless is none { none } else { layer.compared(ignores_case) }
-}
-
-// Returns a window for the whole text of each file that has `min_size` symbols, sorted in that way.
-pub fn whole_files(side: Corpus, min_size: Size) -> List<Window> {
-  merged(parallel.filled_by(side.layers.size, layer => {
-    symbols = side.layers[layer].symbols
-    if side.layers[layer].kind is not :verbatim or symbols.size < min_size { return [] }
-    [Window.new(shape.identity_hash(symbols), layer, 0)]
-  }))
-}
-
-fn sorted(side: Corpus, lens: Lens, size: Size) -> List<Window> {
-  merged(parallel.filled_by(side.layers.size, layer => windows_of(side, layer, lens, size)))
-}
-
-fn merged(take by_layer: List<List<Window>>) -> List<Window> {
+// `windows_in` is given each layer and its number.
+fn sorted(side: Corpus, windows_in: concurrent fn(Layer, Size) -> List<Window>) -> List<Window> {
+  by_layer = parallel.filled_by(side.layers.size, number => windows_in(side.layers[number], number))
   var windows = List<Window>()
   windows.reserve(by_layer.sum(found => found.size))
   for found in take by_layer { windows.append(found) }
@@ -86,53 +101,45 @@ fn merged(take by_layer: List<List<Window>>) -> List<Window> {
   windows
 }
 
-fn windows_of(side: Corpus, layer: Size, lens: Lens, size: Size) -> List<Window> {
+fn windows_of(layer: Layer, number: Size, lens: Lens, words: Words, size: Size) -> List<Window> {
+  symbols = lens.symbols_in(layer) else return []
+  sieve = lens.sieve(symbols, words)
   var windows = List<Window>()
-  ruling = side.layers[layer].ruling
-  if not lens.kinds.has(side.layers[layer].kind) or (lens.by_length and ruling.is_empty()) {
-    return windows
-  }
-
-  symbols = seen_in(side.layers[layer], lens.ignores_case) else return windows
-  filter = Filter {
-    wanted: lens.holding.map(words => places_of(words, symbols)),
-    barred: places_of(lens.lacking, symbols),
-  }
-
-  if not lens.by_length {
-    for at, hash in lens.shape_of(symbols).fingerprints(size) {
-      if filter.admits(at, at + size) { windows.push(Window.new(hash, layer, at)) }
-    }
-
-    return windows
-  }
-
-  counted = ruling.counted(symbols.size)
-  for first, hash in lens.shape_of(counted.map(at => symbols[at])).fingerprints(size) {
-    (at, end) = (counted[first], counted.get(first + size) else symbols.size)
-    if end - at == size or not filter.admits(at, end) { continue }
-
-    // Ruled lines match only if they're of one size, so that goes into the hash.
-    windows.push(Window.new(hash *% u64(2 * (end - at) + 1), layer, at))
+  for at, hash in lens.shape_of(symbols).fingerprints(size) {
+    if sieve.admits(at, at + size) { windows.push(Window.new(hash, number, at)) }
   }
 
   windows
 }
 
-// Where a layer has the symbols that a lens asks for, and those that it rules out.
-data Filter { wanted: BitSet?, barred: BitSet }
+fn ruled_windows_of(
+  layer: Layer,
+  number: Size,
+  lens: Lens,
+  words: Words,
+  length: Size,
+) -> List<Window> {
+  if layer.ruling.is_empty() { return [] }
+  symbols = lens.symbols_in(layer) else return []
+  (sieve, counted) = (lens.sieve(symbols, words), layer.ruling.counted(symbols.size))
+  var windows = List<Window>()
+  for first, hash in lens.shape_of(counted.map(at => symbols[at])).fingerprints(length) {
+    (at, end) = (counted[first], counted.get(first + length) else symbols.size)
+    if end - at == length or not sieve.admits(at, end) { continue }
 
-fn Filter.admits(self, start: Size, end: Size) -> Bool {
-  if @wanted is some(places) and places.count_in(start, end) == 0 { return false }
-  @barred.is_empty() or @barred.count_in(start, end) == 0
-}
-
-fn places_of(words: BitSet, symbols: [Symbol]) -> BitSet {
-  var places = BitSet.new()
-  if words.is_empty() { return places }
-  for at, symbol in symbols {
-    if words.has(symbol) { places.add(at) }
+    // Ruled lines match only if they're of one size, so that goes into the hash.
+    windows.push(Window.new(hash *% u64(2 * (end - at) + 1), number, at))
   }
 
-  places
+  windows
+}
+
+fn whole_file(layer: Layer, number: Size, min_size: Size) -> List<Window> {
+  if layer.kind is not :verbatim or layer.symbols.size < min_size { return [] }
+  [Window.new(shape.identity_hash(layer.symbols), number, 0)]
+}
+
+fn by_identity(layer: Layer, number: Size, lens: Lens, starts: BitSet, size: Size) -> List<Window> {
+  symbols = lens.symbols_in(layer) else return []
+  starts.iter().map(at => Window.new(shape.identity_hash(symbols[at..at + size]), number, at))
 }
