@@ -1,7 +1,6 @@
-// Joins the runs between two layers into chains. An edit breaks a copy into several runs, which
-// follow one another closely on both sides.
+// What a chain is, and what it counts for. An edit breaks a copy into several runs, which follow
+// one another closely on both sides.
 import ./corpus { Layer }
-import ./pool { Pool }
 import ./ruling { Ruling }
 import ./search { Run }
 import ./span { Span }
@@ -51,36 +50,6 @@ pub spec fn is_no_later(one: Run, other: Run) -> Bool {
     and one.theirs + one.size <= other.theirs + other.size
 }
 
-// Returns the chains that are long enough to show. No run is in two of them, and the runs that are
-// left make none. `ruling` is that of our layer.
-pub fn chains(take runs: List<Run>, ruling: Ruling, limits: Thresholds) -> List<Chain> {
-  require every run in runs { run.size >= limits.min_match }
-
-  claim every linked in result { is_chain(linked.runs, linked.size, limits) }
-
-  var found = List<Chain>()
-  while runs.sum(run => run.size) >= limits.min_passage {
-    invariant every run in runs { run.size >= limits.min_match }
-    invariant every linked in found { is_chain(linked.runs, linked.size, limits) }
-
-    runs.sort_by(run => (run.ours, run.theirs))
-    var left = List<Run>()
-    for path in Pool.new(runs, ruling, limits).paths() {
-      linked = Chain.of(path.map(at => runs[at]))
-      if linked.is_long_enough(ruling, limits) {
-        found.push(linked)
-      } else {
-        left.extend(linked.runs)
-      }
-    }
-
-    if left.size == runs.size { break }
-    runs = left
-  }
-
-  found
-}
-
 pub fn Chain.of_one(run: Run, limits: Thresholds) -> Chain {
   require run.size >= limits.min_passage
 
@@ -89,7 +58,7 @@ pub fn Chain.of_one(run: Run, limits: Thresholds) -> Chain {
   Chain.of([run])
 }
 
-fn Chain.of(take runs: List<Run>) -> Chain {
+pub fn Chain.of(take runs: List<Run>) -> Chain {
   claim result.runs == old runs and result.size == size_of(result.runs)
 
   var size = 0
@@ -100,14 +69,17 @@ fn Chain.of(take runs: List<Run>) -> Chain {
   Chain { runs, size }
 }
 
-fn Chain.is_long_enough(self, ruling: Ruling, limits: Thresholds) -> Bool {
+pub fn Chain.is_long_enough(self, ruling: Ruling, limits: Thresholds) -> Bool {
   claim if result { @size >= limits.min_passage }
 
-  if @size < limits.min_passage { return false }
+  @size >= limits.min_passage and length_of(@runs, ruling) >= limits.min_passage
+}
 
-  var length = ruling.length(@runs[0].ours, @runs[0].size)
-  for at in 1..@runs.size { length += gain_in_length(@runs[at - 1], @runs[at], ruling) }
-  length >= limits.min_passage
+// What runs that follow one another count for toward a passage. `ruling` is that of our layer.
+pub fn length_of(runs: [Run], ruling: Ruling) -> Size {
+  var length = ruling.length(runs[0].ours, runs[0].size)
+  for at in 1..runs.size { length += gain_in_length(runs[at - 1], runs[at], ruling) }
+  length
 }
 
 // What stands beside a copy often agrees for a few symbols, such as the `int name(` that begins the

@@ -4,6 +4,7 @@ import parallel
 import ./boilerplate
 import ./chain { Chain }
 import ./corpus { Corpus, Layer, Source }
+import ./pool
 import ./renaming { Symbol }
 import ./search { Index, Run }
 import ./span { Span }
@@ -176,7 +177,7 @@ fn passages_from(
   runs.sort_by_int(found => found.their_layer)
   for group in runs.chunks_by(found => found.their_layer) {
     their_layer = group[0].their_layer
-    for linked in take chain.chains(group.map(found => found.run), ruling, limits) {
+    for linked in take pool.chains(group.map(found => found.run), ruling, limits) {
       passages.push(passage_of(linked, our_layer, their_layer, none, index, ours, theirs, limits))
     }
   }

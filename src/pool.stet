@@ -1,16 +1,47 @@
-// Chooses which of the runs between two layers go together. A *path* is the numbers of some runs
+// Chooses which of the runs between two layers make chains. A *path* is the numbers of some runs
 // that follow one another. The longest paths are chosen, except that each copy gets its own.
-import ./chain { can_follow, follows, gain, gain_in_length, gaps }
+import ./chain { Chain, can_follow, follows, gain, gain_in_length, gaps, is_chain }
 import ./ruling { Ruling }
 import ./search { Run }
 import ./span { Side }
 import ./thresholds { Thresholds }
 
+// Returns the chains that are long enough to show. No run is in two of them, and the runs that are
+// left make none. `ruling` is that of our layer.
+pub fn chains(take runs: List<Run>, ruling: Ruling, limits: Thresholds) -> List<Chain> {
+  require every run in runs { run.size >= limits.min_match }
+
+  claim every linked in result { is_chain(linked.runs, linked.size, limits) }
+
+  var found = List<Chain>()
+  while runs.sum(run => run.size) >= limits.min_passage {
+    invariant every run in runs { run.size >= limits.min_match }
+    invariant every linked in found { is_chain(linked.runs, linked.size, limits) }
+
+    runs.sort_by(run => (run.ours, run.theirs))
+    var left = List<Run>()
+    pool = Pool.new(runs, ruling, limits)
+    for path in pool.paths() {
+      linked = Chain.of(pool.runs_on(path))
+      if linked.is_long_enough(ruling, limits) {
+        found.push(linked)
+      } else {
+        left.extend(linked.runs)
+      }
+    }
+
+    if left.size == runs.size { break }
+    runs = left
+  }
+
+  found
+}
+
 // The numbers of runs, filed by a place on each side. Its cells are so large that all the runs that
 // one can follow, or be followed by, are in a square of four.
-type Grid { cell: Size, filed: Map<(Int, Int), List<Size>> }
+type Filing { cell: Size, filed: Map<(Int, Int), List<Size>> }
 
-fn Grid.of(runs: [Run], limits: Thresholds, offset: fn(Run) -> Size) -> Grid {
+fn Filing.of(runs: [Run], limits: Thresholds, offset: fn(Run) -> Size) -> Filing {
   cell = limits.max_gap + limits.min_passage
   var filed = Map<(Int, Int), List<Size>>()
   for at, run in runs {
@@ -18,37 +49,31 @@ fn Grid.of(runs: [Run], limits: Thresholds, offset: fn(Run) -> Size) -> Grid {
     filed.get_or_insert(key, []).push(at)
   }
 
-  Grid { cell, filed }
+  Filing { cell, filed }
 }
 
 // The square whose first cell holds the place that's `offset` from a run's start.
-fn Grid.square(self, run: Run, offset: Int) -> [(Int, Int); 4] {
+fn Filing.square(self, run: Run, offset: Int) -> [(Int, Int); 4] {
   (column, row) = ((run.ours + offset).floor_div(@cell), (run.theirs + offset).floor_div(@cell))
   [(column, row), (column + 1, row), (column, row + 1), (column + 1, row + 1)]
 }
 
-pub type Pool {
-  pub readonly runs: [Run],
-  ruling: read Ruling,
-  pub readonly limits: Thresholds,
-  by_start: Grid,
-  by_end: Grid,
-}
+type Pool { runs: [Run], ruling: read Ruling, limits: Thresholds, by_start: Filing, by_end: Filing }
 
 // The runs are sorted, and `ruling` is that of our layer.
-pub fn Pool.new(runs: [Run], ruling: Ruling, limits: Thresholds) -> Pool {
-  by_start = Grid.of(runs, limits, _ => 0)
-  Pool { runs, ruling, limits, by_start, by_end: Grid.of(runs, limits, run => run.size) }
+fn Pool.new(runs: [Run], ruling: Ruling, limits: Thresholds) -> Pool {
+  by_start = Filing.of(runs, limits, _ => 0)
+  Pool { runs, ruling, limits, by_start, by_end: Filing.of(runs, limits, run => run.size) }
 }
 
-pub spec fn Pool.is_path(self, path: [Size]) -> Bool {
+spec fn Pool.is_path(self, path: [Size]) -> Bool {
   path.size > 0
     and (every at in path { at < @runs.size })
     and every step in 1..path.size { follows(@runs[path[step - 1]], @runs[path[step]], @limits) }
 }
 
 // Puts each run in one path.
-pub fn Pool.paths(self) -> List<List<Size>> {
+fn Pool.paths(self) -> List<List<Size>> {
   claim every path in result { @is_path(path) }
 
   // Longer paths choose first, and a later one stops at a run that's been taken.
@@ -121,7 +146,7 @@ fn Pool.path_to(self, end: Size, links: [Link], is_taken: [Bool]) -> List<Size> 
 
   // That run may be in the copy before this one, with this one's own start between them.
   for side in widest_first(@runs[taken], @runs[first]) {
-    opening = @opening(Gap.between(@runs[taken], @runs[first], side), first, is_taken)
+    opening = @opening(Skip.between(@runs[taken], @runs[first], side), first, is_taken)
     if opening.size > 1 { return opening + path[1..] }
   }
 
@@ -194,13 +219,13 @@ fn Pool.parting(
   joined = length + @length_added([earlier, later]) + rest
   var best: Parting? = none, most = 0
   for side in widest_first(@runs[earlier], @runs[later]) {
-    gap = Gap.between(@runs[earlier], @runs[later], side)
-    if not gap.has_in_order(gap.after, gap.before, @limits) { continue }
+    skip = Skip.between(@runs[earlier], @runs[later], side)
+    if not skip.has_in_order(skip.after, skip.before, @limits) { continue }
 
     // The first copy may end at any of these.
-    onward = @ending(gap, earlier, is_taken)
+    onward = @ending(skip, earlier, is_taken)
     for at, last in onward {
-      opening = @opening(Gap { ..gap, after: @runs[last] }, later, is_taken)
+      opening = @opening(Skip { ..skip, after: @runs[last] }, later, is_taken)
       var found = Parting {
         ending: onward[..at + 1],
         opening,
@@ -236,14 +261,14 @@ fn Pool.is_of_two_copies(self, found: Parting, joined: Size) -> Bool {
 }
 
 // What a path skips on one side. `edit_size` is that of the step that skips it.
-data Gap { after: Run, before: Run, side: Side, edit_size: Size }
+data Skip { after: Run, before: Run, side: Side, edit_size: Size }
 
-fn Gap.between(after: Run, before: Run, side: Side) -> Gap {
-  Gap { after, before, side, edit_size: edit_size(after, before) }
+fn Skip.between(after: Run, before: Run, side: Side) -> Skip {
+  Skip { after, before, side, edit_size: edit_size(after, before) }
 }
 
-// Whether one run is over, on the gap's side, when the other begins, but for a ragged end.
-fn Gap.has_in_order(self, earlier: Run, later: Run, limits: Thresholds) -> Bool {
+// Whether one run is over, on the skip's side, when the other begins, but for a ragged end.
+fn Skip.has_in_order(self, earlier: Run, later: Run, limits: Thresholds) -> Bool {
   (ours, theirs) = gaps(earlier, later)
   (if @side is :ours { ours } else { theirs }) > -limits.min_match
 }
@@ -260,36 +285,36 @@ fn edit_size(earlier: Run, later: Run) -> Size {
   if max(ours, theirs) < 0 { (ours - theirs).abs() } else { ours.abs() + theirs.abs() }
 }
 
-// The path that goes on from `first` into the gap.
-fn Pool.ending(self, gap: Gap, first: Size, is_taken: [Bool]) -> List<Size> {
+// The path that goes on from `first` into what's skipped.
+fn Pool.ending(self, skip: Skip, first: Size, is_taken: [Bool]) -> List<Size> {
   require first < @runs.size
 
   claim @is_path(result) and result[0] == first
 
   var path: List<Size> = [first]
-  while @nearest(gap, @runs[path[path.size - 1]], :later, is_taken) is some(next) {
+  while @nearest(skip, @runs[path[path.size - 1]], :later, is_taken) is some(next) {
     path.push(next)
   }
 
   path
 }
 
-// The path that leads out of the gap to `last`.
-fn Pool.opening(self, gap: Gap, last: Size, is_taken: [Bool]) -> List<Size> {
+// The path that leads out of what's skipped to `last`.
+fn Pool.opening(self, skip: Skip, last: Size, is_taken: [Bool]) -> List<Size> {
   require last < @runs.size
 
   claim @is_path(result) and result.last() == last
 
   var path: List<Size> = [last]
-  while @nearest(gap, @runs[path[0]], :earlier, is_taken) is some(next) { path.insert(0, next) }
+  while @nearest(skip, @runs[path[0]], :earlier, is_taken) is some(next) { path.insert(0, next) }
   path
 }
 
 type Direction = earlier | later
 
-// Returns the free run in the gap that's the least edit away from `run`, if that's less than the
-// gap's own.
-fn Pool.nearest(self, gap: Gap, run: Run, direction: Direction, is_taken: [Bool]) -> Size? {
+// Returns the free run in what's skipped that's the least edit away from `run`, if that's less than
+// the skip's own.
+fn Pool.nearest(self, skip: Skip, run: Run, direction: Direction, is_taken: [Bool]) -> Size? {
   claim if result is some(at) {
     at < @runs.size and match direction {
       :earlier => follows(@runs[at], run, @limits)
@@ -297,19 +322,19 @@ fn Pool.nearest(self, gap: Gap, run: Run, direction: Direction, is_taken: [Bool]
     }
   }
 
-  grid = if direction is :earlier { @by_end } else { @by_start }
+  filing = if direction is :earlier { @by_end } else { @by_start }
   offset = if direction is :earlier { -@limits.max_gap } else { run.size - @limits.min_passage }
-  var found: Size? = none, least = gap.edit_size
-  for key in grid.square(run, offset) {
-    candidates = grid.filed.get(key) else continue
+  var found: Size? = none, least = skip.edit_size
+  for key in filing.square(run, offset) {
+    candidates = filing.filed.get(key) else continue
     for at in candidates {
       if is_taken[at] { continue }
-      (earlier, later, is_in_gap) = match direction {
-        :earlier => (@runs[at], run, gap.has_in_order(gap.after, @runs[at], @limits))
-        :later => (run, @runs[at], gap.has_in_order(@runs[at], gap.before, @limits))
+      (earlier, later, is_skipped) = match direction {
+        :earlier => (@runs[at], run, skip.has_in_order(skip.after, @runs[at], @limits))
+        :later => (run, @runs[at], skip.has_in_order(@runs[at], skip.before, @limits))
       }
 
-      if is_in_gap and can_follow(earlier, later, @limits) and edit_size(earlier, later) < least {
+      if is_skipped and can_follow(earlier, later, @limits) and edit_size(earlier, later) < least {
         (found, least) = (at, edit_size(earlier, later))
       }
     }
@@ -318,16 +343,9 @@ fn Pool.nearest(self, gap: Gap, run: Run, direction: Direction, is_taken: [Bool]
   found
 }
 
-fn Pool.length_of(self, path: [Size]) -> Size {
-  @ruling.length(@runs[path[0]].ours, @runs[path[0]].size) + @length_added(path)
-}
+fn Pool.runs_on(self, path: [Size]) -> List<Run> { path.map(at => @runs[at]) }
+
+fn Pool.length_of(self, path: [Size]) -> Size { chain.length_of(@runs_on(path), @ruling) }
 
 // What a path adds to the length of its first run.
-fn Pool.length_added(self, path: [Size]) -> Size {
-  var added = 0
-  for step in 1..path.size {
-    added += gain_in_length(@runs[path[step - 1]], @runs[path[step]], @ruling)
-  }
-
-  added
-}
+fn Pool.length_added(self, path: [Size]) -> Size { @length_of(path) - @length_of(path[..1]) }
