@@ -160,64 +160,95 @@ fn Pool.parted(self, path: [Size], edit is_taken: [Bool]) -> List<List<Size>> {
 
   claim every part in result { @is_path(part) }
 
-  var parts = List<List<Size>>(), current: List<Size> = [path[0]], ahead = path[1..].reversed()
-
-  // What `current` and `ahead` count for.
-  var length = @length_of(current), rest = @length_added(path)
-  while ahead.pop() is some(later) {
-    invariant @is_path(current) and @is_path([current[current.size - 1]] + ahead.reversed())
+  var parts = List<List<Size>>(), walk = @walk_along(path)
+  while not walk.ahead.is_empty() {
+    invariant @is_walk(walk)
     invariant every part in parts { @is_path(part) }
 
-    earlier = current[current.size - 1]
-    gained = @length_added([earlier, later])
-    rest -= gained
-    Parting { ending, opening, .. } = @parting(earlier, later, length, rest, is_taken) else {
-      current.push(later)
-      length += gained
+    found = @best_parting(walk, is_taken) else {
+      @step(edit walk)
       continue
     }
 
-    // What's added to either part may lie in yet another copy.
+    ending: List<Size> = found.head?.path else [walk.earlier()]
+    opening: List<Size> = found.tail?.path else [walk.later()]
     for at in ending + opening { is_taken[at] = true }
-    if ending.size > 1 {
-      parts.append(@parted(current + ending[1..], edit is_taken))
-    } else {
-      parts.push(current)
-    }
 
-    current = [opening[0]]
-    ahead.append(opening[1..].reversed())
-    length = @length_of(current)
-    rest += @length_added(opening)
+    // What's added to either part may lie in yet another copy, so it's walked too.
+    head = walk.behind + ending[1..]
+    if ending.size > 1 { parts.append(@parted(head, edit is_taken)) } else { parts.push(head) }
+
+    @step(edit walk)
+    @start_again(edit walk, opening)
   }
 
-  parts.push(current)
+  parts.push(walk.behind)
   parts
 }
 
-// A way to part a path between two runs. `ending` goes on from the one, and `opening` leads to the
-// other. `head` and `tail` are then the lengths of the two parts, or 0 if that's too short to show.
-data Parting { ending: List<Size>, opening: List<Size>, head: Size, tail: Size }
+// A place between two runs of a path. It keeps the length on each side of that place, since adding
+// them up at every step would take time by the square of the path's size.
+data Walk {
+  behind: List<Size>,
+  ahead: List<Size>,  // backward, so that the next run is its last
+  length: Size,       // that of `behind`
+  rest: Size,         // what `ahead` adds to it
+}
 
-// Returns the best, if the runs are in two copies. `length` is the path's as far as `earlier`, and
-// `rest` is what comes after `later`.
-fn Pool.parting(
-  self,
-  earlier: Size,
-  later: Size,
-  length: Size,
-  rest: Size,
-  is_taken: [Bool],
-) -> Parting? {
-  claim if result is some(found) {
-    @is_path(found.ending)
-      and found.ending[0] == earlier
-      and @is_path(found.opening)
-      and found.opening.last() == later
-  }
+spec fn Pool.is_walk(self, walk: Walk) -> Bool {
+  @is_path(walk.behind) and @is_path([walk.behind[walk.behind.size - 1]] + walk.ahead.reversed())
+}
 
-  joined = length + @length_added([earlier, later]) + rest
-  var best: Parting? = none, most = 0
+fn Walk.earlier(self) -> Size { @behind[@behind.size - 1] }
+
+fn Walk.later(self) -> Size { @ahead[@ahead.size - 1] }
+
+fn Pool.walk_along(self, path: [Size]) -> Walk {
+  var walk = Walk { behind: [], ahead: [], length: 0, rest: 0 }
+  @start_again(edit walk, path)
+  walk
+}
+
+fn Pool.step(self, edit walk: Walk) {
+  gained = @gain_at(walk)
+  walk.behind.push(walk.ahead.pop() else panic("there's a run ahead"))
+  walk.length += gained
+  walk.rest -= gained
+}
+
+// Drops what's behind, and goes back to the start of `opening`, which leads to what's ahead.
+fn Pool.start_again(self, edit walk: Walk, opening: [Size]) {
+  walk.behind = [opening[0]]
+  walk.ahead.append(opening[1..].reversed())
+  walk.length = @length_of(walk.behind)
+  walk.rest += @length_added(opening)
+}
+
+// What the next run adds to the length.
+fn Pool.gain_at(self, walk: Walk) -> Size {
+  gain_in_length(@runs[walk.earlier()], @runs[walk.later()], @ruling)
+}
+
+// A way to part a path between two runs. A part is none if it would be too short to show.
+data Parting { head: Part?, tail: Part? }
+
+// `path` is the part's run beside the parting, with the skipped runs that it gets back. `regained`
+// is what those add to the part's `length`.
+data Part { path: List<Size>, length: Size, regained: Int }
+
+fn Part.if_shown(take self, limits: Thresholds) -> Part? {
+  if @length >= limits.min_passage { self } else { none }
+}
+
+fn Parting.length(self) -> Size { (@head?.length else 0) + (@tail?.length else 0) }
+
+// Returns the one that shows the most, if the runs on either side of the walk are in two copies.
+fn Pool.best_parting(self, walk: Walk, is_taken: [Bool]) -> Parting? {
+  claim if result?.head is some(head) { @is_path(head.path) and head.path[0] == walk.earlier() }
+  claim if result?.tail is some(tail) { @is_path(tail.path) and tail.path.last() == walk.later() }
+
+  (earlier, later) = (walk.earlier(), walk.later())
+  var best: Parting? = none
   for side in widest_first(@runs[earlier], @runs[later]) {
     skip = Skip.between(@runs[earlier], @runs[later], side)
     if not skip.has_in_order(skip.after, skip.before, @limits) { continue }
@@ -226,17 +257,12 @@ fn Pool.parting(
     onward = @ending(skip, earlier, is_taken)
     for at, last in onward {
       opening = @opening(Skip { ..skip, after: @runs[last] }, later, is_taken)
-      var found = Parting {
-        ending: onward[..at + 1],
-        opening,
-        head: length + @length_added(onward[..at + 1]),
-        tail: @length_of(opening) + rest,
+      found = Parting {
+        head: @head_with(onward[..at + 1], walk).if_shown(@limits),
+        tail: @tail_with(opening, walk).if_shown(@limits),
       }
 
-      if found.head < @limits.min_passage { (found.ending, found.head) = ([earlier], 0) }
-      if found.tail < @limits.min_passage { (found.opening, found.tail) = ([later], 0) }
-      if found.head + found.tail > most and @is_of_two_copies(found, joined) {
-        most = found.head + found.tail
+      if found.length() > (best?.length() else 0) and found.is_of_two_copies(walk, @limits) {
         best = found
       }
     }
@@ -245,19 +271,37 @@ fn Pool.parting(
   best
 }
 
-// Runs that match by chance are common in code that repeats itself, and mustn't break one copy up.
-// `joined` is the length of the path that would be parted.
-fn Pool.is_of_two_copies(self, found: Parting, joined: Size) -> Bool {
-  // What's gained by parting is text that both parts are copies of.
-  shared = found.head + found.tail - joined
-  shorter = min(found.head, found.tail)
-  if shorter > 0 and (2 * shared > shorter or shared >= @limits.min_passage) { return true }
+fn Pool.head_with(self, take ending: List<Size>, walk: Walk) -> Part {
+  regained = @length_added(ending)
+  Part { path: ending, length: walk.length + regained, regained }
+}
 
-  // Or the path skipped a copy's own runs. It gets them back, even at the cost of a scrap beside
-  // it.
-  later = found.opening.last_items(1)
-  skipped = @length_added(found.ending) + @length_of(found.opening) - @length_of(later)
-  2 * skipped >= @limits.min_match
+fn Pool.tail_with(self, take opening: List<Size>, walk: Walk) -> Part {
+  length = @length_of(opening)
+  regained = length - @length_of(opening.last_items(1))
+  Part { path: opening, length: length + walk.rest - @gain_at(walk), regained }
+}
+
+// Runs that match by chance are common in code that repeats itself, and mustn't break one copy up.
+// So it takes one of two signs that there's a second copy.
+fn Parting.is_of_two_copies(self, walk: Walk, limits: Thresholds) -> Bool {
+  @has_parts_of_one_text(walk.length + walk.rest, limits) or @regains_own_runs(limits)
+}
+
+// A path counts text once, so what's gained by parting it is text that both parts are copies of.
+// That's nearly all of the shorter part if they're two copies, and next to none if they're pieces
+// of one, so the line is drawn at half. A passage's worth is a copy, however long the parts are.
+fn Parting.has_parts_of_one_text(self, unparted_length: Size, limits: Thresholds) -> Bool {
+  (some(head), some(tail)) = (@head, @tail) else return false
+  shared = head.length + tail.length - unparted_length
+  2 * shared > min(head.length, tail.length) or shared >= limits.min_passage
+}
+
+// A copy gets back the runs that the path skipped, even at the cost of a scrap beside it. A run of
+// its own adds `min_match` symbols or more, less an overlap, while a chance one mostly repeats its
+// neighbor and adds few. Here too the line is drawn halfway.
+fn Parting.regains_own_runs(self, limits: Thresholds) -> Bool {
+  2 * ((@head?.regained else 0) + (@tail?.regained else 0)) >= limits.min_match
 }
 
 // What a path skips on one side. `edit_size` is that of the step that skips it.
