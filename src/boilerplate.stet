@@ -90,12 +90,11 @@ fn repeats_at_once(found: [Window], limits: Thresholds) -> Bool {
 fn share_between_layers(edit common: [Common], ours: Corpus, limits: Thresholds) {
   size = limits.min_match
   for file in 0..ours.files.size {
-    whole = corpus.layer_of(file, :verbatim)
-    var verbatim = copy common[whole].as_written, usual = BitSet.new(), rare = BitSet.new()
+    verbatim_layer = corpus.layer_of(file, :verbatim)
+    var verbatim = copy common[verbatim_layer].as_written, usual = BitSet.new(), rare = BitSet.new()
     for kind in [LayerKind.code, LayerKind.comments] {
-      layer = corpus.layer_of(file, kind)
-      positions = ours.layers[layer].positions
-      edit starts = common[layer].as_written
+      positions = ours.layer(file, kind).positions
+      edit starts = common[corpus.layer_of(file, kind)].as_written
       var usual_until = 0
       for at, position in positions {
         if verbatim.has(position) and positions.get(at + size - 1) is some(last) {
@@ -109,13 +108,13 @@ fn share_between_layers(edit common: [Common], ours: Corpus, limits: Thresholds)
     }
 
     // A comment's punctuation is in neither set, and goes with the words around it.
-    for at in 0..=ours.layers[whole].symbols.size - size {
+    for at in 0..=ours.layer(file, :verbatim).symbols.size - size {
       if rare.count_in(at, at + size) == 0 and usual.count_in(at, at + size) > 0 {
         verbatim.add(at)
       }
     }
 
-    common[whole].as_written = verbatim
+    common[verbatim_layer].as_written = verbatim
   }
 }
 
@@ -147,7 +146,7 @@ fn is_dimmed(stretch: Span, limits: Thresholds) -> Bool { stretch.size() >= limi
 // The same as `parts`, for a match that begins at `first` in the verbatim layer of one of our
 // files. Its code and its comments are judged apart too, so that rare comments can't brighten
 // common code.
-pub fn parts_of_whole(
+pub fn verbatim_parts(
   first: Size,
   size: Size,
   file: Size,
@@ -155,9 +154,8 @@ pub fn parts_of_whole(
   ours: Corpus,
   limits: Thresholds,
 ) -> List<Span> {
-  whole = corpus.layer_of(file, :verbatim)
-  text = ours.layers[whole].symbols[first..first + size]
-  stretches = common_stretches(first, text, text, common[whole], limits)
+  text = ours.layer(file, :verbatim).symbols[first..first + size]
+  stretches = common_stretches(first, text, text, common[corpus.layer_of(file, :verbatim)], limits)
   if is_all_common(size, stretches.sum(stretch => stretch.size()), limits) {
     return [Span { start: 0, end: size }]
   }
@@ -165,12 +163,13 @@ pub fn parts_of_whole(
   // These hold steps along the match. A comment's punctuation isn't among the `words`.
   var words = BitSet.new(), usual = BitSet.new(), dimmed = BitSet.new()
   for kind in [LayerKind.code, LayerKind.comments] {
-    layer = corpus.layer_of(file, kind)
-    held = ours.layers[layer].within(first, size)
-    symbols = ours.layers[layer].symbols[held.start..held.end]
-    positions = ours.layers[layer].positions[held.start..held.end]
+    layer = ours.layer(file, kind)
+    in_layer = common[corpus.layer_of(file, kind)]
+    held = layer.within(first, size)
+    symbols = layer.symbols[held.start..held.end]
+    positions = layer.positions[held.start..held.end]
     for position in positions { words.add(position - first) }
-    for stretch in common_stretches(held.start, symbols, symbols, common[layer], limits) {
+    for stretch in common_stretches(held.start, symbols, symbols, in_layer, limits) {
       for position in positions[stretch.start..stretch.end] {
         usual.add(position - first)
         if is_dimmed(stretch, limits) { dimmed.add(position - first) }

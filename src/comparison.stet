@@ -95,8 +95,8 @@ pub fn Comparison.is_comments(self, passage: Passage) -> Bool {
   (here, there) = (@ours.layers[passage.our_layer], @theirs.layers[passage.their_layer])
   if here.kind is not :verbatim { return here.kind is :comments }
   passage.matches.all(found => {
-    our_code = @ours.layers[corpus.layer_of(here.file, :code)].within(found.ours, found.size)
-    their_code = @theirs.layers[corpus.layer_of(there.file, :code)].within(found.theirs, found.size)
+    our_code = @ours.layer(here.file, :code).within(found.ours, found.size)
+    their_code = @theirs.layer(there.file, :code).within(found.theirs, found.size)
     our_code.size() + their_code.size() == 0
   })
 }
@@ -205,7 +205,7 @@ fn passage_of(
   linked.trim(here, there, kept, limits)
   matches = linked.runs.map(run => {
     dimmed = if here.kind is :verbatim {
-      boilerplate.parts_of_whole(run.ours, run.size, here.file, index.common, ours, limits)
+      boilerplate.verbatim_parts(run.ours, run.size, here.file, index.common, ours, limits)
     } else {
       (our_side, their_side) = sides_of(run, here, there, corpus.ignore_case(here, there))
       boilerplate.parts(run.ours, our_side, their_side, index.common[our_layer], limits)

@@ -296,11 +296,11 @@ fn without_case(
   symbols
 }
 
-// The number of one of a file's layers.
+// The number of one of a file's layers, by which passages and the search know it.
 pub fn layer_of(file: Size, kind: LayerKind) -> Size { file * LayerKind.all.size + Int(kind) }
 
-pub fn Corpus.layers_of(self, file: Size) -> [Layer] {
-  @layers[file * LayerKind.all.size..][..LayerKind.all.size]
+pub fn Corpus.layer(self, file: Size, kind: LayerKind) -> read Layer {
+  @layers[layer_of(file, kind)]
 }
 
 pub fn Corpus.file_of(self, layer: Size) -> read File { @files[@layers[layer].file] }

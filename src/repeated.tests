@@ -55,7 +55,7 @@ fn matched_on(side: Side, all: Comparison) -> Set<Size> {
 
 // The lines of one side that are matched whole. A ragged end is only kept where it's needed.
 fn lines_on(side: Side, all: Comparison) -> Set<u32> {
-  lines = (if side is :ours { all.ours } else { all.theirs }).layers_of(0)[2].lines
+  lines = (if side is :ours { all.ours } else { all.theirs }).layer(0, :verbatim).lines
   matched = matched_on(side, all)
   var whole = Set.of(lines)
   for at, line in lines {

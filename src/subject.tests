@@ -38,7 +38,7 @@ test "the sets can change places, but the texts can't change files" {
 // A file's name, and its symbols from `first` to `last` of this layer.
 fn written(set: Corpus, layer: Size, first: Size, last: Size) -> Text {
   (file, positions) = (set.file_of(layer), set.layers[layer].positions)
-  symbols = set.layers[corpus.layer_of(set.layers[layer].file, :verbatim)].symbols
+  symbols = set.layer(set.layers[layer].file, :verbatim).symbols
   "{file.name} {symbols[positions[first]..positions[last] + 1]}"
 }
 

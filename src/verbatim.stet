@@ -7,7 +7,6 @@ import ./comparison { Passage }
 import ./corpus { Corpus, Layer }
 import ./lexer { LayerKind }
 import ./renaming
-import ./ruling { Ruling }
 import ./search { Run, RunInLayer }
 import ./span { Span }
 import ./thresholds { Thresholds }
@@ -18,18 +17,38 @@ pub data Choice { runs: List<Listed> = [], replaced: Set<Size> = Set() }
 // `inherited` is the part of our layer that was shown by the passages that the run replaces.
 pub data Listed { their_layer: Size, run: Run, inherited: Span? }
 
+// One of our files, and one of theirs.
+type Files {
+  ours: read Corpus,
+  our_file: Size,
+  theirs: read Corpus,
+  their_file: Size,
+  // All the passages of our file, and the numbers of those that are between these two.
+  passages: [Passage],
+  between: [Size],
+  common: [Common],
+  limits: Thresholds,
+}
+
+fn Files.our(self, kind: LayerKind) -> read Layer { @ours.layer(@our_file, kind) }
+
+fn Files.their(self, kind: LayerKind) -> read Layer { @theirs.layer(@their_file, kind) }
+
+type Listing =
+  // No passage reaches beyond the run. Or else the two files disagree on what's a name or a
+  // comment, so they match only in scraps, or the scraps hide a copy.
+  | as_one
+  // The part of the run that both files read alike is left to its code and its comments.
+  | apart(alike: Run)
+
 // A run, and the steps along it that other passages show.
 type Candidate {
   run: Run,
-  alike: Run? = none,  // the part that's left to its code and its comments
+  listing: Listing = :as_one,
   shown: BitSet = BitSet.new(),
   hidden: BitSet = BitSet.new(),
   inherited: Span? = none,
 }
-
-// No passage reaches beyond it. Or else the two files disagree on what's a name or a comment, so
-// they match only in scraps, or the scraps hide a copy.
-fn Candidate.is_whole(self) -> Bool { @alike is none }
 
 // `runs` and `passages` are all those of one of our files.
 pub fn choose(
@@ -41,60 +60,20 @@ pub fn choose(
   theirs: Corpus,
   limits: Thresholds,
 ) -> Choice {
-  numbers = List.filled_by(passages.size, number => number)
+  numbers: List<Size> = List.filled_by(passages.size, number => number)
   by_file = numbers.group_by(number => theirs.layers[passages[number].their_layer].file)
-  ruling = ours.layers[corpus.layer_of(our_file, :verbatim)].ruling
+  ruling = ours.layer(our_file, :verbatim).ruling
   long = runs.filter(found => ruling.length(found.run.ours, found.run.size) >= limits.min_passage)
   var choice = Choice {}
   for their_layer, group in long.group_by(found => found.their_layer) {
     their_file = theirs.layers[their_layer].file
-    (here, there) = (ours.layers_of(our_file), theirs.layers_of(their_file))
     between = by_file.get(their_file) else []
-    var candidates = group.map(found => Candidate { run: found.run })
-    candidates.sort_by(each => (each.run.theirs - each.run.ours, each.run.ours))
+    files = Files { ours, our_file, theirs, their_file, passages, between, common, limits }
+    trial = files.settled(files.candidates(group))
 
-    var outrun = Set<Size>()
-    for number in between {
-      passage = passages[number]
-      pairs = pairs_of(passage, common[passage.our_layer], ours, theirs, limits)
-      outrun.extend(reached_beyond(candidates, pairs))
-    }
-
-    for at in outrun {
-      edit candidate = candidates[at]
-      if not is_a_file(candidate.run, here, there) {
-        candidate.alike = part_read_alike(candidate.run, here, there, limits)
-      }
-    }
-
-    var replaced = List<Size>()
-    loop {
-      for number in between {
-        passage = passages[number]
-        pairs = pairs_of(passage, common[passage.our_layer], ours, theirs, limits)
-        if try_replacing(edit candidates, pairs) {
-          replaced.push(number)
-        } else {
-          mark_shown(edit candidates, pairs)
-        }
-      }
-
-      for edit candidate in candidates { candidate.mark_crowded_out(here, there, limits) }
-      if not candidates.any(each => each.hides_copy(ruling, limits)) { break }
-
-      // Those runs are to be listed whole, which changes what the passages do.
-      replaced.clear()
-      candidates = candidates.map(each => {
-        Candidate {
-          run: each.run,
-          alike: if each.hides_copy(ruling, limits) { none } else { each.alike },
-        }
-      })
-    }
-
-    choice.replaced.extend(replaced)
-    for candidate in candidates {
-      for run in candidate.parts_to_list(here, there, limits) {
+    choice.replaced.extend(trial.replaced)
+    for candidate in trial.candidates {
+      for run in candidate.parts_to_list(files) {
         choice.runs.push(Listed { their_layer, run, inherited: candidate.inherited })
       }
     }
@@ -103,19 +82,76 @@ pub fn choose(
   choice
 }
 
-// Whether the run is all of either file. `ours` and `theirs` are the layers of the two files.
-fn is_a_file(run: Run, ours: [Layer], theirs: [Layer]) -> Bool {
-  whole = Int(LayerKind.verbatim)
-  run.size == min(ours[whole].symbols.size, theirs[whole].symbols.size)
+// Returns a candidate for each run, sorted by diagonal and then by start.
+fn Files.candidates(self, runs: [RunInLayer]) -> List<Candidate> {
+  var candidates = runs.map(found => Candidate { run: found.run })
+  candidates.sort_by(each => (each.run.theirs - each.run.ours, each.run.ours))
+
+  var outrun = Set<Size>()
+  for number in @between {
+    outrun.extend(reached_beyond(candidates, @pairs_of(@passages[number])))
+  }
+
+  for at in outrun {
+    edit candidate = candidates[at]
+    if not @is_a_whole_file(candidate.run) and @part_read_alike(candidate.run) is some(alike) {
+      candidate.listing = :apart(alike)
+    }
+  }
+
+  candidates
 }
 
-// That's the whole run, or all but its first line, which one side may have commented out.
-fn part_read_alike(run: Run, ours: [Layer], theirs: [Layer], limits: Thresholds) -> Run? {
-  lines = ours[Int(LayerKind.verbatim)].lines[run.ours..run.ours + run.size]
+// What comes of listing each candidate in its way: the steps that passages show along each, and
+// the numbers of the passages that are replaced.
+data Trial { candidates: List<Candidate>, replaced: List<Size> }
+
+// A run that hides a copy has to be listed as one, which changes what the passages do. So they're
+// tried again until there's no such run.
+fn Files.settled(self, take candidates: List<Candidate>) -> Trial {
+  var trial = @tried(candidates)
+  while trial.candidates.any(each => each.hides_copy(self)) {
+    revised = trial.candidates.map(each => {
+      Candidate {
+        run: each.run,
+        listing: if each.hides_copy(self) { :as_one } else { each.listing },
+      }
+    })
+
+    trial = @tried(revised)
+  }
+
+  trial
+}
+
+fn Files.tried(self, take candidates: List<Candidate>) -> Trial {
+  var replaced = List<Size>()
+  for number in @between {
+    pairs = @pairs_of(@passages[number])
+    if try_replacing(edit candidates, pairs) {
+      replaced.push(number)
+    } else {
+      mark_shown(edit candidates, pairs)
+    }
+  }
+
+  for edit candidate in candidates { candidate.mark_crowded_out(self) }
+  Trial { candidates, replaced }
+}
+
+// Whether the run is all of either file.
+fn Files.is_a_whole_file(self, run: Run) -> Bool {
+  run.size == min(@our(:verbatim).symbols.size, @their(:verbatim).symbols.size)
+}
+
+// That's all of the run, or all but its first line, which one side may have commented out.
+fn Files.part_read_alike(self, run: Run) -> Run? {
+  lines = @our(:verbatim).lines[run.ours..run.ours + run.size]
   for skipped in [0, lines.partition_point(line => line == lines[0])] {
     part = Run { ours: run.ours + skipped, theirs: run.theirs + skipped, size: run.size - skipped }
-    if part.size >= limits.min_passage
-        and code_in(ours, part.ours, part.size) == code_in(theirs, part.theirs, part.size) {
+    if part.size >= @limits.min_passage
+        and code_in(@our(:code), part.ours, part.size)
+          == code_in(@their(:code), part.theirs, part.size) {
       return part
     }
   }
@@ -123,9 +159,8 @@ fn part_read_alike(run: Run, ours: [Layer], theirs: [Layer], limits: Thresholds)
   none
 }
 
-// The symbols of a run that a file reads as code, each with its step along the run.
-fn code_in(layers: [Layer], start: Size, size: Size) -> List<(u32, Int)> {
-  code = layers[Int(LayerKind.code)]
+// The symbols of a run that are in a file's layer of code, each with its step along the run.
+fn code_in(code: Layer, start: Size, size: Size) -> List<(u32, Int)> {
   held = code.within(start, size)
   List.filled_by(held.size(), at => {
     (renaming.identity(code.symbols[held.start + at]), code.positions[held.start + at] - start)
@@ -136,18 +171,13 @@ fn code_in(layers: [Layer], start: Size, size: Size) -> List<(u32, Int)> {
 // are dimmed with the boilerplate beside them.
 data Pair { ours: Size, theirs: Size, is_hidden: Bool }
 
-fn pairs_of(
-  passage: Passage,
-  common: Common,
-  ours: Corpus,
-  theirs: Corpus,
-  limits: Thresholds,
-) -> List<Pair> {
-  here = ours.layers[passage.our_layer].positions
-  there = theirs.layers[passage.their_layer].positions
+fn Files.pairs_of(self, passage: Passage) -> List<Pair> {
+  here = @ours.layers[passage.our_layer].positions
+  there = @theirs.layers[passage.their_layer].positions
+  common = @common[passage.our_layer]
   passage.matches.flat_map(found => List.filled_by(found.size, step => {
     at = found.ours + step
-    is_hidden = found.is_boilerplate_at(step) and not common.has_as_written(at, limits)
+    is_hidden = found.is_boilerplate_at(step) and not common.has_as_written(at, @limits)
     Pair { ours: here[at], theirs: there[found.theirs + step], is_hidden }
   }))
 }
@@ -177,12 +207,12 @@ fn reached_beyond(candidates: [Candidate], pairs: [Pair]) -> List<Size> {
   if is_inside { [] } else { followed }
 }
 
-// A passage is only a scrap if it lies wholly inside the whole runs that it follows.
+// A passage is only a scrap if it lies inside the runs that it follows, and they're listed as one.
 fn try_replacing(edit candidates: [Candidate], pairs: [Pair]) -> Bool {
   var followed = Map<Size, Span>(), strays = List<Pair>()
   for pair in pairs {
     match holder(candidates, pair) {
-      some(at) if candidates[at].is_whole() => {
+      some(at) if candidates[at].listing is :as_one => {
         step = Span { start: pair.ours, end: pair.ours + 1 }
         followed[at] = step.joined(followed.get(at))
       }
@@ -209,11 +239,12 @@ fn mark_shown(edit candidates: [Candidate], pairs: [Pair]) {
 // Code or comments that are read alike and are long enough are always found. If no passage between
 // these two files shows them, they're in a crowd, and are shown against other copies, apart from
 // the ends that may have been trimmed there.
-fn Candidate.mark_crowded_out(edit self, ours: [Layer], theirs: [Layer], limits: Thresholds) {
-  alike = @alike else return
+fn Candidate.mark_crowded_out(edit self, files: Files) {
+  :apart(alike) = @listing else return
+  limits = files.limits
   for kind in [LayerKind.code, LayerKind.comments] {
-    here = ours[Int(kind)]
-    there = theirs[Int(kind)]
+    here = files.our(kind)
+    there = files.their(kind)
     held = here.within(alike.ours, alike.size)
     steps = here.positions[held.start..held.end].map(position => position - @run.ours)
     is_long = here.ruling.length(held.start, held.size()) >= limits.min_passage
@@ -228,34 +259,35 @@ fn Candidate.mark_crowded_out(edit self, ours: [Layer], theirs: [Layer], limits:
   }
 }
 
-// A whole run is listed if it adds enough. Any other is left to its code and its comments, apart
-// from each long stretch in which neither is shown.
-fn Candidate.parts_to_list(self, ours: [Layer], theirs: [Layer], limits: Thresholds) -> List<Run> {
-  ruling = ours[Int(LayerKind.verbatim)].ruling
-  if @is_whole() {
-    adds_enough = @inherited is not none
-      or is_a_file(@run, ours, theirs)
-      or @unshown().sum(part => @length_of(part, ruling)) >= limits.min_passage
-    return if adds_enough { [@run] } else { [] }
+// A run that's to be listed as one has to add enough. Any other is left to its code and its
+// comments, apart from each long stretch in which neither is shown.
+fn Candidate.parts_to_list(self, files: Files) -> List<Run> {
+  match @listing {
+    :as_one => if @adds_enough(files) { [@run] } else { [] }
+    :apart(_) => @long_unshown(files).map(part => {
+      Run { ours: @run.ours + part.start, theirs: @run.theirs + part.start, size: part.size() }
+    })
   }
+}
 
-  @long_unshown(ruling, limits).map(part => {
-    Run { ours: @run.ours + part.start, theirs: @run.theirs + part.start, size: part.size() }
-  })
+fn Candidate.adds_enough(self, files: Files) -> Bool {
+  @inherited is not none
+    or files.is_a_whole_file(@run)
+    or @unshown().sum(part => @length_of(part, files)) >= files.limits.min_passage
 }
 
 // Such a stretch can't be listed by itself, or its hidden symbols would be listed twice.
-fn Candidate.hides_copy(self, ruling: Ruling, limits: Thresholds) -> Bool {
-  not @is_whole()
-    and @long_unshown(ruling, limits).any(part => @hidden.count_in(part.start, part.end) > 0)
+fn Candidate.hides_copy(self, files: Files) -> Bool {
+  @listing is :apart(_)
+    and @long_unshown(files).any(part => @hidden.count_in(part.start, part.end) > 0)
 }
 
-fn Candidate.long_unshown(self, ruling: Ruling, limits: Thresholds) -> List<Span> {
-  @unshown().filter(part => @length_of(part, ruling) >= limits.min_passage)
+fn Candidate.long_unshown(self, files: Files) -> List<Span> {
+  @unshown().filter(part => @length_of(part, files) >= files.limits.min_passage)
 }
 
-fn Candidate.length_of(self, steps: Span, ruling: Ruling) -> Size {
-  ruling.length(@run.ours + steps.start, steps.size())
+fn Candidate.length_of(self, steps: Span, files: Files) -> Size {
+  files.our(:verbatim).ruling.length(@run.ours + steps.start, steps.size())
 }
 
 // The stretches of steps that aren't shown.
