@@ -123,10 +123,8 @@ pub fn Comparison.new(
   claim result.limits == limits
 
   (ours, theirs) = corpus.pair(our_sources, their_sources)
-  index = Index.new(ours, theirs, limits)
-  by_file = parallel.filled_by(ours.files.size, file => {
-    passages_of_file(file, index, ours, theirs, limits)
-  })
+  finder = Finder { ours, theirs, index: Index.new(ours, theirs, limits), limits }
+  by_file = parallel.filled_by(ours.files.size, file => finder.passages_of_file(file))
 
   var passages = List<Passage>()
   for found in take by_file { passages.append(found) }
@@ -134,19 +132,17 @@ pub fn Comparison.new(
   Comparison { ours, theirs, passages, limits }
 }
 
-fn passages_of_file(
-  file: Size,
-  index: Index,
-  ours: Corpus,
-  theirs: Corpus,
-  limits: Thresholds,
-) -> List<Passage> {
-  claim every passage in result { is_true_passage(passage, ours, theirs, limits) }
+// All that it takes to find the passages of one of our files.
+data Finder { ours: read Corpus, theirs: read Corpus, index: Index, limits: Thresholds }
 
-  apart = passages_from(corpus.layer_of(file, :code), index, ours, theirs, limits)
-    + passages_from(corpus.layer_of(file, :comments), index, ours, theirs, limits)
-  whole = corpus.layer_of(file, :verbatim)
-  choice = verbatim.choose(file, index.runs(whole), apart, index.common, ours, theirs, limits)
+fn Finder.passages_of_file(self, file: Size) -> List<Passage> {
+  claim every passage in result { is_true_passage(passage, @ours, @theirs, @limits) }
+
+  apart =
+    @passages_from(corpus.layer_of(file, :code)) + @passages_from(corpus.layer_of(file, :comments))
+  verbatim_layer = corpus.layer_of(file, :verbatim)
+  runs = @index.runs(verbatim_layer)
+  choice = verbatim.choose(file, runs, apart, @index.common, @ours, @theirs, @limits)
 
   var passages = List<Passage>()
   for number, passage in take apart {
@@ -154,31 +150,23 @@ fn passages_of_file(
   }
 
   for found in choice.runs {
-    linked = Chain.of_one(found.run, limits)
-    passages.push(
-      passage_of(linked, whole, found.their_layer, found.inherited, index, ours, theirs, limits)
-    )
+    linked = Chain.of_one(found.run, @limits)
+    passages.push(@passage_of(linked, verbatim_layer, found.their_layer, kept: found.inherited))
   }
 
   passages
 }
 
-fn passages_from(
-  our_layer: Size,
-  index: Index,
-  ours: Corpus,
-  theirs: Corpus,
-  limits: Thresholds,
-) -> List<Passage> {
-  claim every passage in result { is_true_passage(passage, ours, theirs, limits) }
+fn Finder.passages_from(self, our_layer: Size) -> List<Passage> {
+  claim every passage in result { is_true_passage(passage, @ours, @theirs, @limits) }
 
-  ruling = ours.layers[our_layer].ruling
-  var runs = index.runs(our_layer), passages = List<Passage>()
+  ruling = @ours.layers[our_layer].ruling
+  var runs = @index.runs(our_layer), passages = List<Passage>()
   runs.sort_by_int(found => found.their_layer)
   for group in runs.chunks_by(found => found.their_layer) {
     their_layer = group[0].their_layer
-    for linked in take pool.chains(group.map(found => found.run), ruling, limits) {
-      passages.push(passage_of(linked, our_layer, their_layer, none, index, ours, theirs, limits))
+    for linked in take pool.chains(group.map(found => found.run), ruling, @limits) {
+      passages.push(@passage_of(linked, our_layer, their_layer))
     }
   }
 
@@ -186,35 +174,33 @@ fn passages_from(
 }
 
 // `kept` is a part of our layer that mustn't be trimmed away.
-fn passage_of(
+fn Finder.passage_of(
+  self,
   take linked: Chain,
   our_layer: Size,
   their_layer: Size,
-  kept: Span?,
-  index: Index,
-  ours: Corpus,
-  theirs: Corpus,
-  limits: Thresholds,
+  kept: Span? = none,
 ) -> Passage {
-  proved require chain.is_chain(linked.runs, linked.size, limits)
+  proved require chain.is_chain(linked.runs, linked.size, @limits)
 
-  claim is_true_passage(result, ours, theirs, limits)
+  claim is_true_passage(result, @ours, @theirs, @limits)
 
-  here = ours.layers[our_layer]
-  there = theirs.layers[their_layer]
-  linked.trim(here, there, kept, limits)
-  matches = linked.runs.map(run => {
-    dimmed = if here.kind is :verbatim {
-      boilerplate.verbatim_parts(run.ours, run.size, here.file, index.common, ours, limits)
-    } else {
-      (our_side, their_side) = sides_of(run, here, there, corpus.ignore_case(here, there))
-      boilerplate.parts(run.ours, our_side, their_side, index.common[our_layer], limits)
-    }
-
-    verified(run, here, there, dimmed)
-  })
-
+  here = @ours.layers[our_layer]
+  there = @theirs.layers[their_layer]
+  linked.trim(here, there, kept, @limits)
+  matches = linked.runs.map(run => verified(run, here, there, @dimmed(run, our_layer, there)))
   Passage { our_layer, their_layer, matches, size: linked.size }
+}
+
+// The parts of a run that are boilerplate.
+fn Finder.dimmed(self, run: Run, our_layer: Size, there: Layer) -> List<Span> {
+  here = @ours.layers[our_layer]
+  if here.kind is :verbatim {
+    return boilerplate.verbatim_parts(run.ours, run.size, here.file, @index.common, @ours, @limits)
+  }
+
+  (our_side, their_side) = sides_of(run, here, there, corpus.ignore_case(here, there))
+  boilerplate.parts(run.ours, our_side, their_side, @index.common[our_layer], @limits)
 }
 
 fn verified(run: Run, here: Layer, there: Layer, take dimmed: List<Span>) -> Match {
