@@ -1,7 +1,7 @@
 // Breaks a file into words and symbols. It accepts any text, since a file needn't compile.
 import bitset { BitSet }
 import ./characters { Sort, sort_at }
-import ./enclosure { Enclosure, Place, escape_size }
+import ./enclosure { Body, Enclosure, Place, escape_size }
 import ./language { Language }
 import ./renaming { Class }
 import ./stray
@@ -119,7 +119,7 @@ pub fn split(text: Str, language: Language) -> Tokens {
   while lexer.at < text.size {
     invariant lexer.text == text
 
-    if lexer.opening_among(language.enclosures[text[lexer.at]]) is some(found) {
+    if lexer.opening_among(language.enclosures[text[lexer.at]], 0) is some(found) {
       lexer.read_enclosed(found, language, 0)
     } else {
       if text[lexer.at] == '{' { lexer.braces += 1 }
@@ -213,14 +213,14 @@ fn Lexer.advance(edit self, size: Size, context: Context) {
   while @at < end { @step(context) }
 }
 
-// Returns the first of these that opens here.
-fn Lexer.opening_among(self, enclosures: [Enclosure]) -> read Enclosure? {
+// Returns the first of these that opens here, inside `depth` others.
+fn Lexer.opening_among(self, enclosures: [Enclosure], depth: Size) -> read Enclosure? {
   from enclosures
 
   byte = @text[@at]
   if byte <= ' ' { return none }
   enclosures.first_where(each => {
-    each.open[0] == byte and each.opening_size(@rest()) is not none and @is_at(each.place)
+    each.open[0] == byte and each.opening_size(@rest()) is not none and @is_at(each.place, depth)
   })
 }
 
@@ -240,36 +240,51 @@ fn Lexer.read_enclosed(edit self, found: Enclosure, language: Language, depth: S
   }
 
   size = found.opening_size(@rest()) else panic("it opens here")
-  if @is_stray(found) {
-    fallback = found.fallback else return @advance(size, :code)
-    return @read_enclosed(fallback, language, depth)
+  match found.kind {
+    :mark | :name(_) => @advance(size, context)
+    :format => @read_format(size)
+    :text(body) if @is_stray(found, body) => match body.fallback {
+      some(fallback) => @read_enclosed(fallback, language, depth)
+      none => @advance(size, :code)
+    }
+    :character(body) | :hole(body) | :text(body) => {
+      close = body.closing_for(@text[@at + found.open.size..@at + size])
+      @advance(size, context)
+      @read_body(body, close, context, language, depth)
+    }
   }
+}
 
-  if found.reach is :format { return @read_format(size) }
+// Moves on from an opening mark, past `close` and any suffix.
+fn Lexer.read_body(
+  edit self,
+  body: Body,
+  close: Str,
+  context: Context,
+  language: Language,
+  depth: Size,
+) {
+  claim @text == old @text
 
-  close = found.closing_for(@text[@at..@at + size])
-  @advance(size, context)
-
-  var unclosed = Int(not close.is_empty())
+  var unclosed = 1
   while unclosed > 0 and @at < @text.size {
-    // A literal's code may hold anything but a # comment, since that's a format in `{count:#x}`.
-    inner = if context is :code { language.enclosures[@text[@at]][..] } else { found.inner[..] }
-    if depth < max_depth and @opening_among(inner) is some(held) and held.open != "#" {
+    inner = if context is :code { language.enclosures[@text[@at]][..] } else { body.inner[..] }
+    if depth < max_depth and @opening_among(inner, depth + 1) is some(held) {
       @read_enclosed(held, language, depth + 1)
     } else if @rest().starts_with(close) {
       unclosed -= 1
       @advance(close.size, context)
-    } else if found.nested is some(mark) and @rest().starts_with(mark) {
+    } else if body.nested is some(mark) and @rest().starts_with(mark) {
       unclosed += 1
       @advance(mark.size, context)
-    } else if @text[@at] == '\n' and found.reach is not :file {
+    } else if @text[@at] == '\n' and body.reach is :line {
       return
     } else {
-      @advance(if found.has_escapes { escape_size(@rest()) } else { 1 }, context)
+      @advance(if body.has_escapes { escape_size(@rest()) } else { 1 }, context)
     }
   }
 
-  @advance(found.suffix_size(@rest()), context)
+  @advance(body.suffix_size(@rest()), context)
 }
 
 // Its arguments are its first word, and each that has a dollar sign after it.
@@ -283,22 +298,23 @@ fn Lexer.read_format(edit self, size: Size) {
   }
 }
 
-// Whether the mark that opens here would run to the end of the file. Code hides nothing, so it may.
-fn Lexer.is_stray(edit self, found: Enclosure) -> Bool {
+// Whether the mark that opens here would run to the end of the file.
+fn Lexer.is_stray(edit self, found: Enclosure, body: Body) -> Bool {
   claim @text == old @text
 
-  if found.reach is not :file or found.role is :code { return false }
+  if body.reach is :line { return false }
   text = @text
-  marks = (found.open, found.close, found.nested)
-  @strays.get_or_insert_by(marks, () => stray.marks_in(text, found)).has(@at)
+  marks = (found.open, body.close, body.nested)
+  @strays.get_or_insert_by(marks, () => stray.marks_in(text, found, body)).has(@at)
 }
 
 // After one of these comes an operand. `<` is left out for the sake of `</p>`, and `+` for `n++`.
 const before_operand = ascii_set("([\{,;:=>!?&|")
 
-fn Lexer.is_at(self, place: Place) -> Bool {
+fn Lexer.is_at(self, place: Place, depth: Size) -> Bool {
   match place {
     :anywhere => true
+    :outside_holes => depth == 0
     :line_start => @at == 0 or @text[@at - 1] == '\n'
     :before_blank => {
       mark = @text[@at]

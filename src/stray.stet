@@ -2,16 +2,20 @@
 // of its file. They're all found at once, since looking ahead from each would take time by the
 // square of their number.
 import bitset { BitSet }
-import ./enclosure { Enclosure, Tag, escape_size, max_tag_size }
+import ./enclosure { Body, Enclosure, Tag, escape_size, max_tag_size }
 
 // Returns where the text has this enclosure's opening mark with nothing to close it.
-pub fn marks_in(text: Str, found: Enclosure) -> BitSet {
-  if found.tag is some(tag) { tagged(text, found, tag) } else { untagged(text, found) }
+pub fn marks_in(text: Str, found: Enclosure, body: Body) -> BitSet {
+  if body.tag is some(tag) {
+    tagged(text, found, body, tag)
+  } else {
+    untagged(text, found.open, body)
+  }
 }
 
-fn untagged(text: [u8], found: Enclosure) -> BitSet {
+fn untagged(text: [u8], open: Str, body: Body) -> BitSet {
   var begins_mark = [false; 256]
-  for mark in [found.open[..], found.close[..], found.nested else "", `\`] {
+  for mark in [open, body.close[..], body.nested else "", `\`] {
     if mark.get(0) is some(first) { begins_mark[first] = true }
   }
 
@@ -24,23 +28,23 @@ fn untagged(text: [u8], found: Enclosure) -> BitSet {
     }
 
     rest = text[at..]
-    closes[at] = if rest.starts_with(found.close) {
-      closes[at + found.close.size] + 1
-    } else if found.nested is some(mark) and rest.starts_with(mark) {
+    closes[at] = if rest.starts_with(body.close) {
+      closes[at + body.close.size] + 1
+    } else if body.nested is some(mark) and rest.starts_with(mark) {
       max(closes[at + mark.size], 1) - 1
     } else {
-      closes[min(at + if found.has_escapes { escape_size(rest) } else { 1 }, text.size)]
+      closes[min(at + if body.has_escapes { escape_size(rest) } else { 1 }, text.size)]
     }
 
-    if rest.starts_with(found.open) and closes[at + found.open.size] == 0 { strays.add(at) }
+    if rest.starts_with(open) and closes[at + open.size] == 0 { strays.add(at) }
   }
 
   strays
 }
 
 // These neither nest nor have escapes, but each tag has its own closing mark.
-fn tagged(text: Str, found: Enclosure, tag: Tag) -> BitSet {
-  (head, some(tail)) = found.close.cut_text("TAG") else panic("the closing mark repeats the tag")
+fn tagged(text: Str, found: Enclosure, body: Body, tag: Tag) -> BitSet {
+  (head, some(tail)) = body.close.cut_text("TAG") else panic("the closing mark repeats the tag")
   var last_closing = Map<Text, Size>(), strays = BitSet.new()
   for at in 0..text.size {
     rest = text.bytes[at..].strip_prefix(head) else continue
@@ -53,7 +57,7 @@ fn tagged(text: Str, found: Enclosure, tag: Tag) -> BitSet {
 
   for at in 0..text.size {
     size = found.opening_size(text.bytes[at..]) else continue
-    closing = last_closing.get(found.closing_for(text[at..at + size]))
+    closing = last_closing.get(body.closing_for(text[at + found.open.size..at + size]))
     if not (closing is some(start) and start >= at + size) { strays.add(at) }
   }
 

@@ -1,18 +1,15 @@
 // Each language's comments and literals. The first that fits is used, so `"""` has to come before
 // `"`.
 import ./enclosure {
-  Enclosure, Fields, block_comment, hole, line_comment, paragraph, plain, quotes, raw_quotes, sigil,
-  tagged,
+  Enclosure, Fields, block_comment, character, hole, line_comment, nesting_comment, paragraph,
+  plain, quotes, raw_quotes, sigil, tagged,
 }
 
 const slash_comments: List<Enclosure> = [line_comment("//"), block_comment("/*", "*/")]
 
-const nesting_comments: List<Enclosure> = [
-  line_comment("//"),
-  Enclosure { ..block_comment("/*", "*/"), nested: "/*" },
-]
+const nesting_comments: List<Enclosure> = [line_comment("//"), nesting_comment("/*", "*/")]
 
-const hash_comment = line_comment("#")
+const hash_comment = Enclosure { ..line_comment("#"), place: :outside_holes }
 const long_brackets = tagged("[", ascii_set("="), "[", "]TAG]")
 
 fn long_comment(mark: Str) -> Enclosure {
@@ -21,7 +18,6 @@ fn long_comment(mark: Str) -> Enclosure {
 
 const string = quotes(`"`, :line)
 const single = quotes("'", :line)
-const character = quotes("'", :char)
 const block = quotes(`"""`, :file)
 const raw_block = raw_quotes(`"""`, :file)
 const single_block = quotes("'''", :file)
@@ -30,8 +26,8 @@ const hashes = ascii_set("#")
 
 // The ways to put code in a literal.
 const dollars = dollars_with(none)
-const braces: List<Enclosure> = [plain("\{\{", :literal), hole("\{", "}")]
-const substitution = hole("$(", ")")
+const braces: List<Enclosure> = [plain("\{\{", :literal), hole("\{", :braces)]
+const substitution = hole("$(", :parentheses)
 
 // For languages in which two dollar signs are an escape, or the process's id.
 const paired_dollars: List<Enclosure> = [plain("$$", :literal)] + dollars
@@ -39,7 +35,7 @@ const paired_dollars: List<Enclosure> = [plain("$$", :literal)] + dollars
 const packages = Fields { marks: ["::"], repeats: true }
 const qualified_dollars = dollars_with(packages) + [sigil("$::", packages)]
 
-fn dollars_with(fields: Fields?) -> List<Enclosure> { [hole("$\{", "}"), sigil("$", fields)] }
+fn dollars_with(fields: Fields?) -> List<Enclosure> { [hole("$\{", :braces), sigil("$", fields)] }
 
 // Each of these literals after each prefix, and then by itself.
 fn prefixed(literals: [Enclosure], prefixes: Str) -> List<Enclosure> {
@@ -87,14 +83,15 @@ pub fn scala() -> List<Enclosure> {
 }
 
 pub fn swift() -> List<Enclosure> {
+  raw_strings = [`"""`, `"`].map(mark => tagged("#", hashes, mark, "{mark}#TAG"))
   nesting_comments
-    + [`"""`, `"`].map(mark => tagged("#", hashes, mark, "{mark}#TAG"))
-    + [block, string].map(each => each.holding([hole(`\(`, ")")]))
+    + raw_strings.map(each => Enclosure { ..each, place: :outside_holes })
+    + [block, string].map(each => each.holding([hole(`\(`, :parentheses)]))
 }
 
 // Any literal may be a format, and only a name can be put in one.
 pub fn rust() -> List<Enclosure> {
-  format = Enclosure { ..plain("\{", :literal), reach: :format }
+  format = Enclosure { open: "\{", kind: :format, role: :literal }
   names = [plain("\{\{", :literal), format, sigil("\{")]
   nesting_comments
     + tagged("", hashes, `"`, `"TAG`).holding(names).after("r br cr")
@@ -104,19 +101,25 @@ pub fn rust() -> List<Enclosure> {
 }
 
 pub fn js() -> List<Enclosure> {
-  class = Enclosure { ..quotes("[", :line), close: "]" }
+  class = Enclosure { ..quotes("]", :line), open: "[" }
   pattern = Enclosure { ..quotes("/", :line), place: :operand }.holding([class]).before("dgimsuvy")
-  slash_comments + [quotes("`", :file).holding([hole("$\{", "}")]), pattern, string, single]
+  slash_comments + [quotes("`", :file).holding([hole("$\{", :braces)]), pattern, string, single]
 }
 
 pub fn dart() -> List<Enclosure> {
+  raw_strings = [
+    raw_block,
+    raw_quotes("'''", :file),
+    raw_quotes(`"`, :line),
+    raw_quotes("'", :line),
+  ]
   nesting_comments
     + all_quotes.map(each => each.holding(dollars))
-    + all_quotes.flat_map(each => Enclosure { ..each, has_escapes: false }.after("r"))
+    + raw_strings.flat_map(each => each.after("r"))
 }
 
 pub fn php() -> List<Enclosure> {
-  variables = dollars_with(Fields { marks: ["->", "?->"], repeats: false }) + [hole("\{$", "}")]
+  variables = dollars_with(Fields { marks: ["->", "?->"], repeats: false }) + [hole("\{$", :braces)]
   slash_comments
     + [plain("#[", :code), hash_comment, quotes("`", :file).holding(variables)]
     + prefixed([single, string.holding(variables)], "b B")
@@ -135,7 +138,7 @@ pub fn python() -> List<Enclosure> {
 }
 
 pub fn shell() -> List<Enclosure> {
-  expansion = Enclosure { ..hole("$\{", "}"), has_escapes: true }
+  expansion = hole("$\{", :braces, has_escapes: true)
   [
     plain("$#", :code),
     expansion,
@@ -148,7 +151,12 @@ pub fn shell() -> List<Enclosure> {
 pub fn perl() -> List<Enclosure> {
   // After one of these, `q` or `s` is a name.
   names = "$ @ % & -> ::".words().map(mark => sigil(mark))
-  arrays = [sigil("@", packages), sigil("$#", packages), hole("$#\{", "}"), hole("@\{[", "}")]
+  arrays = [
+    sigil("@", packages),
+    sigil("$#", packages),
+    hole("$#\{", :braces),
+    hole("@\{[", :braces),
+  ]
   "pod head over item begin for encoding".words().map(command => paragraph("={command}", "=cut"))
     + names
     + unquoted("q qq qw qx qr m s tr y")
@@ -156,7 +164,7 @@ pub fn perl() -> List<Enclosure> {
 }
 
 pub fn ruby() -> List<Enclosure> {
-  variables = [hole("#\{", "}"), sigil("#@"), sigil("#@@"), sigil("#$")]
+  variables = [hole("#\{", :braces), sigil("#@"), sigil("#@@"), sigil("#$")]
   [paragraph("=begin", "=end"), hash_comment, string.holding(variables), single]
     + unquoted("%q %Q %w %W %i %I %r %s %x").map(each => Enclosure { ..each, place: :operand })
 }
@@ -188,8 +196,8 @@ pub fn sql() -> List<Enclosure> {
   flat = block_comment("/*", "*/")
   [
     line_comment("--"),
-    Enclosure { ..hash_comment, place: :before_blank },
-    Enclosure { ..flat, nested: "/*", fallback: Box.of(flat) },
+    Enclosure { ..line_comment("#"), place: :before_blank },
+    nesting_comment("/*", "*/", fallback: Box.of(flat)),
   ]
     + single.after("e E")
     + prefixed(
