@@ -1,6 +1,7 @@
 // What we need to know about a programming language in order to break it into symbols: how its
 // comments and literals are written, and which of its words can't be renamed.
 import ./enclosure { Enclosure }
+import ./numbers { Numbers }
 import ./renaming { Class }
 import ./syntax
 
@@ -9,9 +10,7 @@ pub data Language {
   // For each byte, those that open with it. Python has over a hundred, with their prefixes.
   enclosures: List<List<Enclosure>>,
   keywords: Set<Text>,
-  // What can follow a number's point, in lower case and without digits: `e` or `p` for a decimal or
-  // a hexadecimal exponent, and each suffix.
-  after_point: List<Text>,
+  numbers: Numbers,
   ignores_keyword_case: Bool = false,
   // Any sentence is a "renaming" of any other that's as long, so prose has no names.
   has_names: Bool = true,
@@ -27,28 +26,6 @@ pub fn Language.class_of(self, word: Str) -> Class {
 
   if is_keyword { return :keyword }
   if @has_names and not word[0].is_digit() { :name } else { :fixed }
-}
-
-const digits = ascii_set("0123456789_")
-const hex_digits = ascii_set("0123456789_abcdef")
-
-// Whether these two words are one number when there's a point between them.
-pub fn Language.is_number(self, whole: Str, fraction: Str) -> Bool {
-  if not whole[0].is_digit() or fraction[0] == '_' { return false }
-  written = fraction.lower_ascii()
-  (exponent, rest) = match whole.bytes {
-    ['0', 'x' | 'X', ..] => ("p", written.trim_start_chars(hex_digits))
-    _ if whole.trim_chars(digits).is_empty() => ("e", written[..])
-    else => return false
-  }
-
-  if @after_point.has(exponent) and rest.strip_prefix(exponent) is some(after) {
-    suffix = after.trim_chars(digits)
-    return suffix.is_empty() or @after_point.has(suffix)
-  }
-
-  // Only a decimal number can do without its exponent.
-  exponent == "e" and rest != "p" and @after_point.has(rest.trim_end_chars(digits))
 }
 
 // Chooses a language by the extension of the file's name.
@@ -69,13 +46,13 @@ fn code(
   extensions: Str,
   enclosures: [Enclosure],
   keywords: Str,
-  after_point: Str = "",
+  take numbers: Numbers = Numbers(),
 ) -> Language {
   Language {
     extensions: word_list(extensions),
     enclosures: List.filled_by(256, byte => enclosures.filter(each => each.open[0] == byte)),
     keywords: Set.of(word_list(keywords)),
-    after_point: word_list(after_point),
+    numbers,
   }
 }
 
@@ -98,8 +75,9 @@ const java_words = control_words
   + "extends implements final abstract throws finally null super instanceof synchronized boolean "
   + "byte "
 
-const c_numbers = "e p f l d bf df dd dl i j "
-const cpp_numbers = c_numbers + "h min s ms us ns il"
+const c_suffixes = "f l d bf df dd dl i j "
+const c_numbers = Numbers(exponents: "e p", suffixes: c_suffixes)
+const cpp_numbers = Numbers(exponents: "e p", suffixes: c_suffixes + "h min s ms us ns il")
 
 // Its keywords let a table of data match the same table in code.
 const prose = Language {
@@ -116,15 +94,15 @@ const other_code = code(
   "",
   syntax.cpp(),
   cpp_words + "fn func function def let var pub import type match in and or not then end",
-  after_point: cpp_numbers,
+  cpp_numbers,
 )
 
 const known: List<Language> = [
   prose,
   // A header may be C or C++. It's read as C, which leaves more words free to be names.
-  code("c h inc m y l", syntax.c(), c_words, after_point: c_numbers),
-  code("cc cpp cxx hh hpp hxx ipp mm cu", syntax.cpp(), cpp_words, after_point: cpp_numbers),
-  code("java", syntax.java(), java_words, after_point: "e p f d"),
+  code("c h inc m y l", syntax.c(), c_words, c_numbers),
+  code("cc cpp cxx hh hpp hxx ipp mm cu", syntax.cpp(), cpp_words, cpp_numbers),
+  code("java", syntax.java(), java_words, Numbers(exponents: "e p", suffixes: "f d")),
   code("groovy", syntax.groovy(), java_words + "def in"),
   code(
     "cs",
@@ -156,7 +134,7 @@ const known: List<Language> = [
     control_words
       + "do switch case default struct enum static true false class public private operator try "
       + "catch throw import final throws super func var let override in",
-    after_point: "p",
+    Numbers(exponents: "p"),
   ),
   code(
     "go",
@@ -164,7 +142,7 @@ const known: List<Language> = [
     "if else for break continue return case chan const default defer fallthrough func go goto "
       + "import interface map package range select struct switch type var nil true false bool "
       + "byte error string int int32 int64 uint uint32 uint64 float64",
-    after_point: "e p i",
+    Numbers(exponents: "e p", suffixes: "i"),
   ),
   code(
     "rs",
@@ -181,7 +159,7 @@ const known: List<Language> = [
       + "async await case catch class const default delete do export extends false finally "
       + "function import in instanceof interface let new null static super switch this throw true "
       + "try typeof undefined var void yield",
-    after_point: "e",
+    Numbers(exponents: "e"),
   ),
   code(
     "dart",
@@ -196,7 +174,7 @@ const known: List<Language> = [
     control_words
       + "case catch class const default do extends false finally function instanceof interface "
       + "new null static switch this throw true try var void yield",
-    after_point: "e",
+    Numbers(exponents: "e"),
   ),
   code(
     "py pyi pyx",
@@ -204,7 +182,7 @@ const known: List<Language> = [
     control_words
       + "False None True and as assert async await class def del elif except finally from global "
       + "import in is lambda nonlocal not or pass raise try with yield",
-    after_point: "e j",
+    Numbers(exponents: "e", suffixes: "j"),
   ),
   code(
     "sh bash zsh",
@@ -215,7 +193,7 @@ const known: List<Language> = [
     "pl pm",
     syntax.perl(),
     "if else for while continue return do elsif foreach local my next sub unless until use",
-    after_point: "e",
+    Numbers(exponents: "e"),
   ),
   code(
     "rb",
@@ -223,8 +201,13 @@ const known: List<Language> = [
     "if else for while break return begin case class def do elsif end false in module next "
       + "nil rescue self then true unless until when",
   ),
-  code("r", syntax.r(), "if else for while break return function in next", after_point: "e p l i"),
-  code("tcl", syntax.tcl(), control_words + "foreach then", after_point: "e"),
+  code(
+    "r",
+    syntax.r(),
+    "if else for while break return function in next",
+    Numbers(exponents: "e p", suffixes: "l i"),
+  ),
+  code("tcl", syntax.tcl(), control_words + "foreach then", Numbers(exponents: "e")),
   code("cmake", syntax.cmake(), "if else while break continue return foreach function"),
   code("mk", syntax.make(), "if else foreach"),
   code(
@@ -232,7 +215,7 @@ const known: List<Language> = [
     syntax.lua(),
     "if else for while break return and do elseif end false function in local nil not or "
       + "repeat then true until",
-    after_point: "e p",
+    Numbers(exponents: "e p"),
   ),
   Language {
     ..code(
@@ -244,7 +227,7 @@ const known: List<Language> = [
         + "integer into is join key left like limit not null on or order outer primary "
         + "references returns select set table text then union unique update values varchar "
         + "view when where with",
-      after_point: "e f d",
+      Numbers(exponents: "e", suffixes: "f d"),
     ),
     ignores_keyword_case: true,
   },

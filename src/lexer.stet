@@ -180,8 +180,8 @@ fn class_of(
   word = text[start..end]
   match context {
     :code
-      if before_point(text, start, earlier) is some(whole) and language.is_number(whole, word) =>
-        :fixed
+      if before_point(text, start, earlier) is some(whole)
+        and language.numbers.joins(whole, word) => :fixed
     :code => language.class_of(word)
     :argument if word != "0" => language.class_of(word.trim_prefix("0"))
     else => :fixed
