@@ -18,6 +18,8 @@ const long_step = 8
 // The columns that text scrolls sideways at a key.
 const side_step = 8
 
+const needs_review = "Verdicts need --review FILE"
+
 pub type App {
   pub readonly all: Comparison,
   pub readonly left_out: List<LeftOut>,
@@ -77,28 +79,27 @@ pub fn App.handle(edit self, event: Event, room: Room) -> Bool {
     @prompt = none
   } else {
     :key(key, :plain) = event else return false
-    @press(key, room)
+
+    // Any key dismisses a notice or a question, and only a question uses that key up.
+    dismissed = @prompt.take()
+    if key is :char('m') {
+      @prompt = @note_prompt(was_asking: dismissed is some(:question(..)))
+    } else if take dismissed is some(:question(listed, verdict)) {
+      if key is :char('y') { @record(:mark_unreviewed(listed, verdict), room) }
+    } else {
+      @press(key, room)
+    }
   }
 
   true
 }
 
 fn App.press(edit self, key: Key, room: Room) {
-  if key is :char('m') and @audit is some(audit) {
-    @prompt = @note_prompt(audit)
-    return
-  }
-
-  if @prompt.take() is some(:question(listed, verdict)) {
-    if key is :char('y') { @record(:mark_unreviewed(listed, verdict), room) }
-    return
-  }
-
   match key {
     _ if @page is not none => @press_on_page(key, room.rows)
     :char('?') => @page = page.help()
     :char('s') => @page = page.left_out(@left_out)
-    :char('c' | 'x' | 'u' | 'm') => @press_to_review(key, room)
+    :char('c' | 'x' | 'u') => @press_to_review(key, room)
     _ if @reader is not none => @press_in_reader(key, room)
     else => @press_on_plot(key, room)
   }
@@ -148,7 +149,7 @@ fn App.press_in_reader(edit self, key: Key, room: Room) {
 }
 
 fn App.press_to_review(edit self, key: Key, room: Room) {
-  audit = @audit else return @say("Verdicts need --review FILE")
+  audit = @audit else return @say(needs_review)
   match (key, @navigator.selected.map(number => audit.sightings[number])) {
     (:char('v'), _) => @navigator.toggle_reviewed(@all)
     (:char('C'), _) => @prompt = question(audit, @navigator.picture.passages, :copied)
@@ -166,9 +167,11 @@ fn question(audit: Audit, listed: [Size], verdict: Verdict) -> Prompt {
   :question(unreviewed, verdict)
 }
 
-// She may type her note without looking up, so whatever this returns has to take her keys.
-fn App.note_prompt(self, audit: Audit) -> Prompt {
-  if @prompt is some(:question(..)) { return :refusal("Nothing was marked. Press Enter or Esc") }
+// What `m` leads to. She may type her note without looking up, so with a review, whatever this
+// returns has to take her keys.
+fn App.note_prompt(self, was_asking: Bool) -> Prompt? {
+  audit = @audit else return if @page is none { :notice(needs_review) } else { none }
+  if was_asking { return :refusal("Nothing was marked. Press Enter or Esc") }
   if @page is not none {
     return :refusal("No note here. Press Enter or Esc, then Esc to go back")
   }

@@ -252,6 +252,12 @@ test "if a save fails the screen says so, and nothing else changes" {
   expect viewer.press("z") == before
 }
 
+test "without a review, m does nothing on the help" {
+  var viewer = Viewer.new(three_passages())
+  help = viewer.press("?")
+  expect viewer.press("m") == help
+}
+
 test "without a review, its keys only say that it's needed" {
   var viewer = Viewer.new(three_passages())
   key = each("c", "x", "u", "m", "C", "X", "v")
