@@ -129,7 +129,7 @@ fn App.press_on_plot(edit self, key: Key, room: Room) {
 }
 
 fn App.open_selected(edit self, room: Room) {
-  @reader = Reader.open(@all, @all.passages[@navigator.selected else return], room)
+  @reader = Reader.open(@all, @navigator.selected else return, room)
 }
 
 fn App.press_in_reader(edit self, key: Key, room: Room) {

@@ -13,6 +13,8 @@ const max_indent = 24
 pub data Room { columns: Size, rows: Size }
 
 pub type Reader {
+  // The passage's number among all of them.
+  pub readonly number: Size,
   pub readonly passage: Passage,
   pub readonly evidence: Evidence,
   pub readonly has_one_renaming: Bool,
@@ -27,8 +29,10 @@ pub type Reader {
   min_match: Size,
 }
 
-pub fn Reader.open(all: Comparison, passage: Passage, room: Room) -> Reader {
+pub fn Reader.open(all: Comparison, number: Size, room: Room) -> Reader {
+  passage = all.passages[number]
   var reader = Reader {
+    number,
     passage,
     evidence: Evidence.of(all, passage),
     has_one_renaming: all.has_one_renaming(passage),

@@ -1,10 +1,10 @@
 // The screen that shows a passage side by side: ours on the left, and theirs on the right.
 import extra/tui { Frame, Run, Style }
+import ./audit { Audit }
 import ./comparison { Comparison }
 import ./drawing { muted, plain, rule, strong }
 import ./evidence { Fate, Pane }
 import ./reader { Reader, Room }
-import ./review { Verdict }
 import ./span { Span }
 import ./streak
 
@@ -36,21 +36,21 @@ fn style_of(fate: Fate) -> Style {
 const spare_columns = 14
 
 // A review takes one more row, for the verdict.
-pub fn room(columns: Size, rows: Size, has_review: Bool) -> Room {
+pub fn room(columns: Size, rows: Size, audit: Audit?) -> Room {
   Room {
     columns: (columns - 1) / 2 - spare_columns,
-    rows: rows - text_top - bottom_rows - Int(has_review),
+    rows: rows - text_top - bottom_rows - Int(audit is not none),
   }
 }
 
-pub fn draw(edit frame: Frame, all: Comparison, open: Reader, has_review: Bool) {
+pub fn draw(edit frame: Frame, all: Comparison, open: Reader, audit: Audit?) {
   (passage, found, shown) = (open.passage, open.current(), open.evidence)
   size = passage.size.with_noun("symbol", "symbols")
   matches = passage.matches.size.with_noun("match", "matches")
   frame.put(0, 0, "Passage: {drawing.kind_of(all, passage)}, {size} in {matches}", strong)
   if not open.has_one_renaming { frame.append(", whose renamings disagree", drawing.warning) }
 
-  (width, height) = ((frame.columns - 1) / 2, room(frame.columns, frame.rows, has_review).rows)
+  (width, height) = ((frame.columns - 1) / 2, room(frame.columns, frame.rows, audit).rows)
   bounds = streak.bounds(all, passage)
   frame.put(0, 1, heading("Ours", drawing.place(all.ours, bounds.ours), width), Style {
     reverse: true,
@@ -87,13 +87,18 @@ pub fn draw(edit frame: Frame, all: Comparison, open: Reader, has_review: Bool) 
   for row in 1..text_top + height { frame.put(width, row, "│", rule) }
   put_legend(edit frame, text_top + height)
   put_match(edit frame, text_top + height + 1, open)
-  drawing.put_keys(edit frame, keys + drawing.review_keys(has_review))
+  if audit is some(review) {
+    put_verdict(edit frame, text_top + height + 3, review, open.number)
+  }
+
+  drawing.put_keys(edit frame, keys + drawing.review_keys(audit is not none))
 }
 
-pub fn put_verdict(edit frame: Frame, verdict: Verdict?, note: Str) {
-  frame.put(0, frame.rows - 2, "Verdict: ", plain)
-  given = verdict else return frame.append("unreviewed", plain)
+fn put_verdict(edit frame: Frame, row: Size, audit: Audit, passage: Size) {
+  frame.put(0, row, "Verdict: ", plain)
+  given = audit.verdicts.get(passage) else return frame.append("unreviewed", plain)
   frame.append(given.name, Style { color: drawing.color_of(given), bold: true })
+  note = audit.note_on(passage)
   frame.append(tui.truncate("  {note}", frame.columns - frame.write_position().0), plain)
 }
 

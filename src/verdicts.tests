@@ -205,6 +205,7 @@ test "after any keys, on a screen of any size, what's shown is what's saved" (
     expect (navigator.selected is none) == (navigator.position() is none)
     if viewer.app.reader is some(open) {
       expect navigator.selected.map(number => all.passages[number]) == open.passage
+      expect navigator.selected == open.number
     }
   }
 

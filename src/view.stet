@@ -20,7 +20,7 @@ pub fn show(edit app: App) {
     layout = Layout.of(columns, rows)
     app.resize_plot(layout.columns, layout.rows)
 
-    room = reader_screen.room(columns, rows, app.audit is not none)
+    room = reader_screen.room(columns, rows, app.audit)
     ui.on_event(event => app.handle(event, room))
 
     ui.canvas((edit frame) => draw(edit frame, app))
@@ -31,10 +31,7 @@ fn draw(edit frame: Frame, app: App) {
   if app.page is some(shown) {
     shown.draw(edit frame)
   } else if app.reader is some(open) {
-    reader_screen.draw(edit frame, app.all, open, app.audit is not none)
-    if app.audit is some(audit) and app.navigator.selected is some(number) {
-      reader_screen.put_verdict(edit frame, audit.verdicts.get(number), audit.note_on(number))
-    }
+    reader_screen.draw(edit frame, app.all, open, app.audit)
   } else {
     plot_screen.draw(edit frame, app.all, app.navigator, app.left_out.size, app.audit)
   }
