@@ -1,11 +1,7 @@
 // The styles and the small pieces of drawing that the screens share.
 import extra/tui { Frame, Run, Style }
-import ./axis
-import ./comparison { Comparison, Passage }
-import ./corpus { Corpus }
 import ./picture { Tone }
 import ./review { Verdict }
-import ./span { Span }
 
 pub const plain = Style {}
 pub const strong = Style { bold: true }
@@ -53,23 +49,6 @@ pub fn put_keys(edit frame: Frame, keys: [(Text, Text)]) {
 
 pub fn review_keys(has_review: Bool) -> List<(Text, Text)> {
   if has_review { [("c", "copied"), ("x", "cleared"), ("m", "note")] } else { [] }
-}
-
-// Names some lines of one file, as in db/page.c:10-25.
-pub fn place(side: Corpus, lines: Span) -> Text {
-  file = axis.file_at(side, lines.start)
-  place_in(file.name, file.own_lines(lines))
-}
-
-// The lines count from 0 in the file.
-pub fn place_in(name: Str, lines: Span) -> Text {
-  (first, last) = (lines.start + 1, lines.end)
-  if first == last { "{name}:{first}" } else { "{name}:{first}-{last}" }
-}
-
-pub fn kind_of(all: Comparison, passage: Passage) -> Text {
-  layer = if all.is_comments(passage) { " comments" } else { "" }
-  if passage.is_boilerplate() { "boilerplate" } else { "{passage.kind().name}{layer}" }
 }
 
 expect tail("db/page.c", 9) == "db/page.c" and tail("db/page.c", 7) == "…page.c"

@@ -2,6 +2,7 @@
 // vanished without a word would look like one that had been cleared.
 import io
 import ./corpus { Source }
+import ./io_errors
 import ./subject
 
 pub data LeftOut { name: Text, reason: Text }
@@ -54,13 +55,15 @@ fn Loader.add_folder(edit self, root: Path, root_name: Str) {
   entries = io.walk(
     root,
     enter: below => not is_history(below),
-    on_failure: (below, e) => @leave_out("{root_name}/{below}", reason_for(e)),
+    on_failure: (below, e) => @leave_out("{root_name}/{below}", io_errors.reason_for(e)),
   )
 
   for entry in entries {
     name = "{root_name}/{entry.name}"
     match entry.stat.kind {
-      :file => @add_file(entry.path, name, entry.stat) catch e { @leave_out(name, reason_for(e)) }
+      :file => @add_file(entry.path, name, entry.stat) catch e {
+        @leave_out(name, io_errors.reason_for(e))
+      }
       :folder => if is_history(entry.name) { @leave_out(name, "version history") }
       :link => @leave_out(name, "a link")
       else => @leave_out(name, "not a regular file")
@@ -102,10 +105,6 @@ fn Loaded.offer_path(edit self, name: Str, offered: Text?) {
 
 fn Loader.leave_out(edit self, name: Str, reason: Str) {
   @loaded.left_out.push(LeftOut { name, reason })
-}
-
-pub fn reason_for(error: io.Error) -> Text {
-  io.Error { path: "", reason: error.reason }.unquoted().trim_prefix(": ")
 }
 
 // Returns none for a binary file. A passage has to read the same in any file that it's copied to,

@@ -11,6 +11,7 @@ import ./review { Verdict }
 import ./span { Span }
 import ./streak
 import ./tally { Tally }
+import ./wording
 
 // The counts, our labels and the border are above the plot.
 const plot_top = 4
@@ -190,7 +191,7 @@ fn put_legend(edit frame: Frame, row: Size, filter: Filter, has_review: Bool) {
 // Leaves out the folder that's already in the title.
 fn short_place(side: Corpus, lines: Span, in_view: Span) -> Text {
   title = axis.title(side, in_view)
-  drawing.place(side, lines)[if title.find_last('/') is some(slash) { slash + 1 } else { 0 }..]
+  wording.place(side, lines)[if title.find_last('/') is some(slash) { slash + 1 } else { 0 }..]
 }
 
 fn put_cursor_place(
@@ -229,7 +230,7 @@ fn put_list(
   first = (navigator.position() else 0) / rows * rows
   shown = navigator.picture.passages[first..].first_items(rows)
   kind_width =
-    shown.map(number => drawing.kind_of(all, all.passages[number]).size).max() else return
+    shown.map(number => wording.kind_of(all, all.passages[number]).size).max() else return
   for offset, number in shown {
     passage = all.passages[number]
     is_selected = navigator.selected == number
@@ -242,7 +243,7 @@ fn put_list(
       ""
     }
 
-    summary = "{mark}{verdict}{size} {drawing.kind_of(all, passage).pad_end(kind_width)}  "
+    summary = "{mark}{verdict}{size} {wording.kind_of(all, passage).pad_end(kind_width)}  "
     frame.put(0, top + offset, summary.pad_end(frame.columns), style)
 
     bounds = streak.bounds(all, passage)

@@ -2,6 +2,7 @@
 import extra/tui
 import ./comparison { Comparison, Match, Passage }
 import ./evidence { Evidence, Pane, Row }
+import ./wording
 
 // The rows that are shown above a match.
 const lead_rows = 2
@@ -85,14 +86,12 @@ fn Reader.show_match(edit self, number: Size, room: Room) {
 // In a minified file, a match can be thousands of columns in.
 fn left_edge(pane: Pane, first: Size, size: Size, room: Room) -> Size {
   indents = pane.tokens[first..first + size].chunks_by(token => token.line).map(on_line => {
-    tui.display_width(expand_tabs(pane.lines[on_line[0].line][..on_line[0].start]))
+    tui.display_width(wording.expand_tabs(pane.lines[on_line[0].line][..on_line[0].start]))
   })
 
   left = if indents.min() is some(indent) and indent > max_indent { indent - 2 } else { 0 }
   if indents[0] < left + room.columns { left } else { indents[0] - 2 }
 }
-
-pub fn expand_tabs(text: Str) -> Text { text.replace("\t", "    ") }
 
 pub fn Reader.scroll(edit self, across: Int, down: Int) {
   @top = (@top + down).clamp(min(0, -@their_shift), @evidence.rows.size - 1 + max(0, -@their_shift))

@@ -7,6 +7,7 @@ import ./evidence { Fate, Pane }
 import ./reader { Reader, Room }
 import ./span { Span }
 import ./streak
+import ./wording
 
 // The title and the files' names are above the text. The legend, the match's two rows and the keys
 // are below it.
@@ -47,19 +48,19 @@ pub fn draw(edit frame: Frame, all: Comparison, open: Reader, audit: Audit?) {
   (passage, found, shown) = (open.passage, open.current(), open.evidence)
   size = passage.size.with_noun("symbol", "symbols")
   matches = passage.matches.size.with_noun("match", "matches")
-  frame.put(0, 0, "Passage: {drawing.kind_of(all, passage)}, {size} in {matches}", strong)
+  frame.put(0, 0, "Passage: {wording.kind_of(all, passage)}, {size} in {matches}", strong)
   if not open.has_one_renaming { frame.append(", whose renamings disagree", drawing.warning) }
 
   (width, height) = ((frame.columns - 1) / 2, room(frame.columns, frame.rows, audit).rows)
   bounds = streak.bounds(all, passage)
-  frame.put(0, 1, heading("Ours", drawing.place(all.ours, bounds.ours), width), Style {
+  frame.put(0, 1, heading("Ours", wording.place(all.ours, bounds.ours), width), Style {
     reverse: true,
   })
 
   frame.put(
     width + 1,
     1,
-    heading("Theirs", drawing.place(all.theirs, bounds.theirs), width),
+    heading("Theirs", wording.place(all.theirs, bounds.theirs), width),
     Style { reverse: true },
   )
 
@@ -143,7 +144,7 @@ fn text_frame(pane: Pane, line: Size, left: Size, width: Int) -> Frame {
 }
 
 fn put_piece(edit frame: Frame, edit column: Int, text: Str, style: Style) {
-  expanded = reader.expand_tabs(text)
+  expanded = wording.expand_tabs(text)
   frame.put(column, 0, expanded, style)
   column += tui.display_width(expanded)
 }

@@ -3,15 +3,14 @@ import io
 import printf
 import ./audit { Audit }
 import ./comparison { Comparison }
-import ./drawing
 import ./evidence { Fate, Pane }
 import ./findings
 import ./load { LeftOut }
-import ./reader
 import ./span { Span }
 import ./streak
 import ./tally { Tally }
 import ./thresholds { Thresholds }
+import ./wording
 
 // As they were written on the command line.
 pub data Operands { ours: Text, theirs: List<Text>, review: Text? }
@@ -119,8 +118,8 @@ fn copied_files(all: Comparison, copied: Tally) -> List<Text> {
 fn summary(all: Comparison, audit: Audit?, number: Size) -> Text {
   passage = all.passages[number]
   bounds = streak.bounds(all, passage)
-  what = "{passage.size.with_noun("symbol", "symbols")} {drawing.kind_of(all, passage)}"
-  (ours, theirs) = (drawing.place(all.ours, bounds.ours), drawing.place(all.theirs, bounds.theirs))
+  what = "{passage.size.with_noun("symbol", "symbols")} {wording.kind_of(all, passage)}"
+  (ours, theirs) = (wording.place(all.ours, bounds.ours), wording.place(all.theirs, bounds.theirs))
   listing(what, ours, theirs, audit?.note_on(number) else "")
 }
 
@@ -158,7 +157,7 @@ fn add_side(add: fn([u8]) fails io.Error, side: Str, pane: Pane, lines: Span) {
   digits = max("{lines.end}".size, 3)
   for line in lines.start..lines.end {
     (number, sign) = ("{line + 1}".pad_start(digits), pane.fate_of_line(line)?.sign else " ")
-    add_line(add, "  {number} {sign} {reader.expand_tabs(pane.lines[line])}")
+    add_line(add, "  {number} {sign} {wording.expand_tabs(pane.lines[line])}")
   }
 }
 
@@ -173,8 +172,8 @@ fn stale_verdicts(audit: Audit) -> List<Text> {
       (second, first)
     }
 
-    ours = drawing.place_in(our_file, entry.place.ours)
-    theirs = drawing.place_in(their_file, entry.place.theirs)
+    ours = wording.place_in(our_file, entry.place.ours)
+    theirs = wording.place_in(their_file, entry.place.theirs)
     (our_file, entry.place.ours.start, listing(entry.verdict.name, ours, theirs, entry.note))
   })
 

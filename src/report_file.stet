@@ -1,13 +1,13 @@
 // Saves a report under a name. The file is replaced whole, so it never holds a part of one.
 import io
 import system
-import ./load
+import ./io_errors
 import ./report
 import ./review_file
 
 pub type Problem { reason: Text }
 
-fn Problem.of(error: io.Error) -> Problem { Problem { reason: load.reason_for(error) } }
+fn Problem.of(error: io.Error) -> Problem { Problem { reason: io_errors.reason_for(error) } }
 
 pub Problem is Shown {
   fn text(self) -> LogLine { system.unquoted_line(@reason) }

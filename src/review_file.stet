@@ -4,7 +4,7 @@ import bytes
 import crc
 import io
 import system
-import ./load
+import ./io_errors
 import ./review { Change, Review }
 
 // The review and its checksum follow this. The zero makes the file binary, so neither a backup nor
@@ -21,7 +21,7 @@ pub fn Problem.reason(self) -> Text {
   match self {
     :not_a_review => "the file isn't a review"
     :damaged => "the file is damaged"
-    :inaccessible(error) => load.reason_for(error)
+    :inaccessible(error) => io_errors.reason_for(error)
   }
 }
 

@@ -2,12 +2,12 @@
 import ./audit { Audit }
 import ./comparison { Comparison }
 import ./corpus { Source }
-import ./drawing
 import ./picture { Filter, Grid, Picture }
 import ./review_file
 import ./streak
 import ./subject
 import ./thresholds { Thresholds }
+import ./wording
 
 // This has 89 symbols.
 pub const original = """
@@ -100,8 +100,8 @@ pub fn listed(all: Comparison) -> List<Text> {
   all.passages.map(passage => {
     bounds = streak.bounds(all, passage)
     (ours, theirs) =
-      (drawing.place(all.ours, bounds.ours), drawing.place(all.theirs, bounds.theirs))
-    "{passage.size} {drawing.kind_of(all, passage)} {ours} {theirs}"
+      (wording.place(all.ours, bounds.ours), wording.place(all.theirs, bounds.theirs))
+    "{passage.size} {wording.kind_of(all, passage)} {ours} {theirs}"
   })
 }
 
