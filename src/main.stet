@@ -9,7 +9,7 @@ import extra/term_ui as ui
 import ./app { App }
 import ./audit { Audit }
 import ./comparison { Comparison }
-import ./load { Loaded, ReviewSite }
+import ./load { LeftOut, Loaded, ReviewSite }
 import ./report { Operands }
 import ./report_file
 import ./review { Review }
@@ -83,7 +83,10 @@ fn read_side(side: LogLine, roots: [cli.File], site: ReviewSite?) -> Loaded {
   loaded
 }
 
-fn prepare(options: Options) -> App {
+// What the viewer or the report is made from.
+data Compared { all: Comparison, left_out: List<LeftOut>, audit: Audit? }
+
+fn prepare(options: Options) -> Compared {
   check_output(options)
   opened = open_review(options)
   ours = read_side("OURS", [options.ours], opened?.site)
@@ -108,10 +111,10 @@ fn prepare(options: Options) -> App {
     Audit.new(open.path, open.saved, subject.sightings(all, our_paths, their_paths))
   })
 
-  App.new(all, ours.left_out + theirs.left_out, audited)
+  Compared { all, left_out: ours.left_out + theirs.left_out, audit: audited }
 }
 
-fn give_report(app: App, options: Options) {
+fn give_report(compared: Compared, options: Options) {
   claim if options.output is not none { io.write_stdout never called }
   claim if options.output is not none and succeeds { report_file.save returned _ }
 
@@ -123,12 +126,12 @@ fn give_report(app: App, options: Options) {
 
   if options.output is some(file) {
     report_file.save(file.path(), add => {
-      report.write(app.all, app.audit, app.left_out, operands, add)
+      report.write(compared.all, compared.audit, compared.left_out, operands, add)
     }) catch e {
       fail Failure { message: "can't save the report as {file}: {e}" }
     }
   } else {
-    report.print(app.all, app.audit, app.left_out, operands) catch e {
+    report.print(compared.all, compared.audit, compared.left_out, operands) catch e {
       fail Failure { message: "can't write the report: {e}" }
     }
   }
@@ -158,12 +161,14 @@ fn main() -> u8 {
 
   options = cli.read<Options>("dotplot") catch e { return cli.report(e) }
   ending = {
-    var app = prepare(options)
+    compared = prepare(options)
     if options.wants_report() {
-      give_report(app, options)
+      give_report(compared, options)
       return 0
     }
 
+    Compared { all, left_out, audit } = take compared
+    var app = App.new(all, left_out, audit)
     run_on_screen(edit app)
   } catch failure {
     return io.report(1, "dotplot: {failure.message}")
