@@ -2,7 +2,7 @@
 import random { Rng }
 import ./comparison { Comparison }
 import ./corpus { Source }
-import ./drawn { Spot, one_of, small }
+import ./drawn { Spot, one_of, small, uncrowded }
 import ./samples { compare, counted, listed }
 import ./thresholds { Thresholds }
 
@@ -104,8 +104,7 @@ test "each symbol of a disguised copy is matched to its original" (seed: u64, di
   copied = draw_code(edit rng, rng.between(small.min_passage, 24))
   ours = plant(edit rng, copied, dialect, edge)
   theirs = plant(edit rng, copied, dialect, edge)
-  limits = Thresholds { ..small, max_copies: 1000 }
-  pairs = drawn.matched_pairs(Comparison.new(ours.sources, theirs.sources, limits))
+  pairs = drawn.matched_pairs(Comparison.new(ours.sources, theirs.sources, uncrowded))
   for here in ours.copies {
     for there in theirs.copies {
       for at in cut..here.size - cut { expect pairs.has((here[at], there[at])) }

@@ -6,6 +6,9 @@ import ./thresholds { Thresholds }
 
 pub const small = Thresholds { min_match: 4, min_passage: 8, max_gap: 3 }
 
+// With these, every pair of copies is drawn.
+pub const uncrowded = Thresholds { ..small, max_copies: 1000 }
+
 pub fn one_of(edit rng: Rng, choices: [Str]) -> Text { choices[rng.below(choices.size)] }
 
 // The words and marks of a text, found without the lexer. Only its blanks may be beyond ASCII.

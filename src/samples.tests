@@ -76,6 +76,16 @@ pub fn filler(seed: Int, lines: Size) -> Text {
   List.filled_by(lines, line => "put({seed}, {line})\n").join("")
 }
 
+// Lines of a comment, each with `mark` and some words. They match no others, unless they have the
+// same `seed`.
+pub fn comment(seed: Int, lines: Size, words: Size, mark: Str = "//") -> Text {
+  List
+    .filled_by(lines, line => {
+      "{mark} {List.filled_by(words, at => "w{seed}x{line}x{at}").join(" ")}\n"
+    })
+    .join("")
+}
+
 pub fn compare(
   ours: [(Str, Str)],
   theirs: [(Str, Str)],

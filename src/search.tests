@@ -1,7 +1,8 @@
 import ./corpus { Source }
 import ./renaming
 
-const small = Thresholds { min_match: 3, min_passage: 5, max_copies: 1000 }
+// The runs that are spelled out below are too short for `drawn.small`.
+const short_runs = Thresholds { min_match: 3, min_passage: 5, max_copies: 1000 }
 
 fn sides(ours: Str, theirs: Str, their_name: Str = "b.c") -> (Corpus, Corpus) {
   corpus.pair([Source { name: "a.c", text: ours }], [Source { name: their_name, text: theirs }])
@@ -10,7 +11,7 @@ fn sides(ours: Str, theirs: Str, their_name: Str = "b.c") -> (Corpus, Corpus) {
 fn runs_between(
   ours: Str,
   theirs: Str,
-  limits: Thresholds = small,
+  limits: Thresholds = short_runs,
   their_name: Str = "b.c",
 ) -> List<Run> {
   (our_side, their_side) = sides(ours, theirs, their_name)
@@ -28,7 +29,7 @@ test "where the renaming changes, one run ends and another begins" {
 }
 
 test "a run grows back over crowded text" {
-  limits = Thresholds { ..small, min_passage: 50, max_copies: 1 }
+  limits = Thresholds { ..short_runs, min_passage: 50, max_copies: 1 }
   expect runs_between("1 2 3 4 8 1 2 3", "1 2 3 9 1 2 3 4", limits)
     == [Run { ours: 0, theirs: 4, size: 4 }]
 }
@@ -69,7 +70,7 @@ test "the runs hold all the matching windows, and no others" (left: List<Word>, 
   (their_name, a, b) = each(("b.c", "a", "b"), ("b.js", "int", "let"))
   ours = text_of(left).replace("a", a).replace("b", b)
   theirs = text_of(right + left).replace("a", a).replace("b", b)
-  runs = runs_between(ours, theirs, small, their_name)
+  runs = runs_between(ours, theirs, short_runs, their_name)
   for size in [3, 5] {
     var held = Set<(Int, Int)>()
     for run in runs {
@@ -82,7 +83,7 @@ test "the runs hold all the matching windows, and no others" (left: List<Word>, 
 
 test "in a crowd, each long window still gets a partner" (left: List<Word>, right: List<Word>) {
   (ours, theirs) = (text_of(left + left), text_of(right + left + left))
-  runs = runs_between(ours, theirs, Thresholds { ..small, max_copies: 1 })
+  runs = runs_between(ours, theirs, Thresholds { ..short_runs, max_copies: 1 })
   for (i, j) in matching_windows(ours, theirs, 5) {
     expect runs.any(run => run.ours <= i and i + 5 <= run.ours + run.size)
     expect runs.any(run => run.theirs <= j and j + 5 <= run.theirs + run.size)
@@ -91,6 +92,6 @@ test "in a crowd, each long window still gets a partner" (left: List<Word>, righ
 
 test "in a crowd, a window isn't paired with one that ends differently" {
   ours = "a a a a a + a a a a a +"
-  runs = runs_between(ours, "a a {ours}", Thresholds { ..small, max_copies: 1 })
+  runs = runs_between(ours, "a a {ours}", Thresholds { ..short_runs, max_copies: 1 })
   expect runs.any(run => run.theirs <= 1 and 6 <= run.theirs + run.size)
 }

@@ -1,9 +1,10 @@
 // Text that was copied unchanged is found whatever its files are called.
 import ./comparison { Comparison }
+import ./drawn { Spot, uncrowded }
 import ./evidence { Evidence }
-import ./samples { compare, counted, filler, listed, mix }
+import ./lexer { Token }
+import ./samples { comment, compare, counted, filler, listed, mix }
 import ./thresholds { Thresholds }
-import ./drawn
 
 // This has 52 symbols of code, and 15 in its comments.
 const totals = """
@@ -16,6 +17,9 @@ const totals = """
           sums.append(total)
       return sorted(sums, reverse=True)[:10]
   """
+
+// It has 60 words, each on a line of its own.
+const licence = comment(100, lines: 60, words: 1)
 
 test "code is found in a file that's read as prose" {
   prose = each("mix", "mix.txt")
@@ -61,21 +65,15 @@ test "a file counts toward boilerplate whatever it's called" {
   expect counted(seven) == "{lines}+0/{lines} {6 * lines}+0/{6 * lines}"
 }
 
-// A comment of 60 words, with `mark` before each.
-fn prose(mark: Str) -> Text {
-  List.filled_by(60, number => "{mark} word{number}\n").join("")
-}
-
 test "a copy is dimmed if many files have its comment in other frames" {
-  framed = prose("//")
-  others = List.filled_by(7, number => "{number}.c").map(name => (name[..], framed[..]))
-  script = prose("#")
+  others = List.filled_by(7, number => "{number}.c").map(name => (name[..], licence[..]))
+  script = licence.replace("//", "#")
   all = compare([("a.py", script)], others + [("script", script[..])])
   expect all.passages.size == 8 and counted(all) == "0+60/60 0+480/480"
 }
 
 test "a copy that's listed whole isn't listed again as code or as comments" {
-  text = prose("//") + mix
+  text = licence + mix
   name = each("b.c", "b.java", "b.js")
   expect listed(compare([("a.c", text)], [(name, text)])) == ["238 identical a.c:1-69 {name}:1-69"]
   expect listed(compare([("a.py", totals)], [("b.py", totals)]))
@@ -88,13 +86,13 @@ fn going_on(ours: Str, theirs: Str) -> Comparison {
 }
 
 test "a part of a longer copy is shown as code and as comments, and isn't listed again" {
-  text = prose("//") + mix
+  text = licence + mix
   expect listed(going_on(text, text))
     == ["65 renamed a.c:61-70 b.c:61-70", "60 identical comments a.c:1-60 b.c:1-60"]
 }
 
 test "in a crowd, two files list a copy once, though its comments have other partners" {
-  (bare, framed) = (prose("//"), prose("// -"))
+  (bare, framed) = (licence, licence.replace("//", "// -"))
   limits = Thresholds { max_copies: 1 }
   all = compare(
     [("a.c", bare), ("b.c", framed), ("c.c", framed)],
@@ -125,7 +123,7 @@ test "short code between long comments is counted" {
 }
 
 test "a copy that was found only in scraps is one passage" {
-  text = "{filler(1, 9)}# why\n{filler(2, 9)}# how\n{prose("#")}{filler(3, 9)}"
+  text = "{filler(1, 9)}# why\n{filler(2, 9)}# how\n{licence.replace("//", "#")}{filler(3, 9)}"
   expect listed(compare([("a.py", text)], [("a.py.in", text)]))
     == ["286 identical a.py:1-89 a.py.in:1-89"]
 }
@@ -143,7 +141,7 @@ test "a passage that goes on, renamed, past an unchanged copy stays as it is" {
 }
 
 test "a line that's commented out doesn't list the rest of its file again" {
-  rest = "go(now);\n{prose("//")}{filler(2, 9)}"
+  rest = "go(now);\n{licence}{filler(2, 9)}"
   all = compare([("a.c", filler(1, 9) + rest)], [("b.c", "{filler(1, 9)}// {rest}")])
   expect listed(all)
     == ["108 edited a.c:1-79 b.c:1-79", "60 identical comments a.c:11-70 b.c:11-70"]
@@ -205,35 +203,36 @@ fn text_of(choices: [u8]) -> Text {
   choices.first_items(30).map(choice => "{pieces[choice % pieces.size]} ").join("")
 }
 
-// The line and column of a symbol.
-type Spot = (Int, Int)
-
-// Where the symbols are in a text that's made of `pieces`.
-fn spots(text: Str) -> List<Spot> {
-  var found = List<Spot>()
+// The line and column of each symbol, in a text that's made of `pieces`.
+fn starts_in(text: Str) -> List<(u32, u32)> {
+  var found = List<(u32, u32)>()
   for number, line in text.lines() {
     for column, byte in line.bytes {
       is_inside_word = byte.is_letter() and column > 0 and line[column - 1].is_letter()
-      if byte != ' ' and not is_inside_word { found.push((number, column)) }
+      if byte != ' ' and not is_inside_word { found.push((u32(number), u32(column))) }
     }
   }
 
   found
 }
 
+// The symbol of a set's only file that the token is shown at.
+fn spot_of(token: Token, starts: [(u32, u32)]) -> Spot {
+  Spot { file: 0, at: starts.find((token.line, token.start)) else panic("no symbol begins there") }
+}
+
 // The pairs of symbols that each passage shows as matched when it's opened.
 fn shown_pairs(all: Comparison) -> List<Set<(Spot, Spot)>> {
+  (here, there) = (starts_in(all.ours.files[0].text), starts_in(all.theirs.files[0].text))
   all.passages.map(passage => {
     evidence = Evidence.of(all, passage)
     Set.of(passage.matches.flat_map(found => List.filled_by(found.size, step => {
       ours = evidence.ours.tokens[found.ours + step]
       theirs = evidence.theirs.tokens[found.theirs + step]
-      ((Int(ours.line), Int(ours.start)), (Int(theirs.line), Int(theirs.start)))
+      (spot_of(ours, here), spot_of(theirs, there))
     })))
   })
 }
-
-const small = Thresholds { min_match: 4, min_passage: 8, max_gap: 3, max_copies: 1000 }
 
 fn long_enough(choices: [u8]) -> Text { text_of(choices) + "a ; if \n7 b ; def a " }
 
@@ -251,14 +250,14 @@ test "no stretch of an unchanged copy is missed, whatever its files are called" 
     compare(
       [(file_names[our_name % file_names.size], ours)],
       [(file_names[their_name % file_names.size], theirs)],
-      small,
+      uncrowded,
     )
   )
 
-  our_spots = spots(ours)[spots(our_head).size..]
-  their_spots = spots(theirs)[spots(their_head).size..]
-  is_shown = List.filled_by(spots(body).size, at => {
-    shown.any(pairs => pairs.has((our_spots[at], their_spots[at])))
+  our_first = Spot { file: 0, at: drawn.symbols_of(our_head).size }
+  their_first = Spot { file: 0, at: drawn.symbols_of(their_head).size }
+  is_shown = List.filled_by(drawn.symbols_of(body).size, at => {
+    shown.any(pairs => pairs.has((our_first.after(at), their_first.after(at))))
   })
 
   // A ruled line counts as its last mark.
@@ -266,12 +265,12 @@ test "no stretch of an unchanged copy is missed, whatever its files are called" 
     .chunks_by(symbol => symbol[..])
     .flat_map(row => {
       List.filled_by(row.size, at => at >= row.size - drawn.length_of(row))
-    })[spots(our_head).size..]
+    })[our_first.at..]
 
   var missed = 0
   for at, is_found in is_shown {
     missed = if is_found { 0 } else { missed + Int(counts[at]) }
-    expect missed < small.min_passage
+    expect missed < uncrowded.min_passage
   }
 }
 
@@ -280,27 +279,23 @@ test "a file that was copied whole is found under any name, and each part of it 
 ) {
   text = long_enough(copied)
   shown =
-    shown_pairs(compare([(each(file_names), text)], [(each("a", "a.c", "a.py"), text)], small))
-  listings = spots(text).map(spot => shown.count(pairs => pairs.has((spot, spot))))
+    shown_pairs(compare([(each(file_names), text)], [(each("a", "a.c", "a.py"), text)], uncrowded))
+  spots = List.filled_by(drawn.symbols_of(text).size, at => Spot { file: 0, at })
+  listings = spots.map(spot => shown.count(pairs => pairs.has((spot, spot))))
   expect listings.all(count => count == 1)
 }
 
 // Ours is one file with a licence and `body`. Theirs is the same, among others with that licence.
 // If one of our lines is framed in another way, the licence reaches beyond what's unchanged.
 fn under_licence(body: Str, our_frame: Str = "//") -> Comparison {
-  licence = prose("//")
   names = List.filled_by(7, number => "{number}.c")
-  text = licence + body
-  ours = text.replace("// word1\n", "{our_frame} word1\n")
+  (text, second_line) = (licence + body, licence.lines()[1])
+  ours = text.replace(second_line, second_line.replace("//", our_frame))
   compare([("a.c", ours)], names.map(name => (name[..], licence[..])) + [("b.c", text[..])])
 }
 
-fn remark(seed: Int, words: Size) -> Text {
-  "// {List.filled_by(words, number => "note{seed}x{number}").join(" ")}\n"
-}
-
 test "a small file that was copied whole is shared, though it has a common licence" {
-  body = "{filler(1, 4)}{remark(1, 15)}{filler(2, 4)}"
+  body = "{filler(1, 4)}{comment(1, lines: 1, words: 15)}{filler(2, 4)}"
   expect counted(compare([("a.c", body)], [("b.c", body)])) == "9+0/9 9+0/9"
   expect counted(under_licence(body, each("//", "///"))) == "9+60/69 9+480/489"
 }
@@ -311,7 +306,7 @@ fn has_shared_lines(all: Comparison) -> Bool { not counted(all).starts_with("0+"
 test "a common licence never hides a copy" (parts: List<(Bool, u8)>) {
   lines = List.filled_by(min(parts.size, 6), at => {
     (is_code, size) = parts[at]
-    if is_code { filler(at, size % 6) } else { remark(at, size % 15) }
+    if is_code { filler(at, size % 6) } else { comment(at, lines: 1, words: size % 15) }
   })
 
   body = "{filler(10, 3)}{lines.join("")}{filler(11, 3)}"

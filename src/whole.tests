@@ -2,10 +2,10 @@
 import random { Rng }
 import ./comparison { Comparison }
 import ./corpus { Source }
-import ./drawn { one_of, small }
+import ./drawn { one_of, small, uncrowded }
 import ./evidence { Evidence }
 import ./picture { Filter, Grid, Picture }
-import ./samples { compare, counted, filler, journal, listed, mix }
+import ./samples { comment, compare, counted, filler, journal, listed, mix }
 import ./streak
 import ./thresholds { Thresholds }
 
@@ -31,15 +31,8 @@ test "they're listed apart if the code goes on, renamed, past what's unchanged" 
   expect counted(all) == "17+0/18 17+0/18"
 }
 
-// Each line has 6 words, which match no others unless they have the same `seed`.
-fn remarks(seed: Int, lines: Size) -> Text {
-  List
-    .filled_by(lines, line => "// {List.filled_by(6, at => "w{seed}x{line}x{at}").join(" ")}\n")
-    .join("")
-}
-
 test "a copy of comments alone is called so, and the lines of its frame are counted" {
-  text = "/*\n{remarks(1, 9).replace("//", " *")} */\n"
+  text = "/*\n{comment(1, lines: 9, words: 6, mark: " *")} */\n"
   (ours, theirs) = each((text, text), ("int a;\n{text}int b;", "f(1);\n{text}int *c;"))
   all = compare([("a.c", ours)], [("b.c", theirs)])
   expect listed(all).size == 1 and listed(all)[0].starts_with("67 identical comments")
@@ -53,13 +46,16 @@ test "the first and last lines of a copy are counted, though their comments diff
 }
 
 test "so are those of a comment, though the code beside it differs" {
-  comment = remarks(1, 9)
-  all = compare([("a.c", "f(1); {comment}")], [("b.c", "f(2); {comment}")])
+  words = comment(1, lines: 9, words: 6)
+  all = compare([("a.c", "f(1); {words}")], [("b.c", "f(2); {words}")])
   expect listed(all) == ["70 identical comments a.c:1-9 b.c:1-9"]
 }
 
 test "common code is dimmed between rare comments, and common comments between rare code" {
-  (common, rare) = each((filler(1, 12), remarks(2, 12)), (remarks(1, 12), filler(2, 12)))
+  (common, rare) = each(
+    (filler(1, 12), comment(2, lines: 12, words: 6)),
+    (comment(1, lines: 12, words: 6), filler(2, 12)),
+  )
   text = List.filled_by(12, at => "{common.lines()[at]}\n{rare.lines()[at]}\n").join("")
   others = List.filled_by(6, number => "{number}.c").map(name => (name[..], common[..]))
   all = compare([("a.c", text)], others + [("b.c", text[..])])
@@ -153,7 +149,7 @@ test "unchanged text among other text is one identical passage, under any names"
   all = compare(
     [("a.{one_of(edit rng, extensions)}", ours)],
     [("b.{one_of(edit rng, extensions)}", theirs)],
-    Thresholds { ..small, max_copies: 1000 },
+    uncrowded,
   )
 
   expect along(all, if ours == theirs { 0 } else { 2 })
