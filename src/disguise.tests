@@ -246,7 +246,7 @@ test "a variable can be renamed though it's spelled like the prefix of Python's 
   expect listed_as_renamed("py", text, "data", "b") == ["100 renamed a.py:1-7 b.py:1-7"]
 }
 
-test "or of Rust's" {
+test "a variable can be renamed though it's spelled like the prefix of Rust's bytes" {
   text = """
     fn digit(@: u8) -> Option<u8> \{
         match @ \{
@@ -260,7 +260,7 @@ test "or of Rust's" {
   expect listed_as_renamed("rs", text, "byte", "b") == ["97 renamed a.rs:1-8 b.rs:1-8"]
 }
 
-test "or like the suffix of C's floats" {
+test "a variable can be renamed though it's spelled like the suffix of C's floats" {
   text = """
     float ease(float @) \{
         if (@ < 0.f) return 0.f;
@@ -286,7 +286,7 @@ test "a renamed copy is found when Perl's literals follow a reference" {
   expect listed(all) == ["82 renamed a.pl:1-7 b.pl:1-7"]
 }
 
-test "or when Rust's give a width" {
+test "a renamed copy is found when Rust's literals give a width" {
   text = """
     fn show(row: &Row, @: usize) \{
         println!("\{:<@$}|", row.name);
@@ -298,7 +298,7 @@ test "or when Rust's give a width" {
   expect listed_as_renamed("rs", text, "cols", "width") == ["86 renamed a.rs:1-6 b.rs:1-6"]
 }
 
-test "or when Kotlin's have a dollar sign before a name" {
+test "a renamed copy is found when Kotlin's literals have a dollar sign before a name" {
   text = """
     fun bill(@: Int) \{
         println("Net: $$@")
@@ -315,7 +315,7 @@ fn listed_with_other_fields(extension: Str, text: Str) -> List<Text> {
   listed(compare([("a.{extension}", ours)], [("b.{extension}", text)]))
 }
 
-test "or when PHP's hold a field" {
+test "a renamed copy is found when PHP's literals hold a field" {
   text = """
     <?php
     function label($user) \{
@@ -331,7 +331,7 @@ test "or when PHP's hold a field" {
   expect listed_with_other_fields("php", text) == ["91 renamed a.php:1-10 b.php:1-10"]
 }
 
-test "or when Groovy's do, though Kotlin only prints the same text" {
+test "a renamed copy is found when Groovy's literals hold a field, which Kotlin's only print" {
   text = """
     def label(user) \{
         println "Name: $user.name"

@@ -153,7 +153,9 @@ test "a comment ends where its language says, whatever it holds" (choices: List<
   }
 }
 
-test "so does a literal, and only the code that it holds has names" (choices: List<u8>) {
+test "a literal ends where its language says, and only the code in it has names" (
+  choices: List<u8>,
+) {
   for each_form in literals + interpolations {
     text = "before = {each_form.filled(choices)}; after"
     names: List<Text> = ["before"] + List.filled(text.count("held"), "held") + ["after"]

@@ -24,7 +24,7 @@ test "an added line that begins like the next one doesn't take its place" {
   expect signs(between(ours, filler(1, 9)).0) == "==|==|==|==|!_|==|==|==|==|=="
 }
 
-test "the rest of each file is there too, unmarked" {
+test "the lines around a passage are shown unmarked" {
   (evidence, passage) = between("1\r\n2\r\n{filler(1, 9)}3", "4\n{filler(1, 9)}// 5\n6")
   expect signs(evidence) == " _|  |==|==|==|==|==|==|==|==|==|  |_ "
   found = passage.matches[0]

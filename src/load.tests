@@ -59,7 +59,7 @@ test "a root that's missing is an error" {
   expect read_set(["db"]) fails io.Error { reason: :missing, .. }
 }
 
-test "so is a root that can't be read" {
+test "a root that can't be read is an error" {
   Fs.write_file("db/a.c", "x")
   root: Path = each("db", "db/a.c")
   file_details.chmod(root, 0)

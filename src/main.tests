@@ -62,7 +62,7 @@ test "the terminal is put back after SIGTERM" {
   expect Terminal.mode is :normal and Signals.exit_signal == :term
 }
 
-test "it says so if there's no terminal" {
+test "the viewer says so if there's no terminal" {
   Terminal.attached = false
   expect main() == 1 and has_logged("can't use the terminal")
 }
@@ -88,7 +88,7 @@ test "the viewer creates a missing review, and doesn't compare it" {
   expect review_file.read("db/audit") == Review {}
 }
 
-test "a review that can't be used stops it before it compares anything" {
+test "a review that can't be used stops the program before it compares anything" {
   (file, reason) =
     each(("db/a.c", "isn't a review"), ("nowhere/audit", "no such file"), ("db", "isn't a review"))
   Env.arguments = ["db", "lib", "--review", file]

@@ -12,7 +12,7 @@ fn Navigator.titles(self, all: Comparison) -> Text {
   "{axis.title(all.ours, @area().ours)} {axis.title(all.theirs, @area().theirs)}"
 }
 
-test "it zooms from folders to files to the passage, and back out the same way" {
+test "the plot zooms from folders to files to the passage, and back out the same way" {
   all = samples.projects()
   var navigator = started(all), areas = List<Area>(), titles = List<Text>()
   loop {

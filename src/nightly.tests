@@ -58,7 +58,7 @@ test "the saved report is the printed one" with scenarios {
   })
 }
 
-test "so is one that's written in many pieces" with scenarios {
+test "a report that's saved in many pieces is the printed one" with scenarios {
   with_one_verdict(() => {
     write_file("theirs/b.c", mix.replace("13;", "13;{" ".repeat(150_000)}"))
     text = saved(reviewed)
@@ -66,7 +66,7 @@ test "so is one that's written in many pieces" with scenarios {
   })
 }
 
-test "so is one that lists a file that couldn't be read" with scenarios {
+test "a saved report that lists an unreadable file is the printed one" with scenarios {
   with_one_verdict(() => {
     main_host().edit_disk(disk => with Fs, Disk, FileInfo, FileControl = edit disk {
       file_details.chmod("theirs/c.c", 0)
@@ -77,7 +77,7 @@ test "so is one that lists a file that couldn't be read" with scenarios {
   })
 }
 
-test "it needs no review, and --report can be given too" with scenarios {
+test "--output needs no review, and --report can be given too" with scenarios {
   with_one_verdict(() => {
     text = saved("ours theirs --report")
     expect text == printed("ours theirs") and text == saved("ours theirs", "other.txt")
@@ -124,7 +124,7 @@ test "a run that fails changes nothing, whether or not there's a report" with sc
   })
 }
 
-test "a path that can't be used stops it before it compares anything" with scenarios {
+test "a path that can't be used stops the program before it compares anything" with scenarios {
   with_one_verdict(() => {
     expect_refusal("ours theirs", "out", "it's a folder")
     expect_refusal("ours theirs", "nowhere/report.txt", "no such file or folder")
@@ -154,7 +154,7 @@ test "a review is never replaced, even one that this run wasn't given" with scen
   })
 }
 
-test "nor is a source" with scenarios {
+test "--output never replaces a source" with scenarios {
   with_one_verdict(() => {
     make_link("ours/a.c", "link")
     write_file("ours/notes", "Passages: see a.c")
@@ -168,7 +168,7 @@ test "nor is a source" with scenarios {
   })
 }
 
-test "nor is an empty source, though an empty file outside the sets is" with scenarios {
+test "--output replaces an empty file outside the sets, but no empty source" with scenarios {
   with_one_verdict(() => {
     for path in ["theirs/__init__.py", "spare.txt"] { write_file(path, "") }
     expect_refusal(
@@ -204,7 +204,7 @@ test "whatever a source holds, no option that writes a file changes it" (drawn: 
   })
 }
 
-test "any other file is, even through a link" with scenarios {
+test "--output replaces a file that's no source or review, even through a link" with scenarios {
   with_one_verdict(() => {
     write_file("ours.c", mix)
     make_link("ours.c", "link")

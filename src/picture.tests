@@ -195,7 +195,7 @@ test "verdicts color and hide their own streaks, and change no count" (seed: u64
   }
 }
 
-test "the sets that those tests draw often put both marks on a line, from different layers" {
+test "a patchwork often has a line that's shared in one layer and boilerplate in another" {
   var rng = random.new(1)
   mixed = List.filled_by(50, _ => hits_of(drawn.patchwork(edit rng))).count(hits => {
     dimmed = Set.of(hits.filter(hit => hit.is_boilerplate).map(hit => (hit.point.ours, hit.kind)))

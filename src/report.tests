@@ -14,7 +14,7 @@ fn all_copied(all: Comparison) -> Audit {
   audit
 }
 
-test "it has each section, in order" {
+test "the report has each section, in order" {
   limits = Thresholds { min_match: 6, min_passage: 12 }
   gone = compare([("z.c", "\n" + filler(4, 2))], [("x.c", filler(4, 2))], limits)
   var earlier = all_copied(gone)

@@ -54,7 +54,7 @@ test "verdicts outlast a kill, and the report has their evidence" with scenarios
   })
 }
 
-test "they follow code that's laid out anew, moved and named in another way" with scenarios {
+test "verdicts follow code that's laid out anew, moved and named in another way" with scenarios {
   with_three_passages(() => {
     review_all_three()
     write_file(
@@ -74,7 +74,7 @@ test "they follow code that's laid out anew, moved and named in another way" wit
   })
 }
 
-test "they don't follow code into other files, even under the same operands' names" with scenarios {
+test "verdicts don't follow code into other files, even under the same operands" with scenarios {
   with_three_passages(() => {
     review_all_three()
     write_file("other/audit", read_file_bytes("audit") else panic("it was written"))
@@ -162,7 +162,7 @@ test "a note that's typed after a refused m leaves another's verdict and note" w
   })
 }
 
-test "nor does it quit, or give verdicts to the passages that v moves on to" with scenarios {
+test "a note after a refused m doesn't quit, or mark the passages that v moves to" with scenarios {
   with_three_copies(() => {
     viewer = open()
     expect shows(viewer, "vcmquite an exact copy", "A note needs a verdict")
@@ -226,7 +226,7 @@ test "two viewers can save at once" with scenarios {
   })
 }
 
-test "whatever fails as they do, no verdict that was shown is lost" with scenarios {
+test "whatever fails as two viewers save, no verdict that was shown is lost" with scenarios {
   with_three_passages(() => {
     (first, second) = two_viewers()
     shown = simulate(() => race(first, second))

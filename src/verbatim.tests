@@ -128,7 +128,7 @@ test "a copy that was found only in scraps is one passage" {
     == ["286 identical a.py:1-89 a.py.in:1-89"]
 }
 
-test "an edit between two such copies doesn't leave their scraps listed too" {
+test "an edit between two copies that were found in scraps doesn't leave the scraps listed" {
   (first, second) = ("{filler(1, 5)}# why\n{filler(2, 5)}", "{filler(3, 5)}# how\n{filler(4, 5)}")
   expect listed(compare([("a.py", first + second)], [("a.in", "{first}7\n{second}")]))
     == ["62 identical a.py:1-11 a.in:1-11", "62 identical a.py:12-22 a.in:13-23"]

@@ -82,7 +82,7 @@ test "when the selected passage is hidden the next is selected, or the first aft
   expect viewer.press(keys).contains("> {next}")
 }
 
-test "side by side the next is opened, until none is left" {
+test "side by side, a verdict that hides a passage opens the next, until none is left" {
   var viewer = Viewer.reviewing(three_passages())
   expect viewer.press("v x").contains("Ours: a.c:1-9 │ Theirs: b.c:1-9")
   screen = viewer.press("xx")
@@ -101,7 +101,7 @@ test "C and X mark the unreviewed passages, but only after y" {
   expect viewer.press("C").ends_with("No listed passage is unreviewed")
 }
 
-test "they leave alone what's hidden or out of view" {
+test "marking all leaves alone what's hidden or out of view" {
   var viewer = Viewer.reviewing(samples.with_boilerplate(4, 4))
   (narrow, widen) = each(("b", "b"), ("\r", "0"))
   expect viewer.press("{narrow}C").ends_with("Mark 1 passage as copied? y/n")
@@ -184,7 +184,7 @@ test "side by side, a page is a line shorter with a review, to leave room for th
   expect lines_shown(viewer.frame_after(page_down)) == (18, 34)
 }
 
-test "the help covers these keys" {
+test "the help covers the keys for verdicts" {
   var viewer = Viewer.reviewing(three_passages(), (120, 40))
   expect viewer.press(each("", " ")).ends_with("c copied x cleared m note")
   help = viewer.press("?")

@@ -12,7 +12,7 @@ fn frame_after(take all: Comparison, keys: Str, size: (Int, Int) = (80, 24)) -> 
 
 fn screen_after(keys: Str) -> Text { frame_after(samples.projects(), keys).text() }
 
-test "it opens on both whole sets, with the largest passage selected" {
+test "the viewer opens on both whole sets, with the largest passage selected" {
   screen = squeezed(frame_after(samples.projects(), ""))
 
   // The copies have 22 lines. The line that we added has a semicolon that matches, so it counts

@@ -24,7 +24,7 @@ test "long code and long comments that were copied together are one passage" {
   expect listed(all) == ["166 identical a.c:1-18 b.c:1-18"] and counted(all) == "17+0/18 17+0/18"
 }
 
-test "they're listed apart if the code goes on, renamed, past what's unchanged" {
+test "code and comments are listed apart if the code goes on, renamed, past what's unchanged" {
   text = "{journal}\n{mix}"
   all = compare([("a.c", text.replace("value", "v"))], [("b.c", text)])
   expect listed(all) == ["79 renamed a.c:4-18 b.c:4-18", "68 identical comments a.c:1-8 b.c:1-8"]
@@ -45,7 +45,7 @@ test "the first and last lines of a copy are counted, though their comments diff
   expect listed(all) == ["63 identical a.c:1-11 b.c:1-11"]
 }
 
-test "so are those of a comment, though the code beside it differs" {
+test "the first and last lines of a comment are counted, though the code beside it differs" {
   words = comment(1, lines: 9, words: 6)
   all = compare([("a.c", "f(1); {words}")], [("b.c", "f(2); {words}")])
   expect listed(all) == ["70 identical comments a.c:1-9 b.c:1-9"]
