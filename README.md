@@ -1,11 +1,18 @@
 # Borrowed Code Dot Plot
 
-A full-screen terminal viewer that plots your source text against other people's. A shared passage is a diagonal streak, even if its names, layout and comments were changed. An edited copy is a broken streak, which is chained together. You zoom from whole folders down to the two passages side by side. A match is evidence for a person to review: it doesn't say who copied whom.
+This program helps you find code that came from outside projects, for instance before you change your license. It plots your source text against other people's in a full-screen terminal viewer. A shared passage appears as a diagonal streak, even if its names, layout and comments were changed, and an edited copy appears as a broken streak. You read each passage side by side, mark it as copied or cleared, and save a report of the evidence.
+
+A match is evidence for a person to review, and doesn't say who copied whom. Some copies can be missed, so read the [limits](#limits) before you rely on a clean result.
+
+## From the plot to a saved report
+This example compares the two small projects in sample/. Run it from the top of this repository, in a terminal whose font has Braille dots.
+
+**1. Build the program and open the plot.**
 
     stet build -o tmp/dotplot
-    tmp/dotplot sample/ours sample/theirs
+    tmp/dotplot sample/ours sample/theirs --review tmp/audit
 
-The first operand is your folder or file, and any number of outside ones follow. They're only read. The terminal needs a font with Braille dots.
+The first operand, OURS, is your folder or file. One or more outside ones, THEIRS, follow it. The program only reads them. `--review FILE` names the file that keeps your verdicts, and you can leave it out if you only want to look.
 
 ```
 Ours →   sample/ours/                    61 of 104 lines shared + 16 boilerplate
@@ -25,13 +32,34 @@ Theirs ↓ sample/theirs/                   62 of 94 lines shared + 16 boilerpla
             │     ⠉⠑ ⠐⠤⢄⣀          │                  │               │        │
             │            ⠑⠒⠤ ⠠⢄⡀   │                  │               │        │
             │                  ⠈⠑⠤⢄⣀                  │               │        │
-            └──────────────────────┴ ⠑⢄ identical  ⠑⢄ renamed  ⠑⢄ boilerplate──┘
-19 passages in view                        index/grow.c:22 × tinytree/split.c:19
->    262 symbols edited       index/grow.c:7-36        tinytree/split.c:7-30
-     183 symbols renamed      index/lookup.c:7-29      tinytree/search.c:8-33
-      90 symbols identical    log/record.c:7-21        sums/rolling.c:7-21
+            └ ⠑⢄ identical  ⠑⢄ renamed  ⠑⢄ boilerplate  ⠑⢄ copied  ⠑⢄ cleared──┘
+19 passages in view, 19 unreviewed         index/grow.c:22 × tinytree/split.c:19
+>             262 symbols edited       index/grow.c:7-36   …nytree/split.c:7-30
+              183 symbols renamed      index/lookup.c:7-29 …ytree/search.c:8-33
+               90 symbols identical    log/record.c:7-21   sums/rolling.c:7-21
+               76 symbols boilerplate  index/grow.c:1-4    sums/parity.c:1-4
+q quit  ? help  ↑↓←→ move  Enter in  Esc out  +- zoom  n p passage  Space read
 ```
 
+Your files run across the plot, and theirs run down it. The passages are listed below it, with the largest selected. Text that many files hold, such as the license at the top of each, is *boilerplate*, and is dimmed.
+
+**2. Read a passage.** Press Space to see the selected passage side by side, with your file on the left. Each line has `=` if it's the same, `~` if it was renamed and `!` if some of it is unmatched.
+
+**3. Give your verdicts.** Press `c` to mark this passage as copied. To add a note, press `m`, type `Ask counsel` and press Enter. Press `n` to open the next passage, and `x` to clear it. Each verdict is saved at once, so you can press `q` to quit, and carry on later with the same command.
+
+**4. Save the report.**
+
+    tmp/dotplot sample/ours sample/theirs --review tmp/audit --output tmp/report.txt
+    head -4 tmp/report.txt
+
+The report begins with its totals:
+
+    Passages: 1 copied, 1 cleared, 17 unreviewed
+    Ours: 24 of 104 lines copied
+    Theirs: 22 of 94 lines copied
+    Stale verdicts: 0
+
+## Keys
 | Key | On the plot | Side by side |
 |-|-|-|
 | Arrows or `hjkl` | Move the cursor, and select the streak under it | Scroll |
@@ -48,59 +76,45 @@ Theirs ↓ sample/theirs/                   62 of 94 lines shared + 16 boilerpla
 | `v` | Hide or show the passages that have verdicts | |
 | `s` `?` `q` | List the files that were left out, help, quit | The same |
 
-A *symbol* is a word or a punctuation mark. A *match* is a run of symbols that's the same on both sides, apart from names that were changed one-to-one. A *passage* is a chain of matches.
+## What counts as a copy
+A *symbol* is a word or a punctuation mark. A *match* is a run of symbols that's the same on both sides, apart from names that were changed one-to-one. A *passage* is a chain of matches, with edits between them. Edited copies that stand in a row are each a passage.
 
-Text that was copied unchanged, with its comments as they were, is one identical passage, whatever either file is called. So each line of a file that was copied whole is counted, unless it's blank. Where the copy goes on past the unchanged text, renamed or edited, its code and its comments are listed apart. A short comment between long code may then go uncounted, and so may short code between long comments. Each stretch that's left out is too short to be a passage.
+Text that was copied unchanged, with its comments as they were, is one identical passage, whatever either file is called. So each line of a file that was copied whole is counted, unless it's blank. Where the copy goes on past the unchanged text, renamed or edited, its code and its comments are listed apart.
 
-Edited copies that stand in a row are each a passage. But a copy of a text's start, followed by a copy of its end, looks like one edited copy, and is listed as one. **Where the copied code repeats itself, a passage may still take a match from the copy beside it,** and a few lines may then go uncounted.
+A file's extension chooses its language. A `.h` file is read as C, so there C++'s words count as names. An extension that the viewer doesn't know is read as C++, with a few more keywords such as `fn` and `let`. Prose, data and files with no extension have no names at all.
 
-A file's extension chooses its language. The viewer doesn't guess a language from the text, so **between files that are read as different languages, or as a language that isn't theirs, a copy whose names or comments were changed may be missed.** Prose, data and files with no extension have no names at all.
+A word of code can be renamed unless the language of its own file reserves it, and a word that's kept matches even if only one side reserves it. So `new` in a `.c` file can become `fresh` in a `.cpp` file, and `class` in a `.h` file matches `class` in a `.cpp` file. The reserved words are a language's keywords, built-in types and constants, as src/language.stet lists them.
 
-Nor is a language parsed in full. Here-documents, literals such as Perl's `qw(a b)`, patterns outside JavaScript, text in JSX or around PHP, and `"` and `'` literals that run over lines outside Rust are read as code. So a `/*` or a quote in one is misread as an opening mark, as is the `/*` of `src/*.c` in a `Makefile.in`, and the `/` of TypeScript's `v[0]! / total`. **A renamed copy may be missed between such a mark and a later closing one,** which for `//` or a one-line literal may be the end of its line. A block comment's mark that nothing in its file closes hides nothing.
-
-A SQL file doesn't say its dialect. One or more `#`, followed by a blank or the line's end, open a comment to the end of the line. So **`#why` is code, and PostgreSQL's `a # b` is misread as a comment,** as is the end of `"Order # 1"`. Block comments nest, but one that would then never close ends at its first `*/`.
-
-A literal's prefix or suffix, as in `b"&"` or `1.f`, has to be the same on both sides, and a variable that's spelled like it can be renamed freely. The code that a literal holds has names, as in `"$user->name"` or `"{:<width$}"`. **A renamed copy may still be missed where a word is taken for the wrong kind.**
-- These are text, so renaming them breaks a match: a key, as in Perl's `"$row{name}"`, what only a library or another program fills in, as in `"%(name)s"`, Scala's `sql"$name"` or make's `"$$name"`, a command in Tcl's `"[…]"` or in the shell's backticks inside quotes, and the code in Swift's `#"…"#` and C#'s `$$"""…"""`.
-- These are names, so renaming a variable that's spelled like one breaks a match: the format in Python's `f"{n:d}"`, `f"{n!r}"` or C#'s `$"{n:d}"`, a pattern's words and flags outside JavaScript, Ruby's `%w` unless it follows an operator or a bracket, and a word after `{` in any Rust string.
-
-**A word can be renamed unless the language of its own file reserves it, and a word that's kept matches even if only one side reserves it.** So `new` in a `.c` file can become `fresh` in a `.cpp` file, and `class` in a `.h` file matches `class` in a `.cpp` file. The reserved words are a language's keywords, built-in types and constants, as src/language.stet lists them. A `.h` file is read as C, so there C++'s words count as names. An extension that the viewer doesn't know is read as C++, with a few more keywords such as `fn` and `let`.
+The code that a literal holds has names too, as in `"$user->name"` or `"{:<width$}"`. A literal's prefix or suffix, as in `b"&"` or `1.f`, has to be the same on both sides, and a variable that's spelled like it can be renamed freely.
 
 Between SQL files, a reserved word matches itself in any case, even if one file writes it in several ways. Such a match is called renamed, and `r` lists the two spellings. Names and literals keep their case, and so does SQL against any other language.
 
-**Code whose every piece is common is dimmed, even if only two files hold the whole of it.** Each run of `--min-match` symbols is judged by itself, so a short renamed function that's all everyday lines can be shown as boilerplate. Look through the dimmed passages before you clear a file.
-
-**Chinese and Japanese aren't split into characters.** A word is a run of letters, so a whole clause is one symbol, and a comment or prose in those languages has to be long to be found.
+These options set the thresholds:
 
 | Option | Default | Meaning |
 |-|-|-|
-| `--min-passage N` | 50 | A passage is shown if it has this many matched symbols. Ten or more of the same mark in a row count as one here, though not in the size that's shown |
-| `--min-match N` | 20 | The shortest match in a chain. It can't be above `--min-passage`, so the default is that if it's less |
-| `--max-gap N` | 60 | The longest edit that a chain crosses |
-| `--boilerplate-files N` | 8 | Text that's in this many files is dimmed |
-| `--max-copies N` | 16 | If *both* sets hold some text more often than this, each copy is drawn against some of the others, and not all, with an unchanged one among them if there is one. Such text starts a match only if it's a passage by itself. Text that kept its names counts only the copies that have those names |
+| `--min-passage N` | 50 | A passage is shown if it has this many matched symbols. Ten or more of the same mark in a row, a *ruled line*, count as one here, though not in the size that's shown |
+| `--min-match N` | 20 | This is the shortest match in a chain. It can't be above `--min-passage`, so the default is that if it's less |
+| `--max-gap N` | 60 | This is the longest edit that a chain crosses |
+| `--boilerplate-files N` | 8 | Text that's in this many files, counting both sets, is dimmed |
+| `--max-copies N` | 16 | Text that *both* sets hold more often than this is a *crowd*. Each copy in it is drawn against some of the others, and not all, with an unchanged one among them if there is one. Such text starts a match only if it's a passage by itself. Text that kept its names counts only the copies that have those names |
 
-On four cores, 0.3 million lines against 0.5 million took 3 seconds and 0.6 GB. Comparing 2.8 million lines with themselves took 29 seconds and 4.8 GB, and then a key took under a second.
+## How verdicts are kept
+The keys for verdicts need `--review FILE`. The viewer creates FILE if it's missing, and saves each verdict there before it shows it. Copied streaks are magenta, and cleared ones are green. Several viewers on one machine can share FILE.
 
-## Verdicts and the report
-
-    tmp/dotplot sample/ours sample/theirs --review tmp/audit
-    tmp/dotplot sample/ours sample/theirs --review tmp/audit --output tmp/report.txt
-
-The keys for verdicts need `--review FILE`. The viewer creates FILE if it's missing, and saves each verdict there before it shows it. Copied streaks are magenta, and cleared ones green. Several viewers on one machine can share FILE. It's binary, has a checksum, and is never compared. If it's damaged or isn't a review, the program exits with 1 and leaves it alone. Each save replaces it whole, by way of a hidden file beside it, so its folder has to be writable. A kill may leave that hidden file until the next save.
-
-**If FILE is deleted while two viewers are open, verdicts can be lost** without a word, since whichever makes it anew doesn't know the other's.
+FILE is binary, has a checksum, and is never compared. If it's damaged or isn't a review, the program exits with 1 and leaves it alone. Each save replaces it whole, by way of a hidden file beside it, so its folder has to be writable.
 
 A verdict belongs to two files, and to every symbol from the passage's first to its last on each side, edits and comments included. It outlasts changes to blanks, line numbers and options, so long as the passage keeps those symbols. Passages with the same files and texts share it. A file is known by its path from FILE's folder, so **move FILE and the sets together.** A verdict that fits no passage of this run is *stale*. It stays in FILE, and applies again if its passage returns.
 
-**A verdict can go stale though no symbol of its files has changed:**
-- when OURS and THEIRS are swapped, since the matches may then be chained in another way
-- when a line beside its passage is broken differently, since a passage's ends are cut back to a line break
-- in a crowd of more than `--max-copies` copies, when an operand is spelled differently, as `./theirs` for `theirs`, since other copies may then be paired
+## What the report holds
+The report is plain text, and needs no terminal. It gives the totals, the operands and thresholds, our files that have copied lines, and each copied passage in full. It then has a line for each cleared passage, unreviewed passage and stale verdict, and for each file that was left out. A line is copied if it holds a matched symbol of a copied passage, boilerplate or not.
 
-`--report` prints plain text, needs no terminal and writes no file. It gives the totals, the operands and thresholds, our files that have copied lines, each copied passage in full, a line for each cleared passage, unreviewed passage and stale verdict, and the files that were left out. A line is copied if it holds a matched symbol of a copied passage, boilerplate or not.
+`--report` prints it, and writes no file. `--output PATH` saves that same report as PATH, and prints nothing on standard output. It implies `--report`. **PATH holds either what it held before or a whole report,** even if the run fails or is killed, so use it in place of `>`.
 
-`--output PATH` saves that same report as PATH, and prints nothing on standard output. It implies `--report`. **PATH holds either what it held before or a whole report,** even if the run fails or is killed, so use it in place of `>`. A file that's there is replaced without a question, unless it's a review, or is in OURS or THEIRS and isn't an earlier report, even if it's empty. Those are refused with exit code 1 before anything is compared, as are a folder, a pipe, a device and a PATH whose folder is missing or can't be written. A kill may leave a part of a report in a hidden file beside PATH, until the next run removes it. **Keep PATH outside the sets,** or the last report is compared like any other file.
+A file that's at PATH is replaced without a question, unless it's a review, or is in OURS or THEIRS and isn't an earlier report, even if it's empty. Those are refused with exit code 1 before anything is compared, as are a folder, a pipe, a device and a PATH whose folder is missing or can't be written.
+
+## Time and memory
+On four cores, 0.3 million lines against 0.5 million took 3 seconds and 0.6 GB. Comparing 2.8 million lines with themselves took 29 seconds and 4.8 GB, and then a key took under a second.
 
 With 50,000 verdicts, FILE had 14 MB, and a key that saves took a quarter of a second. A report of 1.1 GB, on 1.6 million lines against themselves, took 39 seconds to make and save.
 
@@ -120,13 +134,45 @@ The proofs begin with the text of the files, once that's been read. They cover t
 The runtime keeps the program from changing any file but FILE, PATH and the hidden files that they're saved through, by the limits in package.stet.
 
 ## What's only tested
-- **That copies are found.** A search that found nothing would satisfy every proof. It's compared with one that tries every pair of places. It must find planted copies among several files: in ten languages if their names, layout and comments were changed, and under any file names if they're unchanged, even in a crowd of near copies. It must find recased SQL, and edited copies in a row with the lines that each has alone. It must also find an edited copy that kept its names, in a crowd that has its shape.
-- Which files are SQL, which symbols are code, comments or literals, and which are names or reserved words. Each language's reserved words, its ways to write a comment or a literal, and its literals' prefixes, suffixes and names are checked against a second list.
-- That a ruled line counts as one symbol toward `--min-passage`.
-- That unchanged text is one passage, and that each line of a whole copy is counted.
-- That the best chain is chosen and is parted between copies, that a copy is listed only once, and what's boilerplate.
-- Reading files and listing those that are left out, the plot's dots and colors, the side-by-side view and the keys. test/run.stet drives the built program over a million lines a side.
-- That a verdict that was shown outlasts a kill, a power cut, a failing disk and another viewer's save, which are simulated. That a damaged FILE is refused.
-- That a saved report is the printed one, byte for byte. That PATH is as it was or a whole report after a kill, a power cut, a full or failing disk and two runs at once, which are simulated. That a review or a source isn't replaced.
-- That a verdict follows its files and text, and no others. Texts are told apart by their SHA-256 digests.
-- Which verdicts the screens show, and the report's text, which has no control character but its line breaks. test/review.stet gives 50,000 verdicts in the built program, and times the keys.
+- **That copies are found is only tested.** A search that found nothing would satisfy every proof, so it's compared with one that tries every pair of places. It must find planted copies among several files: in ten languages if their names, layout and comments were changed, and under any file names if they're unchanged, even in a crowd of near copies. It must find recased SQL, and edited copies in a row with the lines that each has alone. It must also find an edited copy that kept its names, in a crowd that has its shape.
+- **Languages.** Tests check which files are SQL, which symbols are code, comments or literals, and which are names or reserved words. Each language's reserved words, its ways to write a comment or a literal, and its literals' prefixes, suffixes and names are checked against a second list.
+- **Choosing passages.** Tests check that the best chain is chosen and is parted between copies, that a copy is listed only once, and what's boilerplate. They check that unchanged text is one passage, that each line of a whole copy is counted, and that a ruled line counts as one symbol toward `--min-passage`.
+- **Files and screens.** Tests cover reading files and listing those that are left out, the plot's dots and colors, the side-by-side view and the keys. test/run.stet drives the built program over a million lines a side.
+- **Keeping verdicts.** A verdict that was shown has to outlast a kill, a power cut, a failing disk and another viewer's save, which are simulated. A damaged FILE has to be refused, and one that an earlier build saved has to give the same report. A verdict has to follow its files and text, and no others. Texts are told apart by their SHA-256 digests.
+- **Showing verdicts.** Tests check which verdicts the screens show, and the report's text, which has no control character but its line breaks. test/review.stet gives 50,000 verdicts in the built program, and times the keys.
+- **The saved report.** It has to be the printed one, byte for byte, and mustn't replace a review or a source. PATH has to be as it was or a whole report after a kill, a power cut, a full or failing disk and two runs at once, which are simulated.
+
+## Limits
+### Copies that may be missed
+- **The viewer doesn't guess a language from the text.** Between files that are read as different languages, or as a language that isn't theirs, a copy whose names or comments were changed may be missed.
+- **A copy that's commented out with `//` on each line is missed.**
+- **No language is parsed in full.** Here-documents, literals such as Perl's `qw(a b)`, patterns outside JavaScript, text in JSX or around PHP, and `"` and `'` literals that run over lines outside Rust are read as code. So a `/*` or a quote in one is misread as an opening mark, as is the `/*` of `src/*.c` in a `Makefile.in`, and the `/` of TypeScript's `v[0]! / total`. A renamed copy may be missed between such a mark and a later closing one, which for `//` or a one-line literal may be the end of its line. A block comment's mark that nothing in its file closes hides nothing.
+- **A SQL file doesn't say its dialect.** One or more `#`, followed by a blank or the line's end, open a comment to the end of the line. So `#why` is code, and PostgreSQL's `a # b` is misread as a comment, as is the end of `"Order # 1"`. Block comments nest, but one that would then never close ends at its first `*/`.
+- **Some names in literals are taken for text,** so renaming them breaks a match. They are a key, as in Perl's `"$row{name}"`, what only a library or another program fills in, as in `"%(name)s"`, Scala's `sql"$name"` or make's `"$$name"`, a command in Tcl's `"[…]"` or in the shell's backticks inside quotes, and the code in Swift's `#"…"#` and C#'s `$$"""…"""`.
+- **Some text in literals is taken for names,** so renaming a variable that's spelled like it breaks a match. That goes for the format in Python's `f"{n:d}"`, `f"{n!r}"` or C#'s `$"{n:d}"`, a pattern's words and flags outside JavaScript, Ruby's `%w` unless it follows an operator or a bracket, and a word after `{` in any Rust string.
+- **Chinese and Japanese aren't split into characters.** A word is a run of letters, so a whole clause is one symbol, and a comment or prose in those languages has to be long to be found.
+
+### Copies that may be dimmed
+Look through the dimmed passages before you clear a file.
+- **Code whose every piece is common is dimmed, even if only two files hold the whole of it.** Each run of `--min-match` symbols is judged by itself, so a short renamed function that's all everyday lines can be shown as boilerplate.
+- **A copy is dimmed if theirs holds seven releases of its library,** since with yours that makes eight files. A file that's in both sets counts twice toward that.
+
+### Passages and counts that may be inexact
+- Where a copy's code and its comments are listed apart, a short comment between long code may go uncounted, and so may short code between long comments. Each stretch that's left out is too short to be a passage.
+- A copy of a text's start, followed by a copy of its end, looks like one edited copy, and is listed as one.
+- Where copies stand in a row and the copied code repeats itself, a passage may take a match from the copy beside it, and a few lines may then go uncounted.
+
+### Verdicts that may be lost or go stale
+- **If FILE is deleted while two viewers are open, verdicts can be lost** without a word, since whichever makes it anew doesn't know the other's.
+- **Putting back an older FILE while a viewer is open loses the newer verdicts.**
+- **A verdict can go stale though no symbol of its files has changed.** That can happen:
+  - when a threshold is changed, since its passage may then change too
+  - when OURS and THEIRS are swapped, since the matches may then be chained in another way
+  - when a line beside its passage is broken differently, since a passage's ends are cut back to a line break
+  - in a crowd, when a file is added to it or an operand is spelled differently, as `./theirs` for `theirs`, since other copies may then be paired
+
+### The report, and what a kill leaves behind
+- **The report's totals don't mention files that were left out.** Those are listed only at its very end.
+- **Minified files can make the report huge,** since each copied passage prints its lines uncut.
+- **Keep PATH outside the sets,** or the last report is compared like any other file.
+- A kill may leave a hidden file beside FILE until the next save, or a part of a report in a hidden file beside PATH until the next run removes it.

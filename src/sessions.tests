@@ -1,6 +1,7 @@
 // Whole reviews: viewers and reports run as processes that share one disk.
 import server/scenarios {
-  HostProcess, becomes_true, read_file, read_file_bytes, remove_file, run_command, write_file,
+  HostProcess, becomes_true, main_host, read_file, read_file_bytes, remove_file, run_command,
+  write_file,
 }
 import ./processes {
   frame_of, open, printed, quit_after, reviewed, screen, shows, with_copies, with_three_copies,
@@ -114,18 +115,33 @@ test "the plot's border counts what's stale and what's left out, even at 40 colu
 
 fn upper_border(viewer: HostProcess) -> Text { frame_of(viewer).text().lines()[3] }
 
+const sample = embed "../sample/"
+const sample_arguments = "sample/ours sample/theirs --review tmp/audit"
+
+fn with_sample(story: fn()) {
+  with_copies([], () => {
+    for (name, contents) in sample { write_file("sample/{name}", contents) }
+    main_host().edit_disk(disk => disk.folders["tmp"] = true)
+    story()
+  })
+}
+
+test "the example in README.md gives the totals that it shows" with scenarios {
+  with_sample(() => {
+    quit_after(open(sample_arguments), " cmAsk counsel\rnx")
+    expect totals(sample_arguments) == "1 1 17, 24 104, 22 94, 0"
+  })
+}
+
 // An earlier build marked every passage of the sample as copied, and printed this report.
 const earlier_review: [u8] = embed "../test/earlier/audit"
 const earlier_report: [u8] = embed "../test/earlier/report.txt"
-const sample = embed "../sample/"
 
 test "a review that an earlier build saved gives the same report, byte for byte" with scenarios {
-  with_copies([], () => {
-    for (name, contents) in sample { write_file("sample/{name}", contents) }
+  with_sample(() => {
     write_file("tmp/audit", earlier_review)
-    arguments = "sample/ours sample/theirs --review tmp/audit"
-    expect totals(arguments) == "19 0 0, 77 104, 78 94, 0"
-    expect printed(arguments).bytes == earlier_report
+    expect totals(sample_arguments) == "19 0 0, 77 104, 78 94, 0"
+    expect printed(sample_arguments).bytes == earlier_report
   })
 }
 
