@@ -149,6 +149,7 @@ fn Lexer.step(edit self, context: Context) {
   if @text[start] == '\n' { @line += 1 }
   if sort is :blank { return }
 
+  // What was stepped over is whole, and lies on one line.
   prove is_boundary(@text, @at) and @line == line_at(@text, start) and @line == line_at(@text, @at)
 
   class: Class = if is_word {

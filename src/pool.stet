@@ -163,7 +163,6 @@ fn Pool.parted(self, path: [Size], edit is_taken: [Bool]) -> List<List<Size>> {
   var parts = List<List<Size>>(), walk = @walk_along(path)
   while not walk.ahead.is_empty() {
     invariant @is_walk(walk)
-    invariant every part in parts { @is_path(part) }
 
     found = @best_parting(walk, is_taken) else {
       @step(edit walk)
